@@ -1,0 +1,15 @@
+# Notes
+
+## Open questions
+SPEC.md is a short brief, so these were decided here.
+- **How do attributes and weights make a cost?** A pair's cost is a sum of terms. Each term is a weight times a measure (such as the distance) of one attribute from each item.
+- **Is "the extra cost of forcing a pair" exact, or the lower bound that the prices give?** Exact: it's how much the best total rises once everything else has been rearranged around that pair.
+- **Can an item be required to have a partner?** No. Every item has a penalty, so every problem has an answer. A large penalty comes to the same thing.
+
+## Rules that must always hold
+1. No item is used twice, and every item is either in a pair or listed as a leftover.
+2. A forbidden pair never appears, however much it would save.
+3. The total is what the pairs and leftovers really cost, and no other pairing costs less. It equals a plain solver's exactly.
+4. The checker accepts the prices that come with an answer, and no prices can make it accept an answer that isn't the cheapest.
+5. The extra cost of forcing a pair is exactly what solving again with that pair fixed would add.
+6. Large numbers never give a wrong answer. A problem is either refused at the start or solved exactly.
