@@ -1,0 +1,175 @@
+// What a caller asks for: two lists of items, what a pair costs, and which pairs are allowed.
+
+// The largest size of a penalty or of a pair's cost. It leaves the solver room to add up several
+// of them in 64 bits.
+pub const max_amount = 100_000_000_000_000_000
+
+pub type Side = left | right
+
+// The penalty is what it costs to leave the item without a partner.
+pub data Item { attributes: List<Int>, penalty: Int }
+
+// The positions of two items, one in each list.
+pub data Pair { left: Size, right: Size }
+
+// A way to make one number from an attribute of the left item and one of the right item.
+pub type Measure =
+  | distance          // |left - right|
+  | squared_distance  // (left - right)²
+  | excess            // How far left is above right, or 0.
+  | shortfall         // How far left is below right, or 0.
+  | mismatch          // 1 if they differ, or 0.
+  | product           // left × right
+
+// One part of a pair's cost. `left` and `right` are positions in the items' attributes.
+pub data Term { measure: Measure, left: Size, right: Size, weight: Int = 1 }
+
+// How an attribute of the left item has to compare with one of the right item.
+pub type Relation =
+  | equal
+  | different
+  | at_least
+  | at_most
+  | within(Int)  // They're at most this far apart.
+  | has_bits_of  // Left has every bit that right has, as for a set of skills.
+  | bits_are_in  // Right has every bit that left has.
+
+// A test that every pair has to pass. `left` and `right` are positions in the items' attributes.
+pub data Requirement { left: Size, relation: Relation, right: Size }
+
+pub type InvalidProblem =
+  | missing_attribute(side: Side, item: Size, attribute: Size)
+  | penalty_too_large(side: Side, item: Size)
+  | costs_too_large
+  | no_such_pair(Pair)
+
+InvalidProblem is Shown {
+  fn text(self) -> Text {
+    match self {
+      :missing_attribute(side, item, attribute) => "{side} item {item} has no attribute {attribute}"
+      :penalty_too_large(side, item) => "the penalty of {side} item {item} is beyond ±{max_amount}"
+      :costs_too_large => "these weights and attributes could give a cost beyond ±{max_amount}"
+      :no_such_pair(pair) => "the forbidden pair ({pair.left}, {pair.right}) names a missing item"
+    }
+  }
+}
+
+// A problem whose attributes all exist, and whose costs and penalties are within `max_amount`.
+pub type Problem {
+  pub readonly left: List<Item>,
+  pub readonly right: List<Item>,
+  pub readonly terms: List<Term>,
+  pub readonly requirements: List<Requirement>,
+  pub readonly forbidden: Set<Pair>,
+}
+
+pub fn Problem.new(
+  take left: List<Item>,
+  take right: List<Item>,
+  take terms: List<Term>,
+  take requirements: List<Requirement> = [],
+  forbidden: [Pair] = [],
+) -> Problem fails InvalidProblem {
+  check_items(left, :left, terms.map(term => term.left) + requirements.map(rule => rule.left))
+  check_items(right, :right, terms.map(term => term.right) + requirements.map(rule => rule.right))
+  if cost_bound(left, right, terms) is none { fail :costs_too_large }
+  for pair in forbidden {
+    if pair.left >= left.size or pair.right >= right.size { fail :no_such_pair(pair) }
+  }
+
+  Problem { left, right, terms, requirements, forbidden: Set.of(forbidden) }
+}
+
+// What the terms add up to for this pair, whether or not it's allowed.
+pub fn Problem.cost(self, pair: Pair) -> Int {
+  require pair.left < @left.size, pair.right < @right.size
+
+  left = @left[pair.left].attributes
+  right = @right[pair.right].attributes
+  var cost = 0
+  for term in @terms {
+    cost += term.weight * term.measure.of(left[term.left], right[term.right])
+  }
+
+  cost
+}
+
+// Says whether this pair meets every requirement, and isn't listed as forbidden.
+pub fn Problem.allows(self, pair: Pair) -> Bool {
+  require pair.left < @left.size, pair.right < @right.size
+
+  left = @left[pair.left].attributes
+  right = @right[pair.right].attributes
+  @requirements.all(rule => rule.relation.holds(left[rule.left], right[rule.right]))
+    and not @forbidden.has(pair)
+}
+
+fn Measure.of(self, left: Int, right: Int) -> Int {
+  match self {
+    :distance => (left - right).abs()
+    :squared_distance => (left - right) * (left - right)
+    :excess => if left > right { left - right } else { 0 }
+    :shortfall => if left < right { right - left } else { 0 }
+    :mismatch => Int(left != right)
+    :product => left * right
+  }
+}
+
+fn Relation.holds(self, left: Int, right: Int) -> Bool {
+  match self {
+    :equal => left == right
+    :different => left != right
+    :at_least => left >= right
+    :at_most => left <= right
+    :within(limit) => (i128(left) - right).abs() <= limit
+    :has_bits_of => (left & right) == right
+    :bits_are_in => (left & right) == left
+  }
+}
+
+fn check_items(items: [Item], side: Side, needed: [Size]) fails InvalidProblem {
+  for at, item in items {
+    if not -max_amount <= item.penalty <= max_amount { fail :penalty_too_large(side, at) }
+    for attribute in needed {
+      if attribute >= item.attributes.size { fail :missing_attribute(side, at, attribute) }
+    }
+  }
+}
+
+// The least and the greatest value that one attribute has in a list.
+data Span { low: i128, high: i128 }
+
+fn span_of(items: [Item], attribute: Size) -> Span? {
+  values = items.map(item => item.attributes[attribute])
+  Span { low: try values.min(), high: try values.max() }
+}
+
+// The largest size that the measure can have for values in these spans, if an i128 can hold it.
+fn Measure.bound(self, left: Span, right: Span) -> i128? {
+  above = max(left.high - right.low, 0)
+  below = max(right.high - left.low, 0)
+  match self {
+    :distance => max(above, below)
+    :squared_distance => max(above, below).checked_mul(max(above, below))
+    :excess => above
+    :shortfall => below
+    :mismatch => i128(1)
+    :product => max(-left.low, left.high).checked_mul(max(-right.low, right.high))
+  }
+}
+
+// Adds up each term at its largest, or returns none if that or a measure is over `max_amount`.
+fn cost_bound(left: [Item], right: [Item], terms: [Term]) -> Int? {
+  var bound: i128 = 0
+  for term in terms {
+    // If a list is empty, there are no pairs to have a cost.
+    left_span = span_of(left, term.left) else return 0
+    right_span = span_of(right, term.right) else return 0
+    largest = try term.measure.bound(left_span, right_span)
+    if largest > max_amount { return none }
+    bound += i128(term.weight).abs() * largest
+    if bound > max_amount { return none }
+  }
+
+  Int(bound)
+}
