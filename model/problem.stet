@@ -12,6 +12,13 @@ pub data Item { attributes: List<Int>, penalty: Int }
 // The positions of two items, one in each list.
 pub data Pair { left: Size, right: Size }
 
+pub fn Pair.on(self, side: Side) -> Size {
+  match side {
+    :left => @left
+    :right => @right
+  }
+}
+
 // A way to make one number from an attribute of the left item and one of the right item.
 pub type Measure =
   | distance          // |left - right|

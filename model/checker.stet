@@ -1,0 +1,126 @@
+// An answer, and the checker that confirms that it's the cheapest. It shares no code with the
+// solver.
+//
+// Say that no item's price is above its penalty, and that no two items that may be paired have
+// prices that add up to more than their cost. Then any pairing costs at least the sum of all the
+// prices, since it pays for each item once. So one that costs exactly that sum is the cheapest.
+
+import parallel
+import ./problem { Item, Pair, Problem, Side }
+
+pub data Answer {
+  pairs: List<Pair>,
+  // The positions of the items that are in no pair, in rising order.
+  left_leftovers: List<Size>,
+  right_leftovers: List<Size>,
+  // The pairs' costs plus the leftovers' penalties. Many large ones may not fit in an Int.
+  total: i128,
+  // A price for each item, which together show that no pairing has a lower total.
+  left_prices: List<Int>,
+  right_prices: List<Int>,
+}
+
+// Why an answer was rejected.
+pub type Flaw =
+  | no_such_item(side: Side, item: Size)
+  | used_twice(side: Side, item: Size)
+  | wrong_leftovers(Side)
+  | forbidden_pair(Pair)
+  | wrong_total
+  | wrong_price_count(Side)
+  | price_above_penalty(side: Side, item: Size)
+  | prices_miss_total
+  | prices_above_cost(Pair)
+
+Flaw is Shown {
+  fn text(self) -> Text {
+    match self {
+      :no_such_item(side, item) => "there's no {side} item {item}"
+      :used_twice(side, item) => "{side} item {item} is in two pairs"
+      :wrong_leftovers(side) => "the {side} leftovers aren't the unpaired items, in order"
+      :forbidden_pair(pair) => "the pair ({pair.left}, {pair.right}) isn't allowed"
+      :wrong_total => "the total isn't what the pairs and the leftovers cost"
+      :wrong_price_count(side) => "there isn't one price for each {side} item"
+      :price_above_penalty(side, item) => "the price of {side} item {item} is above its penalty"
+      :prices_miss_total => "the prices don't add up to the total"
+      :prices_above_cost(pair) => "the pair ({pair.left}, {pair.right}) costs less than its prices"
+    }
+  }
+}
+
+// Succeeds if the answer is a pairing with the total that it states, and its prices show that
+// nothing is cheaper. It looks at every possible pair once, and needs no table.
+pub fn check(problem: Problem, answer: Answer) fails Flaw {
+  check_pairing(problem, answer)
+  check_prices(problem, answer)
+}
+
+fn check_pairing(problem: Problem, answer: Answer) fails Flaw {
+  check_use(problem.left.size, answer.pairs, answer.left_leftovers, :left)
+  check_use(problem.right.size, answer.pairs, answer.right_leftovers, :right)
+
+  var total: i128 = 0
+  for pair in answer.pairs {
+    if not problem.allows(pair) { fail :forbidden_pair(pair) }
+    total += problem.cost(pair)
+  }
+
+  for item in answer.left_leftovers { total += problem.left[item].penalty }
+  for item in answer.right_leftovers { total += problem.right[item].penalty }
+  if total != answer.total { fail :wrong_total }
+}
+
+// Checks that each of one side's items is either in exactly one pair or a leftover.
+fn check_use(count: Size, pairs: [Pair], leftovers: [Size], side: Side) fails Flaw {
+  var is_used = List.filled(count, false)
+  for pair in pairs {
+    item = pair.on(side)
+    if item >= count { fail :no_such_item(side, item) }
+    if is_used[item] { fail :used_twice(side, item) }
+    is_used[item] = true
+  }
+
+  var unused = List<Size>()
+  for item in 0..count {
+    if not is_used[item] { unused.push(item) }
+  }
+
+  if leftovers != unused { fail :wrong_leftovers(side) }
+}
+
+fn check_prices(problem: Problem, answer: Answer) fails Flaw {
+  left_sum = checked_price_sum(problem.left, answer.left_prices, :left)
+  right_sum = checked_price_sum(problem.right, answer.right_prices, :right)
+  if left_sum + right_sum != answer.total { fail :prices_miss_total }
+
+  underpriced = parallel.filled_by(problem.left.size, left => {
+    find_cheaper_pair(problem, left, answer.left_prices[left], answer.right_prices)
+  })
+
+  for found in underpriced {
+    if found is some(pair) { fail :prices_above_cost(pair) }
+  }
+}
+
+// Adds up one side's prices, and checks that each item has one that's at most its penalty.
+fn checked_price_sum(items: [Item], prices: [Int], side: Side) -> i128 fails Flaw {
+  if prices.size != items.size { fail :wrong_price_count(side) }
+
+  var sum: i128 = 0
+  for at, price in prices {
+    if price > items[at].penalty { fail :price_above_penalty(side, at) }
+    sum += price
+  }
+
+  sum
+}
+
+// Looks for an allowed pair with this left item that costs less than its two prices.
+fn find_cheaper_pair(problem: Problem, left: Size, left_price: Int, right_prices: [Int]) -> Pair? {
+  for right, right_price in right_prices {
+    pair = Pair { left, right }
+    if problem.cost(pair) < i128(left_price) + right_price and problem.allows(pair) { return pair }
+  }
+
+  none
+}

@@ -1,0 +1,69 @@
+import ./problem { Term }
+
+fn pair(left: Size, right: Size) -> Pair { Pair { left, right } }
+
+// Points on a line. The cheapest pair, 4 with 3, isn't part of the best answer.
+fn points(forbidden: [Pair] = []) -> Problem {
+  left = [0, 4, 90].map(x => Item { attributes: [x], penalty: 10 })
+  right = [3, 7, -90].map(x => Item { attributes: [x], penalty: 20 })
+  Problem(left, right, [Term { measure: :distance, left: 0, right: 0 }], [], forbidden)
+}
+
+fn best() -> Answer {
+  Answer {
+    pairs: [pair(0, 0), pair(1, 1)],
+    left_leftovers: [2],
+    right_leftovers: [2],
+    total: 36,
+    left_prices: [3, 1, 10],
+    right_prices: [0, 2, 20],
+  }
+}
+
+fn greedy() -> Answer {
+  Answer { ..best(), pairs: [pair(1, 0), pair(0, 1)], total: 38 }
+}
+
+test "the best answer is accepted" { expect check(points(), best()) succeeds }
+
+test "pairs that aren't a pairing are rejected" {
+  expect check(points(), Answer { ..best(), pairs: [pair(3, 0)] }) fails :no_such_item(:left, 3)
+  expect check(points(), Answer { ..best(), pairs: [pair(0, 0), pair(0, 1)] }) fails :used_twice(
+    :left,
+    0,
+  )
+  expect check(points(), Answer { ..best(), pairs: [pair(0, 1), pair(1, 1)] }) fails :used_twice(
+    :right,
+    1,
+  )
+  expect check(points([pair(1, 1)]), best()) fails :forbidden_pair(Pair { left: 1, right: 1 })
+}
+
+test "wrong leftovers and a wrong total are rejected" {
+  expect check(points(), Answer { ..best(), left_leftovers: [] }) fails :wrong_leftovers(:left)
+  expect check(points(), Answer { ..best(), right_leftovers: [1] }) fails :wrong_leftovers(:right)
+  expect check(points(), Answer { ..greedy(), total: 36 }) fails :wrong_total
+}
+
+test "prices that don't show that the answer is best are rejected" {
+  expect check(points(), Answer { ..best(), right_prices: [0, 2] }) fails :wrong_price_count(:right)
+  expect check(points(), greedy()) fails :prices_miss_total
+  expect check(points(), Answer { ..greedy(), left_prices: [3, 1, 12] }) fails :price_above_penalty(
+    :left,
+    2,
+  )
+  expect check(points(), Answer { ..greedy(), left_prices: [3, 3, 10] }) fails :prices_above_cost(
+    Pair { left: 1, right: 0 }
+  )
+}
+
+test "a pair that's forbidden puts no limit on prices" {
+  answer = Answer { ..greedy(), left_prices: [5, 1, 10] }
+  expect check(points(), answer) fails :prices_above_cost(Pair { left: 0, right: 0 })
+  expect check(points([pair(0, 0)]), answer) succeeds
+}
+
+test "no prices get a dearer answer accepted" (left: [Int; 3], right: [Int; 3]) {
+  answer = Answer { ..greedy(), left_prices: left.list(), right_prices: right.list() }
+  expect check(points(), answer) fails _
+}
