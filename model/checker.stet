@@ -6,6 +6,10 @@
 // prices, since it pays for each item once. So one that costs exactly that sum is the cheapest.
 
 import parallel
+import ./duality { are_within_costs, are_within_penalties, prices_are_a_floor }
+import ./meaning {
+  cost_of, is_allowed, is_paired, is_pairing, leftovers_of, penalty_of, total_of, uses_items_once,
+}
 import ./problem { Item, Pair, Problem, Side }
 
 pub data Answer {
@@ -48,32 +52,70 @@ Flaw is Shown {
   }
 }
 
+// The answer's pairs are a pairing, and its leftovers and its total are that pairing's.
+pub spec fn is_truthful(problem: Problem, answer: Answer) -> Bool {
+  is_pairing(problem, answer.pairs)
+    and answer.left_leftovers == leftovers_of(problem.left.size, answer.pairs, :left)
+    and answer.right_leftovers == leftovers_of(problem.right.size, answer.pairs, :right)
+    and answer.total == total_of(problem, answer.pairs)
+}
+
+pub spec fn nothing_is_cheaper(problem: Problem, total: Int) -> Bool {
+  every pairs: List<Pair> {
+    if is_pairing(problem, pairs) { total <= total_of(problem, pairs) }
+  }
+}
+
 // Succeeds if the answer is a pairing with the total that it states, and its prices show that
 // nothing is cheaper. It looks at every possible pair once, and needs no table.
 pub fn check(problem: Problem, answer: Answer) fails Flaw {
+  claim if succeeds {
+    is_truthful(problem, answer) and nothing_is_cheaper(problem, answer.total)
+  }
+
   check_pairing(problem, answer)
   check_prices(problem, answer)
 }
 
 fn check_pairing(problem: Problem, answer: Answer) fails Flaw {
+  claim if succeeds { is_truthful(problem, answer) }
+
   check_use(problem.left.size, answer.pairs, answer.left_leftovers, :left)
   check_use(problem.right.size, answer.pairs, answer.right_leftovers, :right)
 
   var total: i128 = 0
-  for pair in answer.pairs {
+  for at, pair in answer.pairs {
+    invariant every earlier in answer.pairs[..at] { is_allowed(problem, earlier) }
+    invariant total == answer.pairs[..at].sum(earlier => cost_of(problem, earlier))
+
     if not problem.allows(pair) { fail :forbidden_pair(pair) }
     total += problem.cost(pair)
   }
 
-  for item in answer.left_leftovers { total += problem.left[item].penalty }
-  for item in answer.right_leftovers { total += problem.right[item].penalty }
+  total += penalty_sum(problem.left, answer.left_leftovers)
+  total += penalty_sum(problem.right, answer.right_leftovers)
   if total != answer.total { fail :wrong_total }
+}
+
+fn penalty_sum(items: [Item], leftovers: [Size]) -> i128 {
+  claim result == leftovers.sum(at => penalty_of(items, at))
+
+  var sum: i128 = 0
+  for at in leftovers { sum += items[at].penalty }
+  sum
 }
 
 // Checks that each of one side's items is either in exactly one pair or a leftover.
 fn check_use(count: Size, pairs: [Pair], leftovers: [Size], side: Side) fails Flaw {
+  claim if succeeds {
+    uses_items_once(count, pairs, side) and leftovers == leftovers_of(count, pairs, side)
+  }
+
   var is_used = List.filled(count, false)
-  for pair in pairs {
+  for at, pair in pairs {
+    invariant is_used.size == count and uses_items_once(count, pairs[..at], side)
+    invariant every item in 0..count { is_used[item] == is_paired(item, pairs[..at], side) }
+
     item = pair.on(side)
     if item >= count { fail :no_such_item(side, item) }
     if is_used[item] { fail :used_twice(side, item) }
@@ -82,6 +124,8 @@ fn check_use(count: Size, pairs: [Pair], leftovers: [Size], side: Side) fails Fl
 
   var unused = List<Size>()
   for item in 0..count {
+    invariant unused == leftovers_of(item, pairs, side)
+
     if not is_used[item] { unused.push(item) }
   }
 
@@ -89,6 +133,8 @@ fn check_use(count: Size, pairs: [Pair], leftovers: [Size], side: Side) fails Fl
 }
 
 fn check_prices(problem: Problem, answer: Answer) fails Flaw {
+  claim if succeeds { nothing_is_cheaper(problem, answer.total) }
+
   left_sum = checked_price_sum(problem.left, answer.left_prices, :left)
   right_sum = checked_price_sum(problem.right, answer.right_prices, :right)
   if left_sum + right_sum != answer.total { fail :prices_miss_total }
@@ -100,10 +146,21 @@ fn check_prices(problem: Problem, answer: Answer) fails Flaw {
   for found in underpriced {
     if found is some(pair) { fail :prices_above_cost(pair) }
   }
+
+  prove are_within_costs(problem, answer.left_prices, answer.right_prices)
+  prove every pairs: List<Pair> {
+    if is_pairing(problem, pairs) { answer.total <= total_of(problem, pairs) }
+  } by {
+    prices_are_a_floor(problem, answer.left_prices, answer.right_prices, pairs)
+  }
 }
 
 // Adds up one side's prices, and checks that each item has one that's at most its penalty.
 fn checked_price_sum(items: [Item], prices: [Int], side: Side) -> i128 fails Flaw {
+  claim if succeeds {
+    are_within_penalties(items, prices) and result == prices.sum()
+  }
+
   if prices.size != items.size { fail :wrong_price_count(side) }
 
   var sum: i128 = 0
@@ -117,6 +174,14 @@ fn checked_price_sum(items: [Item], prices: [Int], side: Side) -> i128 fails Fla
 
 // Looks for an allowed pair with this left item that costs less than its two prices.
 fn find_cheaper_pair(problem: Problem, left: Size, left_price: Int, right_prices: [Int]) -> Pair? {
+  claim if result is none {
+    every right in 0..right_prices.size {
+      if is_allowed(problem, Pair { left, right }) {
+        left_price + right_prices[right] <= cost_of(problem, Pair { left, right })
+      }
+    }
+  }
+
   for right, right_price in right_prices {
     pair = Pair { left, right }
     if problem.cost(pair) < i128(left_price) + right_price and problem.allows(pair) { return pair }

@@ -1,5 +1,7 @@
 // What a caller asks for: two lists of items, what a pair costs, and which pairs are allowed.
 
+import ./meaning
+
 // The largest size of a penalty or of a pair's cost. It leaves the solver room to add up several
 // of them in 64 bits.
 pub const max_amount = 100_000_000_000_000_000
@@ -90,6 +92,7 @@ pub fn Problem.new(
 // What the terms add up to for this pair, whether or not it's allowed.
 pub fn Problem.cost(self, pair: Pair) -> Int {
   require pair.left < @left.size, pair.right < @right.size
+  claim result == meaning.cost_of(self, pair)
 
   left = @left[pair.left].attributes
   right = @right[pair.right].attributes
@@ -104,6 +107,7 @@ pub fn Problem.cost(self, pair: Pair) -> Int {
 // Says whether this pair meets every requirement, and isn't listed as forbidden.
 pub fn Problem.allows(self, pair: Pair) -> Bool {
   require pair.left < @left.size, pair.right < @right.size
+  claim result == meaning.is_allowed(self, pair)
 
   left = @left[pair.left].attributes
   right = @right[pair.right].attributes
@@ -112,6 +116,8 @@ pub fn Problem.allows(self, pair: Pair) -> Bool {
 }
 
 fn Measure.of(self, left: Int, right: Int) -> Int {
+  claim result == meaning.measured(left, self, right)
+
   match self {
     :distance => (left - right).abs()
     :squared_distance => (left - right) * (left - right)
@@ -123,6 +129,8 @@ fn Measure.of(self, left: Int, right: Int) -> Int {
 }
 
 fn Relation.holds(self, left: Int, right: Int) -> Bool {
+  claim result == meaning.is_related(left, self, right)
+
   match self {
     :equal => left == right
     :different => left != right

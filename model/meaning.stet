@@ -1,0 +1,89 @@
+// What the claims mean by a pairing and its total. These are in exact arithmetic, and call none of
+// the code that they judge.
+
+import ./problem { Item, Measure, Pair, Problem, Relation, Side }
+
+// No item is used twice, and every pair is allowed.
+pub spec fn is_pairing(problem: Problem, pairs: [Pair]) -> Bool {
+  uses_items_once(problem.left.size, pairs, :left)
+    and uses_items_once(problem.right.size, pairs, :right)
+    and every pair in pairs { is_allowed(problem, pair) }
+}
+
+// The pairs' costs, plus the penalty of each item that's in none of them.
+pub spec fn total_of(problem: Problem, pairs: [Pair]) -> Int {
+  pairs.sum(pair => cost_of(problem, pair))
+    + leftovers_of(problem.left.size, pairs, :left).sum(at => penalty_of(problem.left, at))
+    + leftovers_of(problem.right.size, pairs, :right).sum(at => penalty_of(problem.right, at))
+}
+
+pub spec fn uses_items_once(count: Int, pairs: [Pair], side: Side) -> Bool {
+  (every pair in pairs { item_of(pair, side) < count }) and every j in 0..pairs.size {
+    every i in 0..j { item_of(pairs[i], side) != item_of(pairs[j], side) }
+  }
+}
+
+pub spec fn leftovers_of(count: Int, pairs: [Pair], side: Side) -> [Int] {
+  range_list(0, count).filter(item => not is_paired(item, pairs, side))
+}
+
+pub spec fn is_paired(item: Int, pairs: [Pair], side: Side) -> Bool {
+  any pair in pairs { item_of(pair, side) == item }
+}
+
+pub spec fn item_of(pair: Pair, side: Side) -> Int {
+  if side is :left { pair.left } else { pair.right }
+}
+
+pub spec fn is_allowed(problem: Problem, pair: Pair) -> Bool {
+  not problem.forbidden.has(pair) and every rule in problem.requirements {
+    is_related(
+      attribute_of(problem.left, pair.left, rule.left),
+      rule.relation,
+      attribute_of(problem.right, pair.right, rule.right),
+    )
+  }
+}
+
+pub spec fn cost_of(problem: Problem, pair: Pair) -> Int {
+  problem.terms.sum(term => {
+    left = attribute_of(problem.left, pair.left, term.left)
+    right = attribute_of(problem.right, pair.right, term.right)
+    term.weight * measured(left, term.measure, right)
+  })
+}
+
+pub spec fn measured(left: Int, measure: Measure, right: Int) -> Int {
+  match measure {
+    :distance => max(left - right, right - left)
+    :squared_distance => (left - right) * (left - right)
+    :excess => max(left - right, 0)
+    :shortfall => max(right - left, 0)
+    :mismatch => if left == right { 0 } else { 1 }
+    :product => left * right
+  }
+}
+
+pub spec fn is_related(left: Int, relation: Relation, right: Int) -> Bool {
+  match relation {
+    :equal => left == right
+    :different => left != right
+    :at_least => left >= right
+    :at_most => left <= right
+    :within(limit) => right - limit <= left <= right + limit
+    :has_bits_of => (left & right) == right
+    :bits_are_in => (left & right) == left
+  }
+}
+
+// A spec needs a value for every input, so these two give 0 for what's missing. No claim relies on
+// that, since a pairing only names items that exist and a Problem has all of its attributes.
+pub spec fn attribute_of(items: [Item], at: Int, attribute: Int) -> Int {
+  item = items.get(at) else return 0
+  item.attributes.get(attribute) else 0
+}
+
+pub spec fn penalty_of(items: [Item], at: Int) -> Int {
+  item = items.get(at) else return 0
+  item.penalty
+}
