@@ -8,6 +8,10 @@ pub const max_amount = 100_000_000_000_000_000
 
 pub type Side = left | right
 
+pub fn Side.other(self) -> Side {
+  if self is :left { :right } else { :left }
+}
+
 // The penalty is what it costs to leave the item without a partner.
 pub data Item { attributes: List<Int>, penalty: Int }
 
@@ -70,6 +74,8 @@ pub type Problem {
   pub readonly terms: List<Term>,
   pub readonly requirements: List<Requirement>,
   pub readonly forbidden: Set<Pair>,
+  // No pair saves more than this, compared with leaving both of its items unpaired.
+  pub readonly saving_bound: Int,
 }
 
 pub fn Problem.new(
@@ -81,12 +87,17 @@ pub fn Problem.new(
 ) -> Problem fails InvalidProblem {
   check_items(left, :left, terms.map(term => term.left) + requirements.map(rule => rule.left))
   check_items(right, :right, terms.map(term => term.right) + requirements.map(rule => rule.right))
-  if cost_bound(left, right, terms) is none { fail :costs_too_large }
+  largest_cost = cost_bound(left, right, terms) else fail :costs_too_large
   for pair in forbidden {
     if pair.left >= left.size or pair.right >= right.size { fail :no_such_pair(pair) }
   }
 
-  Problem { left, right, terms, requirements, forbidden: Set.of(forbidden) }
+  saving_bound = largest_penalty(left) + largest_penalty(right) + largest_cost
+  Problem { left, right, terms, requirements, forbidden: Set.of(forbidden), saving_bound }
+}
+
+pub fn Problem.items(self, side: Side) -> [Item] {
+  if side is :left { @left } else { @right }
 }
 
 // What the terms add up to for this pair, whether or not it's allowed.
@@ -150,6 +161,8 @@ fn check_items(items: [Item], side: Side, needed: [Size]) fails InvalidProblem {
     }
   }
 }
+
+fn largest_penalty(items: [Item]) -> Int { items.map(item => item.penalty).max() else 0 }
 
 // The least and the greatest value that one attribute has in a list.
 data Span { low: i128, high: i128 }

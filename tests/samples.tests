@@ -1,0 +1,62 @@
+// Random problems for the tests.
+
+import random
+import /model/problem { Item, Measure, Pair, Problem, Relation, Requirement, Term, max_amount }
+
+// The size of a problem's numbers. Small ones make many ties. The last two go right up to what the
+// solver's 32-bit and 64-bit lanes can hold.
+pub table Scale | spread: Int | max_weight: Int | max_penalty: Int {
+  tiny          | 2           | 1               | 4
+  small         | 20          | 5               | 300
+  must_pair     | 50          | 5               | 1_000_000
+  narrow_limit  | 1000        | 3               | 49_000_000
+  wide_limit    | 50_000_000  | 3               | max_amount
+}
+
+const attribute_count = 3
+
+// A problem with any mix of measures, requirements and forbidden pairs.
+pub fn random_problem(seed: u64, scale: Scale, left_count: Size, right_count: Size) -> Problem {
+  var rng = random.new(seed)
+  left = random_items(edit rng, scale, left_count)
+  right = random_items(edit rng, scale, right_count)
+  terms = List.filled_by(rng.below(4), _ => Term {
+    measure: Measure.all[rng.below(Measure.all.size)],
+    left: rng.below(attribute_count),
+    right: rng.below(attribute_count),
+    weight: around_zero(edit rng, scale.max_weight),
+  })
+
+  relations: List<Relation> = [
+    :equal,
+    :different,
+    :at_least,
+    :at_most,
+    :within(scale.spread / 2),
+    :has_bits_of,
+    :bits_are_in,
+  ]
+
+  requirements = List.filled_by(rng.below(5) / 2, _ => Requirement {
+    left: rng.below(attribute_count),
+    relation: relations[rng.below(relations.size)],
+    right: rng.below(attribute_count),
+  })
+
+  forbidden = List.filled_by(rng.below(left_count * right_count / 3 + 1), _ => {
+    Pair { left: rng.below(left_count), right: rng.below(right_count) }
+  })
+
+  Problem(left, right, terms, requirements, forbidden)
+}
+
+fn random_items(edit rng: random.Rng, scale: Scale, count: Size) -> List<Item> {
+  has_one_penalty = rng.below(2) == 0
+  List.filled_by(count, _ => Item {
+    attributes: List.filled_by(attribute_count, _ => around_zero(edit rng, scale.spread)),
+    penalty: scale.max_penalty
+      - if has_one_penalty { 0 } else { rng.below(scale.max_penalty * 5 / 4) },
+  })
+}
+
+fn around_zero(edit rng: random.Rng, limit: Int) -> Int { rng.below(2 * limit + 1) - limit }
