@@ -4,6 +4,7 @@ pub module
 
 import ./model/checker
 import ./model/problem
+import ./solver/solver
 
 pub const max_amount = problem.max_amount
 
@@ -19,6 +20,24 @@ pub type Relation = problem.Relation
 pub type Answer = checker.Answer
 pub type Flaw = checker.Flaw
 
+// Returns a pairing with the lowest total, and the prices that show it. The pairs are in the order
+// of their left items.
+pub fn solve(problem: Problem) -> Answer {
+  claim checker.is_truthful(problem, result)
+  claim checker.nothing_is_cheaper(problem, result.total)
+
+  // The solver isn't proved, so its answer only leaves once the proved checker has accepted it.
+  answer = solver.find_answer(problem)
+  checker.check(problem, answer) catch flaw { panic("the solver has a bug: {flaw}") }
+  answer
+}
+
 // Confirms that an answer is a pairing with the total that it states, and that nothing is cheaper.
 // The answer may come from anywhere.
-pub fn check(problem: Problem, answer: Answer) fails Flaw { checker.check(problem, answer) }
+pub fn check(problem: Problem, answer: Answer) fails Flaw {
+  claim if succeeds {
+    checker.is_truthful(problem, answer) and checker.nothing_is_cheaper(problem, answer.total)
+  }
+
+  checker.check(problem, answer)
+}

@@ -1,0 +1,70 @@
+import ./tests/plain { exhaustive_total, plain_total }
+import ./tests/samples { Scale, random_problem }
+
+type Few = Int where 0 <= it <= 5
+type Dozens = Int where 0 <= it <= 40
+
+const by_distance = Term { measure: :distance, left: 0, right: 0 }
+
+fn pair(left: Size, right: Size) -> Pair { Pair { left, right } }
+
+fn points(places: [Int], penalty: Int) -> List<Item> {
+  places.map(place => Item { attributes: [place], penalty })
+}
+
+test "the cheapest pair is passed over when that lowers the total" {
+  answer = solve(Problem(points([0, 4], 100), points([3, 7], 100), [by_distance]))
+  expect answer.pairs == [pair(0, 0), pair(1, 1)]
+  expect answer.total == 6
+}
+
+test "items are left over when their penalties are less than any pair's cost" {
+  answer = solve(Problem(points([0, 50, 90], 5), points([200, 52], 7), [by_distance]))
+  expect answer.pairs == [pair(1, 1)]
+  expect answer.left_leftovers == [0, 2] and answer.right_leftovers == [0]
+  expect answer.total == 2 + 5 + 5 + 7
+}
+
+test "a pair that saves nothing isn't made" {
+  expect solve(Problem(points([0], 5), points([10], 5), [by_distance])).pairs.is_empty()
+}
+
+test "a forbidden pair isn't made, whatever it would save" {
+  items = points([0], max_amount)
+  expect solve(Problem(items, items, [], forbidden: [pair(0, 0)])).pairs.is_empty()
+  rule = Requirement { left: 0, relation: :different, right: 0 }
+  expect solve(Problem(items, items, [], [rule])).pairs.is_empty()
+}
+
+test "either list may be empty" {
+  expect solve(Problem([], [], [by_distance])).total == 0
+  expect solve(Problem(points([1, 2], 3), [], [by_distance])).left_leftovers == [0, 1]
+  expect solve(Problem([], points([1, 2], 3), [by_distance])).total == 6
+}
+
+test "a total may be more than an Int holds" {
+  answer = solve(Problem(points(List.filled(201, 0), max_amount), points([1], 0), [by_distance]))
+  expect answer.total == i128(max_amount) * 200 + 1
+}
+
+test "no pairing at all is cheaper" (seed: u64, scale: Scale, lefts: Few, rights: Few) {
+  problem = random_problem(seed, scale, lefts, rights)
+  answer = solve(problem)
+  expect answer.total == exhaustive_total(problem)
+  expect check(problem, answer) succeeds
+}
+
+test "the total is a plain solver's" (seed: u64, scale: Scale, lefts: Dozens, rights: Dozens) {
+  problem = random_problem(seed, scale, lefts, rights)
+  answer = solve(problem)
+  expect answer.total == plain_total(problem)
+  expect answer.pairs.map(made => made.left).is_sorted()
+  for made in answer.pairs {
+    expect problem.cost(made) < problem.left[made.left].penalty + problem.right[made.right].penalty
+  }
+}
+
+test "the total is a plain solver's when a row is longer than a block of the scan" {
+  problem = random_problem(each(3, 4), each(Scale.small, :wide_limit), 30, 270)
+  expect solve(problem).total == plain_total(problem)
+}

@@ -1,0 +1,17 @@
+// One side of a pairing, as the solver works on it.
+//
+// The solver looks for the pairs that save most, and gives each item a share of what's saved. An
+// item's price is its penalty less its share. The pairing is the best one once:
+// 1. no share is negative, and no two items would save more together than their shares add up to;
+// 2. the shares of two partners add up to just what they save; and
+// 3. an item with no partner has no share.
+
+import ./lane { Lane }
+
+pub data Party<N: Lane> { shares: List<N>, partners: List<Size?> }
+
+pub fn Party.new(count: Size) -> Party<N> {
+  Party { shares: List<N>.filled(count, 0), partners: List<Size?>.filled(count, none) }
+}
+
+pub fn Party.size(self) -> Size { @shares.size }

@@ -1,0 +1,109 @@
+// Two slow solvers to compare the package with. They share only Problem's `cost` and `allows` with
+// it, and know nothing of savings, shares or prices.
+
+import /model/problem { Pair, Problem }
+
+// Tries every pairing, or only those that have the forced pair. It's none if there are none.
+pub fn exhaustive_total(problem: Problem, forced: Pair? = none) -> i128? {
+  var is_taken = List.filled(problem.right.size, false)
+  best_from(problem, forced, 0, edit is_taken)
+}
+
+fn best_from(problem: Problem, forced: Pair?, left: Size, edit is_taken: [Bool]) -> i128? {
+  if left == problem.left.size {
+    var penalties: i128 = 0
+    for right, item in problem.right {
+      if not is_taken[right] { penalties += item.penalty }
+    }
+
+    return penalties
+  }
+
+  is_free = forced?.left != left
+  var totals = List<i128>()
+  if is_free and best_from(problem, forced, left + 1, edit is_taken) is some(rest) {
+    totals.push(rest + problem.left[left].penalty)
+  }
+
+  for right in 0..problem.right.size {
+    pair = Pair { left, right }
+    if is_taken[right] or not problem.allows(pair) or not (is_free or forced == pair) { continue }
+    is_taken[right] = true
+    if best_from(problem, forced, left + 1, edit is_taken) is some(rest) {
+      totals.push(rest + problem.cost(pair))
+    }
+
+    is_taken[right] = false
+  }
+
+  totals.min()
+}
+
+// More than any total, so a cell that has it is never used.
+const barred: i128 = 1 << 100
+
+// The textbook Hungarian method, on a square table. Each item has a stand-in on the other side,
+// which it takes at the cost of its penalty, and stand-ins pair with each other for nothing.
+pub fn plain_total(problem: Problem) -> i128 {
+  (lefts, rights) = (problem.left.size, problem.right.size)
+  size = lefts + rights
+  cheapest_square(List.filled_by(size, left => List.filled_by(size, right => {
+    if left < lefts and right < rights {
+      pair = Pair { left, right }
+      if problem.allows(pair) { i128(problem.cost(pair)) } else { barred }
+    } else if left < lefts {
+      if right - rights == left { i128(problem.left[left].penalty) } else { barred }
+    } else if right < rights {
+      if left - lefts == right { i128(problem.right[right].penalty) } else { barred }
+    } else {
+      i128(0)
+    }
+  })))
+}
+
+fn cheapest_square(costs: [List<i128>]) -> i128 {
+  size = costs.size
+
+  // An extra column, at `size`, holds the row that's being added.
+  var owners = List<Size?>.filled(size + 1, none)
+  var row_potentials = List.filled(size, i128(0)), potentials = List.filled(size + 1, i128(0))
+  for root in 0..size {
+    owners[size] = root
+    var slack = List.filled(size + 1, barred * 4), before = List.filled(size + 1, size)
+    var is_seen = List.filled(size + 1, false), column = size
+    while owners[column] is some(row) {
+      is_seen[column] = true
+      var next = size
+      for other in 0..size {
+        if is_seen[other] { continue }
+        reduced = costs[row][other] - row_potentials[row] - potentials[other]
+        if reduced < slack[other] { (slack[other], before[other]) = (reduced, column) }
+        if slack[other] < slack[next] { next = other }
+      }
+
+      step = slack[next]
+      for other in 0..=size {
+        if is_seen[other] and owners[other] is some(owner) {
+          row_potentials[owner] += step
+          potentials[other] -= step
+        } else {
+          slack[other] -= step
+        }
+      }
+
+      column = next
+    }
+
+    while column != size {
+      owners[column] = owners[before[column]]
+      column = before[column]
+    }
+  }
+
+  var total: i128 = 0
+  for column in 0..size {
+    total += costs[owners[column] else panic("every column is used")][column]
+  }
+
+  total
+}
