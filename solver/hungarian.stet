@@ -6,9 +6,35 @@ import ./party { Party }
 import ./paths { Paths }
 import ./savings { Savings }
 
+// Takes in every row, starting with no pairs and any shares. It gives up and returns false if the
+// rows so far have needed more than `patience` scans each.
+pub fn add_rows<N: Lane>(
+  savings: Savings<N>,
+  edit rows: Party<N>,
+  edit columns: Party<N>,
+  patience: Size? = none,
+) -> Bool {
+  var paths = Paths.new(columns), scans = 0
+  for row in 0..rows.size() {
+    add_row(row, savings, edit rows, edit columns, edit paths)
+    scans += paths.settled.size
+    if patience is some(limit) and scans > limit * (row + 1) { return false }
+  }
+
+  true
+}
+
+// Takes in again each row that has a share but no partner. The columns must have no such item.
+pub fn mend_rows<N: Lane>(savings: Savings<N>, edit rows: Party<N>, edit columns: Party<N>) {
+  var paths = Paths.new(columns)
+  for row in 0..rows.size() {
+    if rows.has_unearned_share(row) { add_row(row, savings, edit rows, edit columns, edit paths) }
+  }
+}
+
 // Takes in a row that has no partner. Its chain of swaps ends either at a column that had no
 // partner, or with a row that becomes a leftover, which may be this one.
-pub fn add_row<N: Lane>(
+fn add_row<N: Lane>(
   root: Size,
   savings: Savings<N>,
   edit rows: Party<N>,
@@ -17,6 +43,7 @@ pub fn add_row<N: Lane>(
 ) {
   // The root starts with no share, so distances are negative until nothing is left to gain.
   rows.shares[root] = 0
+  paths.restart()
   end = find_chain(root, savings, rows, columns, edit paths)
 
   rows.shares[root] -= end.distance
@@ -36,8 +63,6 @@ pub fn add_row<N: Lane>(
     columns.partners[column] = row
     vacant = replace(edit rows.partners[row], column)
   }
-
-  paths.restart()
 }
 
 type EndKind = free_column(Size) | leftover(Size)

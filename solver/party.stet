@@ -15,3 +15,8 @@ pub fn Party.new(count: Size) -> Party<N> {
 }
 
 pub fn Party.size(self) -> Size { @shares.size }
+
+// Says whether the item breaks the third rule, by having a share and no partner.
+pub fn Party.has_unearned_share(self, item: Size) -> Bool {
+  @partners[item] is none and @shares[item] > 0
+}

@@ -34,6 +34,12 @@ pub fn Savings.new(problem: Problem, side: Side) -> Savings<N> {
 
 pub fn Savings.row(self, at: Size) -> [N] { @cells.chunk(at, @width) }
 
+pub simd fn Savings.largest(self) -> N {
+  var largest: N = 0
+  for saving in @cells { largest = max(largest, saving) }
+  largest
+}
+
 // A term or a requirement as a row sees it, with the row's own attribute first. `values` has the
 // other attribute of every column's item, side by side for vector loads.
 data RowTerm { own: Size, measure: Measure, weight: Int, values: List<Int> }

@@ -2,24 +2,37 @@
 
 import /model/checker { Answer }
 import /model/problem { Item, Pair, Problem, Side }
+import ./auction
 import ./hungarian
 import ./lane { Lane, can_hold }
 import ./party { Party }
-import ./paths { Paths }
 import ./savings { Savings }
 
-pub fn find_answer(problem: Problem) -> Answer {
-  if can_hold<i32>(problem.saving_bound) { solve_in<i32>(problem) } else { solve_in<Int>(problem) }
+// The auction takes some 30 to 80 scans for each row, and a second table. So it's only worth
+// running once the Hungarian method has shown that it needs more than a few by itself.
+const default_patience = 12
+
+pub fn find_answer(problem: Problem, patience: Size = default_patience) -> Answer {
+  if can_hold<i32>(problem.saving_bound) {
+    solve_in<i32>(problem, patience)
+  } else {
+    solve_in<Int>(problem, patience)
+  }
 }
 
-fn solve_in<N: Lane>(problem: Problem) -> Answer {
+fn solve_in<N: Lane>(problem: Problem, patience: Size) -> Answer {
   // With the shorter list as the rows, most chains soon reach a free column.
   side: Side = if problem.left.size <= problem.right.size { :left } else { :right }
-  savings = Savings<N>.new(problem, side)
-  var rows = Party<N>.new(problem.items(side).size), columns = Party<N>.new(savings.width)
-  var paths = Paths.new(columns)
-  for row in 0..rows.size() {
-    hungarian.add_row(row, savings, edit rows, edit columns, edit paths)
+  by_row = Savings<N>.new(problem, side)
+  var rows = Party<N>.new(problem.items(side).size), columns = Party<N>.new(by_row.width)
+
+  if not hungarian.add_rows(by_row, edit rows, edit columns, patience) {
+    by_column = Savings<N>.new(problem, side.other())
+    auction.estimate_shares(by_row, by_column, edit rows, edit columns)
+    _ = hungarian.add_rows(by_row, edit rows, edit columns)
+
+    // The estimate may have given a share to a column that's now a leftover.
+    hungarian.mend_rows(by_column, edit columns, edit rows)
   }
 
   if side is :left { answer_of(problem, rows, columns) } else { answer_of(problem, columns, rows) }
