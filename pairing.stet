@@ -4,6 +4,7 @@ pub module
 
 import ./model/checker
 import ./model/problem
+import ./solver/forcing
 import ./solver/solver
 
 pub const max_amount = problem.max_amount
@@ -19,6 +20,7 @@ pub type Requirement = problem.Requirement
 pub type Relation = problem.Relation
 pub type Answer = checker.Answer
 pub type Flaw = checker.Flaw
+pub type ExtraCosts = forcing.ExtraCosts
 
 // Returns a pairing with the lowest total, and the prices that show it. The pairs are in the order
 // of their left items.

@@ -68,3 +68,49 @@ test "the total is a plain solver's when a row is longer than a block of the sca
   problem = random_problem(each(3, 4), each(Scale.small, :wide_limit), 30, 270)
   expect solve(problem).total == plain_total(problem)
 }
+
+test "the extra cost of a pair includes rehousing the partners that it leaves" {
+  problem = Problem(points([0, 4], 100), points([3, 7, 50], 20), [by_distance], [], [pair(1, 2)])
+  extras = ExtraCosts(problem, solve(problem))
+  expect extras.of_pair(pair(0, 0)) == 0
+  expect extras.of_pair(pair(1, 0)) == (1 + 7) - (3 + 3)
+  expect extras.of_pair(pair(0, 2)) == (50 + 1) - (3 + 3)
+  expect extras.of_pair(pair(1, 2)) is none
+}
+
+test "extra costs are refused for an answer that isn't the best" {
+  problem = Problem(points([0, 4], 100), points([3, 7], 100), [by_distance])
+  greedy = Answer { ..solve(problem), pairs: [pair(0, 1), pair(1, 0)], total: 8 }
+  expect ExtraCosts(problem, greedy) fails :prices_miss_total
+}
+
+test "extra costs work from any best answer, even one with a pair that saves nothing" {
+  problem = Problem(points([0], 5), points([10, 13], 5), [by_distance])
+  other = Answer { ..solve(problem), pairs: [pair(0, 0)], left_leftovers: [], right_leftovers: [1] }
+  expect ExtraCosts(problem, other).of_left(0) == [some(0), some(3)]
+}
+
+test "every extra cost is exact" (seed: u64, scale: Scale, lefts: Few, rights: Few) {
+  problem = random_problem(seed, scale, lefts, rights)
+  answer = solve(problem)
+  extras = ExtraCosts(problem, answer).all()
+  expect extras.size == lefts
+  for left, row in extras {
+    expect row.size == rights
+    for right, extra in row {
+      expect extra.map(cost => answer.total + cost) == exhaustive_total(problem, pair(left, right))
+    }
+  }
+}
+
+test "an extra cost is a plain solver's" (seed: u64, scale: Scale, lefts: Dozens, rights: Dozens) {
+  problem = random_problem(seed, scale, lefts + 1, rights + 1)
+  answer = solve(problem)
+  extras = ExtraCosts(problem, answer)
+  for at in 0..3 {
+    forced = pair(at * lefts / 2, (at * 7 + lefts) % (rights + 1))
+    extra = extras.of_pair(forced)
+    expect (extra is not none) == problem.allows(forced)
+    if extra is some(cost) { expect answer.total + cost == plain_total(problem, forced) }
+  }
+}

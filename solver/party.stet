@@ -6,12 +6,23 @@
 // 2. the shares of two partners add up to just what they save; and
 // 3. an item with no partner has no share.
 
+import /model/checker { Answer }
+import /model/problem { Problem, Side }
 import ./lane { Lane }
 
 pub data Party<N: Lane> { shares: List<N>, partners: List<Size?> }
 
 pub fn Party.new(count: Size) -> Party<N> {
   Party { shares: List<N>.filled(count, 0), partners: List<Size?>.filled(count, none) }
+}
+
+// The answer has to be one that the checker accepts.
+pub fn Party.of_answer(problem: Problem, answer: Answer, side: Side) -> Party<N> {
+  prices = if side is :left { answer.left_prices } else { answer.right_prices }
+  var party = Party<N>.new(prices.size)
+  for at, item in problem.items(side) { party.shares[at] = N.from_int(item.penalty - prices[at]) }
+  for pair in answer.pairs { party.partners[pair.on(side)] = pair.on(side.other()) }
+  party
 }
 
 pub fn Party.size(self) -> Size { @shares.size }

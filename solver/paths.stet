@@ -19,11 +19,18 @@ pub type Paths<N: Lane> {
   pub readonly settled: List<Size>,
 }
 
-pub fn Paths.new(columns: Party<N>) -> Paths<N> {
+pub fn Paths.new(columns: Party<N>) -> Paths<N> { Paths.with_free_handicap(columns, 0) }
+
+// A search that finds every column's distance, but whose scans only return those with a partner.
+pub fn Paths.among_paired(columns: Party<N>) -> Paths<N> {
+  Paths.with_free_handicap(columns, N.far)
+}
+
+fn Paths.with_free_handicap(columns: Party<N>, free: N) -> Paths<N> {
   Paths {
     distances: List.filled(columns.size(), N.far),
     via: List<N>.filled(columns.size(), 0),
-    handicaps: columns.partners.map(partner => N.from_int(Int(partner is not none))),
+    handicaps: columns.partners.map(partner => if partner is none { free } else { N.from_int(1) }),
     settled: [],
   }
 }

@@ -43,12 +43,15 @@ fn best_from(problem: Problem, forced: Pair?, left: Size, edit is_taken: [Bool])
 const barred: i128 = 1 << 100
 
 // The textbook Hungarian method, on a square table. Each item has a stand-in on the other side,
-// which it takes at the cost of its penalty, and stand-ins pair with each other for nothing.
-pub fn plain_total(problem: Problem) -> i128 {
+// which it takes at the cost of its penalty, and stand-ins pair with each other for nothing. A
+// forced pair has to be one that's allowed.
+pub fn plain_total(problem: Problem, forced: Pair? = none) -> i128 {
   (lefts, rights) = (problem.left.size, problem.right.size)
   size = lefts + rights
   cheapest_square(List.filled_by(size, left => List.filled_by(size, right => {
-    if left < lefts and right < rights {
+    if forced is some(only) and only.left == left and only.right != right {
+      barred
+    } else if left < lefts and right < rights {
       pair = Pair { left, right }
       if problem.allows(pair) { i128(problem.cost(pair)) } else { barred }
     } else if left < lefts {
