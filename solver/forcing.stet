@@ -5,8 +5,8 @@
 // of swaps leads from one of them to the other, or each has a chain of its own.
 
 import parallel
-import /model/checker { Answer, Flaw, check }
-import /model/problem { Pair, Problem }
+import ../model/checker { Answer, Flaw, check }
+import ../model/problem { Pair, Problem }
 import ./lane { Lane, can_hold }
 import ./party { Party }
 import ./paths { Paths }

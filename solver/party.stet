@@ -6,8 +6,8 @@
 // 2. the shares of two partners add up to just what they save; and
 // 3. an item with no partner has no share.
 
-import /model/checker { Answer }
-import /model/problem { Problem, Side }
+import ../model/checker { Answer }
+import ../model/problem { Problem, Side }
 import ./lane { Lane }
 
 pub data Party<N: Lane> { shares: List<N>, partners: List<Size?> }

@@ -2,7 +2,7 @@
 // its items' penalties, less its cost. A pair that's forbidden or saves nothing has 0, and the
 // solver never makes such a pair.
 
-import /model/problem { Item, Measure, Problem, Relation, Side }
+import ../model/problem { Item, Measure, Problem, Relation, Side }
 import ./lane { Lane, can_hold }
 
 // A core builds about this many cells at a time, so that a small table stays on one core.

@@ -1,5 +1,5 @@
-import /model/problem { Pair, Requirement, Term }
-import /tests/samples { Scale, random_problem }
+import ../model/problem { Pair, Requirement, Term }
+import ../tests/samples { Scale, random_problem }
 
 type Count = Int where 0 <= it <= 40
 

@@ -1,7 +1,7 @@
 // Runs the solver's stages, and turns what they find into an Answer.
 
-import /model/checker { Answer }
-import /model/problem { Item, Pair, Problem, Side }
+import ../model/checker { Answer }
+import ../model/problem { Item, Pair, Problem, Side }
 import ./auction
 import ./hungarian
 import ./lane { Lane, can_hold }

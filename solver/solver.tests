@@ -1,6 +1,6 @@
-import /model/checker { check }
-import /tests/plain { plain_total }
-import /tests/samples { Scale, random_problem }
+import ../model/checker { check }
+import ../tests/plain { plain_total }
+import ../tests/samples { Scale, random_problem }
 
 type Dozens = Int where 0 <= it <= 40
 

@@ -1,7 +1,7 @@
 // Two slow solvers to compare the package with. They share only Problem's `cost` and `allows` with
 // it, and know nothing of savings, shares or prices.
 
-import /model/problem { Pair, Problem }
+import ../model/problem { Pair, Problem }
 
 // Tries every pairing, or only those that have the forced pair. It's none if there are none.
 pub fn exhaustive_total(problem: Problem, forced: Pair? = none) -> i128? {

@@ -1,7 +1,7 @@
 // Random problems for the tests.
 
 import random
-import /model/problem { Item, Measure, Pair, Problem, Relation, Requirement, Term, max_amount }
+import ../model/problem { Item, Measure, Pair, Problem, Relation, Requirement, Term, max_amount }
 
 // The size of a problem's numbers. Small ones make many ties. The last two go right up to what the
 // solver's 32-bit and 64-bit lanes can hold.
