@@ -13,3 +13,12 @@ SPEC.md is a short brief, so these were decided here.
 4. The checker accepts the prices that come with an answer, and no prices can make it accept an answer that isn't the cheapest.
 5. The extra cost of forcing a pair is exactly what solving again with that pair fixed would add.
 6. Large numbers never give a wrong answer. A problem is either refused at the start or solved exactly.
+
+## Other rules
+- `solve` never makes a pair that costs exactly its two penalties. It leaves both items over, for the same total.
+- When several pairings tie, the same problem always gets the same one, but which one isn't promised. Nor is which of the many valid sets of prices comes with it, and prices may be negative.
+- Pairs are listed in the order of their left items, and leftovers in rising order. The checker takes pairs in any order, but wants leftovers in that one.
+- The total is an i128, since many large penalties may not fit in an Int.
+- The limit on costs counts pairs that are forbidden too. Each measure has to be within it as well, even if its weight is 0.
+- `:within(n)` with a negative n allows no pair.
+- Asking for the cost or the extra cost of an item that doesn't exist is the caller's mistake, and panics.

@@ -114,3 +114,16 @@ test "an extra cost is a plain solver's" (seed: u64, scale: Scale, lefts: Dozens
     if extra is some(cost) { expect answer.total + cost == plain_total(problem, forced) }
   }
 }
+
+test "a failure says which item is at fault" {
+  bare = Item { attributes: [], penalty: 1 }
+  refusal = {
+    _ = Problem(points([0], 1), [bare], [by_distance])
+    ""
+  } catch e {
+    "{e}"
+  }
+
+  expect refusal == "right item 0 has no attribute 0"
+  expect "{Flaw.used_twice(:left, 4)}" == "left item 4 is in two pairs"
+}
