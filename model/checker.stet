@@ -147,6 +147,7 @@ fn check_prices(problem: Problem, answer: Answer) fails Flaw {
     if found is some(pair) { fail :prices_above_cost(pair) }
   }
 
+  // With no such pair, the prices are a floor under every pairing's total.
   prove are_within_costs(problem, answer.left_prices, answer.right_prices)
   prove every pairs: List<Pair> {
     if is_pairing(problem, pairs) { answer.total <= total_of(problem, pairs) }

@@ -54,13 +54,6 @@ proof fn side_is_covered(items: [Item], prices: [Int], pairs: [Pair], side: Side
       + leftovers_of(items.size, pairs, side).sum(at => penalty_of(items, at))
 
   each_price_counts_once(prices, pairs, side)
-  leftovers = leftovers_of(items.size, pairs, side)
-  sum_le(leftovers, at => price_of(prices, at), at => penalty_of(items, at))
-  filter_sum(
-    range_list(0, items.size),
-    at => not is_paired(at, pairs, side),
-    at => price_of(prices, at),
-  )
 }
 
 spec fn price_if_unpaired(prices: [Int], pairs: [Pair], side: Side, at: Int) -> Int {
