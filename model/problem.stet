@@ -37,6 +37,10 @@ pub type Measure =
 // One part of a pair's cost. `left` and `right` are positions in the items' attributes.
 pub data Term { measure: Measure, left: Size, right: Size, weight: Int = 1 }
 
+pub fn Term.on(self, side: Side) -> Size {
+  if side is :left { @left } else { @right }
+}
+
 // How an attribute of the left item has to compare with one of the right item.
 pub type Relation =
   | equal

@@ -16,7 +16,13 @@ pub table Scale | spread: Int | max_weight: Int | max_penalty: Int {
 const attribute_count = 3
 
 // A problem with any mix of measures, requirements and forbidden pairs.
-pub fn random_problem(seed: u64, scale: Scale, left_count: Size, right_count: Size) -> Problem {
+pub fn random_problem(
+  seed: u64,
+  scale: Scale,
+  left_count: Size,
+  right_count: Size,
+  most_forbidden: Size? = none,
+) -> Problem {
   var rng = random.new(seed)
   left = random_items(edit rng, scale, left_count)
   right = random_items(edit rng, scale, right_count)
@@ -43,7 +49,8 @@ pub fn random_problem(seed: u64, scale: Scale, left_count: Size, right_count: Si
     right: rng.below(attribute_count),
   })
 
-  forbidden = List.filled_by(rng.below(left_count * right_count / 3 + 1), _ => {
+  forbidden_count = rng.below((most_forbidden else (left_count * right_count / 3)) + 1)
+  forbidden = List.filled_by(forbidden_count, _ => {
     Pair { left: rng.below(left_count), right: rng.below(right_count) }
   })
 

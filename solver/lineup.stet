@@ -1,0 +1,74 @@
+// The order that the solver keeps one list in. Items that are alike share a block, so that a scan
+// can pass over a whole block that's too dear. Any order gives the same total.
+
+import ../model/problem { Item, Measure, Problem, Side, Term }
+
+// A block of 32-bit numbers fills eight AVX-512 registers.
+pub const block_size = 128
+
+pub type Lineup {
+  pub readonly side: Side,
+  // The item at each place, and the place of each item.
+  pub readonly items: List<Size>,
+  pub readonly places: List<Size>,
+}
+
+pub fn Lineup.new(problem: Problem, side: Side) -> Lineup {
+  count = problem.items(side).size
+  var items = List<Size>.filled_by(count, item => item)
+
+  // Sorting a list takes about as long as scanning it for a few dozen items of the other.
+  if count > block_size and problem.items(side.other()).size > block_size {
+    arrange(edit items, problem.terms.map(term => Axis(problem, side, term)))
+  }
+
+  var places = List<Size>.filled(count, 0)
+  for place, item in items { places[item] = place }
+  Lineup { side, items, places }
+}
+
+// Something about each item, by place.
+pub fn Lineup.map<T>(self, problem: Problem, f: fn(Item) -> T) -> List<T> {
+  listed = problem.items(@side)
+  @items.map(item => f(listed[item]))
+}
+
+// Halves the items along the axis on which their costs differ most, as a k-d tree does.
+fn arrange(edit items: [Size], axes: [Axis]) {
+  if items.size <= block_size { return }
+  widest = axes.max_by(axis => axis.spread(items)) else return
+  items.sort_by_int(item => widest.values[item])
+  middle = items.size.ceil_div(block_size) / 2 * block_size
+  arrange(edit items[..middle], axes)
+  arrange(edit items[middle..], axes)
+}
+
+// The attribute that one term reads, with the value that each item has.
+type Axis { values: List<Int>, measure: Measure, weight: F64 }
+
+fn Axis.new(problem: Problem, side: Side, term: Term) -> Axis {
+  var weight = F64(term.weight).abs()
+  if term.measure is :product {
+    factors = problem.items(side.other()).map(item => item.attributes[term.on(side.other())])
+    weight *= factors.sum(factor => F64(factor).abs()) / F64(factors.size)
+  }
+
+  values = problem.items(side).map(item => item.attributes[term.on(side)])
+  Axis { values, measure: term.measure, weight }
+}
+
+// Roughly how much the term can differ between these items.
+fn Axis.spread(self, items: [Size]) -> F64 {
+  var low = Int.max_value(), high = Int.min_value()
+  for item in items {
+    (low, high) = (min(low, @values[item]), max(high, @values[item]))
+  }
+
+  width = F64(i128(high) - low)
+  @weight * match @measure {
+    :distance | :product => width
+    :excess | :shortfall => width / 2.0
+    :squared_distance => width * width
+    :mismatch => min(width, 1.0)
+  }
+}
