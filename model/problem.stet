@@ -54,6 +54,10 @@ pub type Relation =
 // A test that every pair has to pass. `left` and `right` are positions in the items' attributes.
 pub data Requirement { left: Size, relation: Relation, right: Size }
 
+pub fn Requirement.on(self, side: Side) -> Size {
+  if side is :left { @left } else { @right }
+}
+
 pub type InvalidProblem =
   | missing_attribute(side: Side, item: Size, attribute: Size)
   | penalty_too_large(side: Side, item: Size)
@@ -78,6 +82,8 @@ pub type Problem {
   pub readonly terms: List<Term>,
   pub readonly requirements: List<Requirement>,
   pub readonly forbidden: Set<Pair>,
+  // No pair's cost is further from 0 than this, and nor is any sum of its terms.
+  pub readonly cost_bound: Int,
   // No pair saves more than this, compared with leaving both of its items unpaired.
   pub readonly saving_bound: Int,
 }
@@ -97,7 +103,15 @@ pub fn Problem.new(
   }
 
   saving_bound = largest_penalty(left) + largest_penalty(right) + largest_cost
-  Problem { left, right, terms, requirements, forbidden: Set.of(forbidden), saving_bound }
+  Problem {
+    left,
+    right,
+    terms,
+    requirements,
+    forbidden: Set.of(forbidden),
+    cost_bound: largest_cost,
+    saving_bound,
+  }
 }
 
 pub fn Problem.items(self, side: Side) -> [Item] {

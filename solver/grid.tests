@@ -1,0 +1,68 @@
+import ../model/problem { Pair, Requirement, Side, Term }
+import ../tests/samples { Scale, random_problem }
+import ./lane { is_narrow }
+
+type Count = Int where 0 <= it <= 40
+
+fn expect_plain_costs_in<N: Lane>(problem: Problem, side: Side) {
+  (rows, columns) = (Lineup(problem, side), Lineup(problem, side.other()))
+  grid = Grid<N>.new(problem, rows, columns)
+  for row, own in rows.items {
+    var found = List<N>()
+    grid.each_block(row, (_, costs) => found.extend(costs))
+    var expected = columns.items.map(other => {
+      pair = if side is :left {
+        Pair { left: own, right: other }
+      } else {
+        Pair { left: other, right: own }
+      }
+
+      if problem.allows(pair) { N.from_int(problem.cost(pair)) } else { N.barred }
+    })
+
+    expected.grow_to(grid.width.round_up(block_size), N.barred)
+    expect found.map(cost => cost.int()) == expected.map(cost => cost.int())
+  }
+}
+
+fn expect_plain_costs(problem: Problem) {
+  for side in Side.all {
+    expect_plain_costs_in<Int>(problem, side)
+    if is_narrow(problem) { expect_plain_costs_in<i32>(problem, side) }
+  }
+}
+
+test "the grid has each pair's cost" (seed: u64, scale: Scale, lefts: Count, rights: Count) {
+  problem = random_problem(seed, scale, lefts, rights)
+  expect is_narrow(problem) or scale is :wide_limit
+  expect_plain_costs(problem)
+}
+
+test "a grid of several blocks has each pair's cost" {
+  expect_plain_costs(random_problem(7, :small, 256, 300))
+}
+
+const narrow_extremes = [-(1 << 31), 1 - (1 << 31), -1, 0, (1 << 31) - 2, (1 << 31) - 1]
+
+const wide_extremes = [
+  Int.min_value(),
+  Int.min_value() + 1,
+  -1,
+  0,
+  Int.max_value() - 1,
+  Int.max_value(),
+]
+
+test "requirements are exact for any attributes" (relation: Relation) {
+  items =
+    each(narrow_extremes, wide_extremes).map(value => Item { attributes: [value], penalty: 1 })
+  expect_plain_costs(Problem(items, items, [], [Requirement { left: 0, relation, right: 0 }]))
+}
+
+test "costs are exact for any attributes that are accepted" {
+  extremes = each(narrow_extremes, wide_extremes)
+  left = Item { attributes: [each(extremes)], penalty: 50 }
+  right = Item { attributes: [each(extremes)], penalty: 50 }
+  term = Term { measure: each(Measure.all), left: 0, right: 0, weight: each(7, 0) }
+  expect_plain_costs(Problem([left], [right], [term]) catch :costs_too_large { return })
+}
