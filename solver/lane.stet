@@ -12,7 +12,9 @@ pub trait Lane: Number + Owned {
   const barred: Self
 
   from_int(n: Int) -> Self
+  from_offset(offset: u16) -> Self
   int(self) -> Int
+  low_bits(self) -> u16
   has_bits_of(self, other: Self) -> Bool
 
   // These leave out the overflow guard, which would cost a vector loop more than its work.
@@ -28,6 +30,8 @@ pub i32 is Lane {
 
   fn from_int(n: Int) -> i32 { i32(n) }
   fn int(self) -> Int { Int(self) }
+  fn from_offset(offset: u16) -> i32 { i32(offset) }
+  fn low_bits(self) -> u16 { u16.wrap(self) }
   fn has_bits_of(self, other: i32) -> Bool { (other & ~self) == 0 }
   fn narrowed(n: Int) -> i32 { i32.wrap(n) }
   fn plus(self, other: i32) -> i32 { self +% other }
@@ -41,6 +45,8 @@ pub Int is Lane {
 
   fn from_int(n: Int) -> Int { n }
   fn int(self) -> Int { self }
+  fn from_offset(offset: u16) -> Int { Int(offset) }
+  fn low_bits(self) -> u16 { u16.wrap(self) }
   fn has_bits_of(self, other: Int) -> Bool { (other & ~self) == 0 }
   fn narrowed(n: Int) -> Int { n }
   fn plus(self, other: Int) -> Int { self +% other }

@@ -1,0 +1,37 @@
+import ../model/problem { Item, Problem, Term }
+import ../tests/samples { Scale, random_problem }
+import ./lane { is_narrow }
+import ./lineup { Lineup }
+
+type Count = Int where 0 <= it <= 40
+
+fn expect_the_grids_costs<N: Lane>(problem: Problem) {
+  grid = Grid<N>.new(problem, Lineup(problem, :left), Lineup(problem, :right))
+  stored = Table<N>.new(grid)
+  tops = List<N>.filled(grid.block_count(), 0)
+  for row in 0..grid.height {
+    var expected = List<Int>(), found = List.filled(tops.size * block_size, N.barred.int())
+    grid.each_block(row, (_, costs) => expected.extend(costs.map(cost => cost.int())))
+    stored.each_block(row, tops, N.barred, (block, costs) => {
+      found.chunk(block, block_size).copy_from(costs.map(cost => cost.int()))
+    })
+
+    expect found == expected
+  }
+}
+
+test "the table has each pair's cost" (seed: u64, scale: Scale, lefts: Count, rights: Count) {
+  problem = random_problem(seed, scale, lefts, rights)
+  expect_the_grids_costs<Int>(problem)
+  if is_narrow(problem) { expect_the_grids_costs<i32>(problem) }
+}
+
+test "a table of several blocks has each pair's cost" {
+  expect_the_grids_costs<i32>(random_problem(u64(each(0..8)), :narrow_limit, 20, 300))
+}
+
+test "costs that are too far apart for 16 bits are kept whole" {
+  places = [7, 7 + each(65_534, 65_535, 65_536)].map(x => Item { attributes: [x], penalty: 0 })
+  distance = Term { measure: :distance, left: 0, right: 0 }
+  expect_the_grids_costs<i32>(Problem(places, places, [distance]))
+}
