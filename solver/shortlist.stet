@@ -1,0 +1,179 @@
+// What a scan of one row keeps: the few columns with the least nets, and a bound on all the rest.
+// While prices only fall, the bound stays true, so most steps read the list and not the row.
+
+import masks
+import ./grid { Grid }
+import ./lane { Lane }
+import ./lineup { block_size }
+import ./prices { Prices }
+import ./table { Table, least_of }
+
+const capacity = 32
+
+// A scan looks for a bound that about this many of its lanes are below. Some lanes have two such
+// columns, so it leaves room.
+const fewest_lanes = 22
+const most_lanes = 28
+
+// Where a row's costs come from.
+pub type Costs<N: Lane> = stored(Table<N>) | computed(Grid<N>)
+
+inline fn Costs.each_block(
+  self,
+  row: Size,
+  prices: Prices<N>,
+  limit: N,
+  visit: fn(Size, [N; block_size]),
+) {
+  match self {
+    :stored(table) => table.each_block(row, prices.tops, limit, visit)
+    :computed(grid) => grid.each_block(row, visit)
+  }
+}
+
+pub data Offer { column: Size, net: Int }
+
+// Every column whose net is below the limit.
+pub simd fn Costs.offers_below(self, row: Size, prices: Prices<N>, limit: N) -> List<Offer> {
+  var offers = List<Offer>()
+  @each_block(row, prices, limit, (block, costs) => {
+    nets = prices.nets(block, costs)
+    each_below(nets, limit, 0, k => offers.push(Offer {
+      column: block * block_size + k,
+      net: nets[k].int(),
+    }))
+  })
+
+  offers
+}
+
+pub type Shortlist<N: Lane> {
+  pub readonly size: Size = 0,
+  // No column that's off the list has a net below this. It's none if that isn't known.
+  pub bound: Int? = none,
+  columns: [u32; capacity] = [0; capacity],
+  costs: [N; capacity] = [N.barred; capacity],
+}
+
+pub fn Shortlist.new() -> Shortlist<N> { Shortlist {} }
+
+// Lists the columns with the least nets, of those that are below the limit.
+pub simd fn Shortlist.scan(
+  source: Costs<N>,
+  row: Size,
+  prices: Prices<N>,
+  limit: N,
+) -> Shortlist<N> {
+  var blocks = List<Size>(), nets = List<[N; block_size]>(), least = [N.barred; block_size]
+  blocks.reserve(prices.tops.size)
+  nets.reserve(prices.tops.size)
+  source.each_block(row, prices, limit, (block, costs) => {
+    found = prices.nets(block, costs)
+    for k in 0..block_size { least[k] = min(least[k], found[k]) }
+    blocks.push(block)
+    nets.push(found)
+  })
+
+  // Each row starts at a different place, so that rows which tie don't all list the same columns.
+  var list = Shortlist<N>.new(), bound = choose_bound(least, limit)
+  var at = if blocks.is_empty() { 0 } else { row % blocks.size }
+  for _ in 0..blocks.size {
+    start = blocks[at] * block_size
+    each_below(
+      nets[at],
+      copy bound,
+      row * 29 % 64,
+      k => list.add(start + k, nets[at][k], edit bound),
+    )
+    at = if at + 1 == blocks.size { 0 } else { at + 1 }
+  }
+
+  for k in 0..list.size {
+    list.costs[k] = N.from_int(list.costs[k].int() + prices.at(list.columns[k]))
+  }
+
+  list.bound = bound.int()
+  list
+}
+
+// While a scan runs, `costs` holds nets. If the list is full, its worst column drops off it, and
+// the bound comes down to match.
+inline fn Shortlist.add(edit self, column: Size, net: N, edit bound: N) {
+  var at = @size
+  if at < capacity {
+    @size += 1
+  } else {
+    if net >= bound { return }
+    worst = greatest_of(@costs)
+    bound = max(worst, net)
+    if net >= worst { return }
+    at = masks.first_set_bit(masks.bitmask_x32(k => @costs[k] == worst))
+  }
+
+  @columns[at] = u32(column)
+  @costs[at] = net
+}
+
+// Bisects for a bound that enough lanes are below, or returns the limit if too few are below that.
+inline fn choose_bound<N: Lane>(least: [N; block_size], limit: N) -> N {
+  if count_below(least, limit) <= most_lanes { return limit }
+  var low = least_of(least).int(), high = limit.int()
+  while high - low > 1 {
+    middle = low + (high - low) / 2
+    count = count_below(least, N.from_int(middle))
+    if fewest_lanes <= count <= most_lanes { return N.from_int(middle) }
+    (low, high) = if count < fewest_lanes { (middle, high) } else { (low, middle) }
+  }
+
+  N.from_int(high)
+}
+
+inline fn count_below<N: Lane>(numbers: [N; block_size], limit: N) -> Int {
+  masks.bitmask_x64(k => numbers[k] < limit).count_ones()
+    + masks.bitmask_x64(k => numbers[64 + k] < limit).count_ones()
+}
+
+// Passes `visit` each position whose number is below the limit. Each half starts at `first`.
+inline fn each_below<N: Lane>(numbers: [N; block_size], limit: N, first: Int, visit: fn(Size)) {
+  for half in 0..block_size / 64 {
+    var mask = masks.bitmask_x64(k => numbers[64 * half + k] < limit).rotate_right(first)
+    while mask != 0 {
+      visit(64 * half + (masks.first_set_bit(mask) + first) % 64)
+      mask = masks.clear_first_set_bit(mask)
+    }
+  }
+}
+
+inline fn greatest_of<N: Lane>(numbers: [N; capacity]) -> N {
+  var greatest = numbers[0]
+  for k in 0..capacity { greatest = max(greatest, numbers[k]) }
+  greatest
+}
+
+pub inline fn Shortlist.offer(self, at: Size, prices: Prices<N>) -> Offer {
+  Offer { column: @columns[at], net: @costs[at].int() - prices.at(@columns[at]) }
+}
+
+// A limit for the row's next scan that still lets it fill a list, if this list shows one.
+pub fn Shortlist.next_limit(self, prices: Prices<N>) -> Int? {
+  if @size < capacity / 2 { return none }
+  var worst = Int.min_value()
+  for at in 0..@size { worst = max(worst, @offer(at, prices).net) }
+  worst + 1
+}
+
+// The listed column with the least net, and the least net of the others.
+pub data Choice { best: Offer, second: Int }
+
+// A net that's missing, because the list is too short, is Int.max_value().
+pub inline fn Shortlist.choose(self, prices: Prices<N>) -> Choice {
+  var best = Int.max_value(), second = Int.max_value(), column: Size = 0
+  for at in 0..@size {
+    offer = @offer(at, prices)
+    second = min(second, max(best, offer.net))
+    column = if offer.net < best { offer.column } else { column }
+    best = min(best, offer.net)
+  }
+
+  Choice { best: Offer { column, net: best }, second }
+}

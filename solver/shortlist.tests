@@ -1,0 +1,43 @@
+import random
+import ../model/problem { Pair }
+import ../tests/samples { Scale, random_problem }
+import ./lineup { Lineup }
+
+type Count = Int where 0 <= it <= 400
+
+test "a scan lists the least nets, and bounds the rest" (seed: u64, scale: Scale, count: Count) {
+  problem = random_problem(seed, scale, 2, count)
+  grid = Grid<Int>.new(problem, Lineup(problem, :left), Lineup(problem, :right))
+  source: Costs<Int> = if each(true, false) {
+    :stored(Table<Int>.new(grid))
+  } else {
+    :computed(grid)
+  }
+
+  var rng = random.new(seed)
+  prices = Prices<Int>.new(List.filled_by(count, _ => rng.below(scale.spread)))
+  limit = each(0, scale.max_penalty)
+
+  var plain = List<Offer>()
+  for right in 0..count {
+    net = problem.cost(Pair { left: 1, right }) - prices.at(right)
+    if problem.allows(Pair { left: 1, right }) and net < limit {
+      plain.push(Offer { column: right, net })
+    }
+  }
+
+  expect source.offers_below(1, prices, limit) == plain
+
+  list = Shortlist<Int>.scan(source, 1, prices, limit)
+  listed = List.filled_by(list.size, at => list.offer(at, prices))
+  bound = list.bound else panic("a scan gives a bound")
+  expect listed.all(offer => plain.has(offer) and offer.net <= bound)
+  expect plain.all(offer => listed.count(other => other == offer) == 1 or offer.net >= bound)
+  expect bound <= limit and list.size >= min(plain.size, fewest_lanes)
+
+  // A poor choice would only slow the auction down, so no test of its answers would notice one.
+  nets = plain.map(offer => offer.net).sorted() + [Int.max_value(), Int.max_value()]
+  choice = list.choose(prices)
+  expect choice.best.net == nets[0] and choice.second == nets[1]
+  expect plain.is_empty() or plain.has(choice.best)
+}
