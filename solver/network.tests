@@ -1,0 +1,37 @@
+type Node = u32 where it < 8
+
+const node_count = 8
+
+// A ring of long edges comes first, so that every node can reach every other.
+fn edges_of(drawn: [(Node, Node, u8)]) -> List<Edge> {
+  ring = List.filled_by(node_count, at => {
+    Edge { from: u32(at), to: u32((at + 1) % node_count), length: 100 }
+  })
+
+  ring + drawn.map(((from, to, length)) => Edge { from, to, length: length % 20 })
+}
+
+fn expect_plain_distances(network: Network, edges: [Edge]) {
+  for source in 0..node_count {
+    var distances = List.filled(node_count, 1_000_000)
+    distances[source] = 0
+    for _ in 0..node_count {
+      for edge in edges {
+        distances[edge.to] = min(distances[edge.to], distances[edge.from] + edge.length)
+      }
+    }
+
+    expect network.distances_from(source) == distances
+  }
+}
+
+test "distances are exact from any landmarks" (
+  first: List<(Node, Node, u8)>,
+  later: List<(Node, Node, u8)>,
+  marks: (Node, Node),
+) {
+  network = Network(node_count, edges_of(first), [Int(marks.0)])
+  expect_plain_distances(network, edges_of(first))
+  extended = network.extended(copy edges_of(later)[node_count..], [Int(marks.1)])
+  expect_plain_distances(extended, edges_of(first + later))
+}
