@@ -1,142 +1,198 @@
 // The extra cost of forcing a pair: how much the best total rises if that pair has to be made.
 //
-// It has two parts. One is the amount by which the pair costs more than its two prices. The other
-// is the repair, which looks after the two partners that the pair has left behind. Either one chain
-// of swaps leads from one of them to the other, or each has a chain of its own.
+// It has two parts. One is the pair's *slack*, which is how much more it costs than its two prices.
+// The other is the repair, which looks after the two partners that the pair has left behind.
+//
+// The repair is a distance in a network. Each right item is a node, along with its partner, and one
+// more node stands for being left over. An edge hands one node's right item to another node's left
+// item, and is as long as their slack. An item's slack with being left over is its penalty less its
+// price. So a path from the forced left item to the forced right one is a chain of swaps.
 
 import parallel
 import ../model/checker { Answer, Flaw, check }
 import ../model/problem { Pair, Problem }
-import ./lane { Lane, can_hold }
-import ./party { Party }
-import ./paths { Paths }
-import ./savings { Savings }
+import ./grid { Grid }
+import ./lane { Lane, is_narrow }
+import ./lineup { Lineup, block_size }
+import ./network { Edge, Network }
+import ./prices { Prices }
+import ./shortlist { Costs, Offer, Shortlist, each_below }
 
-// It holds a full cost table, so drop it when you've asked what you need.
-pub type ExtraCosts { problem: Problem, answer: Answer, repairs: AnyRepairs }
+// Each landmark adds a little to the time of every question.
+const most_landmarks = 16
 
-type AnyRepairs = narrow(Repairs<i32>) | wide(Repairs<Int>)
+pub type ExtraCosts { left_count: Size, right_count: Size, extras: AnyExtras }
+
+type AnyExtras = narrow(Extras<i32>) | wide(Extras<Int>)
 
 // Fails unless the answer passes the checker, since the extra costs are worked out from its prices.
-pub fn ExtraCosts.new(take problem: Problem, take answer: Answer) -> ExtraCosts fails Flaw {
+pub fn ExtraCosts.new(problem: Problem, answer: Answer) -> ExtraCosts fails Flaw {
   check(problem, answer)
-  repairs: AnyRepairs = if can_hold<i32>(problem.saving_bound) {
-    :narrow(Repairs<i32>.new(problem, answer))
+  extras: AnyExtras = if is_narrow(problem) {
+    :narrow(Extras<i32>.new(problem, answer))
   } else {
-    :wide(Repairs<Int>.new(problem, answer))
+    :wide(Extras<Int>.new(problem, answer))
   }
 
-  ExtraCosts { problem, answer, repairs }
+  ExtraCosts { left_count: problem.left.size, right_count: problem.right.size, extras }
 }
 
 // Returns none if the pair isn't allowed, and 0 if some cheapest pairing has it. This takes as long
 // as `of_left`, so use that to ask about several partners for one item.
 pub fn ExtraCosts.of_pair(self, pair: Pair) -> Int? {
-  require pair.left < @problem.left.size, pair.right < @problem.right.size
+  require pair.left < @left_count, pair.right < @right_count
 
   @of_left(pair.left)[pair.right]
 }
 
-// The extra cost of giving this left item each of the right items. It scans the table at most once.
+// The extra cost of giving this left item each of the right items.
 pub fn ExtraCosts.of_left(self, left: Size) -> List<Int?> {
-  require left < @problem.left.size
+  require left < @left_count
 
-  repairs = match @repairs {
+  match @extras {
     :narrow(narrow) => narrow.of_left(left)
     :wide(wide) => wide.of_left(left)
   }
-
-  List.filled_by(repairs.size, right => {
-    pair = Pair { left, right }
-    if not @problem.allows(pair) { return none }
-    prices = @answer.left_prices[left] + @answer.right_prices[right]
-    some(@problem.cost(pair) - prices + repairs[right])
-  })
 }
 
 // The extra cost of every pair, as a row for each left item.
 pub fn ExtraCosts.all(self) -> List<List<Int?>> {
-  parallel.filled_by(@problem.left.size, left => @of_left(left))
+  parallel.filled_by(@left_count, left => @of_left(left))
 }
 
-// The rows are the right items. So one search, from a left item's old partner, finds the repair for
-// every new partner that it could be given.
-type Repairs<N: Lane> {
-  savings: Savings<N>,
-  rights: Party<N>,
-  lefts: Party<N>,
-  // For each paired left item, the cheapest chain of its own if it loses its partner. That chain
-  // brings in a right leftover, or ends by making a left one.
-  refills: List<N>,
+type Extras<N: Lane> { slacks: Slacks<N>, repairs: Network }
+
+fn Extras.new(problem: Problem, answer: Answer) -> Extras<N> {
+  slacks = Slacks<N>.new(problem, answer)
+  Extras { repairs: slacks.network(problem), slacks }
 }
 
-fn Repairs.new(problem: Problem, answer: Answer) -> Repairs<N> {
-  var repairs = Repairs {
-    savings: Savings<N>.new(problem, :right),
-    rights: Party<N>.of_answer(problem, answer, :right),
-    lefts: Party<N>.of_answer(problem, answer, :left),
-    refills: [],
+simd fn Extras.of_left(self, left: Size) -> List<Int?> {
+  row = @slacks.rows.places[left]
+  own_price = @slacks.row_prices[row]
+  repairs = @repairs.distances_from(@slacks.nodes[row])
+  var extras = List<Int?>.filled(@slacks.prices.size, none)
+  @slacks.costs.each_block(row, @slacks.prices, N.barred, (block, costs) => {
+    nets = @slacks.prices.nets(block, costs)
+    each_below(nets, N.barred, 0, k => {
+      column = block * block_size + k
+      extras[@slacks.columns.items[column]] = nets[k].int() - own_price + repairs[column]
+    })
+  })
+
+  extras
+}
+
+// The rows are the left items. A column's node is its place, and the leftovers' node comes last.
+type Slacks<N: Lane> {
+  rows: Lineup,
+  columns: Lineup,
+  costs: Costs<N>,
+  prices: Prices<N>,
+  row_prices: List<Int>,
+  // Each row's node.
+  nodes: List<Size>,
+}
+
+fn Slacks.new(problem: Problem, answer: Answer) -> Slacks<N> {
+  (rows, columns) = Lineup.both(problem, :left)
+  var nodes = List<Size>.filled(rows.items.size, columns.items.size)
+  for pair in answer.pairs { nodes[rows.places[pair.left]] = columns.places[pair.right] }
+  Slacks {
+    costs: :computed(Grid<N>.new(problem, rows, columns)),
+    prices: Prices<N>.new(columns.items.map(item => N.from_int(answer.right_prices[item]))),
+    row_prices: rows.items.map(item => answer.left_prices[item]),
+    rows,
+    columns,
+    nodes,
+  }
+}
+
+// A network that has the same distances as the one with every edge. It starts from each row's
+// shortlist, and then adds each edge that's shorter than the way through the row's nearest
+// landmark.
+fn Slacks.network(self, problem: Problem) -> Network {
+  var edges = @leftover_edges(problem), pending = List<Size>.filled_by(@nodes.size, row => row)
+  lists = parallel.map(pending, row => Shortlist<N>.scan(@costs, row, @prices, N.barred))
+  for row, list in lists {
+    for at in 0..list.size { edges.push(@edge(row, list.offer(at, @prices))) }
   }
 
-  repairs.refills = repairs.find_refills()
-  repairs
-}
-
-// Follows all of those chains backward at once, from every place where one can end.
-fn Repairs.find_refills(self) -> List<N> {
-  var paths = Paths.among_paired(@lefts)
-
-  // Making a left item a leftover costs its share, as would pairing it with a row of zeros.
-  var nearest = paths.scan(0, 0, List<N>.filled(@lefts.size(), 0), @lefts.shares)
-  for right, partner in @rights.partners {
-    if partner is none {
-      nearest = paths.scan(right, 0, @savings.row(right), @lefts.shares)
-    }
-  }
-
-  _ = @settle_all(edit paths, nearest)
-  copy paths.distances
-}
-
-// The repair for forcing this left item on each of the right items.
-fn Repairs.of_left(self, left: Size) -> List<Int> {
-  root = @lefts.partners[left]
-    else return @rights.partners.map(partner => if partner is some(other) {
-      @refills[other].int()
-    } else {
-      0
+  var network = Network(@prices.size + 1, edges, [@prices.size] + @nodes_among(pending, 1))
+  while not pending.is_empty() {
+    // Rows that have more such edges than a list holds are given landmarks nearer to them, for as
+    // long as that seems worth it.
+    is_last = network.landmarks.size >= most_landmarks or pending.size * 64 <= @nodes.size
+    detours = network.landmarks.map(mark => {
+      Prices<N>.new(
+        List.filled_by(@prices.size, at => N.from_int(@prices.at(at) + mark.inward[at]))
+      )
     })
 
-  // The search leaves out the root's share, as the Hungarian method's does, to fit in a lane.
-  var paths = Paths.among_paired(@lefts)
-  first = paths.scan(root, 0, @savings.row(root), @lefts.shares)
-  var exit = @settle_all(edit paths, first)
-  for other, partner in @lefts.partners {
-    if partner is none { exit = min(exit, paths.distances[other]) }
-  }
-
-  @rights.partners.map(partner => {
-    chains = if partner is some(other) {
-      min(paths.distances[other], exit + @refills[other])
-    } else {
-      exit
+    found = parallel.map(pending, row => @shortcuts(row, network, detours, is_last))
+    var shortcuts = List<Edge>(), crowded = List<Size>()
+    for at, (more, is_complete) in found {
+      shortcuts.extend(more)
+      if not is_complete { crowded.push(pending[at]) }
     }
 
-    @rights.shares[root].int() + chains.int()
-  })
-}
-
-// Runs a search to its end. It returns the least distance at which a row that it passed could
-// become a leftover, or 0 if that's less, which stands for the root becoming one.
-fn Repairs.settle_all(self, edit paths: Paths<N>, first: Size?) -> N {
-  var nearest = first, exit: N = 0
-  while nearest is some(left) {
-    paths.settle(left)
-    right = @lefts.partners[left] else panic("the search only returns paired columns")
-    start = paths.distances[left] + @rights.shares[right]
-    exit = min(exit, start)
-    nearest = paths.scan(right, start, @savings.row(right), @lefts.shares)
+    count = if crowded.size * 64 <= @nodes.size { 0 } else { network.landmarks.size }
+    network = network.extended(shortcuts, @nodes_among(crowded, count))
+    pending = crowded
   }
 
-  exit
+  network
+}
+
+// Edges into this row that beat its nearest landmark, and whether that's all of them. `detours` has
+// each column's price plus its distance to each landmark.
+fn Slacks.shortcuts(
+  self,
+  row: Size,
+  network: Network,
+  detours: [Prices<N>],
+  needs_all: Bool,
+) -> (List<Edge>, Bool) {
+  nearest = network.nearest_landmark(@nodes[row])
+  mark = network.landmarks[nearest]
+  limit = N.from_int(@row_prices[row] + mark.outward[@nodes[row]])
+  var offers = List<Offer>(), is_complete = true
+  if needs_all {
+    offers = @costs.offers_below(row, detours[nearest], limit)
+  } else {
+    list = Shortlist<N>.scan(@costs, row, detours[nearest], limit)
+    offers = List.filled_by(list.size, at => list.offer(at, detours[nearest]))
+    is_complete = list.bound == limit.int()
+  }
+
+  (
+    offers.map(offer => @edge(row, Offer { ..offer, net: offer.net + mark.inward[offer.column] })),
+    is_complete,
+  )
+}
+
+fn Slacks.edge(self, row: Size, offer: Offer) -> Edge {
+  Edge { from: u32(offer.column), to: u32(@nodes[row]), length: offer.net - @row_prices[row] }
+}
+
+fn Slacks.leftover_edges(self, problem: Problem) -> List<Edge> {
+  leftovers = u32(@prices.size)
+  var lengths = List.filled(@prices.size + 1, 0), edges = List<Edge>()
+  for row, item in @rows.items {
+    lengths[@nodes[row]] = problem.left[item].penalty - @row_prices[row]
+  }
+
+  for column, item in @columns.items {
+    slack = problem.right[item].penalty - @prices.at(column)
+    edges.push(Edge { from: u32(column), to: leftovers, length: slack })
+    edges.push(Edge { from: leftovers, to: u32(column), length: lengths[column] })
+  }
+
+  edges
+}
+
+// The nodes of up to this many of the rows, evenly spread.
+fn Slacks.nodes_among(self, rows: [Size], most: Size) -> List<Size> {
+  count = min(most, rows.size)
+  List.filled_by(count, at => @nodes[rows[(2 * at + 1) * rows.size / (2 * count)]])
 }

@@ -1,6 +1,7 @@
 // The order that the solver keeps one list in. Items that are alike share a block, so that a scan
 // can pass over a whole block that's too dear. Any order gives the same total.
 
+import parallel
 import ../model/problem { Item, Measure, Problem, Side, Term }
 
 // A block of 32-bit numbers fills eight AVX-512 registers.
@@ -25,6 +26,11 @@ pub fn Lineup.new(problem: Problem, side: Side) -> Lineup {
   var places = List<Size>.filled(count, 0)
   for place, item in items { places[item] = place }
   Lineup { side, items, places }
+}
+
+// This side's lineup, and then the other's.
+pub fn Lineup.both(problem: Problem, side: Side) -> (Lineup, Lineup) {
+  parallel.both_complete(() => Lineup(problem, side), () => Lineup(problem, side.other()))
 }
 
 // Something about each item, by place.

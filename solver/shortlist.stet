@@ -18,7 +18,7 @@ const most_lanes = 28
 // Where a row's costs come from.
 pub type Costs<N: Lane> = stored(Table<N>) | computed(Grid<N>)
 
-inline fn Costs.each_block(
+pub inline fn Costs.each_block(
   self,
   row: Size,
   prices: Prices<N>,
@@ -117,7 +117,13 @@ inline fn Shortlist.add(edit self, column: Size, net: N, edit bound: N) {
 // Bisects for a bound that enough lanes are below, or returns the limit if too few are below that.
 inline fn choose_bound<N: Lane>(least: [N; block_size], limit: N) -> N {
   if count_below(least, limit) <= most_lanes { return limit }
-  var low = least_of(least).int(), high = limit.int()
+  lowest = least_of(least)
+  var highest = lowest
+  for k in 0..block_size {
+    highest = max(highest, if least[k] < limit { least[k] } else { lowest })
+  }
+
+  var low = lowest.int(), high = highest.int() + 1
   while high - low > 1 {
     middle = low + (high - low) / 2
     count = count_below(least, N.from_int(middle))
@@ -134,7 +140,7 @@ inline fn count_below<N: Lane>(numbers: [N; block_size], limit: N) -> Int {
 }
 
 // Passes `visit` each position whose number is below the limit. Each half starts at `first`.
-inline fn each_below<N: Lane>(numbers: [N; block_size], limit: N, first: Int, visit: fn(Size)) {
+pub inline fn each_below<N: Lane>(numbers: [N; block_size], limit: N, first: Int, visit: fn(Size)) {
   for half in 0..block_size / 64 {
     var mask = masks.bitmask_x64(k => numbers[64 * half + k] < limit).rotate_right(first)
     while mask != 0 {

@@ -16,7 +16,7 @@ test "a scan lists the least nets, and bounds the rest" (seed: u64, scale: Scale
 
   var rng = random.new(seed)
   prices = Prices<Int>.new(List.filled_by(count, _ => rng.below(scale.spread)))
-  limit = each(0, scale.max_penalty)
+  limit = each(0, scale.max_penalty, Int.max_value())
 
   var plain = List<Offer>()
   for right in 0..count {
