@@ -1,102 +1,132 @@
-// Estimates the shares by an auction, to give the Hungarian method a good start.
+// Estimates the prices by an auction, to give the Hungarian method a good start.
 //
-// When many items want the same partners, the Hungarian method scans most of the table for each
-// row that it takes in. From nearly right shares it scans only a few rows. It finds the best
-// pairing from any shares, so nothing here decides an answer's total.
+// When many items want the same partners, the Hungarian method visits most of the rows for each one
+// that it takes in. From nearly right prices it visits only a few. It finds the best pairing from
+// any prices, so nothing here decides an answer's total.
 
 import ./lane { Lane }
 import ./party { Party }
-import ./savings { Savings }
+import ../model/problem { Problem }
 
 // Each round's step is this many times smaller than the last one's.
-const step_ratio = 5
+const step_ratio = 6
 
-// A bid finds the best block of this many cells, and then looks for the cell in it.
-const block_size = 256
+// A round leaves prices up to a few steps too low, so the next one starts this many steps higher.
+const rebound_steps = 2
 
-// Leaves an estimate in every item's share, and nobody with a partner.
-pub fn estimate_shares<N: Lane>(
-  by_row: Savings<N>,
-  by_column: Savings<N>,
-  edit rows: Party<N>,
-  edit columns: Party<N>,
-) {
-  var step = by_row.largest().int()
-  loop {
-    decreases step
+// Bidders whose lists have run out wait until there are this many, and then scan on all cores.
+const batch_size = 256
 
-    rows.partners.fill(none)
-    columns.partners.fill(none)
-    if step <= 1 { return }
+// The first round takes this many bids for each item, unless its step is too small.
+const usual_bids = 12
+
+// Leaves an estimate in every column's price, and a pairing that's nearly the best.
+pub fn estimate_prices<N: Lane>(problem: Problem, edit rows: Party<N>, edit columns: Party<N>) {
+  // Prices usually move about as far as costs differ. But if some items with large penalties have
+  // to be left over, they have much further to go, and the step grows until they get there.
+  longest_step = max(problem.saving_bound, 1)
+  var step = max(min(problem.cost_bound, longest_step) / 8, 1), bidders = everyone(rows)
+  run_bids(step, edit bidders, edit rows, edit columns, usual_bids * rows.size())
+  while not bidders.is_empty() {
+    step = min(step * step_ratio, longest_step)
+    run_bids(step, edit bidders, edit rows, edit columns, rows.size())
+  }
+
+  while step > 1 {
+    rebound(rebound_steps * step, edit rows, edit columns)
     step = step.ceil_div(step_ratio)
 
-    // Every row bids, which raises the columns' shares. Any share at all makes a row a bidder. Then
-    // the columns that nobody took bid for rows, which brings down the shares that are too high.
-    rows.shares.fill(N.from_int(1))
-    run_bids(N.from_int(step), by_row, edit rows, edit columns)
-    run_bids(N.from_int(step), by_column, edit columns, edit rows)
-  }
-}
-
-// Lets the bidders outbid each other, until each has a partner or has given up its whole share.
-fn run_bids<N: Lane>(step: N, savings: Savings<N>, edit bidders: Party<N>, edit lots: Party<N>) {
-  for first in 0..bidders.size() {
-    var bidder = first
-    while bidders.has_unearned_share(bidder) {
-      row = savings.row(bidder)
-      choice = choose(row, lots.shares) else {
-        bidders.shares[bidder] = 0
-        break
-      }
-
-      // The bidder keeps a step less than it could get elsewhere, so that every bid makes progress.
-      bidders.shares[bidder] = max(choice.second - step, 0)
-      lots.shares[choice.lot] = row[choice.lot] - bidders.shares[bidder]
-      bidders.partners[bidder] = choice.lot
-
-      // Whoever has lost the lot bids next.
-      bidder = replace(edit lots.partners[choice.lot], bidder) else break
-      bidders.partners[bidder] = none
+    // Every row bids, which lowers the columns' prices. Then the columns that nobody took bid for
+    // rows, which brings up the prices that are too low.
+    bidders = everyone(rows)
+    run_bids(step, edit bidders, edit rows, edit columns)
+    for column in columns.underpriced() { bidders.push_back(column) }
+    if not bidders.is_empty() {
+      columns.forget_bounds()
+      run_bids(step, edit bidders, edit columns, edit rows)
+      rows.forget_bounds()
     }
   }
 }
 
-// The lot that leaves a bidder the most, and the most that it could keep without that lot.
-data Choice<N: Lane> { lot: Size, second: N }
-
-// Returns none if no lot would leave the bidder anything.
-simd fn choose<N: Lane>(savings: [N], shares: [N]) -> Choice<N>? {
-  var best: N = 0, second: N = 0, from: Size = 0
-  for start in 0..savings.size by block_size {
-    end = min(start + block_size, savings.size)
-    most = most_kept(savings[start..end], shares[start..end])
-    second = max(second, min(best, most))
-    if most > best { (best, from) = (most, start) }
+// Neighbors want the same partners, so this goes in strides, to keep them in separate batches.
+fn everyone<N: Lane>(party: Party<N>) -> Deque<Size> {
+  var bidders = Deque<Size>()
+  stride = party.size().ceil_div(batch_size)
+  for first in 0..stride {
+    for bidder in first..party.size() by stride { bidders.push_back(bidder) }
   }
 
-  if best == 0 { return none }
-  to = min(from + block_size, savings.size)
-  lot = from + find_kept(best, savings[from..to], shares[from..to])
-  before = most_kept(savings[from..lot], shares[from..lot])
-  after = most_kept(savings[lot + 1..to], shares[lot + 1..to])
-  Choice { lot, second: max(second, max(before, after)) }
+  bidders
 }
 
-// The most that a bidder could keep with one of these lots, or 0.
-inline fn most_kept<N: Lane>(savings: [N], shares: [N]) -> N {
-  require shares.size == savings.size
-
-  var most: N = 0
-  for at, saving in savings { most = max(most, saving.minus(shares[at])) }
-  most
-}
-
-inline fn find_kept<N: Lane>(kept: N, savings: [N], shares: [N]) -> Size {
-  require shares.size == savings.size
-
-  for at, saving in savings {
-    if saving.minus(shares[at]) == kept { return at }
+// Breaks up the pairs, and raises each column's price by this much or up to its penalty.
+fn rebound<N: Lane>(rise: Int, edit rows: Party<N>, edit columns: Party<N>) {
+  rows.partners.fill(none)
+  columns.partners.fill(none)
+  for column in 0..columns.size() {
+    columns.prices.set(column, min(columns.prices.at(column) + rise, columns.penalty(column)))
   }
 
-  panic("the most that a block leaves comes from one of its lots")
+  for edit list in rows.lists { list.bound = list.bound.map(bound => bound - rise) }
+}
+
+// Lets those in the queue outbid each other, until each has a partner or would rather be left over.
+// If that takes more than `most_bids`, it stops, with the rest still in the queue.
+fn run_bids<N: Lane>(
+  step: Int,
+  edit queue: Deque<Size>,
+  edit bidders: Party<N>,
+  edit lots: Party<N>,
+  most_bids: Int = Int.max_value(),
+) {
+  var waiting = List<Size>(), bids = 0
+  while not queue.is_empty() and bids < most_bids {
+    while waiting.size < batch_size and bids < most_bids and queue.pop_front() is some(bidder) {
+      if queue.get(2) is some(soon) { bidders.lists.prefetch(soon) }
+      match bid(bidder, step, edit bidders, edit lots) {
+        :done => {}
+        :outbid(loser) => {
+          queue.push_back(loser)
+          bids += 1
+        }
+        :needs_scan => waiting.push(bidder)
+      }
+    }
+
+    lots.prices.tighten()
+    bidders.rescan_all(waiting, lots.prices)
+    for bidder in waiting { queue.push_front(bidder) }
+    waiting.clear()
+  }
+}
+
+type Outcome = done | outbid(Size) | needs_scan
+
+inline fn bid<N: Lane>(
+  bidder: Size,
+  step: Int,
+  edit bidders: Party<N>,
+  edit lots: Party<N>,
+) -> Outcome {
+  bound = bidders.lists[bidder].bound else return :needs_scan
+  choice = bidders.lists[bidder].choose(lots.prices)
+  penalty = bidders.penalty(bidder)
+  if choice.best.net >= penalty {
+    if bound < penalty { return :needs_scan }
+    bidders.prices.set(bidder, penalty)
+    return :done
+  }
+
+  if choice.best.net >= bound + step { return :needs_scan }
+
+  // The bidder takes on a step more than it would elsewhere, so that every bid makes progress.
+  price = min(min(choice.second, bound) + step, penalty)
+  lot = choice.best.column
+  bidders.prices.set(bidder, price)
+  lots.prices.set(lot, lots.prices.at(lot) - (price - choice.best.net))
+  bidders.partners[bidder] = u32(lot)
+  loser = replace(edit lots.partners[lot], u32(bidder)) else return :done
+  bidders.partners[loser] = none
+  if bidders.is_underpriced(loser) { :outbid(loser) } else { :done }
 }

@@ -1,93 +1,189 @@
 // The Hungarian method. It takes in one row at a time, along the cheapest chain of swaps, and
-// adjusts the shares so that the rows it has taken in are paired in the best way.
+// adjusts the prices so that the rows it has taken in are paired in the best way.
+//
+// It finds each chain by Dijkstra's search. A step from a row to a column is as long as their cost
+// is above their two prices, and from a column the search moves on to its partner for nothing. A
+// row offers its shortlist first, and is scanned in full if the search gets as far as its bound.
 
 import ./lane { Lane }
 import ./party { Party }
-import ./paths { Paths }
-import ./savings { Savings }
+import ./shortlist { Offer }
 
-// Takes in every row, starting with no pairs and any shares. It gives up and returns false if the
-// rows so far have needed more than `patience` scans each.
-pub fn add_rows<N: Lane>(
-  savings: Savings<N>,
-  edit rows: Party<N>,
-  edit columns: Party<N>,
-  patience: Size? = none,
-) -> Bool {
-  var paths = Paths.new(columns), scans = 0
-  for row in 0..rows.size() {
-    add_row(row, savings, edit rows, edit columns, edit paths)
-    scans += paths.settled.size
-    if patience is some(limit) and scans > limit * (row + 1) { return false }
-  }
+// Finds the best pairing, from any pairs and any columns' prices that are at most their penalties.
+pub fn finish<N: Lane>(edit rows: Party<N>, edit columns: Party<N>) {
+  columns.prices.tighten()
+  unsure = List<Size>.filled_by(rows.size(), row => row).filter(row => {
+    list = rows.lists[row]
+    bound = list.bound else return true
+    bound < min(list.choose(columns.prices).best.net, rows.penalty(row))
+  })
 
-  true
+  rows.rescan_all(unsure, columns.prices)
+  add_rows(keep_best_pairs(edit rows, edit columns), edit rows, edit columns)
+
+  // The estimate may have lowered the price of a column that's now a leftover.
+  underpriced = columns.underpriced()
+  if underpriced.is_empty() { return }
+  rows.prices.tighten()
+  columns.forget_bounds()
+  columns.rescan_all(underpriced, rows.prices)
+  add_rows(underpriced, edit columns, edit rows)
 }
 
-// Takes in again each row that has a share but no partner. The columns must have no such item.
-pub fn mend_rows<N: Lane>(savings: Savings<N>, edit rows: Party<N>, edit columns: Party<N>) {
-  var paths = Paths.new(columns)
+// Breaks up each pair whose row would do better elsewhere, and returns the rows that are in none.
+// Each row's list has to include its least net.
+fn keep_best_pairs<N: Lane>(edit rows: Party<N>, edit columns: Party<N>) -> List<Size> {
+  var unpaired = List<Size>()
   for row in 0..rows.size() {
-    if rows.has_unearned_share(row) { add_row(row, savings, edit rows, edit columns, edit paths) }
+    if rows.partners[row] is some(column) {
+      least = rows.lists[row].choose(columns.prices).best.net
+      if rows.lists[row].has(Offer { column, net: least }, columns.prices)
+          and least < rows.penalty(row) {
+        rows.prices.set(row, least)
+        continue
+      }
+
+      rows.partners[row] = none
+      columns.partners[column] = none
+    }
+
+    unpaired.push(row)
+  }
+
+  unpaired
+}
+
+// Takes in these rows, which have no partners.
+fn add_rows<N: Lane>(roots: [Size], edit rows: Party<N>, edit columns: Party<N>) {
+  var search = Search.new(columns.size())
+  for root in roots {
+    search.run(root, edit rows, columns)
+    search.apply(root, edit rows, edit columns)
   }
 }
 
-// Takes in a row that has no partner. Its chain of swaps ends either at a column that had no
-// partner, or with a row that becomes a leftover, which may be this one.
-fn add_row<N: Lane>(
-  root: Size,
-  savings: Savings<N>,
-  edit rows: Party<N>,
-  edit columns: Party<N>,
-  edit paths: Paths<N>,
+// A chain of swaps ends either at a column that had no partner, or with a row that becomes a
+// leftover, which may be its root.
+type End = free_column(Size) | leftover(Size)
+
+// Something for the search to do once it has gone this far: to settle a column, or to scan a row.
+data Event { distance: Int, place: u32, is_scan: Bool }
+
+// A column wins a tie, since it may end the search before the scan is needed.
+fn is_sooner(a: Event, b: Event) -> Bool {
+  a.distance < b.distance or (a.distance == b.distance and b.is_scan and not a.is_scan)
+}
+
+const unreached = Int.max_value()
+
+type Search {
+  // For each column, the shortest path so far, and the row that it came from.
+  distances: List<Int>,
+  via: List<u32>,
+  reached: List<Size> = [],
+  settled: List<Size> = [],
+  events: Heap<Event> = Heap(),
+  // The nearest end so far.
+  end: End = :leftover(0),
+  end_distance: Int = unreached,
+}
+
+fn Search.new(column_count: Size) -> Search {
+  Search { distances: List.filled(column_count, unreached), via: List<u32>.filled(column_count, 0) }
+}
+
+fn Search.run<N: Lane>(edit self, root: Size, edit rows: Party<N>, columns: Party<N>) {
+  @end_distance = unreached
+  @visit(root, rows, columns)
+  while @events.pop(is_sooner) is some(event) and event.distance < @end_distance {
+    if event.is_scan {
+      @scan(event.place, edit rows, columns)
+    } else if event.distance == @distances[event.place] {
+      @settled.push(event.place)
+      row = columns.partners[event.place] else panic("a free column is an end, and not an event")
+      @visit(row, rows, columns)
+    }
+  }
+}
+
+// What the search adds to a row's net to get a column's distance. The root counts its own price as
+// 0, so the distance to the end is the price that it should have.
+fn Search.start_of<N: Lane>(self, row: Size, rows: Party<N>) -> Int {
+  column = rows.partners[row] else return 0
+  @distances[column] - rows.prices.at(row)
+}
+
+fn Search.visit<N: Lane>(edit self, row: Size, rows: Party<N>, columns: Party<N>) {
+  start = @start_of(row, rows)
+
+  // The leftover wins a tie with this row's offers, so no pair is made that saves nothing.
+  if start + rows.penalty(row) < @end_distance {
+    (@end, @end_distance) = (:leftover(row), start + rows.penalty(row))
+  }
+
+  list = rows.lists[row]
+  for at in 0..list.size { @follow(row, start, list.offer(at, columns.prices), columns) }
+  due = if list.bound is some(bound) { start + bound } else { Int.min_value() }
+  if due < @end_distance {
+    @events.push(Event { distance: due, place: u32(row), is_scan: true }, is_sooner)
+  }
+}
+
+// Renews the row's list. If that doesn't raise its bound, this follows every offer that could
+// matter.
+fn Search.scan<N: Lane>(edit self, row: Size, edit rows: Party<N>, columns: Party<N>) {
+  stale = rows.lists[row].bound else Int.min_value()
+  rows.rescan(row, columns.prices)
+  if rows.lists[row].bound is some(bound) and bound > stale { return @visit(row, rows, columns) }
+
+  start = @start_of(row, rows)
+  for offer in rows.costs.offers_below(row, columns.prices, N.from_int(@end_distance - start)) {
+    @follow(row, start, offer, columns)
+  }
+}
+
+inline fn Search.follow<N: Lane>(
+  edit self,
+  row: Size,
+  start: Int,
+  offer: Offer,
+  columns: Party<N>,
 ) {
-  // The root starts with no share, so distances are negative until nothing is left to gain.
-  rows.shares[root] = 0
-  paths.restart()
-  end = find_chain(root, savings, rows, columns, edit paths)
+  distance = start + offer.net
+  if distance >= @end_distance or distance >= @distances[offer.column] { return }
+  if @distances[offer.column] == unreached { @reached.push(offer.column) }
+  @distances[offer.column] = distance
+  @via[offer.column] = u32(row)
+  if columns.partners[offer.column] is none {
+    (@end, @end_distance) = (:free_column(offer.column), distance)
+  } else {
+    @events.push(Event { distance, place: u32(offer.column), is_scan: false }, is_sooner)
+  }
+}
 
-  rows.shares[root] -= end.distance
-  for column in paths.settled {
-    change = end.distance - paths.distances[column]
-    columns.shares[column] += change
-    if columns.partners[column] is some(row) { rows.shares[row] -= change }
+// Moves the prices so that each step of the chain has no length, makes its swaps, and gets ready
+// for the next search.
+fn Search.apply<N: Lane>(edit self, root: Size, edit rows: Party<N>, edit columns: Party<N>) {
+  rows.prices.set(root, @end_distance)
+  for column in @settled {
+    change = @end_distance - @distances[column]
+    columns.prices.set(column, columns.prices.at(column) - change)
+    if columns.partners[column] is some(row) { rows.prices.set(row, rows.prices.at(row) + change) }
   }
 
-  var vacant = match end.kind {
-    :free_column(column) => some(column)
+  var vacant = match @end {
+    :free_column(column) => some(u32(column))
     :leftover(row) => rows.partners[row].take()
   }
 
   while vacant is some(column) {
-    row = paths.row_before(column)
+    row = @via[column]
     columns.partners[column] = row
     vacant = replace(edit rows.partners[row], column)
   }
-}
 
-type EndKind = free_column(Size) | leftover(Size)
-data ChainEnd<N: Lane> { kind: EndKind, distance: N }
-
-fn find_chain<N: Lane>(
-  root: Size,
-  savings: Savings<N>,
-  rows: Party<N>,
-  columns: Party<N>,
-  edit paths: Paths<N>,
-) -> ChainEnd<N> {
-  var row = root, start: N = 0
-  var exit = ChainEnd { kind: :leftover(root), distance: start }
-  loop {
-    column = paths.scan(row, start, savings.row(row), columns.shares) else return exit
-    distance = paths.distances[column]
-
-    // A cell of 0 is never nearer than leaving its row over. So by letting the leftover win a tie,
-    // this keeps forbidden pairs out of every chain.
-    if exit.distance <= distance { return exit }
-
-    paths.settle(column)
-    row = columns.partners[column] else return ChainEnd { kind: :free_column(column), distance }
-    start = distance + rows.shares[row]
-    if start < exit.distance { exit = ChainEnd { kind: :leftover(row), distance: start } }
-  }
+  for column in @reached { @distances[column] = unreached }
+  @reached.clear()
+  @settled.clear()
+  @events.clear()
 }

@@ -1,13 +1,9 @@
-// The integer types that the solver's vector loops run on. Those loops wait on memory, so a
-// problem whose savings fit in 32 bits is solved about twice as fast with i32 as with Int.
+// The integer types that the solver's vector loops run on. A problem whose numbers
+// fit in 32 bits is solved about twice as fast with i32 as with Int.
 
 import ../model/problem { Item, Problem, Side }
 
 pub trait Lane: Number + Owned {
-  // More than four times the largest saving that's kept in this type. The solver's largest number
-  // is less than three times this, so nothing that it adds up can overflow.
-  const far: Self
-
   // What stands for the cost of a pair that isn't allowed. It's more than any other number.
   const barred: Self
 
@@ -18,14 +14,12 @@ pub trait Lane: Number + Owned {
   has_bits_of(self, other: Self) -> Bool
 
   // These leave out the overflow guard, which would cost a vector loop more than its work.
-  narrowed(n: Int) -> Self
   plus(self, other: Self) -> Self
   minus(self, other: Self) -> Self
   times(self, other: Self) -> Self
 }
 
 pub i32 is Lane {
-  far = 1 << 29
   barred = i32.max_value()
 
   fn from_int(n: Int) -> i32 { i32(n) }
@@ -33,14 +27,12 @@ pub i32 is Lane {
   fn from_offset(offset: u16) -> i32 { i32(offset) }
   fn low_bits(self) -> u16 { u16.wrap(self) }
   fn has_bits_of(self, other: i32) -> Bool { (other & ~self) == 0 }
-  fn narrowed(n: Int) -> i32 { i32.wrap(n) }
   fn plus(self, other: i32) -> i32 { self +% other }
   fn minus(self, other: i32) -> i32 { self -% other }
   fn times(self, other: i32) -> i32 { self *% other }
 }
 
 pub Int is Lane {
-  far = 1 << 61
   barred = Int.max_value()
 
   fn from_int(n: Int) -> Int { n }
@@ -48,13 +40,10 @@ pub Int is Lane {
   fn from_offset(offset: u16) -> Int { Int(offset) }
   fn low_bits(self) -> u16 { u16.wrap(self) }
   fn has_bits_of(self, other: Int) -> Bool { (other & ~self) == 0 }
-  fn narrowed(n: Int) -> Int { n }
   fn plus(self, other: Int) -> Int { self +% other }
   fn minus(self, other: Int) -> Int { self -% other }
   fn times(self, other: Int) -> Int { self *% other }
 }
-
-pub fn can_hold<N: Lane>(largest_saving: Int) -> Bool { largest_saving < N.far.int() / 4 }
 
 // Says whether a problem can be solved in 32-bit lanes. No number that goes in a lane is more than
 // twice the sum of the largest cost and the two sides' largest penalties. With `max_amount` on

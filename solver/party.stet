@@ -1,33 +1,63 @@
-// One side of a pairing, as the solver works on it.
+// One side of a pairing, as the solver works on it. Each item goes by its place in a lineup.
 //
-// The solver looks for the pairs that save most, and gives each item a share of what's saved. An
-// item's price is its penalty less its share. The pairing is the best one once:
-// 1. no share is negative, and no two items would save more together than their shares add up to;
-// 2. the shares of two partners add up to just what they save; and
-// 3. an item with no partner has no share.
+// The pairing is the best one once:
+// 1. no price is above its item's penalty, and no two items' prices are above their cost;
+// 2. the prices of two partners add up to just their cost; and
+// 3. an item with no partner has its penalty as its price.
 
-import ../model/checker { Answer }
-import ../model/problem { Problem, Side }
+import parallel
 import ./lane { Lane }
+import ./prices { Prices }
+import ./shortlist { Costs, Shortlist }
 
-pub data Party<N: Lane> { shares: List<N>, partners: List<Size?> }
-
-pub fn Party.new(count: Size) -> Party<N> {
-  Party { shares: List<N>.filled(count, 0), partners: List<Size?>.filled(count, none) }
+pub data Party<N: Lane> {
+  // This side's items are the rows.
+  costs: Costs<N>,
+  penalties: List<N>,
+  prices: Prices<N>,
+  partners: List<u32?>,
+  lists: List<Shortlist<N>>,
 }
 
-// The answer has to be one that the checker accepts.
-pub fn Party.of_answer(problem: Problem, answer: Answer, side: Side) -> Party<N> {
-  prices = if side is :left { answer.left_prices } else { answer.right_prices }
-  var party = Party<N>.new(prices.size)
-  for at, item in problem.items(side) { party.shares[at] = N.from_int(item.penalty - prices[at]) }
-  for pair in answer.pairs { party.partners[pair.on(side)] = pair.on(side.other()) }
-  party
+pub fn Party.new(take costs: Costs<N>, take penalties: List<N>) -> Party<N> {
+  Party {
+    costs,
+    prices: Prices<N>.new(penalties),
+    partners: List<u32?>.filled(penalties.size, none),
+    lists: [],
+    penalties,
+  }
 }
 
-pub fn Party.size(self) -> Size { @shares.size }
+pub fn Party.size(self) -> Size { @penalties.size }
 
-// Says whether the item breaks the third rule, by having a share and no partner.
-pub fn Party.has_unearned_share(self, item: Size) -> Bool {
-  @partners[item] is none and @shares[item] > 0
+pub inline fn Party.penalty(self, item: Size) -> Int { @penalties[item].int() }
+
+// Says whether the item breaks the third rule.
+pub inline fn Party.is_underpriced(self, item: Size) -> Bool {
+  @partners[item] is none and @prices.at(item) < @penalty(item)
+}
+
+pub fn Party.underpriced(self) -> List<Size> {
+  List<Size>.filled_by(@size(), item => item).filter(item => @is_underpriced(item))
+}
+
+// Call this before using the lists, if any of the other side's prices may have risen.
+pub fn Party.forget_bounds(edit self) {
+  @lists.grow_to(@size(), Shortlist<N>.new())
+  for edit list in @lists { list.bound = none }
+}
+
+// Makes a new shortlist for each of these items, on all cores.
+pub fn Party.rescan_all(edit self, items: [Size], others: Prices<N>) {
+  lists = parallel.map(items, item => @scan(item, others))
+  for at, item in items { @lists[item] = lists[at] }
+}
+
+pub fn Party.rescan(edit self, item: Size, others: Prices<N>) { @lists[item] = @scan(item, others) }
+
+// A net that reaches the item's penalty is no better than being left over.
+fn Party.scan(self, item: Size, others: Prices<N>) -> Shortlist<N> {
+  limit = min(@lists[item].next_limit(others) else @penalty(item), @penalty(item))
+  Shortlist<N>.scan(@costs, item, others, N.from_int(limit))
 }

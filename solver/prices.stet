@@ -24,11 +24,7 @@ pub fn Prices.new(take values: List<N>) -> Prices<N> {
 
 pub inline fn Prices.at(self, place: Size) -> Int { @values[place].int() }
 
-pub inline fn Prices.lower(edit self, place: Size, price: Int) {
-  @values[place] = N.from_int(price)
-}
-
-pub inline fn Prices.raise(edit self, place: Size, price: Int) {
+pub inline fn Prices.set(edit self, place: Size, price: Int) {
   @values[place] = N.from_int(price)
   @tops[place / block_size] = max(@tops[place / block_size], @values[place])
 }

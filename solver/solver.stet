@@ -3,67 +3,77 @@
 import ../model/checker { Answer }
 import ../model/problem { Item, Pair, Problem, Side }
 import ./auction
+import ./grid { Grid }
 import ./hungarian
-import ./lane { Lane, can_hold }
+import ./lane { Lane, is_narrow }
+import ./lineup { Lineup }
 import ./party { Party }
-import ./savings { Savings }
+import ./table { Table }
 
-// The auction takes some 30 to 80 scans for each row, and a second table. So it's only worth
-// running once the Hungarian method has shown that it needs more than a few by itself.
-const default_patience = 12
-
-pub fn find_answer(problem: Problem, patience: Size = default_patience) -> Answer {
-  if can_hold<i32>(problem.saving_bound) {
-    solve_in<i32>(problem, patience)
+// The auction only saves time, so tests also solve without it.
+pub fn find_answer(problem: Problem, has_auction: Bool = true) -> Answer {
+  if is_narrow(problem) {
+    solve_in<i32>(problem, has_auction)
   } else {
-    solve_in<Int>(problem, patience)
+    solve_in<Int>(problem, has_auction)
   }
 }
 
-fn solve_in<N: Lane>(problem: Problem, patience: Size) -> Answer {
-  // With the shorter list as the rows, most chains soon reach a free column.
-  side: Side = if problem.left.size <= problem.right.size { :left } else { :right }
-  by_row = Savings<N>.new(problem, side)
-  var rows = Party<N>.new(problem.items(side).size), columns = Party<N>.new(by_row.width)
+fn solve_in<N: Lane>(problem: Problem, has_auction: Bool) -> Answer {
+  (down, across) = Lineup.both(problem, row_side(problem))
 
-  if not hungarian.add_rows(by_row, edit rows, edit columns, patience) {
-    by_column = Savings<N>.new(problem, side.other())
-    auction.estimate_shares(by_row, by_column, edit rows, edit columns)
-    _ = hungarian.add_rows(by_row, edit rows, edit columns)
+  // The columns seldom look for rows, so a second table wouldn't pay for itself.
+  by_row = Table<N>.new(Grid<N>.new(problem, down, across))
+  by_column = Grid<N>.new(problem, across, down)
+  var rows = Party<N>.new(:stored(by_row), down.map(problem, item => N.from_int(item.penalty)))
+  var columns =
+    Party<N>.new(:computed(by_column), across.map(problem, item => N.from_int(item.penalty)))
 
-    // The estimate may have given a share to a column that's now a leftover.
-    hungarian.mend_rows(by_column, edit columns, edit rows)
+  rows.forget_bounds()
+  if has_auction { auction.estimate_prices(problem, edit rows, edit columns) }
+
+  hungarian.finish(edit rows, edit columns)
+  if down.side is :left {
+    answer_of(down, rows, across, columns)
+  } else {
+    answer_of(across, columns, down, rows)
   }
-
-  if side is :left { answer_of(problem, rows, columns) } else { answer_of(problem, columns, rows) }
 }
 
-fn answer_of<N: Lane>(problem: Problem, lefts: Party<N>, rights: Party<N>) -> Answer {
+// Prices move least if nearly every row ends up with a partner. That's likeliest for the shorter
+// list, or else for the one with the larger penalties.
+fn row_side(problem: Problem) -> Side {
+  left = (problem.left.size, -penalty_sum(problem.left))
+  right = (problem.right.size, -penalty_sum(problem.right))
+  if left <= right { :left } else { :right }
+}
+
+fn penalty_sum(items: [Item]) -> i128 { items.sum(item => i128(item.penalty)) }
+
+fn answer_of<N: Lane>(left: Lineup, lefts: Party<N>, right: Lineup, rights: Party<N>) -> Answer {
   var pairs = List<Pair>()
-  for left, partner in lefts.partners {
-    if partner is some(right) { pairs.push(Pair { left, right }) }
+  for item, place in left.places {
+    if lefts.partners[place] is some(partner) {
+      pairs.push(Pair { left: item, right: right.items[partner] })
+    }
   }
 
-  left_prices = prices_of(problem.left, lefts)
-  right_prices = prices_of(problem.right, rights)
+  left_prices = left.places.map(place => lefts.prices.at(place))
+  right_prices = right.places.map(place => rights.prices.at(place))
   Answer {
     pairs,
-    left_leftovers: leftovers_of(lefts),
-    right_leftovers: leftovers_of(rights),
+    left_leftovers: leftovers_of(left, lefts),
+    right_leftovers: leftovers_of(right, rights),
     total: left_prices.sum(price => i128(price)) + right_prices.sum(price => i128(price)),
     left_prices,
     right_prices,
   }
 }
 
-fn prices_of<N: Lane>(items: [Item], party: Party<N>) -> List<Int> {
-  List.filled_by(items.size, at => items[at].penalty - party.shares[at].int())
-}
-
-fn leftovers_of<N: Lane>(party: Party<N>) -> List<Size> {
+fn leftovers_of<N: Lane>(lineup: Lineup, party: Party<N>) -> List<Size> {
   var leftovers = List<Size>()
-  for at, partner in party.partners {
-    if partner is none { leftovers.push(at) }
+  for item, place in lineup.places {
+    if party.partners[place] is none { leftovers.push(item) }
   }
 
   leftovers

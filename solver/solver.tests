@@ -4,7 +4,6 @@ import ../tests/samples { Scale, random_problem }
 
 type Dozens = Int where 0 <= it <= 40
 
-// With no patience, the auction runs as soon as there's a pair to make.
 test "the auction doesn't change the total" (
   seed: u64,
   scale: Scale,
@@ -12,12 +11,12 @@ test "the auction doesn't change the total" (
   rights: Dozens,
 ) {
   problem = random_problem(seed, scale, lefts, rights)
-  answer = find_answer(problem, patience: each(0, 1000))
+  answer = find_answer(problem, has_auction: each(true, false))
   expect answer.total == plain_total(problem)
   expect check(problem, answer) succeeds
 }
 
 test "the auction leads to the best answer when a row is longer than a block" {
   problem = random_problem(each(3, 4), each(Scale.small, :wide_limit), 270, 280)
-  expect check(problem, find_answer(problem, patience: 0)) succeeds
+  expect check(problem, find_answer(problem, has_auction: each(true, false))) succeeds
 }
