@@ -5,12 +5,12 @@
 // prices that add up to more than their cost. Then any pairing costs at least the sum of all the
 // prices, since it pays for each item once. So one that costs exactly that sum is the cheapest.
 
-import parallel
 import ./duality { are_within_costs, are_within_penalties, prices_are_a_floor }
 import ./meaning {
   cost_of, is_allowed, is_paired, is_pairing, leftovers_of, penalty_of, total_of, uses_items_once,
 }
 import ./problem { Item, Pair, Problem, Side }
+import ./sieve { find_cheaper_pair }
 
 pub data Answer {
   pairs: List<Pair>,
@@ -139,12 +139,8 @@ fn check_prices(problem: Problem, answer: Answer) fails Flaw {
   right_sum = checked_price_sum(problem.right, answer.right_prices, :right)
   if left_sum + right_sum != answer.total { fail :prices_miss_total }
 
-  underpriced = parallel.filled_by(problem.left.size, left => {
-    find_cheaper_pair(problem, left, answer.left_prices[left], answer.right_prices)
-  })
-
-  for found in underpriced {
-    if found is some(pair) { fail :prices_above_cost(pair) }
+  if find_cheaper_pair(problem, answer.left_prices, answer.right_prices) is some(pair) {
+    fail :prices_above_cost(pair)
   }
 
   // With no such pair, the prices are a floor under every pairing's total.
@@ -171,22 +167,4 @@ fn checked_price_sum(items: [Item], prices: [Int], side: Side) -> i128 fails Fla
   }
 
   sum
-}
-
-// Looks for an allowed pair with this left item that costs less than its two prices.
-fn find_cheaper_pair(problem: Problem, left: Size, left_price: Int, right_prices: [Int]) -> Pair? {
-  claim if result is none {
-    every right in 0..right_prices.size {
-      if is_allowed(problem, Pair { left, right }) {
-        left_price + right_prices[right] <= cost_of(problem, Pair { left, right })
-      }
-    }
-  }
-
-  for right, right_price in right_prices {
-    pair = Pair { left, right }
-    if problem.cost(pair) < i128(left_price) + right_price and problem.allows(pair) { return pair }
-  }
-
-  none
 }

@@ -4,7 +4,7 @@
 // that it takes in. From nearly right prices it visits only a few. It finds the best pairing from
 // any prices, so nothing here decides an answer's total.
 
-import ./lane { Lane }
+import ../model/lane { Lane }
 import ./party { Party }
 import ../model/problem { Problem }
 

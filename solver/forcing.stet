@@ -12,8 +12,9 @@ import parallel
 import ../model/checker { Answer, Flaw, check }
 import ../model/problem { Pair, Problem }
 import ./grid { Grid }
-import ./lane { Lane, is_narrow }
-import ./lineup { Lineup, block_size }
+import ../model/lane { Lane, is_narrow }
+import ../model/blocks { block_size }
+import ./lineup { Lineup }
 import ./network { Edge, Network }
 import ./prices { Prices }
 import ./shortlist { Costs, Offer, Shortlist, each_below }

@@ -1,6 +1,6 @@
 import ../model/problem { Pair, Requirement, Side, Term }
 import ../tests/samples { Scale, random_problem }
-import ./lane { is_narrow }
+import ../model/lane { is_narrow }
 
 type Count = Int where 0 <= it <= 40
 

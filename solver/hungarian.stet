@@ -5,7 +5,7 @@
 // is above their two prices, and from a column the search moves on to its partner for nothing. A
 // row offers its shortlist first, and is scanned in full if the search gets as far as its bound.
 
-import ./lane { Lane }
+import ../model/lane { Lane }
 import ./party { Party }
 import ./shortlist { Offer }
 

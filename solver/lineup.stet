@@ -2,10 +2,8 @@
 // can pass over a whole block that's too dear. Any order gives the same total.
 
 import parallel
+import ../model/blocks { block_size }
 import ../model/problem { Item, Measure, Problem, Side, Term }
-
-// A block of 32-bit numbers fills eight AVX-512 registers.
-pub const block_size = 128
 
 pub type Lineup {
   pub readonly side: Side,

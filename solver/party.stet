@@ -6,7 +6,7 @@
 // 3. an item with no partner has its penalty as its price.
 
 import parallel
-import ./lane { Lane }
+import ../model/lane { Lane }
 import ./prices { Prices }
 import ./shortlist { Costs, Shortlist }
 

@@ -3,8 +3,8 @@
 
 import masks
 import ./grid { Grid }
-import ./lane { Lane }
-import ./lineup { block_size }
+import ../model/lane { Lane }
+import ../model/blocks { block_size }
 import ./prices { Prices }
 import ./table { Table, least_of }
 

@@ -5,7 +5,7 @@ import ../model/problem { Item, Pair, Problem, Side }
 import ./auction
 import ./grid { Grid }
 import ./hungarian
-import ./lane { Lane, is_narrow }
+import ../model/lane { Lane, is_narrow }
 import ./lineup { Lineup }
 import ./party { Party }
 import ./table { Table }

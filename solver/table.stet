@@ -5,8 +5,8 @@
 
 import parallel
 import ./grid { Grid }
-import ./lane { Lane }
-import ./lineup { block_size }
+import ../model/lane { Lane }
+import ../model/blocks { block_size }
 
 const barred_offset = u16.max_value()
 

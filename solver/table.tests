@@ -1,6 +1,6 @@
 import ../model/problem { Item, Problem, Term }
 import ../tests/samples { Scale, random_problem }
-import ./lane { is_narrow }
+import ../model/lane { is_narrow }
 import ./lineup { Lineup }
 
 type Count = Int where 0 <= it <= 40

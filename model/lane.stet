@@ -1,7 +1,7 @@
 // The integer types that the solver's vector loops run on. A problem whose numbers
 // fit in 32 bits is solved about twice as fast with i32 as with Int.
 
-import ../model/problem { Item, Problem, Side }
+import ./problem { Item, Problem, Side }
 
 pub trait Lane: Number + Owned {
   // What stands for the cost of a pair that isn't allowed. It's more than any other number.

@@ -1,0 +1,80 @@
+// The vector loops that work out what one item costs with a block of others.
+
+import ./lane { Lane }
+import ./problem { Measure, Relation }
+
+// A block of 32-bit numbers fills eight AVX-512 registers.
+pub const block_size = 128
+
+// The last number is repeated to fill the block.
+pub fn block_of<N: Lane>(numbers: [N]) -> [N; block_size] {
+  require 1 <= numbers.size <= block_size
+
+  var block = [numbers[numbers.size - 1]; block_size]
+  block[..numbers.size].copy_from(numbers)
+  block
+}
+
+// Adds a term to each cost. The arithmetic has no guards, since Problem.new has bounded every
+// measure and sum.
+pub inline fn charge<N: Lane>(
+  edit costs: [N; block_size],
+  weight: N,
+  own: N,
+  measure: Measure,
+  others: [N; block_size],
+) {
+  match measure {
+    :distance => add(edit costs, weight, k => max(own, others[k]).minus(min(own, others[k])))
+    :squared_distance =>
+      add(edit costs, weight, k => own.minus(others[k]).times(own.minus(others[k])))
+    :excess => add(edit costs, weight, k => own.minus(min(own, others[k])))
+    :shortfall => add(edit costs, weight, k => max(own, others[k]).minus(own))
+    :mismatch => add(edit costs, weight, k => if own == others[k] { 0 } else { N.from_int(1) })
+    :product => add(edit costs, weight, k => own.times(others[k]))
+  }
+}
+
+inline fn add<N: Lane>(edit costs: [N; block_size], weight: N, measure: fn(Size) -> N) {
+  if weight == N.from_int(1) {
+    for k in 0..block_size { costs[k] = costs[k].plus(measure(k)) }
+  } else {
+    for k in 0..block_size { costs[k] = costs[k].plus(weight.times(measure(k))) }
+  }
+}
+
+// Bars each pair that breaks a requirement.
+pub inline fn enforce<N: Lane>(
+  edit costs: [N; block_size],
+  own: N,
+  relation: Relation,
+  others: [N; block_size],
+) {
+  match relation {
+    :equal => keep(edit costs, k => own == others[k])
+    :different => keep(edit costs, k => own != others[k])
+    :at_least => keep(edit costs, k => own >= others[k])
+    :at_most => keep(edit costs, k => own <= others[k])
+    :within(limit) if limit < 0 => keep(edit costs, _ => false)
+    :within(limit) => {
+      (low, high) = window(own, limit)
+      keep(edit costs, k => (low <= others[k]) & (others[k] <= high))
+    }
+    :has_bits_of => keep(edit costs, k => own.has_bits_of(others[k]))
+    :bits_are_in => keep(edit costs, k => others[k].has_bits_of(own))
+  }
+}
+
+// The values that are within this limit of `own`. No attribute lies beyond the ends of its lane, so
+// stopping there loses none.
+inline fn window<N: Lane>(own: N, limit: Int) -> (N, N) {
+  low = max(own.int().saturating_sub(limit), -N.barred.int() - 1)
+  high = min(own.int().saturating_add(limit), N.barred.int())
+  (N.from_int(low), N.from_int(high))
+}
+
+pub inline fn keep<N: Lane>(edit costs: [N; block_size], is_allowed: fn(Size) -> Bool) {
+  for k in 0..block_size {
+    costs[k] = if is_allowed(k) { costs[k] } else { N.barred }
+  }
+}
