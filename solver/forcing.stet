@@ -15,9 +15,12 @@ import ./grid { Grid }
 import ../model/lane { Lane, is_narrow }
 import ../model/blocks { block_size }
 import ./lineup { Lineup }
-import ./network { Edge, Network }
+import ./network { Edge, Landmark, Network, survey }
 import ./prices { Prices }
 import ./shortlist { Costs, Offer, Shortlist, each_below }
+
+// The first landmarks are surveyed along about this many edges into each node.
+const first_edge_count = 12
 
 // Each landmark adds a little to the time of every question.
 const most_landmarks = 16
@@ -113,63 +116,70 @@ fn Slacks.new(problem: Problem, answer: Answer) -> Slacks<N> {
 // shortlist, and then adds each edge that's shorter than the way through the row's nearest
 // landmark.
 fn Slacks.network(self, problem: Problem) -> Network {
-  var edges = @leftover_edges(problem), pending = List<Size>.filled_by(@nodes.size, row => row)
-  lists = parallel.map(pending, row => Shortlist<N>.scan(@costs, row, @prices, N.barred))
-  for row, list in lists {
-    for at in 0..list.size { edges.push(@edge(row, list.offer(at, @prices))) }
-  }
+  node_count = @prices.size + 1
+  var pending = List<Size>.filled_by(@nodes.size, row => row), edges = @leftover_edges(problem)
+  nearby = parallel.map(pending, row => {
+    list = Shortlist<N>.scan(@costs, row, @prices, N.barred, wanted: first_edge_count)
+    List.filled_by(list.size, at => @edge(row, list.offer(at, @prices)))
+  })
 
-  var network = Network(@prices.size + 1, edges, [@prices.size] + @nodes_among(pending, 1))
+  edges.extend(nearby.flatten())
+  var landmarks = survey(node_count, edges, [], [@prices.size] + @nodes_among(pending, 1))
+  var shortcuts = List.filled(@nodes.size, List<Edge>())
   while not pending.is_empty() {
-    // Rows that have more such edges than a list holds are given landmarks nearer to them, for as
+    // Rows that have more shortcuts than a list holds are given landmarks nearer to them, for as
     // long as that seems worth it.
-    is_last = network.landmarks.size >= most_landmarks or pending.size * 64 <= @nodes.size
-    detours = network.landmarks.map(mark => {
-      Prices<N>.new(
-        List.filled_by(@prices.size, at => N.from_int(@prices.at(at) + mark.inward[at]))
-      )
-    })
-
-    found = parallel.map(pending, row => @shortcuts(row, network, detours, is_last))
-    var shortcuts = List<Edge>(), crowded = List<Size>()
-    for at, (more, is_complete) in found {
-      shortcuts.extend(more)
+    is_last = landmarks.size >= most_landmarks or @are_few(pending)
+    detours = parallel.map(landmarks, mark => @prices_by_way_of(mark))
+    found = parallel.map(pending, row => @shortcuts(row, landmarks, detours, is_last))
+    var crowded = List<Size>()
+    for at, (more, is_complete) in take found {
+      shortcuts[pending[at]] = more
       if not is_complete { crowded.push(pending[at]) }
     }
 
-    count = if crowded.size * 64 <= @nodes.size { 0 } else { network.landmarks.size }
-    network = network.extended(shortcuts, @nodes_among(crowded, count))
     pending = crowded
+    if not pending.is_empty() and @are_few(pending) { continue }
+    landmarks =
+      survey(node_count, shortcuts.flatten(), landmarks, @nodes_among(pending, landmarks.size))
   }
 
-  network
+  Network(node_count, shortcuts.flatten(), landmarks)
 }
 
-// Edges into this row that beat its nearest landmark, and whether that's all of them. `detours` has
-// each column's price plus its distance to each landmark.
+fn Slacks.are_few(self, rows: [Size]) -> Bool { rows.size * 16 <= @nodes.size }
+
+// Each column's price plus its distance to the landmark.
+fn Slacks.prices_by_way_of(self, mark: Landmark) -> Prices<N> {
+  Prices<N>.new(List.filled_by(@prices.size, at => N.from_int(@prices.at(at) + mark.inward[at])))
+}
+
+// Edges into this row that beat its nearest landmark, and whether that's all of them.
 fn Slacks.shortcuts(
   self,
   row: Size,
-  network: Network,
+  landmarks: [Landmark],
   detours: [Prices<N>],
   needs_all: Bool,
 ) -> (List<Edge>, Bool) {
-  nearest = network.nearest_landmark(@nodes[row])
-  mark = network.landmarks[nearest]
-  limit = N.from_int(@row_prices[row] + mark.outward[@nodes[row]])
+  node = @nodes[row]
+  nearest = landmarks.find_min_by(mark => mark.inward[node] + mark.outward[node])
+    else panic("the leftovers' node is a landmark")
+  mark = landmarks[nearest]
+  prices = detours[nearest]
+  limit = N.from_int(@row_prices[row] + mark.outward[node])
   var offers = List<Offer>(), is_complete = true
   if needs_all {
-    offers = @costs.offers_below(row, detours[nearest], limit)
+    offers = @costs.offers_below(row, prices, limit)
   } else {
-    list = Shortlist<N>.scan(@costs, row, detours[nearest], limit)
-    offers = List.filled_by(list.size, at => list.offer(at, detours[nearest]))
+    list = Shortlist<N>.scan(@costs, row, prices, limit)
+    offers = List.filled_by(list.size, at => list.offer(at, prices))
     is_complete = list.bound == limit.int()
   }
 
-  (
-    offers.map(offer => @edge(row, Offer { ..offer, net: offer.net + mark.inward[offer.column] })),
-    is_complete,
-  )
+  edges =
+    offers.map(offer => @edge(row, Offer { ..offer, net: offer.net + mark.inward[offer.column] }))
+  (edges, is_complete)
 }
 
 fn Slacks.edge(self, row: Size, offer: Offer) -> Edge {

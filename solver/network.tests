@@ -30,8 +30,15 @@ test "distances are exact from any landmarks" (
   later: List<(Node, Node, u8)>,
   marks: (Node, Node),
 ) {
-  network = Network(node_count, edges_of(first), [Int(marks.0)])
-  expect_plain_distances(network, edges_of(first))
-  extended = network.extended(copy edges_of(later)[node_count..], [Int(marks.1)])
-  expect_plain_distances(extended, edges_of(first + later))
+  known = survey(node_count, edges_of(first), [], [Int(marks.0)])
+  expect_plain_distances(Network(node_count, edges_of(first), known), edges_of(first))
+
+  edges = copy edges_of(first + later)[node_count..]
+  landmarks = survey(node_count, edges, known, [Int(marks.1)])
+  through_first = List.filled_by(node_count * node_count, at => {
+    (from, to) = (at / node_count, at % node_count)
+    Edge { from: u32(from), to: u32(to), length: known[0].inward[from] + known[0].outward[to] }
+  })
+
+  expect_plain_distances(Network(node_count, edges, landmarks), edges + through_first)
 }

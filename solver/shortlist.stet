@@ -11,9 +11,9 @@ import ./table { Table, least_of }
 const capacity = 32
 
 // A scan looks for a bound that about this many of its lanes are below. Some lanes have two such
-// columns, so it leaves room.
-const fewest_lanes = 22
-const most_lanes = 28
+// columns, so this leaves room in the list.
+const usual_size = 25
+const leeway = 3
 
 // Where a row's costs come from.
 pub type Costs<N: Lane> = stored(Table<N>) | computed(Grid<N>)
@@ -63,6 +63,7 @@ pub simd fn Shortlist.scan(
   row: Size,
   prices: Prices<N>,
   limit: N,
+  wanted: Size = usual_size,
 ) -> Shortlist<N> {
   var blocks = List<Size>(), nets = List<[N; block_size]>(), least = [N.barred; block_size]
   blocks.reserve(prices.tops.size)
@@ -75,7 +76,7 @@ pub simd fn Shortlist.scan(
   })
 
   // Each row starts at a different place, so that rows which tie don't all list the same columns.
-  var list = Shortlist<N>.new(), bound = choose_bound(least, limit)
+  var list = Shortlist<N>.new(), bound = choose_bound(least, limit, wanted)
   var at = if blocks.is_empty() { 0 } else { row % blocks.size }
   for _ in 0..blocks.size {
     start = blocks[at] * block_size
@@ -115,8 +116,8 @@ inline fn Shortlist.add(edit self, column: Size, net: N, edit bound: N) {
 }
 
 // Bisects for a bound that enough lanes are below, or returns the limit if too few are below that.
-inline fn choose_bound<N: Lane>(least: [N; block_size], limit: N) -> N {
-  if count_below(least, limit) <= most_lanes { return limit }
+inline fn choose_bound<N: Lane>(least: [N; block_size], limit: N, wanted: Size) -> N {
+  if count_below(least, limit) <= wanted + leeway { return limit }
   lowest = least_of(least)
   var highest = lowest
   for k in 0..block_size {
@@ -127,8 +128,8 @@ inline fn choose_bound<N: Lane>(least: [N; block_size], limit: N) -> N {
   while high - low > 1 {
     middle = low + (high - low) / 2
     count = count_below(least, N.from_int(middle))
-    if fewest_lanes <= count <= most_lanes { return N.from_int(middle) }
-    (low, high) = if count < fewest_lanes { (middle, high) } else { (low, middle) }
+    if wanted - leeway <= count <= wanted + leeway { return N.from_int(middle) }
+    (low, high) = if count < wanted { (middle, high) } else { (low, middle) }
   }
 
   N.from_int(high)

@@ -33,7 +33,7 @@ test "a scan lists the least nets, and bounds the rest" (seed: u64, scale: Scale
   bound = list.bound else panic("a scan gives a bound")
   expect listed.all(offer => plain.has(offer) and offer.net <= bound)
   expect plain.all(offer => listed.count(other => other == offer) == 1 or offer.net >= bound)
-  expect bound <= limit and list.size >= min(plain.size, fewest_lanes)
+  expect bound <= limit and list.size >= min(plain.size, usual_size - leeway)
 
   // A poor choice would only slow the auction down, so no test of its answers would notice one.
   nets = plain.map(offer => offer.net).sorted() + [Int.max_value(), Int.max_value()]
