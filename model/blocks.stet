@@ -15,6 +15,10 @@ pub fn block_of<N: Lane>(numbers: [N]) -> [N; block_size] {
   block
 }
 
+pub fn blocks_of<N: Lane>(numbers: [N]) -> List<[N; block_size]> {
+  numbers.chunks(block_size).map(chunk => block_of(chunk))
+}
+
 // Adds a term to each cost. The arithmetic has no guards, since Problem.new has bounded every
 // measure and sum.
 pub inline fn charge<N: Lane>(
@@ -77,4 +81,16 @@ pub inline fn keep<N: Lane>(edit costs: [N; block_size], is_allowed: fn(Size) ->
   for k in 0..block_size {
     costs[k] = if is_allowed(k) { costs[k] } else { N.barred }
   }
+}
+
+pub inline fn least_of<N: Lane, n>(numbers: [N; n]) -> N {
+  var least = N.barred
+  for k in 0..n { least = min(least, numbers[k]) }
+  least
+}
+
+pub inline fn greatest_of<N: Lane, n>(numbers: [N; n]) -> N {
+  var greatest = N.from_int(-N.barred.int() - 1)
+  for k in 0..n { greatest = max(greatest, numbers[k]) }
+  greatest
 }

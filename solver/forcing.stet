@@ -13,11 +13,10 @@ import ../model/checker { Answer, Flaw, check }
 import ../model/problem { Pair, Problem }
 import ./grid { Grid }
 import ../model/lane { Lane, is_narrow }
-import ../model/blocks { block_size }
 import ./lineup { Lineup }
 import ./network { Edge, Landmark, Network, survey }
 import ./prices { Prices }
-import ./shortlist { Costs, Offer, Shortlist, each_below }
+import ./shortlist { Costs, Offer, Shortlist }
 
 // The first landmarks are surveyed along about this many edges into each node.
 const first_edge_count = 12
@@ -76,12 +75,8 @@ simd fn Extras.of_left(self, left: Size) -> List<Int?> {
   own_price = @slacks.row_prices[row]
   repairs = @repairs.distances_from(@slacks.nodes[row])
   var extras = List<Int?>.filled(@slacks.prices.size, none)
-  @slacks.costs.each_block(row, @slacks.prices, N.barred, (block, costs) => {
-    nets = @slacks.prices.nets(block, costs)
-    each_below(nets, N.barred, 0, k => {
-      column = block * block_size + k
-      extras[@slacks.columns.items[column]] = nets[k].int() - own_price + repairs[column]
-    })
+  @slacks.costs.each_offer(row, @slacks.prices, N.barred, offer => {
+    extras[@slacks.columns.items[offer.column]] = offer.net - own_price + repairs[offer.column]
   })
 
   extras

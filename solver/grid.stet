@@ -1,7 +1,7 @@
 // Works out costs in vector registers, for one row and one block of columns at a time. The rows are
 // one side's items and the columns are the other's, each by its place in a lineup.
 
-import ../model/blocks { block_of, block_size, charge, enforce, keep }
+import ../model/blocks { block_size, blocks_of, charge, enforce, greatest_of, keep, least_of }
 import ../model/problem { Item, Measure, Problem, Relation }
 import ../model/lane { Lane }
 import ./lineup { Lineup }
@@ -19,8 +19,14 @@ pub type Grid<N: Lane> {
 data RowTerm<N: Lane> { measure: Measure, weight: N, values: Values<N> }
 data RowRequirement<N: Lane> { relation: Relation, values: Values<N> }
 
-// One attribute of every row, and one of every column.
-data Values<N: Lane> { own: List<N>, others: List<[N; block_size]> }
+// One attribute of every row, and one of every column. `lows` and `highs` have the least and the
+// greatest value in each block of columns, and are in blocks themselves.
+data Values<N: Lane> {
+  own: List<N>,
+  others: List<[N; block_size]>,
+  lows: List<[N; block_size]>,
+  highs: List<[N; block_size]>,
+}
 
 pub fn Grid.new(problem: Problem, rows: Lineup, columns: Lineup) -> Grid<N> {
   is_mirrored = rows.side is :right
@@ -51,10 +57,12 @@ fn Values.new(
   columns: Lineup,
   other: Size,
 ) -> Values<N> {
-  others = columns.map(problem, item => N.from_int(item.attributes[other]))
+  others = blocks_of(columns.map(problem, item => N.from_int(item.attributes[other])))
   Values {
     own: rows.map(problem, item => N.from_int(item.attributes[own])),
-    others: others.chunks(block_size).map(chunk => block_of(chunk)),
+    lows: blocks_of(others.map(block => least_of(block))),
+    highs: blocks_of(others.map(block => greatest_of(block))),
+    others,
   }
 }
 
@@ -78,33 +86,75 @@ fn mirrored_relation(relation: Relation) -> Relation {
 
 pub fn Grid.block_count(self) -> Size { @width.ceil_div(block_size) }
 
-// Passes `visit` the row's costs in each block, in order. A pair that isn't allowed has N.barred,
-// and so do the places past the last column.
-pub inline fn Grid.each_block(self, row: Size, visit: fn(Size, [N; block_size])) {
+// The row's costs in one block. A pair that isn't allowed has N.barred, and so do the places past
+// the last column.
+pub inline fn Grid.costs(self, row: Size, block: Size) -> [N; block_size] {
+  var costs: [N; block_size] = [0; block_size]
+  for term in @terms {
+    charge(edit costs, term.weight, term.values.own[row], term.measure, term.values.others[block])
+  }
+
+  for rule in @requirements {
+    enforce(edit costs, rule.values.own[row], rule.relation, rule.values.others[block])
+  }
+
+  start = block * block_size
   forbidden = @forbidden[row]
-  var next: Size = 0
-  for block in 0..@block_count() {
-    var costs: [N; block_size] = [0; block_size]
+  for column in forbidden[forbidden.partition_point(column => column < start)..] {
+    if column >= start + block_size { break }
+    barred = N.from_int(column - start)
+    keep(edit costs, k => N.from_int(k) != barred)
+  }
+
+  if @width - start < block_size {
+    end = N.from_int(@width - start)
+    keep(edit costs, k => N.from_int(k) < end)
+  }
+
+  costs
+}
+
+// A floor under the row's costs in each block, from the least and greatest attributes there. It's
+// N.barred if those show that the block has no allowed pair.
+pub simd fn Grid.floors(self, row: Size) -> List<N> {
+  var all = List<N>()
+  for group in 0..@block_count().ceil_div(block_size) {
+    var floors: [N; block_size] = [0; block_size]
     for term in @terms {
-      charge(edit costs, term.weight, term.values.own[row], term.measure, term.values.others[block])
+      own = term.values.own[row]
+      if term.weight >= 0 and term.measure is not :product {
+        charge(edit floors, term.weight, own, term.measure, term.values.nearest(own, group))
+      } else {
+        // Such a term is least at one end or the other.
+        var at_highs = copy floors
+        charge(edit floors, term.weight, own, term.measure, term.values.lows[group])
+        charge(edit at_highs, term.weight, own, term.measure, term.values.highs[group])
+        for k in 0..block_size { floors[k] = min(floors[k], at_highs[k]) }
+      }
     }
 
     for rule in @requirements {
-      enforce(edit costs, rule.values.own[row], rule.relation, rule.values.others[block])
+      own = rule.values.own[row]
+      match rule.relation {
+        :equal | :at_least | :at_most | :within(_) => {
+          enforce(edit floors, own, rule.relation, rule.values.nearest(own, group))
+        }
+        :different | :has_bits_of | :bits_are_in => {}
+      }
     }
 
-    start = block * block_size
-    while next < forbidden.size and forbidden[next] < start + block_size {
-      barred = N.from_int(forbidden[next] - start)
-      keep(edit costs, k => N.from_int(k) != barred)
-      next += 1
-    }
-
-    if @width - start < block_size {
-      end = N.from_int(@width - start)
-      keep(edit costs, k => N.from_int(k) < end)
-    }
-
-    visit(block, costs)
+    all.extend(floors)
   }
+
+  all.truncate(@block_count())
+  all
+}
+
+// For each block of a group, the value in its range that's nearest to `own`.
+inline fn Values.nearest(self, own: N, group: Size) -> [N; block_size] {
+  var nearest = [own; block_size]
+  lows = @lows[group]
+  highs = @highs[group]
+  for k in 0..block_size { nearest[k] = min(max(own, lows[k]), highs[k]) }
+  nearest
 }

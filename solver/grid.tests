@@ -9,7 +9,11 @@ fn expect_plain_costs_in<N: Lane>(problem: Problem, side: Side) {
   grid = Grid<N>.new(problem, rows, columns)
   for row, own in rows.items {
     var found = List<N>()
-    grid.each_block(row, (_, costs) => found.extend(costs))
+    for block, floor in grid.floors(row) {
+      found.extend(grid.costs(row, block))
+      expect floor <= least_of(grid.costs(row, block))
+    }
+
     var expected = columns.items.map(other => {
       pair = if side is :left {
         Pair { left: own, right: other }

@@ -4,9 +4,9 @@
 import masks
 import ./grid { Grid }
 import ../model/lane { Lane }
-import ../model/blocks { block_size }
+import ../model/blocks { block_size, greatest_of, least_of }
 import ./prices { Prices }
-import ./table { Table, least_of }
+import ./table { Table }
 
 const capacity = 32
 
@@ -18,32 +18,50 @@ const leeway = 3
 // Where a row's costs come from.
 pub type Costs<N: Lane> = stored(Table<N>) | computed(Grid<N>)
 
-pub inline fn Costs.each_block(
+// The blocks where the row could have a net that's below the limit.
+inline fn Costs.blocks_below(self, row: Size, prices: Prices<N>, limit: N) -> List<Size> {
+  match self {
+    :computed(grid) => prices.blocks_below(grid.floors(row), limit)
+    :stored(table) => {
+      blocks = prices.blocks_below(table.floors(row), limit)
+      for block in blocks { table.prefetch(row, block) }
+      blocks
+    }
+  }
+}
+
+// Passes `visit` the row's nets in each of these blocks, and the block's position among them.
+inline fn Costs.each_block(
   self,
   row: Size,
   prices: Prices<N>,
-  limit: N,
+  blocks: [Size],
   visit: fn(Size, [N; block_size]),
 ) {
   match self {
-    :stored(table) => table.each_block(row, prices.tops, limit, visit)
-    :computed(grid) => grid.each_block(row, visit)
+    :computed(grid) => for at, block in blocks {
+      visit(at, prices.nets(block, grid.costs(row, block)))
+    }
+    :stored(table) => for at, block in blocks {
+      visit(at, prices.nets(block, table.costs(row, block)))
+    }
   }
 }
 
 pub data Offer { column: Size, net: Int }
 
-// Every column whose net is below the limit.
+// Passes `visit` every column whose net is below the limit, in order.
+pub inline fn Costs.each_offer(self, row: Size, prices: Prices<N>, limit: N, visit: fn(Offer)) {
+  blocks = @blocks_below(row, prices, limit)
+  @each_block(row, prices, blocks, (at, nets) => {
+    start = blocks[at] * block_size
+    each_below(nets, limit, 0, k => visit(Offer { column: start + k, net: nets[k].int() }))
+  })
+}
+
 pub simd fn Costs.offers_below(self, row: Size, prices: Prices<N>, limit: N) -> List<Offer> {
   var offers = List<Offer>()
-  @each_block(row, prices, limit, (block, costs) => {
-    nets = prices.nets(block, costs)
-    each_below(nets, limit, 0, k => offers.push(Offer {
-      column: block * block_size + k,
-      net: nets[k].int(),
-    }))
-  })
-
+  @each_offer(row, prices, limit, offer => offers.push(offer))
   offers
 }
 
@@ -65,14 +83,12 @@ pub simd fn Shortlist.scan(
   limit: N,
   wanted: Size = usual_size,
 ) -> Shortlist<N> {
-  var blocks = List<Size>(), nets = List<[N; block_size]>(), least = [N.barred; block_size]
-  blocks.reserve(prices.tops.size)
-  nets.reserve(prices.tops.size)
-  source.each_block(row, prices, limit, (block, costs) => {
-    found = prices.nets(block, costs)
+  blocks = source.blocks_below(row, prices, limit)
+  var nets = List<[N; block_size]>.filled(blocks.size, [0; block_size])
+  var least = [N.barred; block_size]
+  source.each_block(row, prices, blocks, (at, found) => {
     for k in 0..block_size { least[k] = min(least[k], found[k]) }
-    blocks.push(block)
-    nets.push(found)
+    nets[at] = found
   })
 
   // Each row starts at a different place, so that rows which tie don't all list the same columns.
@@ -136,25 +152,28 @@ inline fn choose_bound<N: Lane>(least: [N; block_size], limit: N, wanted: Size) 
 }
 
 inline fn count_below<N: Lane>(numbers: [N; block_size], limit: N) -> Int {
-  masks.bitmask_x64(k => numbers[k] < limit).count_ones()
-    + masks.bitmask_x64(k => numbers[64 + k] < limit).count_ones()
+  mask_below(numbers, 0, limit).count_ones() + mask_below(numbers, 1, limit).count_ones()
+}
+
+// A bit for each number in one half of a block.
+inline fn mask_below<N: Lane>(numbers: [N; block_size], half: Int, limit: N) -> u64 {
+  var mask: u64 = 0
+  for part in 0..4 {
+    mask |= u64(masks.bitmask_x16(k => numbers[64 * half + 16 * part + k] < limit)) << (16 * part)
+  }
+
+  mask
 }
 
 // Passes `visit` each position whose number is below the limit. Each half starts at `first`.
-pub inline fn each_below<N: Lane>(numbers: [N; block_size], limit: N, first: Int, visit: fn(Size)) {
+inline fn each_below<N: Lane>(numbers: [N; block_size], limit: N, first: Int, visit: fn(Size)) {
   for half in 0..block_size / 64 {
-    var mask = masks.bitmask_x64(k => numbers[64 * half + k] < limit).rotate_right(first)
+    var mask = mask_below(numbers, half, limit).rotate_right(first)
     while mask != 0 {
       visit(64 * half + (masks.first_set_bit(mask) + first) % 64)
       mask = masks.clear_first_set_bit(mask)
     }
   }
-}
-
-inline fn greatest_of<N: Lane>(numbers: [N; capacity]) -> N {
-  var greatest = numbers[0]
-  for k in 0..capacity { greatest = max(greatest, numbers[k]) }
-  greatest
 }
 
 pub inline fn Shortlist.offer(self, at: Size, prices: Prices<N>) -> Offer {

@@ -6,16 +6,14 @@
 import parallel
 import ./grid { Grid }
 import ../model/lane { Lane }
-import ../model/blocks { block_size }
+import ../model/blocks { block_size, least_of }
 
 const barred_offset = u16.max_value()
 
 pub type Table<N: Lane> { rows: List<Row<N>> }
 
-type Row<N: Lane> { heads: List<Head<N>>, cells: Cells<N> }
-
-// A block's floor is its least cost.
-data Head<N: Lane> { block: u32, floor: N }
+// For each block, `floors` has its least cost, and `slots` has its position among the cells.
+type Row<N: Lane> { floors: List<N>, slots: List<u32>, cells: Cells<N> }
 
 type Cells<N: Lane> = offsets(List<[u16; block_size]>) | whole(List<[N; block_size]>)
 
@@ -24,64 +22,62 @@ pub fn Table.new(grid: Grid<N>) -> Table<N> {
 }
 
 simd fn Row.new(grid: Grid<N>, row: Size) -> Row<N> {
-  var heads = List<Head<N>>(), offsets = List<[u16; block_size]>(), widest: N = 0
-  heads.reserve(grid.block_count())
-  offsets.reserve(grid.block_count())
-  grid.each_block(row, (block, costs) => {
-    floor = least_of(costs)
-    if floor == N.barred { return }
-    var packed = [barred_offset; block_size]
+  var floors = grid.floors(row), slots = List<u32>.filled(floors.size, 0), count: u32 = 0
+  for block, floor in floors {
+    slots[block] = count
+    count += u32(floor != N.barred)
+  }
+
+  var offsets = List.filled(count, [u16(0); block_size]), widest: N = 0
+  for block, edit floor in floors {
+    if floor == N.barred { continue }
+    costs = grid.costs(row, block)
+    least = least_of(costs)
+    edit packed = offsets[slots[block]]
     for k in 0..block_size {
-      offset = if costs[k] == N.barred { 0 } else { costs[k].minus(floor) }
+      offset = if costs[k] == N.barred { 0 } else { costs[k].minus(least) }
       widest = max(widest, offset)
       packed[k] = if costs[k] == N.barred { barred_offset } else { offset.low_bits() }
     }
 
-    heads.push(Head { block: u32(block), floor })
-    offsets.push(packed)
-  })
+    floor = least
+  }
 
-  if widest.int() < barred_offset { return Row { heads, cells: :offsets(copy offsets[..]) } }
+  if widest.int() < barred_offset { return Row { floors, slots, cells: :offsets(offsets) } }
 
-  var whole = List<[N; block_size]>()
-  whole.reserve(heads.size)
-  grid.each_block(row, (block, costs) => {
-    if heads.get(whole.size) is some(head) and head.block == block { whole.push(costs) }
-  })
+  var whole = List.filled(count, [N.barred; block_size])
+  for block, floor in floors {
+    if floor != N.barred { whole[slots[block]] = grid.costs(row, block) }
+  }
 
-  Row { heads, cells: :whole(whole) }
+  Row { floors, slots, cells: :whole(whole) }
 }
 
-pub inline fn least_of<N: Lane>(numbers: [N; block_size]) -> N {
-  var least = N.barred
-  for k in 0..block_size { least = min(least, numbers[k]) }
-  least
+// The row's least cost in each block, which is N.barred if it has no allowed pair there.
+pub fn Table.floors(self, row: Size) -> [N] { @rows[row].floors }
+
+pub inline fn Table.prefetch(self, row: Size, block: Size) {
+  match @rows[row].cells {
+    :offsets(blocks) => blocks.prefetch(@rows[row].slots[block])
+    :whole(blocks) => blocks.prefetch(@rows[row].slots[block])
+  }
 }
 
-// Passes `visit` the row's costs in each block that could have a net below the limit, in order.
-// `tops` has the highest price in each block.
-pub inline fn Table.each_block(
-  self,
-  row: Size,
-  tops: [N],
-  limit: N,
-  visit: fn(Size, [N; block_size]),
-) {
+// The row's costs in a block whose floor isn't N.barred.
+pub inline fn Table.costs(self, row: Size, block: Size) -> [N; block_size] {
   stored = @rows[row]
-  for at, head in stored.heads {
-    if head.floor.minus(tops[head.block]) >= limit { continue }
-    var costs: [N; block_size] = [0; block_size]
-    match stored.cells {
-      :whole(blocks) => costs = blocks[at]
-      :offsets(blocks) => {
-        offsets = blocks[at]
-        for k in 0..block_size {
-          cost = head.floor.plus(N.from_offset(offsets[k]))
-          costs[k] = if offsets[k] == barred_offset { N.barred } else { cost }
-        }
+  match stored.cells {
+    :whole(blocks) => blocks[stored.slots[block]]
+    :offsets(blocks) => {
+      offsets = blocks[stored.slots[block]]
+      floor = stored.floors[block]
+      var costs = [floor; block_size]
+      for k in 0..block_size {
+        cost = floor.plus(N.from_offset(offsets[k]))
+        costs[k] = if offsets[k] == barred_offset { N.barred } else { cost }
       }
-    }
 
-    visit(head.block, costs)
+      costs
+    }
   }
 }

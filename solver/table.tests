@@ -8,15 +8,12 @@ type Count = Int where 0 <= it <= 40
 fn expect_the_grids_costs<N: Lane>(problem: Problem) {
   grid = Grid<N>.new(problem, Lineup(problem, :left), Lineup(problem, :right))
   stored = Table<N>.new(grid)
-  tops = List<N>.filled(grid.block_count(), 0)
   for row in 0..grid.height {
-    var expected = List<Int>(), found = List.filled(tops.size * block_size, N.barred.int())
-    grid.each_block(row, (_, costs) => expected.extend(costs.map(cost => cost.int())))
-    stored.each_block(row, tops, N.barred, (block, costs) => {
-      found.chunk(block, block_size).copy_from(costs.map(cost => cost.int()))
-    })
-
-    expect found == expected
+    expect stored.floors(row).size == grid.block_count()
+    for block, floor in stored.floors(row) {
+      expect floor == least_of(grid.costs(row, block))
+      expect floor == N.barred or stored.costs(row, block) == grid.costs(row, block)
+    }
   }
 }
 
