@@ -73,7 +73,7 @@ fn rebound<N: Lane>(rise: Int, edit rows: Party<N>, edit columns: Party<N>) {
 
 // Lets those in the queue outbid each other, until each has a partner or would rather be left over.
 // If that takes more than `most_bids`, it stops, with the rest still in the queue.
-fn run_bids<N: Lane>(
+simd fn run_bids<N: Lane>(
   step: Int,
   edit queue: Deque<Size>,
   edit bidders: Party<N>,
@@ -94,7 +94,7 @@ fn run_bids<N: Lane>(
       }
     }
 
-    lots.prices.tighten()
+    if waiting.size >= 8 { lots.prices.tighten() }
     bidders.rescan_all(waiting, lots.prices)
     for bidder in waiting { queue.push_front(bidder) }
     waiting.clear()

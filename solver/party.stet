@@ -57,7 +57,7 @@ pub fn Party.rescan_all(edit self, items: [Size], others: Prices<N>) {
 pub fn Party.rescan(edit self, item: Size, others: Prices<N>) { @lists[item] = @scan(item, others) }
 
 // A net that reaches the item's penalty is no better than being left over.
-fn Party.scan(self, item: Size, others: Prices<N>) -> Shortlist<N> {
+simd fn Party.scan(self, item: Size, others: Prices<N>) -> Shortlist<N> {
   limit = min(@lists[item].next_limit(others) else @penalty(item), @penalty(item))
   Shortlist<N>.scan(@costs, item, others, N.from_int(limit))
 }

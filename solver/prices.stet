@@ -4,46 +4,44 @@
 // can be as high as its least net, so that's the column that it wants most.
 
 import ../model/lane { Lane }
-import ../model/blocks { block_size, blocks_of, greatest_of }
+import ../model/blocks { block_size }
 
 pub type Prices<N: Lane> {
   pub readonly size: Size,
-  blocks: List<[N; block_size]>,
+  // Zeros fill up the last block, and there's always one of them.
+  pub readonly lanes: List<N>,
   // No price in a block is above its top.
-  pub readonly tops: List<N>,
+  tops: List<N>,
 }
 
-pub fn Prices.new(values: [N]) -> Prices<N> {
-  blocks = blocks_of(values)
-  Prices { size: values.size, tops: blocks.map(block => greatest_of(block)), blocks }
+pub fn Prices.new(take lanes: List<N>) -> Prices<N> {
+  size = lanes.size
+  lanes.grow_to((size + 1).round_up(block_size), 0)
+  var prices = Prices { size, lanes, tops: List<N>.filled(size.ceil_div(block_size), 0) }
+  prices.tighten()
+  prices
 }
 
-pub inline fn Prices.at(self, place: Size) -> Int {
-  @blocks[place / block_size][place % block_size].int()
-}
+pub inline fn Prices.at(self, place: Size) -> Int { @lanes[place].int() }
 
 pub inline fn Prices.set(edit self, place: Size, price: Int) {
-  block = place / block_size
-  @blocks[block][place % block_size] = N.from_int(price)
-  if price > @tops[block].int() { @tops[block] = N.from_int(price) }
+  @lanes[place] = N.from_int(price)
+  @tops[place / block_size] = max(@tops[place / block_size], N.from_int(price))
 }
 
 // Brings each top down to its block's highest price, so that scans pass over more blocks.
 pub simd fn Prices.tighten(edit self) {
   for block, edit top in @tops {
-    count = @size - block * block_size
-    if count < block_size {
-      first = @blocks[block][0]
-      @blocks[block][count..].fill(first)
-    }
-
-    top = greatest_of(@blocks[block])
+    prices = @lanes[..@size].chunk_up_to(block, block_size)
+    var highest = prices[0]
+    for price in prices { highest = max(highest, price) }
+    top = highest
   }
 }
 
 // The nets that a block's costs come to. A pair that's barred stays so.
 pub inline fn Prices.nets(self, block: Size, costs: [N; block_size]) -> [N; block_size] {
-  prices = @blocks[block]
+  prices = @lanes.chunk(block, block_size)
   var nets = costs
   for k in 0..block_size {
     net = costs[k].minus(prices[k])

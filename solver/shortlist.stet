@@ -189,25 +189,41 @@ pub fn Shortlist.has(self, offer: Offer, prices: Prices<N>) -> Bool {
 }
 
 // A limit for the row's next scan that still lets it fill a list, if this list shows one.
-pub fn Shortlist.next_limit(self, prices: Prices<N>) -> Int? {
+pub inline fn Shortlist.next_limit(self, prices: Prices<N>) -> Int? {
   if @size < capacity / 2 { return none }
-  var worst = Int.min_value()
-  for at in 0..@size { worst = max(worst, @offer(at, prices).net) }
-  worst + 1
+  var nets = @nets(prices)
+  first = nets[0]
+  for k in 0..capacity {
+    nets[k] = if nets[k] == N.barred { first } else { nets[k] }
+  }
+
+  greatest_of(nets).int() + 1
 }
 
 // The listed column with the least net, and the least net of the others.
 pub data Choice { best: Offer, second: Int }
 
-// A net that's missing, because the list is too short, is Int.max_value().
+// A net that's missing, because the list is too short, is N.barred.
 pub inline fn Shortlist.choose(self, prices: Prices<N>) -> Choice {
-  var best = Int.max_value(), second = Int.max_value(), column: Size = 0
-  for at in 0..@size {
-    offer = @offer(at, prices)
-    second = min(second, max(best, offer.net))
-    column = if offer.net < best { offer.column } else { column }
-    best = min(best, offer.net)
+  var nets = @nets(prices)
+  best = least_of(nets)
+  at = masks.first_set_bit(masks.bitmask_x32(k => nets[k] == best))
+  chosen = N.from_int(at)
+  for k in 0..capacity {
+    nets[k] = if N.from_int(k) == chosen { N.barred } else { nets[k] }
   }
 
-  Choice { best: Offer { column, net: best }, second }
+  Choice { best: Offer { column: @columns[at], net: best.int() }, second: least_of(nets).int() }
+}
+
+inline fn Shortlist.nets(self, prices: Prices<N>) -> [N; capacity] {
+  var nets: [N; capacity] = [0; capacity]
+  lanes = prices.lanes
+  for k in 0..capacity { nets[k] = lanes[@columns[k]] }
+  for k in 0..capacity {
+    net = @costs[k].minus(nets[k])
+    nets[k] = if @costs[k] == N.barred { N.barred } else { net }
+  }
+
+  nets
 }
