@@ -6,71 +6,131 @@
 import parallel
 import ./grid { Grid }
 import ../model/lane { Lane }
-import ../model/blocks { block_size, least_of }
+import ../model/blocks { block_size, greatest_of, least_of }
 
 const barred_offset = u16.max_value()
 
-pub type Table<N: Lane> { rows: List<Row<N>> }
-
-// For each block, `floors` has its least cost, and `slots` has its position among the cells.
-type Row<N: Lane> { floors: List<N>, slots: List<u32>, cells: Cells<N> }
+// `least` and `slots` have an entry for each block of each row: its least cost, and where it is
+// among the cells.
+pub type Table<N: Lane> { block_count: Size, least: List<N>, slots: List<u32>, cells: Cells<N> }
 
 type Cells<N: Lane> = offsets(List<[u16; block_size]>) | whole(List<[N; block_size]>)
 
-pub fn Table.new(grid: Grid<N>) -> Table<N> {
-  Table { rows: parallel.filled_by(grid.height, row => Row<N>.new(grid, row)) }
-}
+type TooFarApart {}
 
-simd fn Row.new(grid: Grid<N>, row: Size) -> Row<N> {
-  var floors = grid.floors(row), slots = List<u32>.filled(floors.size, 0), count: u32 = 0
-  for block, floor in floors {
-    slots[block] = count
-    count += u32(floor != N.barred)
+pub fn Table.new(grid: Grid<N>) -> Table<N> {
+  // The grid's floors show most of the blocks that have no allowed pair.
+  rough = parallel.filled_by(grid.height, row => grid.floors(row))
+  var slots = List<u32>(), bounds: List<Int> = [0], count = 0
+  slots.reserve(grid.height * grid.block_count())
+  for floors in rough {
+    for floor in floors {
+      slots.push(u32(count))
+      count += Int(floor != N.barred)
+    }
+
+    bounds.push(count)
   }
 
-  var offsets = List.filled(count, [u16(0); block_size]), widest: N = 0
+  (floors, cells) = offset_cells(grid, rough, bounds) catch TooFarApart {
+    whole_cells(grid, rough, bounds)
+  }
+
+  Table { block_count: grid.block_count(), least: floors, slots, cells }
+}
+
+// Each row's cells go between two of the bounds.
+fn offset_cells<N: Lane>(grid: Grid<N>, rough: [List<N>], bounds: [Int]) -> (List<N>, Cells<N>)
+    fails TooFarApart {
+  var cells = List.filled(bounds[grid.height], [u16(0); block_size])
+  floors = parallel.map_parts(
+    edit cells,
+    bounds,
+    (row, edit part) => write_offsets(grid, row, rough[row], edit part),
+  )
+  (floors.flatten(), :offsets(cells))
+}
+
+fn whole_cells<N: Lane>(grid: Grid<N>, rough: [List<N>], bounds: [Int]) -> (List<N>, Cells<N>) {
+  var cells = List<[N; block_size]>.filled(bounds[grid.height], [0; block_size])
+  floors = parallel.map_parts(
+    edit cells,
+    bounds,
+    (row, edit part) => write_whole(grid, row, rough[row], edit part),
+  )
+  (floors.flatten(), :whole(cells))
+}
+
+simd fn write_offsets<N: Lane>(
+  grid: Grid<N>,
+  row: Size,
+  rough: [N],
+  edit cells: [[u16; block_size]],
+) -> List<N> fails TooFarApart {
+  var widest: [N; block_size] = [0; block_size]
+  floors = each_block(grid, row, rough, (slot, floor, costs) => {
+    var offsets = [barred_offset; block_size]
+    for k in 0..block_size {
+      offset = costs[k].minus(floor)
+      widest[k] = max(widest[k], if costs[k] == N.barred { 0 } else { offset })
+      offsets[k] = if costs[k] == N.barred { barred_offset } else { offset.low_bits() }
+    }
+
+    cells[slot] = offsets
+  })
+
+  if greatest_of(widest).int() >= barred_offset { fail TooFarApart {} }
+  floors
+}
+
+simd fn write_whole<N: Lane>(
+  grid: Grid<N>,
+  row: Size,
+  rough: [N],
+  edit cells: [[N; block_size]],
+) -> List<N> {
+  each_block(grid, row, rough, (slot, _, costs) => { cells[slot] = costs })
+}
+
+// Passes `store` the slot, the floor and the costs of each block that may have an allowed pair, and
+// returns the exact floors.
+inline fn each_block<N: Lane>(
+  grid: Grid<N>,
+  row: Size,
+  rough: [N],
+  store: fn(Size, N, [N; block_size]),
+) -> List<N> {
+  var floors = copy rough, slot: Size = 0
   for block, edit floor in floors {
     if floor == N.barred { continue }
     costs = grid.costs(row, block)
-    least = least_of(costs)
-    edit packed = offsets[slots[block]]
-    for k in 0..block_size {
-      offset = if costs[k] == N.barred { 0 } else { costs[k].minus(least) }
-      widest = max(widest, offset)
-      packed[k] = if costs[k] == N.barred { barred_offset } else { offset.low_bits() }
-    }
-
-    floor = least
+    floor = least_of(costs)
+    store(slot, floor, costs)
+    slot += 1
   }
 
-  if widest.int() < barred_offset { return Row { floors, slots, cells: :offsets(offsets) } }
-
-  var whole = List.filled(count, [N.barred; block_size])
-  for block, floor in floors {
-    if floor != N.barred { whole[slots[block]] = grid.costs(row, block) }
-  }
-
-  Row { floors, slots, cells: :whole(whole) }
+  floors
 }
 
 // The row's least cost in each block, which is N.barred if it has no allowed pair there.
-pub fn Table.floors(self, row: Size) -> [N] { @rows[row].floors }
+pub inline fn Table.floors(self, row: Size) -> [N] { @least.chunk(row, @block_count) }
 
 pub inline fn Table.prefetch(self, row: Size, block: Size) {
-  match @rows[row].cells {
-    :offsets(blocks) => blocks.prefetch(@rows[row].slots[block])
-    :whole(blocks) => blocks.prefetch(@rows[row].slots[block])
+  slot = @slots[row * @block_count + block]
+  match @cells {
+    :offsets(blocks) => blocks.prefetch(slot)
+    :whole(blocks) => blocks.prefetch(slot)
   }
 }
 
 // The row's costs in a block whose floor isn't N.barred.
 pub inline fn Table.costs(self, row: Size, block: Size) -> [N; block_size] {
-  stored = @rows[row]
-  match stored.cells {
-    :whole(blocks) => blocks[stored.slots[block]]
+  at = row * @block_count + block
+  match @cells {
+    :whole(blocks) => blocks[@slots[at]]
     :offsets(blocks) => {
-      offsets = blocks[stored.slots[block]]
-      floor = stored.floors[block]
+      offsets = blocks[@slots[at]]
+      floor = @least[at]
       var costs = [floor; block_size]
       for k in 0..block_size {
         cost = floor.plus(N.from_offset(offsets[k]))
