@@ -172,8 +172,9 @@ fn Slacks.shortcuts(
     is_complete = list.bound == limit.int()
   }
 
-  edges =
+  var edges =
     offers.map(offer => @edge(row, Offer { ..offer, net: offer.net + mark.inward[offer.column] }))
+  for other in landmarks { edges.retain(edge => other.is_beaten_by(edge)) }
   (edges, is_complete)
 }
 

@@ -11,6 +11,10 @@ pub data Edge { from: u32, to: u32, length: Int }
 // `inward` has each node's distance to the landmark, and `outward` has its distance from it.
 pub data Landmark { node: Size, inward: List<Int>, outward: List<Int> }
 
+pub inline fn Landmark.is_beaten_by(self, edge: Edge) -> Bool {
+  edge.length < @inward[edge.from] + @outward[edge.to]
+}
+
 // Makes landmarks of these nodes, and brings the known ones up to date. The graph has these edges,
 // and the paths to and from the known landmarks. Every node has to be able to reach every other,
 // and no length may be negative.
@@ -28,14 +32,21 @@ pub fn survey(
     }
   }
 
+  all = known.map(mark => mark.node) + nodes
   (inward, outward) = parallel.both_complete(
-    () => Graph(node_count, edges, edge => edge.to, edge => edge.from)
-      .distances(known.map(mark => mark.inward), nodes),
-    () => Graph(node_count, edges, edge => edge.from, edge => edge.to)
-      .distances(known.map(mark => mark.outward), nodes),
+    () => {
+      graph = Graph(node_count, edges, edge => edge.to, edge => edge.from)
+      parallel.map(
+        all,
+        node => graph.distances(node, detours(node_count, known, node, is_inward: true)),
+      )
+    },
+    () => {
+      graph = Graph(node_count, edges, edge => edge.from, edge => edge.to)
+      parallel.map(all, node => graph.distances(node, detours(node_count, known, node)))
+    },
   )
 
-  all = known.map(mark => mark.node) + nodes
   List.filled_by(all.size, at => Landmark {
     node: all[at],
     inward: inward[at],
@@ -51,23 +62,37 @@ pub fn Network.new(
   take edges: List<Edge>,
   take landmarks: List<Landmark>,
 ) -> Network {
-  for mark in landmarks {
-    edges.retain(edge => edge.length < mark.inward[edge.from] + mark.outward[edge.to])
-  }
+  for mark in landmarks { edges.retain(edge => mark.is_beaten_by(edge)) }
 
   Network { landmarks, shortcuts: Graph(node_count, edges, edge => edge.from, edge => edge.to) }
 }
 
 pub fn Network.distances_from(self, source: Size) -> List<Int> {
-  var detours = List.filled(@shortcuts.node_count(), Int.max_value())
-  for mark in @landmarks { lower_to(edit detours, mark.inward[source], mark.outward) }
+  baseline = detours(@shortcuts.node_count(), @landmarks, source)
+  var search = Search.new(baseline, source)
+  search.run(@shortcuts, baseline)
+  take search.distances
+}
 
-  // Whatever a path gains on the landmarks, it tends to keep for many steps. So a search that goes
-  // in order of gain can take most steps without its heap.
-  var distances = copy detours, frontier = Heap<Rank>()
-  distances[source] = 0
-  frontier.push(Rank { node: u32(source), key: -detours[source] }, is_first)
-  @shortcuts.search(edit frontier, edit distances, node => detours[node])
+// More than any distance, with room to add one.
+const far = 1 << 62
+
+// The distances from a node, or to it, by way of the landmarks.
+fn detours(
+  node_count: Size,
+  landmarks: [Landmark],
+  node: Size,
+  is_inward: Bool = false,
+) -> List<Int> {
+  var distances = List.filled(node_count, far)
+  for mark in landmarks {
+    if is_inward {
+      lower_to(edit distances, mark.outward[node], mark.inward)
+    } else {
+      lower_to(edit distances, mark.inward[node], mark.outward)
+    }
+  }
+
   distances
 }
 
@@ -101,66 +126,87 @@ fn Graph.node_count(self) -> Size { @starts.size - 1 }
 
 fn Graph.steps_from(self, node: Size) -> [Step] { @steps[@starts[node]..@starts[node + 1]] }
 
-// Lowers each list of distances that's known to what this graph allows, and then adds the distances
-// from each of the sources.
-fn Graph.distances(self, known: [List<Int>], sources: [Size]) -> List<List<Int>> {
-  parallel.filled_by(known.size + sources.size, at => {
-    var frontier = Heap<Rank>(), distances = List<Int>()
-    if at < known.size {
-      distances = known[at]
-      for node, start in known[at] {
-        for step in @steps_from(node) {
-          if start + step.length < distances[step.to] {
-            distances[step.to] = start + step.length
-            frontier.push(Rank { node: step.to, key: start + step.length }, is_first)
-          }
-        }
+// The distances from a source, given a baseline that the graph's edges may show to be too high.
+fn Graph.distances(self, source: Size, baseline: [Int]) -> List<Int> {
+  var search = Search.new(baseline, source)
+  for node, start in baseline {
+    for step in @steps_from(node) {
+      if start + step.length < search.distances[step.to] {
+        search.reach(step.to, start + step.length, baseline)
       }
-    } else {
-      distances = List.filled(@node_count(), Int.max_value())
-      distances[sources[at - known.size]] = 0
-      frontier.push(Rank { node: u32(sources[at - known.size]), key: 0 }, is_first)
     }
+  }
 
-    @search(edit frontier, edit distances, _ => 0)
-    distances
-  })
+  search.run(self, baseline)
+  take search.distances
 }
 
-// A node that the search has yet to go on from. Its key is its distance less its baseline.
-data Rank { node: u32, key: Int }
+// Dijkstra's search for distances that are below a baseline. What a path has gained on the
+// baseline, it tends to keep for many steps. So the search goes in order of gain, and takes most
+// steps without its heap.
+type Search { distances: List<Int>, frontier: Heap<Lead> }
 
-fn is_first(a: Rank, b: Rank) -> Bool { a.key < b.key }
+data Lead { node: u32, gain: Int }
 
-// Dijkstra's search, which only goes on from a node whose distance it has lowered. No step may
-// raise the baseline by more than its length.
-inline fn Graph.search(
-  self,
-  edit frontier: Heap<Rank>,
-  edit distances: [Int],
-  baseline: fn(Size) -> Int,
-) {
-  var tied = List<u32>()
-  while frontier.pop(is_first) is some(first) {
-    if first.key > distances[first.node] - baseline(first.node) { continue }
-    tied.clear()
-    tied.push(first.node)
-    var at = 0
-    while at < tied.size {
-      start = distances[tied[at]]
-      for step in @steps_from(tied[at]) {
-        distance = start + step.length
-        if distance >= distances[step.to] { continue }
-        distances[step.to] = distance
-        key = distance - baseline(step.to)
-        if key == first.key {
-          tied.push(step.to)
-        } else {
-          frontier.push(Rank { node: step.to, key }, is_first)
-        }
+fn is_ahead(a: Lead, b: Lead) -> Bool { a.gain > b.gain }
+
+fn Search.new(baseline: [Int], source: Size) -> Search {
+  var search = Search { distances: copy baseline, frontier: Heap() }
+  search.reach(u32(source), 0, baseline)
+  search
+}
+
+fn Search.reach(edit self, node: u32, distance: Int, baseline: [Int]) {
+  @distances[node] = distance
+  @frontier.push(Lead { node, gain: baseline[node] - distance }, is_ahead)
+}
+
+// A step can only add to a gain if the baseline is too high. Going on from there is left to a later
+// round, so that a round goes on from each node once, as in the Bellman-Ford method.
+fn Search.run(edit self, graph: Graph, baseline: [Int]) {
+  var tied = List<u32>(), others = List<Lead>(), later = List<Lead>()
+  while not @frontier.is_empty() {
+    while @frontier.pop(is_ahead) is some(lead) {
+      if not @is_current(lead, baseline) { continue }
+      @spread(lead, graph, baseline, edit tied, edit others)
+      for other in others {
+        if not @is_current(other, baseline) { continue }
+        if other.gain > lead.gain { later.push(other) } else { @frontier.push(other, is_ahead) }
       }
-
-      at += 1
     }
+
+    for lead in later { @frontier.push(lead, is_ahead) }
+    later.clear()
+  }
+}
+
+inline fn Search.is_current(self, lead: Lead, baseline: [Int]) -> Bool {
+  lead.gain == baseline[lead.node] - @distances[lead.node]
+}
+
+// Finds the nodes that the lead reaches with its whole gain, and the others that those reach.
+inline fn Search.spread(
+  edit self,
+  lead: Lead,
+  graph: Graph,
+  baseline: [Int],
+  edit tied: List<u32>,
+  edit others: List<Lead>,
+) {
+  tied.clear()
+  others.clear()
+  tied.push(lead.node)
+  var at = 0
+  while at < tied.size {
+    start = @distances[tied[at]]
+    for step in graph.steps_from(tied[at]) {
+      distance = start + step.length
+      if distance >= @distances[step.to] { continue }
+      @distances[step.to] = distance
+      gain = baseline[step.to] - distance
+      if gain == lead.gain { tied.push(step.to) } else { others.push(Lead { node: step.to, gain }) }
+    }
+
+    at += 1
   }
 }
