@@ -84,6 +84,38 @@ test "extra costs are refused for an answer that isn't the best" {
   expect ExtraCosts(problem, greedy) fails :prices_miss_total
 }
 
+test "extra costs are refused just as the checker refuses" (
+  seed: u64,
+  scale: Scale,
+  lefts: Dozens,
+  rights: Dozens,
+) {
+  problem = random_problem(seed, scale, lefts + 1, rights + 1)
+  var answer = solve(problem)
+
+  // Moving an amount between two prices keeps their sum.
+  pair = answer.pairs.first() else Pair { left: 0, right: 0 }
+  amount = each(1, -1, scale.spread, 1 << 31, 1 << 62)
+  answer.left_prices[pair.left] += amount
+  answer.right_prices[each(pair.right, rights)] -= amount
+
+  expected = {
+    check(problem, answer)
+    ""
+  } catch flaw {
+    "{flaw}"
+  }
+
+  found = {
+    _ = ExtraCosts(problem, answer)
+    ""
+  } catch flaw {
+    "{flaw}"
+  }
+
+  expect found == expected
+}
+
 test "extra costs work from any best answer, even one with a pair that saves nothing" {
   problem = Problem(points([0], 5), points([10, 13], 5), [by_distance])
   other = Answer { ..solve(problem), pairs: [pair(0, 0)], left_leftovers: [], right_leftovers: [1] }

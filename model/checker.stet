@@ -77,6 +77,12 @@ pub fn check(problem: Problem, answer: Answer) fails Flaw {
   check_prices(problem, answer)
 }
 
+// All of `check` but its pass over every possible pair, for a caller that makes its own.
+pub fn check_sums(problem: Problem, answer: Answer) fails Flaw {
+  check_pairing(problem, answer)
+  check_price_sums(problem, answer)
+}
+
 fn check_pairing(problem: Problem, answer: Answer) fails Flaw {
   claim if succeeds { is_truthful(problem, answer) }
 
@@ -135,10 +141,7 @@ fn check_use(count: Size, pairs: [Pair], leftovers: [Size], side: Side) fails Fl
 fn check_prices(problem: Problem, answer: Answer) fails Flaw {
   claim if succeeds { nothing_is_cheaper(problem, answer.total) }
 
-  left_sum = checked_price_sum(problem.left, answer.left_prices, :left)
-  right_sum = checked_price_sum(problem.right, answer.right_prices, :right)
-  if left_sum + right_sum != answer.total { fail :prices_miss_total }
-
+  check_price_sums(problem, answer)
   if find_cheaper_pair(problem, answer.left_prices, answer.right_prices) is some(pair) {
     fail :prices_above_cost(pair)
   }
@@ -150,6 +153,18 @@ fn check_prices(problem: Problem, answer: Answer) fails Flaw {
   } by {
     prices_are_a_floor(problem, answer.left_prices, answer.right_prices, pairs)
   }
+}
+
+fn check_price_sums(problem: Problem, answer: Answer) fails Flaw {
+  claim if succeeds {
+    are_within_penalties(problem.left, answer.left_prices)
+      and are_within_penalties(problem.right, answer.right_prices)
+      and answer.left_prices.sum() + answer.right_prices.sum() == answer.total
+  }
+
+  left_sum = checked_price_sum(problem.left, answer.left_prices, :left)
+  right_sum = checked_price_sum(problem.right, answer.right_prices, :right)
+  if left_sum + right_sum != answer.total { fail :prices_miss_total }
 }
 
 // Adds up one side's prices, and checks that each item has one that's at most its penalty.

@@ -9,7 +9,7 @@
 // price. So a path from the forced left item to the forced right one is a chain of swaps.
 
 import parallel
-import ../model/checker { Answer, Flaw, check }
+import ../model/checker { Answer, Flaw, check, check_sums }
 import ../model/problem { Pair, Problem }
 import ./grid { Grid }
 import ../model/lane { Lane, is_narrow }
@@ -30,11 +30,10 @@ type AnyExtras = narrow(Extras<i32>) | wide(Extras<Int>)
 
 // Fails unless the answer passes the checker, since the extra costs are worked out from its prices.
 pub fn ExtraCosts.new(problem: Problem, answer: Answer) -> ExtraCosts fails Flaw {
-  check(problem, answer)
-  extras: AnyExtras = if is_narrow(problem) {
-    :narrow(Extras<i32>.new(problem, answer))
-  } else {
-    :wide(Extras<Int>.new(problem, answer))
+  check_sums(problem, answer)
+  extras = AnyExtras(problem, answer) catch NegativeSlack {
+    check(problem, answer)
+    panic("the checker finds any pair that costs less than its prices")
   }
 
   ExtraCosts { left_count: problem.left.size, right_count: problem.right.size, extras }
@@ -61,6 +60,24 @@ pub fn ExtraCosts.of_left(self, left: Size) -> List<Int?> {
 // The extra cost of every pair, as a row for each left item.
 pub fn ExtraCosts.all(self) -> List<List<Int?>> {
   parallel.filled_by(@left_count, left => @of_left(left))
+}
+
+// Some pair costs less than its two prices. The first pass over the pairs looks for that as it
+// goes, which saves the checker's own pass.
+type NegativeSlack {}
+
+fn AnyExtras.new(problem: Problem, answer: Answer) -> AnyExtras fails NegativeSlack {
+  // The answer's own pairs come first, since they show that the prices fit in lanes.
+  for pair in answer.pairs {
+    prices = i128(answer.left_prices[pair.left]) + answer.right_prices[pair.right]
+    if problem.cost(pair) < prices { fail NegativeSlack {} }
+  }
+
+  if is_narrow(problem) {
+    :narrow(Extras<i32>.new(problem, answer))
+  } else {
+    :wide(Extras<Int>.new(problem, answer))
+  }
 }
 
 type Extras<N: Lane> { slacks: Slacks<N>, repairs: Network }
@@ -118,7 +135,9 @@ fn Slacks.network(self, problem: Problem) -> Network {
     List.filled_by(list.size, at => @edge(row, list.offer(at, @prices)))
   })
 
-  edges.extend(nearby.flatten())
+  for list in nearby { edges.extend(list) }
+  if edges.any(edge => edge.length < 0) { fail NegativeSlack {} }
+
   var landmarks = survey(node_count, edges, [], [@prices.size] + @nodes_among(pending, 1))
   var shortcuts = List.filled(@nodes.size, List<Edge>())
   while not pending.is_empty() {
