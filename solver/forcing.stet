@@ -21,8 +21,8 @@ import ./shortlist { Costs, Offer, Shortlist }
 // The first landmarks are surveyed along about this many edges into each node.
 const first_edge_count = 12
 
-// Each landmark adds a little to the time of every question.
-const most_landmarks = 16
+// Each survey may double the landmarks, and each landmark adds a little to every question's time.
+const most_surveys = 5
 
 pub type ExtraCosts { left_count: Size, right_count: Size, extras: AnyExtras }
 
@@ -89,7 +89,7 @@ fn Extras.new(problem: Problem, answer: Answer) -> Extras<N> {
 
 simd fn Extras.of_left(self, left: Size) -> List<Int?> {
   row = @slacks.rows.places[left]
-  own_price = @slacks.row_prices[row]
+  own_price = @slacks.row_prices.at(row)
   repairs = @repairs.distances_from(@slacks.nodes[row])
   var extras = List<Int?>.filled(@slacks.prices.size, none)
   @slacks.costs.each_offer(row, @slacks.prices, N.barred, offer => {
@@ -104,8 +104,9 @@ type Slacks<N: Lane> {
   rows: Lineup,
   columns: Lineup,
   costs: Costs<N>,
+  mirrored: Costs<N>,
   prices: Prices<N>,
-  row_prices: List<Int>,
+  row_prices: Prices<N>,
   // Each row's node.
   nodes: List<Size>,
 }
@@ -114,10 +115,12 @@ fn Slacks.new(problem: Problem, answer: Answer) -> Slacks<N> {
   (rows, columns) = Lineup.both(problem, :left)
   var nodes = List<Size>.filled(rows.items.size, columns.items.size)
   for pair in answer.pairs { nodes[rows.places[pair.left]] = columns.places[pair.right] }
+  (by_row, by_column) = Grid<N>.both(problem, rows, columns)
   Slacks {
-    costs: :computed(Grid<N>.new(problem, rows, columns)),
+    costs: :computed(by_row),
+    mirrored: :computed(by_column),
     prices: Prices<N>.new(columns.items.map(item => N.from_int(answer.right_prices[item]))),
-    row_prices: rows.items.map(item => answer.left_prices[item]),
+    row_prices: Prices<N>.new(rows.items.map(item => N.from_int(answer.left_prices[item]))),
     rows,
     columns,
     nodes,
@@ -138,12 +141,14 @@ fn Slacks.network(self, problem: Problem) -> Network {
   for list in nearby { edges.extend(list) }
   if edges.any(edge => edge.length < 0) { fail NegativeSlack {} }
 
-  var landmarks = survey(node_count, edges, [], [@prices.size] + @nodes_among(pending, 1))
-  var shortcuts = List.filled(@nodes.size, List<Edge>())
+  var new = @paired_among(pending, 1)
+  edges.extend(@edges_at(new))
+  var landmarks = survey(node_count, edges, [], [@prices.size] + new.map(row => @nodes[row]))
+  var shortcuts = List.filled(@nodes.size, List<Edge>()), surveys = 1
   while not pending.is_empty() {
     // Rows that have more shortcuts than a list holds are given landmarks nearer to them, for as
     // long as that seems worth it.
-    is_last = landmarks.size >= most_landmarks or @are_few(pending)
+    is_last = surveys == most_surveys or @are_few(pending)
     detours = parallel.map(landmarks, mark => @prices_by_way_of(mark))
     found = parallel.map(pending, row => @shortcuts(row, landmarks, detours, is_last))
     var crowded = List<Size>()
@@ -154,8 +159,10 @@ fn Slacks.network(self, problem: Problem) -> Network {
 
     pending = crowded
     if not pending.is_empty() and @are_few(pending) { continue }
-    landmarks =
-      survey(node_count, shortcuts.flatten(), landmarks, @nodes_among(pending, landmarks.size))
+    new = @paired_among(pending, landmarks.size)
+    edges = shortcuts.flatten() + @edges_at(new)
+    landmarks = survey(node_count, edges, landmarks, new.map(row => @nodes[row]))
+    surveys += 1
   }
 
   Network(node_count, shortcuts.flatten(), landmarks)
@@ -181,7 +188,7 @@ fn Slacks.shortcuts(
     else panic("the leftovers' node is a landmark")
   mark = landmarks[nearest]
   prices = detours[nearest]
-  limit = N.from_int(@row_prices[row] + mark.outward[node])
+  limit = N.from_int(@row_prices.at(row) + mark.outward[node])
   var offers = List<Offer>(), is_complete = true
   if needs_all {
     offers = @costs.offers_below(row, prices, limit)
@@ -198,14 +205,14 @@ fn Slacks.shortcuts(
 }
 
 fn Slacks.edge(self, row: Size, offer: Offer) -> Edge {
-  Edge { from: u32(offer.column), to: u32(@nodes[row]), length: offer.net - @row_prices[row] }
+  Edge { from: u32(offer.column), to: u32(@nodes[row]), length: offer.net - @row_prices.at(row) }
 }
 
 fn Slacks.leftover_edges(self, problem: Problem) -> List<Edge> {
   leftovers = u32(@prices.size)
   var lengths = List.filled(@prices.size + 1, 0), edges = List<Edge>()
   for row, item in @rows.items {
-    lengths[@nodes[row]] = problem.left[item].penalty - @row_prices[row]
+    lengths[@nodes[row]] = problem.left[item].penalty - @row_prices.at(row)
   }
 
   for column, item in @columns.items {
@@ -217,8 +224,29 @@ fn Slacks.leftover_edges(self, problem: Problem) -> List<Edge> {
   edges
 }
 
-// The nodes of up to this many of the rows, evenly spread.
-fn Slacks.nodes_among(self, rows: [Size], most: Size) -> List<Size> {
-  count = min(most, rows.size)
-  List.filled_by(count, at => @nodes[rows[(2 * at + 1) * rows.size / (2 * count)]])
+// Every edge into or out of these rows' nodes. Without them, a node that's on nobody's shortlist
+// would seem far from each landmark.
+fn Slacks.edges_at(self, rows: [Size]) -> List<Edge> {
+  parallel
+    .map(rows, row => {
+      column = @nodes[row]
+      inward = @costs.offers_below(row, @prices, N.barred).map(offer => @edge(row, offer))
+      outward = @mirrored.offers_below(column, @row_prices, N.barred).map(offer => {
+        Edge {
+          from: u32(column),
+          to: u32(@nodes[offer.column]),
+          length: offer.net - @prices.at(column),
+        }
+      })
+
+      inward + outward
+    })
+    .flatten()
+}
+
+// Up to this many of the rows that have partners, evenly spread.
+fn Slacks.paired_among(self, rows: [Size], most: Size) -> List<Size> {
+  paired = rows.filter(row => @nodes[row] < @prices.size)
+  count = min(most, paired.size)
+  List.filled_by(count, at => paired[(2 * at + 1) * paired.size / (2 * count)])
 }

@@ -1,6 +1,7 @@
 // Works out costs in vector registers, for one row and one block of columns at a time. The rows are
 // one side's items and the columns are the other's, each by its place in a lineup.
 
+import parallel
 import ../model/blocks { block_size, blocks_of, charge, enforce, greatest_of, keep, least_of }
 import ../model/problem { Item, Measure, Problem, Relation }
 import ../model/lane { Lane }
@@ -48,6 +49,14 @@ pub fn Grid.new(problem: Problem, rows: Lineup, columns: Lineup) -> Grid<N> {
 
   for edit listed in forbidden { listed.sort() }
   Grid { height: rows.items.size, width: columns.items.size, terms, requirements, forbidden }
+}
+
+// The grid, and then its mirror image.
+pub fn Grid.both(problem: Problem, rows: Lineup, columns: Lineup) -> (Grid<N>, Grid<N>) {
+  parallel.both_complete(
+    () => Grid<N>.new(problem, rows, columns),
+    () => Grid<N>.new(problem, columns, rows),
+  )
 }
 
 fn Values.new(

@@ -36,10 +36,9 @@ fn keep_best_pairs<N: Lane>(edit rows: Party<N>, edit columns: Party<N>) -> List
   var unpaired = List<Size>()
   for row in 0..rows.size() {
     if rows.partners[row] is some(column) {
-      least = rows.lists[row].choose(columns.prices).best.net
-      if rows.lists[row].has(Offer { column, net: least }, columns.prices)
-          and least < rows.penalty(row) {
-        rows.prices.set(row, least)
+      // A paired row's price is its net with its partner.
+      price = rows.prices.at(row)
+      if price <= rows.lists[row].choose(columns.prices).best.net and price < rows.penalty(row) {
         continue
       }
 
@@ -71,7 +70,7 @@ data Event { distance: Int, place: u32, is_scan: Bool }
 
 // A column wins a tie, since it may end the search before the scan is needed.
 fn is_sooner(a: Event, b: Event) -> Bool {
-  a.distance < b.distance or (a.distance == b.distance and b.is_scan and not a.is_scan)
+  a.distance < b.distance or (a.distance == b.distance and a.is_scan and not b.is_scan)
 }
 
 const unreached = Int.max_value()

@@ -180,14 +180,6 @@ pub inline fn Shortlist.offer(self, at: Size, prices: Prices<N>) -> Offer {
   Offer { column: @columns[at], net: @costs[at].int() - prices.at(@columns[at]) }
 }
 
-pub fn Shortlist.has(self, offer: Offer, prices: Prices<N>) -> Bool {
-  for at in 0..@size {
-    if @offer(at, prices) == offer { return true }
-  }
-
-  false
-}
-
 // A limit for the row's next scan that still lets it fill a list, if this list shows one.
 pub inline fn Shortlist.next_limit(self, prices: Prices<N>) -> Int? {
   if @size < capacity / 2 { return none }

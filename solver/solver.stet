@@ -23,8 +23,8 @@ fn solve_in<N: Lane>(problem: Problem, has_auction: Bool) -> Answer {
   (down, across) = Lineup.both(problem, row_side(problem))
 
   // The columns seldom look for rows, so a second table wouldn't pay for itself.
-  by_row = Table<N>.new(Grid<N>.new(problem, down, across))
-  by_column = Grid<N>.new(problem, across, down)
+  (grid, by_column) = Grid<N>.both(problem, down, across)
+  by_row = Table<N>.new(grid)
   var rows = Party<N>.new(:stored(by_row), down.map(problem, item => N.from_int(item.penalty)))
   var columns =
     Party<N>.new(:computed(by_column), across.map(problem, item => N.from_int(item.penalty)))
