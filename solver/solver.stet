@@ -10,8 +10,12 @@ import ./lineup { Lineup }
 import ./party { Party }
 import ./table { Table }
 
-// The auction only saves time, so tests also solve without it.
-pub fn find_answer(problem: Problem, has_auction: Bool = true) -> Answer {
+// With no more items than this in the shorter list, chains of swaps are too short for an auction to
+// save time.
+const few_items = 32
+
+pub fn find_answer(problem: Problem, most_without_auction: Size = few_items) -> Answer {
+  has_auction = min(problem.left.size, problem.right.size) > most_without_auction
   if is_narrow(problem) {
     solve_in<i32>(problem, has_auction)
   } else {

@@ -11,12 +11,12 @@ test "the auction doesn't change the total" (
   rights: Dozens,
 ) {
   problem = random_problem(seed, scale, lefts, rights)
-  answer = find_answer(problem, has_auction: each(true, false))
+  answer = find_answer(problem, most_without_auction: each(0, 1000))
   expect answer.total == plain_total(problem)
   expect check(problem, answer) succeeds
 }
 
 test "the auction leads to the best answer when a row is longer than a block" {
   problem = random_problem(each(3, 4), each(Scale.small, :wide_limit), 270, 280)
-  expect check(problem, find_answer(problem, has_auction: each(true, false))) succeeds
+  expect check(problem, find_answer(problem, most_without_auction: each(0, 1000))) succeeds
 }
