@@ -1,6 +1,7 @@
 // The vector loops that work out what one item costs with a block of others.
 
 import ./lane { Lane }
+import ./meaning { is_related, measured, size_of }
 import ./problem { Measure, Relation }
 
 // A block of 32-bit numbers fills eight AVX-512 registers.
@@ -9,6 +10,7 @@ pub const block_size = 128
 // The last number is repeated to fill the block.
 pub fn block_of<N: Lane>(numbers: [N]) -> [N; block_size] {
   require 1 <= numbers.size <= block_size
+  claim every k in 0..numbers.size { result[k] == numbers[k] }
 
   var block = [numbers[numbers.size - 1]; block_size]
   block[..numbers.size].copy_from(numbers)
@@ -28,6 +30,12 @@ pub inline fn charge<N: Lane>(
   measure: Measure,
   others: [N; block_size],
 ) {
+  claim every k in 0..block_size {
+    before = (old costs)[k].int()
+    added = weight.int() * measured(own.int(), measure, others[k].int())
+    if size_of(before) + size_of(added) <= N.barred.int() { costs[k].int() == before + added }
+  }
+
   match measure {
     :distance => add(edit costs, weight, k => max(own, others[k]).minus(min(own, others[k])))
     :squared_distance =>
@@ -54,6 +62,10 @@ pub inline fn enforce<N: Lane>(
   relation: Relation,
   others: [N; block_size],
 ) {
+  claim every k in 0..block_size {
+    if is_related(own.int(), relation, others[k].int()) { costs[k] == (old costs)[k] }
+  }
+
   match relation {
     :equal => keep(edit costs, k => own == others[k])
     :different => keep(edit costs, k => own != others[k])

@@ -49,6 +49,8 @@ pub Int is Lane {
 // twice the sum of the largest cost and the two sides' largest penalties. With `max_amount` on
 // each of the three, 64 bits are always enough.
 pub fn is_narrow(problem: Problem) -> Bool {
+  claim if result { problem.cost_bound <= i32.max_value() }
+
   amounts = problem.cost_bound + penalty_bound(problem.left) + penalty_bound(problem.right)
   amounts < 1 << 30
     and problem.terms.all(term => fits(term.weight))

@@ -1,7 +1,7 @@
 // What the claims mean by a pairing and its total. These are in exact arithmetic, and call none of
 // the code that they judge.
 
-import ./problem { Item, Measure, Pair, Problem, Relation, Side }
+import ./problem { Item, Measure, Pair, Problem, Relation, Side, Term }
 
 // No item is used twice, and every pair is allowed.
 pub spec fn is_pairing(problem: Problem, pairs: [Pair]) -> Bool {
@@ -46,12 +46,26 @@ pub spec fn is_allowed(problem: Problem, pair: Pair) -> Bool {
 }
 
 pub spec fn cost_of(problem: Problem, pair: Pair) -> Int {
-  problem.terms.sum(term => {
-    left = attribute_of(problem.left, pair.left, term.left)
-    right = attribute_of(problem.right, pair.right, term.right)
-    term.weight * measured(left, term.measure, right)
-  })
+  problem.terms.sum(term => charge_of(problem.left, problem.right, term, pair))
 }
+
+// What one term adds to a pair's cost.
+pub spec fn charge_of(lefts: [Item], rights: [Item], term: Term, pair: Pair) -> Int {
+  left = attribute_of(lefts, pair.left, term.left)
+  right = attribute_of(rights, pair.right, term.right)
+  term.weight * measured(left, term.measure, right)
+}
+
+// No pair's terms add up to more than the bound, even without their signs.
+pub spec fn are_bounded(lefts: [Item], rights: [Item], terms: [Term], bound: Int) -> Bool {
+  every pair: Pair {
+    if pair.left < lefts.size and pair.right < rights.size {
+      terms.sum(term => size_of(charge_of(lefts, rights, term, pair))) <= bound
+    }
+  }
+}
+
+pub spec fn size_of(n: Int) -> Int { max(n, -n) }
 
 pub spec fn measured(left: Int, measure: Measure, right: Int) -> Int {
   match measure {

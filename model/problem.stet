@@ -87,6 +87,7 @@ pub type Problem {
   // No pair saves more than this, compared with leaving both of its items unpaired.
   pub readonly saving_bound: Int,
 }
+  claim @cost_bound <= max_amount and meaning.are_bounded(@left, @right, @terms, @cost_bound)
 
 pub fn Problem.new(
   take left: List<Item>,
@@ -186,12 +187,29 @@ fn largest_penalty(items: [Item]) -> Int { items.map(item => item.penalty).max()
 data Span { low: i128, high: i128 }
 
 fn span_of(items: [Item], attribute: Size) -> Span? {
+  claim (result is none) == items.is_empty()
+  claim if result is some(span) {
+    every at in 0..items.size {
+      span.low <= meaning.attribute_of(items, at, attribute) <= span.high
+    }
+  }
+
   values = items.map(item => item.attributes[attribute])
   Span { low: try values.min(), high: try values.max() }
 }
 
 // The largest size that the measure can have for values in these spans, if an i128 can hold it.
 fn Measure.bound(self, left: Span, right: Span) -> i128? {
+  claim if result is some(largest) {
+    every own: Int {
+      every other: Int {
+        if left.low <= own <= left.high and right.low <= other <= right.high {
+          meaning.size_of(meaning.measured(own, self, other)) <= largest
+        }
+      }
+    }
+  }
+
   above = max(left.high - right.low, 0)
   below = max(right.high - left.low, 0)
   match self {
@@ -206,16 +224,22 @@ fn Measure.bound(self, left: Span, right: Span) -> i128? {
 
 // Adds up each term at its largest, or returns none if that or a measure is over `max_amount`.
 fn cost_bound(left: [Item], right: [Item], terms: [Term]) -> Int? {
-  var bound: i128 = 0
-  for term in terms {
+  claim if result is some(bound) {
+    bound <= max_amount and meaning.are_bounded(left, right, terms, bound)
+  }
+
+  var total: i128 = 0
+  for at, term in terms {
+    invariant total <= max_amount and meaning.are_bounded(left, right, terms[..at], total)
+
     // If a list is empty, there are no pairs to have a cost.
     left_span = span_of(left, term.left) else return 0
     right_span = span_of(right, term.right) else return 0
     largest = try term.measure.bound(left_span, right_span)
     if largest > max_amount { return none }
-    bound += i128(term.weight).abs() * largest
-    if bound > max_amount { return none }
+    total += i128(term.weight).abs() * largest
+    if total > max_amount { return none }
   }
 
-  Int(bound)
+  Int(total)
 }

@@ -39,6 +39,8 @@ pub fn Lineup.map<T>(self, problem: Problem, f: fn(Item) -> T) -> List<T> {
 
 // Halves the items along the axis on which their costs differ most, as a k-d tree does.
 fn arrange(edit items: [Size], axes: [Axis]) {
+  decreases items.size
+
   if items.size <= block_size { return }
   widest = axes.max_by(axis => axis.spread(items)) else return
   items.sort_by_int(item => widest.values[item])
