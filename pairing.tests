@@ -1,8 +1,11 @@
-import ./tests/plain { exhaustive_total, plain_total }
-import ./tests/samples { Scale, random_problem }
+import ./tests/plain { exhaustive_total, plain_extras, plain_total }
+import ./tests/samples { Scale, clustered_problem, random_problem }
 
 type Few = Int where 0 <= it <= 5
 type Dozens = Int where 0 <= it <= 40
+
+// Enough to fill a shortlist, and often more than a block.
+type Many = Int where 50 <= it <= 160
 
 const by_distance = Term { measure: :distance, left: 0, right: 0 }
 
@@ -128,6 +131,7 @@ test "every extra cost is exact" (seed: u64, scale: Scale, lefts: Few, rights: F
   extras = ExtraCosts(problem, answer).all()
   expect extras.size == lefts
   for left, row in extras {
+    expect row == plain_extras(problem, answer, left)
     expect row.size == rights
     for right, extra in row {
       expect extra.map(cost => answer.total + cost) == exhaustive_total(problem, pair(left, right))
@@ -145,6 +149,27 @@ test "an extra cost is a plain solver's" (seed: u64, scale: Scale, lefts: Dozens
     expect (extra is not none) == problem.allows(forced)
     if extra is some(cost) { expect answer.total + cost == plain_total(problem, forced) }
   }
+}
+
+test "crowded problems have a plain version's extra costs" (
+  seed: u64,
+  scale: Scale,
+  lefts: Many,
+  rights: Many,
+) {
+  set_time_limit(120s)
+  problem = clustered_problem(seed, scale, lefts, rights)
+  answer = solve(problem)
+  extras = ExtraCosts(problem, answer)
+  for left in [0, lefts - 1] {
+    expect extras.of_left(left) == plain_extras(problem, answer, left)
+  }
+}
+
+test "a crowded problem of several blocks has a plain solver's total" {
+  set_time_limit(120s)
+  problem = clustered_problem(3, each(Scale.small, :narrow_limit, :wide_limit), 140, 130)
+  expect solve(problem).total == plain_total(problem)
 }
 
 test "a failure says which item is at fault" {

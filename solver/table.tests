@@ -24,7 +24,9 @@ test "the table has each pair's cost" (seed: u64, scale: Scale, lefts: Count, ri
 }
 
 test "a table of several blocks has each pair's cost" {
-  expect_the_grids_costs<i32>(random_problem(u64(each(0..8)), :narrow_limit, 20, 300))
+  expect_the_grids_costs<i32>(
+    random_problem(u64(each(0..8)), each(Scale.large, :narrow_limit), 20, 300)
+  )
 }
 
 test "costs that are too far apart for 16 bits are kept whole" {

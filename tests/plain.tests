@@ -1,6 +1,7 @@
 // Two slow solvers to compare the package with. They share only Problem's `cost` and `allows` with
-// it, and know nothing of savings, shares or prices.
+// it, and know nothing of prices. A plain version of the extra costs comes after them.
 
+import ../model/checker { Answer }
 import ../model/problem { Pair, Problem }
 
 // Tries every pairing, or only those that have the forced pair. It's none if there are none.
@@ -109,4 +110,49 @@ fn cheapest_square(costs: [List<i128>]) -> i128 {
   }
 
   total
+}
+
+// The extra costs of one left item, by the Bellman-Ford method over every pair. A node is a right
+// item or its partner, and the last one stands for the leftovers. It's only fast enough because it
+// takes the answer's prices, which the checker has to have accepted.
+pub fn plain_extras(problem: Problem, answer: Answer, forced: Size) -> List<Int?> {
+  spare = problem.right.size
+  var left_nodes = List.filled(problem.left.size, spare), right_nodes = List.filled(spare, spare)
+  for pair in answer.pairs {
+    (left_nodes[pair.left], right_nodes[pair.right]) = (pair.right, pair.right)
+  }
+
+  slacks = List.filled_by(problem.left.size, left => List.filled_by(spare, right => {
+    pair = Pair { left, right }
+    prices = answer.left_prices[left] + answer.right_prices[right]
+    if problem.allows(pair) { some(problem.cost(pair) - prices) } else { none }
+  }))
+
+  var steps = List<(Int, Int, Int)>()
+  for right, item in problem.right {
+    steps.push((right_nodes[right], spare, item.penalty - answer.right_prices[right]))
+  }
+
+  for left, item in problem.left {
+    steps.push((spare, left_nodes[left], item.penalty - answer.left_prices[left]))
+    for right, slack in slacks[left] {
+      if slack is some(length) { steps.push((right_nodes[right], left_nodes[left], length)) }
+    }
+  }
+
+  var distances = List.filled(spare + 1, 1 << 62), has_changed = true
+  distances[left_nodes[forced]] = 0
+  while replace(edit has_changed, false) {
+    for (from, to, length) in steps {
+      if distances[from] + length < distances[to] {
+        distances[to] = distances[from] + length
+        has_changed = true
+      }
+    }
+  }
+
+  List.filled_by(
+    spare,
+    right => slacks[forced][right].map(slack => slack + distances[right_nodes[right]]),
+  )
 }

@@ -9,7 +9,8 @@ pub table Scale | spread: Int | max_weight: Int | max_penalty: Int {
   tiny          | 2           | 1               | 4
   small         | 20          | 5               | 300
   must_pair     | 50          | 5               | 1_000_000
-  narrow_limit  | 1000        | 3               | 49_000_000
+  large         | 1000        | 3               | 49_000_000
+  narrow_limit  | 3000        | 3               | 374_000_000
   wide_limit    | 50_000_000  | 3               | max_amount
 }
 
@@ -67,3 +68,26 @@ fn random_items(edit rng: random.Rng, scale: Scale, count: Size) -> List<Item> {
 }
 
 fn around_zero(edit rng: random.Rng, limit: Int) -> Int { rng.below(2 * limit + 1) - limit }
+
+// A problem like a city's dispatch, with many items that want the same partners. The fewer places
+// that there are, the more pairings tie.
+pub fn clustered_problem(seed: u64, scale: Scale, left_count: Size, right_count: Size) -> Problem {
+  var rng = random.new(seed)
+  hubs = List.filled_by(1 + rng.below(6), _ => around_zero(edit rng, scale.spread))
+  reach = scale.spread / 8 + 1
+  left = List.filled_by(left_count, _ => near_a_hub(edit rng, hubs, reach * 2, 0))
+  right = List.filled_by(right_count, _ => near_a_hub(edit rng, hubs, reach, scale.max_penalty))
+  measure = [Measure.distance, :squared_distance, :product][rng.below(3)]
+  terms = [0, 1].map(axis => Term { measure, left: axis, right: axis })
+  is_skilled = Requirement { left: 2, relation: :at_least, right: 2 }
+  forbidden = List.filled_by(left_count, at => Pair { left: at, right: rng.below(right_count) })
+  Problem(left, right, terms, if rng.below(2) == 0 { [is_skilled] } else { [] }, forbidden)
+}
+
+fn near_a_hub(edit rng: random.Rng, hubs: [Int], reach: Int, penalty: Int) -> Item {
+  hub = hubs[rng.below(hubs.size)]
+  Item {
+    attributes: [hub + around_zero(edit rng, reach), around_zero(edit rng, reach), rng.below(9)],
+    penalty,
+  }
+}
