@@ -5,6 +5,7 @@
 // any prices, so nothing here decides an answer's total.
 
 import ../model/lane { Lane }
+import ./hungarian
 import ./party { Party }
 import ../model/problem { Problem }
 
@@ -20,25 +21,19 @@ const batch_size = 256
 // The first round takes this many bids for each item, unless its step is too small.
 const usual_bids = 12
 
+// How many times the first round turns to the Hungarian method.
+const most_wars = 6
+
 // Leaves an estimate in every column's price, and a pairing that's nearly the best.
 pub fn estimate_prices<N: Lane>(problem: Problem, edit rows: Party<N>, edit columns: Party<N>) {
-  // Prices usually move about as far as costs differ. But if some items with large penalties have
-  // to be left over, they have much further to go, and the step grows until they get there.
-  longest_step = max(problem.saving_bound, 1)
-  var step = max(min(problem.cost_bound, longest_step) / 8, 1), bidders = everyone(rows)
-  run_bids(step, edit bidders, edit rows, edit columns, usual_bids * rows.size())
-  while not bidders.is_empty() {
-    step = min(step * step_ratio, longest_step)
-    run_bids(step, edit bidders, edit rows, edit columns, rows.size())
-  }
-
+  var step = run_first_round(problem, edit rows, edit columns)
   while step > 1 {
     rebound(rebound_steps * step, edit rows, edit columns)
     step = step.ceil_div(step_ratio)
 
     // Every row bids, which lowers the columns' prices. Then the columns that nobody took bid for
     // rows, which brings up the prices that are too low.
-    bidders = everyone(rows)
+    var bidders = everyone(rows)
     run_bids(step, edit bidders, edit rows, edit columns)
     for column in columns.underpriced() { bidders.push_back(column) }
     if not bidders.is_empty() {
@@ -47,6 +42,32 @@ pub fn estimate_prices<N: Lane>(problem: Problem, edit rows: Party<N>, edit colu
       rows.forget_bounds()
     }
   }
+}
+
+// Returns the step that it ended with. Prices usually move about as far as costs differ. But if
+// some items with large penalties have to be left over, their bidding war has much further to go.
+fn run_first_round<N: Lane>(problem: Problem, edit rows: Party<N>, edit columns: Party<N>) -> Int {
+  longest_step = max(problem.saving_bound, 2)
+  var step = max(min(problem.cost_bound, longest_step) / 8, 2), bidders = everyone(rows)
+  run_bids(step, edit bidders, edit rows, edit columns, usual_bids * rows.size())
+
+  // One search of the Hungarian method takes a whole war to its end. It may overshoot by a step or
+  // two, which a lane has room for when the costs are this much smaller than the penalties.
+  if problem.cost_bound < problem.saving_bound / 4 {
+    for _ in 0..most_wars {
+      if bidders.is_empty() { break }
+      hungarian.add_roughly(edit bidders, edit rows, edit columns)
+      run_bids(step, edit bidders, edit rows, edit columns, 2 * rows.size())
+    }
+  }
+
+  // With many different penalties, there are too many wars for that, so the step grows.
+  while not bidders.is_empty() {
+    step = min(step * step_ratio, longest_step)
+    run_bids(step, edit bidders, edit rows, edit columns, rows.size())
+  }
+
+  step
 }
 
 // Neighbors want the same partners, so this goes in strides, to keep them in separate batches.

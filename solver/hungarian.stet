@@ -9,7 +9,8 @@ import ../model/lane { Lane }
 import ./party { Party }
 import ./shortlist { Offer }
 
-// Finds the best pairing, from any pairs and any columns' prices that are at most their penalties.
+// Finds the best pairing, from any prices that are at most their penalties, and any pairs whose
+// prices add up to their costs.
 pub fn finish<N: Lane>(edit rows: Party<N>, edit columns: Party<N>) {
   columns.prices.tighten()
   unsure = List<Size>.filled_by(rows.size(), row => row).filter(row => {
@@ -50,6 +51,23 @@ fn keep_best_pairs<N: Lane>(edit rows: Party<N>, edit columns: Party<N>) -> List
   }
 
   unpaired
+}
+
+// Takes in rows from the queue, until that has visited as many rows as there are. It counts each
+// pair as its row's best, so it only gives an estimate, and partners' prices may not add up.
+pub fn add_roughly<N: Lane>(edit queue: Deque<Size>, edit rows: Party<N>, edit columns: Party<N>) {
+  for row in 0..rows.size() {
+    if rows.partners[row] is none { continue }
+    bound = rows.lists[row].bound else panic("a row that has bid has a bound")
+    rows.prices.set(row, min(rows.lists[row].choose(columns.prices).best.net, bound))
+  }
+
+  var search = Search.new(columns.size()), visits = 0
+  while visits < rows.size() and queue.pop_front() is some(root) {
+    search.run(root, edit rows, columns)
+    visits += search.settled.size
+    search.apply(root, edit rows, edit columns)
+  }
 }
 
 // Takes in these rows, which have no partners.

@@ -1,4 +1,6 @@
+import random
 import ../model/checker { check }
+import ../model/problem { Measure, Requirement, Term }
 import ../tests/plain { plain_total }
 import ../tests/samples { Scale, random_problem }
 
@@ -12,6 +14,26 @@ test "the auction doesn't change the total" (
 ) {
   problem = random_problem(seed, scale, lefts, rights)
   answer = find_answer(problem, most_without_auction: each(0, 1000))
+  expect answer.total == plain_total(problem)
+  expect check(problem, answer) succeeds
+}
+
+// Too few items can do the work, so those that need it outbid each other up to their penalties.
+test "a bidding war leads to the best answer" {
+  spread = each(0, 1_000_000, 500_000_000, 50_000_000_000_000_000)
+  var rng = random.new(1)
+  left = List.filled_by(70, _ => Item {
+    attributes: [rng.below(100), rng.below(6)],
+    penalty: rng.below(spread + 1),
+  })
+
+  right = List.filled_by(70, _ => {
+    Item { attributes: [rng.below(100), rng.below(9)], penalty: 70_000_000 + rng.below(spread + 1) }
+  })
+
+  terms = [Term { measure: each(Measure.mismatch, :product), left: 0, right: 0 }]
+  problem = Problem(left, right, terms, [Requirement { left: 1, relation: :at_least, right: 1 }])
+  answer = find_answer(problem)
   expect answer.total == plain_total(problem)
   expect check(problem, answer) succeeds
 }
