@@ -44,15 +44,18 @@ fn solve_in<N: Lane>(problem: Problem, has_auction: Bool) -> Answer {
   }
 }
 
-// Prices move least if nearly every row ends up with a partner. That's likeliest for the shorter
-// list, or else for the one with the larger penalties.
 fn row_side(problem: Problem) -> Side {
-  left = (problem.left.size, -penalty_sum(problem.left))
-  right = (problem.right.size, -penalty_sum(problem.right))
-  if left <= right { :left } else { :right }
+  if rank_as_rows(problem.left) <= rank_as_rows(problem.right) { :left } else { :right }
 }
 
-fn penalty_sum(items: [Item]) -> i128 { items.sum(item => i128(item.penalty)) }
+// The columns' prices start at their penalties. They move least if nearly every row ends up with a
+// partner, and if the columns' penalties are alike. So the rows are the shorter list, or else the
+// one whose penalties differ more, or else the one whose penalties are larger.
+fn rank_as_rows(items: [Item]) -> (Size, Int, Int) {
+  penalties = items.map(item => item.penalty)
+  (least, greatest) = (penalties.min() else 0, penalties.max() else 0)
+  (items.size, least - greatest, -greatest)
+}
 
 fn answer_of<N: Lane>(left: Lineup, lefts: Party<N>, right: Lineup, rights: Party<N>) -> Answer {
   var pairs = List<Pair>()
