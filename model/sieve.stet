@@ -1,7 +1,6 @@
 // The checker's pass over every pair. Vector loops clear a left item with a block of right items at
 // a time, and the plain code only looks at the blocks that they can't clear.
 
-import hint
 import parallel
 import ./blocks { block_of, block_size, charge, enforce }
 import ./duality { are_within_costs }
@@ -234,7 +233,6 @@ fn find_in_row(
     every right in from..to { is_clear(problem, left, left_price, right_prices, right) }
   }
 
-  hint.no_inline()
   for right in from..to {
     pair = Pair { left, right }
     if problem.cost(pair) < i128(left_price) + right_prices[right] and problem.allows(pair) {

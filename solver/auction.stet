@@ -5,9 +5,9 @@
 // any prices, so nothing here decides an answer's total.
 
 import ../model/lane { Lane }
+import ../model/problem { Problem }
 import ./hungarian
 import ./party { Party }
-import ../model/problem { Problem }
 
 // Each round's step is this many times smaller than the last one's.
 const step_ratio = 6

@@ -10,9 +10,9 @@
 
 import parallel
 import ../model/checker { Answer, Flaw, check, check_sums }
+import ../model/lane { Lane, is_narrow }
 import ../model/problem { Pair, Problem }
 import ./grid { Grid }
-import ../model/lane { Lane, is_narrow }
 import ./lineup { Lineup }
 import ./network { Edge, Landmark, Network, survey }
 import ./prices { Prices }

@@ -3,8 +3,8 @@
 
 import parallel
 import ../model/blocks { block_size, blocks_of, charge, enforce, greatest_of, keep, least_of }
-import ../model/problem { Item, Measure, Problem, Relation }
 import ../model/lane { Lane }
+import ../model/problem { Item, Measure, Problem, Relation }
 import ./lineup { Lineup }
 
 pub type Grid<N: Lane> {

@@ -12,14 +12,7 @@ import ./shortlist { Offer }
 // Finds the best pairing, from any prices that are at most their penalties, and any pairs whose
 // prices add up to their costs.
 pub fn finish<N: Lane>(edit rows: Party<N>, edit columns: Party<N>) {
-  columns.prices.tighten()
-  unsure = List<Size>.filled_by(rows.size(), row => row).filter(row => {
-    list = rows.lists[row]
-    bound = list.bound else return true
-    bound < min(list.choose(columns.prices).best.net, rows.penalty(row))
-  })
-
-  rows.rescan_all(unsure, columns.prices)
+  renew_lists(edit rows, edit columns)
   add_rows(keep_best_pairs(edit rows, edit columns), edit rows, edit columns)
 
   // The estimate may have lowered the price of a column that's now a leftover.
@@ -31,6 +24,22 @@ pub fn finish<N: Lane>(edit rows: Party<N>, edit columns: Party<N>) {
   add_rows(underpriced, edit columns, edit rows)
 }
 
+// Scans each row whose list might not have its least net.
+fn renew_lists<N: Lane>(edit rows: Party<N>, edit columns: Party<N>) {
+  columns.prices.tighten()
+  unsure = List<Size>.filled_by(rows.size(), row => row).filter(row => {
+    bound = rows.lists[row].bound else return true
+    bound < least_net(row, rows, columns)
+  })
+
+  rows.rescan_all(unsure, columns.prices)
+}
+
+// The least net on the row's list, or its penalty if that's less.
+fn least_net<N: Lane>(row: Size, rows: Party<N>, columns: Party<N>) -> Int {
+  min(rows.lists[row].choose(columns.prices).best.net, rows.penalty(row))
+}
+
 // Breaks up each pair whose row would do better elsewhere, and returns the rows that are in none.
 // Each row's list has to include its least net.
 fn keep_best_pairs<N: Lane>(edit rows: Party<N>, edit columns: Party<N>) -> List<Size> {
@@ -39,10 +48,7 @@ fn keep_best_pairs<N: Lane>(edit rows: Party<N>, edit columns: Party<N>) -> List
     if rows.partners[row] is some(column) {
       // A paired row's price is its net with its partner.
       price = rows.prices.at(row)
-      if price <= rows.lists[row].choose(columns.prices).best.net and price < rows.penalty(row) {
-        continue
-      }
-
+      if price <= least_net(row, rows, columns) and price < rows.penalty(row) { continue }
       rows.partners[row] = none
       columns.partners[column] = none
     }
@@ -56,10 +62,9 @@ fn keep_best_pairs<N: Lane>(edit rows: Party<N>, edit columns: Party<N>) -> List
 // Takes in rows from the queue, until that has visited as many rows as there are. It counts each
 // pair as its row's best, so it only gives an estimate, and partners' prices may not add up.
 pub fn add_roughly<N: Lane>(edit queue: Deque<Size>, edit rows: Party<N>, edit columns: Party<N>) {
+  renew_lists(edit rows, edit columns)
   for row in 0..rows.size() {
-    if rows.partners[row] is none { continue }
-    bound = rows.lists[row].bound else panic("a row that has bid has a bound")
-    rows.prices.set(row, min(rows.lists[row].choose(columns.prices).best.net, bound))
+    if rows.partners[row] is not none { rows.prices.set(row, least_net(row, rows, columns)) }
   }
 
   var search = Search.new(columns.size()), visits = 0

@@ -3,8 +3,8 @@
 // A row's *net* with a column is what the pair costs, less the column's price. A row's own price
 // can be as high as its least net, so that's the column that it wants most.
 
-import ../model/lane { Lane }
 import ../model/blocks { block_size }
+import ../model/lane { Lane }
 
 pub type Prices<N: Lane> {
   pub readonly size: Size,

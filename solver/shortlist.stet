@@ -2,9 +2,9 @@
 // While prices only fall, the bound stays true, so most steps read the list and not the row.
 
 import masks
-import ./grid { Grid }
-import ../model/lane { Lane }
 import ../model/blocks { block_size, greatest_of, least_of }
+import ../model/lane { Lane }
+import ./grid { Grid }
 import ./prices { Prices }
 import ./table { Table }
 

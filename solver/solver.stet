@@ -1,11 +1,11 @@
 // Runs the solver's stages, and turns what they find into an Answer.
 
 import ../model/checker { Answer }
+import ../model/lane { Lane, is_narrow }
 import ../model/problem { Item, Pair, Problem, Side }
 import ./auction
 import ./grid { Grid }
 import ./hungarian
-import ../model/lane { Lane, is_narrow }
 import ./lineup { Lineup }
 import ./party { Party }
 import ./table { Table }

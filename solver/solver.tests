@@ -38,6 +38,31 @@ test "a bidding war leads to the best answer" {
   expect check(problem, answer) succeeds
 }
 
+// A search that goes through a row with more ties than a list holds leaves its bound far behind. A
+// later search once took that bound for the row's price, and the next round of bids never ended.
+test "several bidding wars among many ties come to an end" {
+  var rng = random.new(each(31, 314, 653))
+  left = List.filled_by(400, _ => {
+    Item { attributes: [rng.below(2), rng.below(2), rng.below(8)], penalty: 500_000_000 }
+  })
+
+  right = List.filled_by(400, _ => {
+    Item {
+      attributes: [rng.below(2), rng.below(2), rng.below(8)],
+      penalty: rng.below(2_000_000_000) - 1_000_000_000,
+    }
+  })
+
+  requirements = [
+    Requirement { left: 0, relation: :at_most, right: 0 },
+    Requirement { left: 2, relation: :has_bits_of, right: 2 },
+  ]
+
+  terms = [Term { measure: :mismatch, left: 0, right: 1, weight: 3 }]
+  problem = Problem(left, right, terms, requirements)
+  expect check(problem, find_answer(problem)) succeeds
+}
+
 test "the auction leads to the best answer when a row is longer than a block" {
   problem = random_problem(each(3, 4), each(Scale.small, :wide_limit), 270, 280)
   expect check(problem, find_answer(problem, most_without_auction: each(0, 1000))) succeeds

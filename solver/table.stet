@@ -4,9 +4,9 @@
 // then kept in 16 bits each, as offsets from the least. A block with no allowed pair takes no room.
 
 import parallel
-import ./grid { Grid }
-import ../model/lane { Lane }
 import ../model/blocks { block_size, greatest_of, least_of }
+import ../model/lane { Lane }
+import ./grid { Grid }
 
 const barred_offset = u16.max_value()
 
