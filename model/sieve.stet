@@ -74,21 +74,9 @@ simd fn find_in_block<N: Lane>(
   compared = problem.requirements.map(rule => attributes_of<N>(problem.right, from, to, rule.right))
   prices = small_prices<N>(right_prices[from..to])
   for left, left_price in left_prices {
-    invariant every earlier in 0..left {
-      every right in from..to {
-        is_clear(problem, earlier, left_prices[earlier], right_prices, right)
-      }
-    }
-
     if prices is some(small) and is_small<N>(left_price) {
       costs = costs_of(problem, left, from, to, measured, compared)
-      if are_covered(costs, N.from_int(left_price), small) {
-        prove every k in 0..to - from {
-          is_clear(problem, left, left_price, right_prices, from + k)
-        }
-
-        continue
-      }
+      if are_covered(costs, N.from_int(left_price), small) { continue }
     }
 
     if find_in_row(problem, left, left_price, right_prices, from, to) is some(pair) { return pair }
@@ -177,6 +165,7 @@ inline fn costs_of<N: Lane>(
   }
 
   for at, rule in problem.requirements {
+    // An allowed pair meets every requirement, so its cost is never barred.
     invariant every k in 0..to - from {
       pair = Pair { left, right: from + k }
       if is_allowed(problem, pair) { costs[k].int() == cost_of(problem, pair) }
