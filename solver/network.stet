@@ -70,7 +70,7 @@ pub fn Network.new(
 pub fn Network.distances_from(self, source: Size) -> List<Int> {
   baseline = detours(@shortcuts.node_count(), @landmarks, source)
   var search = Search.new(baseline, source)
-  search.run(@shortcuts, baseline)
+  _ = search.run(@shortcuts, baseline)
   take search.distances
 }
 
@@ -126,6 +126,8 @@ fn Graph.node_count(self) -> Size { @starts.size - 1 }
 
 fn Graph.steps_from(self, node: Size) -> [Step] { @steps[@starts[node]..@starts[node + 1]] }
 
+const most_rounds = 4
+
 // The distances from a source, given a baseline that the graph's edges may show to be too high.
 fn Graph.distances(self, source: Size, baseline: [Int]) -> List<Int> {
   var search = Search.new(baseline, source)
@@ -137,7 +139,16 @@ fn Graph.distances(self, source: Size, baseline: [Int]) -> List<Int> {
     }
   }
 
-  search.run(self, baseline)
+  // A long path of such edges would take a round for each. So the last round has a flat baseline,
+  // which puts it in order of distance and leaves nothing over.
+  var nodes = search.run(self, baseline)
+  for round in 1..=most_rounds {
+    if nodes.is_empty() { break }
+    next = if round < most_rounds { copy baseline } else { List.filled(baseline.size, 0) }
+    for node in nodes { search.reach(node, search.distances[node], next) }
+    nodes = search.run(self, next)
+  }
+
   take search.distances
 }
 
@@ -161,23 +172,20 @@ fn Search.reach(edit self, node: u32, distance: Int, baseline: [Int]) {
   @frontier.push(Lead { node, gain: baseline[node] - distance }, is_ahead)
 }
 
-// A step can only add to a gain if the baseline is too high. Going on from there is left to a later
-// round, so that a round goes on from each node once, as in the Bellman-Ford method.
-fn Search.run(edit self, graph: Graph, baseline: [Int]) {
+// Goes on from each node at most once. A step can only add to a gain if the baseline is too high,
+// and this returns the nodes that such steps reached, for another round.
+fn Search.run(edit self, graph: Graph, baseline: [Int]) -> List<u32> {
   var tied = List<u32>(), others = List<Lead>(), later = List<Lead>()
-  while not @frontier.is_empty() {
-    while @frontier.pop(is_ahead) is some(lead) {
-      if not @is_current(lead, baseline) { continue }
-      @spread(lead, graph, baseline, edit tied, edit others)
-      for other in others {
-        if not @is_current(other, baseline) { continue }
-        if other.gain > lead.gain { later.push(other) } else { @frontier.push(other, is_ahead) }
-      }
+  while @frontier.pop(is_ahead) is some(lead) {
+    if not @is_current(lead, baseline) { continue }
+    @spread(lead, graph, baseline, edit tied, edit others)
+    for other in others {
+      if not @is_current(other, baseline) { continue }
+      if other.gain > lead.gain { later.push(other) } else { @frontier.push(other, is_ahead) }
     }
-
-    for lead in later { @frontier.push(lead, is_ahead) }
-    later.clear()
   }
+
+  later.filter(lead => @is_current(lead, baseline)).map(lead => lead.node)
 }
 
 inline fn Search.is_current(self, lead: Lead, baseline: [Int]) -> Bool {

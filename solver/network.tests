@@ -42,3 +42,15 @@ test "distances are exact from any landmarks" (
 
   expect_plain_distances(Network(node_count, edges, landmarks), edges + through_first)
 }
+
+test "a survey follows a long path that beats the known landmarks at every step" {
+  var spokes = List<Edge>(), path = List<Edge>()
+  for node in 1..u32(30) {
+    spokes.push(Edge { from: 0, to: node, length: 100 * Int(node) })
+    spokes.push(Edge { from: node, to: 0, length: 0 })
+    path.push(Edge { from: node - 1, to: node, length: 1 })
+  }
+
+  [landmark] = survey(30, path, survey(30, spokes, [], [0]), []) else panic("one is known")
+  expect landmark.outward == List.filled_by(30, node => node)
+}
