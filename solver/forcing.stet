@@ -24,6 +24,9 @@ const first_edge_count = 12
 // Each survey may double the landmarks, and each landmark adds a little to every question's time.
 const most_surveys = 5
 
+// With more landmarks than this, going through them takes longer than the search that they save.
+const landmarks_for_all = 16
+
 pub type ExtraCosts { left_count: Size, right_count: Size, extras: AnyExtras }
 
 type AnyExtras = narrow(Extras<i32>) | wide(Extras<Int>)
@@ -52,14 +55,17 @@ pub fn ExtraCosts.of_left(self, left: Size) -> List<Int?> {
   require left < @left_count
 
   match @extras {
-    :narrow(narrow) => narrow.of_left(left)
-    :wide(wide) => wide.of_left(left)
+    :narrow(narrow) => narrow.of_left(left, narrow.repairs)
+    :wide(wide) => wide.of_left(left, wide.repairs)
   }
 }
 
 // The extra cost of every pair, as a row for each left item.
 pub fn ExtraCosts.all(self) -> List<List<Int?>> {
-  parallel.filled_by(@left_count, left => @of_left(left))
+  match @extras {
+    :narrow(narrow) => narrow.all()
+    :wide(wide) => wide.all()
+  }
 }
 
 // Some pair costs less than its two prices. The first pass over the pairs looks for that as it
@@ -87,10 +93,16 @@ fn Extras.new(problem: Problem, answer: Answer) -> Extras<N> {
   Extras { repairs: slacks.network(problem), slacks }
 }
 
-simd fn Extras.of_left(self, left: Size) -> List<Int?> {
+fn Extras.all(self) -> List<List<Int?>> {
+  count = @slacks.nodes.size
+  network = @repairs.with_landmarks(min(count / 64, landmarks_for_all))
+  parallel.filled_by(count, left => @of_left(left, network))
+}
+
+simd fn Extras.of_left(self, left: Size, network: Network) -> List<Int?> {
   row = @slacks.rows.places[left]
   own_price = @slacks.row_prices.at(row)
-  repairs = @repairs.distances_from(@slacks.nodes[row])
+  repairs = network.distances_from(@slacks.nodes[row])
   var extras = List<Int?>.filled(@slacks.prices.size, none)
   @slacks.costs.each_offer(row, @slacks.prices, N.barred, offer => {
     extras[@slacks.columns.items[offer.column]] = offer.net - own_price + repairs[offer.column]

@@ -91,7 +91,7 @@ type End = free_column(Size) | leftover(Size)
 // Something for the search to do once it has gone this far: to settle a column, or to scan a row.
 data Event { distance: Int, place: u32, is_scan: Bool }
 
-// A column wins a tie, since it may end the search before the scan is needed.
+// A scan wins a tie, since it finds a free column among many equal ones sooner than the lists do.
 fn is_sooner(a: Event, b: Event) -> Bool {
   a.distance < b.distance or (a.distance == b.distance and a.is_scan and not b.is_scan)
 }

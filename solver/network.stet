@@ -67,6 +67,34 @@ pub fn Network.new(
   Network { landmarks, shortcuts: Graph(node_count, edges, edge => edge.from, edge => edge.to) }
 }
 
+// The same network with up to this many landmarks, which pays if many distances are wanted. The new
+// ones go where the round trip to a landmark is long.
+pub fn Network.with_landmarks(self, most: Size) -> Network {
+  node_count = @shortcuts.node_count()
+  var edges = List<Edge>(), landmarks = copy @landmarks
+  for from in 0..node_count {
+    for step in @shortcuts.steps_from(from) {
+      edges.push(Edge { from: u32(from), to: step.to, length: step.length })
+    }
+  }
+
+  while landmarks.size < most {
+    var nodes = List<Size>.filled_by(node_count, node => node)
+    nodes.sort_by_int(node => -round_trip(landmarks, node))
+    count = min(landmarks.size, most - landmarks.size)
+    new = List<Size>.filled_by(count, at => nodes[(2 * at + 1) * node_count / (4 * count)])
+    landmarks = survey(node_count, edges, landmarks, new)
+  }
+
+  Network(node_count, edges, landmarks)
+}
+
+fn round_trip(landmarks: [Landmark], node: Size) -> Int {
+  var least = far
+  for mark in landmarks { least = min(least, mark.inward[node] + mark.outward[node]) }
+  least
+}
+
 pub fn Network.distances_from(self, source: Size) -> List<Int> {
   baseline = detours(@shortcuts.node_count(), @landmarks, source)
   var search = Search.new(baseline, source)

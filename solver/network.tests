@@ -31,7 +31,9 @@ test "distances are exact from any landmarks" (
   marks: (Node, Node),
 ) {
   known = survey(node_count, edges_of(first), [], [Int(marks.0)])
-  expect_plain_distances(Network(node_count, edges_of(first), known), edges_of(first))
+  network = Network(node_count, edges_of(first), known)
+  expect_plain_distances(network, edges_of(first))
+  expect_plain_distances(network.with_landmarks(3), edges_of(first))
 
   edges = copy edges_of(first + later)[node_count..]
   landmarks = survey(node_count, edges, known, [Int(marks.1)])
