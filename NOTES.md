@@ -4,6 +4,7 @@
 SPEC.md is a short brief, so these were decided here.
 - **How do attributes and weights make a cost?** A pair's cost is a sum of terms. Each term is a weight times a measure (such as the distance) of one attribute from each item.
 - **Is "the extra cost of forcing a pair" exact, or the lower bound that the prices give?** Exact: it's how much the best total rises once everything else has been rearranged around that pair.
+- **Does "the full cost table" have to be read in full at each step?** No. `solve` builds it with vector loops and scans its rows, but a scan skips blocks that can't matter, and its result is reused until it runs out. Blocks with no allowed pair take no room. The extra costs don't use a table.
 - **Can an item be required to have a partner?** No. Every item has a penalty, so every problem has an answer. A large penalty comes to the same thing.
 
 ## Rules that must always hold

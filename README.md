@@ -48,27 +48,31 @@ Attributes, weights and penalties may be negative. Penalties and costs have to b
 | `ExtraCosts(problem, answer)` | A value for the next three calls. It fails as `check` does |
 | `.of_pair(pair)` | How much the best total rises if that pair has to be made, or none if it isn't allowed |
 | `.of_left(left)` | The same for one left item with every right item, in the same time as `of_pair` |
-| `.all()` | The same for every pair, which takes one `of_left` for each left item |
+| `.all()` | The same for every pair, on all cores |
 
 The prices add up to the total. None is above its item's penalty, and no allowed pair costs less than its two prices. So every pairing costs at least their sum, which anyone can confirm with two nested loops.
 
 ## Speed
-Vector loops build the full cost table, and scan its rows in the Hungarian method. If the chains of swaps get long, an auction first estimates the prices. These times are for the nine workloads in bench/, on four cores of a 2 GHz Xeon. The search itself runs on one core.
+Vector loops build the full cost table, and scan its rows. Each scan keeps a shortlist of the row's best columns, and most steps only read that. An auction estimates the prices, and the Hungarian method finishes from them. The extra costs need no table: they're distances in a graph, which is cut down to a few edges for each item.
 
-| Items in each list | `solve` | `check` | `of_left` |
-|-|-|-|-|
-| 1,000 | 7 to 100 ms | 4 ms | 1 ms |
-| 4,000 | 0.15 to 2 s | 60 ms | 12 to 40 ms |
-| 10,000 | 1 to 16 s | 0.4 s | 0.1 to 0.2 s |
+These times are for the nine workloads in bench/, on four cores of a 2 GHz Xeon with AVX-512. With only AVX2, add about a quarter. The slow end of `solve` is where hundreds of pairs tie for an item's best, or where many items compete for too few partners.
 
-The table takes 4 bytes for each possible pair, or 8 once the largest cost and each side's largest penalty add up to 2²⁷. The auction needs a second table, so 10,000 items a side take from 0.4 to 1.6 GB. To time it yourself: `stet build bench/main.stet -o tmp/bench && tmp/bench 4000`.
+| Items in each list | `solve` | `check` | `ExtraCosts` | `of_left` |
+|-|-|-|-|-|
+| 1,000 | 2 to 45 ms | under 1 ms | 1 to 6 ms | under 1 ms |
+| 4,000 | 20 to 400 ms | 1 to 2 ms | 7 to 70 ms | under 1 ms |
+| 10,000 | 0.1 to 4.5 s | 5 to 12 ms | 25 to 900 ms | up to 2 ms |
+
+The table takes up to 2 bytes for each possible pair, or 4 to 8 if items that are alike have costs more than 65,534 apart. So 10,000 items a side take from 0.2 to 0.8 GB. The arithmetic is in 32 bits while the attributes and weights fit that, and the largest cost and each side's largest penalty add up to less than 2³⁰. Otherwise it's in 64 bits, and takes about half as long again.
+
+To time it yourself: `stet build bench/main.stet -o tmp/bench && tmp/bench 4000`. bench/day.stet plays six rounds of dispatch and staffing, with up to 5,000 items a side, in about 0.3 s and 66 MB.
 
 ## What's proved
-**Proved.** If `check` accepts an answer, then no item is used twice, no pair is forbidden or breaks a requirement, the leftovers are just the unpaired items, the total is what those pairs and leftovers cost, and no pairing costs less. `cost` and `allows` agree with the definitions in model/meaning.stet, which say what these words mean.
+**Proved.** If `check` accepts an answer, then no item is used twice, no pair is forbidden or breaks a requirement, the leftovers are just the unpaired items, the total is what those pairs and leftovers cost, and no pairing costs less. That covers the checker's vector loops. `cost` and `allows` agree with the definitions in model/meaning.stet, which say what these words mean. In a problem that's accepted, no pair's cost is beyond ±10¹⁷.
 
 **Checked on every call.** The solver itself isn't proved. `solve` runs the checker on its answer, and would panic rather than return one that it rejects. It's proved that whatever `solve` returns has all of the properties above.
 
 **Only tested.**
-- That `solve` always finishes with an answer, and that `check` accepts good ones. Totals are compared with an exhaustive search and with a textbook solver, and test/large.sh solves problems of 3,001 items a side.
-- The extra costs, which are compared with solving again with the pair forced.
-- That `Problem(…)` keeps what it's given, and refuses whatever could overflow.
+- That `solve` always finishes with an answer, and that `check` accepts good ones. Totals are compared with an exhaustive search and with a textbook solver. test/large.sh solves problems of 3,001 items a side, and test/rounds.sh compares the six rounds with their known answers.
+- The extra costs, which are compared with solving again with the pair forced, and with a plain search over every pair. So is that `ExtraCosts` refuses just what `check` does, since it makes its own pass over the pairs.
+- That `Problem(…)` keeps what it's given, and that the solver's numbers can't overflow within its limits.

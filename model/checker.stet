@@ -1,5 +1,5 @@
-// An answer, and the checker that confirms that it's the cheapest. It shares no code with the
-// solver.
+// An answer, and the checker that confirms that it's the cheapest. It only shares the vector
+// loops in blocks.stet with the solver, and those are proved.
 //
 // Say that no item's price is above its penalty, and that no two items that may be paired have
 // prices that add up to more than their cost. Then any pairing costs at least the sum of all the

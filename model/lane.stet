@@ -1,5 +1,4 @@
-// The integer types that the solver's vector loops run on. A problem whose numbers
-// fit in 32 bits is solved about twice as fast with i32 as with Int.
+// The integer types that the vector loops run on. A vector holds twice as many i32s as Ints.
 
 import ./problem { Item, Problem, Side }
 
@@ -14,6 +13,7 @@ pub trait Lane: Number + Owned {
   has_bits_of(self, other: Self) -> Bool
 
   // These leave out the overflow guard, which would cost a vector loop more than its work.
+  // `is_narrow` says why nothing overflows, and for the checker that's proved.
   plus(self, other: Self) -> Self
   minus(self, other: Self) -> Self
   times(self, other: Self) -> Self
