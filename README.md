@@ -65,7 +65,7 @@ These times are for the nine workloads in bench/, on four cores of a 2 GHz Xeon 
 
 The table takes up to 2 bytes for each possible pair, or 4 to 8 if items that are alike have costs more than 65,534 apart. So 10,000 items a side take from 0.2 to 0.8 GB. The arithmetic is in 32 bits while the attributes and weights fit that, and the largest cost and each side's largest penalty add up to less than 2³⁰. Otherwise it's in 64 bits, and takes about half as long again.
 
-To time it yourself: `stet build bench/main.stet -o tmp/bench && tmp/bench 4000`. bench/day.stet plays six rounds of dispatch and staffing, with up to 5,000 items a side, in about 0.3 s and 66 MB.
+To time it yourself: `stet build bench/main.stet -o tmp/bench && tmp/bench 4000`. bench/day.stet plays six rounds of dispatch and staffing, with up to 5,000 items a side, in 0.3 to 0.4 s and 66 MB.
 
 ## What's proved
 **Proved.** If `check` accepts an answer, then no item is used twice, no pair is forbidden or breaks a requirement, the leftovers are just the unpaired items, the total is what those pairs and leftovers cost, and no pairing costs less. That covers the checker's vector loops. `cost` and `allows` agree with the definitions in model/meaning.stet, which say what these words mean. In a problem that's accepted, no pair's cost is beyond ±10¹⁷.
