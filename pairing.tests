@@ -72,6 +72,19 @@ test "the total is a plain solver's when a row is longer than a block of the sca
   expect solve(problem).total == plain_total(problem)
 }
 
+// A row's floors are worked out for 16,384 items at a time.
+test "a few couriers find their orders all along a very long list" {
+  set_time_limit(120s)
+  orders = points(List.filled_by(40_000, at => 10 * at), 0)
+  couriers = points(List.filled_by(40, at => 10_000 * at + 5003), 100)
+  is_near = Requirement { left: 0, relation: :within(30_000), right: 0 }
+  problem = Problem(couriers, orders, [by_distance], [is_near])
+  answer = solve(problem)
+  expect answer.pairs == List.filled_by(40, at => pair(at, 1000 * at + 500))
+  expect ExtraCosts(problem, answer).of_left(39) == plain_extras(problem, answer, 39)
+  expect solve(Problem(orders, couriers, [by_distance], [is_near])).total == 40 * 3
+}
+
 test "the extra cost of a pair includes rehousing the partners that it leaves" {
   problem = Problem(points([0, 4], 100), points([3, 7, 50], 20), [by_distance], [], [pair(1, 2)])
   extras = ExtraCosts(problem, solve(problem))

@@ -70,3 +70,15 @@ test "costs are exact for any attributes that are accepted" {
   term = Term { measure: each(Measure.all), left: 0, right: 0, weight: each(7, 0) }
   expect_plain_costs(Problem([left], [right], [term]) catch :costs_too_large { return })
 }
+
+// The attributes rise along the list, so no block's floor would do for another's.
+test "a row of more blocks than a vector has lanes has each block's own floor" {
+  set_time_limit(120s)
+  count = block_size * block_size + 300
+  left = [0, 9000, count].map(place => Item { attributes: [place], penalty: 0 })
+  right = List.filled_by(count, place => Item { attributes: [place], penalty: 0 })
+  terms = [Term { measure: :distance, left: 0, right: 0, weight: each(1, -1) }]
+  rule = Requirement { left: 0, relation: :within(10_000), right: 0 }
+  problem = Problem(left, right, terms, [rule])
+  expect_plain_costs_in<i32>(problem, :left)
+}
