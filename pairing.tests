@@ -1,5 +1,5 @@
 import ./tests/plain { exhaustive_total, plain_extras, plain_total }
-import ./tests/samples { Scale, clustered_problem, random_problem }
+import ./tests/samples { Scale, clustered_problem, extreme_problem, narrow_limit, random_problem }
 
 type Few = Int where 0 <= it <= 5
 type Dozens = Int where 0 <= it <= 40
@@ -177,6 +177,17 @@ test "crowded problems have a plain version's extra costs" (
   for left in [0, lefts - 1] {
     expect extras.of_left(left) == plain_extras(problem, answer, left)
   }
+}
+
+test "amounts at the limit of either lane give exact extra costs" (
+  seed: u64,
+  lefts: Many,
+  rights: Many,
+) {
+  set_time_limit(120s)
+  problem = extreme_problem(seed, each(narrow_limit(), 3 * max_amount), lefts, rights)
+  answer = solve(problem)
+  expect ExtraCosts(problem, answer).all()[lefts / 2] == plain_extras(problem, answer, lefts / 2)
 }
 
 test "a crowded problem of several blocks has a plain solver's total" {

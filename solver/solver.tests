@@ -2,7 +2,7 @@ import random
 import ../model/checker { check }
 import ../model/problem { Measure, Requirement, Term }
 import ../tests/plain { plain_total }
-import ../tests/samples { Scale, random_problem }
+import ../tests/samples { Scale, extreme_problem, narrow_limit, random_problem }
 
 type Dozens = Int where 0 <= it <= 40
 
@@ -66,4 +66,19 @@ test "several bidding wars among many ties come to an end" {
 test "the auction leads to the best answer when a row is longer than a block" {
   problem = random_problem(each(3, 4), each(Scale.small, :wide_limit), 270, 280)
   expect check(problem, find_answer(problem, most_without_auction: each(0, 1000))) succeeds
+}
+
+// The two take the same steps unless a number wraps, so even a wrap that did no harm would show.
+test "32-bit lanes give just what 64-bit ones do, right up to their limit" (
+  seed: u64,
+  lefts: Dozens,
+  rights: Dozens,
+) {
+  set_time_limit(120s)
+  problem = extreme_problem(seed, narrow_limit(), 4 * lefts, 4 * rights)
+  expect is_narrow(problem)
+  has_auction = each(true, false)
+  answer = solve_in<i32>(problem, has_auction)
+  expect answer == solve_in<Int>(problem, has_auction)
+  expect check(problem, answer) succeeds
 }

@@ -1,6 +1,7 @@
 // Random problems for the tests.
 
 import random
+import ../model/lane { is_narrow }
 import ../model/problem { Item, Measure, Pair, Problem, Relation, Requirement, Term, max_amount }
 
 // The size of a problem's numbers. Small ones make many ties. The last two go right up to what the
@@ -90,4 +91,51 @@ fn near_a_hub(edit rng: random.Rng, hubs: [Int], reach: Int, penalty: Int) -> It
     attributes: [hub + around_zero(edit rng, reach), around_zero(edit rng, reach), rng.below(9)],
     penalty,
   }
+}
+
+// The largest sum of amounts that gets 32-bit lanes. It's found by asking `is_narrow`, so that the
+// tests go on pressing on that limit if it's moved.
+pub fn narrow_limit() -> Int {
+  var fits = 0, too_large = 1 << 40
+  while too_large - fits > 1 {
+    middle = (fits + too_large) / 2
+    if is_narrow(Problem([Item { attributes: [], penalty: middle }], [], [])) {
+      fits = middle
+    } else {
+      too_large = middle
+    }
+  }
+
+  fits
+}
+
+// A problem whose largest cost and two largest penalties add up to nearly `amounts`. They share
+// it in any proportion, and many values are at one end of their range.
+pub fn extreme_problem(seed: u64, amounts: Int, left_count: Size, right_count: Size) -> Problem {
+  var rng = random.new(seed)
+  shares = List.filled_by(3, _ => [1, 30, 1000, 100_000][rng.below(4)])
+  limits = shares.map(share => min(Int(i128(amounts) * share / shares.sum()), max_amount))
+  spread = [1, 4, 30][rng.below(3)]
+  left = extreme_items(edit rng, left_count, spread, limits[0])
+  right = extreme_items(edit rng, right_count, spread, limits[1])
+  (measure, largest) =
+    [(Measure.product, spread * spread), (Measure.distance, 2 * spread)][rng.below(2)]
+  term = Term { measure, left: 0, right: 0, weight: [1, -1][rng.below(2)] * (limits[2] / largest) }
+  relations: List<Relation> = [:within(8), :at_least, :within(1), :has_bits_of]
+  Problem(
+    left,
+    right,
+    [term],
+    [Requirement { left: 1, relation: relations[rng.below(4)], right: 1 }],
+  )
+}
+
+fn extreme_items(edit rng: random.Rng, count: Size, spread: Int, limit: Int) -> List<Item> {
+  kinds = 1 + rng.below(4)
+  List.filled_by(count, _ => Item {
+    attributes: [around_zero(edit rng, spread), rng.below(8)],
+    penalty: [limit, limit - rng.below(limit + 1), around_zero(edit rng, limit), -limit][rng.below(
+      kinds
+    )],
+  })
 }
