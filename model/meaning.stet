@@ -1,7 +1,7 @@
 // What the claims mean by a pairing and its total. These are in exact arithmetic, and call none of
 // the code that they judge.
 
-import ./problem { Item, Measure, Pair, Problem, Relation, Side, Term }
+import ./problem { Item, Measure, Pair, Problem, Relation, Requirement, Side, Term, max_amount }
 
 // No item is used twice, and every pair is allowed.
 pub spec fn is_pairing(problem: Problem, pairs: [Pair]) -> Bool {
@@ -63,6 +63,42 @@ pub spec fn are_bounded(lefts: [Item], rights: [Item], terms: [Term], bound: Int
       terms.sum(term => size_of(charge_of(lefts, rights, term, pair))) <= bound
     }
   }
+}
+
+// No measure is over the limit, whatever its weight.
+pub spec fn are_measurable(lefts: [Item], rights: [Item], terms: [Term]) -> Bool {
+  every term in terms {
+    every left in 0..lefts.size {
+      every right in 0..rights.size {
+        size_of(
+          measured(
+            attribute_of(lefts, left, term.left),
+            term.measure,
+            attribute_of(rights, right, term.right),
+          )
+        ) <= max_amount
+      }
+    }
+  }
+}
+
+// Each item has every attribute that's asked of it, and a penalty that's within the limit.
+pub spec fn is_well_formed(
+  lefts: [Item],
+  rights: [Item],
+  terms: [Term],
+  rules: [Requirement],
+) -> Bool {
+  (every item in lefts {
+    size_of(item.penalty) <= max_amount
+      and (every term in terms { term.left < item.attributes.size })
+      and every rule in rules { rule.left < item.attributes.size }
+  })
+    and every item in rights {
+      size_of(item.penalty) <= max_amount
+        and (every term in terms { term.right < item.attributes.size })
+        and every rule in rules { rule.right < item.attributes.size }
+    }
 }
 
 pub spec fn size_of(n: Int) -> Int { max(n, -n) }

@@ -87,7 +87,10 @@ pub type Problem {
   // No pair saves more than this, compared with leaving both of its items unpaired.
   pub readonly saving_bound: Int,
 }
-  claim @cost_bound <= max_amount and meaning.are_bounded(@left, @right, @terms, @cost_bound)
+  claim 0 <= @cost_bound <= max_amount and meaning.are_bounded(@left, @right, @terms, @cost_bound)
+  claim meaning.are_measurable(@left, @right, @terms)
+  claim meaning.is_well_formed(@left, @right, @terms, @requirements)
+  claim every pair in @forbidden { pair.left < @left.size and pair.right < @right.size }
 
 pub fn Problem.new(
   take left: List<Item>,
@@ -96,6 +99,23 @@ pub fn Problem.new(
   take requirements: List<Requirement> = [],
   forbidden: [Pair] = [],
 ) -> Problem fails InvalidProblem {
+  // It keeps just what it's given.
+  claim if succeeds {
+    result.left == old left
+      and result.right == old right
+      and result.terms == old terms
+      and result.requirements == old requirements
+      and every pair: Pair { result.forbidden.has(pair) == forbidden.has(pair) }
+  }
+
+  // If nothing is missing and the penalties are within the limit, only its costs can be refused.
+  claim if meaning.is_well_formed(old left, old right, old terms, old requirements)
+      and (every pair in forbidden {
+        pair.left < (old left).size and pair.right < (old right).size
+      }) {
+    succeeds or fails :costs_too_large
+  }
+
   check_items(left, :left, terms.map(term => term.left) + requirements.map(rule => rule.left))
   check_items(right, :right, terms.map(term => term.right) + requirements.map(rule => rule.right))
   largest_cost = cost_bound(left, right, terms) else fail :costs_too_large
@@ -173,6 +193,11 @@ fn Relation.holds(self, left: Int, right: Int) -> Bool {
 }
 
 fn check_items(items: [Item], side: Side, needed: [Size]) fails InvalidProblem {
+  claim succeeds == every item in items {
+    meaning.size_of(item.penalty) <= max_amount
+      and every attribute in needed { attribute < item.attributes.size }
+  }
+
   for at, item in items {
     if not -max_amount <= item.penalty <= max_amount { fail :penalty_too_large(side, at) }
     for attribute in needed {
@@ -225,12 +250,15 @@ fn Measure.bound(self, left: Span, right: Span) -> i128? {
 // Adds up each term at its largest, or returns none if that or a measure is over `max_amount`.
 fn cost_bound(left: [Item], right: [Item], terms: [Term]) -> Int? {
   claim if result is some(bound) {
-    bound <= max_amount and meaning.are_bounded(left, right, terms, bound)
+    0 <= bound <= max_amount
+      and meaning.are_bounded(left, right, terms, bound)
+      and meaning.are_measurable(left, right, terms)
   }
 
   var total: i128 = 0
   for at, term in terms {
-    invariant total <= max_amount and meaning.are_bounded(left, right, terms[..at], total)
+    invariant 0 <= total <= max_amount and meaning.are_bounded(left, right, terms[..at], total)
+    invariant meaning.are_measurable(left, right, terms[..at])
 
     // If a list is empty, there are no pairs to have a cost.
     left_span = span_of(left, term.left) else return 0
