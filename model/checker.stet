@@ -60,6 +60,15 @@ pub spec fn is_truthful(problem: Problem, answer: Answer) -> Bool {
     and answer.total == total_of(problem, answer.pairs)
 }
 
+// The prices add up to the total. None is above its item's penalty, and no allowed pair costs less
+// than its two prices.
+pub spec fn has_fair_prices(problem: Problem, answer: Answer) -> Bool {
+  are_within_penalties(problem.left, answer.left_prices)
+    and are_within_penalties(problem.right, answer.right_prices)
+    and answer.left_prices.sum() + answer.right_prices.sum() == answer.total
+    and are_within_costs(problem, answer.left_prices, answer.right_prices)
+}
+
 pub spec fn nothing_is_cheaper(problem: Problem, total: Int) -> Bool {
   every pairs: List<Pair> {
     if is_pairing(problem, pairs) { total <= total_of(problem, pairs) }
@@ -69,9 +78,8 @@ pub spec fn nothing_is_cheaper(problem: Problem, total: Int) -> Bool {
 // Succeeds if the answer is a pairing with the total that it states, and its prices show that
 // nothing is cheaper. It looks at every possible pair once, and needs no table.
 pub fn check(problem: Problem, answer: Answer) fails Flaw {
-  claim if succeeds {
-    is_truthful(problem, answer) and nothing_is_cheaper(problem, answer.total)
-  }
+  claim succeeds == (is_truthful(problem, answer) and has_fair_prices(problem, answer))
+  claim if succeeds { nothing_is_cheaper(problem, answer.total) }
 
   check_pairing(problem, answer)
   check_prices(problem, answer)
@@ -84,7 +92,7 @@ pub fn check_sums(problem: Problem, answer: Answer) fails Flaw {
 }
 
 fn check_pairing(problem: Problem, answer: Answer) fails Flaw {
-  claim if succeeds { is_truthful(problem, answer) }
+  claim succeeds == is_truthful(problem, answer)
 
   check_use(problem.left.size, answer.pairs, answer.left_leftovers, :left)
   check_use(problem.right.size, answer.pairs, answer.right_leftovers, :right)
@@ -113,9 +121,8 @@ fn penalty_sum(items: [Item], leftovers: [Size]) -> i128 {
 
 // Checks that each of one side's items is either in exactly one pair or a leftover.
 fn check_use(count: Size, pairs: [Pair], leftovers: [Size], side: Side) fails Flaw {
-  claim if succeeds {
-    uses_items_once(count, pairs, side) and leftovers == leftovers_of(count, pairs, side)
-  }
+  claim succeeds
+    == (uses_items_once(count, pairs, side) and leftovers == leftovers_of(count, pairs, side))
 
   var is_used = List.filled(count, false)
   for at, pair in pairs {
@@ -139,6 +146,7 @@ fn check_use(count: Size, pairs: [Pair], leftovers: [Size], side: Side) fails Fl
 }
 
 fn check_prices(problem: Problem, answer: Answer) fails Flaw {
+  claim succeeds == has_fair_prices(problem, answer)
   claim if succeeds { nothing_is_cheaper(problem, answer.total) }
 
   check_price_sums(problem, answer)
@@ -156,11 +164,10 @@ fn check_prices(problem: Problem, answer: Answer) fails Flaw {
 }
 
 fn check_price_sums(problem: Problem, answer: Answer) fails Flaw {
-  claim if succeeds {
-    are_within_penalties(problem.left, answer.left_prices)
+  claim succeeds
+    == (are_within_penalties(problem.left, answer.left_prices)
       and are_within_penalties(problem.right, answer.right_prices)
-      and answer.left_prices.sum() + answer.right_prices.sum() == answer.total
-  }
+      and answer.left_prices.sum() + answer.right_prices.sum() == answer.total)
 
   left_sum = checked_price_sum(problem.left, answer.left_prices, :left)
   right_sum = checked_price_sum(problem.right, answer.right_prices, :right)
@@ -169,9 +176,8 @@ fn check_price_sums(problem: Problem, answer: Answer) fails Flaw {
 
 // Adds up one side's prices, and checks that each item has one that's at most its penalty.
 fn checked_price_sum(items: [Item], prices: [Int], side: Side) -> i128 fails Flaw {
-  claim if succeeds {
-    are_within_penalties(items, prices) and result == prices.sum()
-  }
+  claim succeeds == are_within_penalties(items, prices)
+  claim if succeeds { result == prices.sum() }
 
   if prices.size != items.size { fail :wrong_price_count(side) }
 

@@ -12,6 +12,7 @@ import ./problem { Item, Pair, Problem }
 pub fn find_cheaper_pair(problem: Problem, left_prices: [Int], right_prices: [Int]) -> Pair? {
   require left_prices.size == problem.left.size, right_prices.size == problem.right.size
   claim if result is none { are_within_costs(problem, left_prices, right_prices) }
+  claim if result is some(pair) { is_cheaper(problem, left_prices, right_prices, pair) }
 
   if left_prices.is_empty() { return none }
   narrow = is_narrow(problem)
@@ -34,6 +35,12 @@ pub fn find_cheaper_pair(problem: Problem, left_prices: [Int], right_prices: [In
   }
 
   first
+}
+
+spec fn is_cheaper(problem: Problem, left_prices: [Int], right_prices: [Int], pair: Pair) -> Bool {
+  pair.left < left_prices.size
+    and pair.right < right_prices.size
+    and not is_clear(problem, pair.left, left_prices[pair.left], right_prices, pair.right)
 }
 
 // The pair isn't allowed, or it costs at least its two prices.
@@ -61,6 +68,7 @@ simd fn find_in_block<N: Lane>(
     from < right_prices.size,
     right_prices.size == problem.right.size
   proved require problem.cost_bound <= N.barred.int()
+  claim if result is some(pair) { is_cheaper(problem, left_prices, right_prices, pair) }
   claim if result is none {
     every left in 0..left_prices.size {
       every right in from..min(from + block_size, right_prices.size) {
@@ -218,6 +226,12 @@ fn find_in_row(
   from: Size,
   to: Size,
 ) -> Pair? {
+  claim if result is some(pair) {
+    pair.left == left
+      and from <= pair.right < to
+      and not is_clear(problem, left, left_price, right_prices, pair.right)
+  }
+
   claim if result is none {
     every right in from..to { is_clear(problem, left, left_price, right_prices, right) }
   }
