@@ -63,7 +63,8 @@ pub inline fn enforce<N: Lane>(
   others: [N; block_size],
 ) {
   claim every k in 0..block_size {
-    if is_related(own.int(), relation, others[k].int()) { costs[k] == (old costs)[k] }
+    costs[k]
+      == if is_related(own.int(), relation, others[k].int()) { (old costs)[k] } else { N.barred }
   }
 
   match relation {

@@ -45,11 +45,32 @@ pub Int is Lane {
   fn times(self, other: Int) -> Int { self *% other }
 }
 
+// Every number that goes into a cost fits in a lane, and no cost can be taken for N.barred.
+pub spec fn fits_lanes<N: Lane>(problem: Problem) -> Bool {
+  problem.cost_bound < N.barred.int()
+    and (every term in problem.terms {
+      fits_lane<N>(term.weight)
+        and column_fits<N>(problem.left, term.left)
+        and column_fits<N>(problem.right, term.right)
+    })
+    and every rule in problem.requirements {
+      column_fits<N>(problem.left, rule.left) and column_fits<N>(problem.right, rule.right)
+    }
+}
+
+pub spec fn column_fits<N: Lane>(items: [Item], attribute: Size) -> Bool {
+  every item in items {
+    attribute < item.attributes.size and fits_lane<N>(item.attributes[attribute])
+  }
+}
+
+spec fn fits_lane<N: Lane>(n: Int) -> Bool { -N.barred.int() - 1 <= n <= N.barred.int() }
+
 // Says whether a problem can be solved in 32-bit lanes. No number that goes in a lane is more than
 // twice the sum of the largest cost and the two sides' largest penalties. With `max_amount` on
 // each of the three, 64 bits are always enough.
 pub fn is_narrow(problem: Problem) -> Bool {
-  claim if result { problem.cost_bound <= i32.max_value() }
+  claim if result { fits_lanes<i32>(problem) }
 
   amounts = problem.cost_bound + penalty_bound(problem.left) + penalty_bound(problem.right)
   amounts < 1 << 30

@@ -36,7 +36,11 @@ pub spec fn item_of(pair: Pair, side: Side) -> Int {
 }
 
 pub spec fn is_allowed(problem: Problem, pair: Pair) -> Bool {
-  not problem.forbidden.has(pair) and every rule in problem.requirements {
+  not problem.forbidden.has(pair) and meets_requirements(problem, problem.requirements, pair)
+}
+
+pub spec fn meets_requirements(problem: Problem, rules: [Requirement], pair: Pair) -> Bool {
+  every rule in rules {
     is_related(
       attribute_of(problem.left, pair.left, rule.left),
       rule.relation,

@@ -1,0 +1,132 @@
+// One block of the right list, laid out so that vector loops can work out a left item's costs with
+// all of it. Unlike the solver's grid, it's proved exact.
+
+import ./blocks { block_of, block_size, charge, enforce }
+import ./lane { Lane, fits_lanes }
+import ./meaning { attribute_of, charge_of, cost_of, meets_requirements, size_of }
+import ./problem { Item, Pair, Problem }
+
+// The right items in `from..to`, with their attributes for each term and each requirement.
+pub type Stripe<N: Lane> {
+  pub readonly from: Size,
+  pub readonly to: Size,
+  measured: List<[N; block_size]>,
+  compared: List<[N; block_size]>,
+}
+
+pub spec fn Stripe.is_of(self, problem: Problem) -> Bool {
+  fits_lanes<N>(problem)
+    and @from < @to == min(@from + block_size, problem.right.size)
+    and @measured.size == problem.terms.size
+    and @compared.size == problem.requirements.size
+    and (every at, term in problem.terms {
+      holds_attributes(@measured[at], problem.right, @from, @to, term.right)
+    })
+    and every at, rule in problem.requirements {
+      holds_attributes(@compared[at], problem.right, @from, @to, rule.right)
+    }
+}
+
+pub fn Stripe.new(problem: Problem, from: Size) -> Stripe<N> {
+  proved require fits_lanes<N>(problem), from < problem.right.size
+  claim result.from == from and result.is_of(problem)
+
+  to = min(from + block_size, problem.right.size)
+  Stripe {
+    from,
+    to,
+    measured: problem.terms.map(term => attributes_of<N>(problem.right, from, to, term.right)),
+    compared: problem.requirements.map(
+      rule => attributes_of<N>(problem.right, from, to, rule.right)
+    ),
+  }
+}
+
+spec fn holds_attributes<N: Lane>(
+  block: [N; block_size],
+  items: [Item],
+  from: Int,
+  to: Int,
+  attribute: Int,
+) -> Bool {
+  every k in 0..min(to - from, block_size) {
+    block[k].int() == attribute_of(items, from + k, attribute)
+  }
+}
+
+fn attributes_of<N: Lane>(items: [Item], from: Size, to: Size, attribute: Size) -> [N; block_size] {
+  claim holds_attributes(result, items, from, to, attribute)
+
+  block_of(items[from..to].map(item => N.from_int(item.attributes[attribute])))
+}
+
+// What the left item costs with each of these items, or N.barred if they break a requirement. It
+// doesn't look at the list of forbidden pairs.
+pub inline fn Stripe.costs(self, problem: Problem, left: Size) -> [N; block_size] {
+  proved require @is_of(problem), left < problem.left.size
+  claim every k in 0..@to - @from {
+    pair = Pair { left, right: @from + k }
+    result[k].int()
+      == if meets_requirements(problem, problem.requirements, pair) {
+        cost_of(problem, pair)
+      } else {
+        N.barred.int()
+      }
+  }
+
+  attributes = problem.left[left].attributes
+  var costs: [N; block_size] = [0; block_size]
+  for at, term in problem.terms {
+    invariant every k in 0..@to - @from {
+      pair = Pair { left, right: @from + k }
+      costs[k].int()
+        == problem.terms[..at].sum(done => charge_of(problem.left, problem.right, done, pair))
+    }
+
+    prove every k in 0..@to - @from {
+      pair = Pair { left, right: @from + k }
+      size_of(costs[k].int()) + size_of(charge_of(problem.left, problem.right, term, pair))
+        <= problem.cost_bound
+    } by {
+      sums_are_bounded(problem, Pair { left, right: @from + k }, at)
+    }
+
+    own = N.from_int(attributes[term.left])
+    charge(edit costs, N.from_int(term.weight), own, term.measure, @measured[at])
+  }
+
+  for at, rule in problem.requirements {
+    invariant every k in 0..@to - @from {
+      pair = Pair { left, right: @from + k }
+      costs[k].int()
+        == if meets_requirements(problem, problem.requirements[..at], pair) {
+          cost_of(problem, pair)
+        } else {
+          N.barred.int()
+        }
+    }
+
+    enforce(edit costs, N.from_int(attributes[rule.left]), rule.relation, @compared[at])
+  }
+
+  costs
+}
+
+// Adding a pair's next term to the sum of its earlier ones stays within the problem's bound.
+proof fn sums_are_bounded(problem: Problem, pair: Pair, at: Int) {
+  require pair.left < problem.left.size,
+    pair.right < problem.right.size,
+    0 <= at < problem.terms.size
+  claim size_of(problem.terms[..at].sum(term => charge_of(problem.left, problem.right, term, pair)))
+      + size_of(charge_of(problem.left, problem.right, problem.terms[at], pair))
+    <= problem.cost_bound
+
+  sum_le(
+    problem.terms[..at],
+    term => charge_of(problem.left, problem.right, term, pair),
+    term => size_of(charge_of(problem.left, problem.right, term, pair)),
+  )
+  prove problem.terms[..at + 1].sum(
+    term => size_of(charge_of(problem.left, problem.right, term, pair))
+  ) <= problem.cost_bound
+}
