@@ -41,7 +41,9 @@ pub fn check(problem: Problem, answer: Answer) fails Flaw {
     checker.is_truthful(problem, answer) and checker.nothing_is_cheaper(problem, answer.total)
   }
 
-  // It never rejects a good answer.
+  // It gives a verdict on any answer at all, and never rejects a good one.
+  claim never panics
+  claim terminates
   claim succeeds
     == (checker.is_truthful(problem, answer) and checker.has_fair_prices(problem, answer))
 

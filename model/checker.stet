@@ -78,6 +78,8 @@ pub spec fn nothing_is_cheaper(problem: Problem, total: Int) -> Bool {
 // Succeeds if the answer is a pairing with the total that it states, and its prices show that
 // nothing is cheaper. It looks at every possible pair once, and needs no table.
 pub fn check(problem: Problem, answer: Answer) fails Flaw {
+  claim never panics
+  claim terminates
   claim succeeds == (is_truthful(problem, answer) and has_fair_prices(problem, answer))
   claim if succeeds { nothing_is_cheaper(problem, answer.total) }
 

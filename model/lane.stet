@@ -1,6 +1,6 @@
 // The integer types that the vector loops run on. A vector holds twice as many i32s as Ints.
 
-import ./problem { Item, Problem, Side }
+import ./problem { Item, Problem, Side, max_amount }
 
 pub trait Lane: Number + Owned {
   // What stands for the cost of a pair that isn't allowed. It's more than any other number.
@@ -70,6 +70,7 @@ spec fn fits_lane<N: Lane>(n: Int) -> Bool { -N.barred.int() - 1 <= n <= N.barre
 // twice the sum of the largest cost and the two sides' largest penalties. With `max_amount` on
 // each of the three, 64 bits are always enough.
 pub fn is_narrow(problem: Problem) -> Bool {
+  claim never panics
   claim if result { fits_lanes<i32>(problem) }
 
   amounts = problem.cost_bound + penalty_bound(problem.left) + penalty_bound(problem.right)
@@ -83,4 +84,10 @@ pub fn is_narrow(problem: Problem) -> Bool {
 
 fn fits(n: Int) -> Bool { i32.of(n) is not none }
 
-fn penalty_bound(items: [Item]) -> Int { items.map(item => item.penalty.abs()).max() else 0 }
+fn penalty_bound(items: [Item]) -> Int {
+  proved require every item in items { -max_amount <= item.penalty <= max_amount }
+  claim never panics
+  claim 0 <= result <= max_amount
+
+  items.map(item => item.penalty.abs()).max() else 0
+}

@@ -1,6 +1,6 @@
 // What a caller asks for: two lists of items, what a pair costs, and which pairs are allowed.
 
-import ./meaning
+import ./meaning { charge_of, size_of }
 
 // The largest size of a penalty or of a pair's cost. It leaves the solver room to add up several
 // of them in 64 bits.
@@ -142,21 +142,46 @@ pub fn Problem.items(self, side: Side) -> [Item] {
 // What the terms add up to for this pair, whether or not it's allowed.
 pub fn Problem.cost(self, pair: Pair) -> Int {
   require pair.left < @left.size, pair.right < @right.size
-  claim result == meaning.cost_of(self, pair)
+  claim never panics
+  claim result == meaning.cost_of(self, pair) and size_of(result) <= @cost_bound
 
   left = @left[pair.left].attributes
   right = @right[pair.right].attributes
   var cost = 0
-  for term in @terms {
+  for at, term in @terms {
+    invariant cost == @terms[..at].sum(done => charge_of(@left, @right, done, pair))
+    invariant size_of(cost) <= @cost_bound
+
+    proof sums_are_bounded(self, pair, at)
     cost += term.weight * term.measure.of(left[term.left], right[term.right])
   }
 
   cost
 }
 
+// Adding a pair's next term to the sum of its earlier ones stays within the problem's bound.
+pub proof fn sums_are_bounded(problem: Problem, pair: Pair, at: Int) {
+  require pair.left < problem.left.size,
+    pair.right < problem.right.size,
+    0 <= at < problem.terms.size
+  claim size_of(problem.terms[..at].sum(term => charge_of(problem.left, problem.right, term, pair)))
+      + size_of(charge_of(problem.left, problem.right, problem.terms[at], pair))
+    <= problem.cost_bound
+
+  sum_le(
+    problem.terms[..at],
+    term => charge_of(problem.left, problem.right, term, pair),
+    term => size_of(charge_of(problem.left, problem.right, term, pair)),
+  )
+  prove problem.terms[..at + 1].sum(
+    term => size_of(charge_of(problem.left, problem.right, term, pair))
+  ) <= problem.cost_bound
+}
+
 // Says whether this pair meets every requirement, and isn't listed as forbidden.
 pub fn Problem.allows(self, pair: Pair) -> Bool {
   require pair.left < @left.size, pair.right < @right.size
+  claim never panics
   claim result == meaning.is_allowed(self, pair)
 
   left = @left[pair.left].attributes
@@ -166,6 +191,8 @@ pub fn Problem.allows(self, pair: Pair) -> Bool {
 }
 
 fn Measure.of(self, left: Int, right: Int) -> Int {
+  proved require size_of(meaning.measured(left, self, right)) <= max_amount
+  claim never panics
   claim result == meaning.measured(left, self, right)
 
   match self {
@@ -194,7 +221,7 @@ fn Relation.holds(self, left: Int, right: Int) -> Bool {
 
 fn check_items(items: [Item], side: Side, needed: [Size]) fails InvalidProblem {
   claim succeeds == every item in items {
-    meaning.size_of(item.penalty) <= max_amount
+    size_of(item.penalty) <= max_amount
       and every attribute in needed { attribute < item.attributes.size }
   }
 
@@ -229,7 +256,7 @@ fn Measure.bound(self, left: Span, right: Span) -> i128? {
     every own: Int {
       every other: Int {
         if left.low <= own <= left.high and right.low <= other <= right.high {
-          meaning.size_of(meaning.measured(own, self, other)) <= largest
+          size_of(meaning.measured(own, self, other)) <= largest
         }
       }
     }

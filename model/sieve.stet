@@ -12,6 +12,7 @@ import ./stripe { Stripe }
 // The first allowed pair that costs less than its two prices, by its left item and then its right.
 pub fn find_cheaper_pair(problem: Problem, left_prices: [Int], right_prices: [Int]) -> Pair? {
   require left_prices.size == problem.left.size, right_prices.size == problem.right.size
+  claim never panics
   claim if result is none { are_within_costs(problem, left_prices, right_prices) }
   claim if result is some(pair) { is_cheaper(problem, left_prices, right_prices, pair) }
 
@@ -69,6 +70,7 @@ simd fn find_in_block<N: Lane>(
     from < right_prices.size,
     right_prices.size == problem.right.size
   proved require fits_lanes<N>(problem)
+  claim never panics
   claim if result is some(pair) { is_cheaper(problem, left_prices, right_prices, pair) }
   claim if result is none {
     every left in 0..left_prices.size {
@@ -130,6 +132,10 @@ fn find_in_row(
   from: Size,
   to: Size,
 ) -> Pair? {
+  proved require left < problem.left.size,
+    to <= right_prices.size,
+    right_prices.size == problem.right.size
+  claim never panics
   claim if result is some(pair) {
     pair.left == left
       and from <= pair.right < to

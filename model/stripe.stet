@@ -2,9 +2,9 @@
 // all of it. Unlike the solver's grid, it's proved exact.
 
 import ./blocks { block_of, block_size, charge, enforce }
-import ./lane { Lane, fits_lanes }
+import ./lane { Lane, column_fits, fits_lanes }
 import ./meaning { attribute_of, charge_of, cost_of, meets_requirements, size_of }
-import ./problem { Item, Pair, Problem }
+import ./problem { Item, Pair, Problem, sums_are_bounded }
 
 // The right items in `from..to`, with their attributes for each term and each requirement.
 pub type Stripe<N: Lane> {
@@ -29,6 +29,7 @@ pub spec fn Stripe.is_of(self, problem: Problem) -> Bool {
 
 pub fn Stripe.new(problem: Problem, from: Size) -> Stripe<N> {
   proved require fits_lanes<N>(problem), from < problem.right.size
+  claim never panics
   claim result.from == from and result.is_of(problem)
 
   to = min(from + block_size, problem.right.size)
@@ -55,6 +56,8 @@ spec fn holds_attributes<N: Lane>(
 }
 
 fn attributes_of<N: Lane>(items: [Item], from: Size, to: Size, attribute: Size) -> [N; block_size] {
+  proved require column_fits<N>(items, attribute), from < to <= min(items.size, from + block_size)
+  claim never panics
   claim holds_attributes(result, items, from, to, attribute)
 
   block_of(items[from..to].map(item => N.from_int(item.attributes[attribute])))
@@ -64,6 +67,7 @@ fn attributes_of<N: Lane>(items: [Item], from: Size, to: Size, attribute: Size) 
 // doesn't look at the list of forbidden pairs.
 pub inline fn Stripe.costs(self, problem: Problem, left: Size) -> [N; block_size] {
   proved require @is_of(problem), left < problem.left.size
+  claim never panics
   claim every k in 0..@to - @from {
     pair = Pair { left, right: @from + k }
     result[k].int()
@@ -110,23 +114,4 @@ pub inline fn Stripe.costs(self, problem: Problem, left: Size) -> [N; block_size
   }
 
   costs
-}
-
-// Adding a pair's next term to the sum of its earlier ones stays within the problem's bound.
-proof fn sums_are_bounded(problem: Problem, pair: Pair, at: Int) {
-  require pair.left < problem.left.size,
-    pair.right < problem.right.size,
-    0 <= at < problem.terms.size
-  claim size_of(problem.terms[..at].sum(term => charge_of(problem.left, problem.right, term, pair)))
-      + size_of(charge_of(problem.left, problem.right, problem.terms[at], pair))
-    <= problem.cost_bound
-
-  sum_le(
-    problem.terms[..at],
-    term => charge_of(problem.left, problem.right, term, pair),
-    term => size_of(charge_of(problem.left, problem.right, term, pair)),
-  )
-  prove problem.terms[..at + 1].sum(
-    term => size_of(charge_of(problem.left, problem.right, term, pair))
-  ) <= problem.cost_bound
 }
