@@ -74,5 +74,5 @@ To time it yourself: `stet build bench/main.stet -o tmp/bench && tmp/bench 4000`
 
 **Only tested.**
 - That `solve` always finishes with an answer, and that `check` accepts good ones. Totals are compared with an exhaustive search and with a textbook solver. test/large.sh solves problems of 3,001 items a side, and test/rounds.sh compares the six rounds with their known answers.
-- The extra costs, which are compared with solving again with the pair forced, and with a plain search over every pair. So is that `ExtraCosts` refuses just what `check` does, since it makes its own pass over the pairs.
+- The extra costs, which are compared with solving again with the pair forced, and with a plain search over every pair.
 - That `Problem(…)` keeps what it's given, and that the solver's numbers can't overflow within its limits.

@@ -3,6 +3,7 @@ import ./tests/samples { Scale, clustered_problem, extreme_problem, narrow_limit
 
 type Few = Int where 0 <= it <= 5
 type Dozens = Int where 0 <= it <= 40
+type Hundreds = Int where 0 <= it <= 300
 
 // Enough to fill a shortlist, and often more than a block.
 type Many = Int where 50 <= it <= 160
@@ -104,7 +105,7 @@ test "extra costs are refused just as the checker refuses" (
   seed: u64,
   scale: Scale,
   lefts: Dozens,
-  rights: Dozens,
+  rights: Hundreds,
 ) {
   problem = random_problem(seed, scale, lefts + 1, rights + 1)
   var answer = solve(problem)

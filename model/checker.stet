@@ -87,12 +87,6 @@ pub fn check(problem: Problem, answer: Answer) fails Flaw {
   check_prices(problem, answer)
 }
 
-// All of `check` but its pass over every possible pair, for a caller that makes its own.
-pub fn check_sums(problem: Problem, answer: Answer) fails Flaw {
-  check_pairing(problem, answer)
-  check_price_sums(problem, answer)
-}
-
 fn check_pairing(problem: Problem, answer: Answer) fails Flaw {
   claim succeeds == is_truthful(problem, answer)
 

@@ -9,7 +9,7 @@
 // price. So a path from the forced left item to the forced right one is a chain of swaps.
 
 import parallel
-import ../model/checker { Answer, Flaw, check, check_sums }
+import ../model/checker { Answer, Flaw, check, has_fair_prices, is_truthful, nothing_is_cheaper }
 import ../model/lane { Lane, is_narrow }
 import ../model/problem { Pair, Problem }
 import ./grid { Grid }
@@ -33,10 +33,14 @@ type AnyExtras = narrow(Extras<i32>) | wide(Extras<Int>)
 
 // Fails unless the answer passes the checker, since the extra costs are worked out from its prices.
 pub fn ExtraCosts.new(problem: Problem, answer: Answer) -> ExtraCosts fails Flaw {
-  check_sums(problem, answer)
-  extras = AnyExtras(problem, answer) catch NegativeSlack {
-    check(problem, answer)
-    panic("the checker finds any pair that costs less than its prices")
+  claim succeeds == (is_truthful(problem, answer) and has_fair_prices(problem, answer))
+  claim if succeeds { nothing_is_cheaper(problem, answer.total) }
+
+  check(problem, answer)
+  extras: AnyExtras = if is_narrow(problem) {
+    :narrow(Extras<i32>.new(problem, answer))
+  } else {
+    :wide(Extras<Int>.new(problem, answer))
   }
 
   ExtraCosts { left_count: problem.left.size, right_count: problem.right.size, extras }
@@ -65,24 +69,6 @@ pub fn ExtraCosts.all(self) -> List<List<Int?>> {
   match @extras {
     :narrow(narrow) => narrow.all()
     :wide(wide) => wide.all()
-  }
-}
-
-// Some pair costs less than its two prices. The first pass over the pairs looks for that as it
-// goes, which saves the checker's own pass.
-type NegativeSlack {}
-
-fn AnyExtras.new(problem: Problem, answer: Answer) -> AnyExtras fails NegativeSlack {
-  // The answer's own pairs come first, since they show that the prices fit in lanes.
-  for pair in answer.pairs {
-    prices = i128(answer.left_prices[pair.left]) + answer.right_prices[pair.right]
-    if problem.cost(pair) < prices { fail NegativeSlack {} }
-  }
-
-  if is_narrow(problem) {
-    :narrow(Extras<i32>.new(problem, answer))
-  } else {
-    :wide(Extras<Int>.new(problem, answer))
   }
 }
 
@@ -151,7 +137,6 @@ fn Slacks.network(self, problem: Problem) -> Network {
   })
 
   for list in nearby { edges.extend(list) }
-  if edges.any(edge => edge.length < 0) { fail NegativeSlack {} }
 
   var new = @paired_among(pending, 1)
   edges.extend(@edges_at(new))
