@@ -18,6 +18,7 @@ SPEC.md is a short brief, so these were decided here.
 ## Other rules
 - `solve` never makes a pair that costs exactly its two penalties. It leaves both items over, for the same total.
 - When several pairings tie, the same problem always gets the same one, but which one isn't promised. Nor is which of the many valid sets of prices comes with it, and prices may be negative.
+- An auction that takes more than 10,000 turns for each item is dropped, and the Hungarian method starts from nothing. That's slower, but the total is the same.
 - Pairs are listed in the order of their left items, and leftovers in rising order. The checker takes pairs in any order, but wants leftovers in that one.
 - The total is an i128, since many large penalties may not fit in an Int.
 - The limit on costs counts pairs that are forbidden too. Each measure has to be within it as well, even if its weight is 0.

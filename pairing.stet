@@ -24,7 +24,7 @@ pub type ExtraCosts = forcing.ExtraCosts
 
 // Returns a pairing with the lowest total, and the prices that show it. The pairs are in the order
 // of their left items.
-pub fn solve(problem: Problem) -> Answer uses Clock, Console {
+pub fn solve(problem: Problem) -> Answer uses nothing {
   claim checker.is_truthful(problem, result)
   claim checker.nothing_is_cheaper(problem, result.total)
 

@@ -24,9 +24,39 @@ const usual_bids = 12
 // How many times the first round turns to the Hungarian method.
 const most_wars = 6
 
-// Leaves an estimate in every column's price, and a pairing that's nearly the best.
-pub fn estimate_prices<N: Lane>(problem: Problem, edit rows: Party<N>, edit columns: Party<N>) {
-  var step = run_first_round(problem, edit rows, edit columns)
+// How many more turns the auction may take. A bidding war with a small step could otherwise go on
+// for as many turns as the penalties are large.
+type Budget { turns: Size }
+
+type OutOfTurns {}
+
+inline fn Budget.spend(edit self) fails OutOfTurns {
+  if @turns == 0 { fail OutOfTurns {} }
+  @turns -= 1
+}
+
+// Leaves an estimate in every column's price, and a pairing that's nearly the best. If that takes
+// more than `most_turns`, it leaves the Hungarian method to start from nothing.
+pub fn estimate_prices<N: Lane>(
+  problem: Problem,
+  most_turns: Size,
+  edit rows: Party<N>,
+  edit columns: Party<N>,
+) {
+  var budget = Budget { turns: most_turns }
+  run_rounds(problem, edit budget, edit rows, edit columns) catch OutOfTurns {
+    rows.start_over()
+    columns.start_over()
+  }
+}
+
+fn run_rounds<N: Lane>(
+  problem: Problem,
+  edit budget: Budget,
+  edit rows: Party<N>,
+  edit columns: Party<N>,
+) fails OutOfTurns {
+  var step = run_first_round(problem, edit budget, edit rows, edit columns)
   while step > 1 {
     rebound(rebound_steps * step, edit rows, edit columns)
     step = step.ceil_div(step_ratio)
@@ -34,11 +64,11 @@ pub fn estimate_prices<N: Lane>(problem: Problem, edit rows: Party<N>, edit colu
     // Every row bids, which lowers the columns' prices. Then the columns that nobody took bid for
     // rows, which brings up the prices that are too low.
     var bidders = everyone(rows)
-    run_bids(step, edit bidders, edit rows, edit columns)
+    run_bids(step, edit budget, edit bidders, edit rows, edit columns)
     for column in columns.underpriced() { bidders.push_back(column) }
     if not bidders.is_empty() {
       columns.forget_bounds()
-      run_bids(step, edit bidders, edit columns, edit rows)
+      run_bids(step, edit budget, edit bidders, edit columns, edit rows)
       rows.forget_bounds()
     }
   }
@@ -46,10 +76,15 @@ pub fn estimate_prices<N: Lane>(problem: Problem, edit rows: Party<N>, edit colu
 
 // Returns the step that it ended with. Prices usually move about as far as costs differ. But if
 // some items with large penalties have to be left over, their bidding war has much further to go.
-fn run_first_round<N: Lane>(problem: Problem, edit rows: Party<N>, edit columns: Party<N>) -> Int {
+fn run_first_round<N: Lane>(
+  problem: Problem,
+  edit budget: Budget,
+  edit rows: Party<N>,
+  edit columns: Party<N>,
+) -> Int fails OutOfTurns {
   longest_step = max(problem.saving_bound, 2)
   var step = max(min(problem.cost_bound, longest_step) / 8, 2), bidders = everyone(rows)
-  run_bids(step, edit bidders, edit rows, edit columns, usual_bids * rows.size())
+  run_bids(step, edit budget, edit bidders, edit rows, edit columns, usual_bids * rows.size())
 
   // One search of the Hungarian method takes a whole war to its end. It may overshoot by a step or
   // two, which a lane has room for when the costs are this much smaller than the penalties.
@@ -57,14 +92,17 @@ fn run_first_round<N: Lane>(problem: Problem, edit rows: Party<N>, edit columns:
     for _ in 0..most_wars {
       if bidders.is_empty() { break }
       hungarian.add_roughly(edit bidders, edit rows, edit columns)
-      run_bids(step, edit bidders, edit rows, edit columns, 2 * rows.size())
+      run_bids(step, edit budget, edit bidders, edit rows, edit columns, 2 * rows.size())
     }
   }
 
   // With many different penalties, there are too many wars for that, so the step grows.
   while not bidders.is_empty() {
+    decreases budget.turns
+
+    budget.spend()
     step = min(step * step_ratio, longest_step)
-    run_bids(step, edit bidders, edit rows, edit columns, rows.size())
+    run_bids(step, edit budget, edit bidders, edit rows, edit columns, rows.size())
   }
 
   step
@@ -96,14 +134,23 @@ fn rebound<N: Lane>(rise: Int, edit rows: Party<N>, edit columns: Party<N>) {
 // If that takes more than `most_bids`, it stops, with the rest still in the queue.
 simd fn run_bids<N: Lane>(
   step: Int,
+  edit budget: Budget,
   edit queue: Deque<Size>,
   edit bidders: Party<N>,
   edit lots: Party<N>,
   most_bids: Int = Int.max_value(),
-) {
+) fails OutOfTurns {
+  claim budget.turns <= old budget.turns
+
   var waiting = List<Size>(), bids = 0
   while not queue.is_empty() and bids < most_bids {
+    decreases budget.turns
+
+    budget.spend()
     while waiting.size < batch_size and bids < most_bids and queue.pop_front() is some(bidder) {
+      decreases budget.turns
+
+      budget.spend()
       if queue.get(2) is some(soon) { bidders.lists.prefetch(soon) }
       match bid(bidder, step, edit bidders, edit lots) {
         :done => {}

@@ -7,7 +7,7 @@
 
 import ../model/lane { Lane }
 import ./party { Party }
-import ./shortlist { Offer }
+import ./shortlist { Offer, Shortlist }
 
 // Finds the best pairing, from any prices that are at most their penalties, and any pairs whose
 // prices add up to their costs.
@@ -118,14 +118,27 @@ fn Search.run<N: Lane>(edit self, root: Size, edit rows: Party<N>, columns: Part
   @end_distance = unreached
   @visit(root, rows, columns)
   while @events.pop(is_sooner) is some(event) and event.distance < @end_distance {
+    // Each event settles a column, or is a row's last scan, or raises a row's bound, or is stale.
+    decreases (columns.size() - @settled.size, @scans_due(), headroom(rows.lists), @events.size)
+
     if event.is_scan {
       @scan(event.place, edit rows, columns)
     } else if event.distance == @distances[event.place] {
+      if @settled.size >= columns.size() { panic("a column is only settled once") }
       @settled.push(event.place)
       row = columns.partners[event.place] else panic("a free column is an end, and not an event")
       @visit(row, rows, columns)
     }
   }
+}
+
+spec fn Search.scans_due(self) -> Int { @events.items().count(event => event.is_scan) }
+
+// How much further the rows' bounds could rise.
+spec fn headroom<N: Lane>(lists: [Shortlist<N>]) -> Int {
+  claim result >= 0
+
+  lists.sum(list => Int.max_value() - (list.bound else Int.min_value()))
 }
 
 // What the search adds to a row's net to get a column's distance. The root counts its own price as
@@ -136,6 +149,8 @@ fn Search.start_of<N: Lane>(self, row: Size, rows: Party<N>) -> Int {
 }
 
 fn Search.visit<N: Lane>(edit self, row: Size, rows: Party<N>, columns: Party<N>) {
+  claim @settled == old @settled and @scans_due() <= (old self).scans_due() + 1
+
   start = @start_of(row, rows)
 
   // The leftover wins a tie with this row's offers, so no pair is made that saves nothing.
@@ -154,6 +169,10 @@ fn Search.visit<N: Lane>(edit self, row: Size, rows: Party<N>, columns: Party<N>
 // Renews the row's list. If that doesn't raise its bound, this follows every offer that could
 // matter.
 fn Search.scan<N: Lane>(edit self, row: Size, edit rows: Party<N>, columns: Party<N>) {
+  claim @settled == old @settled
+  claim @scans_due()
+    <= (old self).scans_due() + Int(headroom(rows.lists) < headroom(old rows.lists))
+
   stale = rows.lists[row].bound else Int.min_value()
   rows.rescan(row, columns.prices)
   if rows.lists[row].bound is some(bound) and bound > stale { return @visit(row, rows, columns) }
@@ -171,6 +190,8 @@ inline fn Search.follow<N: Lane>(
   offer: Offer,
   columns: Party<N>,
 ) {
+  claim @settled == old @settled and @scans_due() == (old self).scans_due()
+
   distance = start + offer.net
   if distance >= @end_distance or distance >= @distances[offer.column] { return }
   if @distances[offer.column] == unreached { @reached.push(offer.column) }
@@ -198,10 +219,15 @@ fn Search.apply<N: Lane>(edit self, root: Size, edit rows: Party<N>, edit column
     :leftover(row) => rows.partners[row].take()
   }
 
-  while vacant is some(column) {
+  for _ in 0..=@settled.size {
+    column = vacant else break
     row = @via[column]
     columns.partners[column] = row
     vacant = replace(edit rows.partners[row], column)
+  }
+
+  if vacant is not none {
+    panic("a chain only goes through settled columns, once each")
   }
 
   for column in @reached { @distances[column] = unreached }

@@ -48,6 +48,13 @@ pub fn Party.forget_bounds(edit self) {
   for edit list in @lists { list.bound = none }
 }
 
+// Drops the pairs, and puts each price back at its penalty.
+pub fn Party.start_over(edit self) {
+  @prices = Prices<N>.new(@penalties)
+  @partners.fill(none)
+  @forget_bounds()
+}
+
 // Makes a new shortlist for each of these items, on all cores.
 pub fn Party.rescan_all(edit self, items: [Size], others: Prices<N>) {
   lists = parallel.map(items, item => @scan(item, others))

@@ -14,16 +14,25 @@ import ./table { Table }
 // save time.
 const few_items = 32
 
-pub fn find_answer(problem: Problem, most_without_auction: Size = few_items) -> Answer {
+// An auction is given up after this many turns for each item. The longest that's been seen, among
+// many thousands of hard problems, took about 400.
+const most_turns_each = 10_000
+
+pub fn find_answer(
+  problem: Problem,
+  most_without_auction: Size = few_items,
+  turns_each: Size = most_turns_each,
+) -> Answer {
+  most_turns = turns_each * (problem.left.size + problem.right.size)
   has_auction = min(problem.left.size, problem.right.size) > most_without_auction
   if is_narrow(problem) {
-    solve_in<i32>(problem, has_auction)
+    solve_in<i32>(problem, has_auction, most_turns)
   } else {
-    solve_in<Int>(problem, has_auction)
+    solve_in<Int>(problem, has_auction, most_turns)
   }
 }
 
-fn solve_in<N: Lane>(problem: Problem, has_auction: Bool) -> Answer {
+fn solve_in<N: Lane>(problem: Problem, has_auction: Bool, most_turns: Size) -> Answer {
   (down, across) = Lineup.both(problem, row_side(problem))
 
   // The columns seldom look for rows, so a second table wouldn't pay for itself.
@@ -34,7 +43,9 @@ fn solve_in<N: Lane>(problem: Problem, has_auction: Bool) -> Answer {
     Party<N>.new(:computed(by_column), across.map(problem, item => N.from_int(item.penalty)))
 
   rows.forget_bounds()
-  if has_auction { auction.estimate_prices(problem, edit rows, edit columns) }
+  if has_auction {
+    auction.estimate_prices(problem, most_turns, edit rows, edit columns)
+  }
 
   hungarian.finish(edit rows, edit columns)
   if down.side is :left {

@@ -18,6 +18,17 @@ test "the auction doesn't change the total" (
   expect check(problem, answer) succeeds
 }
 
+test "an auction that runs out of turns at any point leads to the best answer" (
+  seed: u64,
+  scale: Scale,
+  lefts: Dozens,
+  rights: Dozens,
+) {
+  problem = random_problem(seed, scale, lefts, rights)
+  answer = find_answer(problem, most_without_auction: 0, turns_each: each(0, 1, 3, 10, 30))
+  expect check(problem, answer) succeeds
+}
+
 // Too few items can do the work, so those that need it outbid each other up to their penalties.
 test "a bidding war leads to the best answer" {
   spread = each(0, 1_000_000, 500_000_000, 50_000_000_000_000_000)
@@ -78,7 +89,7 @@ test "32-bit lanes give just what 64-bit ones do, right up to their limit" (
   problem = extreme_problem(seed, narrow_limit(), 4 * lefts, 4 * rights)
   expect is_narrow(problem)
   has_auction = each(true, false)
-  answer = solve_in<i32>(problem, has_auction)
-  expect answer == solve_in<Int>(problem, has_auction)
+  answer = solve_in<i32>(problem, has_auction, 1 << 30)
+  expect answer == solve_in<Int>(problem, has_auction, 1 << 30)
   expect check(problem, answer) succeeds
 }
