@@ -68,6 +68,17 @@ test "the total is a plain solver's" (seed: u64, scale: Scale, lefts: Dozens, ri
   }
 }
 
+test "the same problem gets the same answer, in whatever order its forbidden pairs are listed" (
+  seed: u64,
+  lefts: Many,
+  rights: Many,
+) {
+  problem = random_problem(seed, :tiny, lefts, rights, most_forbidden: 300)
+  forbidden = problem.forbidden.keys().reversed()
+  expect solve(Problem(problem.left, problem.right, problem.terms, problem.requirements, forbidden))
+    == solve(problem)
+}
+
 test "the total is a plain solver's when a row is longer than a block of the scan" {
   problem = random_problem(each(3, 4), each(Scale.small, :wide_limit), 30, 270)
   expect solve(problem).total == plain_total(problem)
