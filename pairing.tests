@@ -1,4 +1,4 @@
-import ./tests/plain { exhaustive_total, plain_extras, plain_total }
+import ./tests/plain { all_plain_extras, exhaustive_total, plain_extras, plain_total }
 import ./tests/samples { Scale, clustered_problem, extreme_problem, narrow_limit, random_problem }
 
 type Few = Int where 0 <= it <= 5
@@ -189,6 +189,24 @@ test "crowded problems have a plain version's extra costs" (
   for left in [0, lefts - 1] {
     expect extras.of_left(left) == plain_extras(problem, answer, left)
   }
+}
+
+// `all` has a landmark for every 64 left items, up to 16 of them.
+test "every extra cost of a problem with several landmarks is a plain version's" {
+  set_time_limit(120s)
+  seed = u64(each(0..6))
+  (lefts, rights) = each((260, 250), (1030, 140))
+  problem = if seed < 4 {
+    clustered_problem(seed, Scale.all[Int(seed) + 2], lefts, rights)
+  } else {
+    random_problem(seed, :small, lefts, rights, most_forbidden: 3000)
+  }
+
+  answer = solve(problem)
+  extras = ExtraCosts(problem, answer)
+  expected = all_plain_extras(problem, answer)
+  expect extras.all() == expected
+  for left, row in expected { expect extras.of_left(left) == row }
 }
 
 test "amounts at the limit of either lane give exact extra costs" (

@@ -2,6 +2,7 @@
 // cost with what solving again gives. test/large.sh runs it.
 
 import pairing { ExtraCosts, Pair, Problem }
+import parallel
 import ./workloads { Workload }
 
 // It's odd, so that every vector loop has some items left at its end.
@@ -13,7 +14,13 @@ fn main() -> u8 {
     answer = pairing.solve(problem)
     pairing.check(problem, answer)
 
-    extras = ExtraCosts(problem, answer).of_left(0)
+    extra_costs = ExtraCosts(problem, answer)
+    if not agree(extra_costs) {
+      Log.line("{workload}: `all` and `of_left` differ")
+      return 1
+    }
+
+    extras = extra_costs.of_left(0)
     right = extras.find_last_where(extra => extra is not none) else panic("item 0 has no partner")
     forced = Pair { left: 0, right }
     total = problem.cost(forced) + pairing.solve(without(problem, forced)).total
@@ -24,6 +31,12 @@ fn main() -> u8 {
   }
 
   0
+}
+
+// `all` adds landmarks, so the two take different ways to each extra cost.
+fn agree(extras: ExtraCosts) -> Bool {
+  all = extras.all()
+  parallel.filled_by(all.size, left => all[left] == extras.of_left(left)).all(is_same => is_same)
 }
 
 // The workloads list no forbidden pairs, so there are none to renumber.

@@ -112,10 +112,19 @@ fn cheapest_square(costs: [List<i128>]) -> i128 {
   total
 }
 
-// The extra costs of one left item, by the Bellman-Ford method over every pair. A node is a right
-// item or its partner, and the last one stands for the leftovers. It's only fast enough because it
-// takes the answer's prices, which the checker has to have accepted.
-pub fn plain_extras(problem: Problem, answer: Answer, forced: Size) -> List<Int?> {
+// The graph whose distances give the extra costs, with an edge for every allowed pair. A node is a
+// right item or its partner, and the last one stands for the leftovers. It's only fast enough
+// because it takes the answer's prices, which the checker has to have accepted.
+data PlainGraph {
+  left_nodes: List<Int>,
+  right_nodes: List<Int>,
+  slacks: List<List<Int?>>,
+  steps: List<(Int, Int, Int)>,
+}
+
+const unreached = 1 << 61
+
+fn PlainGraph.new(problem: Problem, answer: Answer) -> PlainGraph {
   spare = problem.right.size
   var left_nodes = List.filled(problem.left.size, spare), right_nodes = List.filled(spare, spare)
   for pair in answer.pairs {
@@ -140,10 +149,22 @@ pub fn plain_extras(problem: Problem, answer: Answer, forced: Size) -> List<Int?
     }
   }
 
-  var distances = List.filled(spare + 1, 1 << 62), has_changed = true
-  distances[left_nodes[forced]] = 0
+  PlainGraph { left_nodes, right_nodes, slacks, steps }
+}
+
+fn PlainGraph.extras(self, left: Size, distances: [Int]) -> List<Int?> {
+  List.filled_by(@right_nodes.size, right => {
+    @slacks[left][right].map(slack => slack + distances[@right_nodes[right]])
+  })
+}
+
+// The extra costs of one left item, by the Bellman-Ford method.
+pub fn plain_extras(problem: Problem, answer: Answer, forced: Size) -> List<Int?> {
+  graph = PlainGraph(problem, answer)
+  var distances = List.filled(problem.right.size + 1, unreached), has_changed = true
+  distances[graph.left_nodes[forced]] = 0
   while replace(edit has_changed, false) {
-    for (from, to, length) in steps {
+    for (from, to, length) in graph.steps {
       if distances[from] + length < distances[to] {
         distances[to] = distances[from] + length
         has_changed = true
@@ -151,8 +172,23 @@ pub fn plain_extras(problem: Problem, answer: Answer, forced: Size) -> List<Int?
     }
   }
 
-  List.filled_by(
-    spare,
-    right => slacks[forced][right].map(slack => slack + distances[right_nodes[right]]),
-  )
+  graph.extras(forced, distances)
+}
+
+// Every extra cost, by the Floyd-Warshall method.
+pub fn all_plain_extras(problem: Problem, answer: Answer) -> List<List<Int?>> {
+  graph = PlainGraph(problem, answer)
+  count = problem.right.size + 1
+  var distances = List.filled(count, List.filled(count, unreached))
+  for node in 0..count { distances[node][node] = 0 }
+  for (from, to, length) in graph.steps { distances[from][to] = min(distances[from][to], length) }
+  for via in 0..count {
+    onward = copy distances[via]
+    for edit row in distances {
+      start = row[via]
+      for to, rest in onward { row[to] = min(row[to], start + rest) }
+    }
+  }
+
+  List.filled_by(problem.left.size, left => graph.extras(left, distances[graph.left_nodes[left]]))
 }
