@@ -10,11 +10,12 @@
 
 import parallel
 import ../model/checker { Answer, Flaw, check, has_fair_prices, is_truthful, nothing_is_cheaper }
+import ../model/heights { Edge }
 import ../model/lane { Lane, is_narrow }
 import ../model/problem { Pair, Problem }
 import ./grid { Grid }
 import ./lineup { Lineup }
-import ./network { Edge, Landmark, Network, survey }
+import ./network { Landmark, Network, survey }
 import ./prices { Prices }
 import ./shortlist { Costs, Offer, Shortlist }
 
