@@ -28,3 +28,14 @@ pub spec fn Heights.fit(self, edges: [Edge]) -> Bool {
 pub spec fn are_among(edges: [Edge], node_count: Int) -> Bool {
   every edge in edges { edge.from < node_count and edge.to < node_count }
 }
+
+// Nothing is further than this from a source, even if it can't be reached. It leaves room to add a
+// length.
+pub const far = 1 << 62
+
+// No node is further above the source than its distance.
+pub spec fn Heights.are_within(self, source: Int, distances: [Length]) -> Bool {
+  every node in 0..distances.size { min(@at(node) - @at(source), far) <= distances[node] }
+}
+
+pub spec fn heights_of(distances: [Length]) -> Heights { Heights { levels: distances } }

@@ -1,6 +1,6 @@
 // A directed graph, and searches for its distances that start from a good guess at them.
 
-import ../model/heights { Edge, Heights, Length, are_among }
+import ../model/heights { Edge, Heights, Length, are_among, heights_of }
 
 // Each node's steps are side by side, from its place in `starts` to the next node's.
 pub type Graph { starts: List<Size>, steps: List<Step> }
@@ -145,8 +145,30 @@ pub fn Graph.edges(self) -> List<Edge> {
   edges
 }
 
+// The distances are the greatest heights that fit the graph, with the source at 0 and no node above
+// the baseline.
+pub spec fn Graph.has_distances(
+  self,
+  source: Int,
+  baseline: [Length],
+  distances: [Length],
+) -> Bool {
+  is_at_most(distances, baseline)
+    and distances[source] == 0
+    and @admits(heights_of(distances))
+    and every heights: Heights {
+      if @admits(heights) and heights.are_within(source, baseline) {
+        heights.are_within(source, distances)
+      }
+    }
+}
+
 // The distances from a source, given a baseline that none of the graph's edges show to be too high.
 pub fn Graph.distances_below(self, source: Size, baseline: [Length]) -> List<Length> {
+  require baseline.size == @node_count(), source < baseline.size
+  proved require @admits(heights_of(baseline))
+  claim @has_distances(source, baseline, result)
+
   var search = Search.new(baseline, source)
   _ = search.run(self, baseline)
   take search.distances
@@ -156,10 +178,22 @@ const most_rounds = 4
 
 // The distances from a source, given a baseline that the graph's edges may show to be too high.
 pub fn Graph.distances(self, source: Size, baseline: [Length]) -> List<Length> {
+  require baseline.size == @node_count(), source < baseline.size
+  claim @has_distances(source, baseline, result)
+
   var search = Search.new(baseline, source)
+  spec first = search.distances
   for node, start in baseline {
-    for step in @steps_from(node) {
+    invariant @justifies(first, search.distances) and search.has_leads_for_gains(baseline)
+    invariant every done in 0..node { @is_settled(done, baseline[done], search.distances) }
+
+    for at, step in @steps_from(node) {
+      invariant @justifies(first, search.distances) and search.has_leads_for_gains(baseline)
+      invariant every done in 0..node { @is_settled(done, baseline[done], search.distances) }
+      invariant are_taken(@steps_from(node)[..at], start, search.distances)
+
       if start + step.length < search.distances[step.to] {
+        proof step_is_justified(self, first, search.distances, node, start, at)
         search.reach(step.to, start + step.length, baseline)
       }
     }
@@ -168,14 +202,75 @@ pub fn Graph.distances(self, source: Size, baseline: [Length]) -> List<Length> {
   // A long path of such edges would take a round for each. So the last round has a flat baseline,
   // which puts it in order of distance and leaves nothing over.
   var nodes = search.run(self, baseline)
-  for round in 1..=most_rounds {
+  for round in 0..most_rounds {
+    invariant @justifies(first, search.distances) and @is_settled_but(nodes, search.distances)
+    invariant round < most_rounds or nodes.is_empty()
+
     if nodes.is_empty() { break }
-    next = if round < most_rounds { copy baseline } else { List<Length>.filled(baseline.size, 0) }
-    for node in nodes { search.reach(node, search.distances[node], next) }
+    next = if round + 1 < most_rounds {
+      copy baseline
+    } else {
+      List<Length>.filled(baseline.size, 0)
+    }
+
+    spec reached = search.distances
+    for at, node in nodes {
+      invariant search.distances == reached
+      invariant every done in nodes[..at] { has_lead(search.frontier.items(), done, next, reached) }
+
+      search.reach(node, search.distances[node], next)
+    }
+
     nodes = search.run(self, next)
   }
 
   take search.distances
+}
+
+pub spec fn is_at_most(lower: [Length], upper: [Length]) -> Bool {
+  lower.size == upper.size and every node in 0..lower.size { lower[node] <= upper[node] }
+}
+
+// The distances have only come down, and no further than the graph's edges allow.
+spec fn Graph.justifies(self, before: [Length], after: [Length]) -> Bool {
+  is_at_most(after, before) and every heights: Heights, source: Int {
+    if @admits(heights) and heights.are_within(source, before) { heights.are_within(source, after) }
+  }
+}
+
+proof fn step_is_justified(
+  graph: Graph,
+  before: [Length],
+  after: [Length],
+  node: Size,
+  start: Int,
+  at: Int,
+) {
+  require after.size == graph.node_count(), graph.justifies(before, after)
+  require node < after.size, after[node] <= start, 0 <= at < graph.steps_from(node).size
+
+  spec step = graph.steps_from(node)[at]
+
+  require start + step.length < after[step.to]
+
+  claim graph.justifies(before, after.with_item_at(step.to, start + step.length))
+}
+
+// None of these steps would shorten a distance, from a node that's at this one.
+spec fn are_taken(steps: [Step], start: Int, distances: [Length]) -> Bool {
+  every step in steps {
+    step.to < distances.size and distances[step.to] <= start + step.length
+  }
+}
+
+spec fn Graph.is_settled(self, node: Int, start: Int, distances: [Length]) -> Bool {
+  0 <= node < @node_count() and are_taken(@steps_from(node), start, distances)
+}
+
+spec fn Graph.is_settled_but(self, nodes: [u32], distances: [Length]) -> Bool {
+  every node in 0..distances.size {
+    @is_settled(node, distances[node], distances) or any listed in nodes { listed == node }
+  }
 }
 
 // Dijkstra's search for distances that are below a baseline. What a path has gained on the
@@ -187,13 +282,36 @@ data Lead { node: u32, gain: Int }
 
 fn is_ahead(a: Lead, b: Lead) -> Bool { a.gain > b.gain }
 
+// One of the leads is to this node, at the distance that it has now.
+spec fn has_lead(leads: [Lead], node: Int, baseline: [Length], distances: [Length]) -> Bool {
+  0 <= node < min(baseline.size, distances.size) and any lead in leads {
+    lead.node == node and lead.gain == baseline[node] - distances[node]
+  }
+}
+
+spec fn Search.has_leads_for_gains(self, baseline: [Length]) -> Bool {
+  is_at_most(@distances, baseline) and every node in 0..baseline.size {
+    @distances[node] == baseline[node] or has_lead(@frontier.items(), node, baseline, @distances)
+  }
+}
+
 fn Search.new(baseline: [Length], source: Size) -> Search {
+  claim source < baseline.size and result.distances == baseline.with_item_at(source, 0)
+  claim result.has_leads_for_gains(baseline)
+
   var search = Search { distances: copy baseline, frontier: Heap() }
   search.reach(u32(source), 0, baseline)
   search
 }
 
 fn Search.reach(edit self, node: u32, distance: Length, baseline: [Length]) {
+  claim node < @distances.size and @distances == (old @distances).with_item_at(node, distance)
+  claim every other in 0..@distances.size {
+    if other == node or has_lead((old @frontier).items(), other, baseline, old @distances) {
+      has_lead(@frontier.items(), other, baseline, @distances)
+    }
+  }
+
   @distances[node] = distance
   @frontier.push(Lead { node, gain: baseline[node] - distance }, is_ahead)
 }
@@ -201,11 +319,41 @@ fn Search.reach(edit self, node: u32, distance: Length, baseline: [Length]) {
 // Goes on from each node at most once. A step can only add to a gain if the baseline is too high,
 // and this returns the nodes that such steps reached, for another round.
 fn Search.run(edit self, graph: Graph, baseline: [Length]) -> List<u32> {
+  proved require @distances.size == graph.node_count(), baseline.size == graph.node_count()
+  proved require every node in 0..baseline.size {
+    graph.is_settled(node, @distances[node], @distances)
+      or has_lead(@frontier.items(), node, baseline, @distances)
+  }
+
+  claim graph.justifies(old @distances, @distances) and graph.is_settled_but(result, @distances)
+  claim if graph.admits(heights_of(baseline)) { result.is_empty() }
+
   var tied = List<u32>(), others = List<Lead>(), later = List<Lead>()
   while @frontier.pop(is_ahead) is some(lead) {
+    invariant graph.justifies(old @distances, @distances)
+    invariant if graph.admits(heights_of(baseline)) { later.is_empty() }
+    invariant every node in 0..baseline.size {
+      graph.is_settled(node, @distances[node], @distances)
+        or has_lead(@frontier.items(), node, baseline, @distances)
+        or has_lead(later, node, baseline, @distances)
+    }
+
+    decreases (@distances.sum(), @frontier.size)
+
     if not @is_current(lead, baseline) { continue }
     @spread(lead, graph, baseline, edit tied, edit others)
-    for other in others {
+    spec reached = @distances
+    spec waiting = @frontier.size
+    for at, other in others {
+      invariant @distances == reached and @frontier.size <= waiting + at
+      invariant if graph.admits(heights_of(baseline)) { later.is_empty() }
+      invariant every node in 0..baseline.size {
+        graph.is_settled(node, reached[node], reached)
+          or has_lead(@frontier.items(), node, baseline, reached)
+          or has_lead(later, node, baseline, reached)
+          or has_lead(others[at..], node, baseline, reached)
+      }
+
       if not @is_current(other, baseline) { continue }
       if other.gain > lead.gain { later.push(other) } else { @frontier.push(other, is_ahead) }
     }
@@ -227,20 +375,87 @@ inline fn Search.spread(
   edit tied: List<u32>,
   edit others: List<Lead>,
 ) {
+  proved require @distances.size == graph.node_count(), baseline.size == graph.node_count()
+  proved require lead.node < baseline.size, lead.gain == baseline[lead.node] - @distances[lead.node]
+  claim graph.justifies(old @distances, @distances) and identical(@frontier, old @frontier)
+  claim @distances.sum() + others.size <= (old @distances).sum()
+  claim if graph.admits(heights_of(baseline)) {
+    every other in others { other.gain < lead.gain }
+  }
+
+  claim every node in 0..baseline.size {
+    if node == lead.node or @distances[node] < (old @distances)[node] {
+      graph.is_settled(node, @distances[node], @distances)
+        or has_lead(others, node, baseline, @distances)
+    }
+  }
+
   tied.clear()
   others.clear()
   tied.push(lead.node)
   var at = 0
   while at < tied.size {
-    start = @distances[tied[at]]
-    for step in graph.steps_from(tied[at]) {
+    invariant 0 <= at <= tied.size and graph.justifies(old @distances, @distances)
+    invariant @distances.sum() + others.size + tied.size <= (old @distances).sum() + 1
+    invariant if graph.admits(heights_of(baseline)) { @keeps_gain(lead, baseline, tied, others) }
+    invariant every node in 0..baseline.size {
+      if node == lead.node or @distances[node] < (old @distances)[node] {
+        @is_in_hand(node, graph, baseline, tied[at..], others)
+      }
+    }
+
+    decreases (old @distances).sum() - at
+
+    from = tied[at]
+    start = @distances[from]
+    for k, step in graph.steps_from(from) {
+      invariant at < tied.size and tied[at] == from and graph.justifies(old @distances, @distances)
+      invariant @distances[from] == start
+        and are_taken(graph.steps_from(from)[..k], start, @distances)
+      invariant @distances.sum() + others.size + tied.size <= (old @distances).sum() + 1
+      invariant if graph.admits(heights_of(baseline)) { @keeps_gain(lead, baseline, tied, others) }
+      invariant every node in 0..baseline.size {
+        if node == lead.node or @distances[node] < (old @distances)[node] {
+          @is_in_hand(node, graph, baseline, tied[at..], others)
+        }
+      }
+
       distance = start + step.length
       if distance >= @distances[step.to] { continue }
+      proof step_is_justified(graph, old @distances, @distances, from, start, k)
       @distances[step.to] = distance
       gain = baseline[step.to] - distance
       if gain == lead.gain { tied.push(step.to) } else { others.push(Lead { node: step.to, gain }) }
     }
 
     at += 1
+  }
+}
+
+// The node is settled, or the search will come back to it.
+spec fn Search.is_in_hand(
+  self,
+  node: Int,
+  graph: Graph,
+  baseline: [Length],
+  tied: [u32],
+  others: [Lead],
+) -> Bool {
+  0 <= node < @distances.size
+    and (graph.is_settled(node, @distances[node], @distances)
+      or (any listed in tied { listed == node })
+      or has_lead(others, node, baseline, @distances))
+}
+
+// No node that the lead has reached has gained more than it has.
+spec fn Search.keeps_gain(
+  self,
+  lead: Lead,
+  baseline: [Length],
+  tied: [u32],
+  others: [Lead],
+) -> Bool {
+  (every other in others { other.gain < lead.gain }) and every node in tied {
+    node < min(baseline.size, @distances.size) and baseline[node] - @distances[node] <= lead.gain
   }
 }

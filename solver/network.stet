@@ -5,7 +5,7 @@
 // search only visits the nodes that it reaches sooner than the landmarks do.
 
 import parallel
-import ../model/heights { Edge, Length }
+import ../model/heights { Edge, Length, far }
 import ./graph { Graph }
 
 // `inward` has each node's distance to the landmark, and `outward` has its distance from it.
@@ -93,9 +93,6 @@ fn round_trip(landmarks: [Landmark], node: Size) -> Int {
 pub fn Network.distances_from(self, source: Size) -> List<Length> {
   @shortcuts.distances_below(source, detours(@shortcuts.node_count(), @landmarks, source))
 }
-
-// More than any distance, with room to add one.
-const far = 1 << 62
 
 // The distances from a node, or to it, by way of the landmarks.
 fn detours(
