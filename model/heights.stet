@@ -34,6 +34,11 @@ pub spec fn are_among(edges: [Edge], node_count: Int) -> Bool {
 pub const far = 1 << 62
 
 // No node is further above the source than its distance.
+pub spec fn Heights.are_below(self, source: Int, distances: [Length]) -> Bool {
+  every node in 0..distances.size { @at(node) - @at(source) <= distances[node] }
+}
+
+// The same, but a distance of `far` may stand for any that's more.
 pub spec fn Heights.are_within(self, source: Int, distances: [Length]) -> Bool {
   every node in 0..distances.size { min(@at(node) - @at(source), far) <= distances[node] }
 }

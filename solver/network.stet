@@ -5,56 +5,210 @@
 // search only visits the nodes that it reaches sooner than the landmarks do.
 
 import parallel
-import ../model/heights { Edge, Length, far }
+import ../model/heights { Edge, Heights, Length, far, heights_of }
 import ./graph { Graph }
 
-// `inward` has each node's distance to the landmark, and `outward` has its distance from it.
+// `inward` has each node's distance to the landmark, and `outward` has its distance from it. Those
+// stand for an edge each way between the landmark and every node.
 pub data Landmark { node: Size, inward: List<Length>, outward: List<Length> }
+  where inward.size == outward.size,
+    node < inward.size,
+    inward[node] == 0,
+    outward[node] == 0,
+    every at in 0..inward.size { inward[at] < far / 2 and outward[at] < far / 2 }
 
 pub inline fn Landmark.is_beaten_by(self, edge: Edge) -> Bool {
   edge.length < @inward[edge.from] + @outward[edge.to]
 }
 
+pub spec fn Landmark.admits(self, heights: Heights) -> Bool {
+  every other in 0..@inward.size {
+    heights.at(@node) <= heights.at(other) + @inward[other]
+      and heights.at(other) <= heights.at(@node) + @outward[other]
+  }
+}
+
+pub spec fn all_admit(landmarks: [Landmark], heights: Heights) -> Bool {
+  every mark in landmarks { mark.admits(heights) }
+}
+
+pub spec fn all_span(landmarks: [Landmark], node_count: Int) -> Bool {
+  every mark in landmarks { mark.inward.size == node_count }
+}
+
+spec fn Landmark.heights(self, is_inward: Bool) -> Heights {
+  heights_of(if is_inward { @inward } else { @outward }).flipped(is_inward)
+}
+
+// Neither these edges nor the other landmarks show any landmark's distance to be too high.
+pub spec fn are_up_to_date(landmarks: [Landmark], edges: [Edge]) -> Bool {
+  every mark in landmarks {
+    every is_inward: Bool {
+      mark.heights(is_inward).fit(edges) and all_admit(landmarks, mark.heights(is_inward))
+    }
+  }
+}
+
 // Makes landmarks of these nodes, and brings the known ones up to date. The graph has these edges,
-// and the paths to and from the known landmarks. Every node has to be able to reach every other,
-// and no length may be negative.
+// and the paths to and from the known landmarks. Every node has to be able to reach every other.
 pub fn survey(
   node_count: Size,
   take edges: List<Edge>,
   known: [Landmark],
   nodes: [Size],
 ) -> List<Landmark> {
-  edges.reserve(2 * node_count * known.size)
-  for mark in known {
-    for node in 0..node_count {
-      edges.push(Edge { from: u32(node), to: u32(mark.node), length: mark.inward[node] })
-      edges.push(Edge { from: u32(mark.node), to: u32(node), length: mark.outward[node] })
-    }
+  require every mark in known { mark.inward.size == node_count }
+  claim result.size == known.size + nodes.size and all_span(result, node_count)
+  claim are_up_to_date(result, old edges)
+
+  // It invents no path, and forgets none that the known landmarks had.
+  claim every heights: Heights {
+    if heights.fit(old edges) and all_admit(known, heights) { all_admit(result, heights) }
   }
 
+  claim every heights: Heights {
+    if all_admit(result, heights) { all_admit(known, heights) }
+  }
+
+  add_spokes(edit edges, known, node_count)
   all = known.map(mark => mark.node) + nodes
   (inward, outward) = parallel.both_complete(
-    () => {
-      graph = Graph(node_count, edges, is_inward: true)
-      parallel.map(
-        all,
-        node => graph.distances(node, detours(node_count, known, node, is_inward: true)),
-      )
-    },
-    () => {
-      graph = Graph(node_count, edges)
-      parallel.map(all, node => graph.distances(node, detours(node_count, known, node)))
-    },
+    () => distances_of(all, node_count, edges, known, is_inward: true),
+    () => distances_of(all, node_count, edges, known, is_inward: false),
   )
 
-  List.filled_by(all.size, at => Landmark {
+  landmarks = List.filled_by(all.size, at => Landmark {
     node: all[at],
     inward: inward[at],
     outward: outward[at],
   })
+
+  prove every mark in landmarks { is_measured(mark, edges) }
+  prove every heights: Heights {
+    if heights.fit(edges) { all_admit(landmarks, heights) }
+  } by {
+    prove every mark in landmarks { mark.admits(heights) } by {
+      invents_no_path(mark, edges, heights)
+    }
+  }
+
+  prove every mark in landmarks {
+    every is_inward: Bool { mark.heights(is_inward).fit(edges) }
+  }
+
+  prove every heights: Heights {
+    if all_admit(landmarks, heights) { all_admit(known, heights) }
+  } by {
+    prove every at in 0..known.size { known[at].admits(heights) } by {
+      prove known[at].admits(landmarks[at].heights(true))
+        and known[at].admits(landmarks[at].heights(false))
+      forgets_no_path(known[at], landmarks[at], heights)
+    }
+  }
+
+  landmarks
+}
+
+fn add_spokes(edit edges: List<Edge>, landmarks: [Landmark], node_count: Size) {
+  proved require all_span(landmarks, node_count)
+  claim every heights: Heights {
+    heights.fit(edges) == (heights.fit(old edges) and all_admit(landmarks, heights))
+  }
+
+  edges.reserve(2 * node_count * landmarks.size)
+  for at, mark in landmarks {
+    invariant every heights: Heights {
+      heights.fit(edges) == (heights.fit(old edges) and all_admit(landmarks[..at], heights))
+    }
+
+    spec before = edges
+    for node in 0..node_count {
+      invariant every heights: Heights {
+        heights.fit(edges)
+          == (heights.fit(before) and every done in 0..node {
+            heights.at(mark.node) <= heights.at(done) + mark.inward[done]
+              and heights.at(done) <= heights.at(mark.node) + mark.outward[done]
+          })
+      }
+
+      edges.push(Edge { from: u32(node), to: u32(mark.node), length: mark.inward[node] })
+      edges.push(Edge { from: u32(mark.node), to: u32(node), length: mark.outward[node] })
+    }
+  }
+}
+
+// These are the distances along the edges from a node, or to it.
+spec fn are_distances(distances: [Length], node: Int, edges: [Edge], is_inward: Bool) -> Bool {
+  heights_of(distances).flipped(is_inward).fit(edges) and every heights: Heights {
+    if heights.fit(edges) { heights.flipped(is_inward).are_within(node, distances) }
+  }
+}
+
+spec fn is_measured(mark: Landmark, edges: [Edge]) -> Bool {
+  are_distances(mark.inward, mark.node, edges, true)
+    and are_distances(mark.outward, mark.node, edges, false)
+}
+
+proof fn invents_no_path(mark: Landmark, edges: [Edge], heights: Heights) {
+  require is_measured(mark, edges), heights.fit(edges)
+  claim mark.admits(heights)
+
+  prove heights.flipped(true).are_within(mark.node, mark.inward)
+  prove heights.flipped(false).are_within(mark.node, mark.outward)
+}
+
+proof fn forgets_no_path(known: Landmark, new: Landmark, heights: Heights) {
+  require known.node == new.node, known.inward.size == new.inward.size, new.admits(heights)
+  require known.admits(new.heights(true)), known.admits(new.heights(false))
+  claim known.admits(heights)
+}
+
+// The distances from each of these nodes, or to it. The edges include the known landmarks' spokes.
+fn distances_of(
+  nodes: [Size],
+  node_count: Size,
+  edges: [Edge],
+  known: [Landmark],
+  is_inward: Bool,
+) -> List<List<Length>> {
+  proved require all_span(known, node_count)
+  proved require every heights: Heights {
+    if heights.fit(edges) { all_admit(known, heights) }
+  }
+
+  claim result.size == nodes.size and every at, distances in result {
+    distances.size == node_count and are_distances(distances, nodes[at], edges, is_inward)
+  }
+
+  graph = Graph(node_count, edges, is_inward)
+  parallel.map(nodes, node => {
+    baseline = detours(node_count, known, node, is_inward)
+    distances = graph.distances(node, baseline)
+    prove every heights: Heights {
+      if heights.fit(edges) { heights.flipped(is_inward).are_within(node, distances) }
+    } by {
+      prove heights.flipped(is_inward).flipped(is_inward).fit(edges)
+      prove graph.admits(heights.flipped(is_inward))
+      detours_are_paths(known, node, is_inward, baseline, heights)
+    }
+
+    distances
+  })
 }
 
 pub type Network { landmarks: List<Landmark>, shortcuts: Graph }
+  claim @landmarks.size > 0 and all_span(@landmarks, @shortcuts.node_count())
+  claim every mark in @landmarks {
+    every is_inward: Bool {
+      @shortcuts.admits(mark.heights(is_inward)) and all_admit(@landmarks, mark.heights(is_inward))
+    }
+  }
+
+pub fn Network.node_count(self) -> Size { @shortcuts.node_count() }
+
+pub spec fn Network.admits(self, heights: Heights) -> Bool {
+  @shortcuts.admits(heights) and all_admit(@landmarks, heights)
+}
 
 // The landmarks have to come from a survey of these edges.
 pub fn Network.new(
@@ -62,7 +216,21 @@ pub fn Network.new(
   take edges: List<Edge>,
   take landmarks: List<Landmark>,
 ) -> Network {
-  for mark in landmarks { edges.retain(edge => mark.is_beaten_by(edge)) }
+  proved require landmarks.size > 0,
+    all_span(landmarks, node_count),
+    are_up_to_date(landmarks, edges)
+  claim result.node_count() == node_count
+  claim every heights: Heights {
+    result.admits(heights) == (heights.fit(old edges) and all_admit(old landmarks, heights))
+  }
+
+  for mark in landmarks {
+    invariant every heights: Heights {
+      if all_admit(landmarks, heights) { heights.fit(edges) == heights.fit(old edges) }
+    }
+
+    edges.retain(edge => mark.is_beaten_by(edge))
+  }
 
   Network { landmarks, shortcuts: Graph(node_count, edges) }
 }
@@ -70,10 +238,24 @@ pub fn Network.new(
 // The same network with up to this many landmarks, which pays if many distances are wanted. The new
 // ones go where the round trip to a landmark is long.
 pub fn Network.with_landmarks(self, most: Size) -> Network {
-  node_count = @shortcuts.node_count()
+  claim result.node_count() == @node_count()
+  claim every heights: Heights { result.admits(heights) == @admits(heights) }
+
+  node_count = @node_count()
   edges = @shortcuts.edges()
   var landmarks = copy @landmarks
   while landmarks.size < most {
+    invariant landmarks.size > 0
+      and all_span(landmarks, node_count)
+      and are_up_to_date(landmarks, edges)
+    invariant every heights: Heights {
+      if heights.fit(edges) {
+        all_admit(landmarks, heights) == all_admit(@landmarks, heights)
+      }
+    }
+
+    decreases most - landmarks.size
+
     var nodes = List<Size>.filled_by(node_count, node => node)
     nodes.sort_by_int(node => -round_trip(landmarks, node))
     count = min(landmarks.size, most - landmarks.size)
@@ -91,18 +273,83 @@ fn round_trip(landmarks: [Landmark], node: Size) -> Int {
 }
 
 pub fn Network.distances_from(self, source: Size) -> List<Length> {
-  @shortcuts.distances_below(source, detours(@shortcuts.node_count(), @landmarks, source))
+  require source < @node_count()
+  claim result.size == @node_count() and result[source] == 0 and @admits(heights_of(result))
+  claim every heights: Heights {
+    if @admits(heights) { heights.are_below(source, result) }
+  }
+
+  baseline = detours(@node_count(), @landmarks, source, is_inward: false)
+  prove every node in 0..baseline.size { baseline[node] < far } by {
+    prove baseline[node] <= @landmarks[0].detour(source, node, false)
+  }
+
+  proof detours_fit(self, source, baseline)
+  distances = @shortcuts.distances_below(source, baseline)
+  prove every heights: Heights {
+    if @admits(heights) { heights.are_below(source, distances) }
+  } by {
+    detours_are_paths(@landmarks, source, false, baseline, heights)
+    prove heights.are_within(source, baseline)
+  }
+
+  prove every mark in @landmarks { mark.admits(heights_of(distances)) } by {
+    prove mark.heights(true).are_below(source, distances)
+    prove every node in 0..distances.size { distances[node] <= mark.detour(source, node, false) }
+  }
+
+  distances
+}
+
+// The way by this landmark from one node to another, or back.
+spec fn Landmark.detour(self, node: Int, other: Int, is_inward: Bool) -> Int {
+  (from, to) = if is_inward { (other, node) } else { (node, other) }
+  heights_of(@inward).at(from) + heights_of(@outward).at(to)
+}
+
+spec fn are_detours(
+  distances: [Length],
+  landmarks: [Landmark],
+  node: Int,
+  is_inward: Bool,
+) -> Bool {
+  every other, distance in distances {
+    distance <= far
+      and (every mark in landmarks { distance <= mark.detour(node, other, is_inward) })
+      and (distance == far
+        or any mark in landmarks { distance == mark.detour(node, other, is_inward) })
+  }
+}
+
+proof fn detours_are_paths(
+  landmarks: [Landmark],
+  node: Size,
+  is_inward: Bool,
+  distances: [Length],
+  heights: Heights,
+) {
+  require are_detours(distances, landmarks, node, is_inward), node < distances.size
+  require all_span(landmarks, distances.size), all_admit(landmarks, heights)
+  claim heights.flipped(is_inward).are_within(node, distances)
+}
+
+proof fn detours_fit(network: Network, source: Size, distances: [Length]) {
+  require are_detours(distances, network.landmarks, source, false),
+    distances.size == network.node_count()
+  claim network.shortcuts.admits(heights_of(distances))
+
+  prove every mark in network.landmarks { network.shortcuts.admits(mark.heights(false)) }
 }
 
 // The distances from a node, or to it, by way of the landmarks.
-fn detours(
-  node_count: Size,
-  landmarks: [Landmark],
-  node: Size,
-  is_inward: Bool = false,
-) -> List<Length> {
+fn detours(node_count: Size, landmarks: [Landmark], node: Size, is_inward: Bool) -> List<Length> {
+  claim result.size == node_count and are_detours(result, landmarks, node, is_inward)
+
   var distances = List<Length>.filled(node_count, far)
-  for mark in landmarks {
+  for at, mark in landmarks {
+    invariant distances.size == node_count
+      and are_detours(distances, landmarks[..at], node, is_inward)
+
     if is_inward {
       lower_to(edit distances, mark.outward[node], mark.inward)
     } else {
@@ -115,6 +362,7 @@ fn detours(
 
 simd fn lower_to(edit distances: [Length], start: Length, onward: [Length]) {
   require onward.size == distances.size
+  claim every node, rest in onward { distances[node] == min((old distances)[node], start + rest) }
 
   for node, rest in onward { distances[node] = min(distances[node], start + rest) }
 }
