@@ -34,6 +34,12 @@ pub proof fn prices_are_a_floor(
   require is_pairing(problem, pairs)
   claim left_prices.sum() + right_prices.sum() <= total_of(problem, pairs)
 
+  // Each pair raises the floor by its slack.
+  claim every pair in pairs {
+    left_prices.sum() + right_prices.sum() + slack_of(problem, left_prices, right_prices, pair)
+      <= total_of(problem, pairs)
+  }
+
   side_is_covered(problem.left, left_prices, pairs, :left)
   side_is_covered(problem.right, right_prices, pairs, :right)
   sum_le(
@@ -42,9 +48,21 @@ pub proof fn prices_are_a_floor(
       + price_of(right_prices, item_of(pair, :right)),
     pair => cost_of(problem, pair),
   )
+
+  prove every at in 0..pairs.size {
+    slack_of(problem, left_prices, right_prices, pairs[at])
+      <= pairs.sum(pair => slack_of(problem, left_prices, right_prices, pair))
+  } by {
+    sum_without(pairs, at, pair => slack_of(problem, left_prices, right_prices, pair))
+  }
 }
 
-spec fn price_of(prices: [Int], at: Int) -> Int { prices.get(at) else 0 }
+// How much more a pair costs than its two prices.
+pub spec fn slack_of(problem: Problem, left_prices: [Int], right_prices: [Int], pair: Pair) -> Int {
+  cost_of(problem, pair) - price_of(left_prices, pair.left) - price_of(right_prices, pair.right)
+}
+
+pub spec fn price_of(prices: [Int], at: Int) -> Int { prices.get(at) else 0 }
 
 // One side's prices are covered by those of its paired items and the penalties of the rest.
 proof fn side_is_covered(items: [Item], prices: [Int], pairs: [Pair], side: Side) {
@@ -56,12 +74,12 @@ proof fn side_is_covered(items: [Item], prices: [Int], pairs: [Pair], side: Side
   each_price_counts_once(prices, pairs, side)
 }
 
-spec fn price_if_unpaired(prices: [Int], pairs: [Pair], side: Side, at: Int) -> Int {
+pub spec fn price_if_unpaired(prices: [Int], pairs: [Pair], side: Side, at: Int) -> Int {
   if is_paired(at, pairs, side) { 0 } else { price_of(prices, at) }
 }
 
 // Adding a pair moves one price from the unpaired items to the paired ones.
-proof fn each_price_counts_once(prices: [Int], pairs: [Pair], side: Side) {
+pub proof fn each_price_counts_once(prices: [Int], pairs: [Pair], side: Side) {
   require uses_items_once(prices.size, pairs, side)
   decreases pairs.size
   claim prices.sum()

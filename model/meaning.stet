@@ -17,6 +17,24 @@ pub spec fn total_of(problem: Problem, pairs: [Pair]) -> Int {
     + leftovers_of(problem.right.size, pairs, :right).sum(at => penalty_of(problem.right, at))
 }
 
+// If the pair is allowed, `extra` is how far the cheapest pairing that has it is above this total.
+pub spec fn is_extra_cost(problem: Problem, total: Int, forced: Pair, extra: Int?) -> Bool {
+  cost = extra else return not is_allowed(problem, forced)
+  is_reached_with(problem, forced, total + cost) and is_floor_with(problem, forced, total + cost)
+}
+
+pub spec fn is_reached_with(problem: Problem, forced: Pair, total: Int) -> Bool {
+  any pairs: List<Pair> {
+    is_pairing(problem, pairs) and pairs.has(forced) and total_of(problem, pairs) == total
+  }
+}
+
+pub spec fn is_floor_with(problem: Problem, forced: Pair, total: Int) -> Bool {
+  every pairs: List<Pair> {
+    if is_pairing(problem, pairs) and pairs.has(forced) { total <= total_of(problem, pairs) }
+  }
+}
+
 pub spec fn uses_items_once(count: Int, pairs: [Pair], side: Side) -> Bool {
   (every pair in pairs { item_of(pair, side) < count }) and every j in 0..pairs.size {
     every i in 0..j { item_of(pairs[i], side) != item_of(pairs[j], side) }
