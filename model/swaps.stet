@@ -8,7 +8,7 @@
 
 import ./checker { Answer, has_fair_prices, is_truthful }
 import ./duality { price_of, slack_of }
-import ./heights { Heights, Length, heights_of }
+import ./heights { Edge, Heights, Length, heights_of }
 import ./meaning { is_allowed, is_paired, penalty_of }
 import ./problem { Pair, Problem }
 
@@ -92,4 +92,26 @@ pub spec fn Swaps.has_distances(self, source: Int, distances: [Length]) -> Bool 
     and every heights: Heights {
       if @admits(heights) { heights.are_below(source, distances) }
     }
+}
+
+// The edges to and from the leftovers' node, other than those that make a pair.
+pub fn Swaps.leftover_edges(self) -> List<Edge> {
+  claim every heights: Heights { heights.fit(result) == @leftovers_admit(heights) }
+
+  leftovers = u32(@leftovers())
+  lefts = List.filled_by(@nodes.size, left => Edge {
+    from: leftovers,
+    to: u32(@nodes[left]),
+    length: @problem.left[left].penalty - @answer.left_prices[left],
+  })
+
+  rights = List.filled_by(@leftovers(), right => Edge {
+    from: u32(right),
+    to: leftovers,
+    length: @problem.right[right].penalty - @answer.right_prices[right],
+  })
+
+  unpaired =
+    @answer.right_leftovers.map(right => Edge { from: leftovers, to: u32(right), length: 0 })
+  lefts + rights + unpaired
 }
