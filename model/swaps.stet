@@ -115,3 +115,30 @@ pub fn Swaps.leftover_edges(self) -> List<Edge> {
     @answer.right_leftovers.map(right => Edge { from: leftovers, to: u32(right), length: 0 })
   lefts + rights + unpaired
 }
+
+// The edges of those of the pairs that are allowed.
+pub fn Swaps.edges_of(self, pairs: [Pair]) -> List<Edge> {
+  claim every heights: Heights {
+    if @pairs_admit(heights) { heights.fit(result) }
+  }
+
+  var edges = List<Edge>()
+  edges.reserve(pairs.size)
+  for pair in pairs {
+    invariant every heights: Heights {
+      if @pairs_admit(heights) { heights.fit(edges) }
+    }
+
+    if @problem.allows(pair) { edges.push(@edge_of(pair, @problem.cost(pair))) }
+  }
+
+  edges
+}
+
+pub inline fn Swaps.edge_of(self, pair: Pair, cost: Int) -> Edge {
+  Edge {
+    from: u32(pair.right),
+    to: u32(@nodes[pair.left]),
+    length: cost - @answer.left_prices[pair.left] - @answer.right_prices[pair.right],
+  }
+}

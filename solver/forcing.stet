@@ -7,11 +7,13 @@
 
 import parallel
 import ../model/checker { Answer, Flaw, check, has_fair_prices, is_truthful, nothing_is_cheaper }
+import ../model/heights { Heights }
 import ../model/lane { Lane, fits_lanes, is_narrow }
 import ../model/problem { Pair, Problem }
 import ../model/swaps { Swaps }
-import ./network { Network }
-import ./scout { Scout }
+import ./network { Network, survey }
+import ./scout { choose_landmarks }
+import ./shortcuts { find_shortcuts }
 import ./slacks { Slacks }
 
 // With more landmarks than this, going through them takes longer than the search that they save.
@@ -64,12 +66,23 @@ pub fn ExtraCosts.all(self) -> List<List<Int?>> {
 }
 
 type Extras<N: Lane> { slacks: Slacks<N>, repairs: Network }
+  claim stands_for(@repairs, @slacks.swaps)
+
+// The network has the same distances as the graph with every edge.
+spec fn stands_for(network: Network, swaps: Swaps) -> Bool {
+  network.node_count() == swaps.leftovers() + 1
+    and every heights: Heights { network.admits(heights) == swaps.admits(heights) }
+}
 
 fn Extras.new(take swaps: Swaps) -> Extras<N> {
   proved require fits_lanes<N>(swaps.problem)
 
-  repairs = Scout<N>.new(swaps).network(swaps)
-  Extras { slacks: Slacks<N>.new(swaps), repairs }
+  node_count = swaps.leftovers() + 1
+  rough = choose_landmarks<N>(swaps)
+  slacks = Slacks<N>.new(swaps)
+  edges = find_shortcuts(slacks, rough) + slacks.swaps.leftover_edges()
+  landmarks = survey(node_count, edges, rough, [])
+  Extras { slacks, repairs: Network(node_count, edges, landmarks) }
 }
 
 fn Extras.all(self) -> List<List<Int?>> {

@@ -130,7 +130,12 @@ spec fn count_through(edges: [Edge], is_inward: Bool, node: Int) -> Int {
 
 pub fn Graph.node_count(self) -> Size { @starts.size - 1 }
 
-fn Graph.steps_from(self, node: Size) -> [Step] { @steps[@starts[node]..@starts[node + 1]] }
+fn Graph.steps_from(self, node: Size) -> [Step] {
+  require node < @node_count()
+  claim never panics
+
+  @steps[@starts[node]..@starts[node + 1]]
+}
 
 pub fn Graph.edges(self) -> List<Edge> {
   claim are_among(result, @node_count())

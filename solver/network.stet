@@ -266,6 +266,14 @@ pub fn Network.with_landmarks(self, most: Size) -> Network {
   Network(node_count, edges, landmarks)
 }
 
+// The position of the landmark with the shortest round trip to this node.
+pub fn nearest_to(landmarks: [Landmark], node: Size) -> Size {
+  claim result < landmarks.size
+
+  landmarks.find_min_by(mark => mark.inward[node] + mark.outward[node])
+    else panic("a network has a landmark")
+}
+
 fn round_trip(landmarks: [Landmark], node: Size) -> Int {
   var least = far
   for mark in landmarks { least = min(least, mark.inward[node] + mark.outward[node]) }
@@ -302,7 +310,7 @@ pub fn Network.distances_from(self, source: Size) -> List<Length> {
 }
 
 // The way by this landmark from one node to another, or back.
-spec fn Landmark.detour(self, node: Int, other: Int, is_inward: Bool) -> Int {
+pub spec fn Landmark.detour(self, node: Int, other: Int, is_inward: Bool) -> Int {
   (from, to) = if is_inward { (other, node) } else { (node, other) }
   heights_of(@inward).at(from) + heights_of(@outward).at(to)
 }

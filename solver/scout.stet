@@ -1,14 +1,18 @@
-// Chooses landmarks for the graph of swaps, with the solver's scans.
+// Chooses landmarks for the graph of swaps, so that few edges beat them.
+//
+// The solver's scans suggest which pairs to survey along. They aren't proved, so only the pairs are
+// taken from them, and never a length. A poor suggestion makes the extra costs slow, but not wrong.
 
 import parallel
-import ../model/heights { Edge }
+import ../model/heights { Edge, Heights }
 import ../model/lane { Lane }
+import ../model/problem { Pair }
 import ../model/swaps { Swaps }
 import ./grid { Grid }
 import ./lineup { Lineup }
-import ./network { Landmark, Network, survey }
+import ./network { Landmark, all_admit, all_span, nearest_to, survey }
 import ./prices { Prices }
-import ./shortlist { Costs, Offer, Shortlist }
+import ./shortlist { Costs, Shortlist }
 
 // The first landmarks are surveyed along about this many edges into each node.
 const first_edge_count = 12
@@ -16,76 +20,126 @@ const first_edge_count = 12
 // Each survey may double the landmarks, and each landmark adds a little to every question's time.
 const most_surveys = 5
 
-// The rows are the left items.
-pub type Scout<N: Lane> {
-  rows: Lineup,
-  columns: Lineup,
-  costs: Costs<N>,
-  mirrored: Costs<N>,
-  prices: Prices<N>,
-  row_prices: Prices<N>,
-  // Each row's node.
-  nodes: List<Size>,
-}
+// One item in this many is scanned to see whether another survey is worth it.
+const sample_ratio = 8
 
-pub fn Scout.new(swaps: Swaps) -> Scout<N> {
-  problem = swaps.problem
-  answer = swaps.answer
-  (rows, columns) = Lineup.both(problem, :left)
-  nodes = rows.items.map(item => swaps.nodes[item])
-  (by_row, by_column) = Grid<N>.both(problem, rows, columns)
-  Scout {
-    costs: :computed(by_row),
-    mirrored: :computed(by_column),
-    prices: Prices<N>.new(columns.items.map(item => N.from_int(answer.right_prices[item]))),
-    row_prices: Prices<N>.new(rows.items.map(item => N.from_int(answer.left_prices[item]))),
-    rows,
-    columns,
-    nodes,
+// The landmarks' distances may be too high, but each is that of some path.
+pub spec fn are_landmarks_of(swaps: Swaps, landmarks: [Landmark]) -> Bool {
+  all_span(landmarks, swaps.leftovers() + 1) and every heights: Heights {
+    if swaps.admits(heights) { all_admit(landmarks, heights) }
   }
 }
 
-// A network that has the same distances as the one with every edge. It starts from each row's
-// shortlist, and then adds each edge that's shorter than the way through the row's nearest
-// landmark.
-pub fn Scout.network(self, swaps: Swaps) -> Network {
-  node_count = @prices.size + 1
-  var pending = List<Size>.filled_by(@nodes.size, row => row), edges = swaps.leftover_edges()
-  nearby = parallel.map(pending, row => {
-    list = Shortlist<N>.scan(@costs, row, @prices, N.barred, wanted: first_edge_count)
-    List.filled_by(list.size, at => @edge(row, list.offer(at, @prices)))
-  })
+pub fn choose_landmarks<N: Lane>(swaps: Swaps) -> List<Landmark> {
+  claim result.size > 0 and are_landmarks_of(swaps, result)
 
-  for list in nearby { edges.extend(list) }
+  scout = Scout<N>.new(swaps)
+  var pending = copy scout.rows.items
+  var new = paired_among(swaps, pending, 1)
+  var nearby = parallel.map(pending, left => swaps.edges_of(scout.nearest_pairs(left)))
+  nearby.push(swaps.leftover_edges())
+  var landmarks = survey_along(swaps, nearby, [], new)
+  var shortcuts = List.filled(swaps.nodes.size, List<Edge>())
+  for _ in 1..most_surveys {
+    invariant landmarks.size > 0
+      and are_landmarks_of(swaps, landmarks)
+      and are_edges_of(swaps, shortcuts)
 
-  var new = @paired_among(pending, 1)
-  edges.extend(@edges_at(new))
-  var landmarks = survey(node_count, edges, [], [@prices.size] + new.map(row => @nodes[row]))
-  var shortcuts = List.filled(@nodes.size, List<Edge>()), surveys = 1
-  while not pending.is_empty() {
-    // Rows that have more shortcuts than a list holds are given landmarks nearer to them, for as
+    // Items that have more shortcuts than a list holds are given landmarks nearer to them, for as
     // long as that seems worth it.
-    is_last = surveys == most_surveys or @are_few(pending)
-    detours = parallel.map(landmarks, mark => @prices_by_way_of(mark))
-    found = parallel.map(pending, row => @shortcuts(row, landmarks, detours, is_last))
+    detours = parallel.map(landmarks, mark => scout.prices_by_way_of(mark))
+    sampled = parallel.filled_by(pending.size / sample_ratio, at => {
+      scout.shortcuts(swaps, pending[at * sample_ratio], landmarks, detours).is_crowded
+    })
+
+    if are_few(swaps, sample_ratio * sampled.count(is_crowded => is_crowded)) { break }
+    found = parallel.map(pending, left => scout.shortcuts(swaps, left, landmarks, detours))
     var crowded = List<Size>()
-    for at, (more, is_complete) in take found {
-      shortcuts[pending[at]] = more
-      if not is_complete { crowded.push(pending[at]) }
+    for at, left in pending {
+      if found[at].is_crowded { crowded.push(left) }
+    }
+
+    edges = parallel.map(found, some_of => swaps.edges_of(some_of.pairs))
+    for at, left in pending {
+      invariant are_edges_of(swaps, shortcuts)
+
+      shortcuts[left] = edges[at]
     }
 
     pending = crowded
-    if not pending.is_empty() and @are_few(pending) { continue }
-    new = @paired_among(pending, landmarks.size)
-    edges = shortcuts.flatten() + @edges_at(new)
-    landmarks = survey(node_count, edges, landmarks, new.map(row => @nodes[row]))
-    surveys += 1
+    new = paired_among(swaps, pending, landmarks.size)
+    landmarks = survey_along(swaps, shortcuts, landmarks, new)
   }
 
-  Network(node_count, shortcuts.flatten(), landmarks)
+  landmarks
 }
 
-fn Scout.are_few(self, rows: [Size]) -> Bool { rows.size * 16 <= @nodes.size }
+fn are_few(swaps: Swaps, left_count: Int) -> Bool { left_count * 16 <= swaps.nodes.size }
+
+spec fn are_edges_of(swaps: Swaps, groups: [List<Edge>]) -> Bool {
+  every edges in groups {
+    every heights: Heights {
+      if swaps.admits(heights) { heights.fit(edges) }
+    }
+  }
+}
+
+// Makes landmarks of these left items' nodes. The first survey makes one of the leftovers' too.
+fn survey_along(
+  swaps: Swaps,
+  groups: [List<Edge>],
+  known: [Landmark],
+  lefts: [Size],
+) -> List<Landmark> {
+  proved require are_edges_of(swaps, groups), are_landmarks_of(swaps, known)
+  claim result.size > 0 and are_landmarks_of(swaps, result)
+
+  // Without every edge into or out of a landmark, a node that's on nobody's shortlist would seem
+  // far from it.
+  spokes = parallel.filled_by(2 * lefts.size, at => {
+    left = lefts[at / 2]
+    swaps.edges_of(
+      if at % 2 == 0 {
+        List.filled_by(swaps.leftovers(), right => Pair { left, right })
+      } else {
+        List.filled_by(swaps.nodes.size, other => Pair { left: other, right: swaps.nodes[left] })
+      }
+    )
+  })
+
+  var nodes = lefts.map(left => swaps.nodes[left])
+  if known.is_empty() { nodes.insert(0, swaps.leftovers()) }
+  survey(swaps.leftovers() + 1, groups.flatten() + spokes.flatten(), known, nodes)
+}
+
+// Up to this many of the left items that have partners, evenly spread.
+fn paired_among(swaps: Swaps, lefts: [Size], most: Size) -> List<Size> {
+  paired = lefts.filter(left => swaps.nodes[left] < swaps.leftovers())
+  count = min(most, paired.size)
+  List.filled_by(count, at => paired[(2 * at + 1) * paired.size / (2 * count)])
+}
+
+// The rows are the left items.
+type Scout<N: Lane> { rows: Lineup, columns: Lineup, costs: Costs<N>, prices: Prices<N> }
+
+fn Scout.new(swaps: Swaps) -> Scout<N> {
+  (rows, columns) = Lineup.both(swaps.problem, :left)
+  Scout {
+    costs: :computed(Grid<N>.new(swaps.problem, rows, columns)),
+    prices: Prices<N>.new(columns.items.map(item => N.from_int(swaps.answer.right_prices[item]))),
+    rows,
+    columns,
+  }
+}
+
+// The left item's pairs with the least slack.
+fn Scout.nearest_pairs(self, left: Size) -> List<Pair> {
+  list = Shortlist<N>.scan(@costs, @rows.places[left], @prices, N.barred, wanted: first_edge_count)
+  List.filled_by(list.size, at => Pair {
+    left,
+    right: @columns.items[list.offer(at, @prices).column],
+  })
+}
 
 // Each column's price plus its distance to the landmark.
 fn Scout.prices_by_way_of(self, mark: Landmark) -> Prices<N> {
@@ -94,69 +148,27 @@ fn Scout.prices_by_way_of(self, mark: Landmark) -> Prices<N> {
   )
 }
 
-// Edges into this row that beat its nearest landmark, and whether that's all of them.
+// A left item's pairs whose edges beat every landmark. If it's crowded, there may be more.
+data Shortcuts { pairs: List<Pair>, is_crowded: Bool }
+
 fn Scout.shortcuts(
   self,
-  row: Size,
+  swaps: Swaps,
+  left: Size,
   landmarks: [Landmark],
   detours: [Prices<N>],
-  needs_all: Bool,
-) -> (List<Edge>, Bool) {
-  node = @nodes[row]
-  nearest = landmarks.find_min_by(mark => mark.inward[node] + mark.outward[node])
-    else panic("the leftovers' node is a landmark")
+) -> Shortcuts {
+  nearest = nearest_to(landmarks, swaps.nodes[left])
   mark = landmarks[nearest]
-  prices = detours[nearest]
-  limit = N.from_int(@row_prices.at(row) + mark.outward[node])
-  var offers = List<Offer>(), is_complete = true
-  if needs_all {
-    offers = @costs.offers_below(row, prices, limit)
-  } else {
-    list = Shortlist<N>.scan(@costs, row, prices, limit)
-    offers = List.filled_by(list.size, at => list.offer(at, prices))
-    is_complete = list.bound == limit.int()
+  limit = swaps.answer.left_prices[left] + mark.outward[swaps.nodes[left]]
+  list = Shortlist<N>.scan(@costs, @rows.places[left], detours[nearest], N.from_int(limit))
+  var pairs = List<Pair>()
+  for at in 0..list.size {
+    offer = list.offer(at, detours[nearest])
+    pair = Pair { left, right: @columns.items[offer.column] }
+    edge = swaps.edge_of(pair, offer.net + detours[nearest].at(offer.column))
+    if landmarks.all(other => other.is_beaten_by(edge)) { pairs.push(pair) }
   }
 
-  var edges = offers.map(offer => @edge(row, Offer {
-    ..offer,
-    net: offer.net + mark.inward[@columns.items[offer.column]],
-  }))
-
-  for other in landmarks { edges.retain(edge => other.is_beaten_by(edge)) }
-  (edges, is_complete)
-}
-
-fn Scout.edge(self, row: Size, offer: Offer) -> Edge {
-  Edge {
-    from: u32(@columns.items[offer.column]),
-    to: u32(@nodes[row]),
-    length: offer.net - @row_prices.at(row),
-  }
-}
-
-// Every edge into or out of these rows' nodes. Without them, a node that's on nobody's shortlist
-// would seem far from each landmark.
-fn Scout.edges_at(self, rows: [Size]) -> List<Edge> {
-  parallel
-    .map(rows, row => {
-      column = @columns.places[@nodes[row]]
-      inward = @costs.offers_below(row, @prices, N.barred).map(offer => @edge(row, offer))
-      outward = @mirrored.offers_below(column, @row_prices, N.barred).map(offer => {
-        Edge {
-          from: u32(@nodes[row]),
-          to: u32(@nodes[offer.column]),
-          length: offer.net - @prices.at(column),
-        }
-      })
-
-      inward + outward
-    })
-    .flatten()
-}
-
-// Up to this many of the rows that have partners, evenly spread.
-fn Scout.paired_among(self, rows: [Size], most: Size) -> List<Size> {
-  paired = rows.filter(row => @nodes[row] < @prices.size)
-  count = min(most, paired.size)
-  List.filled_by(count, at => paired[(2 * at + 1) * paired.size / (2 * count)])
+  Shortcuts { pairs, is_crowded: list.bound != limit }
 }

@@ -11,7 +11,7 @@ import ../model/swaps { Swaps }
 
 pub type Slacks<N: Lane> {
   pub readonly swaps: Swaps,
-  stripes: List<Stripe<N>>,
+  pub readonly stripes: List<Stripe<N>>,
   // The right items that each left item is forbidden.
   forbidden: List<List<Size>>,
 }
