@@ -2,6 +2,9 @@
 
 pub module
 
+// No call may run forever, so every loop that this package reaches is proved to end.
+must terminate
+
 import ./model/checker
 import ./model/problem
 import ./solver/forcing

@@ -9,7 +9,9 @@ import parallel
 import ../model/checker { Answer, Flaw, check, has_fair_prices, is_truthful, nothing_is_cheaper }
 import ../model/heights { Heights }
 import ../model/lane { Lane, fits_lanes, is_narrow }
+import ../model/meaning { is_extra_cost }
 import ../model/problem { Pair, Problem }
+import ../model/repairs { distances_give_extra_costs }
 import ../model/swaps { Swaps }
 import ./network { Network, survey }
 import ./scout { choose_landmarks }
@@ -20,13 +22,34 @@ import ./slacks { Slacks }
 const landmarks_for_all = 16
 
 pub type ExtraCosts { left_count: Size, right_count: Size, extras: AnyExtras }
+  claim @left_count == @extras.swaps().nodes.size and @right_count == @extras.swaps().leftovers()
 
 type AnyExtras = narrow(Extras<i32>) | wide(Extras<Int>)
+
+spec fn AnyExtras.swaps(self) -> Swaps {
+  match self {
+    :narrow(narrow) => narrow.slacks.swaps
+    :wide(wide) => wide.slacks.swaps
+  }
+}
+
+// The problem that these are the extra costs of, and its lowest total.
+pub spec fn ExtraCosts.problem(self) -> Problem { @extras.swaps().problem }
+pub spec fn ExtraCosts.total(self) -> Int { @extras.swaps().answer.total }
+
+// The row has the left item's extra cost with each right item.
+pub spec fn are_extra_costs(problem: Problem, total: Int, left: Size, row: [Int?]) -> Bool {
+  row.size == problem.right.size
+    and every right, extra in row { is_extra_cost(problem, total, Pair { left, right }, extra) }
+}
 
 // Fails unless the answer passes the checker, since the extra costs are worked out from its prices.
 pub fn ExtraCosts.new(problem: Problem, answer: Answer) -> ExtraCosts fails Flaw {
   claim succeeds == (is_truthful(problem, answer) and has_fair_prices(problem, answer))
   claim if succeeds { nothing_is_cheaper(problem, answer.total) }
+  claim if succeeds {
+    identical(result.problem(), problem) and result.total() == answer.total
+  }
 
   check(problem, answer)
   swaps = Swaps(problem, answer)
@@ -43,6 +66,7 @@ pub fn ExtraCosts.new(problem: Problem, answer: Answer) -> ExtraCosts fails Flaw
 // as `of_left`, so use that to ask about several partners for one item.
 pub fn ExtraCosts.of_pair(self, pair: Pair) -> Int? {
   require pair.left < @left_count, pair.right < @right_count
+  claim is_extra_cost(@problem(), @total(), pair, result)
 
   @of_left(pair.left)[pair.right]
 }
@@ -50,6 +74,7 @@ pub fn ExtraCosts.of_pair(self, pair: Pair) -> Int? {
 // The extra cost of giving this left item each of the right items.
 pub fn ExtraCosts.of_left(self, left: Size) -> List<Int?> {
   require left < @left_count
+  claim are_extra_costs(@problem(), @total(), left, result)
 
   match @extras {
     :narrow(narrow) => narrow.of_left(left, narrow.repairs)
@@ -59,6 +84,9 @@ pub fn ExtraCosts.of_left(self, left: Size) -> List<Int?> {
 
 // The extra cost of every pair, as a row for each left item.
 pub fn ExtraCosts.all(self) -> List<List<Int?>> {
+  claim result.size == @problem().left.size
+    and every left, row in result { are_extra_costs(@problem(), @total(), left, row) }
+
   match @extras {
     :narrow(narrow) => narrow.all()
     :wide(wide) => wide.all()
@@ -76,6 +104,7 @@ spec fn stands_for(network: Network, swaps: Swaps) -> Bool {
 
 fn Extras.new(take swaps: Swaps) -> Extras<N> {
   proved require fits_lanes<N>(swaps.problem)
+  claim identical(result.slacks.swaps, old swaps)
 
   node_count = swaps.leftovers() + 1
   rough = choose_landmarks<N>(swaps)
@@ -86,11 +115,31 @@ fn Extras.new(take swaps: Swaps) -> Extras<N> {
 }
 
 fn Extras.all(self) -> List<List<Int?>> {
+  spec swaps = @slacks.swaps
+  claim result.size == swaps.nodes.size and every left, row in result {
+    are_extra_costs(swaps.problem, swaps.answer.total, left, row)
+  }
+
   count = @slacks.swaps.nodes.size
   network = @repairs.with_landmarks(min(count / 64, landmarks_for_all))
   parallel.filled_by(count, left => @of_left(left, network))
 }
 
 fn Extras.of_left(self, left: Size, network: Network) -> List<Int?> {
-  @slacks.plus(left, network.distances_from(@slacks.swaps.nodes[left]))
+  proved require stands_for(network, @slacks.swaps)
+  claim are_extra_costs(@slacks.swaps.problem, @slacks.swaps.answer.total, left, result)
+
+  swaps = @slacks.swaps
+  distances = network.distances_from(swaps.nodes[left])
+  row = @slacks.plus(left, distances)
+  prove swaps.has_distances(swaps.nodes[left], distances)
+  prove every right, extra in row {
+    is_extra_cost(swaps.problem, swaps.answer.total, Pair { left, right }, extra)
+  } by {
+    if extra is not none {
+      distances_give_extra_costs(swaps, Pair { left, right }, distances)
+    }
+  }
+
+  row
 }
