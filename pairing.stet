@@ -28,7 +28,7 @@ pub type ExtraCosts = forcing.ExtraCosts
 // Returns a pairing with the lowest total, and the prices that show it. The pairs are in the order
 // of their left items.
 pub fn solve(problem: Problem) -> Answer uses nothing {
-  claim checker.is_truthful(problem, result)
+  claim checker.is_truthful(problem, result) and checker.has_fair_prices(problem, result)
   claim checker.nothing_is_cheaper(problem, result.total)
 
   // The solver isn't proved, so its answer only leaves once the proved checker has accepted it.

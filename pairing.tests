@@ -220,6 +220,30 @@ test "amounts at the limit of either lane give exact extra costs" (
   expect ExtraCosts(problem, answer).all()[lefts / 2] == plain_extras(problem, answer, lefts / 2)
 }
 
+// Moves as much as the checker allows from one side's paired items to their partners.
+fn with_prices_shifted(problem: Problem, answer: Answer, sign: Int) -> Answer {
+  var furthest = copy answer
+  for bit in reverse 0..60 {
+    var shifted = copy furthest
+    for made in answer.pairs {
+      shifted.left_prices[made.left] += sign * (1 << bit)
+      shifted.right_prices[made.right] -= sign * (1 << bit)
+    }
+
+    check(problem, shifted) catch _ { continue }
+    furthest = shifted
+  }
+
+  furthest
+}
+
+test "extra costs are the same from the most lopsided prices" (seed: u64, count: Dozens) {
+  problem = extreme_problem(seed, each(narrow_limit(), 3 * max_amount), count, count)
+  answer = solve(problem)
+  shifted = with_prices_shifted(problem, answer, each(1, -1))
+  expect ExtraCosts(problem, shifted).all() == all_plain_extras(problem, answer)
+}
+
 test "a crowded problem of several blocks has a plain solver's total" {
   set_time_limit(120s)
   problem = clustered_problem(3, each(Scale.small, :narrow_limit, :wide_limit), 140, 130)
