@@ -21,8 +21,6 @@ pub proof fn adding_a_pair(problem: Problem, pairs: [Pair], pair: Pair) {
   claim is_pairing(problem, pairs + [pair])
   claim total_of(problem, pairs + [pair]) == total_of(problem, pairs) + net_cost(problem, pair)
 
-  prove is_pairing(problem, pairs + [pair])
-
   total_by_net_costs(problem, pairs)
   total_by_net_costs(problem, pairs + [pair])
 }
@@ -39,10 +37,8 @@ pub proof fn removing_a_pair(problem: Problem, pairs: [Pair], at: Int) {
 
   claim every pair in pairs { pair == pairs[at] or rest.has(pair) }
 
-  prove is_pairing(problem, rest)
   total_by_net_costs(problem, pairs)
   total_by_net_costs(problem, rest)
-  sum_without(pairs, at, pair => net_cost(problem, pair))
 }
 
 // So a List can hold any pairing.
@@ -64,13 +60,6 @@ proof fn total_by_net_costs(problem: Problem, pairs: [Pair]) {
 
   each_penalty_counts_once(problem.left, pairs, :left)
   each_penalty_counts_once(problem.right, pairs, :right)
-  sum_same(
-    pairs,
-    pair => net_cost(problem, pair),
-    pair => cost_of(problem, pair)
-      - penalty_of(problem.left, item_of(pair, :left))
-      - penalty_of(problem.right, item_of(pair, :right)),
-  )
 }
 
 proof fn each_penalty_counts_once(items: [Item], pairs: [Pair], side: Side) {
@@ -85,11 +74,6 @@ proof fn each_penalty_counts_once(items: [Item], pairs: [Pair], side: Side) {
     pairs,
     pair => price_of(penalties, item_of(pair, side)),
     pair => penalty_of(items, item_of(pair, side)),
-  )
-  filter_sum(
-    range_list(0, items.size),
-    at => not is_paired(at, pairs, side),
-    at => penalty_of(items, at),
   )
   sum_same(
     range_list(0, items.size),

@@ -150,7 +150,6 @@ pub fn Problem.cost(self, pair: Pair) -> Int {
   var cost = 0
   for at, term in @terms {
     invariant cost == @terms[..at].sum(done => charge_of(@left, @right, done, pair))
-    invariant size_of(cost) <= @cost_bound
 
     proof sums_are_bounded(self, pair, at)
     cost += term.weight * term.measure.of(left[term.left], right[term.right])

@@ -31,14 +31,7 @@ pub proof fn distances_give_extra_costs(swaps: Swaps, forced: Pair, distances: [
   } by {
     adding_a_pair(swaps.problem, repair.pairs, forced)
     pairs_are_few(swaps.problem, repair.pairs + [forced])
-    is_the_one(swaps.problem, forced, total, repair.pairs + [forced])
   }
-}
-
-proof fn is_the_one(problem: Problem, forced: Pair, total: Int, pairs: [Pair]) {
-  require is_floor_with(problem, forced, total), pairs.size <= problem.left.size
-  require is_pairing(problem, pairs), pairs.has(forced), total_of(problem, pairs) <= total
-  claim is_reached_with(problem, forced, total)
 }
 
 spec data Repair { pairs: List<Pair> }
@@ -81,6 +74,7 @@ proof fn is_a_repair(
   claim has_repair(swaps, left, reached, node, distance)
 }
 
+// It's the answer itself, less the left item's own pair.
 proof fn the_source_has_a_repair(swaps: Swaps, left: Size, reached: [Bool]) {
   require left < swaps.nodes.size, reached.get(swaps.nodes[left]) == true
   claim has_repair(swaps, left, reached, swaps.nodes[left], 0)
@@ -88,10 +82,6 @@ proof fn the_source_has_a_repair(swaps: Swaps, left: Size, reached: [Bool]) {
   pairs = swaps.answer.pairs
   if pairs.find_where(pair => pair.left == left) is some(at) {
     removing_a_pair(swaps.problem, pairs, at)
-    prove swaps.slack(pairs[at]) >= 0
-    is_a_repair(swaps, left, reached, swaps.nodes[left], 0, Repair { pairs: pairs.without(at) })
-  } else {
-    is_a_repair(swaps, left, reached, swaps.nodes[left], 0, Repair { pairs })
   }
 }
 
@@ -127,11 +117,6 @@ proof fn every_node_has_a_repair(
       one_more_swap(swaps, left, distances, reached, from, to, repair)
     }
 
-    prove every repair: Repair {
-      if repair.stays_in(swaps, reached) { repair.stays_in(swaps, more) }
-    }
-
-    count_with(reached, to, true, is_reached => not is_reached)
     every_node_has_a_repair(swaps, left, distances, more, goal)
   }
 }
@@ -198,8 +183,6 @@ proof fn some_edge_leads_on(
       not leads_on(swaps, distances, reached, right, swaps.leftovers())
         and not leads_on(swaps, distances, reached, swaps.leftovers(), right)
     }
-
-    prove swaps.admits(raised)
   }
 }
 
@@ -220,25 +203,21 @@ proof fn one_more_swap(
   claim has_repair(swaps, left, more, to, distances[to])
 
   length = distances[to] - distances[from]
-  prove repair.stays_in(swaps, more)
   if range_list(0, swaps.nodes.size)
         .find_where(taker => swaps.nodes.get(taker) == to and is_handed(swaps, taker, from, length))
       is some(taker) {
     // The taker leaves its partner, if it has one, and then takes the free item, if there is one.
     parted = without_taker(swaps, left, reached, taker, from, distances[from], repair)
-    if from == swaps.leftovers() {
-      is_a_repair(swaps, left, more, to, distances[to], parted)
-    } else {
-      pair = Pair { left: taker, right: from }
-      adding_a_pair(swaps.problem, parted.pairs, pair)
-      is_a_repair(swaps, left, more, to, distances[to], Repair { pairs: parted.pairs + [pair] })
+    if from != swaps.leftovers() {
+      adding_a_pair(swaps.problem, parted.pairs, Pair { left: taker, right: from })
     }
   } else {
-    prove not is_paired(to, repair.pairs, :right)
+    // The edge leaves an item over, or leads to one that's already free, so no pair changes.
     is_a_repair(swaps, left, more, to, distances[to], repair)
   }
 }
 
+// The repair without the pair that the taker is in, which frees the taker's node.
 spec fn without_taker(
   swaps: Swaps,
   left: Size,

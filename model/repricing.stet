@@ -29,6 +29,8 @@ pub proof fn heights_give_a_floor(swaps: Swaps, heights: Heights, forced: Pair) 
   left_prices = moved(swaps.answer.left_prices, rises, 1)
   right_prices = moved(swaps.answer.right_prices, falls, -1)
   rises_cover_falls(swaps, rises, falls)
+
+  // The moved prices are still a floor, and one that's no lower.
   prove left_prices.sum() + right_prices.sum() >= swaps.answer.total
   prove are_within_penalties(swaps.problem.left, left_prices)
   prove are_within_penalties(swaps.problem.right, right_prices)
@@ -67,9 +69,4 @@ proof fn rises_cover_falls(swaps: Swaps, rises: [Int], falls: [Int]) {
 
   each_price_counts_once(rises, pairs, :left)
   each_price_counts_once(falls, pairs, :right)
-  sum_same(
-    pairs,
-    pair => price_of(rises, item_of(pair, :left)),
-    pair => price_of(falls, item_of(pair, :right)),
-  )
 }

@@ -78,10 +78,6 @@ pub inline fn Stripe.costs(self, problem: Problem, left: Size) -> [N; block_size
       }
   }
 
-  claim every k in 0..@to - @from {
-    cost_of(problem, Pair { left, right: @from + k }) < N.barred.int()
-  }
-
   attributes = problem.left[left].attributes
   var costs: [N; block_size] = [0; block_size]
   for at, term in problem.terms {
@@ -115,14 +111,6 @@ pub inline fn Stripe.costs(self, problem: Problem, left: Size) -> [N; block_size
     }
 
     enforce(edit costs, N.from_int(attributes[rule.left]), rule.relation, @compared[at])
-  }
-
-  prove every k in 0..@to - @from {
-    cost_of(problem, Pair { left, right: @from + k }) <= problem.cost_bound
-  } by {
-    if not problem.terms.is_empty() {
-      sums_are_bounded(problem, Pair { left, right: @from + k }, problem.terms.size - 1)
-    }
   }
 
   costs

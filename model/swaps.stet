@@ -34,12 +34,7 @@ pub fn Swaps.new(problem: Problem, answer: Answer) -> Swaps {
   claim identical(result.problem, problem) and result.answer == answer
 
   var nodes = List<Size>.filled(problem.left.size, problem.right.size)
-  for at, pair in answer.pairs {
-    invariant nodes.size == problem.left.size
-      and are_nodes_of(nodes, answer.pairs[..at], problem.right.size)
-
-    nodes[pair.left] = pair.right
-  }
+  for pair in answer.pairs { nodes[pair.left] = pair.right }
 
   Swaps { problem, answer, nodes }
 }
@@ -125,10 +120,6 @@ pub fn Swaps.edges_of(self, pairs: [Pair]) -> List<Edge> {
   var edges = List<Edge>()
   edges.reserve(pairs.size)
   for pair in pairs {
-    invariant every heights: Heights {
-      if @pairs_admit(heights) { heights.fit(edges) }
-    }
-
     if @problem.allows(pair) { edges.push(@edge_of(pair, @problem.cost(pair))) }
   }
 

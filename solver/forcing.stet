@@ -132,7 +132,6 @@ fn Extras.of_left(self, left: Size, network: Network) -> List<Int?> {
   swaps = @slacks.swaps
   distances = network.distances_from(swaps.nodes[left])
   row = @slacks.plus(left, distances)
-  prove swaps.has_distances(swaps.nodes[left], distances)
   prove every right, extra in row {
     is_extra_cost(swaps.problem, swaps.answer.total, Pair { left, right }, extra)
   } by {

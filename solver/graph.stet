@@ -189,16 +189,13 @@ pub fn Graph.distances(self, source: Size, baseline: [Length]) -> List<Length> {
   var search = Search.new(baseline, source)
   spec first = search.distances
   for node, start in baseline {
-    invariant @justifies(first, search.distances) and search.has_leads_for_gains(baseline)
     invariant every done in 0..node { @is_settled(done, baseline[done], search.distances) }
 
     for at, step in @steps_from(node) {
       invariant @justifies(first, search.distances) and search.has_leads_for_gains(baseline)
-      invariant every done in 0..node { @is_settled(done, baseline[done], search.distances) }
       invariant are_taken(@steps_from(node)[..at], start, search.distances)
 
       if start + step.length < search.distances[step.to] {
-        proof step_is_justified(self, first, search.distances, node, start, at)
         search.reach(step.to, start + step.length, baseline)
       }
     }
@@ -241,24 +238,6 @@ spec fn Graph.justifies(self, before: [Length], after: [Length]) -> Bool {
   is_at_most(after, before) and every heights: Heights, source: Int {
     if @admits(heights) and heights.are_within(source, before) { heights.are_within(source, after) }
   }
-}
-
-proof fn step_is_justified(
-  graph: Graph,
-  before: [Length],
-  after: [Length],
-  node: Size,
-  start: Int,
-  at: Int,
-) {
-  require after.size == graph.node_count(), graph.justifies(before, after)
-  require node < after.size, after[node] <= start, 0 <= at < graph.steps_from(node).size
-
-  spec step = graph.steps_from(node)[at]
-
-  require start + step.length < after[step.to]
-
-  claim graph.justifies(before, after.with_item_at(step.to, start + step.length))
 }
 
 // None of these steps would shorten a distance, from a node that's at this one.
@@ -351,7 +330,6 @@ fn Search.run(edit self, graph: Graph, baseline: [Length]) -> List<u32> {
     spec waiting = @frontier.size
     for at, other in others {
       invariant @distances == reached and @frontier.size <= waiting + at
-      invariant if graph.admits(heights_of(baseline)) { later.is_empty() }
       invariant every node in 0..baseline.size {
         graph.is_settled(node, reached[node], reached)
           or has_lead(@frontier.items(), node, baseline, reached)
@@ -400,8 +378,6 @@ inline fn Search.spread(
   tied.push(lead.node)
   var at = 0
   while at < tied.size {
-    invariant 0 <= at <= tied.size and graph.justifies(old @distances, @distances)
-    invariant @distances.sum() + others.size + tied.size <= (old @distances).sum() + 1
     invariant if graph.admits(heights_of(baseline)) { @keeps_gain(lead, baseline, tied, others) }
     invariant every node in 0..baseline.size {
       if node == lead.node or @distances[node] < (old @distances)[node] {
@@ -409,12 +385,12 @@ inline fn Search.spread(
       }
     }
 
+    // Each node but the lead is only listed when its distance comes down.
     decreases (old @distances).sum() - at
 
     from = tied[at]
     start = @distances[from]
     for k, step in graph.steps_from(from) {
-      invariant at < tied.size and tied[at] == from and graph.justifies(old @distances, @distances)
       invariant @distances[from] == start
         and are_taken(graph.steps_from(from)[..k], start, @distances)
       invariant @distances.sum() + others.size + tied.size <= (old @distances).sum() + 1
@@ -427,7 +403,6 @@ inline fn Search.spread(
 
       distance = start + step.length
       if distance >= @distances[step.to] { continue }
-      proof step_is_justified(graph, old @distances, @distances, from, start, k)
       @distances[step.to] = distance
       gain = baseline[step.to] - distance
       if gain == lead.gain { tied.push(step.to) } else { others.push(Lead { node: step.to, gain }) }

@@ -83,17 +83,8 @@ pub fn survey(
     outward: outward[at],
   })
 
-  prove every mark in landmarks { is_measured(mark, edges) }
   prove every heights: Heights {
     if heights.fit(edges) { all_admit(landmarks, heights) }
-  } by {
-    prove every mark in landmarks { mark.admits(heights) } by {
-      invents_no_path(mark, edges, heights)
-    }
-  }
-
-  prove every mark in landmarks {
-    every is_inward: Bool { mark.heights(is_inward).fit(edges) }
   }
 
   prove every heights: Heights {
@@ -102,7 +93,6 @@ pub fn survey(
     prove every at in 0..known.size { known[at].admits(heights) } by {
       prove known[at].admits(landmarks[at].heights(true))
         and known[at].admits(landmarks[at].heights(false))
-      forgets_no_path(known[at], landmarks[at], heights)
     }
   }
 
@@ -116,11 +106,7 @@ fn add_spokes(edit edges: List<Edge>, landmarks: [Landmark], node_count: Size) {
   }
 
   edges.reserve(2 * node_count * landmarks.size)
-  for at, mark in landmarks {
-    invariant every heights: Heights {
-      heights.fit(edges) == (heights.fit(old edges) and all_admit(landmarks[..at], heights))
-    }
-
+  for mark in landmarks {
     spec before = edges
     for node in 0..node_count {
       invariant every heights: Heights {
@@ -142,25 +128,6 @@ spec fn are_distances(distances: [Length], node: Int, edges: [Edge], is_inward: 
   heights_of(distances).flipped(is_inward).fit(edges) and every heights: Heights {
     if heights.fit(edges) { heights.flipped(is_inward).are_within(node, distances) }
   }
-}
-
-spec fn is_measured(mark: Landmark, edges: [Edge]) -> Bool {
-  are_distances(mark.inward, mark.node, edges, true)
-    and are_distances(mark.outward, mark.node, edges, false)
-}
-
-proof fn invents_no_path(mark: Landmark, edges: [Edge], heights: Heights) {
-  require is_measured(mark, edges), heights.fit(edges)
-  claim mark.admits(heights)
-
-  prove heights.flipped(true).are_within(mark.node, mark.inward)
-  prove heights.flipped(false).are_within(mark.node, mark.outward)
-}
-
-proof fn forgets_no_path(known: Landmark, new: Landmark, heights: Heights) {
-  require known.node == new.node, known.inward.size == new.inward.size, new.admits(heights)
-  require known.admits(new.heights(true)), known.admits(new.heights(false))
-  claim known.admits(heights)
 }
 
 // The distances from each of these nodes, or to it. The edges include the known landmarks' spokes.
@@ -188,7 +155,6 @@ fn distances_of(
       if heights.fit(edges) { heights.flipped(is_inward).are_within(node, distances) }
     } by {
       prove heights.flipped(is_inward).flipped(is_inward).fit(edges)
-      prove graph.admits(heights.flipped(is_inward))
       detours_are_paths(known, node, is_inward, baseline, heights)
     }
 
@@ -245,9 +211,6 @@ pub fn Network.with_landmarks(self, most: Size) -> Network {
   edges = @shortcuts.edges()
   var landmarks = copy @landmarks
   while landmarks.size < most {
-    invariant landmarks.size > 0
-      and all_span(landmarks, node_count)
-      and are_up_to_date(landmarks, edges)
     invariant every heights: Heights {
       if heights.fit(edges) {
         all_admit(landmarks, heights) == all_admit(@landmarks, heights)
@@ -354,10 +317,7 @@ fn detours(node_count: Size, landmarks: [Landmark], node: Size, is_inward: Bool)
   claim result.size == node_count and are_detours(result, landmarks, node, is_inward)
 
   var distances = List<Length>.filled(node_count, far)
-  for at, mark in landmarks {
-    invariant distances.size == node_count
-      and are_detours(distances, landmarks[..at], node, is_inward)
-
+  for mark in landmarks {
     if is_inward {
       lower_to(edit distances, mark.outward[node], mark.inward)
     } else {

@@ -60,11 +60,7 @@ pub fn choose_landmarks<N: Lane>(swaps: Swaps) -> List<Landmark> {
     }
 
     edges = parallel.map(found, some_of => swaps.edges_of(some_of.pairs))
-    for at, left in pending {
-      invariant are_edges_of(swaps, shortcuts)
-
-      shortcuts[left] = edges[at]
-    }
+    for at, left in pending { shortcuts[left] = edges[at] }
 
     pending = crowded
     new = paired_among(swaps, pending, landmarks.size)

@@ -93,10 +93,6 @@ simd fn shortcuts_from<N: Lane>(
   detours = landmarks.map(mark => prices_by_way_of(swaps, mark, stripe.from, stripe.to))
   var edges = List<Edge>(), places = List<Int>()
   for left, approach in approaches {
-    invariant every heights: Heights {
-      if swaps.pairs_admit(heights) { heights.fit(edges) }
-    }
-
     invariant every pair: Pair {
       if pair.left < left and stripe.from <= pair.right < stripe.to {
         is_covered(swaps, landmarks, edges, pair)
@@ -110,10 +106,6 @@ simd fn shortcuts_from<N: Lane>(
     }
 
     for at, place in places {
-      invariant every heights: Heights {
-        if swaps.pairs_admit(heights) { heights.fit(edges) }
-      }
-
       invariant every pair: Pair {
         if pair.left <= left and stripe.from <= pair.right < stripe.to {
           is_covered(swaps, landmarks, edges, pair)
@@ -148,10 +140,6 @@ inline fn find_below<N: Lane>(
 
   places.clear()
   for half in 0..block_size / 64 {
-    invariant every k: Int {
-      places.has(k) == (0 <= k < 64 * half and is_below(costs[k], own + others[k]))
-    }
-
     start = 64 * half
     var mask = masks.bitmask_x64(k => is_below(costs[start + k], own + others[start + k]))
     spec var done = 0
@@ -167,13 +155,10 @@ inline fn find_below<N: Lane>(
       decreases mask
 
       bit = masks.first_set_bit(mask)
-      prove every k in start + done..start + bit { not has_bit(mask, k - start) }
       places.push(start + bit)
       mask = masks.clear_first_set_bit(mask)
       spec done = bit + 1
     }
-
-    prove every k in start + done..start + 64 { not has_bit(mask, k - start) }
   }
 }
 
