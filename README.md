@@ -68,11 +68,19 @@ The table takes up to 2 bytes for each possible pair, or 4 to 8 if items that ar
 To time it yourself: `stet build bench/main.stet -o tmp/bench && tmp/bench 4000`. bench/day.stet plays six rounds of dispatch and staffing, with up to 5,000 items a side, in 0.3 to 0.4 s and 66 MB.
 
 ## What's proved
-**Proved.** If `check` accepts an answer, then no item is used twice, no pair is forbidden or breaks a requirement, the leftovers are just the unpaired items, the total is what those pairs and leftovers cost, and no pairing costs less. That covers the checker's vector loops. `cost` and `allows` agree with the definitions in model/meaning.stet, which say what these words mean. In a problem that's accepted, no pair's cost is beyond ±10¹⁷.
+model/meaning.stet says what the words here mean. The proofs cover the vector loops that they rest on, in both widths.
 
-**Checked on every call.** The solver itself isn't proved. `solve` runs the checker on its answer, and would panic rather than return one that it rejects. It's proved that whatever `solve` returns has all of the properties above.
+**Proved.**
+- **The checker.** If `check` accepts an answer, then no item is used twice, no pair is forbidden or breaks a requirement, the leftovers are just the unpaired items, the total is what those pairs and leftovers cost, and no pairing costs less. It accepts every such answer whose prices are as described above, and never panics on any answer.
+- **The extra costs.** Each one that `of_pair`, `of_left` or `all` returns is exact: some pairing with that pair costs that much more than the best, and none with it costs less. It's none just when the pair isn't allowed. `ExtraCosts` refuses just the answers that `check` does.
+- **The problem.** `Problem(…)` keeps just the items, terms, requirements and forbidden pairs that it's given. It refuses nothing but a missing attribute or item, a penalty beyond ±10¹⁷, or costs that it finds too large. In a problem that's accepted, no pair's cost is beyond ±10¹⁷. `cost` and `allows` agree with their definitions, and don't panic for items that exist.
+- **No call runs forever.** Each one returns, fails or panics. That sets no limit on its time.
+
+**Checked on every call.** The solver's search isn't proved. `solve` runs the checker on its answer, and would panic rather than return one that it rejects. It's proved that whatever `solve` returns has all of the properties above. The Hungarian method also checks that it settles each item once, and that each chain of swaps ends, which is part of why it can't run forever.
 
 **Only tested.**
-- That `solve` always finishes with an answer, and that `check` accepts good ones. Totals are compared with an exhaustive search and with a textbook solver. test/large.sh solves problems of 3,001 items a side, and test/rounds.sh compares the six rounds with their known answers.
-- The extra costs, which are compared with solving again with the pair forced, and with a plain search over every pair.
-- That `Problem(…)` keeps what it's given, and that the solver's numbers can't overflow within its limits.
+- That `solve` and the extra costs don't panic. The proofs only say that what they return is right. Totals are compared with an exhaustive search and a textbook solver, and extra costs with solving again and with a plain search over every pair. One test has a list of 40,000 items, test/large.sh solves problems of 3,001 a side, and test/rounds.sh compares the six rounds with their known answers.
+- That the solver's scans don't overflow, which could cause a panic or a slow run but never a wrong result. Tests go right up to the limit of 32-bit arithmetic, and expect just what 64 bits give.
+- That a problem always gets the same answer. test/cores.sh compares 1 to 16 threads, and AVX-512 with AVX2 where the machine has both.
+- Just where `Problem(…)` starts to find costs too large, and which fault a refusal names.
+- That `solve` lists its pairs in order, and makes none that saves nothing.

@@ -13,7 +13,8 @@ pub trait Lane: Number + Owned {
   has_bits_of(self, other: Self) -> Bool
 
   // These leave out the overflow guard, which would cost a vector loop more than its work.
-  // `is_narrow` says why nothing overflows, and for the checker that's proved.
+  // `is_narrow` says why nothing overflows. For a Stripe and the checker, that's proved. For the
+  // solver's scans it's tested at the limit, and nothing that they find is trusted.
   plus(self, other: Self) -> Self
   minus(self, other: Self) -> Self
   times(self, other: Self) -> Self
