@@ -14,10 +14,11 @@ SPEC.md is a short brief, so these were decided here.
 4. The checker accepts the prices that come with an answer, and no prices can make it accept an answer that isn't the cheapest.
 5. The extra cost of forcing a pair is exactly what solving again with that pair fixed would add.
 6. Large numbers never give a wrong answer. A problem is either refused at the start or solved exactly.
+7. No call runs forever.
 
 ## Other rules
 - `solve` never makes a pair that costs exactly its two penalties. It leaves both items over, for the same total.
-- When several pairings tie, the same problem always gets the same one, but which one isn't promised. Nor is which of the many valid sets of prices comes with it, and prices may be negative.
+- When several pairings tie, the same problem always gets the same one, on any number of cores, but which one isn't promised. Nor is which of the many valid sets of prices comes with it, and prices may be negative.
 - An auction that takes more than 10,000 turns for each item is dropped, and the Hungarian method starts from nothing. That's slower, but the total is the same.
 - Pairs are listed in the order of their left items, and leftovers in rising order. The checker takes pairs in any order, but wants leftovers in that one.
 - The total is an i128, since many large penalties may not fit in an Int.

@@ -53,19 +53,19 @@ Attributes, weights and penalties may be negative. Penalties and costs have to b
 The prices add up to the total. None is above its item's penalty, and no allowed pair costs less than its two prices. So every pairing costs at least their sum, which anyone can confirm with two nested loops.
 
 ## Speed
-Vector loops build the full cost table, and scan its rows. Each scan keeps a shortlist of the row's best columns, and most steps only read that. An auction estimates the prices, and the Hungarian method finishes from them. The extra costs need no table: they're distances in a graph, which is cut down to a few edges for each item.
+Vector loops build the full cost table, and scan its rows. Each scan keeps a shortlist of the row's best columns, and most steps only read that. An auction estimates the prices, and the Hungarian method finishes from them. The extra costs need no table: they're distances in a graph, which is cut down to a few edges for each item. `ExtraCosts` keeps a copy of the problem, and makes two proved passes over every pair, one of which is `check`.
 
 These times are for the nine workloads in bench/, on four cores of a 2 GHz Xeon with AVX-512. With only AVX2, add about a quarter. The slow end of `solve` is where hundreds of pairs tie for an item's best, or where many items compete for too few partners.
 
 | Items in each list | `solve` | `check` | `ExtraCosts` | `of_left` |
 |-|-|-|-|-|
-| 1,000 | 2 to 45 ms | under 1 ms | 1 to 6 ms | under 1 ms |
-| 4,000 | 20 to 400 ms | 1 to 2 ms | 7 to 70 ms | under 1 ms |
-| 10,000 | 0.1 to 4.5 s | 5 to 12 ms | 25 to 900 ms | up to 2 ms |
+| 1,000 | 2 to 45 ms | under 1 ms | 2 to 10 ms | under 1 ms |
+| 4,000 | 20 to 400 ms | 1 to 2 ms | 12 to 110 ms | under 1 ms |
+| 10,000 | 0.1 to 4.5 s | 5 to 12 ms | 60 ms to 1.4 s | up to 2 ms |
 
 The table takes up to 2 bytes for each possible pair, or 4 to 8 if items that are alike have costs more than 65,534 apart. So 10,000 items a side take from 0.2 to 0.8 GB. The arithmetic is in 32 bits while the attributes and weights fit that, and the largest cost and each side's largest penalty add up to less than 2³⁰. Otherwise it's in 64 bits, and takes about half as long again.
 
-To time it yourself: `stet build bench/main.stet -o tmp/bench && tmp/bench 4000`. bench/day.stet plays six rounds of dispatch and staffing, with up to 5,000 items a side, in 0.3 to 0.4 s and 66 MB.
+To time it yourself: `stet build bench/main.stet -o tmp/bench && tmp/bench 4000`. bench/day.stet plays six rounds of dispatch and staffing, with up to 5,000 items a side, in 0.4 to 0.7 s and 70 MB.
 
 ## What's proved
 model/meaning.stet says what the words here mean. The proofs cover the vector loops that they rest on, in both widths.
