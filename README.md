@@ -68,7 +68,7 @@ The table takes up to 2 bytes for each possible pair, or 4 to 8 if items that ar
 To time it yourself: `stet build bench/main.stet -o tmp/bench && tmp/bench 4000`. bench/day.stet plays six rounds of dispatch and staffing, with up to 5,000 items a side, in 0.4 to 0.7 s and 70 MB.
 
 ## What's proved
-model/meaning.stet says what the words here mean. The proofs cover the vector loops that they rest on, in both widths.
+model/meaning.stet says what the words here mean. The proofs cover the vector loops that they rest on, in both widths. They assume that memory doesn't run out, and that a parallel loop gives a plain loop's result.
 
 **Proved.**
 - **The checker.** If `check` accepts an answer, then no item is used twice, no pair is forbidden or breaks a requirement, the leftovers are just the unpaired items, the total is what those pairs and leftovers cost, and no pairing costs less. It accepts every such answer whose prices are as described above, and never panics on any answer.
@@ -81,6 +81,6 @@ model/meaning.stet says what the words here mean. The proofs cover the vector lo
 **Only tested.**
 - That `solve` and the extra costs don't panic. The proofs only say that what they return is right. Totals are compared with an exhaustive search and a textbook solver, and extra costs with solving again and with a plain search over every pair. One test has a list of 40,000 items, test/large.sh solves problems of 3,001 a side, and test/rounds.sh compares the six rounds with their known answers.
 - That the solver's scans don't overflow, which could cause a panic or a slow run but never a wrong result. Tests go right up to the limit of 32-bit arithmetic, and expect just what 64 bits give.
-- That a problem always gets the same answer. test/cores.sh compares 1 to 16 threads, and AVX-512 with AVX2 where the machine has both.
+- That a problem always gets the same answer. test/cores.sh compares runs on different numbers of cores, and AVX-512 with AVX2 where the machine has both.
 - Just where `Problem(…)` starts to find costs too large, and which fault a refusal names.
 - That `solve` lists its pairs in order, and makes none that saves nothing.
