@@ -1,19 +1,11 @@
 #!/bin/sh
-# Adds the package to an empty program, as a user would, and runs README.md's example there.
+# Releases README.md's example as a program of its own, and runs it.
 set -e
-package=$PWD
-program=$(mktemp -d)
-trap 'rm -rf "$program"' EXIT
+mkdir -p tmp
+awk '/^```/ { inside = /stet/; next } inside' README.md > tmp/readme.example
+tests/programs/release.sh tmp/readme.example > tmp/readme.printed
 
-cd "$program"
-mkdir src
-cp "$package/package.stet" .
-awk '/^```/ { inside = /stet/; next } inside' "$package/README.md" > src/main.stet
-stet add "$package" local/pairing
-stet build src/main.stet -o example
-./example > printed
-
-diff - printed <<END
+diff - tmp/readme.printed <<END
 0 does 0
 1 does 1
 [2] left over, total 160
