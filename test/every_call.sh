@@ -1,0 +1,10 @@
+#!/bin/sh
+# A program that makes every public call can be proved and released, and its extra costs are exact.
+set -e
+mkdir -p tmp
+tests/programs/release.sh tests/programs/every_call.stet > tmp/every_call.printed
+
+# There are 24 problems of each shape, and one of each has 1,009 pairs in all.
+diff - tmp/every_call.printed <<END
+24216 extra costs are exact
+END

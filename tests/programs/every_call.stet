@@ -1,0 +1,79 @@
+// Makes every public call, and so reaches all of the package that any program can. It draws
+// problems with small and large amounts, and compares each extra cost with solving again.
+
+import pairing { ExtraCosts, Item, Measure, Pair, Problem, Requirement, Term, max_amount }
+import random
+
+// The longest right list takes more than one block of the vector loops.
+const shapes: List<(Size, Size)> = [(0, 2), (1, 1), (6, 9), (9, 6), (3, 300)]
+
+// No measure of two attributes is over 100, so the last weight lets costs reach their limit.
+const weights: List<Int> = [1, 1000, 10_000_000_000, max_amount / 100]
+
+fn main() {
+  var rng = random.new(1), count = 0
+  for measure in Measure.all {
+    for weight in weights {
+      for (lefts, rights) in shapes {
+        problem = Problem(
+          draw_items(edit rng, lefts, weight),
+          draw_items(edit rng, rights, weight),
+          [Term { measure, left: 0, right: 0, weight }],
+          [Requirement { left: 1, relation: :within(6), right: 1 }],
+          List.filled_by(lefts, left => Pair { left, right: rng.below(rights) }),
+        )
+
+        count += confirm_extra_costs(problem)
+      }
+    }
+  }
+
+  Console.print("{count} extra costs are exact")
+}
+
+fn draw_items(edit rng: random.Rng, count: Size, weight: Int) -> List<Item> {
+  List.filled_by(count, _ => Item {
+    attributes: [rng.below(11), rng.below(11)],
+    penalty: rng.below(30 * weight),
+  })
+}
+
+// Returns how many there were, and panics at a wrong one.
+fn confirm_extra_costs(problem: Problem) -> Int {
+  answer = pairing.solve(problem)
+  pairing.check(problem, answer)
+  extras = ExtraCosts(problem, answer)
+  var count = 0
+  for left, row in extras.all() {
+    if extras.of_left(left) != row { panic("`all` and `of_left` differ") }
+    for right, extra in row {
+      pair = Pair { left, right }
+      if extras.of_pair(pair) != extra { panic("`all` and `of_pair` differ") }
+      if extra.map(cost => answer.total + cost) != total_with(problem, pair) {
+        panic("an extra cost isn't what solving again gives")
+      }
+
+      count += 1
+    }
+  }
+
+  count
+}
+
+// The lowest total of a pairing that has this pair, or none if it isn't allowed.
+fn total_with(problem: Problem, fixed: Pair) -> i128? {
+  if not problem.allows(fixed) { return none }
+
+  var left = copy problem.left, right = copy problem.right
+  _ = left.remove(fixed.left)
+  _ = right.remove(fixed.right)
+  forbidden = problem.forbidden
+    .filter(pair => pair.left != fixed.left and pair.right != fixed.right)
+    .map(pair => Pair {
+      left: pair.left - Int(pair.left > fixed.left),
+      right: pair.right - Int(pair.right > fixed.right),
+    })
+
+  rest = Problem(left, right, problem.terms, problem.requirements, forbidden)
+  problem.cost(fixed) + pairing.solve(rest).total
+}
