@@ -38,8 +38,11 @@ pub fn find_shortcuts<N: Lane>(slacks: Slacks<N>, landmarks: [Landmark]) -> List
     Approach { landmark, price }
   })
 
-  found =
-    parallel.map(slacks.stripes, stripe => shortcuts_from(swaps, stripe, landmarks, approaches))
+  // With `parallel.map`, a program that adds the package can't prove what `shortcuts_from` needs.
+  found = parallel.filled_by(slacks.stripes.size, at => {
+    shortcuts_from(swaps, slacks.stripes[at], landmarks, approaches)
+  })
+
   edges = found.flatten()
   prove every heights: Heights {
     if all_admit(landmarks, heights) and heights.fit(edges) { swaps.pairs_admit(heights) }
