@@ -1,6 +1,9 @@
 // Makes every public call, and so reaches all of the package that any program can. It draws
 // problems with small and large amounts, and compares each extra cost with solving again.
 
+// README.md says that no call runs forever, so a program may ask for that too.
+must terminate
+
 import pairing { ExtraCosts, Item, Measure, Pair, Problem, Requirement, Term, max_amount }
 import random
 
