@@ -279,6 +279,14 @@ spec fn Search.has_leads_for_gains(self, baseline: [Length]) -> Bool {
   }
 }
 
+// Each node is settled, or the search will go on from it.
+spec fn Search.has_leads_for_unsettled(self, graph: Graph, baseline: [Length]) -> Bool {
+  every node in 0..@distances.size {
+    graph.is_settled(node, @distances[node], @distances)
+      or has_lead(@frontier.items(), node, baseline, @distances)
+  }
+}
+
 fn Search.new(baseline: [Length], source: Size) -> Search {
   claim source < baseline.size and result.distances == baseline.with_item_at(source, 0)
   claim result.has_leads_for_gains(baseline)
@@ -302,24 +310,25 @@ fn Search.reach(edit self, node: u32, distance: Length, baseline: [Length]) {
 
 // Goes on from each node at most once. A step can only add to a gain if the baseline is too high,
 // and this returns the nodes that such steps reached, for another round.
+//
+// With a `proved require` here or on `spread`, another program couldn't prove that their loops end.
 fn Search.run(edit self, graph: Graph, baseline: [Length]) -> List<u32> {
-  proved require @distances.size == graph.node_count(), baseline.size == graph.node_count()
-  proved require every node in 0..baseline.size {
-    graph.is_settled(node, @distances[node], @distances)
-      or has_lead(@frontier.items(), node, baseline, @distances)
-  }
-
-  claim graph.justifies(old @distances, @distances) and graph.is_settled_but(result, @distances)
+  require @distances.size == graph.node_count(), baseline.size == graph.node_count()
+  spec had_leads = (old self).has_leads_for_unsettled(graph, baseline)
+  claim graph.justifies(old @distances, @distances)
+  claim if had_leads { graph.is_settled_but(result, @distances) }
   claim if graph.admits(heights_of(baseline)) { result.is_empty() }
 
   var tied = List<u32>(), others = List<Lead>(), later = List<Lead>()
   while @frontier.pop(is_ahead) is some(lead) {
     invariant graph.justifies(old @distances, @distances)
     invariant if graph.admits(heights_of(baseline)) { later.is_empty() }
-    invariant every node in 0..baseline.size {
-      graph.is_settled(node, @distances[node], @distances)
-        or has_lead(@frontier.items(), node, baseline, @distances)
-        or has_lead(later, node, baseline, @distances)
+    invariant if had_leads {
+      every node in 0..baseline.size {
+        graph.is_settled(node, @distances[node], @distances)
+          or has_lead(@frontier.items(), node, baseline, @distances)
+          or has_lead(later, node, baseline, @distances)
+      }
     }
 
     decreases (@distances.sum(), @frontier.size)
@@ -330,11 +339,13 @@ fn Search.run(edit self, graph: Graph, baseline: [Length]) -> List<u32> {
     spec waiting = @frontier.size
     for at, other in others {
       invariant @distances == reached and @frontier.size <= waiting + at
-      invariant every node in 0..baseline.size {
-        graph.is_settled(node, reached[node], reached)
-          or has_lead(@frontier.items(), node, baseline, reached)
-          or has_lead(later, node, baseline, reached)
-          or has_lead(others[at..], node, baseline, reached)
+      invariant if had_leads {
+        every node in 0..baseline.size {
+          graph.is_settled(node, reached[node], reached)
+            or has_lead(@frontier.items(), node, baseline, reached)
+            or has_lead(later, node, baseline, reached)
+            or has_lead(others[at..], node, baseline, reached)
+        }
       }
 
       if not @is_current(other, baseline) { continue }
@@ -358,8 +369,8 @@ inline fn Search.spread(
   edit tied: List<u32>,
   edit others: List<Lead>,
 ) {
-  proved require @distances.size == graph.node_count(), baseline.size == graph.node_count()
-  proved require lead.node < baseline.size, lead.gain == baseline[lead.node] - @distances[lead.node]
+  require @distances.size == graph.node_count(), baseline.size == graph.node_count()
+  require lead.node < baseline.size, lead.gain == baseline[lead.node] - @distances[lead.node]
   claim graph.justifies(old @distances, @distances) and identical(@frontier, old @frontier)
   claim @distances.sum() + others.size <= (old @distances).sum()
   claim if graph.admits(heights_of(baseline)) {

@@ -210,15 +210,16 @@ pub fn Network.with_landmarks(self, most: Size) -> Network {
   node_count = @node_count()
   edges = @shortcuts.edges()
   var landmarks = copy @landmarks
-  while landmarks.size < most {
+
+  // Each survey adds at least one landmark.
+  for _ in @landmarks.size..most {
     invariant every heights: Heights {
       if heights.fit(edges) {
         all_admit(landmarks, heights) == all_admit(@landmarks, heights)
       }
     }
 
-    decreases most - landmarks.size
-
+    if landmarks.size >= most { break }
     var nodes = List<Size>.filled_by(node_count, node => node)
     nodes.sort_by_int(node => -round_trip(landmarks, node))
     count = min(landmarks.size, most - landmarks.size)
