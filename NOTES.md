@@ -1,22 +1,22 @@
 # Notes
 
 ## Open questions
-SPEC.md is a short brief, so these were decided here.
-- **How do attributes and weights make a cost?** A pair's cost is a sum of terms. Each term is a weight times a measure (such as the distance) of one attribute from each item.
-- **Is "the extra cost of forcing a pair" exact, or the lower bound that the prices give?** Exact: it's how much the best total rises once everything else has been rearranged around that pair.
-- **Does "the full cost table" have to be read in full at each step?** No. `solve` builds it with vector loops and scans its rows, but a scan skips blocks that can't matter, and its result is reused until it runs out. Blocks with no allowed pair take no room. The extra costs don't use a table.
-- **Can an item be required to have a partner?** No. Every item has a penalty, so every problem has an answer. A large penalty comes to the same thing.
+None.
 
 ## Rules that must always hold
 1. No item is used twice, and every item is either in a pair or listed as a leftover.
 2. A forbidden pair never appears, however much it would save.
 3. The total is what the pairs and leftovers really cost, and no other pairing costs less. It equals a plain solver's exactly.
 4. The checker accepts the prices that come with an answer, and no prices can make it accept an answer that isn't the cheapest.
-5. The extra cost of forcing a pair is exactly what solving again with that pair fixed would add.
+5. The extra cost of forcing a pair is exactly what solving again with that pair fixed would add, in a released program too. It's never just the lower bound that the prices give.
 6. Large numbers never give a wrong answer. A problem is either refused at the start or solved exactly.
 7. No call runs forever.
+8. A program that uses the package as README.md describes can be proved and released, with no change to the package and no proof of its own.
 
 ## Other rules
+- A pair's cost is a sum of terms. Each term is a weight times a measure (such as the distance) of one attribute from each item.
+- A scan may skip what can't matter. `solve` builds the full cost table with vector loops and scans its rows, but a scan skips such blocks, and its result is reused until it runs out. Blocks with no allowed pair take no room. The extra costs don't use a table.
+- Every item has a penalty, so every problem has an answer. No item can be required to have a partner, but a large penalty comes to the same thing.
 - `solve` never makes a pair that costs exactly its two penalties. It leaves both items over, for the same total.
 - When several pairings tie, the same problem always gets the same one, on any number of cores, but which one isn't promised. Nor is which of the many valid sets of prices comes with it, and prices may be negative.
 - An auction that takes more than 10,000 turns for each item is dropped, and the Hungarian method starts from nothing. That's slower, but the total is the same.
