@@ -5,8 +5,10 @@
 set -e
 mkdir -p tmp
 
+# The program is tests/programs/$1.stet, with the line $2 at its top.
 prints() {
-  tests/programs/release.sh "tests/programs/$1.stet" tests/programs/example.stet > "tmp/$1.printed"
+  { echo "$2"; cat "tests/programs/$1.stet"; } > "tmp/$1.source"
+  tests/programs/release.sh "tmp/$1.source" tests/programs/example.stet > "tmp/$1.printed"
   diff - "tmp/$1.printed"
 }
 
@@ -28,4 +30,13 @@ prints no_extra_cost <<END
 accepted
 worker 0 on job 1 costs 70, allowed: true
 worker 0 on job 2, allowed: false
+END
+
+prints no_guards "must only panic explicitly" <<END
+worker 0: 0, 20, none
+job 0 costs 30, and would add 0
+job 1 costs 70, and would add 20
+worker 1: 20, 0, none
+job 0 costs 10, and would add 20
+job 1 costs 30, and would add 0
 END
