@@ -1,7 +1,7 @@
 # pairing
 Pairs two lists, such as workers and jobs, at the lowest total cost. Pairs can be forbidden, and any item can be left over for a penalty. Each answer comes with prices that show that nothing is cheaper, and you can ask what forcing any other pair would add.
 
-Add it to your program with `stet add DIR local/pairing`, where DIR is this folder. Your program needs no proof of its own to be released, and may say `must terminate`. Its first `stet prove` or `stet release` proves part of the package again, which can take a minute or two.
+Add it to your program with `stet add DIR local/pairing`, where DIR is this folder. Your program needs no proof of its own to be released, and may say `must terminate` or `must only panic explicitly`. Its first `stet prove` or `stet release` proves part of the package again, which takes about a minute.
 
 ```stet
 import local/pairing { ExtraCosts, Item, Pair, Problem, Requirement, Term }
@@ -80,7 +80,7 @@ model/meaning.stet says what the words here mean. The proofs cover the vector lo
 
 **Only tested.**
 - That `solve` and the extra costs don't panic. The proofs only say that what they return is right. Totals are compared with an exhaustive search and a textbook solver, and extra costs with solving again and with a plain search over every pair. One test has a list of 40,000 items, test/large.sh solves problems of 3,001 a side, and test/rounds.sh compares the six rounds with their known answers.
-- That a program which adds the package can be proved and released. test/readme.sh releases the example above, and test/every_call.sh releases one that makes every call, with small and large amounts, and compares its extra costs with solving again. slow/programs.sh releases four that each make a few calls.
+- That a program which adds the package can be proved and released. test/readme.sh releases the example above, and test/every_call.sh releases one that makes every call, with small and large amounts, and compares its extra costs with solving again. slow/programs.sh releases five that each make a few calls.
 - That the solver's scans don't overflow, which could cause a panic or a slow run but never a wrong result. Tests go right up to the limit of 32-bit arithmetic, and expect just what 64 bits give.
 - That a problem always gets the same answer. test/cores.sh compares runs on different numbers of cores, and AVX-512 with AVX2 where the machine has both.
 - Just where `Problem(…)` starts to find costs too large, and which fault a refusal names.

@@ -51,6 +51,11 @@ pub fn ExtraCosts.new(problem: Problem, answer: Answer) -> ExtraCosts fails Flaw
     identical(result.problem(), problem) and result.total() == answer.total
   }
 
+  // So a caller can prove that the items that it asks about exist.
+  claim if succeeds {
+    result.left_count == problem.left.size and result.right_count == problem.right.size
+  }
+
   check(problem, answer)
   swaps = Swaps(problem, answer)
   extras: AnyExtras = if is_narrow(problem) {
