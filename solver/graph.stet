@@ -390,6 +390,8 @@ inline fn Search.spread(
   var at = 0
   while at < tied.size {
     invariant if graph.admits(heights_of(baseline)) { @keeps_gain(lead, baseline, tied, others) }
+
+    // No node whose distance has come down is forgotten.
     invariant every node in 0..baseline.size {
       if node == lead.node or @distances[node] < (old @distances)[node] {
         @is_in_hand(node, graph, baseline, tied[at..], others)

@@ -91,6 +91,7 @@ pub fn survey(
     if all_admit(landmarks, heights) { all_admit(known, heights) }
   } by {
     prove every at in 0..known.size { known[at].admits(heights) } by {
+      // A landmark's new distances are no higher than its old ones.
       prove known[at].admits(landmarks[at].heights(true))
         and known[at].admits(landmarks[at].heights(false))
     }
@@ -213,6 +214,7 @@ pub fn Network.with_landmarks(self, most: Size) -> Network {
 
   // Each survey adds at least one landmark.
   for _ in @landmarks.size..most {
+    // The new landmarks change no distance.
     invariant every heights: Heights {
       if heights.fit(edges) {
         all_admit(landmarks, heights) == all_admit(@landmarks, heights)
