@@ -1,7 +1,13 @@
 #!/bin/sh
-# The extra costs take no more memory than the cost table may. Each core has some of its own, so
-# their number is fixed.
+# The extra costs take no more memory than the cost table may, whatever the problem's shape. Each
+# core has some of its own, so their number is fixed.
 set -e
 mkdir -p tmp
 stet build bench/memory.stet -o tmp/memory
-STET_CORES=4 tmp/memory
+
+failed=
+for seed in "" $(seq 0 35); do
+  STET_CORES=4 tmp/memory $seed || failed="$failed ${seed:-same_ids}"
+done
+
+test -z "$failed" || { echo "failed:$failed"; exit 1; }
