@@ -1,5 +1,7 @@
 import ./tests/plain { all_plain_extras, exhaustive_total, plain_extras, plain_total }
-import ./tests/samples { Scale, clustered_problem, extreme_problem, narrow_limit, random_problem }
+import ./tests/samples {
+  Scale, clustered_problem, extreme_problem, narrow_limit, random_problem, with_prices_shifted,
+}
 
 type Few = Int where 0 <= it <= 5
 type Dozens = Int where 0 <= it <= 40
@@ -218,23 +220,6 @@ test "amounts at the limit of either lane give exact extra costs" (
   problem = extreme_problem(seed, each(narrow_limit(), 3 * max_amount), lefts, rights)
   answer = solve(problem)
   expect ExtraCosts(problem, answer).all()[lefts / 2] == plain_extras(problem, answer, lefts / 2)
-}
-
-// Moves as much as the checker allows from one side's paired items to their partners.
-fn with_prices_shifted(problem: Problem, answer: Answer, sign: Int) -> Answer {
-  var furthest = copy answer
-  for bit in reverse 0..60 {
-    var shifted = copy furthest
-    for made in answer.pairs {
-      shifted.left_prices[made.left] += sign * (1 << bit)
-      shifted.right_prices[made.right] -= sign * (1 << bit)
-    }
-
-    check(problem, shifted) catch _ { continue }
-    furthest = shifted
-  }
-
-  furthest
 }
 
 test "extra costs are the same from the most lopsided prices" (seed: u64, count: Dozens) {

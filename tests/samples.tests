@@ -1,6 +1,7 @@
 // Random problems for the tests.
 
 import random
+import ../model/checker { Answer, check }
 import ../model/lane { is_narrow }
 import ../model/problem { Item, Measure, Pair, Problem, Relation, Requirement, Term, max_amount }
 
@@ -138,4 +139,21 @@ fn extreme_items(edit rng: random.Rng, count: Size, spread: Int, limit: Int) -> 
       kinds
     )],
   })
+}
+
+// Moves as much as the checker allows from one side's paired items to their partners.
+pub fn with_prices_shifted(problem: Problem, answer: Answer, sign: Int) -> Answer {
+  var furthest = copy answer
+  for bit in reverse 0..60 {
+    var shifted = copy furthest
+    for made in answer.pairs {
+      shifted.left_prices[made.left] += sign * (1 << bit)
+      shifted.right_prices[made.right] -= sign * (1 << bit)
+    }
+
+    check(problem, shifted) catch _ { continue }
+    furthest = shifted
+  }
+
+  furthest
 }
