@@ -3,7 +3,9 @@
 // It has two parts. One is the pair's *slack*, which is how much more it costs than its two prices.
 // The other is the repair, which looks after the two partners that the pair has left behind.
 //
-// The repair is a distance in the graph of swaps.
+// The repair is a distance in the graph of swaps. A network usually stands for that graph with a
+// few edges for each item. But if each item has one clearly best partner, hardly any edge can be
+// left out, and then none is kept.
 
 import parallel
 import ../model/checker { Answer, Flaw, check, has_fair_prices, is_truthful, nothing_is_cheaper }
@@ -13,13 +15,22 @@ import ../model/meaning { is_extra_cost }
 import ../model/problem { Pair, Problem }
 import ../model/repairs { distances_give_extra_costs }
 import ../model/swaps { Swaps }
-import ./network { Network, survey }
-import ./scout { choose_landmarks }
+import ./direct { Direct }
+import ./network { Landmark, Network, survey }
+import ./scout { are_landmarks_of, choose_landmarks, has_few_shortcuts }
 import ./shortcuts { find_shortcuts }
 import ./slacks { Slacks }
 
 // With more landmarks than this, going through them takes longer than the search that they save.
 const landmarks_for_all = 16
+
+// A network is built if at most one pair in this many needs an edge. Building it takes about 55
+// bytes an edge, so that's no more than the cost table may take.
+const pairs_per_edge = 16
+
+// The same for `all`, whose result takes 16 bytes a pair anyway. With more edges than that, a
+// network is no faster than a direct search.
+const pairs_per_edge_for_all = 3
 
 pub type ExtraCosts { left_count: Size, right_count: Size, extras: AnyExtras }
   claim @left_count == @extras.swaps().nodes.size and @right_count == @extras.swaps().leftovers()
@@ -98,25 +109,43 @@ pub fn ExtraCosts.all(self) -> List<List<Int?>> {
   }
 }
 
-type Extras<N: Lane> { slacks: Slacks<N>, repairs: Network }
-  claim stands_for(@repairs, @slacks.swaps)
+type Extras<N: Lane> { slacks: Slacks<N>, repairs: Repairs<N> }
+  claim @repairs.stand_for(@slacks.swaps)
 
-// The network has the same distances as the graph with every edge.
-spec fn stands_for(network: Network, swaps: Swaps) -> Bool {
-  network.node_count() == swaps.leftovers() + 1
-    and every heights: Heights { network.admits(heights) == swaps.admits(heights) }
+// Where the distances come from. A direct search keeps the landmarks for `all`.
+type Repairs<N: Lane> = network(Network) | direct(Direct<N>, List<Landmark>)
+
+// A network has to have the same distances as the graph with every edge.
+spec fn Repairs.stand_for(self, swaps: Swaps) -> Bool {
+  match self {
+    :network(network) => network.node_count() == swaps.leftovers() + 1
+      and every heights: Heights { network.admits(heights) == swaps.admits(heights) }
+    :direct(_, rough) => rough.size > 0 and are_landmarks_of(swaps, rough)
+  }
+}
+
+fn Repairs.new(slacks: Slacks<N>, rough: [Landmark], least_pairs_per_edge: Size) -> Repairs<N> {
+  proved require rough.size > 0, are_landmarks_of(slacks.swaps, rough)
+  claim result.stand_for(slacks.swaps)
+
+  if not has_few_shortcuts(slacks.swaps, rough, least_pairs_per_edge) {
+    return :direct(Direct<N>.new(slacks.swaps.problem), copy rough)
+  }
+
+  node_count = slacks.swaps.leftovers() + 1
+  edges = find_shortcuts(slacks, rough) + slacks.swaps.leftover_edges()
+  landmarks = survey(node_count, edges, rough, [])
+  :network(Network(node_count, edges, landmarks))
 }
 
 fn Extras.new(take swaps: Swaps) -> Extras<N> {
   proved require fits_lanes<N>(swaps.problem)
   claim identical(result.slacks.swaps, old swaps)
 
-  node_count = swaps.leftovers() + 1
   rough = choose_landmarks<N>(swaps)
   slacks = Slacks<N>.new(swaps)
-  edges = find_shortcuts(slacks, rough) + slacks.swaps.leftover_edges()
-  landmarks = survey(node_count, edges, rough, [])
-  Extras { slacks, repairs: Network(node_count, edges, landmarks) }
+  repairs = Repairs<N>.new(slacks, rough, pairs_per_edge)
+  Extras { slacks, repairs }
 }
 
 fn Extras.all(self) -> List<List<Int?>> {
@@ -126,16 +155,28 @@ fn Extras.all(self) -> List<List<Int?>> {
   }
 
   count = @slacks.swaps.nodes.size
-  network = @repairs.with_landmarks(min(count / 64, landmarks_for_all))
-  parallel.filled_by(count, left => @of_left(left, network))
+  var repairs = match @repairs {
+    :network(_) => copy @repairs
+    :direct(_, rough) => Repairs<N>.new(@slacks, rough, pairs_per_edge_for_all)
+  }
+
+  if repairs is :network(network) {
+    repairs = :network(network.with_landmarks(min(count / 64, landmarks_for_all)))
+  }
+
+  parallel.filled_by(count, left => @of_left(left, repairs))
 }
 
-fn Extras.of_left(self, left: Size, network: Network) -> List<Int?> {
-  proved require stands_for(network, @slacks.swaps)
+fn Extras.of_left(self, left: Size, repairs: Repairs<N>) -> List<Int?> {
+  proved require repairs.stand_for(@slacks.swaps)
   claim are_extra_costs(@slacks.swaps.problem, @slacks.swaps.answer.total, left, result)
 
   swaps = @slacks.swaps
-  distances = network.distances_from(swaps.nodes[left])
+  distances = match repairs {
+    :network(network) => network.distances_from(swaps.nodes[left])
+    :direct(direct, _) => direct.distances_from(swaps, left)
+  }
+
   row = @slacks.plus(left, distances)
   prove every right, extra in row {
     is_extra_cost(swaps.problem, swaps.answer.total, Pair { left, right }, extra)

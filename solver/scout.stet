@@ -4,6 +4,7 @@
 // taken from them, and never a length. A poor suggestion makes the extra costs slow, but not wrong.
 
 import parallel
+import random
 import ../model/heights { Edge, Heights }
 import ../model/lane { Lane }
 import ../model/problem { Pair }
@@ -22,6 +23,9 @@ const most_surveys = 5
 
 // One item in this many is scanned to see whether another survey is worth it.
 const sample_ratio = 8
+
+// This many pairs are drawn to see what share of them beat the landmarks.
+const drawn_pair_count = 1024
 
 // The landmarks' distances may be too high, but each is that of some path.
 pub spec fn are_landmarks_of(swaps: Swaps, landmarks: [Landmark]) -> Bool {
@@ -71,6 +75,22 @@ pub fn choose_landmarks<N: Lane>(swaps: Swaps) -> List<Landmark> {
 }
 
 fn are_few(swaps: Swaps, left_count: Int) -> Bool { left_count * 16 <= swaps.nodes.size }
+
+// Estimates whether at most one pair in this many has an edge that beats every landmark. Even steps
+// through the lists could fall in with a pattern in them, so the pairs are drawn, from a fixed
+// seed.
+pub fn has_few_shortcuts(swaps: Swaps, landmarks: [Landmark], pairs_per_edge: Size) -> Bool {
+  (lefts, rights) = (swaps.nodes.size, swaps.leftovers())
+  if lefts * rights <= drawn_pair_count { return true }
+
+  var rng = random.new(0)
+  drawn = List.filled_by(drawn_pair_count, _ => {
+    Pair { left: rng.below(lefts), right: rng.below(rights) }
+  })
+
+  found = swaps.edges_of(drawn).count(edge => landmarks.all(mark => mark.is_beaten_by(edge)))
+  found * pairs_per_edge <= drawn_pair_count
+}
 
 spec fn are_edges_of(swaps: Swaps, groups: [List<Edge>]) -> Bool {
   every edges in groups {

@@ -31,6 +31,13 @@ fn main() {
     }
   }
 
+  // Two lists that are the same take the extra costs' other way, with no network.
+  twins = List.filled_by(80, _ => {
+    Item { attributes: List.filled_by(8, _ => rng.below(1000)), penalty: 10_000 }
+  })
+
+  terms = List.filled_by(8, at => Term { measure: :distance, left: at, right: at })
+  count += confirm_extra_costs(Problem(twins, twins, terms))
   Console.print("{count} extra costs are exact")
 }
 
