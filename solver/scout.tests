@@ -1,3 +1,4 @@
+import ../model/problem { Item, Problem, Requirement, Term }
 import ../tests/samples { Scale, clustered_problem }
 import ./shortcuts { find_shortcuts }
 import ./slacks { Slacks }
@@ -10,4 +11,23 @@ test "few edges beat the landmarks" {
   swaps = Swaps(problem, find_answer(problem))
   landmarks = choose_landmarks<i32>(swaps)
   expect find_shortcuts(Slacks<i32>.new(swaps), landmarks).size <= 20 * 400
+}
+
+// Each job has its own specialist. The others can do any job, and all rank the jobs alike.
+test "few edges beat the landmarks when the leftovers all want the same partners" {
+  set_time_limit(120s)
+  jobs =
+    List.filled_by(300, at => Item { attributes: [at * 512 + 511 - at, at + 1], penalty: 1000 })
+  specialists = jobs.map(job => Item { attributes: [job.attributes[0], 0], penalty: 0 })
+  others = List.filled(400, Item { attributes: [-1, 1], penalty: 0 })
+  problem = Problem(
+    specialists + others,
+    jobs,
+    [Term { measure: :product, left: 1, right: 1 }],
+    [Requirement { left: 0, relation: :has_bits_of, right: 0 }],
+  )
+
+  swaps = Swaps(problem, find_answer(problem))
+  landmarks = choose_landmarks<i32>(swaps)
+  expect find_shortcuts(Slacks<i32>.new(swaps), landmarks).size <= 20 * 300
 }
