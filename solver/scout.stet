@@ -24,6 +24,9 @@ const most_surveys = 5
 // One item in this many is scanned to see whether another survey is worth it.
 const sample_ratio = 8
 
+// Each later survey has every edge of this many of the crowded left items that have no partner.
+const leftovers_per_survey = 8
+
 // This many pairs are drawn to see what share of them beat the landmarks.
 const drawn_pair_count = 1024
 
@@ -65,6 +68,13 @@ pub fn choose_landmarks<N: Lane>(swaps: Swaps) -> List<Landmark> {
 
     edges = parallel.map(found, some_of => swaps.edges_of(some_of.pairs))
     for at, left in pending { shortcuts[left] = edges[at] }
+
+    // Leftovers share a landmark, and may all list the same few right items. Then the others would
+    // seem far from it, and every leftover's edges from them would beat it.
+    unpaired = crowded.filter(left => swaps.nodes[left] == swaps.leftovers())
+    for left in spread_among(unpaired, leftovers_per_survey) {
+      shortcuts[left] = swaps.edges_of(pairs_of_left(swaps, left))
+    }
 
     pending = crowded
     new = paired_among(swaps, pending, landmarks.size)
@@ -116,7 +126,7 @@ fn survey_along(
     left = lefts[at / 2]
     swaps.edges_of(
       if at % 2 == 0 {
-        List.filled_by(swaps.leftovers(), right => Pair { left, right })
+        pairs_of_left(swaps, left)
       } else {
         List.filled_by(swaps.nodes.size, other => Pair { left: other, right: swaps.nodes[left] })
       }
@@ -128,11 +138,18 @@ fn survey_along(
   survey(swaps.leftovers() + 1, groups.flatten() + spokes.flatten(), known, nodes)
 }
 
+fn pairs_of_left(swaps: Swaps, left: Size) -> List<Pair> {
+  List.filled_by(swaps.leftovers(), right => Pair { left, right })
+}
+
 // Up to this many of the left items that have partners, evenly spread.
 fn paired_among(swaps: Swaps, lefts: [Size], most: Size) -> List<Size> {
-  paired = lefts.filter(left => swaps.nodes[left] < swaps.leftovers())
-  count = min(most, paired.size)
-  List.filled_by(count, at => paired[(2 * at + 1) * paired.size / (2 * count)])
+  spread_among(lefts.filter(left => swaps.nodes[left] < swaps.leftovers()), most)
+}
+
+fn spread_among(items: [Size], most: Size) -> List<Size> {
+  count = min(most, items.size)
+  List.filled_by(count, at => items[(2 * at + 1) * items.size / (2 * count)])
 }
 
 // The rows are the left items.
