@@ -93,6 +93,12 @@ test "amounts beyond the limit are refused" {
   ]) fails :costs_too_large
 }
 
+test "a mismatch that no pair has adds nothing to the bound on costs" {
+  expect cost_of(4, :mismatch, 4, highest) == 0
+  terms = [term(:product, max_amount), term(:mismatch, 1)]
+  expect Problem(one(1), one(1), terms).cost(first) == max_amount
+}
+
 test "no cost overflows in a problem that's accepted" (
   lefts: (Int, Int),
   rights: (Int, Int),
