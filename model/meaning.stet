@@ -89,19 +89,41 @@ pub spec fn are_bounded(lefts: [Item], rights: [Item], terms: [Term], bound: Int
 
 // No measure is over the limit, whatever its weight.
 pub spec fn are_measurable(lefts: [Item], rights: [Item], terms: [Term]) -> Bool {
-  every term in terms {
-    every left in 0..lefts.size {
-      every right in 0..rights.size {
-        size_of(
-          measured(
-            attribute_of(lefts, left, term.left),
-            term.measure,
-            attribute_of(rights, right, term.right),
-          )
-        ) <= max_amount
-      }
+  every term in terms { is_ceiling(lefts, rights, term, max_amount) }
+}
+
+// Each term has a ceiling that its measure never passes. Those are within the limit, and so is
+// their sum by the terms' weights.
+pub spec fn are_low_ceilings(
+  lefts: [Item],
+  rights: [Item],
+  terms: [Term],
+  ceilings: [Int],
+) -> Bool {
+  ceilings.size == terms.size
+    and (every at, term in terms {
+      0 <= ceilings[at] <= max_amount and is_ceiling(lefts, rights, term, ceilings[at])
+    })
+    and weighted_sum(terms, ceilings, terms.size) <= max_amount
+}
+
+pub spec fn is_ceiling(lefts: [Item], rights: [Item], term: Term, ceiling: Int) -> Bool {
+  every left in 0..lefts.size {
+    every right in 0..rights.size {
+      size_of(
+        measured(
+          attribute_of(lefts, left, term.left),
+          term.measure,
+          attribute_of(rights, right, term.right),
+        )
+      ) <= ceiling
     }
   }
+}
+
+// Of the first `count` terms.
+pub spec fn weighted_sum(terms: [Term], ceilings: [Int], count: Int) -> Int {
+  range_list(0, count).sum(at => size_of(terms.get(at)?.weight else 0) * (ceilings.get(at) else 0))
 }
 
 // Each item has every attribute that's asked of it, and a penalty that's within the limit.

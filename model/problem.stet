@@ -116,6 +116,15 @@ pub fn Problem.new(
     succeeds or fails :costs_too_large
   }
 
+  // And they're only refused if the terms at their largest really are over the limit.
+  claim every ceilings: List<Int> {
+    if meaning.are_low_ceilings(old left, old right, old terms, ceilings) {
+      never (fails :costs_too_large)
+    }
+  }
+
+  claim never panics
+
   check_items(left, :left, terms.map(term => term.left) + requirements.map(rule => rule.left))
   check_items(right, :right, terms.map(term => term.right) + requirements.map(rule => rule.right))
   largest_cost = cost_bound(left, right, terms) else fail :costs_too_large
@@ -235,14 +244,23 @@ fn check_items(items: [Item], side: Side, needed: [Size]) fails InvalidProblem {
 fn largest_penalty(items: [Item]) -> Int { items.map(item => item.penalty).max() else 0 }
 
 // The least and the greatest value that one attribute has in a list.
-data Span { low: i128, high: i128 }
+data Span { low: Int, high: Int }
+
+fn Span.largest_size(self) -> i128 { max(-i128(@low), i128(@high)) }
 
 fn span_of(items: [Item], attribute: Size) -> Span? {
+  require every item in items { attribute < item.attributes.size }
+  claim never panics
   claim (result is none) == items.is_empty()
   claim if result is some(span) {
     every at in 0..items.size {
       span.low <= meaning.attribute_of(items, at, attribute) <= span.high
     }
+  }
+
+  claim if result is some(span) {
+    (any at in 0..items.size { meaning.attribute_of(items, at, attribute) == span.low })
+      and any at in 0..items.size { meaning.attribute_of(items, at, attribute) == span.high }
   }
 
   values = items.map(item => item.attributes[attribute])
@@ -261,39 +279,101 @@ fn Measure.bound(self, left: Span, right: Span) -> i128? {
     }
   }
 
-  above = max(left.high - right.low, 0)
-  below = max(right.high - left.low, 0)
+  // It's reached at the spans' ends.
+  spec at_ends = max(
+    max(
+      size_of(meaning.measured(left.low, self, right.low)),
+      size_of(meaning.measured(left.low, self, right.high)),
+    ),
+    max(
+      size_of(meaning.measured(left.high, self, right.low)),
+      size_of(meaning.measured(left.high, self, right.high)),
+    ),
+  )
+  claim if left.low <= left.high and right.low <= right.high {
+    if result is some(largest) { 0 <= largest <= at_ends } else { at_ends > max_amount }
+  }
+
+  above = max(i128(left.high) - right.low, 0)
+  below = max(i128(right.high) - left.low, 0)
   match self {
     :distance => max(above, below)
     :squared_distance => max(above, below).checked_mul(max(above, below))
     :excess => above
     :shortfall => below
     :mismatch => i128(1)
-    :product => max(-left.low, left.high).checked_mul(max(-right.low, right.high))
+    :product => left.largest_size().checked_mul(right.largest_size())
   }
+}
+
+// The largest size that the term's measure has for any pair, or none if that's over `max_amount`.
+fn largest_measure(left: [Item], right: [Item], term: Term) -> Int? {
+  claim if result is some(largest) {
+    0 <= largest <= max_amount and meaning.is_ceiling(left, right, term, largest)
+  }
+
+  claim every ceiling in 0..=max_amount {
+    if meaning.is_ceiling(left, right, term, ceiling) {
+      result is some(largest) and largest <= ceiling
+    }
+  }
+
+  // If a list is empty, there are no pairs to have a cost.
+  left_span = span_of(left, term.left) else return 0
+  right_span = span_of(right, term.right) else return 0
+  largest = try term.measure.bound(left_span, right_span)
+  if largest > max_amount { none } else { Int(largest) }
 }
 
 // Adds up each term at its largest, or returns none if that or a measure is over `max_amount`.
 fn cost_bound(left: [Item], right: [Item], terms: [Term]) -> Int? {
+  proved require meaning.is_well_formed(left, right, terms, [])
+  claim never panics
   claim if result is some(bound) {
     0 <= bound <= max_amount
       and meaning.are_bounded(left, right, terms, bound)
       and meaning.are_measurable(left, right, terms)
   }
 
+  claim every ceilings: List<Int> {
+    if meaning.are_low_ceilings(left, right, terms, ceilings) { result is not none }
+  }
+
   var total: i128 = 0
   for at, term in terms {
     invariant 0 <= total <= max_amount and meaning.are_bounded(left, right, terms[..at], total)
     invariant meaning.are_measurable(left, right, terms[..at])
+    invariant every ceilings: List<Int> {
+      if meaning.are_low_ceilings(left, right, terms, ceilings) {
+        total <= meaning.weighted_sum(terms, ceilings, at)
+      }
+    }
 
-    // If a list is empty, there are no pairs to have a cost.
-    left_span = span_of(left, term.left) else return 0
-    right_span = span_of(right, term.right) else return 0
-    largest = try term.measure.bound(left_span, right_span)
-    if largest > max_amount { return none }
+    largest = try largest_measure(left, right, term)
+    prove every ceilings: List<Int> {
+      if meaning.are_low_ceilings(left, right, terms, ceilings) {
+        largest <= ceilings[at]
+          and total + size_of(term.weight) * largest
+            <= meaning.weighted_sum(terms, ceilings, at + 1)
+            <= max_amount
+      }
+    } by {
+      adds_a_term(terms, ceilings, at, largest)
+    }
+
     total += i128(term.weight).abs() * largest
     if total > max_amount { return none }
   }
 
   Int(total)
+}
+
+// A term that's within its ceiling keeps the running total within the ceilings' whole sum.
+proof fn adds_a_term(terms: [Term], ceilings: [Int], at: Int, largest: Int) {
+  require 0 <= at < terms.size, ceilings.size == terms.size, largest <= ceilings[at]
+  require every ceiling in ceilings { ceiling >= 0 }
+  claim meaning.weighted_sum(terms, ceilings, at) + size_of(terms[at].weight) * largest
+    <= meaning.weighted_sum(terms, ceilings, at + 1)
+  claim meaning.weighted_sum(terms, ceilings, at + 1)
+    <= meaning.weighted_sum(terms, ceilings, terms.size)
 }

@@ -80,6 +80,10 @@ test "a problem can't name an attribute or an item that's missing" {
   expect Problem([], one(1), [], forbidden: [first]) fails :no_such_pair(_)
 }
 
+// The claims and the other tests take the limit from the code, so only this holds it to
+// README.md's.
+expect max_amount == Int(10).pow(17)
+
 test "amounts beyond the limit are refused" {
   expect Problem(one(0, max_amount), one(0, -max_amount), []) succeeds
   expect Problem(one(0, max_amount + 1), [], []) fails :penalty_too_large(:left, 0)
