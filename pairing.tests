@@ -247,3 +247,11 @@ test "a failure says which item is at fault" {
   expect refusal == "right item 0 has no attribute 0"
   expect "{Flaw.used_twice(:left, 4)}" == "left item 4 is in two pairs"
 }
+
+test "a mismatch that no pair has may have any weight" {
+  items = points(List.filled(140, 7), 5)
+  term = Term { measure: :mismatch, left: 0, right: 0, weight: each(9, Int.min_value()) }
+  problem = Problem(items, items, [term])
+  answer = solve(problem)
+  expect answer.total == 0 and ExtraCosts(problem, answer).of_pair(pair(0, 139)) == 0
+}

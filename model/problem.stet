@@ -301,7 +301,7 @@ fn Measure.bound(self, left: Span, right: Span) -> i128? {
     :squared_distance => max(above, below).checked_mul(max(above, below))
     :excess => above
     :shortfall => below
-    :mismatch => i128(1)
+    :mismatch => min(max(above, below), 1)
     :product => left.largest_size().checked_mul(right.largest_size())
   }
 }
