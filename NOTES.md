@@ -1,7 +1,8 @@
 # Notes
 
 ## Open questions
-None.
+- Does `solve` have to be fast when penalties differ from item to item by far more than costs do, as when they rank the items by priority? It's exact there, but takes 7 to 36 s at 10,000 a side, since its auction takes a round for every factor of 6 in their spread. The spec sets no time, so it's left. The alternative is to tune for such problems.
+- Should a program that says `must not panic` be able to use the package? It can't be released today, even if it only calls `check`. The alternative is for `solve` and the extra costs to fail where they now panic, and to prove all of their guards.
 
 ## Rules that must always hold
 1. No item is used twice, and every item is either in a pair or listed as a leftover.
@@ -11,7 +12,8 @@ None.
 5. The extra cost of forcing a pair is exactly what solving again with that pair fixed would add, in a released program too. It's never just the lower bound that the prices give.
 6. Large numbers never give a wrong answer. A problem is either refused at the start or solved exactly.
 7. No call runs forever.
-8. A program that uses the package as README.md describes can be proved and released, with no change to the package and no proof of its own.
+8. The extra costs take no more memory than the cost table may, apart from a little for each item, and from `all`, whose result has every pair.
+9. A program that uses the package as README.md describes can be proved and released, with no change to the package and no proof of its own.
 
 ## Other rules
 - A pair's cost is a sum of terms. Each term is a weight times a measure (such as the distance) of one attribute from each item.

@@ -1,7 +1,7 @@
 # pairing
 Pairs two lists, such as workers and jobs, at the lowest total cost. Pairs can be forbidden, and any item can be left over for a penalty. Each answer comes with prices that show that nothing is cheaper, and you can ask what forcing any other pair would add.
 
-Add it to your program with `stet add DIR local/pairing`, where DIR is this folder. Your program needs no proof of its own to be released, and may say `must terminate` or `must only panic explicitly`. Its first `stet prove` or `stet release` proves part of the package again, which takes about a minute.
+Add it to your program with `stet add DIR local/pairing`, where DIR is this folder. Your program needs no proof of its own to be released, and may say `must terminate` or `must only panic explicitly`, but not `must not panic`. Its first `stet prove` or `stet release` proves part of the package again, which takes about a minute.
 
 ```stet
 import local/pairing { ExtraCosts, Item, Pair, Problem, Requirement, Term }
@@ -53,7 +53,7 @@ Attributes, weights and penalties may be negative. Penalties and costs have to b
 The prices add up to the total. None is above its item's penalty, and no allowed pair costs less than its two prices. So every pairing costs at least their sum, which anyone can confirm with two nested loops.
 
 ## Speed
-Vector loops build the full cost table, and scan its rows. Each scan keeps a shortlist of the row's best columns, and most steps only read that. An auction estimates the prices, and the Hungarian method finishes from them. The extra costs need no table: they're distances in a graph, which is cut down to a few edges for each item. `ExtraCosts` keeps a copy of the problem, and makes two proved passes over every pair, one of which is `check`.
+Vector loops build the full cost table, and scan its rows. Each scan keeps a shortlist of the row's best columns, and most steps only read that. An auction estimates the prices, and the Hungarian method finishes from them. The extra costs need no table: they're distances in a graph, which can usually be cut down to a few edges for each item. `ExtraCosts` keeps a copy of the problem, and makes up to two proved passes over every pair, one of which is `check`.
 
 These times are for the nine workloads in bench/, on four cores of a 2 GHz Xeon with AVX-512. With only AVX2, add about a quarter. The slow end of `solve` is where hundreds of pairs tie for an item's best, or where many items compete for too few partners.
 
@@ -63,7 +63,11 @@ These times are for the nine workloads in bench/, on four cores of a 2 GHz Xeon 
 | 4,000 | 20 to 400 ms | 1 to 2 ms | 12 to 110 ms | under 1 ms |
 | 10,000 | 0.1 to 4.5 s | 5 to 12 ms | 60 ms to 1.4 s | up to 2 ms |
 
-The table takes up to 2 bytes for each possible pair, or 4 to 8 if items that are alike have costs more than 65,534 apart. So 10,000 items a side take from 0.2 to 0.8 GB. The arithmetic is in 32 bits while the attributes and weights fit that, and the largest cost and each side's largest penalty add up to less than 2³⁰. Otherwise it's in 64 bits, and takes about half as long again.
+Two kinds of problem are slower than those:
+- **Penalties that differ from item to item by far more than costs do.** At 10,000 a side, `solve` takes 7 to 12 s if they're spread over 10⁶ to 10⁹, and over 30 s if they're spread over 10¹⁷.
+- **Lists that match closely,** so that nearly every item has one clearly best partner. Their graph can't be cut down, so each `of_left` goes over every pair again, which takes 35 to 120 ms at 10,000 a side. `all` can take 12 s at 3,000 a side, and grows with the cube of the size.
+
+The table takes up to 2 bytes for each possible pair, or 4 to 8 if items that are alike have costs more than 65,534 apart. So 10,000 items a side take from 0.2 to 0.8 GB. `ExtraCosts` takes no more than that, apart from about 1 KB for each item. The result of `all` takes 16 bytes a pair, and working it out can take about as much again. The arithmetic is in 32 bits while the attributes and weights fit that, and the largest cost and each side's largest penalty add up to less than 2³⁰. Otherwise it's in 64 bits, and takes about half as long again.
 
 To time it yourself: `stet build bench/main.stet -o tmp/bench && tmp/bench 4000`. bench/day.stet plays six rounds of dispatch and staffing, with up to 5,000 items a side, in 0.4 to 0.7 s and 70 MB.
 
@@ -73,15 +77,16 @@ model/meaning.stet says what the words here mean. The proofs cover the vector lo
 **Proved.**
 - **The checker.** If `check` accepts an answer, then no item is used twice, no pair is forbidden or breaks a requirement, the leftovers are just the unpaired items, the total is what those pairs and leftovers cost, and no pairing costs less. It accepts every such answer whose prices are as described above, and never panics on any answer.
 - **The extra costs.** Each one that `of_pair`, `of_left` or `all` returns is exact: some pairing with that pair costs that much more than the best, and none with it costs less. It's none just when the pair isn't allowed. `ExtraCosts` refuses just the answers that `check` does.
-- **The problem.** `Problem(…)` keeps just the items, terms, requirements and forbidden pairs that it's given. It refuses nothing but a missing attribute or item, a penalty beyond ±10¹⁷, or costs that it finds too large. In a problem that's accepted, no pair's cost is beyond ±10¹⁷. `cost` and `allows` agree with their definitions, and don't panic for items that exist.
+- **The problem.** `Problem(…)` keeps just the items, terms, requirements and forbidden pairs that it's given. It never panics, and refuses nothing but a missing attribute or item, a penalty beyond ±10¹⁷, or terms that are beyond that limit: a measure by itself, or their sum with each at its largest. In a problem that's accepted, no pair's cost is beyond ±10¹⁷. `cost` and `allows` agree with their definitions, and don't panic for items that exist.
 - **No call runs forever.** Each one returns, fails or panics. That sets no limit on its time.
 
-**Checked on every call.** The solver's search isn't proved. `solve` runs the checker on its answer, and would panic rather than return one that it rejects. It's proved that whatever `solve` returns has all of the properties above. The Hungarian method also checks that it settles each item once, and that each chain of swaps ends, which is part of why it can't run forever.
+**Checked on every call.** The solver's search isn't proved. `solve` runs the checker on its answer, and would panic rather than return one that it rejects. It's proved that whatever `solve` returns has all of the properties above. The Hungarian method also checks that it settles each item once, and that each chain of swaps ends, which is part of why it can't run forever. For lists that match closely, the search for extra costs isn't proved either. A proved pass checks its distances, and it would panic rather than return a wrong one.
 
 **Only tested.**
 - That `solve` and the extra costs don't panic. The proofs only say that what they return is right. Totals are compared with an exhaustive search and a textbook solver, and extra costs with solving again and with a plain search over every pair. One test has a list of 40,000 items, test/large.sh solves problems of 3,001 a side, and test/rounds.sh compares the six rounds with their known answers.
 - That a program which adds the package can be proved and released. test/readme.sh releases the example above, and test/every_call.sh releases one that makes every call, with small and large amounts, and compares its extra costs with solving again. slow/programs.sh releases five that each make a few calls.
 - That the solver's scans don't overflow, which could cause a panic or a slow run but never a wrong result. Tests go right up to the limit of 32-bit arithmetic, and expect just what 64 bits give.
 - That a problem always gets the same answer. test/cores.sh compares runs on different numbers of cores, and AVX-512 with AVX2 where the machine has both.
-- Just where `Problem(…)` starts to find costs too large, and which fault a refusal names.
+- That the extra costs take no more memory than the table may. They estimate the graph's size from a sample of the pairs, and test/memory.sh measures 37 problems of 4,000 a side.
+- Which fault or flaw a refusal names, and that `Problem(…)` refuses terms whose sum at their largest is beyond the limit even if no one pair's cost is.
 - That `solve` lists its pairs in order, and makes none that saves nothing.

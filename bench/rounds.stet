@@ -1,4 +1,4 @@
-// Six rounds of dispatch and staffing, as TICKET.md describes them.
+// Six rounds of dispatch and staffing.
 
 import pairing { Item, Pair, Problem, Requirement, Term }
 import random
