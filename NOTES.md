@@ -1,29 +1,35 @@
 # Notes
 
 ## Open questions
-- Does `solve` have to be fast when penalties differ from item to item by far more than costs do, as when they rank the items by priority? It's exact there, but takes 7 to 36 s at 10,000 a side, since its auction takes a round for every factor of 6 in their spread. The spec sets no time, so it's left. The alternative is to tune for such problems.
-- Should a program that says `must not panic` be able to use the package? It can't be released today, even if it only calls `check`. The alternative is for `solve` and the extra costs to fail where they now panic, and to prove all of their guards.
+None.
 
 ## Rules that must always hold
 1. No item is used twice, and every item is either in a pair or listed as a leftover.
-2. A forbidden pair never appears, however much it would save.
+2. A forbidden pair never appears, however much it would save. No entry or quote brings in a pair that's forbidden, breaks a requirement, has a blank, or lacks a quote that it needs.
 3. The total is what the pairs and leftovers really cost, and no other pairing costs less. It equals a plain solver's exactly.
 4. The checker accepts the prices that come with an answer, and no prices can make it accept an answer that isn't the cheapest.
 5. The extra cost of forcing a pair is exactly what solving again with that pair fixed would add, in a released program too. It's never just the lower bound that the prices give.
 6. Large numbers never give a wrong answer. A problem is either refused at the start or solved exactly.
 7. No call runs forever.
-8. The extra costs take no more memory than the cost table may, apart from a little for each item, and from `all`, whose result has every pair.
-9. A program that uses the package as README.md describes can be proved and released, with no change to the package and no proof of its own.
+8. The extra costs take no more memory than the cost table may, apart from a little for each item, from one copy of the caller's tables and quotes, and from `all`, whose result has every pair.
+9. A program that uses the package as README.md describes, tables and quotes included, can be proved and released, with no change to the package and no proof of its own.
+10. A pair's cost is exactly its terms, its weighted entries and its quote. Totals, the checker and extra costs are as exact and as sure with those as without.
 
 ## Other rules
-- A pair's cost is a sum of terms. Each term is a weight times a measure (such as the distance) of one attribute from each item.
+- Each term is a weight times a measure (such as the distance) of one attribute from each item.
+- A blank rules a pair out even if its table's weight is 0. The cost of a pair that isn't allowed counts a blank as 0, and still has its terms, its other entries and its quote.
+- An item has to have the attribute that a table names, and a table's rows have to be of one length, even if a list is empty. Only the rows and columns that items pick are let off then.
+- A full table for 5,000 a side, or 20,000 a side with ten quotes each and quoted pairs only, is solved in a few seconds and under 1 GB.
+- `solve` may be slow when penalties differ from item to item by far more than costs do.
+- A program that says `must not panic` can't use the package.
 - A scan may skip what can't matter. `solve` builds the full cost table with vector loops and scans its rows, but a scan skips such blocks, and its result is reused until it runs out. Blocks with no allowed pair take no room. The extra costs don't use a table.
 - Every item has a penalty, so every problem has an answer. No item can be required to have a partner, but a large penalty comes to the same thing.
 - `solve` never makes a pair that costs exactly its two penalties. It leaves both items over, for the same total.
-- When several pairings tie, the same problem always gets the same one, on any number of cores, but which one isn't promised. Nor is which of the many valid sets of prices comes with it, and prices may be negative.
+- When several pairings tie, the same problem always gets the same one, on any number of cores and in whatever order its quotes are listed, but which one isn't promised. Nor is which of the many valid sets of prices comes with it, and prices may be negative.
 - An auction that takes more than 10,000 turns for each item is dropped, and the Hungarian method starts from nothing. That's slower, but the total is the same.
 - Pairs are listed in the order of their left items, and leftovers in rising order. The checker takes pairs in any order, but wants leftovers in that one.
 - The total is an i128, since many large penalties may not fit in an Int.
 - The limit on costs counts pairs that are forbidden too. Each measure has to be within it as well, even if its weight is 0.
+- It also counts entries that no item picks, even if a list is empty, and quotes on pairs that are ruled out. An entry or a quote that's beyond the limit by itself is refused as `:costs_too_large`, whatever the weight.
 - `:within(n)` with a negative n allows no pair.
 - Asking for the cost or the extra cost of an item that doesn't exist is the caller's mistake, and panics.
