@@ -6,7 +6,7 @@ import ../model/blocks { block_size, greatest_of, least_of }
 import ../model/lane { Lane }
 import ./grid { Grid }
 import ./prices { Prices }
-import ./table { Table }
+import ./table { CostTable }
 
 const capacity = 32
 
@@ -16,7 +16,7 @@ const usual_size = 25
 const leeway = 3
 
 // Where a row's costs come from.
-pub type Costs<N: Lane> = stored(Table<N>) | computed(Grid<N>)
+pub type Costs<N: Lane> = stored(CostTable<N>) | computed(Grid<N>)
 
 // The blocks where the row could have a net that's below the limit.
 inline fn Costs.blocks_below(self, row: Size, prices: Prices<N>, limit: N) -> List<Size> {

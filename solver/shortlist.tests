@@ -9,7 +9,7 @@ test "a scan lists the least nets, and bounds the rest" (seed: u64, scale: Scale
   problem = random_problem(seed, scale, 2, count)
   grid = Grid<Int>.new(problem, Lineup(problem, :left), Lineup(problem, :right))
   source: Costs<Int> = if each(true, false) {
-    :stored(Table<Int>.new(grid))
+    :stored(CostTable<Int>.new(grid))
   } else {
     :computed(grid)
   }

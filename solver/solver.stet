@@ -8,7 +8,7 @@ import ./grid { Grid }
 import ./hungarian
 import ./lineup { Lineup }
 import ./party { Party }
-import ./table { Table }
+import ./table { CostTable }
 
 // With no more items than this in the shorter list, chains of swaps are too short for an auction to
 // save time.
@@ -37,7 +37,7 @@ fn solve_in<N: Lane>(problem: Problem, has_auction: Bool, most_turns: Size) -> A
 
   // The columns seldom look for rows, so a second table wouldn't pay for itself.
   (grid, by_column) = Grid<N>.both(problem, down, across)
-  by_row = Table<N>.new(grid)
+  by_row = CostTable<N>.new(grid)
   var rows = Party<N>.new(:stored(by_row), down.map(problem, item => N.from_int(item.penalty)))
   var columns =
     Party<N>.new(:computed(by_column), across.map(problem, item => N.from_int(item.penalty)))

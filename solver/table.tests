@@ -7,7 +7,7 @@ type Count = Int where 0 <= it <= 40
 
 fn expect_the_grids_costs<N: Lane>(problem: Problem) {
   grid = Grid<N>.new(problem, Lineup(problem, :left), Lineup(problem, :right))
-  stored = Table<N>.new(grid)
+  stored = CostTable<N>.new(grid)
   for row in 0..grid.height {
     expect stored.floors(row).size == grid.block_count()
     for block, floor in stored.floors(row) {
