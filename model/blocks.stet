@@ -55,6 +55,29 @@ inline fn add<N: Lane>(edit costs: [N; block_size], weight: N, measure: fn(Size)
   }
 }
 
+// Adds an amount to each cost. A pair that's barred in either stays so.
+pub inline fn add_amounts<N: Lane>(edit costs: [N; block_size], amounts: [N; block_size]) {
+  claim every k in 0..block_size {
+    costs[k]
+      == if (old costs)[k] == N.barred or amounts[k] == N.barred {
+        N.barred
+      } else {
+        (old costs)[k].plus(amounts[k])
+      }
+  }
+
+  for k in 0..block_size {
+    sum = costs[k].plus(amounts[k])
+    costs[k] = if (costs[k] == N.barred) | (amounts[k] == N.barred) { N.barred } else { sum }
+  }
+}
+
+// What a table adds to a pair's cost, or N.barred for a blank. Problem.new has bounded the product,
+// though the weight or the entry may be too large for a lane.
+pub inline fn weighted<N: Lane>(weight: Int, entry: Int?) -> N {
+  if entry is some(amount) { N.from_int(weight * amount) } else { N.barred }
+}
+
 // Bars each pair that breaks a requirement.
 pub inline fn enforce<N: Lane>(
   edit costs: [N; block_size],

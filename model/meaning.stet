@@ -2,6 +2,7 @@
 // the code that they judge.
 
 import ./problem { Item, Measure, Pair, Problem, Relation, Requirement, Side, Term, max_amount }
+import ./tables { Table }
 
 // No item is used twice, and every pair is allowed.
 pub spec fn is_pairing(problem: Problem, pairs: [Pair]) -> Bool {
@@ -54,7 +55,17 @@ pub spec fn item_of(pair: Pair, side: Side) -> Int {
 }
 
 pub spec fn is_allowed(problem: Problem, pair: Pair) -> Bool {
-  not problem.forbidden.has(pair) and meets_requirements(problem, problem.requirements, pair)
+  not problem.forbidden.has(pair) and is_eligible(problem, pair)
+}
+
+// Nothing rules the pair out, unless it's the list of forbidden pairs.
+pub spec fn is_eligible(problem: Problem, pair: Pair) -> Bool {
+  meets_requirements(problem, problem.requirements, pair)
+    and has_entries(problem, problem.tables, pair)
+}
+
+pub spec fn has_entries(problem: Problem, tables: [Table], pair: Pair) -> Bool {
+  every table in tables { entry_of(problem, table, pair) is not none }
 }
 
 pub spec fn meets_requirements(problem: Problem, rules: [Requirement], pair: Pair) -> Bool {
@@ -68,7 +79,22 @@ pub spec fn meets_requirements(problem: Problem, rules: [Requirement], pair: Pai
 }
 
 pub spec fn cost_of(problem: Problem, pair: Pair) -> Int {
+  terms_cost_of(problem, pair) + tables_cost_of(problem, problem.tables, pair)
+}
+
+pub spec fn terms_cost_of(problem: Problem, pair: Pair) -> Int {
   problem.terms.sum(term => charge_of(problem.left, problem.right, term, pair))
+}
+
+pub spec fn tables_cost_of(problem: Problem, tables: [Table], pair: Pair) -> Int {
+  tables.sum(table => table.weight * (entry_of(problem, table, pair) else 0))
+}
+
+// The left item picks the row, and the right item picks the column.
+pub spec fn entry_of(problem: Problem, table: Table, pair: Pair) -> Int? {
+  row = table.rows.get(attribute_of(problem.left, pair.left, table.left)) else return none
+  entry = row.get(attribute_of(problem.right, pair.right, table.right)) else return none
+  entry
 }
 
 // What one term adds to a pair's cost.
@@ -93,18 +119,19 @@ pub spec fn are_measurable(lefts: [Item], rights: [Item], terms: [Term]) -> Bool
 }
 
 // Each term has a ceiling that its measure never passes. Those are within the limit, and so is
-// their sum by the terms' weights.
+// their sum by the terms' weights, plus `others`.
 pub spec fn are_low_ceilings(
   lefts: [Item],
   rights: [Item],
   terms: [Term],
   ceilings: [Int],
+  others: Int,
 ) -> Bool {
   ceilings.size == terms.size
     and (every at, term in terms {
       0 <= ceilings[at] <= max_amount and is_ceiling(lefts, rights, term, ceilings[at])
     })
-    and weighted_sum(terms, ceilings, terms.size) <= max_amount
+    and weighted_sum(terms, ceilings, terms.size) + others <= max_amount
 }
 
 pub spec fn is_ceiling(lefts: [Item], rights: [Item], term: Term, ceiling: Int) -> Bool {
@@ -124,6 +151,31 @@ pub spec fn is_ceiling(lefts: [Item], rights: [Item], term: Term, ceiling: Int) 
 // Of the first `count` terms.
 pub spec fn weighted_sum(terms: [Term], ceilings: [Int], count: Int) -> Int {
   range_list(0, count).sum(at => size_of(terms.get(at)?.weight else 0) * (ceilings.get(at) else 0))
+}
+
+// Adds up each table at its largest, whether or not that entry is picked.
+pub spec fn tables_bound_of(tables: [Table]) -> Int {
+  tables.sum(table => size_of(table.weight) * largest_entry_of(table))
+}
+
+// No entry is over the limit, whatever its weight.
+pub spec fn are_entries_small(tables: [Table]) -> Bool {
+  every table in tables { largest_entry_of(table) <= max_amount }
+}
+
+pub spec fn largest_entry_of(table: Table) -> Int {
+  table.rows.map(row => row.map(entry => size_of(entry else 0)).max() else 0).max() else 0
+}
+
+// The rows are of one length, each item has the table's attribute, and each pair picks an entry.
+pub spec fn is_table_for(lefts: [Item], rights: [Item], table: Table) -> Bool {
+  (every row in table.rows { row.size == table.rows[0].size })
+    and (every item in lefts { table.left < item.attributes.size })
+    and (every item in rights { table.right < item.attributes.size })
+    and if lefts.size > 0 and rights.size > 0 {
+      (every item in lefts { 0 <= item.attributes[table.left] < table.rows.size })
+        and every item in rights { 0 <= item.attributes[table.right] < table.rows[0].size }
+    }
 }
 
 // Each item has every attribute that's asked of it, and a penalty that's within the limit.

@@ -1,6 +1,7 @@
 // What a caller asks for: two lists of items, what a pair costs, and which pairs are allowed.
 
-import ./meaning { charge_of, size_of }
+import ./meaning { charge_of, size_of, tables_bound_of, tables_cost_of }
+import ./tables { Table, check_tables, tables_bound }
 
 // The largest size of a penalty or of a pair's cost. It leaves the solver room to add up several
 // of them in 64 bits.
@@ -63,6 +64,8 @@ pub type InvalidProblem =
   | penalty_too_large(side: Side, item: Size)
   | costs_too_large
   | no_such_pair(Pair)
+  | uneven_row(table: Size, row: Size)
+  | outside_table(table: Size, side: Side, item: Size)
 
 InvalidProblem is Shown {
   fn text(self) -> Text {
@@ -71,6 +74,9 @@ InvalidProblem is Shown {
       :penalty_too_large(side, item) => "the penalty of {side} item {item} is beyond ±{max_amount}"
       :costs_too_large => "these weights and attributes could give a cost beyond ±{max_amount}"
       :no_such_pair(pair) => "the forbidden pair ({pair.left}, {pair.right}) names a missing item"
+      :uneven_row(table, row) => "rows 0 and {row} of table {table} differ in length"
+      :outside_table(table, :left, item) => "left item {item} picks no row of table {table}"
+      :outside_table(table, :right, item) => "right item {item} picks no column of table {table}"
     }
   }
 }
@@ -82,12 +88,16 @@ pub type Problem {
   pub readonly terms: List<Term>,
   pub readonly requirements: List<Requirement>,
   pub readonly forbidden: Set<Pair>,
-  // No pair's cost is further from 0 than this, and nor is any sum of its terms.
+  pub readonly tables: List<Table>,
+  // No pair's cost is further from 0 than this, and nor is any sum of its parts.
   pub readonly cost_bound: Int,
   // No pair saves more than this, compared with leaving both of its items unpaired.
   pub readonly saving_bound: Int,
 }
-  claim 0 <= @cost_bound <= max_amount and meaning.are_bounded(@left, @right, @terms, @cost_bound)
+  claim 0 <= tables_bound_of(@tables) <= @cost_bound <= max_amount
+  claim meaning.are_bounded(@left, @right, @terms, @cost_bound - tables_bound_of(@tables))
+  claim meaning.are_entries_small(@tables)
+  claim every table in @tables { meaning.is_table_for(@left, @right, table) }
   claim meaning.are_measurable(@left, @right, @terms)
   claim meaning.is_well_formed(@left, @right, @terms, @requirements)
   claim every pair in @forbidden { pair.left < @left.size and pair.right < @right.size }
@@ -98,6 +108,7 @@ pub fn Problem.new(
   take terms: List<Term>,
   take requirements: List<Requirement> = [],
   forbidden: [Pair] = [],
+  take tables: List<Table> = [],
 ) -> Problem fails InvalidProblem {
   // It keeps just what it's given.
   claim if succeeds {
@@ -105,20 +116,24 @@ pub fn Problem.new(
       and result.right == old right
       and result.terms == old terms
       and result.requirements == old requirements
+      and identical(result.tables, old tables)
       and every pair: Pair { result.forbidden.has(pair) == forbidden.has(pair) }
   }
 
   // If nothing is missing and the penalties are within the limit, only its costs can be refused.
   claim if meaning.is_well_formed(old left, old right, old terms, old requirements)
+      and (every table in old tables { meaning.is_table_for(old left, old right, table) })
       and (every pair in forbidden {
         pair.left < (old left).size and pair.right < (old right).size
       }) {
     succeeds or fails :costs_too_large
   }
 
-  // And they're only refused if the terms at their largest really are over the limit.
+  // And they're only refused if their parts at their largest really are over the limit.
   claim every ceilings: List<Int> {
-    if meaning.are_low_ceilings(old left, old right, old terms, ceilings) {
+    others = tables_bound_of(old tables)
+    if meaning.are_entries_small(old tables)
+        and meaning.are_low_ceilings(old left, old right, old terms, ceilings, others) {
       never (fails :costs_too_large)
     }
   }
@@ -127,7 +142,9 @@ pub fn Problem.new(
 
   check_items(left, :left, terms.map(term => term.left) + requirements.map(rule => rule.left))
   check_items(right, :right, terms.map(term => term.right) + requirements.map(rule => rule.right))
-  largest_cost = cost_bound(left, right, terms) else fail :costs_too_large
+  check_tables(left, right, tables)
+  others = tables_bound(tables) else fail :costs_too_large
+  largest_cost = cost_bound(left, right, terms, others) else fail :costs_too_large
   for pair in forbidden {
     if pair.left >= left.size or pair.right >= right.size { fail :no_such_pair(pair) }
   }
@@ -139,6 +156,7 @@ pub fn Problem.new(
     terms,
     requirements,
     forbidden: Set.of(forbidden),
+    tables,
     cost_bound: largest_cost,
     saving_bound,
   }
@@ -148,7 +166,7 @@ pub fn Problem.items(self, side: Side) -> [Item] {
   if side is :left { @left } else { @right }
 }
 
-// What the terms add up to for this pair, whether or not it's allowed.
+// What this pair's terms and entries add up to, whether or not it's allowed. A blank counts as 0.
 pub fn Problem.cost(self, pair: Pair) -> Int {
   require pair.left < @left.size, pair.right < @right.size
   claim never panics
@@ -162,6 +180,12 @@ pub fn Problem.cost(self, pair: Pair) -> Int {
 
     proof sums_are_bounded(self, pair, at)
     cost += term.weight * term.measure.of(left[term.left], right[term.right])
+  }
+
+  for at, table in @tables {
+    invariant cost == meaning.terms_cost_of(self, pair) + tables_cost_of(self, @tables[..at], pair)
+
+    cost += table.weight * (table.rows[left[table.left]][right[table.right]] else 0)
   }
 
   cost
@@ -186,7 +210,7 @@ pub proof fn sums_are_bounded(problem: Problem, pair: Pair, at: Int) {
   ) <= problem.cost_bound
 }
 
-// Says whether this pair meets every requirement, and isn't listed as forbidden.
+// Says whether this pair meets every requirement, has no blank, and isn't listed as forbidden.
 pub fn Problem.allows(self, pair: Pair) -> Bool {
   require pair.left < @left.size, pair.right < @right.size
   claim never panics
@@ -195,6 +219,7 @@ pub fn Problem.allows(self, pair: Pair) -> Bool {
   left = @left[pair.left].attributes
   right = @right[pair.right].attributes
   @requirements.all(rule => rule.relation.holds(left[rule.left], right[rule.right]))
+    and @tables.all(table => table.rows[left[table.left]][right[table.right]] is not none)
     and not @forbidden.has(pair)
 }
 
@@ -325,47 +350,49 @@ fn largest_measure(left: [Item], right: [Item], term: Term) -> Int? {
   if largest > max_amount { none } else { Int(largest) }
 }
 
-// Adds up each term at its largest, or returns none if that or a measure is over `max_amount`.
-fn cost_bound(left: [Item], right: [Item], terms: [Term]) -> Int? {
-  proved require meaning.is_well_formed(left, right, terms, [])
+// Adds each term at its largest to `others`, or returns none if that or a measure is over
+// `max_amount`.
+fn cost_bound(left: [Item], right: [Item], terms: [Term], others: Int) -> Int? {
+  proved require meaning.is_well_formed(left, right, terms, []), 0 <= others <= max_amount
   claim never panics
   claim if result is some(bound) {
-    0 <= bound <= max_amount
-      and meaning.are_bounded(left, right, terms, bound)
+    others <= bound <= max_amount
+      and meaning.are_bounded(left, right, terms, bound - others)
       and meaning.are_measurable(left, right, terms)
   }
 
   claim every ceilings: List<Int> {
-    if meaning.are_low_ceilings(left, right, terms, ceilings) { result is not none }
+    if meaning.are_low_ceilings(left, right, terms, ceilings, others) { result is not none }
   }
 
   var total: i128 = 0
   for at, term in terms {
-    invariant 0 <= total <= max_amount and meaning.are_bounded(left, right, terms[..at], total)
+    invariant 0 <= total <= max_amount - others
+    invariant meaning.are_bounded(left, right, terms[..at], total)
     invariant meaning.are_measurable(left, right, terms[..at])
     invariant every ceilings: List<Int> {
-      if meaning.are_low_ceilings(left, right, terms, ceilings) {
+      if meaning.are_low_ceilings(left, right, terms, ceilings, others) {
         total <= meaning.weighted_sum(terms, ceilings, at)
       }
     }
 
     largest = try largest_measure(left, right, term)
     prove every ceilings: List<Int> {
-      if meaning.are_low_ceilings(left, right, terms, ceilings) {
+      if meaning.are_low_ceilings(left, right, terms, ceilings, others) {
         largest <= ceilings[at]
           and total + size_of(term.weight) * largest
             <= meaning.weighted_sum(terms, ceilings, at + 1)
-            <= max_amount
+            <= max_amount - others
       }
     } by {
       adds_a_term(terms, ceilings, at, largest)
     }
 
     total += i128(term.weight).abs() * largest
-    if total > max_amount { return none }
+    if total > max_amount - others { return none }
   }
 
-  Int(total)
+  Int(total) + others
 }
 
 // A term that's within its ceiling keeps the running total within the ceilings' whole sum.

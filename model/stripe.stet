@@ -1,17 +1,21 @@
 // One block of the right list, laid out so that vector loops can work out a left item's costs with
 // all of it. Unlike the solver's grid, it's proved exact.
 
-import ./blocks { block_of, block_size, charge, enforce }
+import ./blocks { add_amounts, block_of, block_size, charge, enforce, weighted }
 import ./lane { Lane, column_fits, fits_lanes }
-import ./meaning { attribute_of, charge_of, cost_of, meets_requirements, size_of }
+import ./meaning {
+  attribute_of, charge_of, cost_of, entry_of, has_entries, is_eligible, meets_requirements, size_of,
+  tables_cost_of, terms_cost_of,
+}
 import ./problem { Item, Pair, Problem, sums_are_bounded }
 
-// The right items in `from..to`, with their attributes for each term and each requirement.
+// The right items in `from..to`, with their attributes for each term, requirement and table.
 pub type Stripe<N: Lane> {
   pub readonly from: Size,
   pub readonly to: Size,
   measured: List<[N; block_size]>,
   compared: List<[N; block_size]>,
+  picks: List<[Int; block_size]>,
 }
 
 pub spec fn Stripe.is_of(self, problem: Problem) -> Bool {
@@ -19,6 +23,10 @@ pub spec fn Stripe.is_of(self, problem: Problem) -> Bool {
     and @from < @to == min(@from + block_size, problem.right.size)
     and @measured.size == problem.terms.size
     and @compared.size == problem.requirements.size
+    and @picks.size == problem.tables.size
+    and (every at, table in problem.tables {
+      holds_attributes(@picks[at], problem.right, @from, @to, table.right)
+    })
     and (every at, term in problem.terms {
       holds_attributes(@measured[at], problem.right, @from, @to, term.right)
     })
@@ -40,6 +48,7 @@ pub fn Stripe.new(problem: Problem, from: Size) -> Stripe<N> {
     compared: problem.requirements.map(
       rule => attributes_of<N>(problem.right, from, to, rule.right)
     ),
+    picks: problem.tables.map(table => attributes_of<Int>(problem.right, from, to, table.right)),
   }
 }
 
@@ -63,7 +72,7 @@ fn attributes_of<N: Lane>(items: [Item], from: Size, to: Size, attribute: Size) 
   block_of(items[from..to].map(item => N.from_int(item.attributes[attribute])))
 }
 
-// What the left item costs with each of these items, or N.barred if they break a requirement. It
+// What the left item costs with each of these items, or N.barred if they aren't eligible. It
 // doesn't look at the list of forbidden pairs.
 pub inline fn Stripe.costs(self, problem: Problem, left: Size) -> [N; block_size] {
   proved require @is_of(problem), left < problem.left.size
@@ -71,11 +80,7 @@ pub inline fn Stripe.costs(self, problem: Problem, left: Size) -> [N; block_size
   claim every k in 0..@to - @from {
     pair = Pair { left, right: @from + k }
     result[k].int()
-      == if meets_requirements(problem, problem.requirements, pair) {
-        cost_of(problem, pair)
-      } else {
-        N.barred.int()
-      }
+      == if is_eligible(problem, pair) { cost_of(problem, pair) } else { N.barred.int() }
   }
 
   attributes = problem.left[left].attributes
@@ -104,7 +109,7 @@ pub inline fn Stripe.costs(self, problem: Problem, left: Size) -> [N; block_size
       pair = Pair { left, right: @from + k }
       costs[k].int()
         == if meets_requirements(problem, problem.requirements[..at], pair) {
-          cost_of(problem, pair)
+          terms_cost_of(problem, pair)
         } else {
           N.barred.int()
         }
@@ -113,5 +118,38 @@ pub inline fn Stripe.costs(self, problem: Problem, left: Size) -> [N; block_size
     enforce(edit costs, N.from_int(attributes[rule.left]), rule.relation, @compared[at])
   }
 
+  for at in 0..problem.tables.size {
+    invariant every k in 0..@to - @from {
+      pair = Pair { left, right: @from + k }
+      costs[k].int()
+        == if meets_requirements(problem, problem.requirements, pair)
+            and has_entries(problem, problem.tables[..at], pair) {
+              terms_cost_of(problem, pair) + tables_cost_of(problem, problem.tables[..at], pair)
+            } else {
+              N.barred.int()
+            }
+    }
+
+    add_amounts(edit costs, @entries(problem, at, left))
+  }
+
   costs
+}
+
+// What one table adds to the left item's cost with each of these items.
+fn Stripe.entries(self, problem: Problem, at: Size, left: Size) -> [N; block_size] {
+  proved require @is_of(problem), at < problem.tables.size, left < problem.left.size
+  claim never panics
+  claim every k in 0..@to - @from {
+    entry = entry_of(problem, problem.tables[at], Pair { left, right: @from + k })
+    result[k].int()
+      == if entry is some(amount) { problem.tables[at].weight * amount } else { N.barred.int() }
+  }
+
+  table = problem.tables[at]
+  row = table.rows[problem.left[left].attributes[table.left]]
+  picks = @picks[at]
+  var amounts = [N.barred; block_size]
+  for k in 0..@to - @from { amounts[k] = weighted<N>(table.weight, row[picks[k]]) }
+  amounts
 }

@@ -2,9 +2,12 @@
 // one side's items and the columns are the other's, each by its place in a lineup.
 
 import parallel
-import ../model/blocks { block_size, blocks_of, charge, enforce, greatest_of, keep, least_of }
+import ../model/blocks {
+  add_amounts, block_size, blocks_of, charge, enforce, greatest_of, keep, least_of, weighted,
+}
 import ../model/lane { Lane }
 import ../model/problem { Item, Measure, Problem, Relation }
+import ../model/tables { Table }
 import ./lineup { Lineup }
 
 pub type Grid<N: Lane> {
@@ -12,6 +15,7 @@ pub type Grid<N: Lane> {
   pub readonly width: Size,
   terms: List<RowTerm<N>>,
   requirements: List<RowRequirement<N>>,
+  tables: List<RowTable<N>>,
   // The columns that each row is forbidden, in rising order.
   forbidden: List<List<Size>>,
 }
@@ -19,6 +23,16 @@ pub type Grid<N: Lane> {
 // A term or a requirement as a row sees it, with the row's own attribute first.
 data RowTerm<N: Lane> { measure: Measure, weight: N, values: Values<N> }
 data RowRequirement<N: Lane> { relation: Relation, values: Values<N> }
+
+// A table, with what each row and each column of the grid picks in it. It adds at least `floor` to
+// any cost.
+data RowTable<N: Lane> {
+  table: Table,
+  is_mirrored: Bool,
+  own: List<Int>,
+  others: List<[Int; block_size]>,
+  floor: N,
+}
 
 // One attribute of every row, and one of every column. `lows` and `highs` have the least and the
 // greatest value in each block of columns, and are in blocks themselves.
@@ -42,13 +56,28 @@ pub fn Grid.new(problem: Problem, rows: Lineup, columns: Lineup) -> Grid<N> {
     values: Values<N>.new(problem, rows, rule.on(rows.side), columns, rule.on(columns.side)),
   })
 
+  tables = problem.tables.map(table => RowTable {
+    table,
+    is_mirrored,
+    own: rows.map(problem, item => item.attributes[table.on(rows.side)]),
+    others: blocks_of(columns.map(problem, item => item.attributes[table.on(columns.side)])),
+    floor: least_weighted<N>(table),
+  })
+
   var forbidden = List.filled(rows.items.size, List<Size>())
   for pair in problem.forbidden {
     forbidden[rows.places[pair.on(rows.side)]].push(columns.places[pair.on(columns.side)])
   }
 
   for edit listed in forbidden { listed.sort() }
-  Grid { height: rows.items.size, width: columns.items.size, terms, requirements, forbidden }
+  Grid {
+    height: rows.items.size,
+    width: columns.items.size,
+    terms,
+    requirements,
+    tables,
+    forbidden,
+  }
 }
 
 // The grid, and then its mirror image.
@@ -73,6 +102,16 @@ fn Values.new(
     highs: blocks_of(others.map(block => greatest_of(block))),
     others,
   }
+}
+
+// It's N.barred if the table is all blanks.
+fn least_weighted<N: Lane>(table: Table) -> N {
+  var least = N.barred
+  for row in table.rows {
+    for entry in row { least = min(least, weighted<N>(table.weight, entry)) }
+  }
+
+  least
 }
 
 fn mirrored_measure(measure: Measure) -> Measure {
@@ -107,6 +146,8 @@ pub inline fn Grid.costs(self, row: Size, block: Size) -> [N; block_size] {
     enforce(edit costs, rule.values.own[row], rule.relation, rule.values.others[block])
   }
 
+  for table in @tables { add_amounts(edit costs, table.amounts(row, block)) }
+
   start = block * block_size
   forbidden = @forbidden[row]
   for column in forbidden[forbidden.partition_point(column => column < start)..] {
@@ -121,6 +162,21 @@ pub inline fn Grid.costs(self, row: Size, block: Size) -> [N; block_size] {
   }
 
   costs
+}
+
+fn RowTable.amounts(self, row: Size, block: Size) -> [N; block_size] {
+  (own, others, weight) = (@own[row], @others[block], @table.weight)
+  var amounts = [N.barred; block_size]
+  if @is_mirrored {
+    for k in 0..block_size {
+      amounts[k] = weighted<N>(weight, @table.rows[others[k]][own])
+    }
+  } else {
+    entries = @table.rows[own]
+    for k in 0..block_size { amounts[k] = weighted<N>(weight, entries[others[k]]) }
+  }
+
+  amounts
 }
 
 // A floor under the row's costs in each block, from the least and greatest attributes there. It's
@@ -152,6 +208,7 @@ pub simd fn Grid.floors(self, row: Size) -> List<N> {
       }
     }
 
+    for table in @tables { add_amounts(edit floors, [table.floor; block_size]) }
     all.extend(floors)
   }
 

@@ -1,5 +1,5 @@
 import ../model/problem { Pair, Requirement, Side, Term }
-import ../tests/samples { Scale, random_problem }
+import ../tests/samples { Scale, random_problem, with_tables }
 import ../model/lane { is_narrow }
 
 type Count = Int where 0 <= it <= 40
@@ -44,6 +44,14 @@ test "the grid has each pair's cost" (seed: u64, scale: Scale, lefts: Count, rig
 
 test "a grid of several blocks has each pair's cost" {
   expect_plain_costs(random_problem(7, :small, 256, 300))
+}
+
+test "the grid has each pair's entries" (seed: u64, scale: Scale, lefts: Count, rights: Count) {
+  expect_plain_costs(with_tables(random_problem(seed, scale, lefts, rights), seed, scale))
+}
+
+test "a grid of several blocks has each pair's entries" {
+  expect_plain_costs(with_tables(random_problem(7, :small, 256, 300), u64(each(0..3)), :small))
 }
 
 const narrow_extremes = [-(1 << 31), 1 - (1 << 31), -1, 0, (1 << 31) - 2, (1 << 31) - 1]

@@ -7,7 +7,7 @@ import ../model/blocks { block_size }
 import ../model/duality { price_of }
 import ../model/heights { Edge, Heights, heights_of }
 import ../model/lane { Lane }
-import ../model/meaning { cost_of, is_allowed, meets_requirements }
+import ../model/meaning { cost_of, is_allowed, is_eligible }
 import ../model/problem { Pair }
 import ../model/stripe { Stripe }
 import ../model/swaps { Swaps }
@@ -190,7 +190,7 @@ inline fn add_if_shortcut(
   proved require pair.left < swaps.nodes.size,
     pair.right < swaps.leftovers(),
     cost == cost_of(swaps.problem, pair)
-  proved require meets_requirements(swaps.problem, swaps.problem.requirements, pair)
+  proved require is_eligible(swaps.problem, pair)
   claim every other: Pair {
     if other == pair or is_covered(swaps, landmarks, old edges, other) {
       is_covered(swaps, landmarks, edges, other)

@@ -4,7 +4,7 @@ import parallel
 import ../model/blocks { block_size }
 import ../model/heights { Length, heights_of }
 import ../model/lane { Lane, fits_lanes }
-import ../model/meaning { is_allowed, meets_requirements }
+import ../model/meaning { is_allowed, is_eligible }
 import ../model/problem { Pair, Problem }
 import ../model/stripe { Stripe }
 import ../model/swaps { Swaps }
@@ -111,7 +111,7 @@ pub simd fn Slacks.plus(self, left: Size, distances: [Length]) -> List<Int?> {
 
 // The same for one pair, as if none were listed as forbidden.
 spec fn Slacks.is_sum(self, pair: Pair, distances: [Length], sum: Int?) -> Bool {
-  (sum is not none) == meets_requirements(@swaps.problem, @swaps.problem.requirements, pair)
+  (sum is not none) == is_eligible(@swaps.problem, pair)
     and if sum is some(found) {
       found == @swaps.slack(pair) + heights_of(distances).at(pair.right)
     }

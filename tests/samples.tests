@@ -4,6 +4,7 @@ import random
 import ../model/checker { Answer, check }
 import ../model/lane { is_narrow }
 import ../model/problem { Item, Measure, Pair, Problem, Relation, Requirement, Term, max_amount }
+import ../model/tables { Table }
 
 // The size of a problem's numbers. Small ones make many ties. The last two go right up to what the
 // solver's 32-bit and 64-bit lanes can hold.
@@ -139,6 +140,45 @@ fn extreme_items(edit rng: random.Rng, count: Size, spread: Int, limit: Int) -> 
       kinds
     )],
   })
+}
+
+// Adds one or two tables of any shape, and the attributes that pick from them.
+pub fn with_tables(problem: Problem, seed: u64, scale: Scale) -> Problem {
+  var rng = random.new(~seed), left = copy problem.left, right = copy problem.right
+  var tables = List<Table>()
+  for at in 0..1 + rng.below(2) {
+    (height, width) = (1 + rng.below(left.size + 2), 1 + rng.below(right.size + 2))
+    for edit item in left { item.attributes.push(rng.below(height)) }
+    for edit item in right { item.attributes.extend([-1, rng.below(width)]) }
+    blanks_in_ten = [0, 1, 6][rng.below(3)]
+    rows = List.filled_by(height, _ => List<Int?>.filled_by(width, _ => {
+      if rng.below(10) < blanks_in_ten { none } else { some(random_amount(edit rng, scale)) }
+    }))
+
+    weight = around_zero(edit rng, scale.max_weight)
+    tables.push(Table(rows, attribute_count + at, attribute_count + 2 * at + 1, weight))
+  }
+
+  Problem(left, right, problem.terms, problem.requirements, problem.forbidden.keys(), tables)
+}
+
+// At the largest scale, this is as much as the terms leave room for.
+fn random_amount(edit rng: random.Rng, scale: Scale) -> Int {
+  around_zero(edit rng, scale.spread * scale.spread / 2)
+}
+
+// The same costs and allowed pairs, from one full table.
+pub fn as_table(problem: Problem) -> Problem {
+  rows = List.filled_by(problem.left.size, left => List.filled_by(problem.right.size, right => {
+    pair = Pair { left, right }
+    if problem.allows(pair) { some(problem.cost(pair)) } else { none }
+  }))
+
+  Problem(numbered(problem.left), numbered(problem.right), [], tables: [Table(rows, 0, 0)])
+}
+
+fn numbered(items: [Item]) -> List<Item> {
+  List.filled_by(items.size, at => Item { attributes: [at], penalty: items[at].penalty })
 }
 
 // Moves as much as the checker allows from one side's paired items to their partners.
