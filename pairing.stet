@@ -7,6 +7,7 @@ must terminate
 
 import ./model/checker
 import ./model/problem
+import ./model/quotes
 import ./model/tables
 import ./solver/forcing
 import ./solver/solver
@@ -23,6 +24,7 @@ pub type Measure = problem.Measure
 pub type Requirement = problem.Requirement
 pub type Relation = problem.Relation
 pub type Table = tables.Table
+pub type Quote = quotes.Quote
 pub type Answer = checker.Answer
 pub type Flaw = checker.Flaw
 pub type ExtraCosts = forcing.ExtraCosts

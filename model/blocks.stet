@@ -78,6 +78,11 @@ pub inline fn weighted<N: Lane>(weight: Int, entry: Int?) -> N {
   if entry is some(amount) { N.from_int(weight * amount) } else { N.barred }
 }
 
+// What the quotes add to the costs of a block of pairs that have none.
+pub inline fn unquoted<N: Lane>(quoted_only: Bool) -> [N; block_size] {
+  [if quoted_only { N.barred } else { N.from_int(0) }; block_size]
+}
+
 // Bars each pair that breaks a requirement.
 pub inline fn enforce<N: Lane>(
   edit costs: [N; block_size],

@@ -2,6 +2,7 @@
 // the code that they judge.
 
 import ./problem { Item, Measure, Pair, Problem, Relation, Requirement, Side, Term, max_amount }
+import ./quotes { Quote }
 import ./tables { Table }
 
 // No item is used twice, and every pair is allowed.
@@ -62,6 +63,7 @@ pub spec fn is_allowed(problem: Problem, pair: Pair) -> Bool {
 pub spec fn is_eligible(problem: Problem, pair: Pair) -> Bool {
   meets_requirements(problem, problem.requirements, pair)
     and has_entries(problem, problem.tables, pair)
+    and (not problem.quoted_only or quote_of(problem.quotes, pair) is not none)
 }
 
 pub spec fn has_entries(problem: Problem, tables: [Table], pair: Pair) -> Bool {
@@ -79,7 +81,9 @@ pub spec fn meets_requirements(problem: Problem, rules: [Requirement], pair: Pai
 }
 
 pub spec fn cost_of(problem: Problem, pair: Pair) -> Int {
-  terms_cost_of(problem, pair) + tables_cost_of(problem, problem.tables, pair)
+  terms_cost_of(problem, pair)
+    + tables_cost_of(problem, problem.tables, pair)
+    + (quote_of(problem.quotes, pair) else 0)
 }
 
 pub spec fn terms_cost_of(problem: Problem, pair: Pair) -> Int {
@@ -95,6 +99,11 @@ pub spec fn entry_of(problem: Problem, table: Table, pair: Pair) -> Int? {
   row = table.rows.get(attribute_of(problem.left, pair.left, table.left)) else return none
   entry = row.get(attribute_of(problem.right, pair.right, table.right)) else return none
   entry
+}
+
+pub spec fn quote_of(quotes: [Quote], pair: Pair) -> Int? {
+  at = quotes.find_where(quote => quote.pair == pair) else return none
+  quotes[at].amount
 }
 
 // What one term adds to a pair's cost.
@@ -153,6 +162,15 @@ pub spec fn weighted_sum(terms: [Term], ceilings: [Int], count: Int) -> Int {
   range_list(0, count).sum(at => size_of(terms.get(at)?.weight else 0) * (ceilings.get(at) else 0))
 }
 
+// What the tables and the quotes add to the bound on costs.
+pub spec fn amounts_bound_of(tables: [Table], quotes: [Quote]) -> Int {
+  tables_bound_of(tables) + largest_quote_of(quotes)
+}
+
+pub spec fn largest_quote_of(quotes: [Quote]) -> Int {
+  quotes.map(quote => size_of(quote.amount)).max() else 0
+}
+
 // Adds up each table at its largest, whether or not that entry is picked.
 pub spec fn tables_bound_of(tables: [Table]) -> Int {
   tables.sum(table => size_of(table.weight) * largest_entry_of(table))
@@ -176,6 +194,13 @@ pub spec fn is_table_for(lefts: [Item], rights: [Item], table: Table) -> Bool {
       (every item in lefts { 0 <= item.attributes[table.left] < table.rows.size })
         and every item in rights { 0 <= item.attributes[table.right] < table.rows[0].size }
     }
+}
+
+// Each quote names items that exist, and no pair has two.
+pub spec fn are_quotes_for(lefts: [Item], rights: [Item], quotes: [Quote]) -> Bool {
+  (every quote in quotes {
+    quote.pair.left < lefts.size and quote.pair.right < rights.size
+  }) and quotes.all_distinct(quote => quote.pair)
 }
 
 // Each item has every attribute that's asked of it, and a penalty that's within the limit.

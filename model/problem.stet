@@ -1,6 +1,7 @@
 // What a caller asks for: two lists of items, what a pair costs, and which pairs are allowed.
 
-import ./meaning { charge_of, size_of, tables_bound_of, tables_cost_of }
+import ./meaning { amounts_bound_of, charge_of, size_of, tables_cost_of }
+import ./quotes { Quote, are_in_order, find_quote, largest_quote, put_in_order }
 import ./tables { Table, check_tables, tables_bound }
 
 // The largest size of a penalty or of a pair's cost. It leaves the solver room to add up several
@@ -66,6 +67,8 @@ pub type InvalidProblem =
   | no_such_pair(Pair)
   | uneven_row(table: Size, row: Size)
   | outside_table(table: Size, side: Side, item: Size)
+  | no_such_quoted_pair(Pair)
+  | quoted_twice(Pair)
 
 InvalidProblem is Shown {
   fn text(self) -> Text {
@@ -77,6 +80,8 @@ InvalidProblem is Shown {
       :uneven_row(table, row) => "rows 0 and {row} of table {table} differ in length"
       :outside_table(table, :left, item) => "left item {item} picks no row of table {table}"
       :outside_table(table, :right, item) => "right item {item} picks no column of table {table}"
+      :no_such_quoted_pair(pair) => "the quote for ({pair.left}, {pair.right}) names a missing item"
+      :quoted_twice(pair) => "the pair ({pair.left}, {pair.right}) is quoted twice"
     }
   }
 }
@@ -89,14 +94,18 @@ pub type Problem {
   pub readonly requirements: List<Requirement>,
   pub readonly forbidden: Set<Pair>,
   pub readonly tables: List<Table>,
+  // They're in the order of their pairs, and every copy of the problem shares them.
+  pub readonly quotes: Frozen<List<Quote>>,
+  // A pair that has no quote isn't allowed.
+  pub readonly quoted_only: Bool,
   // No pair's cost is further from 0 than this, and nor is any sum of its parts.
   pub readonly cost_bound: Int,
   // No pair saves more than this, compared with leaving both of its items unpaired.
   pub readonly saving_bound: Int,
 }
-  claim 0 <= tables_bound_of(@tables) <= @cost_bound <= max_amount
-  claim meaning.are_bounded(@left, @right, @terms, @cost_bound - tables_bound_of(@tables))
-  claim meaning.are_entries_small(@tables)
+  claim 0 <= amounts_bound_of(@tables, @quotes) <= @cost_bound <= max_amount
+  claim meaning.are_bounded(@left, @right, @terms, @cost_bound - amounts_bound_of(@tables, @quotes))
+  claim meaning.are_entries_small(@tables) and are_in_order(@quotes)
   claim every table in @tables { meaning.is_table_for(@left, @right, table) }
   claim meaning.are_measurable(@left, @right, @terms)
   claim meaning.is_well_formed(@left, @right, @terms, @requirements)
@@ -109,6 +118,8 @@ pub fn Problem.new(
   take requirements: List<Requirement> = [],
   forbidden: [Pair] = [],
   take tables: List<Table> = [],
+  take quotes: List<Quote> = [],
+  quoted_only: Bool = false,
 ) -> Problem fails InvalidProblem {
   // It keeps just what it's given.
   claim if succeeds {
@@ -117,12 +128,17 @@ pub fn Problem.new(
       and result.terms == old terms
       and result.requirements == old requirements
       and identical(result.tables, old tables)
+      and is_permutation(result.quotes, old quotes)
+      and result.quoted_only == quoted_only
       and every pair: Pair { result.forbidden.has(pair) == forbidden.has(pair) }
   }
+
+  claim if succeeds { meaning.are_quotes_for(old left, old right, old quotes) }
 
   // If nothing is missing and the penalties are within the limit, only its costs can be refused.
   claim if meaning.is_well_formed(old left, old right, old terms, old requirements)
       and (every table in old tables { meaning.is_table_for(old left, old right, table) })
+      and meaning.are_quotes_for(old left, old right, old quotes)
       and (every pair in forbidden {
         pair.left < (old left).size and pair.right < (old right).size
       }) {
@@ -131,7 +147,7 @@ pub fn Problem.new(
 
   // And they're only refused if their parts at their largest really are over the limit.
   claim every ceilings: List<Int> {
-    others = tables_bound_of(old tables)
+    others = amounts_bound_of(old tables, old quotes)
     if meaning.are_entries_small(old tables)
         and meaning.are_low_ceilings(old left, old right, old terms, ceilings, others) {
       never (fails :costs_too_large)
@@ -143,8 +159,10 @@ pub fn Problem.new(
   check_items(left, :left, terms.map(term => term.left) + requirements.map(rule => rule.left))
   check_items(right, :right, terms.map(term => term.right) + requirements.map(rule => rule.right))
   check_tables(left, right, tables)
-  others = tables_bound(tables) else fail :costs_too_large
-  largest_cost = cost_bound(left, right, terms, others) else fail :costs_too_large
+  others = largest_quote(quotes) + (tables_bound(tables) else fail :costs_too_large)
+  put_in_order(left, right, edit quotes)
+  if others > max_amount { fail :costs_too_large }
+  largest_cost = cost_bound(left, right, terms, Int(others)) else fail :costs_too_large
   for pair in forbidden {
     if pair.left >= left.size or pair.right >= right.size { fail :no_such_pair(pair) }
   }
@@ -157,6 +175,8 @@ pub fn Problem.new(
     requirements,
     forbidden: Set.of(forbidden),
     tables,
+    quotes: Frozen.of(quotes),
+    quoted_only,
     cost_bound: largest_cost,
     saving_bound,
   }
@@ -166,7 +186,11 @@ pub fn Problem.items(self, side: Side) -> [Item] {
   if side is :left { @left } else { @right }
 }
 
-// What this pair's terms and entries add up to, whether or not it's allowed. A blank counts as 0.
+// If not, no pair's cost or being allowed depends on the quotes.
+pub inline fn Problem.uses_quotes(self) -> Bool { @quoted_only or not @quotes.is_empty() }
+
+// What this pair's terms, entries and quote add up to, whether or not it's allowed. A blank counts
+// as 0.
 pub fn Problem.cost(self, pair: Pair) -> Int {
   require pair.left < @left.size, pair.right < @right.size
   claim never panics
@@ -188,7 +212,7 @@ pub fn Problem.cost(self, pair: Pair) -> Int {
     cost += table.weight * (table.rows[left[table.left]][right[table.right]] else 0)
   }
 
-  cost
+  cost + (find_quote(@quotes, pair) else 0)
 }
 
 // Adding a pair's next term to the sum of its earlier ones stays within the problem's bound.
@@ -210,7 +234,8 @@ pub proof fn sums_are_bounded(problem: Problem, pair: Pair, at: Int) {
   ) <= problem.cost_bound
 }
 
-// Says whether this pair meets every requirement, has no blank, and isn't listed as forbidden.
+// Says whether this pair meets every requirement, has no blank, has a quote if it needs one, and
+// isn't listed as forbidden.
 pub fn Problem.allows(self, pair: Pair) -> Bool {
   require pair.left < @left.size, pair.right < @right.size
   claim never panics
@@ -220,6 +245,7 @@ pub fn Problem.allows(self, pair: Pair) -> Bool {
   right = @right[pair.right].attributes
   @requirements.all(rule => rule.relation.holds(left[rule.left], right[rule.right]))
     and @tables.all(table => table.rows[left[table.left]][right[table.right]] is not none)
+    and (not @quoted_only or find_quote(@quotes, pair) is not none)
     and not @forbidden.has(pair)
 }
 

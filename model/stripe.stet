@@ -1,13 +1,14 @@
 // One block of the right list, laid out so that vector loops can work out a left item's costs with
 // all of it. Unlike the solver's grid, it's proved exact.
 
-import ./blocks { add_amounts, block_of, block_size, charge, enforce, weighted }
+import ./blocks { add_amounts, block_of, block_size, charge, enforce, unquoted, weighted }
 import ./lane { Lane, column_fits, fits_lanes }
 import ./meaning {
-  attribute_of, charge_of, cost_of, entry_of, has_entries, is_eligible, meets_requirements, size_of,
-  tables_cost_of, terms_cost_of,
+  attribute_of, charge_of, cost_of, entry_of, has_entries, is_eligible, meets_requirements,
+  quote_of, size_of, tables_cost_of, terms_cost_of,
 }
 import ./problem { Item, Pair, Problem, sums_are_bounded }
+import ./quotes { quotes_from }
 
 // The right items in `from..to`, with their attributes for each term, requirement and table.
 pub type Stripe<N: Lane> {
@@ -133,7 +134,26 @@ pub inline fn Stripe.costs(self, problem: Problem, left: Size) -> [N; block_size
     add_amounts(edit costs, @entries(problem, at, left))
   }
 
+  if problem.uses_quotes() { add_amounts(edit costs, @quotes(problem, left)) }
   costs
+}
+
+// What the quotes add to the left item's cost with each of these items.
+simd fn Stripe.quotes(self, problem: Problem, left: Size) -> [N; block_size] {
+  proved require @is_of(problem)
+  claim never panics
+  claim every k in 0..@to - @from {
+    quote = quote_of(problem.quotes, Pair { left, right: @from + k })
+    result[k].int() == (quote else if problem.quoted_only { N.barred.int() } else { 0 })
+  }
+
+  var amounts = unquoted<N>(problem.quoted_only)
+  for quote in quotes_from(problem.quotes, Pair { left, right: @from }) {
+    if quote.pair.left != left or quote.pair.right >= @to { break }
+    amounts[quote.pair.right - @from] = N.from_int(quote.amount)
+  }
+
+  amounts
 }
 
 // What one table adds to the left item's cost with each of these items.

@@ -3,7 +3,8 @@
 
 import parallel
 import ../model/blocks {
-  add_amounts, block_size, blocks_of, charge, enforce, greatest_of, keep, least_of, weighted,
+  add_amounts, block_size, blocks_of, charge, enforce, greatest_of, keep, least_of, unquoted,
+  weighted,
 }
 import ../model/lane { Lane }
 import ../model/problem { Item, Measure, Problem, Relation }
@@ -16,6 +17,8 @@ pub type Grid<N: Lane> {
   terms: List<RowTerm<N>>,
   requirements: List<RowRequirement<N>>,
   tables: List<RowTable<N>>,
+  // It's none if the problem doesn't use quotes.
+  quotes: RowQuotes<N>?,
   // The columns that each row is forbidden, in rising order.
   forbidden: List<List<Size>>,
 }
@@ -33,6 +36,10 @@ data RowTable<N: Lane> {
   others: List<[Int; block_size]>,
   floor: N,
 }
+
+// Each row's quotes, in the order of their columns.
+data RowQuotes<N: Lane> { lists: List<List<RowQuote<N>>>, are_needed: Bool }
+data RowQuote<N: Lane> { column: Size, amount: N }
 
 // One attribute of every row, and one of every column. `lows` and `highs` have the least and the
 // greatest value in each block of columns, and are in blocks themselves.
@@ -76,6 +83,7 @@ pub fn Grid.new(problem: Problem, rows: Lineup, columns: Lineup) -> Grid<N> {
     terms,
     requirements,
     tables,
+    quotes: if problem.uses_quotes() { RowQuotes<N>.new(problem, rows, columns) } else { none },
     forbidden,
   }
 }
@@ -102,6 +110,18 @@ fn Values.new(
     highs: blocks_of(others.map(block => greatest_of(block))),
     others,
   }
+}
+
+fn RowQuotes.new(problem: Problem, rows: Lineup, columns: Lineup) -> RowQuotes<N> {
+  var lists = List.filled(rows.items.size, List<RowQuote<N>>())
+  for quote in problem.quotes {
+    column = columns.places[quote.pair.on(columns.side)]
+    row = rows.places[quote.pair.on(rows.side)]
+    lists[row].push(RowQuote { column, amount: N.from_int(quote.amount) })
+  }
+
+  for edit list in lists { list.sort_by_int(quote => quote.column) }
+  RowQuotes { lists, are_needed: problem.quoted_only }
 }
 
 // It's N.barred if the table is all blanks.
@@ -147,6 +167,7 @@ pub inline fn Grid.costs(self, row: Size, block: Size) -> [N; block_size] {
   }
 
   for table in @tables { add_amounts(edit costs, table.amounts(row, block)) }
+  if @quotes is some(quotes) { add_amounts(edit costs, quotes.amounts(row, block)) }
 
   start = block * block_size
   forbidden = @forbidden[row]
@@ -179,8 +200,30 @@ fn RowTable.amounts(self, row: Size, block: Size) -> [N; block_size] {
   amounts
 }
 
-// A floor under the row's costs in each block, from the least and greatest attributes there. It's
-// N.barred if those show that the block has no allowed pair.
+simd fn RowQuotes.amounts(self, row: Size, block: Size) -> [N; block_size] {
+  (list, start) = (@lists[row], block * block_size)
+  var amounts = unquoted<N>(@are_needed)
+  for quote in list[list.partition_point(quote => quote.column < start)..] {
+    if quote.column >= start + block_size { break }
+    amounts[quote.column - start] = quote.amount
+  }
+
+  amounts
+}
+
+// The least that the quotes add to the row's costs, in each block of a group.
+fn RowQuotes.floors(self, row: Size, group: Size) -> [N; block_size] {
+  var floors = unquoted<N>(@are_needed)
+  for quote in @lists[row] {
+    at = quote.column / block_size - group * block_size
+    if 0 <= at < block_size { floors[at] = min(floors[at], quote.amount) }
+  }
+
+  floors
+}
+
+// A floor under the row's costs in each block, from the least and greatest attributes there, and
+// the least entries and quotes. It's N.barred if those show that the block has no allowed pair.
 pub simd fn Grid.floors(self, row: Size) -> List<N> {
   var all = List<N>()
   for group in 0..@block_count().ceil_div(block_size) {
@@ -209,6 +252,7 @@ pub simd fn Grid.floors(self, row: Size) -> List<N> {
     }
 
     for table in @tables { add_amounts(edit floors, [table.floor; block_size]) }
+    if @quotes is some(quotes) { add_amounts(edit floors, quotes.floors(row, group)) }
     all.extend(floors)
   }
 

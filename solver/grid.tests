@@ -1,5 +1,5 @@
 import ../model/problem { Pair, Requirement, Side, Term }
-import ../tests/samples { Scale, random_problem, with_tables }
+import ../tests/samples { Scale, quoted_problem, random_problem, with_quotes, with_tables }
 import ../model/lane { is_narrow }
 
 type Count = Int where 0 <= it <= 40
@@ -52,6 +52,21 @@ test "the grid has each pair's entries" (seed: u64, scale: Scale, lefts: Count, 
 
 test "a grid of several blocks has each pair's entries" {
   expect_plain_costs(with_tables(random_problem(7, :small, 256, 300), u64(each(0..3)), :small))
+}
+
+test "the grid has each pair's quote" (seed: u64, scale: Scale, lefts: Count, rights: Count) {
+  expect_plain_costs(quoted_problem(seed, scale, lefts, rights))
+}
+
+test "a grid of several blocks has each pair's quote" {
+  problem = random_problem(7, :small, 256, 300)
+  expect_plain_costs(with_quotes(problem, u64(each(0..4)), :small, most: 1000))
+}
+
+test "each of more blocks than a vector has lanes has a floor under its own quotes" {
+  set_time_limit(120s)
+  problem = random_problem(7, :small, 2, block_size * block_size + 300, most_forbidden: 0)
+  expect_plain_costs_in<i32>(with_quotes(problem, u64(each(0..4)), :small, most: 300), :left)
 }
 
 const narrow_extremes = [-(1 << 31), 1 - (1 << 31), -1, 0, (1 << 31) - 2, (1 << 31) - 1]

@@ -4,6 +4,7 @@ import random
 import ../model/checker { Answer, check }
 import ../model/lane { is_narrow }
 import ../model/problem { Item, Measure, Pair, Problem, Relation, Requirement, Term, max_amount }
+import ../model/quotes { Quote }
 import ../model/tables { Table }
 
 // The size of a problem's numbers. Small ones make many ties. The last two go right up to what the
@@ -162,6 +163,37 @@ pub fn with_tables(problem: Problem, seed: u64, scale: Scale) -> Problem {
   Problem(left, right, problem.terms, problem.requirements, problem.forbidden.keys(), tables)
 }
 
+// Quotes up to `most` pairs, in no order. It may ask for quoted pairs only.
+pub fn with_quotes(problem: Problem, seed: u64, scale: Scale, most: Size? = none) -> Problem {
+  var rng = random.new(seed ^ 1)
+  (lefts, rights) = (problem.left.size, problem.right.size)
+  pairs = List.filled_by(rng.below((most else (2 * lefts * rights)) + 1), _ => {
+    Pair { left: rng.below(lefts), right: rng.below(rights) }
+  })
+
+  quotes = Set.of(pairs).map(pair => Quote { pair, amount: random_amount(edit rng, scale) })
+  requoted(problem, quotes, quoted_only: rng.below(2) == 0)
+}
+
+pub fn requoted(problem: Problem, take quotes: List<Quote>, quoted_only: Bool = false) -> Problem {
+  Problem(
+    problem.left,
+    problem.right,
+    problem.terms,
+    problem.requirements,
+    problem.forbidden.keys(),
+    problem.tables,
+    quotes,
+    quoted_only,
+  )
+}
+
+// A random problem with quotes, and half of the time with tables too.
+pub fn quoted_problem(seed: u64, scale: Scale, left_count: Size, right_count: Size) -> Problem {
+  problem = random_problem(seed, scale, left_count, right_count)
+  with_quotes(if seed % 2 == 0 { problem } else { with_tables(problem, seed, scale) }, seed, scale)
+}
+
 // At the largest scale, this is as much as the terms leave room for.
 fn random_amount(edit rng: random.Rng, scale: Scale) -> Int {
   around_zero(edit rng, scale.spread * scale.spread / 2)
@@ -175,6 +207,19 @@ pub fn as_table(problem: Problem) -> Problem {
   }))
 
   Problem(numbered(problem.left), numbered(problem.right), [], tables: [Table(rows, 0, 0)])
+}
+
+// The same costs and allowed pairs, from quotes alone.
+pub fn as_quotes(problem: Problem) -> Problem {
+  var quotes = List<Quote>()
+  for right in 0..problem.right.size {
+    for left in 0..problem.left.size {
+      pair = Pair { left, right }
+      if problem.allows(pair) { quotes.push(Quote { pair, amount: problem.cost(pair) }) }
+    }
+  }
+
+  Problem(problem.left, problem.right, [], quotes: quotes, quoted_only: true)
 }
 
 fn numbered(items: [Item]) -> List<Item> {
