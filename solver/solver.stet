@@ -8,6 +8,7 @@ import ./grid { Grid }
 import ./hungarian
 import ./lineup { Lineup }
 import ./party { Party }
+import ./shortlist { Costs }
 import ./table { CostTable }
 
 // With no more items than this in the shorter list, chains of swaps are too short for an auction to
@@ -35,12 +36,18 @@ pub fn find_answer(
 fn solve_in<N: Lane>(problem: Problem, has_auction: Bool, most_turns: Size) -> Answer {
   (down, across) = Lineup.both(problem, row_side(problem))
 
-  // The columns seldom look for rows, so a second table wouldn't pay for itself.
+  // The columns seldom look for rows, so a second table wouldn't pay for itself, unless they'd
+  // have to read a large one of the caller's.
   (grid, by_column) = Grid<N>.both(problem, down, across)
   by_row = CostTable<N>.new(grid)
   var rows = Party<N>.new(:stored(by_row), down.map(problem, item => N.from_int(item.penalty)))
-  var columns =
-    Party<N>.new(:computed(by_column), across.map(problem, item => N.from_int(item.penalty)))
+  column_costs: Costs<N> = if has_large_table(problem) {
+    :stored(CostTable<N>.new(by_column))
+  } else {
+    :computed(by_column)
+  }
+
+  var columns = Party<N>.new(column_costs, across.map(problem, item => N.from_int(item.penalty)))
 
   rows.forget_bounds()
   if has_auction {
@@ -53,6 +60,13 @@ fn solve_in<N: Lane>(problem: Problem, has_auction: Bool, most_turns: Size) -> A
   } else {
     answer_of(across, columns, down, rows)
   }
+}
+
+// Reading down a column of such a table misses the cache at each entry. It's at least a quarter of
+// the size of a full one, so a second cost table doesn't take far more memory than it does.
+fn has_large_table(problem: Problem) -> Bool {
+  pair_count = problem.left.size * problem.right.size
+  problem.tables.any(table => 4 * table.rows.sum(row => row.size) >= pair_count)
 }
 
 fn row_side(problem: Problem) -> Side {

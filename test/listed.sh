@@ -1,0 +1,22 @@
+#!/bin/sh
+# Large tables and long lists of quotes are solved in under 1 GB. Each takes a second or two, and the
+# time limit leaves room for a slow machine. The first two totals are the owner's.
+set -e
+mkdir -p tmp
+stet build bench/listed.stet -o tmp/listed
+
+for shape in scattered bids river wages twins skills zones crowded_bids dense_bids; do
+  STET_CORES=4 timeout 30 tmp/listed $shape
+done > tmp/listed.printed
+
+diff - tmp/listed.printed <<END
+scattered: total 19945
+bids: total 28540789
+river: total 100177758
+wages: total 818999639524577
+twins: total 10000
+skills: total 3520953396
+zones: total 226033
+crowded_bids: total 13688033889284
+dense_bids: total 18185
+END
