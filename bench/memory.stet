@@ -1,21 +1,57 @@
 // Solves a problem and asks for some extra costs, and fails if that took more memory than the
 // largest cost table would. A process only has one peak, so test/memory.sh runs this for each seed.
 
-import pairing { ExtraCosts, Item, Measure, Problem, Relation, Requirement, Term }
+import pairing {
+  ExtraCosts, Item, Measure, Pair, Problem, Quote, Relation, Requirement, Table, Term,
+}
 import random
 import unix { Process }
 
 const item_count = 4000
-const most_bytes = 8 * item_count * item_count
+const table_bytes = 8 * item_count * item_count
+const entry_bytes = 9
+const quote_bytes = 24
 
 fn main() -> u8 {
-  problem = if Env.args().first()?.to_u64() is some(seed) { drawn(seed) } else { same_ids() }
+  arguments = Env.args()
+  var problem = if arguments.first()?.to_u64() is some(seed) { drawn(seed) } else { same_ids() }
+  if arguments.has("table") { problem = as_table(problem) }
+  if arguments.has("quotes") { problem = as_quotes(problem) }
+
+  // There's room for the caller's table or quotes, and for one copy of them.
+  entry_count = problem.tables.size * item_count * item_count
+  most_bytes = table_bytes + 2 * (entry_bytes * entry_count + quote_bytes * problem.quotes.size)
   extras = ExtraCosts(problem, pairing.solve(problem))
   for left in [0, item_count / 3] { _ = extras.of_left(left) }
 
   :ok(_, _, peak) = Process.resource_usage() else panic("the system doesn't say what was used")
   Console.print("{peak / 1_000_000} MB, of {most_bytes / 1_000_000} allowed")
   u8(peak > most_bytes)
+}
+
+// The same costs and allowed pairs, from one full table.
+fn as_table(problem: Problem) -> Problem {
+  rows = List.filled_by(item_count, left => List.filled_by(item_count, right => {
+    pair = Pair { left, right }
+    if problem.allows(pair) { some(problem.cost(pair)) } else { none }
+  }))
+
+  items = List.filled_by(item_count, at => {
+    Item { attributes: [at], penalty: problem.left[at].penalty }
+  })
+
+  Problem(items, items, [], tables: [Table(rows, 0, 0)])
+}
+
+// The same costs, from quotes for a quarter of the pairs.
+fn as_quotes(take problem: Problem) -> Problem {
+  quotes = List.filled_by(item_count * item_count / 4, at => {
+    left = at % item_count
+    pair = Pair { left, right: at / item_count * 4 + left % 4 }
+    Quote { pair, amount: problem.cost(pair) }
+  })
+
+  Problem(problem.left, problem.right, [], problem.requirements, quotes: quotes, quoted_only: true)
 }
 
 // Each item has one perfect partner, and all the others are equally bad.
