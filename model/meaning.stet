@@ -61,6 +61,8 @@ pub spec fn is_allowed(problem: Problem, pair: Pair) -> Bool {
 
 // Nothing rules the pair out, unless it's the list of forbidden pairs.
 pub spec fn is_eligible(problem: Problem, pair: Pair) -> Bool {
+  opaque
+
   meets_requirements(problem, problem.requirements, pair)
     and has_entries(problem, problem.tables, pair)
     and (not problem.quoted_only or quote_of(problem.quotes, pair) is not none)
@@ -81,6 +83,8 @@ pub spec fn meets_requirements(problem: Problem, rules: [Requirement], pair: Pai
 }
 
 pub spec fn cost_of(problem: Problem, pair: Pair) -> Int {
+  opaque
+
   terms_cost_of(problem, pair)
     + tables_cost_of(problem, problem.tables, pair)
     + (quote_of(problem.quotes, pair) else 0)
@@ -168,7 +172,10 @@ pub spec fn amounts_bound_of(tables: [Table], quotes: [Quote]) -> Int {
 }
 
 pub spec fn largest_quote_of(quotes: [Quote]) -> Int {
-  quotes.map(quote => size_of(quote.amount)).max() else 0
+  claim result >= 0 and every quote in quotes { size_of(quote.amount) <= result }
+  claim result == 0 or any quote in quotes { size_of(quote.amount) == result }
+
+  largest_size_of(quotes.map(quote => quote.amount))
 }
 
 // Adds up each table at its largest, whether or not that entry is picked.
@@ -182,7 +189,23 @@ pub spec fn are_entries_small(tables: [Table]) -> Bool {
 }
 
 pub spec fn largest_entry_of(table: Table) -> Int {
-  table.rows.map(row => row.map(entry => size_of(entry else 0)).max() else 0).max() else 0
+  claim result >= 0 and every row in table.rows {
+    every entry in row { size_of(entry else 0) <= result }
+  }
+
+  claim result == 0 or any row in table.rows {
+    any entry in row { size_of(entry else 0) == result }
+  }
+
+  largest_size_of(table.rows.map(row => largest_size_of(row.map(entry => entry else 0))))
+}
+
+spec fn largest_size_of(numbers: [Int]) -> Int {
+  claim result >= 0 and every number in numbers { size_of(number) <= result }
+  claim result == 0 or any number in numbers { size_of(number) == result }
+
+  last = numbers.last() else return 0
+  max(largest_size_of(numbers[..numbers.size - 1]), size_of(last))
 }
 
 // The rows are of one length, each item has the table's attribute, and each pair picks an entry.

@@ -1,6 +1,6 @@
 // What a caller asks for: two lists of items, what a pair costs, and which pairs are allowed.
 
-import ./meaning { amounts_bound_of, charge_of, size_of, tables_cost_of }
+import ./meaning { amounts_bound_of, charge_of, entry_of, size_of, tables_cost_of, terms_cost_of }
 import ./quotes { Quote, are_in_order, find_quote, largest_quote, put_in_order }
 import ./tables { Table, check_tables, tables_bound }
 
@@ -103,7 +103,8 @@ pub type Problem {
   // No pair saves more than this, compared with leaving both of its items unpaired.
   pub readonly saving_bound: Int,
 }
-  claim 0 <= amounts_bound_of(@tables, @quotes) <= @cost_bound <= max_amount
+  claim 0 <= meaning.tables_bound_of(@tables)
+    and amounts_bound_of(@tables, @quotes) <= @cost_bound <= max_amount
   claim meaning.are_bounded(@left, @right, @terms, @cost_bound - amounts_bound_of(@tables, @quotes))
   claim meaning.are_entries_small(@tables) and are_in_order(@quotes)
   claim every table in @tables { meaning.is_table_for(@left, @right, table) }
@@ -159,8 +160,8 @@ pub fn Problem.new(
   check_items(left, :left, terms.map(term => term.left) + requirements.map(rule => rule.left))
   check_items(right, :right, terms.map(term => term.right) + requirements.map(rule => rule.right))
   check_tables(left, right, tables)
-  others = largest_quote(quotes) + (tables_bound(tables) else fail :costs_too_large)
   put_in_order(left, right, edit quotes)
+  others = largest_quote(quotes) + (tables_bound(tables) else fail :costs_too_large)
   if others > max_amount { fail :costs_too_large }
   largest_cost = cost_bound(left, right, terms, Int(others)) else fail :costs_too_large
   for pair in forbidden {
@@ -207,11 +208,13 @@ pub fn Problem.cost(self, pair: Pair) -> Int {
   }
 
   for at, table in @tables {
-    invariant cost == meaning.terms_cost_of(self, pair) + tables_cost_of(self, @tables[..at], pair)
+    invariant cost == terms_cost_of(self, pair) + tables_cost_of(self, @tables[..at], pair)
 
+    proof entries_are_bounded(self, pair, at)
     cost += table.weight * (table.rows[left[table.left]][right[table.right]] else 0)
   }
 
+  proof parts_are_bounded(self, pair)
   cost + (find_quote(@quotes, pair) else 0)
 }
 
@@ -234,6 +237,62 @@ pub proof fn sums_are_bounded(problem: Problem, pair: Pair, at: Int) {
   ) <= problem.cost_bound
 }
 
+// The same for its next table.
+pub proof fn entries_are_bounded(problem: Problem, pair: Pair, at: Int) {
+  require pair.left < problem.left.size,
+    pair.right < problem.right.size,
+    0 <= at < problem.tables.size
+  claim size_of(terms_cost_of(problem, pair))
+      + size_of(tables_cost_of(problem, problem.tables[..at], pair))
+      + size_of(problem.tables[at].weight * (entry_of(problem, problem.tables[at], pair) else 0))
+    <= problem.cost_bound
+
+  terms_are_bounded(problem, pair)
+  tables_are_bounded(problem, problem.tables[..at], pair)
+  entry_is_bounded(problem, problem.tables[at], pair)
+  prove meaning.tables_bound_of(problem.tables[..at + 1]) <= meaning.tables_bound_of(problem.tables)
+}
+
+// And for its quote.
+pub proof fn parts_are_bounded(problem: Problem, pair: Pair) {
+  require pair.left < problem.left.size, pair.right < problem.right.size
+  claim size_of(terms_cost_of(problem, pair))
+      + size_of(tables_cost_of(problem, problem.tables, pair))
+      + size_of(meaning.quote_of(problem.quotes, pair) else 0)
+    <= problem.cost_bound
+
+  terms_are_bounded(problem, pair)
+  tables_are_bounded(problem, problem.tables, pair)
+}
+
+proof fn terms_are_bounded(problem: Problem, pair: Pair) {
+  require pair.left < problem.left.size, pair.right < problem.right.size
+  claim size_of(terms_cost_of(problem, pair)) + amounts_bound_of(problem.tables, problem.quotes)
+    <= problem.cost_bound
+
+  sum_le(
+    problem.terms,
+    term => charge_of(problem.left, problem.right, term, pair),
+    term => size_of(charge_of(problem.left, problem.right, term, pair)),
+  )
+}
+
+proof fn tables_are_bounded(problem: Problem, tables: [Table], pair: Pair) {
+  claim size_of(tables_cost_of(problem, tables, pair)) <= meaning.tables_bound_of(tables)
+
+  if tables.last() is some(last) {
+    tables_are_bounded(problem, tables[..tables.size - 1], pair)
+    entry_is_bounded(problem, last, pair)
+  }
+}
+
+proof fn entry_is_bounded(problem: Problem, table: Table, pair: Pair) {
+  claim size_of(table.weight * (entry_of(problem, table, pair) else 0))
+    <= size_of(table.weight) * meaning.largest_entry_of(table)
+
+  prove size_of(entry_of(problem, table, pair) else 0) <= meaning.largest_entry_of(table)
+}
+
 // Says whether this pair meets every requirement, has no blank, has a quote if it needs one, and
 // isn't listed as forbidden.
 pub fn Problem.allows(self, pair: Pair) -> Bool {
@@ -247,6 +306,17 @@ pub fn Problem.allows(self, pair: Pair) -> Bool {
     and @tables.all(table => table.rows[left[table.left]][right[table.right]] is not none)
     and (not @quoted_only or find_quote(@quotes, pair) is not none)
     and not @forbidden.has(pair)
+}
+
+// Tables and quotes never bring in a pair that the problem wouldn't allow without them.
+pub proof fn amounts_only_rule_out(problem: Problem, bare: Problem, pair: Pair) {
+  require pair.left < problem.left.size, pair.right < problem.right.size
+  require bare.left == problem.left,
+    bare.right == problem.right,
+    bare.requirements == problem.requirements,
+    identical(bare.forbidden, problem.forbidden)
+  require bare.tables.is_empty(), bare.quotes.is_empty(), not bare.quoted_only
+  claim if problem.allows(pair) { bare.allows(pair) }
 }
 
 fn Measure.of(self, left: Int, right: Int) -> Int {

@@ -23,15 +23,23 @@ pub fn put_in_order(left: [Item], right: [Item], edit quotes: [Quote]) fails Inv
   claim never (fails :costs_too_large)
   claim succeeds == are_quotes_for(left, right, old quotes)
   claim if succeeds { are_in_order(quotes) and is_permutation(quotes, old quotes) }
+  claim largest_quote_of(quotes) == largest_quote_of(old quotes)
 
-  for quote in quotes {
+  for at, quote in quotes {
+    invariant every done in quotes[..at] {
+      done.pair.left < left.size and done.pair.right < right.size
+    }
+
     if quote.pair.left >= left.size or quote.pair.right >= right.size {
       fail :no_such_quoted_pair(quote.pair)
     }
   }
 
   quotes.sort_with((a, b) => is_before(a.pair, b.pair))
+  proof permutation_distinct(quotes, old quotes, quote => quote.pair)
   for at in 1..quotes.size {
+    invariant are_in_order(quotes[..min(at, quotes.size)])
+
     if quotes[at - 1].pair == quotes[at].pair { fail :quoted_twice(quotes[at].pair) }
   }
 }
@@ -43,8 +51,28 @@ pub fn largest_quote(quotes: [Quote]) -> i128 {
   quotes.map(quote => i128(quote.amount).abs()).max() else 0
 }
 
+// The left item's quotes with the right items in `from..to`.
+pub fn quotes_between(quotes: [Quote], left: Size, from: Size, to: Size) -> [Quote] {
+  proved require are_in_order(quotes)
+  claim never panics
+  claim every quote in result {
+    quote.pair.left == left
+      and from <= quote.pair.right < to
+      and quote_of(quotes, quote.pair) == some(quote.amount)
+  }
+
+  claim every right in from..to {
+    pair = Pair { left, right }
+    quote_of(quotes, pair) is none or any quote in result { quote.pair == pair }
+  }
+
+  later = quotes_from(quotes, Pair { left, right: from })
+  end = later.find_where(quote => not is_before(quote.pair, Pair { left, right: to }))
+  later[..end else later.size]
+}
+
 // The quotes for this pair and those after it.
-pub fn quotes_from(quotes: [Quote], pair: Pair) -> [Quote] {
+fn quotes_from(quotes: [Quote], pair: Pair) -> [Quote] {
   quotes[quotes.partition_point(quote => is_before(quote.pair, pair))..]
 }
 

@@ -7,8 +7,8 @@ import ./meaning {
   attribute_of, charge_of, cost_of, entry_of, has_entries, is_eligible, meets_requirements,
   quote_of, size_of, tables_cost_of, terms_cost_of,
 }
-import ./problem { Item, Pair, Problem, sums_are_bounded }
-import ./quotes { quotes_from }
+import ./problem { Item, Pair, Problem, entries_are_bounded, parts_are_bounded, sums_are_bounded }
+import ./quotes { quotes_between }
 
 // The right items in `from..to`, with their attributes for each term, requirement and table.
 pub type Stripe<N: Lane> {
@@ -84,6 +84,10 @@ pub inline fn Stripe.costs(self, problem: Problem, left: Size) -> [N; block_size
       == if is_eligible(problem, pair) { cost_of(problem, pair) } else { N.barred.int() }
   }
 
+  claim every k in 0..@to - @from {
+    (result[k] != N.barred) == is_eligible(problem, Pair { left, right: @from + k })
+  }
+
   attributes = problem.left[left].attributes
   var costs: [N; block_size] = [0; block_size]
   for at, term in problem.terms {
@@ -131,7 +135,29 @@ pub inline fn Stripe.costs(self, problem: Problem, left: Size) -> [N; block_size
             }
     }
 
+    prove every k in 0..@to - @from {
+      pair = Pair { left, right: @from + k }
+      size_of(terms_cost_of(problem, pair))
+          + size_of(tables_cost_of(problem, problem.tables[..at], pair))
+          + size_of(
+            problem.tables[at].weight * (entry_of(problem, problem.tables[at], pair) else 0)
+          )
+        <= problem.cost_bound
+    } by {
+      entries_are_bounded(problem, Pair { left, right: @from + k }, at)
+    }
+
     add_amounts(edit costs, @entries(problem, at, left))
+  }
+
+  prove every k in 0..@to - @from {
+    pair = Pair { left, right: @from + k }
+    size_of(terms_cost_of(problem, pair))
+        + size_of(tables_cost_of(problem, problem.tables, pair))
+        + size_of(quote_of(problem.quotes, pair) else 0)
+      <= problem.cost_bound
+  } by {
+    parts_are_bounded(problem, Pair { left, right: @from + k })
   }
 
   if problem.uses_quotes() { add_amounts(edit costs, @quotes(problem, left)) }
@@ -148,8 +174,20 @@ simd fn Stripe.quotes(self, problem: Problem, left: Size) -> [N; block_size] {
   }
 
   var amounts = unquoted<N>(problem.quoted_only)
-  for quote in quotes_from(problem.quotes, Pair { left, right: @from }) {
-    if quote.pair.left != left or quote.pair.right >= @to { break }
+  listed = quotes_between(problem.quotes, left, @from, @to)
+  for at, quote in listed {
+    invariant every k in 0..@to - @from {
+      pair = Pair { left, right: @from + k }
+      amounts[k].int()
+        == if any done in listed[..at] { done.pair == pair } {
+          quote_of(problem.quotes, pair) else 0
+        } else if problem.quoted_only {
+          N.barred.int()
+        } else {
+          0
+        }
+    }
+
     amounts[quote.pair.right - @from] = N.from_int(quote.amount)
   }
 
@@ -170,6 +208,17 @@ fn Stripe.entries(self, problem: Problem, at: Size, left: Size) -> [N; block_siz
   row = table.rows[problem.left[left].attributes[table.left]]
   picks = @picks[at]
   var amounts = [N.barred; block_size]
-  for k in 0..@to - @from { amounts[k] = weighted<N>(table.weight, row[picks[k]]) }
+  for k in 0..@to - @from {
+    invariant every done in 0..k {
+      entry = entry_of(problem, table, Pair { left, right: @from + done })
+      amounts[done].int()
+        == if entry is some(amount) { table.weight * amount } else { N.barred.int() }
+    }
+
+    proof entries_are_bounded(problem, Pair { left, right: @from + k }, at)
+    prove row[picks[k]] == entry_of(problem, table, Pair { left, right: @from + k })
+    amounts[k] = weighted<N>(table.weight, row[picks[k]])
+  }
+
   amounts
 }
