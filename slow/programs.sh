@@ -32,6 +32,12 @@ worker 0 on job 1 costs 70, allowed: true
 worker 0 on job 2, allowed: false
 END
 
+prints listed "must only panic explicitly" <<END
+total 149
+worker 0: 0, none, none
+worker 1: 62, 0, none
+END
+
 prints no_guards "must only panic explicitly" <<END
 worker 0: 0, 20, none
 job 0 costs 30, and would add 0

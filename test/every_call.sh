@@ -4,7 +4,7 @@ set -e
 mkdir -p tmp
 tests/programs/release.sh tests/programs/every_call.stet > tmp/every_call.printed
 
-# There are 24 problems of each shape, and one of each has 1,009 pairs in all. The twins have 6,400.
+# There are 32 problems of each shape, and one of each has 1,009 pairs in all. The twins have 6,400.
 diff - tmp/every_call.printed <<END
-30616 extra costs are exact
+38688 extra costs are exact
 END

@@ -4,7 +4,9 @@
 // README.md says that no call runs forever, so a program may ask for that too.
 must terminate
 
-import pairing { ExtraCosts, Item, Measure, Pair, Problem, Requirement, Term, max_amount }
+import pairing {
+  ExtraCosts, Item, Measure, Pair, Problem, Quote, Requirement, Table, Term, max_amount,
+}
 import random
 
 // The longest right list takes more than one block of the vector loops.
@@ -31,6 +33,14 @@ fn main() {
     }
   }
 
+  for weight in weights {
+    for (lefts, rights) in shapes {
+      for quoted_only in [false, true] {
+        count += confirm_extra_costs(draw_listed(edit rng, lefts, rights, weight, quoted_only))
+      }
+    }
+  }
+
   // Two lists that are the same take the extra costs' other way, with no network.
   twins = List.filled_by(80, _ => {
     Item { attributes: List.filled_by(8, _ => rng.below(1000)), penalty: 10_000 }
@@ -46,6 +56,33 @@ fn draw_items(edit rng: random.Rng, count: Size, weight: Int) -> List<Item> {
     attributes: [rng.below(11), rng.below(11)],
     penalty: rng.below(30 * weight),
   })
+}
+
+// A problem with a table that has some blanks, and a quote for every other pair.
+fn draw_listed(
+  edit rng: random.Rng,
+  lefts: Size,
+  rights: Size,
+  weight: Int,
+  quoted_only: Bool,
+) -> Problem {
+  rows = List.filled_by(11, _ => List.filled_by(11, _ => {
+    if rng.below(5) == 0 { none } else { some(rng.below(50) - 10) }
+  }))
+
+  quotes = List.filled_by(lefts * rights / 2, at => Quote {
+    pair: Pair { left: 2 * at / rights, right: 2 * at % rights },
+    amount: (rng.below(100) - 50) * weight,
+  })
+
+  Problem(
+    draw_items(edit rng, lefts, weight),
+    draw_items(edit rng, rights, weight),
+    [Term { measure: :distance, left: 0, right: 0, weight }],
+    tables: [Table(rows, 0, 1, weight)],
+    quotes: quotes,
+    quoted_only: quoted_only,
+  )
 }
 
 // Returns how many there were, and panics at a wrong one.
@@ -77,13 +114,21 @@ fn total_with(problem: Problem, fixed: Pair) -> i128? {
   var left = copy problem.left, right = copy problem.right
   _ = left.remove(fixed.left)
   _ = right.remove(fixed.right)
-  forbidden = problem.forbidden
-    .filter(pair => pair.left != fixed.left and pair.right != fixed.right)
-    .map(pair => Pair {
-      left: pair.left - Int(pair.left > fixed.left),
-      right: pair.right - Int(pair.right > fixed.right),
-    })
-
-  rest = Problem(left, right, problem.terms, problem.requirements, forbidden)
+  forbidden = problem.forbidden.filter_map(pair => renumbered(pair, fixed))
+  quotes =
+    problem.quotes.filter_map(quote => Quote { ..quote, pair: try renumbered(quote.pair, fixed) })
+  rest = Problem(
+    left, right, problem.terms, problem.requirements, forbidden, problem.tables, quotes,
+    problem.quoted_only,
+  )
   problem.cost(fixed) + pairing.solve(rest).total
+}
+
+// What a pair becomes once the fixed pair's items are gone, unless it has one of them.
+fn renumbered(pair: Pair, fixed: Pair) -> Pair? {
+  if pair.left == fixed.left or pair.right == fixed.right { return none }
+  Pair {
+    left: pair.left - Int(pair.left > fixed.left),
+    right: pair.right - Int(pair.right > fixed.right),
+  }
 }
