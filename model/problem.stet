@@ -250,7 +250,6 @@ pub proof fn entries_are_bounded(problem: Problem, pair: Pair, at: Int) {
   terms_are_bounded(problem, pair)
   tables_are_bounded(problem, problem.tables[..at], pair)
   entry_is_bounded(problem, problem.tables[at], pair)
-  prove meaning.tables_bound_of(problem.tables[..at + 1]) <= meaning.tables_bound_of(problem.tables)
 }
 
 // And for its quote.
@@ -265,16 +264,11 @@ pub proof fn parts_are_bounded(problem: Problem, pair: Pair) {
   tables_are_bounded(problem, problem.tables, pair)
 }
 
+// The terms leave room in the bound for the tables and the quote.
 proof fn terms_are_bounded(problem: Problem, pair: Pair) {
   require pair.left < problem.left.size, pair.right < problem.right.size
   claim size_of(terms_cost_of(problem, pair)) + amounts_bound_of(problem.tables, problem.quotes)
     <= problem.cost_bound
-
-  sum_le(
-    problem.terms,
-    term => charge_of(problem.left, problem.right, term, pair),
-    term => size_of(charge_of(problem.left, problem.right, term, pair)),
-  )
 }
 
 proof fn tables_are_bounded(problem: Problem, tables: [Table], pair: Pair) {

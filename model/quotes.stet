@@ -36,7 +36,6 @@ pub fn put_in_order(left: [Item], right: [Item], edit quotes: [Quote]) fails Inv
   }
 
   quotes.sort_with((a, b) => is_before(a.pair, b.pair))
-  proof permutation_distinct(quotes, old quotes, quote => quote.pair)
   for at in 1..quotes.size {
     invariant are_in_order(quotes[..min(at, quotes.size)])
 

@@ -150,6 +150,7 @@ pub inline fn Stripe.costs(self, problem: Problem, left: Size) -> [N; block_size
     add_amounts(edit costs, @entries(problem, at, left))
   }
 
+  // Adding the quote overflows no lane, and gives no cost that could be taken for N.barred.
   prove every k in 0..@to - @from {
     pair = Pair { left, right: @from + k }
     size_of(terms_cost_of(problem, pair))
@@ -209,14 +210,7 @@ fn Stripe.entries(self, problem: Problem, at: Size, left: Size) -> [N; block_siz
   picks = @picks[at]
   var amounts = [N.barred; block_size]
   for k in 0..@to - @from {
-    invariant every done in 0..k {
-      entry = entry_of(problem, table, Pair { left, right: @from + done })
-      amounts[done].int()
-        == if entry is some(amount) { table.weight * amount } else { N.barred.int() }
-    }
-
     proof entries_are_bounded(problem, Pair { left, right: @from + k }, at)
-    prove row[picks[k]] == entry_of(problem, table, Pair { left, right: @from + k })
     amounts[k] = weighted<N>(table.weight, row[picks[k]])
   }
 

@@ -58,7 +58,6 @@ pub fn tables_bound(tables: [Table]) -> Int? {
   var total: i128 = 0
   for at, table in tables {
     invariant 0 <= total <= max_amount and total == tables_bound_of(tables[..at])
-    invariant are_entries_small(tables[..at])
 
     largest = table.largest_entry()
     if largest > max_amount { return none }

@@ -104,6 +104,8 @@ simd fn shortcuts_from<N: Lane>(
 
     costs = stripe.costs(swaps.problem, left)
     find_below(edit places, costs, approach.price, detours[approach.landmark])
+
+    // The nearest landmark is as good as any pair that the vector loop passed over.
     prove every k in 0..stripe.to - stripe.from {
       places.has(k) or is_covered(swaps, landmarks, edges, Pair { left, right: stripe.from + k })
     }
