@@ -248,6 +248,11 @@ test "a failure says which item is at fault" {
   expect "{Flaw.used_twice(:left, 4)}" == "left item 4 is in two pairs"
 }
 
+test "the refusal for large costs names every part of a cost" {
+  expect "{InvalidProblem.costs_too_large}"
+    == "these weights, attributes, entries and quotes could give a cost beyond ±100000000000000000"
+}
+
 test "a mismatch that no pair has may have any weight" {
   items = points(List.filled(140, 7), 5)
   term = Term { measure: :mismatch, left: 0, right: 0, weight: each(9, Int.min_value()) }

@@ -75,7 +75,8 @@ InvalidProblem is Shown {
     match self {
       :missing_attribute(side, item, attribute) => "{side} item {item} has no attribute {attribute}"
       :penalty_too_large(side, item) => "the penalty of {side} item {item} is beyond ±{max_amount}"
-      :costs_too_large => "these weights and attributes could give a cost beyond ±{max_amount}"
+      :costs_too_large =>
+        "these weights, attributes, entries and quotes could give a cost beyond ±{max_amount}"
       :no_such_pair(pair) => "the forbidden pair ({pair.left}, {pair.right}) names a missing item"
       :uneven_row(table, row) => "rows 0 and {row} of table {table} differ in length"
       :outside_table(table, :left, item) => "left item {item} picks no row of table {table}"
