@@ -66,6 +66,14 @@ pub spec fn is_eligible(problem: Problem, pair: Pair) -> Bool {
   meets_requirements(problem, problem.requirements, pair)
     and has_entries(problem, problem.tables, pair)
     and (not problem.quoted_only or quote_of(problem.quotes, pair) is not none)
+    and not breaks_a_pin(problem, pair)
+}
+
+// One of the pair's items is pinned to another partner.
+pub spec fn breaks_a_pin(problem: Problem, pair: Pair) -> Bool {
+  any pin in problem.pinned {
+    pin != pair and (pin.left == pair.left or pin.right == pair.right)
+  }
 }
 
 pub spec fn has_entries(problem: Problem, tables: [Table], pair: Pair) -> Bool {
@@ -73,13 +81,15 @@ pub spec fn has_entries(problem: Problem, tables: [Table], pair: Pair) -> Bool {
 }
 
 pub spec fn meets_requirements(problem: Problem, rules: [Requirement], pair: Pair) -> Bool {
-  every rule in rules {
-    is_related(
-      attribute_of(problem.left, pair.left, rule.left),
-      rule.relation,
-      attribute_of(problem.right, pair.right, rule.right),
-    )
-  }
+  every rule in rules { meets(problem.left, problem.right, rule, pair) }
+}
+
+pub spec fn meets(lefts: [Item], rights: [Item], rule: Requirement, pair: Pair) -> Bool {
+  is_related(
+    attribute_of(lefts, pair.left, rule.left),
+    rule.relation,
+    attribute_of(rights, pair.right, rule.right),
+  )
 }
 
 pub spec fn cost_of(problem: Problem, pair: Pair) -> Int {
@@ -98,10 +108,14 @@ pub spec fn tables_cost_of(problem: Problem, tables: [Table], pair: Pair) -> Int
   tables.sum(table => table.weight * (entry_of(problem, table, pair) else 0))
 }
 
-// The left item picks the row, and the right item picks the column.
 pub spec fn entry_of(problem: Problem, table: Table, pair: Pair) -> Int? {
-  row = table.rows.get(attribute_of(problem.left, pair.left, table.left)) else return none
-  entry = row.get(attribute_of(problem.right, pair.right, table.right)) else return none
+  picked_entry(problem.left, problem.right, table, pair)
+}
+
+// The left item picks the row, and the right item picks the column.
+pub spec fn picked_entry(lefts: [Item], rights: [Item], table: Table, pair: Pair) -> Int? {
+  row = table.rows.get(attribute_of(lefts, pair.left, table.left)) else return none
+  entry = row.get(attribute_of(rights, pair.right, table.right)) else return none
   entry
 }
 
@@ -224,6 +238,20 @@ pub spec fn are_quotes_for(lefts: [Item], rights: [Item], quotes: [Quote]) -> Bo
   (every quote in quotes {
     quote.pair.left < lefts.size and quote.pair.right < rights.size
   }) and quotes.all_distinct(quote => quote.pair)
+}
+
+// No two pins that differ have the same item on this side.
+pub spec fn are_pins_apart(pinned: [Pair], side: Side) -> Bool {
+  every pin in pinned {
+    every other in pinned { pin == other or item_of(pin, side) != item_of(other, side) }
+  }
+}
+
+// Each pin names items that exist, and no item has two.
+pub spec fn are_pins_for(lefts: [Item], rights: [Item], pinned: [Pair]) -> Bool {
+  (every pin in pinned { pin.left < lefts.size and pin.right < rights.size })
+    and are_pins_apart(pinned, :left)
+    and are_pins_apart(pinned, :right)
 }
 
 // Each item has every attribute that's asked of it, and a penalty that's within the limit.

@@ -1,6 +1,7 @@
 // What a caller asks for: two lists of items, what a pair costs, and which pairs are allowed.
 
 import ./meaning { amounts_bound_of, charge_of, entry_of, size_of, tables_cost_of, terms_cost_of }
+import ./pins { are_pins_by_item, pins_by_item }
 import ./quotes { Quote, are_in_order, find_quote, largest_quote, put_in_order }
 import ./tables { Table, check_tables, tables_bound }
 
@@ -69,6 +70,9 @@ pub type InvalidProblem =
   | outside_table(table: Size, side: Side, item: Size)
   | no_such_quoted_pair(Pair)
   | quoted_twice(Pair)
+  | no_such_pinned_pair(Pair)
+  | pins_share_item(first: Pair, second: Pair)
+  | pin_ruled_out(Pair)
 
 InvalidProblem is Shown {
   fn text(self) -> Text {
@@ -83,11 +87,16 @@ InvalidProblem is Shown {
       :outside_table(table, :right, item) => "right item {item} picks no column of table {table}"
       :no_such_quoted_pair(pair) => "the quote for ({pair.left}, {pair.right}) names a missing item"
       :quoted_twice(pair) => "the pair ({pair.left}, {pair.right}) is quoted twice"
+      :no_such_pinned_pair(pin) => "the pin ({pin.left}, {pin.right}) names a missing item"
+      :pins_share_item(first, second) =>
+        "the pins ({first.left}, {first.right}) and ({second.left}, {second.right}) share an item"
+      :pin_ruled_out(pin) => "the pin ({pin.left}, {pin.right}) is a pair that isn't allowed"
     }
   }
 }
 
-// A problem whose attributes all exist, and whose costs and penalties are within `max_amount`.
+// A problem whose attributes all exist, whose costs and penalties are within `max_amount`, and
+// whose pins can all be kept.
 pub type Problem {
   pub readonly left: List<Item>,
   pub readonly right: List<Item>,
@@ -99,6 +108,10 @@ pub type Problem {
   pub readonly quotes: Frozen<List<Quote>>,
   // A pair that has no quote isn't allowed.
   pub readonly quoted_only: Bool,
+  // The pairs that every answer has to make, and each item's pin among them.
+  pub readonly pinned: Set<Pair>,
+  left_pins: List<Pair?>,
+  right_pins: List<Pair?>,
   // No pair's cost is further from 0 than this, and nor is any sum of its parts.
   pub readonly cost_bound: Int,
   // No pair saves more than this, compared with leaving both of its items unpaired.
@@ -112,6 +125,8 @@ pub type Problem {
   claim meaning.are_measurable(@left, @right, @terms)
   claim meaning.is_well_formed(@left, @right, @terms, @requirements)
   claim every pair in @forbidden { pair.left < @left.size and pair.right < @right.size }
+  claim @left_pins.size == @left.size and are_pins_by_item(@left_pins, @pinned, :left)
+  claim @right_pins.size == @right.size and are_pins_by_item(@right_pins, @pinned, :right)
 
 pub fn Problem.new(
   take left: List<Item>,
@@ -122,6 +137,7 @@ pub fn Problem.new(
   take tables: List<Table> = [],
   take quotes: List<Quote> = [],
   quoted_only: Bool = false,
+  pinned: [Pair] = [],
 ) -> Problem fails InvalidProblem {
   // It keeps just what it's given.
   claim if succeeds {
@@ -135,12 +151,32 @@ pub fn Problem.new(
       and every pair: Pair { result.forbidden.has(pair) == forbidden.has(pair) }
   }
 
+  claim if succeeds {
+    every pair: Pair { result.pinned.has(pair) == pinned.has(pair) }
+  }
+
   claim if succeeds { meaning.are_quotes_for(old left, old right, old quotes) }
 
-  // If nothing is missing and the penalties are within the limit, only its costs can be refused.
+  // No pin is accepted that an answer couldn't keep.
+  claim if succeeds {
+    meaning.are_pins_for(old left, old right, pinned)
+      and every pin in pinned { meaning.is_allowed(result, pin) }
+  }
+
+  // If nothing is missing, the penalties are within the limit and the pins can be kept, only its
+  // costs can be refused.
   claim if meaning.is_well_formed(old left, old right, old terms, old requirements)
       and (every table in old tables { meaning.is_table_for(old left, old right, table) })
       and meaning.are_quotes_for(old left, old right, old quotes)
+      and meaning.are_pins_for(old left, old right, pinned)
+      and (every pin in pinned {
+        not forbidden.has(pin)
+          and (every rule in old requirements { meaning.meets(old left, old right, rule, pin) })
+          and (every table in old tables {
+            meaning.picked_entry(old left, old right, table, pin) is not none
+          })
+          and (not quoted_only or any quote in old quotes { quote.pair == pin })
+      })
       and (every pair in forbidden {
         pair.left < (old left).size and pair.right < (old right).size
       }) {
@@ -169,8 +205,15 @@ pub fn Problem.new(
     if pair.left >= left.size or pair.right >= right.size { fail :no_such_pair(pair) }
   }
 
+  for pin in pinned {
+    if pin.left >= left.size or pin.right >= right.size { fail :no_such_pinned_pair(pin) }
+  }
+
+  distinct_pins = Set.of(pinned)
+  left_pins = pins_by_item(left.size, distinct_pins, :left)
+  right_pins = pins_by_item(right.size, distinct_pins, :right)
   saving_bound = largest_penalty(left) + largest_penalty(right) + largest_cost
-  Problem {
+  problem = Problem {
     left,
     right,
     terms,
@@ -179,13 +222,33 @@ pub fn Problem.new(
     tables,
     quotes: Frozen.of(quotes),
     quoted_only,
+    pinned: distinct_pins,
+    left_pins,
+    right_pins,
     cost_bound: largest_cost,
     saving_bound,
   }
+
+  for pin in pinned {
+    if not problem.allows(pin) { fail :pin_ruled_out(pin) }
+  }
+
+  problem
 }
 
 pub fn Problem.items(self, side: Side) -> [Item] {
   if side is :left { @left } else { @right }
+}
+
+// The pinned pair that has this item, if there is one.
+pub fn Problem.pin_of(self, side: Side, item: Size) -> Pair? {
+  require item < @items(side).size
+  claim never panics
+  claim every pair: Pair {
+    (result == pair) == (@pinned.has(pair) and meaning.item_of(pair, side) == item)
+  }
+
+  if side is :left { @left_pins[item] } else { @right_pins[item] }
 }
 
 // If not, no pair's cost or being allowed depends on the quotes.
@@ -288,8 +351,8 @@ proof fn entry_is_bounded(problem: Problem, table: Table, pair: Pair) {
   prove size_of(entry_of(problem, table, pair) else 0) <= meaning.largest_entry_of(table)
 }
 
-// Says whether this pair meets every requirement, has no blank, has a quote if it needs one, and
-// isn't listed as forbidden.
+// Says whether this pair meets every requirement, has no blank, has a quote if it needs one,
+// isn't listed as forbidden, and has no item that's pinned to another.
 pub fn Problem.allows(self, pair: Pair) -> Bool {
   require pair.left < @left.size, pair.right < @right.size
   claim never panics
@@ -301,16 +364,20 @@ pub fn Problem.allows(self, pair: Pair) -> Bool {
     and @tables.all(table => table.rows[left[table.left]][right[table.right]] is not none)
     and (not @quoted_only or find_quote(@quotes, pair) is not none)
     and not @forbidden.has(pair)
+    and @pin_of(:left, pair.left) == @pin_of(:right, pair.right)
 }
 
-// Tables and quotes never bring in a pair that the problem wouldn't allow without them.
+// Tables, quotes and pins never bring in a pair that the problem wouldn't allow without them.
 pub proof fn amounts_only_rule_out(problem: Problem, bare: Problem, pair: Pair) {
   require pair.left < problem.left.size, pair.right < problem.right.size
   require bare.left == problem.left,
     bare.right == problem.right,
     bare.requirements == problem.requirements,
     identical(bare.forbidden, problem.forbidden)
-  require bare.tables.is_empty(), bare.quotes.is_empty(), not bare.quoted_only
+  require bare.tables.is_empty(),
+    bare.quotes.is_empty(),
+    not bare.quoted_only,
+    bare.pinned.is_empty()
   claim if problem.allows(pair) { bare.allows(pair) }
 }
 

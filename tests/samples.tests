@@ -194,6 +194,44 @@ pub fn quoted_problem(seed: u64, scale: Scale, left_count: Size, right_count: Si
   with_quotes(if seed % 2 == 0 { problem } else { with_tables(problem, seed, scale) }, seed, scale)
 }
 
+pub fn repinned(problem: Problem, pinned: [Pair]) -> Problem {
+  Problem(
+    problem.left,
+    problem.right,
+    problem.terms,
+    problem.requirements,
+    problem.forbidden.keys(),
+    problem.tables,
+    problem.quotes,
+    problem.quoted_only,
+    pinned,
+  )
+}
+
+// Pins a few of the items, or as many as it can, in no order and whatever they cost.
+pub fn with_pins(problem: Problem, seed: u64) -> Problem {
+  var rng = random.new(seed ^ 2), pinned = List<Pair>()
+  (lefts, rights) = (problem.left.size, problem.right.size)
+  for _ in 0..(min(lefts, rights) * [1, 4, 10, 100][rng.below(4)]).ceil_div(10) {
+    pair = Pair { left: rng.below(lefts), right: rng.below(rights) }
+    is_free = pinned.all(pin => pin.left != pair.left and pin.right != pair.right)
+    if is_free and problem.allows(pair) { pinned.push(pair) }
+  }
+
+  repinned(problem, pinned)
+}
+
+// A random problem with pins, and often with tables or quotes too.
+pub fn pinned_problem(seed: u64, scale: Scale, left_count: Size, right_count: Size) -> Problem {
+  problem = if seed % 3 == 0 {
+    random_problem(seed, scale, left_count, right_count)
+  } else {
+    quoted_problem(seed, scale, left_count, right_count)
+  }
+
+  with_pins(problem, seed)
+}
+
 // At the largest scale, this is as much as the terms leave room for.
 fn random_amount(edit rng: random.Rng, scale: Scale) -> Int {
   around_zero(edit rng, scale.spread * scale.spread / 2)

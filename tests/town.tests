@@ -1,4 +1,4 @@
-// A small problem with a table, and checks that the tests of tables and quotes share.
+// A small problem with a table, and checks that the tests of tables, quotes and pins share.
 
 import pairing { ExtraCosts, Item, Pair, Problem, Table, max_amount }
 import ./plain { all_plain_extras, exhaustive_total, plain_total }
