@@ -4,10 +4,12 @@
 // Say that no item's price is above its penalty, and that no two items that may be paired have
 // prices that add up to more than their cost. Then any pairing costs at least the sum of all the
 // prices, since it pays for each item once. So one that costs exactly that sum is the cheapest.
+// A pairing has to keep the pins, so a pinned item's penalty is never paid, and limits no price.
 
 import ./duality { are_within_costs, are_within_penalties, prices_are_a_floor }
 import ./meaning {
-  cost_of, is_allowed, is_paired, is_pairing, leftovers_of, penalty_of, total_of, uses_items_once,
+  cost_of, is_allowed, is_paired, is_pairing, keeps_pins, leftovers_of, penalty_of, total_of,
+  uses_items_once,
 }
 import ./problem { Item, Pair, Problem, Side }
 import ./sieve { find_cheaper_pair }
@@ -35,6 +37,7 @@ pub type Flaw =
   | price_above_penalty(side: Side, item: Size)
   | prices_miss_total
   | prices_above_cost(Pair)
+  | dropped_pin(Pair)
 
 Flaw is Shown {
   fn text(self) -> Text {
@@ -48,6 +51,7 @@ Flaw is Shown {
       :price_above_penalty(side, item) => "the price of {side} item {item} is above its penalty"
       :prices_miss_total => "the prices don't add up to the total"
       :prices_above_cost(pair) => "the pair ({pair.left}, {pair.right}) costs less than its prices"
+      :dropped_pin(pin) => "the pin ({pin.left}, {pin.right}) isn't among the pairs"
     }
   }
 }
@@ -60,11 +64,11 @@ pub spec fn is_truthful(problem: Problem, answer: Answer) -> Bool {
     and answer.total == total_of(problem, answer.pairs)
 }
 
-// The prices add up to the total. None is above its item's penalty, and no allowed pair costs less
-// than its two prices.
+// The prices add up to the total. Only a pinned item's may be above its penalty, and no allowed
+// pair costs less than its two prices.
 pub spec fn has_fair_prices(problem: Problem, answer: Answer) -> Bool {
-  are_within_penalties(problem.left, answer.left_prices)
-    and are_within_penalties(problem.right, answer.right_prices)
+  are_within_penalties(problem, :left, answer.left_prices)
+    and are_within_penalties(problem, :right, answer.right_prices)
     and answer.left_prices.sum() + answer.right_prices.sum() == answer.total
     and are_within_costs(problem, answer.left_prices, answer.right_prices)
 }
@@ -92,6 +96,7 @@ fn check_pairing(problem: Problem, answer: Answer) fails Flaw {
 
   check_use(problem.left.size, answer.pairs, answer.left_leftovers, :left)
   check_use(problem.right.size, answer.pairs, answer.right_leftovers, :right)
+  check_pins(problem, answer.pairs)
 
   var total: i128 = 0
   for at, pair in answer.pairs {
@@ -105,6 +110,16 @@ fn check_pairing(problem: Problem, answer: Answer) fails Flaw {
   total += penalty_sum(problem.left, answer.left_leftovers)
   total += penalty_sum(problem.right, answer.right_leftovers)
   if total != answer.total { fail :wrong_total }
+}
+
+fn check_pins(problem: Problem, pairs: [Pair]) fails Flaw {
+  claim succeeds == keeps_pins(problem, pairs)
+
+  if problem.pinned.is_empty() { return }
+  made = Set.of(pairs)
+  for pin in problem.pinned {
+    if not made.has(pin) { fail :dropped_pin(pin) }
+  }
 }
 
 fn penalty_sum(items: [Item], leftovers: [Size]) -> i128 {
@@ -161,25 +176,29 @@ fn check_prices(problem: Problem, answer: Answer) fails Flaw {
 
 fn check_price_sums(problem: Problem, answer: Answer) fails Flaw {
   claim succeeds
-    == (are_within_penalties(problem.left, answer.left_prices)
-      and are_within_penalties(problem.right, answer.right_prices)
+    == (are_within_penalties(problem, :left, answer.left_prices)
+      and are_within_penalties(problem, :right, answer.right_prices)
       and answer.left_prices.sum() + answer.right_prices.sum() == answer.total)
 
-  left_sum = checked_price_sum(problem.left, answer.left_prices, :left)
-  right_sum = checked_price_sum(problem.right, answer.right_prices, :right)
+  left_sum = checked_price_sum(problem, answer.left_prices, :left)
+  right_sum = checked_price_sum(problem, answer.right_prices, :right)
   if left_sum + right_sum != answer.total { fail :prices_miss_total }
 }
 
-// Adds up one side's prices, and checks that each item has one that's at most its penalty.
-fn checked_price_sum(items: [Item], prices: [Int], side: Side) -> i128 fails Flaw {
-  claim succeeds == are_within_penalties(items, prices)
+// Adds up one side's prices, and checks that each item has one that its penalty allows.
+fn checked_price_sum(problem: Problem, prices: [Int], side: Side) -> i128 fails Flaw {
+  claim succeeds == are_within_penalties(problem, side, prices)
   claim if succeeds { result == prices.sum() }
 
+  items = problem.items(side)
   if prices.size != items.size { fail :wrong_price_count(side) }
 
   var sum: i128 = 0
   for at, price in prices {
-    if price > items[at].penalty { fail :price_above_penalty(side, at) }
+    if price > items[at].penalty and problem.pin_of(side, at) is none {
+      fail :price_above_penalty(side, at)
+    }
+
     sum += price
   }
 

@@ -3,10 +3,17 @@ import ./problem { Term }
 fn pair(left: Size, right: Size) -> Pair { Pair { left, right } }
 
 // Points on a line. The cheapest pair, 4 with 3, isn't part of the best answer.
-fn points(forbidden: [Pair] = []) -> Problem {
+fn points(forbidden: [Pair] = [], pinned: [Pair] = []) -> Problem {
   left = [0, 4, 90].map(x => Item { attributes: [x], penalty: 10 })
   right = [3, 7, -90].map(x => Item { attributes: [x], penalty: 20 })
-  Problem(left, right, [Term { measure: :distance, left: 0, right: 0 }], [], forbidden)
+  Problem(
+    left,
+    right,
+    [Term { measure: :distance, left: 0, right: 0 }],
+    [],
+    forbidden,
+    pinned: pinned,
+  )
 }
 
 fn best() -> Answer {
@@ -66,4 +73,44 @@ test "a pair that's forbidden puts no limit on prices" {
 test "no prices get a dearer answer accepted" (left: [Int; 3], right: [Int; 3]) {
   answer = Answer { ..greedy(), left_prices: left.list(), right_prices: right.list() }
   expect check(points(), answer) fails _
+}
+
+// With the two far points pinned, which costs 150 more than leaving them over.
+fn pinned_best() -> Answer {
+  Answer {
+    pairs: [pair(2, 2), pair(0, 0), pair(1, 1)],
+    left_leftovers: [],
+    right_leftovers: [],
+    total: 186,
+    left_prices: [3, 1, 90],
+    right_prices: [0, 2, 90],
+  }
+}
+
+test "only a pinned item's price may be above its penalty" {
+  problem = points(pinned: [pair(2, 2)])
+  expect check(problem, pinned_best()) succeeds
+  expect check(points(), pinned_best()) fails :price_above_penalty(:left, 2)
+  lopsided = Answer { ..pinned_best(), left_prices: [13, 11, 90], right_prices: [-10, -8, 90] }
+  expect check(problem, lopsided) fails :price_above_penalty(:left, 0)
+}
+
+test "an answer that drops a pin is rejected, though it's cheaper" {
+  expect check(points(pinned: [pair(2, 2)]), best()) fails :dropped_pin(Pair { left: 2, right: 2 })
+  expect check(points(pinned: [pair(1, 0)]), best()) fails :dropped_pin(Pair { left: 1, right: 0 })
+  expect "{Flaw.dropped_pin(pair(1, 0))}" == "the pin (1, 0) isn't among the pairs"
+}
+
+test "a pinned item's other pairs put no limit on prices" {
+  answer = Answer { ..greedy(), left_prices: [5, 1, 10] }
+  expect check(points(pinned: [pair(1, 0)]), answer) succeeds
+}
+
+test "a pin's prices can't hide what the other pairs waste" (left: [Int; 3], right: [Int; 3]) {
+  problem = points(pinned: [pair(2, 2)])
+  dearer = Answer { ..pinned_best(), pairs: greedy().pairs + [pair(2, 2)], total: 188 }
+  padded = Answer { ..dearer, left_prices: [3, 1, 92] }
+  expect check(problem, padded) fails :prices_above_cost(Pair { left: 2, right: 2 })
+  drawn = Answer { ..dearer, left_prices: left.list(), right_prices: right.list() }
+  expect check(problem, drawn) fails _
 }

@@ -1,14 +1,17 @@
 // The proof that prices put a floor under every pairing's total.
 
 import ./meaning {
-  cost_of, is_allowed, is_paired, is_pairing, item_of, leftovers_of, penalty_of, total_of,
-  uses_items_once,
+  cost_of, is_allowed, is_paired, is_pairing, is_pinned, item_of, items_of, leftovers_of,
+  penalty_of, total_of, uses_items_once,
 }
-import ./problem { Item, Pair, Problem, Side }
+import ./problem { Pair, Problem, Side }
 
-// Each item has a price that's at most its penalty.
-pub spec fn are_within_penalties(items: [Item], prices: [Int]) -> Bool {
-  prices.size == items.size and every at in 0..items.size { prices[at] <= items[at].penalty }
+// Each item has a price. That's at most its penalty, unless it's pinned and so can't be left over.
+pub spec fn are_within_penalties(problem: Problem, side: Side, prices: [Int]) -> Bool {
+  items = items_of(problem, side)
+  prices.size == items.size and every at in 0..items.size {
+    prices[at] <= items[at].penalty or is_pinned(problem, side, at)
+  }
 }
 
 // No allowed pair costs less than its two prices.
@@ -28,8 +31,8 @@ pub proof fn prices_are_a_floor(
   right_prices: [Int],
   pairs: [Pair],
 ) {
-  require are_within_penalties(problem.left, left_prices)
-  require are_within_penalties(problem.right, right_prices)
+  require are_within_penalties(problem, :left, left_prices)
+  require are_within_penalties(problem, :right, right_prices)
   require are_within_costs(problem, left_prices, right_prices)
   require is_pairing(problem, pairs)
   claim left_prices.sum() + right_prices.sum() <= total_of(problem, pairs)
@@ -40,8 +43,8 @@ pub proof fn prices_are_a_floor(
       <= total_of(problem, pairs)
   }
 
-  side_is_covered(problem.left, left_prices, pairs, :left)
-  side_is_covered(problem.right, right_prices, pairs, :right)
+  side_is_covered(problem, left_prices, pairs, :left)
+  side_is_covered(problem, right_prices, pairs, :right)
   sum_le(
     pairs,
     pair => price_of(left_prices, item_of(pair, :left))
@@ -65,8 +68,10 @@ pub spec fn slack_of(problem: Problem, left_prices: [Int], right_prices: [Int], 
 pub spec fn price_of(prices: [Int], at: Int) -> Int { prices.get(at) else 0 }
 
 // One side's prices are covered by those of its paired items and the penalties of the rest.
-proof fn side_is_covered(items: [Item], prices: [Int], pairs: [Pair], side: Side) {
-  require are_within_penalties(items, prices), uses_items_once(items.size, pairs, side)
+proof fn side_is_covered(problem: Problem, prices: [Int], pairs: [Pair], side: Side) {
+  require are_within_penalties(problem, side, prices), is_pairing(problem, pairs)
+
+  spec items = items_of(problem, side)
   claim prices.sum()
     <= pairs.sum(pair => price_of(prices, item_of(pair, side)))
       + leftovers_of(items.size, pairs, side).sum(at => penalty_of(items, at))

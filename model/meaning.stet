@@ -5,11 +5,16 @@ import ./problem { Item, Measure, Pair, Problem, Relation, Requirement, Side, Te
 import ./quotes { Quote }
 import ./tables { Table }
 
-// No item is used twice, and every pair is allowed.
+// No item is used twice, every pin is kept, and every pair is allowed.
 pub spec fn is_pairing(problem: Problem, pairs: [Pair]) -> Bool {
   uses_items_once(problem.left.size, pairs, :left)
     and uses_items_once(problem.right.size, pairs, :right)
+    and keeps_pins(problem, pairs)
     and every pair in pairs { is_allowed(problem, pair) }
+}
+
+pub spec fn keeps_pins(problem: Problem, pairs: [Pair]) -> Bool {
+  every pin in problem.pinned { pairs.has(pin) }
 }
 
 // The pairs' costs, plus the penalty of each item that's in none of them.
@@ -49,6 +54,14 @@ pub spec fn leftovers_of(count: Int, pairs: [Pair], side: Side) -> [Int] {
 
 pub spec fn is_paired(item: Int, pairs: [Pair], side: Side) -> Bool {
   any pair in pairs { item_of(pair, side) == item }
+}
+
+pub spec fn is_pinned(problem: Problem, side: Side, item: Int) -> Bool {
+  any pin in problem.pinned { item_of(pin, side) == item }
+}
+
+pub spec fn items_of(problem: Problem, side: Side) -> [Item] {
+  if side is :left { problem.left } else { problem.right }
 }
 
 pub spec fn item_of(pair: Pair, side: Side) -> Int {

@@ -32,8 +32,8 @@ pub proof fn heights_give_a_floor(swaps: Swaps, heights: Heights, forced: Pair) 
 
   // The moved prices are still a floor, and one that's no lower.
   prove left_prices.sum() + right_prices.sum() >= swaps.answer.total
-  prove are_within_penalties(swaps.problem.left, left_prices)
-  prove are_within_penalties(swaps.problem.right, right_prices)
+  prove are_within_penalties(swaps.problem, :left, left_prices)
+  prove are_within_penalties(swaps.problem, :right, right_prices)
   prove are_within_costs(swaps.problem, left_prices, right_prices)
   prove every pairs: List<Pair> {
     if is_pairing(swaps.problem, pairs) and pairs.has(forced) {

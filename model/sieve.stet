@@ -95,7 +95,7 @@ simd fn find_in_block<N: Lane>(
   none
 }
 
-// Two small prices add up in a lane. All of a cheapest answer's prices are small.
+// Two small prices add up in a lane. In a cheapest answer, only a pinned item's can be large.
 inline fn is_small<N: Lane>(price: Int) -> Bool {
   -N.barred.int() / 2 <= price <= N.barred.int() / 2
 }

@@ -1,5 +1,5 @@
 import random
-import ../tests/samples { Scale, random_problem }
+import ../tests/samples { Scale, random_problem, with_pins }
 
 type Count = Int where 0 <= it <= 300
 
@@ -17,7 +17,8 @@ fn plain_find(problem: Problem, left_prices: [Int], right_prices: [Int]) -> Pair
 }
 
 test "prices that are just too high are found" (seed: u64, scale: Scale, count: Count) {
-  problem = random_problem(seed, scale, 3, count)
+  bare = random_problem(seed, scale, 3, count)
+  problem = if each(false, true) { with_pins(bare, seed) } else { bare }
   var rng = random.new(seed)
   left_prices = List.filled_by(3, _ => rng.below(scale.spread))
   var right_prices = List.filled_by(count, right => {

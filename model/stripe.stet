@@ -4,8 +4,8 @@
 import ./blocks { add_amounts, block_of, block_size, charge, enforce, unquoted, weighted }
 import ./lane { Lane, column_fits, fits_lanes }
 import ./meaning {
-  attribute_of, charge_of, cost_of, entry_of, has_entries, is_eligible, meets_requirements,
-  quote_of, size_of, tables_cost_of, terms_cost_of,
+  attribute_of, breaks_a_pin, charge_of, cost_of, entry_of, has_entries, is_eligible, is_pinned,
+  meets_requirements, quote_of, size_of, tables_cost_of, terms_cost_of,
 }
 import ./problem { Item, Pair, Problem, entries_are_bounded, parts_are_bounded, sums_are_bounded }
 import ./quotes { quotes_between }
@@ -17,6 +17,8 @@ pub type Stripe<N: Lane> {
   measured: List<[N; block_size]>,
   compared: List<[N; block_size]>,
   picks: List<[Int; block_size]>,
+  // N.barred for each item that's pinned, and 0 for the others.
+  taken: [N; block_size],
 }
 
 pub spec fn Stripe.is_of(self, problem: Problem) -> Bool {
@@ -25,6 +27,7 @@ pub spec fn Stripe.is_of(self, problem: Problem) -> Bool {
     and @measured.size == problem.terms.size
     and @compared.size == problem.requirements.size
     and @picks.size == problem.tables.size
+    and bars_pinned(@taken, problem, @from, @to)
     and (every at, table in problem.tables {
       holds_attributes(@picks[at], problem.right, @from, @to, table.right)
     })
@@ -50,7 +53,27 @@ pub fn Stripe.new(problem: Problem, from: Size) -> Stripe<N> {
       rule => attributes_of<N>(problem.right, from, to, rule.right)
     ),
     picks: problem.tables.map(table => attributes_of<Int>(problem.right, from, to, table.right)),
+    taken: taken_among<N>(problem, from, to),
   }
+}
+
+spec fn bars_pinned<N: Lane>(block: [N; block_size], problem: Problem, from: Int, to: Int) -> Bool {
+  every k in 0..min(to - from, block_size) {
+    block[k].int() == if is_pinned(problem, :right, from + k) { N.barred.int() } else { 0 }
+  }
+}
+
+fn taken_among<N: Lane>(problem: Problem, from: Size, to: Size) -> [N; block_size] {
+  proved require from < to <= min(problem.right.size, from + block_size)
+  claim never panics
+  claim bars_pinned(result, problem, from, to)
+
+  var taken: [N; block_size] = [0; block_size]
+  for k in 0..to - from {
+    taken[k] = if problem.pin_of(:right, from + k) is none { 0 } else { N.barred }
+  }
+
+  taken
 }
 
 spec fn holds_attributes<N: Lane>(
@@ -162,7 +185,23 @@ pub inline fn Stripe.costs(self, problem: Problem, left: Size) -> [N; block_size
   }
 
   if problem.uses_quotes() { add_amounts(edit costs, @quotes(problem, left)) }
+  if not problem.pinned.is_empty() { add_amounts(edit costs, @pins(problem, left)) }
   costs
+}
+
+// N.barred for each of these items that a pin keeps from the left item, and 0 for the others.
+simd fn Stripe.pins(self, problem: Problem, left: Size) -> [N; block_size] {
+  proved require @is_of(problem), left < problem.left.size
+  claim never panics
+  claim every k in 0..@to - @from {
+    pair = Pair { left, right: @from + k }
+    result[k].int() == if breaks_a_pin(problem, pair) { N.barred.int() } else { 0 }
+  }
+
+  pin = problem.pin_of(:left, left) else return @taken
+  var amounts = [N.barred; block_size]
+  if @from <= pin.right < @to { amounts[pin.right - @from] = 0 }
+  amounts
 }
 
 // What the quotes add to the left item's cost with each of these items.
