@@ -29,11 +29,18 @@ pub type Answer = checker.Answer
 pub type Flaw = checker.Flaw
 pub type ExtraCosts = forcing.ExtraCosts
 
-// Returns a pairing with the lowest total, and the prices that show it. The pairs are in the order
-// of their left items.
+// Returns the cheapest pairing that keeps the pins, and the prices that show it. The pairs are in
+// the order of their left items.
 pub fn solve(problem: Problem) -> Answer uses nothing {
   claim checker.is_truthful(problem, result) and checker.has_fair_prices(problem, result)
   claim checker.nothing_is_cheaper(problem, result.total)
+
+  // An item that was promised a partner gets that one, and is never listed as left over.
+  claim every pin in problem.pinned {
+    result.pairs.has(pin)
+      and not result.left_leftovers.has(pin.left)
+      and not result.right_leftovers.has(pin.right)
+  }
 
   // The solver isn't proved, so its answer only leaves once the proved checker has accepted it.
   answer = solver.find_answer(problem)
@@ -41,8 +48,8 @@ pub fn solve(problem: Problem) -> Answer uses nothing {
   answer
 }
 
-// Confirms that an answer is a pairing with the total that it states, and that nothing is cheaper.
-// The answer may come from anywhere.
+// Confirms that an answer is a pairing with every pin and the total that it states, and that no
+// other such pairing is cheaper. The answer may come from anywhere.
 pub fn check(problem: Problem, answer: Answer) fails Flaw {
   claim if succeeds {
     checker.is_truthful(problem, answer) and checker.nothing_is_cheaper(problem, answer.total)

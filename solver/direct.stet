@@ -109,7 +109,7 @@ inline fn Direct.follow_edges(
 ) {
   search.lower_leftovers(distance + right_slack(swaps, right))
   limit = swaps.answer.right_prices[right] - distance
-  for offer in @costs.offers_below(@rows.places[right], search.prices, N.from_int(limit)) {
+  for offer in @costs.offers_below(@rows.place_of(right), search.prices, N.from_int(limit)) {
     left = @columns.items[offer.column]
     cost = offer.net + search.prices.at(offer.column)
     search.lower(swaps, left, offer.column, cost - limit - swaps.answer.left_prices[left])
@@ -131,7 +131,7 @@ fn Search.new(swaps: Swaps, columns: Lineup, source: Size) -> Search<N> {
     open: open + [start],
   }
 
-  search.lower(swaps, source, columns.places[source], 0)
+  search.lower(swaps, source, columns.place_of(source), 0)
   search
 }
 

@@ -73,7 +73,9 @@ pub fn Grid.new(problem: Problem, rows: Lineup, columns: Lineup) -> Grid<N> {
 
   var forbidden = List.filled(rows.items.size, List<Size>())
   for pair in problem.forbidden {
-    forbidden[rows.places[pair.on(rows.side)]].push(columns.places[pair.on(columns.side)])
+    row = rows.places[pair.on(rows.side)] else continue
+    column = columns.places[pair.on(columns.side)] else continue
+    forbidden[row].push(column)
   }
 
   for edit listed in forbidden { listed.sort() }
@@ -115,8 +117,8 @@ fn Values.new(
 fn RowQuotes.new(problem: Problem, rows: Lineup, columns: Lineup) -> RowQuotes<N> {
   var lists = List.filled(rows.items.size, List<RowQuote<N>>())
   for quote in problem.quotes {
-    column = columns.places[quote.pair.on(columns.side)]
-    row = rows.places[quote.pair.on(rows.side)]
+    column = columns.places[quote.pair.on(columns.side)] else continue
+    row = rows.places[quote.pair.on(rows.side)] else continue
     lists[row].push(RowQuote { column, amount: N.from_int(quote.amount) })
   }
 

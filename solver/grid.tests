@@ -1,5 +1,7 @@
 import ../model/problem { Pair, Requirement, Side, Term }
-import ../tests/samples { Scale, quoted_problem, random_problem, with_quotes, with_tables }
+import ../tests/samples {
+  Scale, pinned_problem, quoted_problem, random_problem, with_quotes, with_tables,
+}
 import ../model/lane { is_narrow }
 
 type Count = Int where 0 <= it <= 40
@@ -67,6 +69,15 @@ test "each of more blocks than a vector has lanes has a floor under its own quot
   set_time_limit(120s)
   problem = random_problem(7, :small, 2, block_size * block_size + 300, most_forbidden: 0)
   expect_plain_costs_in<i32>(with_quotes(problem, u64(each(0..4)), :small, most: 300), :left)
+}
+
+test "the grid has the cost of each pair of items that aren't pinned" (
+  seed: u64,
+  scale: Scale,
+  lefts: Count,
+  rights: Count,
+) {
+  expect_plain_costs(pinned_problem(seed, scale, lefts, rights))
 }
 
 const narrow_extremes = [-(1 << 31), 1 - (1 << 31), -1, 0, (1 << 31) - 2, (1 << 31) - 1]

@@ -1,5 +1,7 @@
 // The order that the solver keeps one list in. Items that are alike share a block, so that a scan
 // can pass over a whole block that's too dear. Any order gives the same total.
+//
+// A pinned item has no place in it, so no scan or search ever meets one.
 
 import parallel
 import ../model/blocks { block_size }
@@ -9,26 +11,34 @@ pub type Lineup {
   pub readonly side: Side,
   // The item at each place, and the place of each item.
   pub readonly items: List<Size>,
-  pub readonly places: List<Size>,
+  pub readonly places: List<Size?>,
 }
 
 pub fn Lineup.new(problem: Problem, side: Side) -> Lineup {
-  count = problem.items(side).size
-  var items = List<Size>.filled_by(count, item => item)
+  var items = unpinned(problem, side)
 
   // Sorting a list takes about as long as scanning it for a few dozen items of the other.
-  if count > block_size and problem.items(side.other()).size > block_size {
+  if items.size > block_size and problem.items(side.other()).size > block_size {
     arrange(edit items, problem.terms.map(term => Axis(problem, side, term)))
   }
 
-  var places = List<Size>.filled(count, 0)
+  var places = List<Size?>.filled(problem.items(side).size, none)
   for place, item in items { places[item] = place }
   Lineup { side, items, places }
+}
+
+pub fn unpinned(problem: Problem, side: Side) -> List<Size> {
+  items = List<Size>.filled_by(problem.items(side).size, item => item)
+  items.filter(item => problem.pin_of(side, item) is none)
 }
 
 // This side's lineup, and then the other's.
 pub fn Lineup.both(problem: Problem, side: Side) -> (Lineup, Lineup) {
   parallel.both_complete(() => Lineup(problem, side), () => Lineup(problem, side.other()))
+}
+
+pub inline fn Lineup.place_of(self, item: Size) -> Size {
+  @places[item] else panic("a search never comes to a pinned item")
 }
 
 // Something about each item, by place.

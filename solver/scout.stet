@@ -167,7 +167,8 @@ fn Scout.new(swaps: Swaps) -> Scout<N> {
 
 // The left item's pairs with the least slack.
 fn Scout.nearest_pairs(self, left: Size) -> List<Pair> {
-  list = Shortlist<N>.scan(@costs, @rows.places[left], @prices, N.barred, wanted: first_edge_count)
+  list =
+    Shortlist<N>.scan(@costs, @rows.place_of(left), @prices, N.barred, wanted: first_edge_count)
   List.filled_by(list.size, at => Pair {
     left,
     right: @columns.items[list.offer(at, @prices).column],
@@ -194,7 +195,7 @@ fn Scout.shortcuts(
   nearest = nearest_to(landmarks, swaps.nodes[left])
   mark = landmarks[nearest]
   limit = swaps.answer.left_prices[left] + mark.outward[swaps.nodes[left]]
-  list = Shortlist<N>.scan(@costs, @rows.places[left], detours[nearest], N.from_int(limit))
+  list = Shortlist<N>.scan(@costs, @rows.place_of(left), detours[nearest], N.from_int(limit))
   var pairs = List<Pair>()
   for at in 0..list.size {
     offer = list.offer(at, detours[nearest])

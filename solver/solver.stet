@@ -2,11 +2,11 @@
 
 import ../model/checker { Answer }
 import ../model/lane { Lane, is_narrow }
-import ../model/problem { Item, Pair, Problem, Side }
+import ../model/problem { Pair, Problem, Side }
 import ./auction
 import ./grid { Grid }
 import ./hungarian
-import ./lineup { Lineup }
+import ./lineup { Lineup, unpinned }
 import ./party { Party }
 import ./shortlist { Costs }
 import ./table { CostTable }
@@ -25,7 +25,8 @@ pub fn find_answer(
   turns_each: Size = most_turns_each,
 ) -> Answer {
   most_turns = turns_each * (problem.left.size + problem.right.size)
-  has_auction = min(problem.left.size, problem.right.size) > most_without_auction
+  has_auction =
+    min(problem.left.size, problem.right.size) - problem.pinned.size > most_without_auction
   if is_narrow(problem) {
     solve_in<i32>(problem, has_auction, most_turns)
   } else {
@@ -56,9 +57,9 @@ fn solve_in<N: Lane>(problem: Problem, has_auction: Bool, most_turns: Size) -> A
 
   hungarian.finish(edit rows, edit columns)
   if down.side is :left {
-    answer_of(down, rows, across, columns)
+    answer_of(problem, down, rows, across, columns)
   } else {
-    answer_of(across, columns, down, rows)
+    answer_of(problem, across, columns, down, rows)
   }
 }
 
@@ -70,28 +71,38 @@ fn has_large_table(problem: Problem) -> Bool {
 }
 
 fn row_side(problem: Problem) -> Side {
-  if rank_as_rows(problem.left) <= rank_as_rows(problem.right) { :left } else { :right }
+  if rank_as_rows(problem, :left) <= rank_as_rows(problem, :right) { :left } else { :right }
 }
 
 // The columns' prices start at their penalties. They move least if nearly every row ends up with a
 // partner, and if the columns' penalties are alike. So the rows are the shorter list, or else the
 // one whose penalties differ more, or else the one whose penalties are larger.
-fn rank_as_rows(items: [Item]) -> (Size, Int, Int) {
-  penalties = items.map(item => item.penalty)
+fn rank_as_rows(problem: Problem, side: Side) -> (Size, Int, Int) {
+  penalties = unpinned(problem, side).map(item => problem.items(side)[item].penalty)
   (least, greatest) = (penalties.min() else 0, penalties.max() else 0)
-  (items.size, least - greatest, -greatest)
+  (penalties.size, least - greatest, -greatest)
 }
 
-fn answer_of<N: Lane>(left: Lineup, lefts: Party<N>, right: Lineup, rights: Party<N>) -> Answer {
+fn answer_of<N: Lane>(
+  problem: Problem,
+  left: Lineup,
+  lefts: Party<N>,
+  right: Lineup,
+  rights: Party<N>,
+) -> Answer {
   var pairs = List<Pair>()
   for item, place in left.places {
-    if lefts.partners[place] is some(partner) {
+    if problem.pin_of(:left, item) is some(pin) {
+      pairs.push(pin)
+    } else if place is some(at) and lefts.partners[at] is some(partner) {
       pairs.push(Pair { left: item, right: right.items[partner] })
     }
   }
 
-  left_prices = left.places.map(place => lefts.prices.at(place))
-  right_prices = right.places.map(place => rights.prices.at(place))
+  // A pin's two prices only have to add up to its cost, so the left item takes all of it.
+  var left_prices = prices_of(left, lefts)
+  right_prices = prices_of(right, rights)
+  for pin in problem.pinned { left_prices[pin.left] = problem.cost(pin) }
   Answer {
     pairs,
     left_leftovers: leftovers_of(left, lefts),
@@ -102,10 +113,15 @@ fn answer_of<N: Lane>(left: Lineup, lefts: Party<N>, right: Lineup, rights: Part
   }
 }
 
+// A pinned item's is 0.
+fn prices_of<N: Lane>(lineup: Lineup, party: Party<N>) -> List<Int> {
+  lineup.places.map(place => if place is some(at) { party.prices.at(at) } else { 0 })
+}
+
 fn leftovers_of<N: Lane>(lineup: Lineup, party: Party<N>) -> List<Size> {
   var leftovers = List<Size>()
   for item, place in lineup.places {
-    if party.partners[place] is none { leftovers.push(item) }
+    if place is some(at) and party.partners[at] is none { leftovers.push(item) }
   }
 
   leftovers

@@ -1,6 +1,6 @@
 import random
 import ../model/checker { check }
-import ../model/problem { Measure, Requirement, Term }
+import ../model/problem { Item, Measure, Requirement, Term }
 import ../tests/plain { plain_total }
 import ../tests/samples { Scale, extreme_problem, narrow_limit, random_problem }
 

@@ -1,8 +1,10 @@
-import pairing { InvalidProblem, Item, Pair, Problem, Quote, Requirement, Term }
+import pairing { InvalidProblem, Item, Pair, Problem, Quote, Requirement, Term, check, solve }
+import ./plain { exhaustive_total, plain_total }
 import ./samples { Scale, pinned_problem, repinned, requoted }
 import ./town { pair, town }
 
 type Few = Int where 0 <= it <= 5
+type Dozens = Int where 0 <= it <= 60
 
 fn shift(pinned: [Pair], penalty: Int = 100, forbidden: [Pair] = []) -> Problem {
   Problem(
@@ -59,4 +61,65 @@ test "a pin can't bring in a pair that's ruled out" {
   expect repinned(bids, [pair(0, 1)]) fails :pin_ruled_out(_)
   expect "{InvalidProblem.pin_ruled_out(pair(0, 1))}"
     == "the pin (0, 1) is a pair that isn't allowed"
+}
+
+test "a pinned pair is made, and the other items are paired around it" {
+  problem = shift([pair(1, 0)])
+  answer = solve(problem)
+  expect answer.pairs == [pair(0, 1), pair(1, 0)] and answer.total == 180
+  expect answer.left_leftovers == [] and answer.right_leftovers == [2]
+  expect not problem.allows(pair(0, 0)) and problem.cost(pair(0, 0)) == 30
+
+  unpinned = solve(shift([]))
+  expect unpinned.total == 160
+  expect check(problem, unpinned) fails :dropped_pin(Pair { left: 1, right: 0 })
+}
+
+test "a pinned pair is made even if leaving both items over is cheaper" {
+  unpinned = solve(shift([], penalty: 10))
+  expect unpinned.pairs == [pair(1, 0)] and unpinned.total == 40
+
+  problem = shift([pair(0, 1)], penalty: 10)
+  answer = solve(problem)
+  expect problem.cost(pair(0, 1)) == 70
+  expect answer.pairs == [pair(0, 1), pair(1, 0)] and answer.total == 90
+  expect check(problem, answer) succeeds
+  expect check(problem, unpinned) fails :dropped_pin(Pair { left: 0, right: 1 })
+}
+
+test "a pinned pair's entry and quote count in the total" {
+  problem = repinned(requoted(town(), [Quote { pair: pair(1, 1), amount: 5 }]), [pair(1, 1)])
+  expect solve(problem).pairs == [pair(0, 0), pair(1, 1)] and solve(problem).total == 153
+}
+
+test "pinned pairs are listed in the usual order" {
+  answer = solve(repinned(town(), [pair(1, 1), pair(0, 0)]))
+  expect answer.pairs == [pair(0, 0), pair(1, 1)] and answer.right_leftovers == [2]
+  expect answer.total == 148
+}
+
+test "with pins, the answers are an exhaustive search's" (
+  seed: u64,
+  scale: Scale,
+  lefts: Few,
+  rights: Few,
+) {
+  problem = pinned_problem(seed, scale, lefts, rights)
+  expect solve(problem).total == exhaustive_total(problem)
+}
+
+test "with pins in any order, or listed twice, the answers are a plain solver's" (
+  seed: u64,
+  scale: Scale,
+  lefts: Dozens,
+  rights: Dozens,
+) {
+  set_time_limit(120s)
+  problem = pinned_problem(seed, scale, lefts, rights)
+  expect solve(problem).total == plain_total(problem)
+
+  answer = solve(problem)
+  pinned = problem.pinned.keys()
+  expect answer.pairs.map(made => made.left).is_sorted()
+  expect solve(repinned(problem, pinned.reversed() + pinned)) == answer
 }

@@ -4,7 +4,7 @@
 import ../model/checker { Answer }
 import ../model/problem { Pair, Problem }
 
-// Tries every pairing, or only those that have the forced pair. It's none if there are none.
+// Tries every pairing that has the pins and any forced pair. It's none if there are none.
 pub fn exhaustive_total(problem: Problem, forced: Pair? = none) -> i128? {
   var is_taken = List.filled(problem.right.size, false)
   best_from(problem, forced, 0, edit is_taken)
@@ -20,15 +20,18 @@ fn best_from(problem: Problem, forced: Pair?, left: Size, edit is_taken: [Bool])
     return penalties
   }
 
-  is_free = forced?.left != left
+  needed = needed_pairs(problem, forced, left)
   var totals = List<i128>()
-  if is_free and best_from(problem, forced, left + 1, edit is_taken) is some(rest) {
+  if needed.is_empty() and best_from(problem, forced, left + 1, edit is_taken) is some(rest) {
     totals.push(rest + problem.left[left].penalty)
   }
 
   for right in 0..problem.right.size {
     pair = Pair { left, right }
-    if is_taken[right] or not problem.allows(pair) or not (is_free or forced == pair) { continue }
+    if is_taken[right] or not problem.allows(pair) or needed.any(other => other != pair) {
+      continue
+    }
+
     is_taken[right] = true
     if best_from(problem, forced, left + 1, edit is_taken) is some(rest) {
       totals.push(rest + problem.cost(pair))
@@ -40,6 +43,13 @@ fn best_from(problem: Problem, forced: Pair?, left: Size, edit is_taken: [Bool])
   totals.min()
 }
 
+// The pairs that this left item has to be in.
+fn needed_pairs(problem: Problem, forced: Pair?, left: Size) -> List<Pair> {
+  var pairs = problem.pinned.keys()
+  if forced is some(pair) { pairs.push(pair) }
+  pairs.filter(pair => pair.left == left)
+}
+
 // More than any total, so a cell that has it is never used.
 const barred: i128 = 1 << 100
 
@@ -49,8 +59,9 @@ const barred: i128 = 1 << 100
 pub fn plain_total(problem: Problem, forced: Pair? = none) -> i128 {
   (lefts, rights) = (problem.left.size, problem.right.size)
   size = lefts + rights
+  needed = List.filled_by(size, left => needed_pairs(problem, forced, left))
   cheapest_square(List.filled_by(size, left => List.filled_by(size, right => {
-    if forced is some(only) and only.left == left and only.right != right {
+    if needed[left].any(only => only.right != right) {
       barred
     } else if left < lefts and right < rights {
       pair = Pair { left, right }
