@@ -5,12 +5,16 @@
 // which is how much more they cost than their two prices. An item's slack with being left over is
 // its penalty less its price. So a path from a left item to a right one is a chain of swaps, which
 // looks after the two partners that forcing that pair would leave behind.
+//
+// A pinned pair's node has no swap with any other. The searches need a way to and from each node,
+// so it's tied to the leftovers' by two edges of no length. That's a dead end, and shortens no
+// path.
 
 import ./checker { Answer, has_fair_prices, is_truthful }
 import ./duality { price_of, slack_of }
 import ./heights { Edge, Heights, Length, heights_of }
-import ./meaning { is_allowed, is_paired, penalty_of }
-import ./problem { Pair, Problem }
+import ./meaning { is_allowed, is_paired, is_pinned, penalty_of }
+import ./problem { Pair, Problem, Side }
 
 pub type Swaps {
   pub readonly problem: Problem,
@@ -31,12 +35,37 @@ spec fn are_nodes_of(nodes: [Size], pairs: [Pair], leftovers: Size) -> Bool {
 
 pub fn Swaps.new(problem: Problem, answer: Answer) -> Swaps {
   proved require is_truthful(problem, answer), has_fair_prices(problem, answer)
-  claim identical(result.problem, problem) and result.answer == answer
+  claim identical(result.problem, problem) and is_same_but_for_pins(problem, result.answer, answer)
 
   var nodes = List<Size>.filled(problem.left.size, problem.right.size)
   for pair in answer.pairs { nodes[pair.left] = pair.right }
 
-  Swaps { problem, answer, nodes }
+  Swaps { problem, answer: with_small_prices(problem, answer), nodes }
+}
+
+// The answers only differ in the prices of pinned items.
+spec fn is_same_but_for_pins(problem: Problem, a: Answer, b: Answer) -> Bool {
+  a == Answer { ..b, left_prices: a.left_prices, right_prices: a.right_prices }
+    and every item: Int {
+      (is_pinned(problem, :left, item) or a.left_prices.get(item) == b.left_prices.get(item))
+        and (is_pinned(problem, :right, item)
+          or a.right_prices.get(item) == b.right_prices.get(item))
+    }
+}
+
+// The checker takes any two prices that add up to a pin's cost, and they could be too large to add
+// a distance to. So this moves each pin's right price over to its left item.
+fn with_small_prices(problem: Problem, answer: Answer) -> Answer {
+  proved require is_truthful(problem, answer), has_fair_prices(problem, answer)
+  claim has_fair_prices(problem, result) and is_same_but_for_pins(problem, result, answer)
+
+  var moved = copy answer
+  for pin in problem.pinned {
+    moved.left_prices[pin.left] += moved.right_prices[pin.right]
+    moved.right_prices[pin.right] = 0
+  }
+
+  moved
 }
 
 pub inline fn Swaps.leftovers(self) -> Size { @problem.right.size }
@@ -46,12 +75,23 @@ pub spec fn Swaps.slack(self, pair: Pair) -> Int {
 }
 
 pub spec fn Swaps.left_slack(self, left: Int) -> Int {
+  if is_pinned(@problem, :left, left) { return 0 }
   penalty_of(@problem.left, left) - price_of(@answer.left_prices, left)
 }
 
 // It's 0 for the leftovers' node.
 pub spec fn Swaps.right_slack(self, right: Int) -> Int {
+  if is_pinned(@problem, :right, right) { return 0 }
   penalty_of(@problem.right, right) - price_of(@answer.right_prices, right)
+}
+
+// An item's slack with being left over, or 0 if it's pinned.
+pub inline fn Swaps.leftover_slack(self, side: Side, item: Size) -> Int {
+  claim result == if side is :left { @left_slack(item) } else { @right_slack(item) }
+
+  if @problem.pin_of(side, item) is not none { return 0 }
+  price = if side is :left { @answer.left_prices[item] } else { @answer.right_prices[item] }
+  @problem.items(side)[item].penalty - price
 }
 
 // The heights fit every edge.
@@ -97,13 +137,13 @@ pub fn Swaps.leftover_edges(self) -> List<Edge> {
   lefts = List.filled_by(@nodes.size, left => Edge {
     from: leftovers,
     to: u32(@nodes[left]),
-    length: @problem.left[left].penalty - @answer.left_prices[left],
+    length: @leftover_slack(:left, left),
   })
 
   rights = List.filled_by(@leftovers(), right => Edge {
     from: u32(right),
     to: leftovers,
-    length: @problem.right[right].penalty - @answer.right_prices[right],
+    length: @leftover_slack(:right, right),
   })
 
   unpaired =

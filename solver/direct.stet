@@ -74,13 +74,13 @@ type Search<N: Lane> {
 // The pairs along the shortest paths from this left item's node.
 simd fn Direct.path_pairs(self, swaps: Swaps, source: Size) -> List<Pair> {
   var search = Search<N>.new(swaps, @columns, source)
-  for done in 0..=swaps.answer.pairs.size {
+  for done in 0..=swaps.answer.pairs.size - swaps.problem.pinned.size {
     (place, distance) = search.settle_nearest()
     if @columns.items.get(place) is some(left) {
       @follow_edges(edit search, swaps, swaps.nodes[left], distance)
     } else {
       for other, left in @columns.items {
-        search.lower(swaps, left, other, distance + left_slack(swaps, left))
+        search.lower(swaps, left, other, distance + swaps.leftover_slack(:left, left))
       }
 
       for right in swaps.answer.right_leftovers {
@@ -107,7 +107,7 @@ inline fn Direct.follow_edges(
   right: Size,
   distance: Int,
 ) {
-  search.lower_leftovers(distance + right_slack(swaps, right))
+  search.lower_leftovers(distance + swaps.leftover_slack(:right, right))
   limit = swaps.answer.right_prices[right] - distance
   for offer in @costs.offers_below(@rows.place_of(right), search.prices, N.from_int(limit)) {
     left = @columns.items[offer.column]
@@ -119,9 +119,14 @@ inline fn Direct.follow_edges(
 
 // Each distance starts as that by way of the leftovers' node, which keeps the prices within a lane.
 fn Search.new(swaps: Swaps, columns: Lineup, source: Size) -> Search<N> {
-  start = if has_partner(swaps, source) { right_slack(swaps, swaps.nodes[source]) } else { 0 }
+  start = if has_partner(swaps, source) {
+    swaps.leftover_slack(:right, swaps.nodes[source])
+  } else {
+    0
+  }
+
   open = columns.items.map(left => {
-    if has_partner(swaps, left) { start + left_slack(swaps, left) } else { closed }
+    if has_partner(swaps, left) { start + swaps.leftover_slack(:left, left) } else { closed }
   })
 
   var search = Search {
@@ -131,7 +136,8 @@ fn Search.new(swaps: Swaps, columns: Lineup, source: Size) -> Search<N> {
     open: open + [start],
   }
 
-  search.lower(swaps, source, columns.place_of(source), 0)
+  // From a pinned item's node, the only way is by the leftovers'.
+  if columns.places[source] is some(place) { search.lower(swaps, source, place, 0) }
   search
 }
 
@@ -158,12 +164,3 @@ inline fn Search.lower_leftovers(edit self, distance: Int) {
 }
 
 inline fn has_partner(swaps: Swaps, left: Size) -> Bool { swaps.nodes[left] < swaps.leftovers() }
-
-// An item's slack with being left over.
-inline fn left_slack(swaps: Swaps, left: Size) -> Int {
-  swaps.problem.left[left].penalty - swaps.answer.left_prices[left]
-}
-
-inline fn right_slack(swaps: Swaps, right: Size) -> Int {
-  swaps.problem.right[right].penalty - swaps.answer.right_prices[right]
-}

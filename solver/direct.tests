@@ -3,7 +3,8 @@ import ../model/lane { is_narrow }
 import ../model/problem { Item, Term, max_amount }
 import ../tests/plain { plain_extras }
 import ../tests/samples {
-  Scale, clustered_problem, extreme_problem, narrow_limit, random_problem, with_prices_shifted,
+  Scale, clustered_problem, extreme_problem, narrow_limit, pinned_problem, random_problem,
+  with_pins, with_prices_shifted,
 }
 import ./slacks { Slacks }
 import ./solver { find_answer }
@@ -51,6 +52,17 @@ test "a direct search is exact at the limit of either lane, from any prices" (
 ) {
   set_time_limit(120s)
   problem = extreme_problem(seed, each(narrow_limit(), 3 * max_amount), lefts + 1, rights)
+  expect_plain_extras(problem, with_prices_shifted(problem, find_answer(problem), each(0, 1, -1)))
+}
+
+test "a direct search keeps the pins" (seed: u64, scale: Scale, lefts: Dozens, rights: Dozens) {
+  set_time_limit(120s)
+  problem = if each(true, false) {
+    pinned_problem(seed, scale, lefts + 1, rights)
+  } else {
+    with_pins(extreme_problem(seed, each(narrow_limit(), 3 * max_amount), lefts + 1, rights), seed)
+  }
+
   expect_plain_extras(problem, with_prices_shifted(problem, find_answer(problem), each(0, 1, -1)))
 }
 

@@ -78,8 +78,8 @@ pub fn ExtraCosts.new(problem: Problem, answer: Answer) -> ExtraCosts fails Flaw
   ExtraCosts { left_count: problem.left.size, right_count: problem.right.size, extras }
 }
 
-// Returns none if the pair isn't allowed, and 0 if some cheapest pairing has it. This takes as long
-// as `of_left`, so use that to ask about several partners for one item.
+// Returns none if the pair isn't allowed, and 0 if it's pinned or some cheapest pairing has it.
+// This takes as long as `of_left`, so use that to ask about several partners for one item.
 pub fn ExtraCosts.of_pair(self, pair: Pair) -> Int? {
   require pair.left < @left_count, pair.right < @right_count
   claim is_extra_cost(@problem(), @total(), pair, result)

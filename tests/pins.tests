@@ -1,7 +1,13 @@
-import pairing { InvalidProblem, Item, Pair, Problem, Quote, Requirement, Term, check, solve }
-import ./plain { exhaustive_total, plain_total }
-import ./samples { Scale, pinned_problem, repinned, requoted }
-import ./town { pair, town }
+import pairing {
+  ExtraCosts, InvalidProblem, Item, Pair, Problem, Quote, Requirement, Term, check, max_amount,
+  solve,
+}
+import ./plain { all_plain_extras, plain_total }
+import ./samples {
+  Scale, clustered_problem, extreme_problem, narrow_limit, pinned_problem, repinned, requoted,
+  with_pins,
+}
+import ./town { expect_exhaustive_answers, expect_plain_answers, extra_costs, pair, town }
 
 type Few = Int where 0 <= it <= 5
 type Dozens = Int where 0 <= it <= 60
@@ -69,6 +75,7 @@ test "a pinned pair is made, and the other items are paired around it" {
   expect answer.pairs == [pair(0, 1), pair(1, 0)] and answer.total == 180
   expect answer.left_leftovers == [] and answer.right_leftovers == [2]
   expect not problem.allows(pair(0, 0)) and problem.cost(pair(0, 0)) == 30
+  expect extra_costs(problem) == [[none, 0, none], [0, none, none]]
 
   unpinned = solve(shift([]))
   expect unpinned.total == 160
@@ -90,6 +97,17 @@ test "a pinned pair is made even if leaving both items over is cheaper" {
 test "a pinned pair's entry and quote count in the total" {
   problem = repinned(requoted(town(), [Quote { pair: pair(1, 1), amount: 5 }]), [pair(1, 1)])
   expect solve(problem).pairs == [pair(0, 0), pair(1, 1)] and solve(problem).total == 153
+  expect extra_costs(problem) == [[0, none, 6], [none, 0, none]]
+}
+
+test "an extra cost keeps the pins, even one that would have been made anyway" {
+  problem = repinned(town(), [pair(0, 2)])
+  for answer in [solve(town()), solve(problem)] {
+    expect answer.pairs == [pair(0, 2), pair(1, 0)] and answer.total == 120
+  }
+
+  expect extra_costs(town())[1][1] == 28
+  expect extra_costs(problem) == [[none, none, 0], [0, 34, none]]
 }
 
 test "pinned pairs are listed in the usual order" {
@@ -104,8 +122,7 @@ test "with pins, the answers are an exhaustive search's" (
   lefts: Few,
   rights: Few,
 ) {
-  problem = pinned_problem(seed, scale, lefts, rights)
-  expect solve(problem).total == exhaustive_total(problem)
+  expect_exhaustive_answers(pinned_problem(seed, scale, lefts, rights))
 }
 
 test "with pins in any order, or listed twice, the answers are a plain solver's" (
@@ -116,10 +133,52 @@ test "with pins in any order, or listed twice, the answers are a plain solver's"
 ) {
   set_time_limit(120s)
   problem = pinned_problem(seed, scale, lefts, rights)
-  expect solve(problem).total == plain_total(problem)
+  expect_plain_answers(problem)
 
   answer = solve(problem)
   pinned = problem.pinned.keys()
   expect answer.pairs.map(made => made.left).is_sorted()
   expect solve(repinned(problem, pinned.reversed() + pinned)) == answer
+}
+
+test "an extra cost is what one more pin adds" (
+  seed: u64,
+  scale: Scale,
+  lefts: Dozens,
+  rights: Dozens,
+) {
+  set_time_limit(120s)
+  problem = pinned_problem(seed, scale, lefts + 1, rights)
+  answer = solve(problem)
+  row = ExtraCosts(problem, answer).of_left(lefts)
+  right = row.find_where(extra => extra is not none) else return
+  total = solve(repinned(problem, problem.pinned.keys() + [pair(lefts, right)])).total
+  expect row[right] == Int(total - answer.total)
+  expect total == plain_total(problem, pair(lefts, right))
+}
+
+test "with pins, a problem of several blocks has a plain version's extra costs" {
+  set_time_limit(120s)
+  (seed, scale) = (u64(each(0..4)), each(Scale.small, :wide_limit))
+  problem = if seed < 2 {
+    with_pins(clustered_problem(seed, scale, 200, 270), seed)
+  } else {
+    pinned_problem(seed, scale, 270, 200)
+  }
+
+  expect extra_costs(problem) == all_plain_extras(problem, solve(problem))
+}
+
+test "pins are exact right up to either lane's limit" (seed: u64, lefts: Dozens, rights: Dozens) {
+  set_time_limit(120s)
+  problem = extreme_problem(seed, each(narrow_limit(), 3 * max_amount), lefts, rights)
+  expect_plain_answers(with_pins(problem, seed))
+}
+
+test "a pin's cost may be split between its two prices in any way" {
+  problem = repinned(town(), [pair(0, 2)])
+  large = each(14, 1 << 31, 1 << 62, Int.max_value())
+  var answer = solve(problem)
+  (answer.left_prices[0], answer.right_prices[2]) = each((large, 14 - large), (14 - large, large))
+  expect ExtraCosts(problem, answer).all() == [[none, none, 0], [0, 34, none]]
 }

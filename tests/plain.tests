@@ -148,12 +148,15 @@ fn PlainGraph.new(problem: Problem, answer: Answer) -> PlainGraph {
     if problem.allows(pair) { some(problem.cost(pair) - prices) } else { none }
   }))
 
+  // A pinned item can't be swapped or left over, so it has no step.
   var steps = List<(Int, Int, Int)>()
   for right, item in problem.right {
+    if problem.pinned.any(pin => pin.right == right) { continue }
     steps.push((right_nodes[right], spare, item.penalty - answer.right_prices[right]))
   }
 
   for left, item in problem.left {
+    if problem.pinned.any(pin => pin.left == left) { continue }
     steps.push((spare, left_nodes[left], item.penalty - answer.left_prices[left]))
     for right, slack in slacks[left] {
       if slack is some(length) { steps.push((right_nodes[right], left_nodes[left], length)) }
