@@ -15,6 +15,8 @@ type Shape =
   | bids  // Ten quotes for each left item, and quoted pairs only.
   | crowded_bids  // The same, but most are for the same right items, which all have to be paired.
   | dense_bids  // A quote for every pair, at a smaller size.
+  | pinned  // The scattered table, with every tenth item pinned.
+  | mostly_pinned  // The same, with all of the other items pinned instead.
 
 const full_count = 5000
 const bid_count = 20_000
@@ -34,6 +36,7 @@ fn main() -> u8 {
   asked = Clock.monotonic()
 
   Console.print("{shape}: total {answer.total}")
+  if not problem.pinned.is_empty() { Console.print("{shape}: {answer.pairs.size} pairs") }
   Log.line(
     "{shape}: solve {(solved - start).ms()} ms and {peak / 1_000_000} MB, prepare {(prepared - solved).ms()} ms, ask {(asked - prepared).ms()} ms, {peak_bytes() / 1_000_000} MB in all"
   )
@@ -79,7 +82,17 @@ fn Shape.problem(self) -> Problem {
       10 * (rng.below(bid_count / 10) * rng.below(left + 1) / bid_count) + k
     })
     :dense_bids => quoted(2000, 2000, 10_000, (_, k) => k)
+    :pinned => scattered_with_pins(at => at % 10 == 0)
+    :mostly_pinned => scattered_with_pins(at => at % 10 != 0)
   }
+}
+
+// Each pin is of the two items at one position.
+fn scattered_with_pins(is_pinned: fn(Size) -> Bool) -> Problem {
+  problem = full_table(full_count, 10_000, (left, right) => amount(left, right))
+  pairs = List.filled_by(full_count, at => Pair { left: at, right: at })
+  pinned = pairs.filter(pair => is_pinned(pair.left))
+  Problem(problem.left, problem.right, [], tables: problem.tables, pinned: pinned)
 }
 
 fn amount(i: Int, j: Int) -> Int { (31 * i * j + 7 * i * i + 13 * j * j) % 10_007 }

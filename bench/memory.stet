@@ -17,6 +17,7 @@ fn main() -> u8 {
   var problem = if arguments.first()?.to_u64() is some(seed) { drawn(seed) } else { same_ids() }
   if arguments.has("table") { problem = as_table(problem) }
   if arguments.has("quotes") { problem = as_quotes(problem) }
+  if arguments.has("pins") { problem = with_pins(problem) }
 
   // There's room for the caller's table or quotes, and for one copy of them.
   entry_count = problem.tables.size * item_count * item_count
@@ -52,6 +53,13 @@ fn as_quotes(take problem: Problem) -> Problem {
   })
 
   Problem(problem.left, problem.right, [], problem.requirements, quotes: quotes, quoted_only: true)
+}
+
+// Pins every third left item to the right item at its position, if that's allowed.
+fn with_pins(take problem: Problem) -> Problem {
+  pairs = List.filled_by(item_count / 3, at => Pair { left: 3 * at, right: 3 * at })
+  pinned = pairs.filter(pair => problem.allows(pair))
+  Problem(problem.left, problem.right, problem.terms, problem.requirements, pinned: pinned)
 }
 
 // Each item has one perfect partner, and all the others are equally bad.

@@ -1,11 +1,11 @@
 #!/bin/sh
 # Large tables and long lists of quotes are solved in under 1 GB. Each takes a second or two, and the
-# time limit leaves room for a slow machine. The first two totals are the owner's.
+# time limit leaves room for a slow machine. The totals of scattered, bids and pinned are the owner's.
 set -e
 mkdir -p tmp
 stet build bench/listed.stet -o tmp/listed
 
-for shape in scattered bids river wages twins skills zones crowded_bids dense_bids; do
+for shape in scattered bids river wages twins skills zones crowded_bids dense_bids pinned mostly_pinned; do
   STET_CORES=4 timeout 30 tmp/listed $shape
 done > tmp/listed.printed
 
@@ -19,4 +19,8 @@ skills: total 3520953396
 zones: total 226033
 crowded_bids: total 13688033889284
 dense_bids: total 18185
+pinned: total 2576126
+pinned: 5000 pairs
+mostly_pinned: total 22846200
+mostly_pinned: 5000 pairs
 END

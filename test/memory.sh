@@ -10,7 +10,7 @@ for seed in "" $(seq 0 35); do
   STET_CORES=4 tmp/memory $seed || failed="$failed ${seed:-same_ids}"
 done
 
-for form in table quotes; do
+for form in table quotes pins; do
   for seed in "" $(seq 0 5); do
     STET_CORES=4 tmp/memory $seed $form || failed="$failed ${seed:-same_ids}_$form"
   done
