@@ -52,6 +52,14 @@ pub proof fn prices_are_a_floor(
     pair => cost_of(problem, pair),
   )
 
+  prove pairs.sum(pair => slack_of(problem, left_prices, right_prices, pair))
+    == pairs.sum(pair => cost_of(problem, pair))
+      - pairs.sum(pair => price_of(left_prices, item_of(pair, :left)))
+      - pairs.sum(pair => price_of(right_prices, item_of(pair, :right)))
+  prove left_prices.sum()
+      + right_prices.sum()
+      + pairs.sum(pair => slack_of(problem, left_prices, right_prices, pair))
+    <= total_of(problem, pairs)
   prove every at in 0..pairs.size {
     slack_of(problem, left_prices, right_prices, pairs[at])
       <= pairs.sum(pair => slack_of(problem, left_prices, right_prices, pair))
@@ -77,6 +85,17 @@ proof fn side_is_covered(problem: Problem, prices: [Int], pairs: [Pair], side: S
       + leftovers_of(items.size, pairs, side).sum(at => penalty_of(items, at))
 
   each_price_counts_once(prices, pairs, side)
+
+  // No pinned item is left over.
+  prove every at in 0..items.size {
+    is_paired(at, pairs, side) or price_of(prices, at) <= penalty_of(items, at)
+  }
+
+  sum_le(
+    range_list(0, items.size),
+    at => price_if_unpaired(prices, pairs, side, at),
+    at => if not is_paired(at, pairs, side) { penalty_of(items, at) } else { 0 },
+  )
 }
 
 pub spec fn price_if_unpaired(prices: [Int], pairs: [Pair], side: Side, at: Int) -> Int {

@@ -26,7 +26,7 @@ pub proof fn adding_a_pair(problem: Problem, pairs: [Pair], pair: Pair) {
 }
 
 pub proof fn removing_a_pair(problem: Problem, pairs: [Pair], at: Int) {
-  require is_pairing(problem, pairs), 0 <= at < pairs.size
+  require is_pairing(problem, pairs), 0 <= at < pairs.size, not problem.pinned.has(pairs[at])
 
   spec rest = pairs.without(at)
   claim is_pairing(problem, rest)

@@ -25,6 +25,14 @@ pub fn pins_by_item(count: Size, pinned: Set<Pair>, side: Side) -> List<Pair?>
 
   var by_item = List<Pair?>.filled(count, none)
   for pin in pinned {
+    invariant by_item.size == count and every item, listed in by_item {
+      if listed is some(done) {
+        pinned.has(done) and not _rest.has(done) and item_of(done, side) == item
+      }
+    }
+
+    invariant every done in pinned { _rest.has(done) or by_item[item_of(done, side)] == done }
+
     if by_item[pin.on(side)] is some(earlier) { fail :pins_share_item(earlier, pin) }
     by_item[pin.on(side)] = pin
   }

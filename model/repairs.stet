@@ -3,10 +3,15 @@
 // A *repair* is a pairing that leaves the forced left item free, and one node's right item too. The
 // nodes that have repairs grow in number as in Dijkstra's search, by one swap each. If no edge out
 // of them were as long as the distances say, the rest could all be higher.
+//
+// A pinned item is never freed. Its node shares the repair of the leftovers' node.
 
+import ./duality { prices_are_a_floor }
 import ./exchange { adding_a_pair, pairs_are_few, removing_a_pair }
 import ./heights { Heights, Length, heights_of }
-import ./meaning { is_allowed, is_floor_with, is_paired, is_pairing, is_reached_with, total_of }
+import ./meaning {
+  is_allowed, is_floor_with, is_paired, is_pairing, is_pinned, is_reached_with, total_of,
+}
 import ./problem { Pair, Problem }
 import ./repricing { heights_give_a_floor }
 import ./swaps { Swaps }
@@ -21,6 +26,14 @@ pub proof fn distances_give_extra_costs(swaps: Swaps, forced: Pair, distances: [
     and is_floor_with(swaps.problem, forced, total)
 
   heights_give_a_floor(swaps, heights_of(distances), forced)
+  if swaps.problem.pinned.has(forced) {
+    // The answer has it already, and none of the answer's pairs has any slack.
+    answer = swaps.answer
+    prices_are_a_floor(swaps.problem, answer.left_prices, answer.right_prices, answer.pairs)
+    prove answer.pairs.has(forced) and total == answer.total
+    return
+  }
+
   reached = range_list(0, distances.size).map(node => node == swaps.nodes[forced.left])
   the_source_has_a_repair(swaps, forced.left, reached)
   every_node_has_a_repair(swaps, forced.left, distances, reached, forced.right)
@@ -40,7 +53,7 @@ spec data Repair { pairs: List<Pair> }
 spec fn Repair.frees(self, swaps: Swaps, left: Int, node: Int, distance: Int) -> Bool {
   is_pairing(swaps.problem, @pairs)
     and not is_paired(left, @pairs, :left)
-    and not is_paired(node, @pairs, :right)
+    and (is_pinned(swaps.problem, :right, node) or not is_paired(node, @pairs, :right))
     and total_of(swaps.problem, @pairs) - swaps.left_slack(left) - swaps.right_slack(node)
       <= swaps.answer.total + distance
 }
@@ -77,6 +90,7 @@ proof fn is_a_repair(
 // It's the answer itself, less the left item's own pair.
 proof fn the_source_has_a_repair(swaps: Swaps, left: Size, reached: [Bool]) {
   require left < swaps.nodes.size, reached.get(swaps.nodes[left]) == true
+  require not is_pinned(swaps.problem, :left, left)
   claim has_repair(swaps, left, reached, swaps.nodes[left], 0)
 
   pairs = swaps.answer.pairs
@@ -203,16 +217,16 @@ proof fn one_more_swap(
   claim has_repair(swaps, left, more, to, distances[to])
 
   length = distances[to] - distances[from]
-  if range_list(0, swaps.nodes.size)
-        .find_where(taker => swaps.nodes.get(taker) == to and is_handed(swaps, taker, from, length))
-      is some(taker) {
+  if range_list(0, swaps.nodes.size).find_where(
+    taker => swaps.nodes.get(taker) == to and is_handed(swaps, taker, from, length)
+  ) is some(taker) and not is_pinned(swaps.problem, :left, taker) {
     // The taker leaves its partner, if it has one, and then takes the free item, if there is one.
     parted = without_taker(swaps, left, reached, taker, from, distances[from], repair)
     if from != swaps.leftovers() {
       adding_a_pair(swaps.problem, parted.pairs, Pair { left: taker, right: from })
     }
   } else {
-    // The edge leaves an item over, or leads to one that's already free, so no pair changes.
+    // The edge leaves an item over, or leads to one that's free or pinned, so no pair changes.
     is_a_repair(swaps, left, more, to, distances[to], repair)
   }
 }
@@ -232,6 +246,7 @@ spec fn without_taker(
   require taker < swaps.nodes.size,
     reached.size == swaps.leftovers() + 1,
     reached.get(swaps.nodes[taker]) == false
+  require not is_pinned(swaps.problem, :left, taker)
   require repair.frees(swaps, left, from, distance), repair.stays_in(swaps, reached)
 
   spec to = swaps.nodes[taker]
