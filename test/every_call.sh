@@ -4,7 +4,8 @@ set -e
 mkdir -p tmp
 tests/programs/release.sh tests/programs/every_call.stet > tmp/every_call.printed
 
-# There are 32 problems of each shape, and one of each has 1,009 pairs in all. The twins have 6,400.
+# There are 40 problems of each shape, and one of each has 1,009 pairs in all.
+# The twins have 6,400, and come with pins and without.
 diff - tmp/every_call.printed <<END
-38688 extra costs are exact
+53160 extra costs are exact
 END

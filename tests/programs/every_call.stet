@@ -36,7 +36,8 @@ fn main() {
   for weight in weights {
     for (lefts, rights) in shapes {
       for quoted_only in [false, true] {
-        count += confirm_extra_costs(draw_listed(edit rng, lefts, rights, weight, quoted_only))
+        problem = draw_listed(edit rng, lefts, rights, weight, quoted_only)
+        count += confirm_extra_costs(problem) + confirm_extra_costs(with_pins(problem))
       }
     }
   }
@@ -47,7 +48,8 @@ fn main() {
   })
 
   terms = List.filled_by(8, at => Term { measure: :distance, left: at, right: at })
-  count += confirm_extra_costs(Problem(twins, twins, terms))
+  matched = Problem(twins, twins, terms)
+  count += confirm_extra_costs(matched) + confirm_extra_costs(with_pins(matched))
   Console.print("{count} extra costs are exact")
 }
 
@@ -85,6 +87,23 @@ fn draw_listed(
   )
 }
 
+// Pins every third left item to the right item after its own position, if that's allowed.
+fn with_pins(problem: Problem) -> Problem {
+  count = min(problem.left.size, problem.right.size) / 3
+  pairs = List.filled_by(count, at => Pair { left: 3 * at, right: 3 * at + 1 })
+  Problem(
+    problem.left,
+    problem.right,
+    problem.terms,
+    problem.requirements,
+    problem.forbidden.keys(),
+    problem.tables,
+    problem.quotes,
+    problem.quoted_only,
+    pairs.filter(pair => problem.allows(pair)),
+  )
+}
+
 // Returns how many there were, and panics at a wrong one.
 fn confirm_extra_costs(problem: Problem) -> Int {
   answer = pairing.solve(problem)
@@ -117,9 +136,10 @@ fn total_with(problem: Problem, fixed: Pair) -> i128? {
   forbidden = problem.forbidden.filter_map(pair => renumbered(pair, fixed))
   quotes =
     problem.quotes.filter_map(quote => Quote { ..quote, pair: try renumbered(quote.pair, fixed) })
+  pinned = problem.pinned.filter_map(pin => renumbered(pin, fixed))
   rest = Problem(
     left, right, problem.terms, problem.requirements, forbidden, problem.tables, quotes,
-    problem.quoted_only,
+    problem.quoted_only, pinned,
   )
   problem.cost(fixed) + pairing.solve(rest).total
 }
