@@ -22,3 +22,8 @@ prints 2 <<END
 0 takes 1, 1 takes 0, total 114
 1 takes 1, total 230
 END
+
+prints 3 <<END
+0 takes 0, 1 takes 1, total 148
+courier 0 on order 2 would add 6
+END
