@@ -122,7 +122,7 @@ These times are for the nine workloads in bench/, on four cores of a 2 GHz Xeon 
 
 A full table for 5,000 a side is solved in 0.3 to 2 s, and the whole program takes 0.35 to 0.7 GB. For 20,000 a side with ten quotes each and quoted pairs only, it's about 0.3 s and under 0.2 GB. `ExtraCosts` then takes up to 0.4 s. Those are the shapes in bench/listed.stet, and the hardest others that were tried took up to 4 s.
 
-Pinned items are left out of the cost table and the search, so a problem with pins is solved about as fast as one without those items. `check` still goes over every pair.
+Pinned items are left out of the cost table and the search, so each pin makes those smaller. `check` still goes over every pair.
 
 Two kinds of problem are slower than those:
 - **Penalties that differ from item to item by far more than costs do.** At 10,000 a side, `solve` takes 7 to 12 s if they're spread over 10⁶ to 10⁹, and over 30 s if they're spread over 10¹⁷.

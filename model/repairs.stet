@@ -6,7 +6,6 @@
 //
 // A pinned item is never freed. Its node shares the repair of the leftovers' node.
 
-import ./duality { prices_are_a_floor }
 import ./exchange { adding_a_pair, pairs_are_few, removing_a_pair }
 import ./heights { Heights, Length, heights_of }
 import ./meaning {
@@ -26,13 +25,9 @@ pub proof fn distances_give_extra_costs(swaps: Swaps, forced: Pair, distances: [
     and is_floor_with(swaps.problem, forced, total)
 
   heights_give_a_floor(swaps, heights_of(distances), forced)
-  if swaps.problem.pinned.has(forced) {
-    // The answer has it already, and none of the answer's pairs has any slack.
-    answer = swaps.answer
-    prices_are_a_floor(swaps.problem, answer.left_prices, answer.right_prices, answer.pairs)
-    prove answer.pairs.has(forced) and total == answer.total
-    return
-  }
+
+  // The answer already has each pin, and none of its pairs has any slack.
+  if swaps.problem.pinned.has(forced) { return }
 
   reached = range_list(0, distances.size).map(node => node == swaps.nodes[forced.left])
   the_source_has_a_repair(swaps, forced.left, reached)

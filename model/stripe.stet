@@ -181,6 +181,7 @@ pub inline fn Stripe.costs(self, problem: Problem, left: Size) -> [N; block_size
         + size_of(quote_of(problem.quotes, pair) else 0)
       <= problem.cost_bound
   } by {
+    // The problem's bound has room for each of the three at its largest.
     parts_are_bounded(problem, Pair { left, right: @from + k })
   }
 

@@ -96,6 +96,7 @@ simd fn shortcuts_from<N: Lane>(
   detours = landmarks.map(mark => prices_by_way_of(swaps, mark, stripe.from, stripe.to))
   var edges = List<Edge>(), places = List<Int>()
   for left, approach in approaches {
+    // No edge of an earlier left item has been missed.
     invariant every pair: Pair {
       if pair.left < left and stripe.from <= pair.right < stripe.to {
         is_covered(swaps, landmarks, edges, pair)
