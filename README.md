@@ -136,19 +136,25 @@ To time it yourself: `stet build bench/main.stet -o tmp/bench && tmp/bench 4000`
 model/meaning.stet says what the words here mean. In particular, a *pairing* has every pinned pair. The proofs cover the vector loops that they rest on, in both widths. They assume that memory doesn't run out, and that a parallel loop gives a plain loop's result.
 
 **Proved.**
-- **The checker.** If `check` accepts an answer, then it has every pinned pair, no item is used twice, no pair is forbidden, breaks a requirement, has a blank or lacks a quote that it needs, the leftovers are just the unpaired items, the total is what those pairs and leftovers cost, and no pairing costs less. It accepts every such answer whose prices are as described above, and never panics on any answer.
+- **The checker.** It never panics on any answer. It accepts one just when all of these hold, and then no pairing costs less:
+  - Every pinned pair is made, and no item is used twice.
+  - No pair is forbidden, breaks a requirement, has a blank or lacks a quote that it needs.
+  - The leftovers are just the unpaired items, in rising order.
+  - The total is what those pairs and leftovers cost.
+  - The prices are as described under Calls.
 - **The extra costs.** Each one that `of_pair`, `of_left` or `all` returns is exact: some pairing with that pair costs that much more than the best, and none with it costs less. It's none just when the pair isn't allowed. `ExtraCosts` refuses just the answers that `check` does.
-- **The problem.** `Problem(…)` keeps just the items, terms, requirements, forbidden pairs, tables, quotes and pins that it's given, with the quotes put in order. It never panics, and refuses nothing but a missing attribute, item, row or column, rows that differ in length, a pair that's quoted twice, a pin that's ruled out or shares an item with another, or an amount beyond ±10¹⁷: a penalty, a measure, an entry, or the bound on costs. A problem that's accepted has none of those faults in its tables, quotes and pins, and no pair's cost is beyond ±10¹⁷. `cost` and `allows` agree with their definitions, and don't panic for items that exist. So a cost is exactly its terms, its weighted entries and its quote, a pinned item's other pairs aren't allowed, and no table, quote or pin allows a pair that wouldn't be allowed without them.
+- **The problem.** `Problem(…)` keeps just the items, terms, requirements, forbidden pairs, tables, quotes and pins that it's given, with the quotes put in order. It never panics. It refuses nothing but a missing attribute, item, row or column, rows that differ in length, a pair that's quoted twice, a pin that's ruled out or shares an item with another, or an amount beyond ±10¹⁷: a penalty, a measure, an entry, or the bound on costs. A problem that's accepted has none of those faults in its tables, quotes and pins, and no pair's cost is beyond ±10¹⁷.
+- **One pair.** `cost` is exactly the pair's terms, its weighted entries and its quote. `allows` is true just when nothing rules the pair out and neither item is pinned to another. No table, quote or pin allows a pair that wouldn't be allowed without them. Neither call panics for items that exist.
 - **No call runs forever.** Each one returns, fails or panics. That sets no limit on its time.
 
-**Checked on every call.** The solver's search isn't proved. `solve` runs the checker on its answer, and would panic rather than return one that it rejects. It's proved that whatever `solve` returns has all of the properties above. The Hungarian method also checks that it settles each item once, and that each chain of swaps ends, which is part of why it can't run forever. For lists that match closely, the search for extra costs isn't proved either. A proved pass checks its distances, and it would panic rather than return a wrong one.
+**Checked on every call.** The solver's search isn't proved. `solve` runs the checker on its answer, and would panic rather than return one that it rejects. So it's proved that any answer it returns passes the checker, and that no pairing costs less. It would also panic rather than search in circles. For lists that match closely, the search for extra costs isn't proved either. A proved pass checks its distances, and it would panic rather than return a wrong one.
 
 **Only tested.**
 - That `solve` and the extra costs don't panic. The proofs only say that what they return is right. Totals are compared with an exhaustive search and a textbook solver, and extra costs with solving again and with a plain search over every pair. One test has a list of 40,000 items, test/large.sh solves problems of 3,001 a side, and test/rounds.sh compares the six rounds with their known answers.
 - That a program which adds the package can be proved and released. test/readme.sh releases the three examples above, and test/every_call.sh releases one that makes every call, with small and large amounts, tables, quotes and pins, and compares its extra costs with solving again. slow/programs.sh releases six that each make a few calls.
 - That the solver's scans don't overflow, which could cause a panic or a slow run but never a wrong result. Tests go right up to the limit of 32-bit arithmetic, and expect just what 64 bits give.
 - That a problem always gets the same answer. test/cores.sh compares runs on different numbers of cores, and AVX-512 with AVX2 where the machine has both.
-- That the extra costs take no more memory than the cost table may, and a copy of the tables and quotes. They estimate the graph's size from a sample of the pairs, and test/memory.sh measures 58 problems of 4,000 a side.
+- That the extra costs take no more memory than the cost table may, and a copy of the tables and quotes. test/memory.sh measures 58 problems of 4,000 a side, with no forbidden pairs. They can take more if one list is far longer than the other, or if many pairs are forbidden: see REVIEWS.md.
 - The time and memory that large tables and long lists of quotes take. test/listed.sh solves eleven such problems, two of them with pins.
 - Which fault, flaw or pin a refusal names, and that `Problem(…)` refuses a bound on costs that's beyond the limit only because the terms are each at their largest for different pairs.
 - That `solve` lists its pairs in order, and makes none that saves nothing unless it's pinned.
