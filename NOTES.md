@@ -1,8 +1,7 @@
 # Notes
 
 ## Open questions
-- **Should a pin override what rules its pair out?** The ticket doesn't say. An answer can't both have such a pin and keep rule 2, so `Problem(…)` refuses a pin that's forbidden, breaks a requirement, has a blank or lacks a quote that it needs, and says which pin.
-- **What if two pins share an item?** An answer can't have both and keep rule 1, so `Problem(…)` refuses them, and names both. The same pin listed twice is accepted, and counts once, as a forbidden pair does.
+None.
 
 ## Rules that must always hold
 1. No item is used twice, and every item is either in a pair or listed as a leftover.
@@ -27,6 +26,7 @@
 - A scan may skip what can't matter. `solve` builds the full cost table with vector loops and scans its rows, but a scan skips such blocks, and its result is reused until it runs out. Blocks with no allowed pair take no room. The extra costs don't use a table.
 - Every item has a penalty, so every problem that's accepted has an answer. Only a pin can require an item to have a partner, but a large penalty comes to the same thing.
 - `solve` never makes a pair that costs exactly its two penalties, unless it's pinned. It leaves both items over, for the same total.
+- A pin that's ruled out is refused, and so are two pins that share an item. The same pin listed twice counts once.
 - A pinned item's price may be above its penalty. The checker and the extra costs take any two prices that add up to the pinned pair's cost.
 - When several pairings tie, the same problem always gets the same one, on any number of cores and in whatever order its quotes and pins are listed, but which one isn't promised. Nor is which of the many valid sets of prices comes with it, and prices may be negative.
 - An auction that takes more than 10,000 turns for each item is dropped, and the Hungarian method starts from nothing. That's slower, but the total is the same.
