@@ -4,6 +4,7 @@
 // that it takes in. From nearly right prices it visits only a few. It finds the best pairing from
 // any prices, so nothing here decides an answer's total.
 
+import ../model/blocks { block_size }
 import ../model/lane { Lane }
 import ../model/problem { Problem }
 import ./hungarian
@@ -23,6 +24,11 @@ const usual_bids = 12
 
 // How many times the first round turns to the Hungarian method.
 const most_wars = 6
+
+// Reading one block is a unit of work, and so is a bid. Apart from the blocks that they read, a
+// scan and a search's visit to a row take about this many.
+const scan_work = 2
+const visit_work = 8
 
 // How many more turns the auction may take. A bidding war with a small step could otherwise go on
 // for as many turns as the penalties are large.
@@ -64,13 +70,35 @@ fn run_rounds<N: Lane>(
     // Every row bids, which lowers the columns' prices. Then the columns that nobody took bid for
     // rows, which brings up the prices that are too low.
     var bidders = everyone(rows)
-    run_bids(step, edit budget, edit bidders, edit rows, edit columns)
+    place_all(step, edit budget, edit bidders, edit rows, edit columns)
     for column in columns.underpriced() { bidders.push_back(column) }
     if not bidders.is_empty() {
       columns.forget_bounds()
-      run_bids(step, edit budget, edit bidders, edit columns, edit rows)
+      place_all(step, edit budget, edit bidders, edit columns, edit rows)
       rows.forget_bounds()
     }
+  }
+}
+
+// Goes on until each of those in the queue has a partner or would rather be left over.
+//
+// Each round's errors add up along a chain of ties, so the next one may have to move thousands of
+// prices by thousands of steps. A search of the Hungarian method does that at once. So it takes
+// over whenever the bids have done as much work as it could, and have placed nobody.
+fn place_all<N: Lane>(
+  step: Int,
+  edit budget: Budget,
+  edit queue: Deque<Size>,
+  edit bidders: Party<N>,
+  edit lots: Party<N>,
+) fails OutOfTurns {
+  patience = bidders.size() * (lots.size() / block_size + visit_work)
+  while not queue.is_empty() {
+    decreases budget.turns
+
+    budget.spend()
+    run_bids(step, edit budget, edit queue, edit bidders, edit lots, patience: patience)
+    if not queue.is_empty() { hungarian.add_roughly(edit queue, edit bidders, edit lots) }
   }
 }
 
@@ -86,8 +114,8 @@ fn run_first_round<N: Lane>(
   var step = max(min(problem.cost_bound, longest_step) / 8, 2), bidders = everyone(rows)
   run_bids(step, edit budget, edit bidders, edit rows, edit columns, usual_bids * rows.size())
 
-  // One search of the Hungarian method takes a whole war to its end. It may overshoot by a step or
-  // two, which a lane has room for when the costs are this much smaller than the penalties.
+  // One search of the Hungarian method takes a whole war to its end. That pays when the costs are
+  // this much smaller than the penalties.
   if problem.cost_bound < problem.saving_bound / 4 {
     for _ in 0..most_wars {
       if bidders.is_empty() { break }
@@ -131,7 +159,8 @@ fn rebound<N: Lane>(rise: Int, edit rows: Party<N>, edit columns: Party<N>) {
 }
 
 // Lets those in the queue outbid each other, until each has a partner or would rather be left over.
-// If that takes more than `most_bids`, it stops, with the rest still in the queue.
+// It stops, with the rest still in the queue, after `most_bids`, or once it has done `patience` of
+// work without the queue getting shorter.
 simd fn run_bids<N: Lane>(
   step: Int,
   edit budget: Budget,
@@ -139,24 +168,29 @@ simd fn run_bids<N: Lane>(
   edit bidders: Party<N>,
   edit lots: Party<N>,
   most_bids: Int = Int.max_value(),
+  patience: Int = Int.max_value(),
 ) fails OutOfTurns {
   claim budget.turns <= old budget.turns
 
-  var waiting = List<Size>(), bids = 0
-  while not queue.is_empty() and bids < most_bids {
+  var waiting = List<Size>(), bids = 0, work = 0
+  while not queue.is_empty() and bids < most_bids and work < patience {
     decreases budget.turns
 
     budget.spend()
-    while waiting.size < batch_size and bids < most_bids and queue.pop_front() is some(bidder) {
+    while waiting.size < batch_size
+        and bids < most_bids
+        and work < patience
+        and queue.pop_front() is some(bidder) {
       decreases budget.turns
 
       budget.spend()
       if queue.get(2) is some(soon) { bidders.lists.prefetch(soon) }
       match bid(bidder, step, edit bidders, edit lots) {
-        :done => {}
+        :done => work = 0
         :outbid(loser) => {
           queue.push_back(loser)
           bids += 1
+          work += 1
         }
         :needs_scan => waiting.push(bidder)
       }
@@ -164,7 +198,11 @@ simd fn run_bids<N: Lane>(
 
     if waiting.size >= 8 { lots.prices.tighten() }
     bidders.rescan_all(waiting, lots.prices)
-    for bidder in waiting { queue.push_front(bidder) }
+    for bidder in waiting {
+      queue.push_front(bidder)
+      work += bidders.lists[bidder].blocks_read + scan_work
+    }
+
     waiting.clear()
   }
 }

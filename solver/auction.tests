@@ -1,4 +1,4 @@
-import ../model/problem { Side }
+import ../model/problem { Item, Pair, Side, Term }
 import ../tests/samples { Scale, clustered_problem }
 import ./grid { Grid }
 import ./lineup { Lineup }
@@ -21,4 +21,35 @@ test "an auction leaves an estimate only if it has enough turns" (seed: u64) {
   estimate_prices(problem, if has_enough { 400 * 130 } else { 100 }, edit rows, edit columns)
   expect rows.partners.any(partner => partner is not none) == has_enough
   expect has_enough or rows.underpriced() + columns.underpriced() == []
+}
+
+// Each row can take its own column or an earlier one for nothing, and one item is left over.
+fn chain(count: Size, is_short_on_left: Bool) -> Problem {
+  items = List.filled_by(count, at => Item { attributes: [at], penalty: 1_000_000_000 })
+  (left, right) = if is_short_on_left { (items[1..], items[..]) } else { (items[..], items[1..]) }
+  Problem(left, right, [Term { measure: :shortfall, left: 0, right: 0, weight: 100_000 }])
+}
+
+// The bids that follow it, and the last searches, all count on this.
+test "a rough search leaves partners' prices adding up, and none above its penalty" (seed: u64) {
+  problem = each(clustered_problem(seed, Scale.must_pair, 60, 50), chain(60, seed % 2 == 0))
+  var rows = party_of(problem, :left), columns = party_of(problem, :right)
+  var budget = Budget { turns: 1_000_000 }, queue = everyone(rows)
+  run_bids(problem.cost_bound / 8 + 1, edit budget, edit queue, edit rows, edit columns, 20)
+  while not queue.is_empty() { hungarian.add_roughly(edit queue, edit rows, edit columns) }
+
+  expect rows.underpriced() == []
+  for left, partner in rows.partners {
+    expect rows.prices.at(left) <= rows.penalty(left)
+    right = partner else continue
+    expect rows.prices.at(left) + columns.prices.at(right) == problem.cost(Pair { left, right })
+  }
+}
+
+test "a long chain of ties takes a few turns for each item in each round" {
+  set_time_limit(120s)
+  problem = chain(600, each(true, false))
+  var rows = party_of(problem, :left), columns = party_of(problem, :right)
+  estimate_prices(problem, 400 * 1200, edit rows, edit columns)
+  expect rows.partners.any(partner => partner is not none)
 }

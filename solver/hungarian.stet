@@ -60,14 +60,16 @@ fn keep_best_pairs<N: Lane>(edit rows: Party<N>, edit columns: Party<N>) -> List
 }
 
 // Takes in rows from the queue, until that has visited as many rows as there are. It counts each
-// pair as its row's best, so it only gives an estimate, and partners' prices may not add up.
+// pair as its row's best, so it only gives an estimate, but it leaves no row further from its best.
 pub fn add_roughly<N: Lane>(edit queue: Deque<Size>, edit rows: Party<N>, edit columns: Party<N>) {
   renew_lists(edit rows, edit columns)
-  for row in 0..rows.size() {
-    if rows.partners[row] is not none { rows.prices.set(row, least_net(row, rows, columns)) }
+  var search = Search.new(rows.size(), columns.size()), visits = 0
+  for row, partner in rows.partners {
+    if partner is not none {
+      search.gaps[row] = rows.prices.at(row) - least_net(row, rows, columns)
+    }
   }
 
-  var search = Search.new(columns.size()), visits = 0
   while visits < rows.size() and queue.pop_front() is some(root) {
     search.run(root, edit rows, columns)
     visits += search.settled.size
@@ -77,7 +79,7 @@ pub fn add_roughly<N: Lane>(edit queue: Deque<Size>, edit rows: Party<N>, edit c
 
 // Takes in these rows, which have no partners.
 fn add_rows<N: Lane>(roots: [Size], edit rows: Party<N>, edit columns: Party<N>) {
-  var search = Search.new(columns.size())
+  var search = Search.new(rows.size(), columns.size())
   for root in roots {
     search.run(root, edit rows, columns)
     search.apply(root, edit rows, edit columns)
@@ -99,6 +101,8 @@ fn is_sooner(a: Event, b: Event) -> Bool {
 const unreached = Int.max_value()
 
 type Search {
+  // How far each paired row's price is above its least net. Only a rough search has any.
+  gaps: List<Int>,
   // For each column, the shortest path so far, and the row that it came from.
   distances: List<Int>,
   via: List<u32>,
@@ -110,8 +114,12 @@ type Search {
   end_distance: Int = unreached,
 }
 
-fn Search.new(column_count: Size) -> Search {
-  Search { distances: List.filled(column_count, unreached), via: List<u32>.filled(column_count, 0) }
+fn Search.new(row_count: Size, column_count: Size) -> Search {
+  Search {
+    gaps: List.filled(row_count, 0),
+    distances: List.filled(column_count, unreached),
+    via: List<u32>.filled(column_count, 0),
+  }
 }
 
 fn Search.run<N: Lane>(edit self, root: Size, edit rows: Party<N>, columns: Party<N>) {
@@ -145,7 +153,7 @@ spec fn headroom<N: Lane>(lists: [Shortlist<N>]) -> Int {
 // 0, so the distance to the end is the price that it should have.
 fn Search.start_of<N: Lane>(self, row: Size, rows: Party<N>) -> Int {
   column = rows.partners[row] else return 0
-  @distances[column] - rows.prices.at(row)
+  @distances[column] - (rows.prices.at(row) - @gaps[row])
 }
 
 fn Search.visit<N: Lane>(edit self, row: Size, rows: Party<N>, columns: Party<N>) {
@@ -153,10 +161,10 @@ fn Search.visit<N: Lane>(edit self, row: Size, rows: Party<N>, columns: Party<N>
 
   start = @start_of(row, rows)
 
-  // The leftover wins a tie with this row's offers, so no pair is made that saves nothing.
-  if start + rows.penalty(row) < @end_distance {
-    (@end, @end_distance) = (:leftover(row), start + rows.penalty(row))
-  }
+  // The leftover wins a tie with this row's offers, so no pair is made that saves nothing. Its
+  // distance leaves out the gap, so no price rises above its penalty.
+  left_over = start - @gaps[row] + rows.penalty(row)
+  if left_over < @end_distance { (@end, @end_distance) = (:leftover(row), left_over) }
 
   list = rows.lists[row]
   for at in 0..list.size { @follow(row, start, list.offer(at, columns.prices), columns) }
@@ -224,6 +232,9 @@ fn Search.apply<N: Lane>(edit self, root: Size, edit rows: Party<N>, edit column
     row = @via[column]
     columns.partners[column] = row
     vacant = replace(edit rows.partners[row], column)
+
+    // Its new partner is its best.
+    rows.prices.set(row, rows.prices.at(row) - replace(edit @gaps[row], 0))
   }
 
   if vacant is not none {

@@ -69,6 +69,8 @@ pub type Shortlist<N: Lane> {
   pub readonly size: Size = 0,
   // No column that's off the list has a net below this. It's none if that isn't known.
   pub bound: Int? = none,
+  // How many blocks the scan had to read.
+  pub readonly blocks_read: Size = 0,
   columns: [u32; capacity] = [0; capacity],
   costs: [N; capacity] = [N.barred; capacity],
 }
@@ -92,7 +94,7 @@ pub simd fn Shortlist.scan(
   })
 
   // Each row starts at a different place, so that rows which tie don't all list the same columns.
-  var list = Shortlist<N>.new(), bound = choose_bound(least, limit, wanted)
+  var list = Shortlist<N> { blocks_read: blocks.size }, bound = choose_bound(least, limit, wanted)
   var at = if blocks.is_empty() { 0 } else { row % blocks.size }
   for _ in 0..blocks.size {
     start = blocks[at] * block_size
