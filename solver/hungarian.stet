@@ -7,7 +7,8 @@
 
 import ../model/lane { Lane }
 import ./party { Party }
-import ./shortlist { Offer, Shortlist }
+import ./prices { Prices }
+import ./shortlist { Costs, Offer, Shortlist }
 
 // Finds the best pairing, from any prices that are at most their penalties, and any pairs whose
 // prices add up to their costs.
@@ -63,7 +64,7 @@ fn keep_best_pairs<N: Lane>(edit rows: Party<N>, edit columns: Party<N>) -> List
 // pair as its row's best, so it only gives an estimate, but it leaves no row further from its best.
 pub fn add_roughly<N: Lane>(edit queue: Deque<Size>, edit rows: Party<N>, edit columns: Party<N>) {
   renew_lists(edit rows, edit columns)
-  var search = Search.new(rows.size(), columns.size()), visits = 0
+  var search = Search<N>.new(rows.size(), columns.size()), visits = 0
   for row, partner in rows.partners {
     if partner is not none {
       search.gaps[row] = rows.prices.at(row) - least_net(row, rows, columns)
@@ -79,7 +80,7 @@ pub fn add_roughly<N: Lane>(edit queue: Deque<Size>, edit rows: Party<N>, edit c
 
 // Takes in these rows, which have no partners.
 fn add_rows<N: Lane>(roots: [Size], edit rows: Party<N>, edit columns: Party<N>) {
-  var search = Search.new(rows.size(), columns.size())
+  var search = Search<N>.new(rows.size(), columns.size())
   for root in roots {
     search.run(root, edit rows, columns)
     search.apply(root, edit rows, edit columns)
@@ -100,7 +101,7 @@ fn is_sooner(a: Event, b: Event) -> Bool {
 
 const unreached = Int.max_value()
 
-type Search {
+type Search<N: Lane> {
   // How far each paired row's price is above its least net. Only a rough search has any.
   gaps: List<Int>,
   // For each column, the shortest path so far, and the row that it came from.
@@ -112,9 +113,11 @@ type Search {
   // The nearest end so far.
   end: End = :leftover(0),
   end_distance: Int = unreached,
+  // It's none until a row has more offers that matter than a list holds.
+  best_offers: BestOffers<N>? = none,
 }
 
-fn Search.new(row_count: Size, column_count: Size) -> Search {
+fn Search.new(row_count: Size, column_count: Size) -> Search<N> {
   Search {
     gaps: List.filled(row_count, 0),
     distances: List.filled(column_count, unreached),
@@ -122,7 +125,7 @@ fn Search.new(row_count: Size, column_count: Size) -> Search {
   }
 }
 
-fn Search.run<N: Lane>(edit self, root: Size, edit rows: Party<N>, columns: Party<N>) {
+fn Search.run(edit self, root: Size, edit rows: Party<N>, columns: Party<N>) {
   @end_distance = unreached
   @visit(root, rows, columns)
   while @events.pop(is_sooner) is some(event) and event.distance < @end_distance {
@@ -151,12 +154,12 @@ spec fn headroom<N: Lane>(lists: [Shortlist<N>]) -> Int {
 
 // What the search adds to a row's net to get a column's distance. The root counts its own price as
 // 0, so the distance to the end is the price that it should have.
-fn Search.start_of<N: Lane>(self, row: Size, rows: Party<N>) -> Int {
+fn Search.start_of(self, row: Size, rows: Party<N>) -> Int {
   column = rows.partners[row] else return 0
   @distances[column] - (rows.prices.at(row) - @gaps[row])
 }
 
-fn Search.visit<N: Lane>(edit self, row: Size, rows: Party<N>, columns: Party<N>) {
+fn Search.visit(edit self, row: Size, rows: Party<N>, columns: Party<N>) {
   claim @settled == old @settled and @scans_due() <= (old self).scans_due() + 1
 
   start = @start_of(row, rows)
@@ -175,29 +178,59 @@ fn Search.visit<N: Lane>(edit self, row: Size, rows: Party<N>, columns: Party<N>
 }
 
 // Renews the row's list. If that doesn't raise its bound, this follows every offer that could
-// matter.
-fn Search.scan<N: Lane>(edit self, row: Size, edit rows: Party<N>, columns: Party<N>) {
+// matter. Other rows are then likely to be as crowded, so the rest of the search goes straight to
+// that.
+fn Search.scan(edit self, row: Size, edit rows: Party<N>, columns: Party<N>) {
   claim @settled == old @settled
   claim @scans_due()
     <= (old self).scans_due() + Int(headroom(rows.lists) < headroom(old rows.lists))
 
-  stale = rows.lists[row].bound else Int.min_value()
-  rows.rescan(row, columns.prices)
-  if rows.lists[row].bound is some(bound) and bound > stale { return @visit(row, rows, columns) }
+  if @best_offers is none {
+    stale = rows.lists[row].bound else Int.min_value()
+    rows.rescan(row, columns.prices)
+    if rows.lists[row].bound is some(bound) and bound > stale { return @visit(row, rows, columns) }
+  }
 
+  var best = @best_offers.take() else BestOffers<N>.new(columns.prices, @end_distance)
+  if best.horizon != @end_distance { best = BestOffers<N>.new(columns.prices, @end_distance) }
   start = @start_of(row, rows)
-  for offer in rows.costs.offers_below(row, columns.prices, N.from_int(@end_distance - start)) {
+  for offer in best.improve(rows.costs, row, start, columns.prices) {
     @follow(row, start, offer, columns)
   }
+
+  @best_offers = best
 }
 
-inline fn Search.follow<N: Lane>(
+// Each column's price, less how far short of the horizon a full scan has reached it. Among many
+// ties, every row offers nearly every column. A scan at these prices only finds the better offers.
+type BestOffers<N: Lane> { horizon: Int, prices: Prices<N> }
+
+fn BestOffers.new(take prices: Prices<N>, horizon: Int) -> BestOffers<N> {
+  BestOffers { horizon, prices }
+}
+
+// Returns the row's offers that beat the earlier ones, with their nets at the real prices.
+fn BestOffers.improve(
   edit self,
+  costs: Costs<N>,
   row: Size,
   start: Int,
-  offer: Offer,
-  columns: Party<N>,
-) {
+  real: Prices<N>,
+) -> List<Offer> {
+  limit = @horizon - start
+  var offers = costs.offers_below(row, @prices, N.from_int(limit))
+  for edit offer in offers {
+    cost = offer.net + @prices.at(offer.column)
+    offer.net = cost - real.at(offer.column)
+
+    // A net has to fit in a lane, and a price that's too high only lets more offers through.
+    @prices.set(offer.column, max(cost - limit, -N.barred.int() / 2))
+  }
+
+  offers
+}
+
+inline fn Search.follow(edit self, row: Size, start: Int, offer: Offer, columns: Party<N>) {
   claim @settled == old @settled and @scans_due() == (old self).scans_due()
 
   distance = start + offer.net
@@ -214,7 +247,7 @@ inline fn Search.follow<N: Lane>(
 
 // Moves the prices so that each step of the chain has no length, makes its swaps, and gets ready
 // for the next search.
-fn Search.apply<N: Lane>(edit self, root: Size, edit rows: Party<N>, edit columns: Party<N>) {
+fn Search.apply(edit self, root: Size, edit rows: Party<N>, edit columns: Party<N>) {
   rows.prices.set(root, @end_distance)
   for column in @settled {
     change = @end_distance - @distances[column]
@@ -245,4 +278,5 @@ fn Search.apply<N: Lane>(edit self, root: Size, edit rows: Party<N>, edit column
   @reached.clear()
   @settled.clear()
   @events.clear()
+  @best_offers = none
 }
