@@ -4,8 +4,17 @@
 import pairing { ExtraCosts, Item, Pair, Problem, Requirement, Table, Term }
 import ./stopwatch
 
-// These have a charge for lateness, and one item that gets no partner.
-type Shape = blank_row | cheap_blank_row | odd_left | odd_right | forbidden_left | missing_left
+type Shape =
+  | blank_row  // These six have a charge for lateness, and one item that gets no partner.
+  | cheap_blank_row
+  | odd_left
+  | odd_right
+  | forbidden_left
+  | missing_left
+  | one_courier_out  // All of the other left items are at one depot.
+  | depot  // These three have every left item at one depot, and only differ in their unit.
+  | fine_depot
+  | finest_depot
 
 const item_count = 5000
 const most_time = 20s
@@ -25,6 +34,10 @@ fn main() -> u8 {
     Console.print("{answer.left_leftovers} left over, and (1, 2) would add {extra else -1}")
   }
 
+  if shape is :one_courier_out {
+    Console.print("left item 0 has right item {answer.pairs[0].right}")
+  }
+
   u8(used > most_time)
 }
 
@@ -38,6 +51,10 @@ fn Shape.problem(self) -> Problem {
       late(in_line(), in_line(), List.filled_by(item_count, right => Pair { left: 0, right }))
     }
     :missing_left => late(in_line()[1..], in_line())
+    :one_courier_out => one_courier_out()
+    :depot => depot(1)
+    :fine_depot => depot(10_000)
+    :finest_depot => depot(1_000_000_000_000)
   }
 }
 
@@ -57,6 +74,27 @@ fn late_by_table(weight: Int, penalty: Int) -> Problem {
 
   items = in_line(penalty: penalty)
   Problem(items, items, [], tables: [Table(rows, 0, 0, weight)])
+}
+
+fn one_courier_out() -> Problem {
+  couriers = List.filled_by(item_count, at => {
+    Item { attributes: [Int(at == 0), at], penalty: 50_000_000_000 }
+  })
+
+  orders = List.filled_by(item_count, at => Item { attributes: [at, at], penalty: 0 })
+  terms: List<Term> = [
+    Term { measure: :squared_distance, left: 0, right: 0, weight: 1000 },
+    Term { measure: :distance, left: 1, right: 1, weight: 10 },
+  ]
+
+  Problem(couriers, orders, terms)
+}
+
+fn depot(weight: Int) -> Problem {
+  penalty = 100_000 * weight
+  couriers = List.filled(2 * item_count, Item { attributes: [0], penalty })
+  orders = List.filled_by(2 * item_count, at => Item { attributes: [at], penalty })
+  Problem(couriers, orders, [Term { measure: :distance, left: 0, right: 0, weight }])
 }
 
 fn usage() -> u8 {
