@@ -1,4 +1,5 @@
-import ../model/problem { Item, Pair, Side, Term }
+import random
+import ../model/problem { Item, Measure, Pair, Side, Term }
 import ../tests/samples { Scale, clustered_problem }
 import ./grid { Grid }
 import ./lineup { Lineup }
@@ -52,4 +53,38 @@ test "a long chain of ties takes a few turns for each item in each round" {
   var rows = party_of(problem, :left), columns = party_of(problem, :right)
   estimate_prices(problem, 400 * 1200, edit rows, edit columns)
   expect rows.partners.any(partner => partner is not none)
+}
+
+// The left items are at a few depots, or all over. One may be missing, and a small charge may leave
+// the amounts with no common unit.
+fn in_unit(seed: u64, unit: Int) -> Problem {
+  var rng = random.new(seed)
+  (count, depot_count) = (150, [1, 2, 5, 150][rng.below(4)])
+  depots = List.filled_by(depot_count, _ => rng.below(count))
+  penalty = count * count * unit + rng.below(2)
+  left = List.filled_by(count - rng.below(2), at => {
+    Item { attributes: [depots[at % depot_count], at % 3], penalty }
+  })
+
+  right = List.filled_by(count, at => Item { attributes: [at, at % 3], penalty })
+  measure = [Measure.distance, :squared_distance, :shortfall, :product][rng.below(4)]
+  terms: List<Term> = [
+    Term { measure, left: 0, right: 0, weight: unit },
+    Term { measure: :mismatch, left: 1, right: 1, weight: rng.below(2) },
+  ]
+
+  Problem(left, right, terms)
+}
+
+fn turns_taken(problem: Problem) -> Int {
+  var rows = party_of(problem, :left), columns = party_of(problem, :right)
+  var budget = Budget { turns: 1 << 40 }
+  run_rounds(problem, edit budget, edit rows, edit columns)
+  (1 << 40) - budget.turns
+}
+
+test "a unit that's a billion times finer takes at most twice the turns" {
+  set_time_limit(120s)
+  seed = u64(each(0..24))
+  expect turns_taken(in_unit(seed, 1_000_000_000_000)) <= 2 * turns_taken(in_unit(seed, 1000))
 }

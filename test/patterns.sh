@@ -4,4 +4,4 @@
 set -e
 mkdir -p tmp
 stet build bench/patterns.stet -o tmp/patterns
-seq 0 59 | STET_CORES=1 xargs -n 1 -P 2 tmp/patterns
+{ seq 0 59; seq 100 139; } | STET_CORES=1 xargs -n 1 -P 2 tmp/patterns
