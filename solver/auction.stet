@@ -19,6 +19,10 @@ const rebound_steps = 2
 // Bidders whose lists have run out wait until there are this many, and then scan on all cores.
 const batch_size = 256
 
+// Bidders that are alike would all list the same few best lots, and most would find them gone. So a
+// scan may list any that are near the best, by this many times less than a step.
+const tolerance_ratio = 4
+
 // The first round takes this many bids for each item, unless its step is too small.
 const usual_bids = 12
 
@@ -197,7 +201,7 @@ simd fn run_bids<N: Lane>(
     }
 
     if waiting.size >= 8 { lots.prices.tighten() }
-    bidders.rescan_all(waiting, lots.prices)
+    bidders.rescan_all(waiting, lots.prices, step / tolerance_ratio)
     for bidder in waiting {
       queue.push_front(bidder)
       work += bidders.lists[bidder].blocks_read + scan_work

@@ -56,15 +56,15 @@ pub fn Party.start_over(edit self) {
 }
 
 // Makes a new shortlist for each of these items, on all cores.
-pub fn Party.rescan_all(edit self, items: [Size], others: Prices<N>) {
-  lists = parallel.map(items, item => @scan(item, others))
+pub fn Party.rescan_all(edit self, items: [Size], others: Prices<N>, tolerance: Int = 0) {
+  lists = parallel.map(items, item => @scan(item, others, tolerance))
   for at, item in items { @lists[item] = lists[at] }
 }
 
 pub fn Party.rescan(edit self, item: Size, others: Prices<N>) { @lists[item] = @scan(item, others) }
 
 // A net that reaches the item's penalty is no better than being left over.
-simd fn Party.scan(self, item: Size, others: Prices<N>) -> Shortlist<N> {
+simd fn Party.scan(self, item: Size, others: Prices<N>, tolerance: Int = 0) -> Shortlist<N> {
   limit = min(@lists[item].next_limit(others) else @penalty(item), @penalty(item))
-  Shortlist<N>.scan(@costs, item, others, N.from_int(limit))
+  Shortlist<N>.scan(@costs, item, others, N.from_int(limit), tolerance: tolerance)
 }

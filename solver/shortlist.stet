@@ -77,13 +77,15 @@ pub type Shortlist<N: Lane> {
 
 pub fn Shortlist.new() -> Shortlist<N> { Shortlist {} }
 
-// Lists the columns with the least nets, of those that are below the limit.
+// Lists the columns with the least nets, of those that are below the limit. But if more than it
+// wants are within `tolerance` of the least, any of those will do.
 pub simd fn Shortlist.scan(
   source: Costs<N>,
   row: Size,
   prices: Prices<N>,
   limit: N,
   wanted: Size = usual_size,
+  tolerance: Int = 0,
 ) -> Shortlist<N> {
   blocks = source.blocks_below(row, prices, limit)
   var nets = List<[N; block_size]>.filled(blocks.size, [0; block_size])
@@ -93,17 +95,19 @@ pub simd fn Shortlist.scan(
     nets[at] = found
   })
 
-  // Each row starts at a different place, so that rows which tie don't all list the same columns.
   var list = Shortlist<N> { blocks_read: blocks.size }, bound = choose_bound(least, limit, wanted)
+  lowest = least_of(least)
+  near = N.from_int(min(lowest.int().saturating_add(tolerance), limit.int()))
+  takes_any = bound < near
+  if takes_any { bound = lowest }
+
+  // Each row starts at a different place, so that rows which tie don't all list the same columns.
   var at = if blocks.is_empty() { 0 } else { row % blocks.size }
   for _ in 0..blocks.size {
     start = blocks[at] * block_size
-    each_below(
-      nets[at],
-      copy bound,
-      row * 29 % 64,
-      k => list.add(start + k, nets[at][k], edit bound),
-    )
+    below = if takes_any { near } else { copy bound }
+    each_below(nets[at], below, row * 29 % 64, k => list.add(start + k, nets[at][k], edit bound))
+    if takes_any and list.size == capacity { break }
     at = if at + 1 == blocks.size { 0 } else { at + 1 }
   }
 

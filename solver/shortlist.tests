@@ -1,5 +1,5 @@
 import random
-import ../model/problem { Pair }
+import ../model/problem { Item, Pair, Problem, Term }
 import ../tests/samples { Scale, random_problem }
 import ./lineup { Lineup }
 
@@ -40,4 +40,27 @@ test "a scan lists the least nets, and bounds the rest" (seed: u64, scale: Scale
   choice = list.choose(prices)
   expect choice.best.net == nets[0] and choice.second == nets[1]
   expect plain.is_empty() or plain.has(choice.best)
+}
+
+// Listing the same columns would only slow the auction down, so no test of its answers would
+// notice.
+test "rows that are alike list different columns, of those that are near the best" {
+  left = List.filled(4, Item { attributes: [0], penalty: 0 })
+  right = List.filled_by(400, at => Item { attributes: [5 + at * 7 % 400], penalty: 0 })
+  problem = Problem(left, right, [Term { measure: :distance, left: 0, right: 0 }])
+  grid = Grid<Int>.new(problem, Lineup(problem, :left), Lineup(problem, :right))
+  prices = Prices<Int>.new(List.filled(400, 0))
+  limit = each(150, Int.max_value())
+
+  var listed = Set<Size>()
+  for row in 0..4 {
+    list = Shortlist<Int>.scan(:computed(grid), row, prices, limit, tolerance: 200)
+    expect list.size == capacity and list.bound == 5
+    for at in 0..list.size {
+      expect list.offer(at, prices).net < min(limit, 205)
+      listed.add(list.offer(at, prices).column)
+    }
+  }
+
+  expect listed.size > 2 * capacity
 }
