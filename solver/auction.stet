@@ -9,6 +9,7 @@ import ../model/lane { Lane }
 import ../model/problem { Problem }
 import ./hungarian
 import ./party { Party }
+import ./polish
 
 // Each round's step is this many times smaller than the last one's.
 const step_ratio = 6
@@ -68,6 +69,9 @@ fn run_rounds<N: Lane>(
 ) fails OutOfTurns {
   var step = run_first_round(problem, edit budget, edit rows, edit columns)
   while step > 1 {
+    decreases step
+
+    total_before = rows.price_sum() + columns.price_sum()
     rebound(rebound_steps * step, edit rows, edit columns)
     step = step.ceil_div(step_ratio)
 
@@ -80,6 +84,13 @@ fn run_rounds<N: Lane>(
       columns.forget_bounds()
       place_all(step, edit budget, edit bidders, edit columns, edit rows)
       rows.forget_bounds()
+    }
+
+    // If a round hardly changed the total, the pairing is likely to be about that near the best. So
+    // if prices can be found that show it, the rounds down to that step aren't needed.
+    change = (rows.price_sum() + columns.price_sum() - total_before).abs()
+    if step > 1 and change * step_ratio < step {
+      if polish.reprice(Int(change), edit rows, edit columns) { step = Int(change) }
     }
   }
 }

@@ -41,15 +41,16 @@ fn least_net<N: Lane>(row: Size, rows: Party<N>, columns: Party<N>) -> Int {
   min(rows.lists[row].choose(columns.prices).best.net, rows.penalty(row))
 }
 
-// Breaks up each pair whose row would do better elsewhere, and returns the rows that are in none.
-// Each row's list has to include its least net.
+// Breaks up each pair that saves nothing, or whose row would do better elsewhere, and returns the
+// rows that are in none. Each row's list has to include its least net.
 fn keep_best_pairs<N: Lane>(edit rows: Party<N>, edit columns: Party<N>) -> List<Size> {
   var unpaired = List<Size>()
   for row in 0..rows.size() {
     if rows.partners[row] is some(column) {
       // A paired row's price is its net with its partner.
       price = rows.prices.at(row)
-      if price <= least_net(row, rows, columns) and price < rows.penalty(row) { continue }
+      saves = price < rows.penalty(row) or columns.prices.at(column) < columns.penalty(column)
+      if price <= least_net(row, rows, columns) and saves { continue }
       rows.partners[row] = none
       columns.partners[column] = none
     }

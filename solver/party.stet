@@ -33,6 +33,8 @@ pub fn Party.size(self) -> Size { @penalties.size }
 
 pub inline fn Party.penalty(self, item: Size) -> Int { @penalties[item].int() }
 
+pub fn Party.price_sum(self) -> i128 { @prices.lanes.sum(price => i128(price.int())) }
+
 // Says whether the item breaks the third rule.
 pub inline fn Party.is_underpriced(self, item: Size) -> Bool {
   @partners[item] is none and @prices.at(item) < @penalty(item)
