@@ -1,0 +1,55 @@
+// Times a thousand small problems that share one large table, and fails if they take a second.
+// test/shared_table.sh runs it.
+
+import pairing { Item, Problem, Table, max_amount }
+import ./stopwatch
+
+const table_size = 5000
+const item_count = 10
+const problem_count = 1000
+const most_time = 1s
+
+type Fault = sound | huge_entry | short_row
+
+fn main() -> u8 {
+  var is_slow = false
+  for fault in Fault.all {
+    roads = fault.table()
+    before = stopwatch.used()
+    outcomes = Set.of(List.filled_by(problem_count, k => outcome(roads, k)))
+    used = stopwatch.used() - before
+    Console.print("{fault}: {outcomes.keys().join(", ")}")
+    Log.line("{fault}: {used.ms()} ms")
+    is_slow = is_slow or used > most_time
+  }
+
+  u8(is_slow)
+}
+
+fn Fault.table(self) -> Table {
+  var rows = road_times(table_size, table_size)
+  edit last = rows[table_size - 1]
+  match self {
+    :sound => {}
+    :huge_entry => last[table_size - 1] = max_amount + 1
+    :short_row => last.truncate(table_size - 1)
+  }
+
+  Table(rows, 0, 0)
+}
+
+fn road_times(height: Size, width: Size) -> List<List<Int?>> {
+  List.filled_by(height, i => List<Int?>.filled_by(width, j => {
+    some((31 * i * j + 7 * i * i + 13 * j * j) % 10_007)
+  }))
+}
+
+fn small_problem(roads: Table, k: Int) -> Problem {
+  items = List.filled_by(item_count, at => Item { attributes: [at], penalty: 10_000 + k })
+  Problem(items, items, [], tables: [roads])
+}
+
+fn outcome(roads: Table, k: Int) -> Text {
+  problem = small_problem(roads, k) catch refusal { return "{refusal}" }
+  "total {pairing.solve(problem).total}"
+}
