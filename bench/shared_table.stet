@@ -1,7 +1,7 @@
-// Times a thousand small problems that share one large table, and fails if they take a second.
-// test/shared_table.sh runs it.
+// Times a thousand small problems that share one large table, and fails if they take a second, or
+// if the table's size slows any call. test/shared_table.sh runs it.
 
-import pairing { Item, Problem, Table, max_amount }
+import pairing { ExtraCosts, Item, Problem, Table, max_amount }
 import ./stopwatch
 
 const table_size = 5000
@@ -23,7 +23,28 @@ fn main() -> u8 {
     is_slow = is_slow or used > most_time
   }
 
+  // The work could go by a table's entries, its rows or its columns.
+  small = time_of_every_call(Table(road_times(item_count, item_count), 0, 0))
+  for (height, width) in [(2000, 2000), (400_000, item_count), (item_count, 400_000)] {
+    large = time_of_every_call(Table(road_times(height, width), 0, 0))
+    Log.line("{height} by {width}: {large.ms()} ms, against {small.ms()} ms")
+    is_slow = is_slow or large > small * 2 + 100ms
+  }
+
   u8(is_slow)
+}
+
+fn time_of_every_call(roads: Table) -> Duration {
+  before = stopwatch.used()
+  for k in 0..problem_count {
+    problem = small_problem(Table { ..roads, weight: 1 + k % 3 }, k)
+    answer = pairing.solve(problem)
+    pairing.check(problem, answer)
+    extras = ExtraCosts(problem, answer)
+    if extras.all()[0] != extras.of_left(0) { panic("`all` and `of_left` differ") }
+  }
+
+  stopwatch.used() - before
 }
 
 fn Fault.table(self) -> Table {

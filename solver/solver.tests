@@ -1,8 +1,9 @@
 import random
 import ../model/checker { check }
-import ../model/problem { Item, Measure, Requirement, Term }
+import ../model/problem { Item, Measure, Requirement, Term, max_amount }
+import ../model/tables { Table }
 import ../tests/plain { plain_total }
-import ../tests/samples { Scale, extreme_problem, narrow_limit, random_problem }
+import ../tests/samples { Scale, extreme_problem, narrow_limit, random_problem, with_tables }
 
 type Dozens = Int where 0 <= it <= 40
 
@@ -92,4 +93,39 @@ test "32-bit lanes give just what 64-bit ones do, right up to their limit" (
   answer = solve_in<i32>(problem, has_auction, 1 << 30)
   expect answer == solve_in<Int>(problem, has_auction, 1 << 30)
   expect check(problem, answer) succeeds
+}
+
+// Adds a row and a column that no item picks, with entries of any size that the limit allows.
+fn with_unpicked(table: Table, seed: u64) -> Table {
+  var rng = random.new(seed), rows = copy table.rows.value
+  largest = [0, 1000, max_amount / 100][rng.below(3)]
+  rows.push(rows[0])
+  for edit row in rows { row.push(rng.below(2 * largest + 1) - largest) }
+  Table(rows, table.left, table.right, table.weight)
+}
+
+// The lanes, the steps of the auction and the blocks that a scan reads all decide the time.
+test "entries that no item picks change nothing that the solver does" (
+  seed: u64,
+  lefts: Dozens,
+  rights: Dozens,
+) {
+  set_time_limit(120s)
+  problem = with_tables(random_problem(seed, :small, lefts + 1, rights + 1), seed, :small)
+  padded = Problem(
+    problem.left,
+    problem.right,
+    problem.terms,
+    problem.requirements,
+    problem.forbidden.keys(),
+    problem.tables.map(table => with_unpicked(table, seed)),
+  )
+
+  expect is_narrow(padded) == is_narrow(problem)
+  expect has_large_table(padded) == has_large_table(problem)
+  (down, across) = Lineup.both(problem, :left)
+  expect Grid<Int>.new(padded, down, across).floors(0)
+    == Grid<Int>.new(problem, down, across).floors(0)
+  expect find_answer(padded, most_without_auction: 0)
+    == find_answer(problem, most_without_auction: 0)
 }
