@@ -7,11 +7,42 @@ import ./problem { InvalidProblem, Item, Side, max_amount }
 // items' attributes, whose values pick the row and the column. An entry that's none is a blank,
 // which rules the pair out.
 //
-// The rows can be large, so every copy of a table shares them.
-pub data Table { rows: Frozen<List<List<Int?>>>, left: Size, right: Size, weight: Int }
+// The rows can be large, so every copy of a table shares them, and `Table(…)` looks them over just
+// once. A table that's built without it has no overview, and each problem then makes its own.
+pub data Table {
+  rows: Frozen<List<List<Int?>>>,
+  left: Size,
+  right: Size,
+  weight: Int,
+  overview: Overview? = none,
+} where overview is not some(known) or known == overview_of(rows), "new rows need a new `Table(…)`"
 
 pub fn Table.new(take rows: List<List<Int?>>, left: Size, right: Size, weight: Int = 1) -> Table {
-  Table { rows: Frozen.of(rows), left, right, weight }
+  overview = overview_of(rows)
+  Table { rows: Frozen.of(rows), left, right, weight, overview }
+}
+
+// What every problem has to know about a whole table: the first row whose length isn't row 0's, and
+// the largest size of an entry.
+data Overview { uneven_row: Size?, largest_entry: i128 }
+
+fn overview_of(rows: [List<Int?>]) -> Overview {
+  claim never panics
+
+  width = rows.first()?.size else 0
+  Overview {
+    uneven_row: rows.find_where(row => row.size != width),
+    largest_entry: rows.map(row => row.map(entry => i128(entry else 0).abs()).max() else 0).max()
+      else 0,
+  }
+}
+
+fn Table.look_over(self) -> Overview {
+  claim never panics
+  claim (result.uneven_row is none) == every row in @rows { row.size == @rows[0].size }
+  claim result.largest_entry == largest_entry_of(self)
+
+  @overview else overview_of(@rows)
 }
 
 pub fn Table.on(self, side: Side) -> Size {
@@ -25,7 +56,7 @@ pub fn check_tables(left: [Item], right: [Item], tables: [Table]) fails InvalidP
 
   for at, table in tables {
     width = table.rows.first()?.size else 0
-    if table.rows.find_where(row => row.size != width) is some(row) { fail :uneven_row(at, row) }
+    if table.look_over().uneven_row is some(row) { fail :uneven_row(at, row) }
 
     // If a list is empty, there are no pairs to pick an entry.
     has_pairs = not left.is_empty() and not right.is_empty()
@@ -59,18 +90,11 @@ pub fn tables_bound(tables: [Table]) -> Int? {
   for at, table in tables {
     invariant 0 <= total <= max_amount and total == tables_bound_of(tables[..at])
 
-    largest = table.largest_entry()
+    largest = table.look_over().largest_entry
     if largest > max_amount { return none }
     total += i128(table.weight).abs() * largest
     if total > max_amount { return none }
   }
 
   Int(total)
-}
-
-fn Table.largest_entry(self) -> i128 {
-  claim never panics
-  claim result == largest_entry_of(self)
-
-  @rows.map(row => row.map(entry => i128(entry else 0).abs()).max() else 0).max() else 0
 }

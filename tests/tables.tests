@@ -112,3 +112,15 @@ test "a table of a formula's costs gives its answers, right up to either lane's 
   problem = extreme_problem(seed, each(narrow_limit(), 3 * max_amount), 2 * lefts, 2 * rights)
   expect_same_answers(as_table(problem), problem)
 }
+
+test "a table that's changed or built from its fields is checked like any other" {
+  var reweighted = Table([[1, max_amount / 2]], 0, 0)
+  expect solve(couple([Table { ..reweighted, weight: 2 }])).total == 2
+  reweighted.weight = 3
+  expect couple([reweighted]) fails :costs_too_large
+
+  by_fields = Table { rows: reweighted.rows, left: 0, right: 0, weight: 1 }
+  expect solve(couple([by_fields])).total == 1
+  expect couple([Table { ..by_fields, weight: 3 }]) fails :costs_too_large
+  expect couple([Table { ..by_fields, rows: Frozen.of([[1], []]) }]) fails :uneven_row(0, 1)
+}
