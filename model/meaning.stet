@@ -153,6 +153,16 @@ pub spec fn are_bounded(lefts: [Item], rights: [Item], terms: [Term], bound: Int
   }
 }
 
+// The same for its weighted entries.
+pub spec fn are_picks_bounded(lefts: [Item], rights: [Item], tables: [Table], bound: Int) -> Bool {
+  every pair: Pair {
+    if pair.left < lefts.size and pair.right < rights.size {
+      tables.sum(table => size_of(table.weight * (picked_entry(lefts, rights, table, pair) else 0)))
+        <= bound
+    }
+  }
+}
+
 // No measure is over the limit, whatever its weight.
 pub spec fn are_measurable(lefts: [Item], rights: [Item], terms: [Term]) -> Bool {
   every term in terms { is_ceiling(lefts, rights, term, max_amount) }

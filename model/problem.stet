@@ -1,9 +1,11 @@
 // What a caller asks for: two lists of items, what a pair costs, and which pairs are allowed.
 
-import ./meaning { amounts_bound_of, charge_of, entry_of, size_of, tables_cost_of, terms_cost_of }
+import ./meaning {
+  amounts_bound_of, charge_of, entry_of, largest_quote_of, size_of, tables_cost_of, terms_cost_of,
+}
 import ./pins { are_pins_by_item, pins_by_item }
 import ./quotes { Quote, are_in_order, find_quote, largest_quote, put_in_order }
-import ./tables { Table, check_tables, tables_bound }
+import ./tables { Picks, Table, check_tables, picks_bound, tables_bound }
 
 // The largest size of a penalty or of a pair's cost. It leaves the solver room to add up several
 // of them in 64 bits.
@@ -104,6 +106,9 @@ pub type Problem {
   pub readonly requirements: List<Requirement>,
   pub readonly forbidden: Set<Pair>,
   pub readonly tables: List<Table>,
+  // What the pairs pick in each table, and the most that those entries add to a cost, by size.
+  picks: List<Picks>,
+  entries_bound: Int,
   // They're in the order of their pairs, and every copy of the problem shares them.
   pub readonly quotes: Frozen<List<Quote>>,
   // A pair that has no quote isn't allowed.
@@ -112,14 +117,23 @@ pub type Problem {
   pub readonly pinned: Set<Pair>,
   left_pins: List<Pair?>,
   right_pins: List<Pair?>,
-  // No pair's cost is further from 0 than this, and nor is any sum of its parts.
+  // No pair's cost is further from 0 than this, and nor is any sum of its parts. Unlike the limit
+  // on costs, it leaves out the entries that no item picks.
   pub readonly cost_bound: Int,
   // No pair saves more than this, compared with leaving both of its items unpaired.
   pub readonly saving_bound: Int,
 }
-  claim 0 <= meaning.tables_bound_of(@tables)
-    and amounts_bound_of(@tables, @quotes) <= @cost_bound <= max_amount
-  claim meaning.are_bounded(@left, @right, @terms, @cost_bound - amounts_bound_of(@tables, @quotes))
+  claim 0 <= meaning.tables_bound_of(@tables) and amounts_bound_of(@tables, @quotes) <= max_amount
+  claim meaning.are_bounded(@left, @right, @terms, max_amount - amounts_bound_of(@tables, @quotes))
+  claim 0 <= @entries_bound
+    and @entries_bound + largest_quote_of(@quotes) <= @cost_bound <= max_amount
+  claim meaning.are_picks_bounded(@left, @right, @tables, @entries_bound)
+  claim meaning.are_bounded(
+    @left,
+    @right,
+    @terms,
+    @cost_bound - @entries_bound - largest_quote_of(@quotes),
+  )
   claim meaning.are_entries_small(@tables) and are_in_order(@quotes)
   claim every table in @tables { meaning.is_table_for(@left, @right, table) }
   claim meaning.are_measurable(@left, @right, @terms)
@@ -198,9 +212,10 @@ pub fn Problem.new(
   check_items(right, :right, terms.map(term => term.right) + requirements.map(rule => rule.right))
   check_tables(left, right, tables)
   put_in_order(left, right, edit quotes)
-  others = largest_quote(quotes) + (tables_bound(tables) else fail :costs_too_large)
+  whole_tables = tables_bound(tables) else fail :costs_too_large
+  others = largest_quote(quotes) + whole_tables
   if others > max_amount { fail :costs_too_large }
-  largest_cost = cost_bound(left, right, terms, Int(others)) else fail :costs_too_large
+  whole_bound = cost_bound(left, right, terms, Int(others)) else fail :costs_too_large
   for pair in forbidden {
     if pair.left >= left.size or pair.right >= right.size { fail :no_such_pair(pair) }
   }
@@ -212,6 +227,11 @@ pub fn Problem.new(
   distinct_pins = Set.of(pinned)
   left_pins = pins_by_item(left.size, distinct_pins, :left)
   right_pins = pins_by_item(right.size, distinct_pins, :right)
+
+  // The entries that no item picks have counted toward the limit, and have no more say.
+  picks = tables.map(table => Picks(left, right, table))
+  entries_bound = picks_bound(left, right, tables, picks)
+  largest_cost = whole_bound - whole_tables + entries_bound
   saving_bound = largest_penalty(left) + largest_penalty(right) + largest_cost
   problem = Problem {
     left,
@@ -220,6 +240,8 @@ pub fn Problem.new(
     requirements,
     forbidden: Set.of(forbidden),
     tables,
+    picks,
+    entries_bound,
     quotes: Frozen.of(quotes),
     quoted_only,
     pinned: distinct_pins,
@@ -249,6 +271,16 @@ pub fn Problem.pin_of(self, side: Side, item: Size) -> Pair? {
   }
 
   if side is :left { @left_pins[item] } else { @right_pins[item] }
+}
+
+// How many different entries the pairs pick in one of the tables.
+pub fn Problem.pick_count(self, table: Size) -> i128 { @picks[table].count }
+
+// The least that one of the tables adds to a pair's cost, or none if no pair picks more than a
+// blank.
+pub fn Problem.least_weighted_entry(self, table: Size) -> Int? {
+  (weight, span) = (@tables[table].weight, try @picks[table].span)
+  min(weight * span.low, weight * span.high)
 }
 
 // If not, no pair's cost or being allowed depends on the quotes.
@@ -313,7 +345,9 @@ pub proof fn entries_are_bounded(problem: Problem, pair: Pair, at: Int) {
 
   terms_are_bounded(problem, pair)
   tables_are_bounded(problem, problem.tables[..at], pair)
-  entry_is_bounded(problem, problem.tables[at], pair)
+  prove problem.tables[..at + 1].sum(
+    table => size_of(table.weight * (entry_of(problem, table, pair) else 0))
+  ) <= problem.entries_bound
 }
 
 // And for its quote.
@@ -331,24 +365,17 @@ pub proof fn parts_are_bounded(problem: Problem, pair: Pair) {
 // The terms leave room in the bound for the tables and the quote.
 proof fn terms_are_bounded(problem: Problem, pair: Pair) {
   require pair.left < problem.left.size, pair.right < problem.right.size
-  claim size_of(terms_cost_of(problem, pair)) + amounts_bound_of(problem.tables, problem.quotes)
+  claim size_of(terms_cost_of(problem, pair))
+      + problem.entries_bound
+      + largest_quote_of(problem.quotes)
     <= problem.cost_bound
 }
 
 proof fn tables_are_bounded(problem: Problem, tables: [Table], pair: Pair) {
-  claim size_of(tables_cost_of(problem, tables, pair)) <= meaning.tables_bound_of(tables)
+  claim size_of(tables_cost_of(problem, tables, pair))
+    <= tables.sum(table => size_of(table.weight * (entry_of(problem, table, pair) else 0)))
 
-  if tables.last() is some(last) {
-    tables_are_bounded(problem, tables[..tables.size - 1], pair)
-    entry_is_bounded(problem, last, pair)
-  }
-}
-
-proof fn entry_is_bounded(problem: Problem, table: Table, pair: Pair) {
-  claim size_of(table.weight * (entry_of(problem, table, pair) else 0))
-    <= size_of(table.weight) * meaning.largest_entry_of(table)
-
-  prove size_of(entry_of(problem, table, pair) else 0) <= meaning.largest_entry_of(table)
+  if not tables.is_empty() { tables_are_bounded(problem, tables[..tables.size - 1], pair) }
 }
 
 // Says whether this pair meets every requirement, has no blank, has a quote if it needs one,
@@ -426,10 +453,10 @@ fn check_items(items: [Item], side: Side, needed: [Size]) fails InvalidProblem {
 
 fn largest_penalty(items: [Item]) -> Int { items.map(item => item.penalty).max() else 0 }
 
-// The least and the greatest value that one attribute has in a list.
-data Span { low: Int, high: Int }
+// The least and the greatest value that one attribute has in a list, or that some entries have.
+pub data Span { low: Int, high: Int }
 
-fn Span.largest_size(self) -> i128 { max(-i128(@low), i128(@high)) }
+pub fn Span.largest_size(self) -> i128 { max(-i128(@low), i128(@high)) }
 
 fn span_of(items: [Item], attribute: Size) -> Span? {
   require every item in items { attribute < item.attributes.size }

@@ -1,7 +1,10 @@
 // The caller's own tables of costs, such as road times.
 
-import ./meaning { are_entries_small, largest_entry_of, tables_bound_of }
-import ./problem { InvalidProblem, Item, Side, max_amount }
+import ./meaning {
+  are_entries_small, are_picks_bounded, is_table_for, largest_entry_of, picked_entry, size_of,
+  tables_bound_of,
+}
+import ./problem { InvalidProblem, Item, Pair, Side, Span, max_amount }
 
 // One part of a pair's cost: the weight times an entry. `left` and `right` are positions in the
 // items' attributes, whose values pick the row and the column. An entry that's none is a blank,
@@ -52,7 +55,7 @@ pub fn Table.on(self, side: Side) -> Size {
 pub fn check_tables(left: [Item], right: [Item], tables: [Table]) fails InvalidProblem {
   claim never panics
   claim never (fails :costs_too_large)
-  claim succeeds == every table in tables { meaning.is_table_for(left, right, table) }
+  claim succeeds == every table in tables { is_table_for(left, right, table) }
 
   for at, table in tables {
     width = table.rows.first()?.size else 0
@@ -94,6 +97,63 @@ pub fn tables_bound(tables: [Table]) -> Int? {
     if largest > max_amount { return none }
     total += i128(table.weight).abs() * largest
     if total > max_amount { return none }
+  }
+
+  Int(total)
+}
+
+// What one problem's pairs pick in a table: how many different entries, and the least and the
+// greatest of those that aren't blanks.
+pub data Picks { count: i128, span: Span? }
+
+fn Picks.largest_size(self) -> i128 { @span?.largest_size() else 0 }
+
+// No pair picks an entry that's larger, and the table has one that's as large.
+pub spec fn Picks.are_of(self, left: [Item], right: [Item], table: Table) -> Bool {
+  0 <= @largest_size() <= largest_entry_of(table) and every pair: Pair {
+    if pair.left < left.size and pair.right < right.size {
+      size_of(picked_entry(left, right, table, pair) else 0) <= @largest_size()
+    }
+  }
+}
+
+pub fn Picks.new(left: [Item], right: [Item], table: Table) -> Picks {
+  proved require is_table_for(left, right, table)
+  claim never panics
+  claim result.are_of(left, right, table)
+
+  if left.is_empty() or right.is_empty() { return Picks { count: 0, span: none } }
+  rows = Set.of(left.map(item => item.attributes[table.left])).keys()
+  columns = Set.of(right.map(item => item.attributes[table.right])).keys()
+  var low = Int.max_value(), high = Int.min_value()
+  for row in rows {
+    entries = table.rows[row]
+    for column in columns {
+      if entries[column] is some(entry) { (low, high) = (min(low, entry), max(high, entry)) }
+    }
+  }
+
+  Picks {
+    count: i128(rows.size) * columns.size,
+    span: if low <= high { Span { low, high } } else { none },
+  }
+}
+
+// Adds up each table at the largest of its entries that's picked.
+pub fn picks_bound(left: [Item], right: [Item], tables: [Table], picks: [Picks]) -> Int {
+  proved require picks.size == tables.size
+    and every at, table in tables { picks[at].are_of(left, right, table) }
+
+  proved require tables_bound_of(tables) <= max_amount
+  claim never panics
+  claim 0 <= result <= tables_bound_of(tables) and are_picks_bounded(left, right, tables, result)
+
+  var total: i128 = 0
+  for at, table in tables {
+    invariant 0 <= total <= tables_bound_of(tables[..at])
+    invariant are_picks_bounded(left, right, tables[..at], total)
+
+    total += i128(table.weight).abs() * picks[at].largest_size()
   }
 
   Int(total)

@@ -63,12 +63,15 @@ pub fn Grid.new(problem: Problem, rows: Lineup, columns: Lineup) -> Grid<N> {
     values: Values<N>.new(problem, rows, rule.on(rows.side), columns, rule.on(columns.side)),
   })
 
-  tables = problem.tables.map(table => RowTable {
-    table,
-    is_mirrored,
-    own: rows.map(problem, item => item.attributes[table.on(rows.side)]),
-    others: blocks_of(columns.map(problem, item => item.attributes[table.on(columns.side)])),
-    floor: least_weighted<N>(table),
+  tables = List.filled_by(problem.tables.size, at => {
+    table = problem.tables[at]
+    RowTable {
+      table,
+      is_mirrored,
+      own: rows.map(problem, item => item.attributes[table.on(rows.side)]),
+      others: blocks_of(columns.map(problem, item => item.attributes[table.on(columns.side)])),
+      floor: N.from_int(problem.least_weighted_entry(at) else N.barred.int()),
+    }
   })
 
   var forbidden = List.filled(rows.items.size, List<Size>())
@@ -124,16 +127,6 @@ fn RowQuotes.new(problem: Problem, rows: Lineup, columns: Lineup) -> RowQuotes<N
 
   for edit list in lists { list.sort_by_int(quote => quote.column) }
   RowQuotes { lists, are_needed: problem.quoted_only }
-}
-
-// It's N.barred if the table is all blanks.
-fn least_weighted<N: Lane>(table: Table) -> N {
-  var least = N.barred
-  for row in table.rows {
-    for entry in row { least = min(least, weighted<N>(table.weight, entry)) }
-  }
-
-  least
 }
 
 fn mirrored_measure(measure: Measure) -> Measure {

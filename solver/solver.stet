@@ -63,11 +63,14 @@ fn solve_in<N: Lane>(problem: Problem, has_auction: Bool, most_turns: Size) -> A
   }
 }
 
-// Reading down a column of such a table misses the cache at each entry. It's at least a quarter of
-// the size of a full one, so a second cost table doesn't take far more memory than it does.
+// Reading down a column of such a table misses the cache at each entry. The part that's picked is
+// at least a quarter of the size of a full one, so a second cost table doesn't take far more memory
+// than it does.
 fn has_large_table(problem: Problem) -> Bool {
   pair_count = problem.left.size * problem.right.size
-  problem.tables.any(table => 4 * table.rows.sum(row => row.size) >= pair_count)
+  List
+    .filled_by(problem.tables.size, at => problem.pick_count(at))
+    .any(count => 4 * count >= pair_count)
 }
 
 fn row_side(problem: Problem) -> Side {
