@@ -6,7 +6,8 @@ import unix { Process }
 const bytes_a_pair = 8
 const bytes_an_item = 1000
 
-// Left item 1's extra costs, or none if working them out raised the program's peak by more than that.
+// Left item 1's extra costs, or none if working them out raised the program's peak by more than
+// that.
 pub fn extra_costs_within(problem: Problem, answer: Answer) -> List<Int?>? {
   (lefts, rights) = (problem.left.size, problem.right.size)
   allowed = bytes_a_pair * lefts * rights + bytes_an_item * (lefts + rights)

@@ -104,7 +104,8 @@ pub type Problem {
   pub readonly right: List<Item>,
   pub readonly terms: List<Term>,
   pub readonly requirements: List<Requirement>,
-  pub readonly forbidden: Set<Pair>,
+  // There may be millions, so every copy of the problem shares them.
+  pub readonly forbidden: Frozen<Set<Pair>>,
   pub readonly tables: List<Table>,
   // What the pairs pick in each table, and the most that those entries add to a cost, by size.
   picks: List<Picks>,
@@ -238,7 +239,7 @@ pub fn Problem.new(
     right,
     terms,
     requirements,
-    forbidden: Set.of(forbidden),
+    forbidden: Frozen.of(Set.of(forbidden)),
     tables,
     picks,
     entries_bound,

@@ -19,9 +19,12 @@ pub type Grid<N: Lane> {
   tables: List<RowTable<N>>,
   // It's none if the problem doesn't use quotes.
   quotes: RowQuotes<N>?,
-  // The columns that each row is forbidden, in rising order.
-  forbidden: List<List<Size>>,
+  // The columns that each row is forbidden, by block.
+  forbidden: List<Map<Size, BlockBits>>,
 }
+
+// A bit for each column in a block.
+type BlockBits = [u32; block_size / 32]
 
 // A term or a requirement as a row sees it, with the row's own attribute first.
 data RowTerm<N: Lane> { measure: Measure, weight: N, values: Values<N> }
@@ -74,14 +77,14 @@ pub fn Grid.new(problem: Problem, rows: Lineup, columns: Lineup) -> Grid<N> {
     }
   })
 
-  var forbidden = List.filled(rows.items.size, List<Size>())
+  var forbidden = List.filled(rows.items.size, Map<Size, BlockBits>())
   for pair in problem.forbidden {
     row = rows.places[pair.on(rows.side)] else continue
     column = columns.places[pair.on(columns.side)] else continue
-    forbidden[row].push(column)
+    edit bits = forbidden[row].get_or_insert(column / block_size, [0; block_size / 32])
+    bits[column % block_size / 32] |= 1 << (column % 32)
   }
 
-  for edit listed in forbidden { listed.sort() }
   Grid {
     height: rows.items.size,
     width: columns.items.size,
@@ -164,14 +167,11 @@ pub inline fn Grid.costs(self, row: Size, block: Size) -> [N; block_size] {
   for table in @tables { add_amounts(edit costs, table.amounts(row, block)) }
   if @quotes is some(quotes) { add_amounts(edit costs, quotes.amounts(row, block)) }
 
-  start = block * block_size
-  forbidden = @forbidden[row]
-  for column in forbidden[forbidden.partition_point(column => column < start)..] {
-    if column >= start + block_size { break }
-    barred = N.from_int(column - start)
-    keep(edit costs, k => N.from_int(k) != barred)
+  if @forbidden[row].get(block) is some(bits) {
+    keep(edit costs, k => ((bits[k / 32] >> (k % 32)) & 1) == 0)
   }
 
+  start = block * block_size
   if @width - start < block_size {
     end = N.from_int(@width - start)
     keep(edit costs, k => N.from_int(k) < end)

@@ -4,30 +4,16 @@ import parallel
 import ../model/blocks { block_size }
 import ../model/heights { Length, heights_of }
 import ../model/lane { Lane, fits_lanes }
-import ../model/meaning { is_allowed, is_eligible }
-import ../model/problem { Pair, Problem }
+import ../model/meaning { is_allowed }
+import ../model/problem { Pair }
 import ../model/stripe { Stripe }
 import ../model/swaps { Swaps }
 
-pub type Slacks<N: Lane> {
-  pub readonly swaps: Swaps,
-  pub readonly stripes: List<Stripe<N>>,
-  // The right items that each left item is forbidden.
-  forbidden: List<List<Size>>,
-}
+pub type Slacks<N: Lane> { pub readonly swaps: Swaps, pub readonly stripes: List<Stripe<N>> }
   claim @stripes.size == @swaps.leftovers().ceil_div(block_size)
   claim every at, stripe in @stripes {
     stripe.from == at * block_size and stripe.is_of(@swaps.problem)
   }
-  claim @forbidden.size == @swaps.nodes.size and lists_all(@forbidden, @swaps.problem)
-
-spec fn lists_all(forbidden: [List<Size>], problem: Problem) -> Bool {
-  every pair: Pair {
-    if pair.left < forbidden.size {
-      forbidden[pair.left].has(pair.right) == problem.forbidden.has(pair)
-    }
-  }
-}
 
 pub fn Slacks.new(take swaps: Swaps) -> Slacks<N> {
   proved require fits_lanes<N>(swaps.problem)
@@ -37,26 +23,7 @@ pub fn Slacks.new(take swaps: Swaps) -> Slacks<N> {
     swaps.leftovers().ceil_div(block_size),
     at => Stripe<N>.new(swaps.problem, at * block_size),
   )
-  forbidden = forbidden_lists(swaps.problem)
-  Slacks { swaps, stripes, forbidden }
-}
-
-fn forbidden_lists(problem: Problem) -> List<List<Size>> {
-  claim result.size == problem.left.size and lists_all(result, problem)
-
-  var lists = List.filled(problem.left.size, List<Size>())
-  for pair in problem.forbidden {
-    invariant lists.size == problem.left.size and every other: Pair {
-      if other.left < lists.size {
-        lists[other.left].has(other.right)
-          == (problem.forbidden.has(other) and not _rest.has(other))
-      }
-    }
-
-    lists[pair.left].push(pair.right)
-  }
-
-  lists
+  Slacks { swaps, stripes }
 }
 
 // This left item's slack with each right item that it's allowed, plus that item's distance.
@@ -92,26 +59,17 @@ pub simd fn Slacks.plus(self, left: Size, distances: [Length]) -> List<Int?> {
       }
 
       cost = costs[right - stripe.from]
-      if cost == N.barred { continue }
+      if cost == N.barred or @swaps.problem.forbidden.has(Pair { left, right }) { continue }
       sums[right] = cost.int() - own_price - @swaps.answer.right_prices[right] + distances[right]
     }
-  }
-
-  spec unlisted = sums
-  for at, right in @forbidden[left] {
-    invariant sums.size == unlisted.size and every other, sum in sums {
-      if @forbidden[left][..at].has(other) { sum is none } else { sum == unlisted[other] }
-    }
-
-    sums[right] = none
   }
 
   sums
 }
 
-// The same for one pair, as if none were listed as forbidden.
+// The same for one pair.
 spec fn Slacks.is_sum(self, pair: Pair, distances: [Length], sum: Int?) -> Bool {
-  (sum is not none) == is_eligible(@swaps.problem, pair)
+  (sum is not none) == is_allowed(@swaps.problem, pair)
     and if sum is some(found) {
       found == @swaps.slack(pair) + heights_of(distances).at(pair.right)
     }
