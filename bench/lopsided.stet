@@ -22,16 +22,19 @@ type Layout = in_line | scattered | alike
 
 fn main() -> u8 {
   [argument, run] = Env.args() else return usage()
-  problem = drawn(argument.to_u64() else return usage())
+  (problem, forbidden) = drawn(argument.to_u64() else return usage())
   if run == "solve" {
     print(pairing.solve(problem))
     return 0
   }
 
-  u8(promise.extra_costs_within(problem, read_answer()) is none)
+  extras = promise.extra_costs_within(problem, read_answer()) else return 1
+
+  // Had this list been dropped any sooner, the peak from making it would hide as much again.
+  u8(forbidden.any(pair => pair.left == 1 and extras[pair.right] is not none))
 }
 
-fn drawn(seed: u64) -> Problem {
+fn drawn(seed: u64) -> (Problem, List<Pair>) {
   var rng = random.new(seed)
   (short, long) = lengths[Int(seed) / 2 % lengths.size]
   (lefts, rights) = if seed % 2 == 0 { (short, long) } else { (long, short) }
@@ -50,7 +53,7 @@ fn drawn(seed: u64) -> Problem {
     }
   }
 
-  Problem(left, right, terms, forbidden: forbidden)
+  (Problem(left, right, terms, forbidden: forbidden), forbidden)
 }
 
 fn items(edit rng: random.Rng, count: Size, penalty: Int) -> List<Item> {

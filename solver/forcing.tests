@@ -26,13 +26,13 @@ fn are_direct(problem: Problem) -> (Bool, Bool) {
 // The wrong choice would only cost time or memory, so no test of the values would notice.
 test "a network is only built if it leaves out most of the edges" {
   expect are_direct(clustered_problem(1, Scale.large, 400, 400)) == (false, false)
-  expect are_direct(twins(2, 1)) == (true, false)
+  expect are_direct(twins(1, 1)) == (true, false)
   expect are_direct(twins(8, 1)) == (true, true)
 }
 
 test "two lists that match closely have a plain version's extra costs" {
   set_time_limit(120s)
-  problem = twins(each(2, 8), each(1, 1_000_000_000))
+  problem = twins(each(1, 2, 8), each(1, 1_000_000_000))
   answer = find_answer(problem)
   extras = ExtraCosts(problem, answer)
   expected = all_plain_extras(problem, answer)

@@ -15,8 +15,11 @@ pub type Lineup {
 }
 
 pub fn Lineup.new(problem: Problem, side: Side) -> Lineup {
-  var items = unpinned(problem, side)
+  Lineup.among(problem, side, unpinned(problem, side))
+}
 
+// A lineup of just these items, none of which is pinned.
+pub fn Lineup.among(problem: Problem, side: Side, take items: List<Size>) -> Lineup {
   // Sorting a list takes about as long as scanning it for a few dozen items of the other.
   if items.size > block_size and problem.items(side.other()).size > block_size {
     arrange(edit items, problem.terms.map(term => Axis(problem, side, term)))
@@ -38,7 +41,7 @@ pub fn Lineup.both(problem: Problem, side: Side) -> (Lineup, Lineup) {
 }
 
 pub inline fn Lineup.place_of(self, item: Size) -> Size {
-  @places[item] else panic("a search never comes to a pinned item")
+  @places[item] else panic("a search only comes to the items in its lineup")
 }
 
 // Something about each item, by place.

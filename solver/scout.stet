@@ -7,7 +7,7 @@ import parallel
 import random
 import ../model/heights { Edge, Heights }
 import ../model/lane { Lane }
-import ../model/problem { Pair }
+import ../model/problem { Pair, Side }
 import ../model/swaps { Swaps }
 import ./grid { Grid }
 import ./lineup { Lineup }
@@ -24,8 +24,9 @@ const most_surveys = 5
 // One item in this many is scanned to see whether another survey is worth it.
 const sample_ratio = 8
 
-// Each later survey has every edge of this many of the crowded left items that have no partner.
-const leftovers_per_survey = 8
+// The surveys take 150 to 300 bytes for each landmark and right item. The 1 KB that an item may
+// take covers two landmarks, and its pairs with this many left items cover each of the others.
+const lefts_per_landmark = 64
 
 // This many pairs are drawn to see what share of them beat the landmarks.
 const drawn_pair_count = 1024
@@ -42,43 +43,26 @@ pub fn choose_landmarks<N: Lane>(swaps: Swaps) -> List<Landmark> {
 
   scout = Scout<N>.new(swaps)
   var pending = copy scout.rows.items
-  var new = paired_among(swaps, pending, 1)
-  var nearby = parallel.map(pending, left => swaps.edges_of(scout.nearest_pairs(left)))
-  nearby.push(swaps.leftover_edges())
-  var landmarks = survey_along(swaps, nearby, [], new)
+  var landmarks = survey_along(swaps, scout.nearby_edges(swaps), [], spread_among(pending, 1))
   var shortcuts = List.filled(swaps.nodes.size, List<Edge>())
   for _ in 1..most_surveys {
     invariant landmarks.size > 0
       and are_landmarks_of(swaps, landmarks)
-      and are_edges_of(swaps, shortcuts)
+      and every edges in shortcuts { are_edges_of(swaps, edges) }
 
     // Items that have more shortcuts than a list holds are given landmarks nearer to them, for as
-    // long as that seems worth it.
+    // long as that seems worth it and there's room.
+    room = 2 + swaps.nodes.size / lefts_per_landmark - landmarks.size
+    if room <= 0 { break }
     detours = parallel.map(landmarks, mark => scout.prices_by_way_of(mark))
     sampled = parallel.filled_by(pending.size / sample_ratio, at => {
       scout.shortcuts(swaps, pending[at * sample_ratio], landmarks, detours).is_crowded
     })
 
     if are_few(swaps, sample_ratio * sampled.count(is_crowded => is_crowded)) { break }
-    found = parallel.map(pending, left => scout.shortcuts(swaps, left, landmarks, detours))
-    var crowded = List<Size>()
-    for at, left in pending {
-      if found[at].is_crowded { crowded.push(left) }
-    }
-
-    edges = parallel.map(found, some_of => swaps.edges_of(some_of.pairs))
-    for at, left in pending { shortcuts[left] = edges[at] }
-
-    // Leftovers share a landmark, and may all list the same few right items. Then the others would
-    // seem far from it, and every leftover's edges from them would beat it.
-    unpaired = crowded.filter(left => swaps.nodes[left] == swaps.leftovers())
-    for left in spread_among(unpaired, leftovers_per_survey) {
-      shortcuts[left] = swaps.edges_of(pairs_of_left(swaps, left))
-    }
-
-    pending = crowded
-    new = paired_among(swaps, pending, landmarks.size)
-    landmarks = survey_along(swaps, shortcuts, landmarks, new)
+    pending = scout.renew_shortcuts(edit shortcuts, swaps, pending, landmarks, detours)
+    new = spread_among(pending, min(landmarks.size, room))
+    landmarks = survey_along(swaps, shortcuts.flatten(), landmarks, new)
   }
 
   landmarks
@@ -102,66 +86,108 @@ pub fn has_few_shortcuts(swaps: Swaps, landmarks: [Landmark], pairs_per_edge: Si
   found * pairs_per_edge <= drawn_pair_count
 }
 
-spec fn are_edges_of(swaps: Swaps, groups: [List<Edge>]) -> Bool {
-  every edges in groups {
-    every heights: Heights {
-      if swaps.admits(heights) { heights.fit(edges) }
-    }
+spec fn are_edges_of(swaps: Swaps, edges: [Edge]) -> Bool {
+  every heights: Heights {
+    if swaps.admits(heights) { heights.fit(edges) }
   }
 }
 
 // Makes landmarks of these left items' nodes. The first survey makes one of the leftovers' too.
 fn survey_along(
   swaps: Swaps,
-  groups: [List<Edge>],
+  take edges: List<Edge>,
   known: [Landmark],
   lefts: [Size],
 ) -> List<Landmark> {
-  proved require are_edges_of(swaps, groups), are_landmarks_of(swaps, known)
+  proved require are_edges_of(swaps, edges), are_landmarks_of(swaps, known)
   claim result.size > 0 and are_landmarks_of(swaps, result)
 
-  // Without every edge into or out of a landmark, a node that's on nobody's shortlist would seem
-  // far from it.
+  add_edges_around(edit edges, swaps, lefts)
+  var nodes = lefts.map(left => swaps.nodes[left])
+  if known.is_empty() { nodes.insert(0, swaps.leftovers()) }
+  survey(swaps.leftovers() + 1, edges, known, nodes)
+}
+
+// Without every edge into or out of a landmark, a node that's on nobody's shortlist would seem far
+// from it.
+fn add_edges_around(edit edges: List<Edge>, swaps: Swaps, lefts: [Size]) {
+  claim if are_edges_of(swaps, old edges) { are_edges_of(swaps, edges) }
+
   spokes = parallel.filled_by(2 * lefts.size, at => {
     left = lefts[at / 2]
     swaps.edges_of(
       if at % 2 == 0 {
-        pairs_of_left(swaps, left)
+        List.filled_by(swaps.leftovers(), right => Pair { left, right })
       } else {
         List.filled_by(swaps.nodes.size, other => Pair { left: other, right: swaps.nodes[left] })
       }
     )
   })
 
-  var nodes = lefts.map(left => swaps.nodes[left])
-  if known.is_empty() { nodes.insert(0, swaps.leftovers()) }
-  survey(swaps.leftovers() + 1, groups.flatten() + spokes.flatten(), known, nodes)
+  edges.extend(spokes.flatten())
 }
 
-fn pairs_of_left(swaps: Swaps, left: Size) -> List<Pair> {
-  List.filled_by(swaps.leftovers(), right => Pair { left, right })
-}
-
-// Up to this many of the left items that have partners, evenly spread.
-fn paired_among(swaps: Swaps, lefts: [Size], most: Size) -> List<Size> {
-  spread_among(lefts.filter(left => swaps.nodes[left] < swaps.leftovers()), most)
-}
-
+// Up to this many of the items, evenly spread.
 fn spread_among(items: [Size], most: Size) -> List<Size> {
   count = min(most, items.size)
   List.filled_by(count, at => items[(2 * at + 1) * items.size / (2 * count)])
 }
 
-// The rows are the left items.
 type Scout<N: Lane> { rows: Lineup, columns: Lineup, costs: Costs<N>, prices: Prices<N> }
 
+// It only has the items that are paired, and its rows are the left ones.
 fn Scout.new(swaps: Swaps) -> Scout<N> {
-  (rows, columns) = Lineup.both(swaps.problem, :left)
+  pairs = swaps.answer.pairs.filter(pair => not swaps.problem.pinned.has(pair))
+  (rows, columns) = parallel.both_complete(
+    () => Lineup.among(swaps.problem, :left, pairs.map(pair => pair.left)),
+    () => Lineup.among(swaps.problem, :right, pairs.map(pair => pair.right)),
+  )
+
+  Scout<N>.between(swaps, rows, columns)
+}
+
+fn Scout.between(swaps: Swaps, take rows: Lineup, take columns: Lineup) -> Scout<N> {
+  prices = if columns.side is :left { swaps.answer.left_prices } else { swaps.answer.right_prices }
   Scout {
     costs: :computed(Grid<N>.new(swaps.problem, rows, columns)),
-    prices: Prices<N>.new(columns.items.map(item => N.from_int(swaps.answer.right_prices[item]))),
+    prices: Prices<N>.new(columns.items.map(item => N.from_int(prices[item]))),
     rows,
     columns,
+  }
+}
+
+// The edges that the first survey goes along.
+fn Scout.nearby_edges(self, swaps: Swaps) -> List<Edge> {
+  claim are_edges_of(swaps, result)
+
+  var groups = parallel.map(@rows.items, left => swaps.edges_of(@nearest_pairs(left)))
+  groups.push(swaps.leftover_edges())
+  groups.push(
+    swaps.edges_of(@pairs_with_leftovers(swaps, :left) + @pairs_with_leftovers(swaps, :right))
+  )
+  groups.flatten()
+}
+
+// For each paired item on the other side, its pair with the least slack among this side's
+// leftovers. Those are all at the leftovers' landmark, or no distance from it. So once a survey has
+// these edges, none of a leftover's beats that landmark, however many leftovers there are.
+fn Scout.pairs_with_leftovers(self, swaps: Swaps, side: Side) -> List<Pair> {
+  leftovers = if side is :left { swaps.answer.left_leftovers } else { swaps.answer.right_leftovers }
+  if leftovers.is_empty() { return [] }
+  paired = if side is :left { @columns } else { @rows }
+  scout = Scout<N>.between(swaps, paired, Lineup.among(swaps.problem, side, leftovers))
+  parallel.map(paired.items, item => scout.nearest_pair(item)).filter_map(pair => pair)
+}
+
+fn Scout.nearest_pair(self, item: Size) -> Pair? {
+  list =
+    Shortlist<N>.scan(@costs, @rows.place_of(item), @prices, N.barred, wanted: first_edge_count)
+  if list.size == 0 { return none }
+  other = @columns.items[list.choose(@prices).best.column]
+  if @rows.side is :left {
+    Pair { left: item, right: other }
+  } else {
+    Pair { left: other, right: item }
   }
 }
 
@@ -180,6 +206,29 @@ fn Scout.prices_by_way_of(self, mark: Landmark) -> Prices<N> {
   Prices<N>.new(
     List.filled_by(@prices.size, at => N.from_int(@prices.at(at) + mark.inward[@columns.items[at]]))
   )
+}
+
+// Finds these left items' shortcuts again, and returns the items that are crowded.
+fn Scout.renew_shortcuts(
+  self,
+  edit shortcuts: List<List<Edge>>,
+  swaps: Swaps,
+  lefts: [Size],
+  landmarks: [Landmark],
+  detours: [Prices<N>],
+) -> List<Size> {
+  proved require every edges in shortcuts { are_edges_of(swaps, edges) }
+  claim every edges in shortcuts { are_edges_of(swaps, edges) }
+
+  found = parallel.map(lefts, left => @shortcuts(swaps, left, landmarks, detours))
+  renewed = parallel.map(found, some_of => swaps.edges_of(some_of.pairs))
+  var crowded = List<Size>()
+  for at, left in lefts {
+    shortcuts[left] = renewed[at]
+    if found[at].is_crowded { crowded.push(left) }
+  }
+
+  crowded
 }
 
 // A left item's pairs whose edges beat every landmark. If it's crowded, there may be more.

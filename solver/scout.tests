@@ -1,5 +1,5 @@
 import ../model/problem { Item, Problem, Requirement, Term }
-import ../tests/samples { Scale, clustered_problem }
+import ../tests/samples { Scale, clustered_problem, random_problem }
 import ./shortcuts { find_shortcuts }
 import ./slacks { Slacks }
 import ./solver { find_answer }
@@ -30,4 +30,15 @@ test "few edges beat the landmarks when the leftovers all want the same partners
   swaps = Swaps(problem, find_answer(problem))
   landmarks = choose_landmarks<i32>(swaps)
   expect find_shortcuts(Slacks<i32>.new(swaps), landmarks).size <= 20 * 300
+}
+
+// So a network needs no edge for a leftover, however long its list is.
+test "no edge of a leftover beats the landmarks" (seed: u64, scale: Scale) {
+  set_time_limit(120s)
+  (lefts, rights) = each((12, 150), (150, 12))
+  problem = random_problem(seed, scale, lefts, rights)
+  swaps = Swaps(problem, find_answer(problem))
+  for edge in find_shortcuts(Slacks<Int>.new(swaps), choose_landmarks<Int>(swaps)) {
+    expect edge.to != swaps.leftovers() and not swaps.answer.right_leftovers.has(edge.from)
+  }
 }
