@@ -157,10 +157,13 @@ pub spec fn are_bounded(lefts: [Item], rights: [Item], terms: [Term], bound: Int
 pub spec fn are_picks_bounded(lefts: [Item], rights: [Item], tables: [Table], bound: Int) -> Bool {
   every pair: Pair {
     if pair.left < lefts.size and pair.right < rights.size {
-      tables.sum(table => size_of(table.weight * (picked_entry(lefts, rights, table, pair) else 0)))
-        <= bound
+      picks_size_of(lefts, rights, tables, pair) <= bound
     }
   }
+}
+
+pub spec fn picks_size_of(lefts: [Item], rights: [Item], tables: [Table], pair: Pair) -> Int {
+  tables.sum(table => size_of(table.weight * (picked_entry(lefts, rights, table, pair) else 0)))
 }
 
 // No measure is over the limit, whatever its weight.

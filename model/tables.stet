@@ -123,19 +123,60 @@ pub fn Picks.new(left: [Item], right: [Item], table: Table) -> Picks {
   claim result.are_of(left, right, table)
 
   if left.is_empty() or right.is_empty() { return Picks { count: 0, span: none } }
-  rows = Set.of(left.map(item => item.attributes[table.left])).keys()
-  columns = Set.of(right.map(item => item.attributes[table.right])).keys()
+  (rows, columns) = (values_of(left, table.left), values_of(right, table.right))
+  picks = Picks { count: i128(rows.size) * columns.size, span: table.span_among(rows, columns) }
+  prove every pair: Pair {
+    if pair.left < left.size and pair.right < right.size {
+      size_of(picked_entry(left, right, table, pair) else 0) <= picks.largest_size()
+    }
+  } by {
+    prove rows.has(left[pair.left].attributes[table.left])
+    prove columns.has(right[pair.right].attributes[table.right])
+  }
+
+  picks
+}
+
+// The different values that one attribute has.
+fn values_of(items: [Item], attribute: Size) -> List<Int> {
+  proved require every item in items { attribute < item.attributes.size }
+  claim never panics
+  claim every item in items { result.has(item.attributes[attribute]) }
+  claim every value in result { any item in items { item.attributes[attribute] == value } }
+
+  Set.of(items.map(item => item.attributes[attribute])).keys()
+}
+
+fn Table.span_among(self, rows: [Int], columns: [Int]) -> Span? {
+  proved require every row in rows {
+    0 <= row < @rows.size and every column in columns { 0 <= column < @rows[row].size }
+  }
+
+  claim never panics
+  claim every row in rows { are_between(@rows[row], columns, result?.low else 1, result?.high else 0) }
+  claim if result is some(span) {
+    -largest_entry_of(self) <= span.low <= span.high <= largest_entry_of(self)
+  }
+
   var low = Int.max_value(), high = Int.min_value()
-  for row in rows {
-    entries = table.rows[row]
-    for column in columns {
+  for at, row in rows {
+    invariant every done in rows[..at] { are_between(@rows[done], columns, low, high) }
+
+    entries = @rows[row]
+    for k, column in columns {
+      invariant every done in rows[..at] { are_between(@rows[done], columns, low, high) }
+      invariant are_between(entries, columns[..k], low, high)
+
       if entries[column] is some(entry) { (low, high) = (min(low, entry), max(high, entry)) }
     }
   }
 
-  Picks {
-    count: i128(rows.size) * columns.size,
-    span: if low <= high { Span { low, high } } else { none },
+  if low <= high { Span { low, high } } else { none }
+}
+
+spec fn are_between(entries: [Int?], columns: [Int], low: Int, high: Int) -> Bool {
+  every column in columns {
+    if entries.get(column) is some(some(entry)) { low <= entry <= high }
   }
 }
 
