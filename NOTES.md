@@ -1,7 +1,7 @@
 # Notes
 
 ## Open questions
-None.
+- **May a caller change the rows of a table that's already made?** README.md never offered that, but `rows` is a public field. A table now remembers its largest entry and its first uneven row, and nothing can tell that its rows have changed without reading them all. So putting in rows for which those differ panics, and the caller needs a new `Table(…)`. Reading the rows, changing the other fields and building a table from its fields all work.
 
 ## Rules that must always hold
 1. No item is used twice, and every item is either in a pair or listed as a leftover.
@@ -11,15 +11,18 @@ None.
 5. The extra cost of forcing a pair is exactly what solving again with that pair fixed and the pins kept would add, in a released program too. It's never just the lower bound that the prices give.
 6. Large numbers never give a wrong answer. A problem is either refused at the start or solved exactly.
 7. No call runs forever.
-8. The extra costs take no more memory than the cost table may, apart from a little for each item, from one copy of the caller's tables and quotes, and from `all`, whose result has every pair.
+8. The extra costs take no more memory than the cost table may, apart from a little for each item, from one copy of the caller's tables and quotes, and from `all`, whose result has every pair. That holds whatever the lists' lengths, and however many pairs are forbidden.
 9. A program that uses the package as README.md describes, tables, quotes and pins included, can be proved and released, with no change to the package and no proof of its own.
 10. A pair's cost is exactly its terms, its weighted entries and its quote. Totals, the checker and extra costs are as exact and as sure with those as without.
 11. Every answer has every pinned pair, at its usual cost. Any other pair that has a pinned item isn't allowed. The checker and the extra costs are as exact and as sure with pins as without.
+12. An item with no partner, items that are alike, or a finer unit doesn't turn seconds of solving into minutes.
+13. Once a table is made, a problem's time doesn't depend on the entries that it doesn't pick.
 
 ## Other rules
 - Each term is a weight times a measure (such as the distance) of one attribute from each item.
 - A blank rules a pair out even if its table's weight is 0. The cost of a pair that isn't allowed counts a blank as 0, and still has its terms, its other entries and its quote.
 - An item has to have the attribute that a table names, and a table's rows have to be of one length, even if a list is empty. Only the rows and columns that items pick are let off then.
+- A table that's built from its fields, and not by `Table(…)` or from one that was, is read in full by each problem that uses it.
 - A full table for 5,000 a side, or 20,000 a side with ten quotes each and quoted pairs only, is solved in a few seconds and under 1 GB.
 - `solve` may be slow when penalties differ from item to item by far more than costs do.
 - A program that says `must not panic` can't use the package.

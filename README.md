@@ -36,7 +36,7 @@ demo/main.stet is a longer example: `stet build demo/main.stet -o tmp/demo && tm
 - A pair's cost is the sum of its terms, its weighted entries and its quote. Each **term** is a weight times a measure of one attribute from each item: `:distance`, `:squared_distance`, `:excess` (how far left is above right), `:shortfall` (how far below), `:mismatch` (1 if they differ) or `:product`.
 - A **requirement** compares one attribute from each item, and every pair has to pass it: `:equal`, `:different`, `:at_least`, `:at_most`, `:within(n)`, `:has_bits_of` or `:bits_are_in`. The last two are for sets, such as skills.
 - **forbidden** lists single pairs to rule out.
-- A **table** is `Table(rows, left, right, weight)`. The left item's attribute at `left` picks the row, and the right item's at `right` picks the column, counted from 0. The weight times that entry is added to the pair's cost. An entry that's `none` is a blank, which rules the pair out even if the weight is 0. Copies of a `Table` share its rows, so keep one to use it in several problems.
+- A **table** is `Table(rows, left, right, weight)`. The left item's attribute at `left` picks the row, and the right item's at `right` picks the column, counted from 0. The weight times that entry is added to the pair's cost. An entry that's `none` is a blank, which rules the pair out even if the weight is 0. `Table(…)` reads every entry once, and its copies share its rows, so keep one to use it in several problems. Each of those only takes time for the entries that it picks.
 - A **quote** is an amount that's added to one pair's cost. It can't bring in a pair that's ruled out. With `quoted_only`, a pair that has no quote isn't allowed.
 - **pinned** lists pairs that have to be made, in any order. Each is made at its usual cost, even if leaving both items over would be cheaper, and no other pair with either item is allowed. A pin is refused if its pair is ruled out, or if it shares an item with a different pin.
 
@@ -110,25 +110,28 @@ fn main() {
 The prices add up to the total. None is above its item's penalty, unless that item is pinned, and no allowed pair costs less than its two prices. So every pairing that keeps the pins costs at least their sum, which anyone can confirm with two nested loops. A pin's two prices add up to its cost, and how that's split means nothing.
 
 ## Speed
-Vector loops build the full cost table, and scan its rows. Each scan keeps a shortlist of the row's best columns, and most steps only read that. An auction estimates the prices, and the Hungarian method finishes from them. The extra costs need no table: they're distances in a graph, which can usually be cut down to a few edges for each item. `ExtraCosts` keeps a copy of the problem, which shares its tables and quotes, and makes up to two proved passes over every pair, one of which is `check`.
+Vector loops build the full cost table, and scan its rows. Each scan keeps a shortlist of the row's best columns, and most steps only read that. An auction estimates the prices, and the Hungarian method finishes from them. The auction stops soon after it has the best pairing, so a finer unit adds few rounds or none. The extra costs need no table: they're distances in a graph, which can usually be cut down to a few edges for each item. `ExtraCosts` keeps a copy of the problem, which shares its tables, quotes and forbidden pairs, and makes up to two proved passes over every pair, one of which is `check`.
 
 These times are for the nine workloads in bench/, on four cores of a 2 GHz Xeon with AVX-512. With only AVX2, add about a quarter. The slow end of `solve` is where hundreds of pairs tie for an item's best, or where many items compete for too few partners.
 
 | Items in each list | `solve` | `check` | `ExtraCosts` | `of_left` |
 |-|-|-|-|-|
-| 1,000 | 2 to 45 ms | under 1 ms | 2 to 10 ms | under 1 ms |
-| 4,000 | 20 to 400 ms | 1 to 2 ms | 12 to 110 ms | under 1 ms |
-| 10,000 | 0.1 to 4.5 s | 5 to 12 ms | 60 ms to 1.4 s | up to 2 ms |
+| 1,000 | 2 to 30 ms | under 1 ms | 2 to 10 ms | under 1 ms |
+| 4,000 | 20 to 400 ms | 1 to 2 ms | 10 to 90 ms | under 1 ms |
+| 10,000 | 0.1 to 3 s | 5 to 15 ms | 50 ms to 1.1 s | up to 2 ms |
 
-A full table for 5,000 a side is solved in 0.3 to 2 s, and the whole program takes 0.35 to 0.7 GB. For 20,000 a side with ten quotes each and quoted pairs only, it's about 0.3 s and under 0.2 GB. `ExtraCosts` then takes up to 0.4 s. Those are the shapes in bench/listed.stet, and the hardest others that were tried took up to 4 s.
+A full table for 5,000 a side is solved in 0.2 to 2 s, and the whole program takes 0.35 to 0.7 GB. For 20,000 a side with ten quotes each and quoted pairs only, it's about 0.3 s and under 0.2 GB. `ExtraCosts` then takes up to 0.4 s. Those are the shapes in bench/listed.stet, and the hardest others that were tried took up to 4 s.
+
+A thousand problems of ten items a side that share a table of 5,000 by 5,000 are described and solved in under 0.1 s in all.
 
 Pinned items are left out of the cost table and the search, so each pin makes those smaller. `check` still goes over every pair.
 
-Two kinds of problem are slower than those:
-- **Penalties that differ from item to item by far more than costs do.** At 10,000 a side, `solve` takes 7 to 12 s if they're spread over 10⁶ to 10⁹, and over 30 s if they're spread over 10¹⁷.
+Three kinds of problem are slower than those:
+- **Long chains of ties, or many items that are nearly alike, with large costs.** A charge for lateness along a line makes such a chain, and it's slowest with an item that gets no partner. `solve` takes up to 4 s at 5,000 a side, and up to 14 s at 10,000. If all of one list's items are just alike, 10,000 a side take 0.4 s with small costs, and about 2 s with large ones.
+- **Penalties that differ from item to item by far more than costs do.** At 10,000 a side, `solve` takes 3 to 6 s if they're spread over 10⁹, and 4 to 20 s if they're spread over 10¹⁷.
 - **Lists that match closely,** so that nearly every item has one clearly best partner. Their graph can't be cut down, so each `of_left` goes over every pair again, which takes 35 to 120 ms at 10,000 a side. `all` can take 12 s at 3,000 a side, and grows with the cube of the size.
 
-The cost table takes up to 2 bytes for each possible pair, or 4 to 8 if items that are alike have costs more than 65,534 apart. So 10,000 items a side take from 0.2 to 0.8 GB. Your own tables take 9 bytes an entry, and quotes take 24 bytes each. If one of your tables has at least an entry for every four pairs, `solve` builds a second cost table, for the other side. `ExtraCosts` takes no more than one cost table may, apart from about 1 KB for each item and a copy of the quotes. The result of `all` takes 16 bytes a pair, and working it out can take about as much again. The arithmetic is in 32 bits while the attributes and weights fit that, and the largest cost and each side's largest penalty add up to less than 2³⁰. Otherwise it's in 64 bits, and takes about half as long again.
+The cost table takes up to 2 bytes for each possible pair, or 4 to 8 if items that are alike have costs more than 65,534 apart. So 10,000 items a side take from 0.2 to 0.8 GB. Your own tables take 9 bytes an entry, and quotes take 24 bytes each. If the items pick at least an entry for every four pairs in one of your tables, `solve` builds a second cost table, for the other side. `ExtraCosts` takes no more than one cost table may, which is 8 bytes a pair, apart from about 1 KB for each item and a copy of the quotes. The result of `all` takes 16 bytes a pair, and working it out can take about as much again. The arithmetic is in 32 bits while the attributes and weights fit that, and the largest cost and each side's largest penalty add up to less than 2³⁰. Otherwise it's in 64 bits, and takes about half as long again.
 
 To time it yourself: `stet build bench/main.stet -o tmp/bench && tmp/bench 4000`. bench/day.stet plays six rounds of dispatch and staffing, with up to 5,000 items a side, in 0.4 to 0.7 s and 70 MB.
 
@@ -154,7 +157,9 @@ model/meaning.stet says what the words here mean. In particular, a *pairing* has
 - That a program which adds the package can be proved and released. test/readme.sh releases the three examples above, and test/every_call.sh releases one that makes every call, with small and large amounts, tables, quotes and pins, and compares its extra costs with solving again. slow/programs.sh releases six that each make a few calls.
 - That the solver's scans don't overflow, which could cause a panic or a slow run but never a wrong result. Tests go right up to the limit of 32-bit arithmetic, and expect just what 64 bits give.
 - That a problem always gets the same answer. test/cores.sh compares runs on different numbers of cores, and AVX-512 with AVX2 where the machine has both.
-- That the extra costs take no more memory than the cost table may, and a copy of the tables and quotes. test/memory.sh measures 58 problems of 4,000 a side, with no forbidden pairs. They can take more if one list is far longer than the other, or if many pairs are forbidden: see REVIEWS.md.
+- That the extra costs take no more memory than the cost table may, and a copy of the tables and quotes. test/memory.sh measures 58 problems of 4,000 a side. test/lopsided.sh and test/overruns.sh measure 51 more, from 2,000 a side to 1,000,000 by 32, with from none to all of their pairs forbidden.
 - The time and memory that large tables and long lists of quotes take. test/listed.sh solves eleven such problems, two of them with pins.
+- That an item with no partner, items that are alike or a finer unit don't turn seconds into minutes. test/waits.sh times ten such problems, and test/patterns.sh a hundred drawn ones.
+- That entries which no item picks take no time. test/shared_table.sh times every call with large tables and a small one.
 - Which fault, flaw or pin a refusal names, and that `Problem(…)` refuses a bound on costs that's beyond the limit only because the terms are each at their largest for different pairs.
 - That `solve` lists its pairs in order, and makes none that saves nothing unless it's pinned.

@@ -8,7 +8,7 @@ import ./stopwatch
 
 const item_count = 3000
 
-// It's about four times what the slowest of them takes.
+// It's about three times what the slowest of them takes.
 const most_time = 6s
 
 // From this seed on, one list's items are alike.
