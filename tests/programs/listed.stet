@@ -5,11 +5,13 @@ import pairing { ExtraCosts, Item, Pair, Problem, Quote, Table }
 import ./example { print_row }
 
 fn main() {
+  // A caller may give a table that it has kept another weight.
+  roads = Table([[4, 9, 7], [3, 20, none]], left: 0, right: 0)
   problem = Problem(
     [0, 1].map(zone => Item { attributes: [zone], penalty: 0 }),
     [0, 1, 2].map(zone => Item { attributes: [zone], penalty: 100 }),
     [],
-    tables: [Table([[4, 9, 7], [3, 20, none]], left: 0, right: 0, weight: 2)],
+    tables: [Table { ..roads, weight: 2 }],
     quotes: [quote(0, 0, 0), quote(1, 0, 5), quote(1, 1, 1), quote(1, 2, -50)],
     quoted_only: true,
   )
