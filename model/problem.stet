@@ -1,7 +1,8 @@
 // What a caller asks for: two lists of items, what a pair costs, and which pairs are allowed.
 
 import ./meaning {
-  amounts_bound_of, charge_of, entry_of, largest_quote_of, picks_size_of, size_of, tables_cost_of, terms_cost_of,
+  amounts_bound_of, charge_of, entry_of, largest_quote_of, picks_size_of, size_of, tables_cost_of,
+  terms_cost_of,
 }
 import ./pins { are_pins_by_item, pins_by_item }
 import ./quotes { Quote, are_in_order, find_quote, largest_quote, put_in_order }
@@ -346,7 +347,6 @@ pub proof fn entries_are_bounded(problem: Problem, pair: Pair, at: Int) {
 
   terms_are_bounded(problem, pair)
   tables_are_bounded(problem, problem.tables[..at], pair)
-  picks_add_up(problem, problem.tables, pair, at)
 }
 
 // And for its quote.
@@ -375,15 +375,6 @@ proof fn tables_are_bounded(problem: Problem, tables: [Table], pair: Pair) {
     <= picks_size_of(problem.left, problem.right, tables, pair)
 
   if not tables.is_empty() { tables_are_bounded(problem, tables[..tables.size - 1], pair) }
-}
-
-proof fn picks_add_up(problem: Problem, tables: [Table], pair: Pair, at: Int) {
-  require 0 <= at < tables.size
-  claim picks_size_of(problem.left, problem.right, tables[..at], pair)
-      + size_of(tables[at].weight * (entry_of(problem, tables[at], pair) else 0))
-    <= picks_size_of(problem.left, problem.right, tables, pair)
-
-  if at < tables.size - 1 { picks_add_up(problem, tables[..tables.size - 1], pair, at) }
 }
 
 // Says whether this pair meets every requirement, has no blank, has a quote if it needs one,

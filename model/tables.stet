@@ -124,17 +124,7 @@ pub fn Picks.new(left: [Item], right: [Item], table: Table) -> Picks {
 
   if left.is_empty() or right.is_empty() { return Picks { count: 0, span: none } }
   (rows, columns) = (values_of(left, table.left), values_of(right, table.right))
-  picks = Picks { count: i128(rows.size) * columns.size, span: table.span_among(rows, columns) }
-  prove every pair: Pair {
-    if pair.left < left.size and pair.right < right.size {
-      size_of(picked_entry(left, right, table, pair) else 0) <= picks.largest_size()
-    }
-  } by {
-    prove rows.has(left[pair.left].attributes[table.left])
-    prove columns.has(right[pair.right].attributes[table.right])
-  }
-
-  picks
+  Picks { count: i128(rows.size) * columns.size, span: table.span_among(rows, columns) }
 }
 
 // The different values that one attribute has.
@@ -142,29 +132,36 @@ fn values_of(items: [Item], attribute: Size) -> List<Int> {
   proved require every item in items { attribute < item.attributes.size }
   claim never panics
   claim every item in items { result.has(item.attributes[attribute]) }
-  claim every value in result { any item in items { item.attributes[attribute] == value } }
+  claim every value in result {
+    any item in items { item.attributes[attribute] == value }
+  }
 
   Set.of(items.map(item => item.attributes[attribute])).keys()
 }
 
+// The span of the entries where these rows and columns cross, or none if those are all blanks.
 fn Table.span_among(self, rows: [Int], columns: [Int]) -> Span? {
   proved require every row in rows {
     0 <= row < @rows.size and every column in columns { 0 <= column < @rows[row].size }
   }
 
   claim never panics
-  claim every row in rows { are_between(@rows[row], columns, result?.low else 1, result?.high else 0) }
+  claim every row in rows {
+    are_between(@rows[row], columns, result?.low else 1, result?.high else 0)
+  }
+
   claim if result is some(span) {
     -largest_entry_of(self) <= span.low <= span.high <= largest_entry_of(self)
   }
 
   var low = Int.max_value(), high = Int.min_value()
   for at, row in rows {
+    // The span so far covers the earlier rows,
     invariant every done in rows[..at] { are_between(@rows[done], columns, low, high) }
 
     entries = @rows[row]
     for k, column in columns {
-      invariant every done in rows[..at] { are_between(@rows[done], columns, low, high) }
+      // and this row as far as it has gone.
       invariant are_between(entries, columns[..k], low, high)
 
       if entries[column] is some(entry) { (low, high) = (min(low, entry), max(high, entry)) }
