@@ -36,7 +36,7 @@ demo/main.stet is a longer example: `stet build demo/main.stet -o tmp/demo && tm
 - A pair's cost is the sum of its terms, its weighted entries and its quote. Each **term** is a weight times a measure of one attribute from each item: `:distance`, `:squared_distance`, `:excess` (how far left is above right), `:shortfall` (how far below), `:mismatch` (1 if they differ) or `:product`.
 - A **requirement** compares one attribute from each item, and every pair has to pass it: `:equal`, `:different`, `:at_least`, `:at_most`, `:within(n)`, `:has_bits_of` or `:bits_are_in`. The last two are for sets, such as skills.
 - **forbidden** lists single pairs to rule out.
-- A **table** is `Table(rows, left, right, weight)`. The left item's attribute at `left` picks the row, and the right item's at `right` picks the column, counted from 0. The weight times that entry is added to the pair's cost. An entry that's `none` is a blank, which rules the pair out even if the weight is 0. `Table(…)` reads every entry once, and its copies share its rows, so keep one to use it in several problems. Each of those only takes time for the entries that it picks.
+- A **table** is `Table(rows, left, right, weight)`. The left item's attribute at `left` picks the row, and the right item's at `right` picks the column, counted from 0. The weight times that entry is added to the pair's cost. An entry that's `none` is a blank, which rules the pair out even if the weight is 0. `Table(…)` reads every entry once, and its copies share its rows, so keep one to use it in several problems. Each of those only takes time for the entries that it picks. New rows need a new `Table(…)`, and putting other rows into a table that's already made may panic.
 - A **quote** is an amount that's added to one pair's cost. It can't bring in a pair that's ruled out. With `quoted_only`, a pair that has no quote isn't allowed.
 - **pinned** lists pairs that have to be made, in any order. Each is made at its usual cost, even if leaving both items over would be cheaper, and no other pair with either item is allowed. A pin is refused if its pair is ruled out, or if it shares an item with a different pin.
 
@@ -101,7 +101,7 @@ fn main() {
 |-|-|
 | `solve(problem)` | An `Answer`: the pairs, each side's leftovers, the total, and a price for every item |
 | `check(problem, answer)` | Nothing, or it fails with the `Flaw` in the answer, which may come from anywhere |
-| `problem.cost(pair)`, `problem.allows(pair)` | One pair's cost, in which a blank counts as 0, and whether it may be made |
+| `problem.cost(pair)`, `problem.allows(pair)` | One pair's cost, even if it isn't allowed, with a blank as 0, and whether it may be made |
 | `ExtraCosts(problem, answer)` | A value for the next three calls. It fails as `check` does |
 | `.of_pair(pair)` | How much the best total rises if that pair has to be made as well as the pins, or none if it isn't allowed |
 | `.of_left(left)` | The same for one left item with every right item, in the same time as `of_pair` |
@@ -131,7 +131,7 @@ Three kinds of problem are slower than those:
 - **Penalties that differ from item to item by far more than costs do.** At 10,000 a side, `solve` takes 3 to 6 s if they're spread over 10⁹, and 4 to 20 s if they're spread over 10¹⁷.
 - **Lists that match closely,** so that nearly every item has one clearly best partner. Their graph can't be cut down, so each `of_left` goes over every pair again, which takes 35 to 120 ms at 10,000 a side. `all` can take 12 s at 3,000 a side, and grows with the cube of the size.
 
-The cost table takes up to 2 bytes for each possible pair, or 4 to 8 if items that are alike have costs more than 65,534 apart. So 10,000 items a side take from 0.2 to 0.8 GB. Your own tables take 9 bytes an entry, and quotes take 24 bytes each. If the items pick at least an entry for every four pairs in one of your tables, `solve` builds a second cost table, for the other side. `ExtraCosts` takes no more than one cost table may, which is 8 bytes a pair, apart from about 1 KB for each item and a copy of the quotes. The result of `all` takes 16 bytes a pair, and working it out can take about as much again. The arithmetic is in 32 bits while the attributes and weights fit that, and the largest cost and each side's largest penalty add up to less than 2³⁰. Otherwise it's in 64 bits, and takes about half as long again.
+The cost table takes up to 2 bytes for each possible pair, or 4 to 8 if items that are alike have costs more than 65,534 apart. So 10,000 items a side take from 0.2 to 0.8 GB. Your own tables take 9 bytes an entry, and quotes take 24 bytes each. If the items pick at least an entry for every four pairs in one of your tables, `solve` builds a second cost table, for the other side. `ExtraCosts` takes no more than one cost table may, which is 8 bytes a pair, apart from about 1 KB for each item and a copy of the quotes. Small problems were measured at up to 3 MB over that. The result of `all` takes 16 bytes a pair, and working it out can take about as much again. The arithmetic is in 32 bits while the attributes and weights fit that, and the largest cost and each side's largest penalty add up to less than 2³⁰. Otherwise it's in 64 bits, and takes about half as long again.
 
 To time it yourself: `stet build bench/main.stet -o tmp/bench && tmp/bench 4000`. bench/day.stet plays six rounds of dispatch and staffing, with up to 5,000 items a side, in 0.4 to 0.7 s and 70 MB.
 
