@@ -6,23 +6,26 @@ pub module
 must terminate
 
 import ./model/checker
+import ./model/formulas
+import ./model/items
 import ./model/problem
 import ./model/quotes
+import ./model/refusal
 import ./model/tables
 import ./solver/forcing
 import ./solver/solver
 
-pub const max_amount = problem.max_amount
+pub const max_amount = items.max_amount
 
 pub type Problem = problem.Problem
-pub type InvalidProblem = problem.InvalidProblem
-pub type Item = problem.Item
-pub type Side = problem.Side
-pub type Pair = problem.Pair
-pub type Term = problem.Term
-pub type Measure = problem.Measure
-pub type Requirement = problem.Requirement
-pub type Relation = problem.Relation
+pub type InvalidProblem = refusal.InvalidProblem
+pub type Item = items.Item
+pub type Side = items.Side
+pub type Pair = items.Pair
+pub type Term = formulas.Term
+pub type Measure = formulas.Measure
+pub type Requirement = formulas.Requirement
+pub type Relation = formulas.Relation
 pub type Table = tables.Table
 pub type Quote = quotes.Quote
 pub type Answer = checker.Answer

@@ -1,8 +1,8 @@
 // The vector loops that work out what one item costs with a block of others.
 
+import ./formulas { Measure, Relation }
 import ./lane { Lane }
 import ./meaning { is_related, measured, size_of }
-import ./problem { Measure, Relation }
 
 // A block of 32-bit numbers fills eight AVX-512 registers.
 pub const block_size = 128

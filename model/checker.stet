@@ -7,11 +7,12 @@
 // A pairing has to keep the pins, so a pinned item's penalty is never paid, and limits no price.
 
 import ./duality { are_within_costs, are_within_penalties, prices_are_a_floor }
+import ./items { Item, Pair, Side }
 import ./meaning {
   cost_of, is_allowed, is_paired, is_pairing, keeps_pins, leftovers_of, penalty_of, total_of,
   uses_items_once,
 }
-import ./problem { Item, Pair, Problem, Side }
+import ./problem { Problem }
 import ./sieve { find_cheaper_pair }
 
 pub data Answer {

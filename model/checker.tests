@@ -1,4 +1,4 @@
-import ./problem { Term }
+import ./formulas { Term }
 
 fn pair(left: Size, right: Size) -> Pair { Pair { left, right } }
 

@@ -1,10 +1,11 @@
 // The proof that prices put a floor under every pairing's total.
 
+import ./items { Pair, Side }
 import ./meaning {
   cost_of, is_allowed, is_paired, is_pairing, is_pinned, item_of, items_of, leftovers_of,
   penalty_of, total_of, uses_items_once,
 }
-import ./problem { Pair, Problem, Side }
+import ./problem { Problem }
 
 // Each item has a price. That's at most its penalty, unless it's pinned and so can't be left over.
 pub spec fn are_within_penalties(problem: Problem, side: Side, prices: [Int]) -> Bool {

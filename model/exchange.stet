@@ -1,11 +1,12 @@
 // The proofs of what adding or removing one pair does to a pairing and its total.
 
 import ./duality { each_price_counts_once, price_if_unpaired, price_of }
+import ./items { Item, Pair, Side }
 import ./meaning {
   cost_of, is_allowed, is_paired, is_pairing, item_of, leftovers_of, penalty_of, total_of,
   uses_items_once,
 }
-import ./problem { Item, Pair, Problem, Side }
+import ./problem { Problem }
 
 // What a pair costs, less the two penalties that it saves.
 pub spec fn net_cost(problem: Problem, pair: Pair) -> Int {

@@ -1,6 +1,7 @@
 // The integer types that the vector loops run on. A vector holds twice as many i32s as Ints.
 
-import ./problem { Item, Problem, Side, max_amount }
+import ./items { Item, Side, max_amount }
+import ./problem { Problem }
 
 pub trait Lane: Number + Owned {
   // What stands for the cost of a pair that isn't allowed. It's more than any other number.

@@ -1,7 +1,9 @@
 // What the claims mean by a pairing and its total. These are in exact arithmetic, and call none of
 // the code that they judge.
 
-import ./problem { Item, Measure, Pair, Problem, Relation, Requirement, Side, Term, max_amount }
+import ./formulas { Measure, Relation, Requirement, Term }
+import ./items { Item, Pair, Side, max_amount }
+import ./problem { Problem }
 import ./quotes { Quote }
 import ./tables { Table }
 

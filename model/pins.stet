@@ -1,8 +1,9 @@
 // The pairs that are settled before solving. A problem keeps each item's pin, so that it needn't
 // search them all to see whether an item is taken.
 
+import ./items { Pair, Side }
 import ./meaning { are_pins_apart, item_of }
-import ./problem { InvalidProblem, Pair, Side }
+import ./refusal { InvalidProblem }
 
 // The list has the pin of each of one side's items, or none if that item has no pin.
 pub spec fn are_pins_by_item(by_item: [Pair?], pinned: Set<Pair>, side: Side) -> Bool {

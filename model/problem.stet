@@ -1,102 +1,15 @@
 // What a caller asks for: two lists of items, what a pair costs, and which pairs are allowed.
 
+import ./formulas { Measure, Requirement, Term }
+import ./items { Item, Pair, Side, check_items, max_amount }
 import ./meaning {
   amounts_bound_of, charge_of, entry_of, largest_quote_of, picks_size_of, size_of, tables_cost_of,
   terms_cost_of,
 }
 import ./pins { are_pins_by_item, pins_by_item }
 import ./quotes { Quote, are_in_order, find_quote, largest_quote, put_in_order }
+import ./refusal { InvalidProblem }
 import ./tables { Picks, Table, check_tables, picks_bound, tables_bound }
-
-// The largest size of a penalty or of a pair's cost. It leaves the solver room to add up several
-// of them in 64 bits.
-pub const max_amount = 100_000_000_000_000_000
-
-pub type Side = left | right
-
-pub fn Side.other(self) -> Side {
-  if self is :left { :right } else { :left }
-}
-
-// The penalty is what it costs to leave the item without a partner.
-pub data Item { attributes: List<Int>, penalty: Int }
-
-// The positions of two items, one in each list.
-pub data Pair { left: Size, right: Size }
-
-pub fn Pair.on(self, side: Side) -> Size {
-  match side {
-    :left => @left
-    :right => @right
-  }
-}
-
-// A way to make one number from an attribute of the left item and one of the right item.
-pub type Measure =
-  | distance          // |left - right|
-  | squared_distance  // (left - right)²
-  | excess            // How far left is above right, or 0.
-  | shortfall         // How far left is below right, or 0.
-  | mismatch          // 1 if they differ, or 0.
-  | product           // left × right
-
-// One part of a pair's cost. `left` and `right` are positions in the items' attributes.
-pub data Term { measure: Measure, left: Size, right: Size, weight: Int = 1 }
-
-pub fn Term.on(self, side: Side) -> Size {
-  if side is :left { @left } else { @right }
-}
-
-// How an attribute of the left item has to compare with one of the right item.
-pub type Relation =
-  | equal
-  | different
-  | at_least
-  | at_most
-  | within(Int)  // They're at most this far apart.
-  | has_bits_of  // Left has every bit that right has, as for a set of skills.
-  | bits_are_in  // Right has every bit that left has.
-
-// A test that every pair has to pass. `left` and `right` are positions in the items' attributes.
-pub data Requirement { left: Size, relation: Relation, right: Size }
-
-pub fn Requirement.on(self, side: Side) -> Size {
-  if side is :left { @left } else { @right }
-}
-
-pub type InvalidProblem =
-  | missing_attribute(side: Side, item: Size, attribute: Size)
-  | penalty_too_large(side: Side, item: Size)
-  | costs_too_large
-  | no_such_pair(Pair)
-  | uneven_row(table: Size, row: Size)
-  | outside_table(table: Size, side: Side, item: Size)
-  | no_such_quoted_pair(Pair)
-  | quoted_twice(Pair)
-  | no_such_pinned_pair(Pair)
-  | pins_share_item(first: Pair, second: Pair)
-  | pin_ruled_out(Pair)
-
-InvalidProblem is Shown {
-  fn text(self) -> Text {
-    match self {
-      :missing_attribute(side, item, attribute) => "{side} item {item} has no attribute {attribute}"
-      :penalty_too_large(side, item) => "the penalty of {side} item {item} is beyond ±{max_amount}"
-      :costs_too_large =>
-        "these weights, attributes, entries and quotes could give a cost beyond ±{max_amount}"
-      :no_such_pair(pair) => "the forbidden pair ({pair.left}, {pair.right}) names a missing item"
-      :uneven_row(table, row) => "rows 0 and {row} of table {table} differ in length"
-      :outside_table(table, :left, item) => "left item {item} picks no row of table {table}"
-      :outside_table(table, :right, item) => "right item {item} picks no column of table {table}"
-      :no_such_quoted_pair(pair) => "the quote for ({pair.left}, {pair.right}) names a missing item"
-      :quoted_twice(pair) => "the pair ({pair.left}, {pair.right}) is quoted twice"
-      :no_such_pinned_pair(pin) => "the pin ({pin.left}, {pin.right}) names a missing item"
-      :pins_share_item(first, second) =>
-        "the pins ({first.left}, {first.right}) and ({second.left}, {second.right}) share an item"
-      :pin_ruled_out(pin) => "the pin ({pin.left}, {pin.right}) is a pair that isn't allowed"
-    }
-  }
-}
 
 // A problem whose attributes all exist, whose costs and penalties are within `max_amount`, and
 // whose pins can all be kept.
@@ -407,49 +320,6 @@ pub proof fn amounts_only_rule_out(problem: Problem, bare: Problem, pair: Pair) 
   claim if problem.allows(pair) { bare.allows(pair) }
 }
 
-fn Measure.of(self, left: Int, right: Int) -> Int {
-  proved require size_of(meaning.measured(left, self, right)) <= max_amount
-  claim never panics
-  claim result == meaning.measured(left, self, right)
-
-  match self {
-    :distance => (left - right).abs()
-    :squared_distance => (left - right) * (left - right)
-    :excess => if left > right { left - right } else { 0 }
-    :shortfall => if left < right { right - left } else { 0 }
-    :mismatch => Int(left != right)
-    :product => left * right
-  }
-}
-
-fn Relation.holds(self, left: Int, right: Int) -> Bool {
-  claim result == meaning.is_related(left, self, right)
-
-  match self {
-    :equal => left == right
-    :different => left != right
-    :at_least => left >= right
-    :at_most => left <= right
-    :within(limit) => (i128(left) - right).abs() <= limit
-    :has_bits_of => (left & right) == right
-    :bits_are_in => (left & right) == left
-  }
-}
-
-fn check_items(items: [Item], side: Side, needed: [Size]) fails InvalidProblem {
-  claim succeeds == every item in items {
-    size_of(item.penalty) <= max_amount
-      and every attribute in needed { attribute < item.attributes.size }
-  }
-
-  for at, item in items {
-    if not -max_amount <= item.penalty <= max_amount { fail :penalty_too_large(side, at) }
-    for attribute in needed {
-      if attribute >= item.attributes.size { fail :missing_attribute(side, at, attribute) }
-    }
-  }
-}
-
 fn largest_penalty(items: [Item]) -> Int { items.map(item => item.penalty).max() else 0 }
 
 // The least and the greatest value that one attribute has in a list, or that some entries have.
@@ -477,12 +347,12 @@ fn span_of(items: [Item], attribute: Size) -> Span? {
 }
 
 // The largest size that the measure can have for values in these spans, if an i128 can hold it.
-fn Measure.bound(self, left: Span, right: Span) -> i128? {
+fn measure_bound(measure: Measure, left: Span, right: Span) -> i128? {
   claim if result is some(largest) {
     every own: Int {
       every other: Int {
         if left.low <= own <= left.high and right.low <= other <= right.high {
-          size_of(meaning.measured(own, self, other)) <= largest
+          size_of(meaning.measured(own, measure, other)) <= largest
         }
       }
     }
@@ -491,12 +361,12 @@ fn Measure.bound(self, left: Span, right: Span) -> i128? {
   // It's reached at the spans' ends.
   spec at_ends = max(
     max(
-      size_of(meaning.measured(left.low, self, right.low)),
-      size_of(meaning.measured(left.low, self, right.high)),
+      size_of(meaning.measured(left.low, measure, right.low)),
+      size_of(meaning.measured(left.low, measure, right.high)),
     ),
     max(
-      size_of(meaning.measured(left.high, self, right.low)),
-      size_of(meaning.measured(left.high, self, right.high)),
+      size_of(meaning.measured(left.high, measure, right.low)),
+      size_of(meaning.measured(left.high, measure, right.high)),
     ),
   )
   claim if left.low <= left.high and right.low <= right.high {
@@ -505,7 +375,7 @@ fn Measure.bound(self, left: Span, right: Span) -> i128? {
 
   above = max(i128(left.high) - right.low, 0)
   below = max(i128(right.high) - left.low, 0)
-  match self {
+  match measure {
     :distance => max(above, below)
     :squared_distance => max(above, below).checked_mul(max(above, below))
     :excess => above
@@ -530,7 +400,7 @@ fn largest_measure(left: [Item], right: [Item], term: Term) -> Int? {
   // If a list is empty, there are no pairs to have a cost.
   left_span = span_of(left, term.left) else return 0
   right_span = span_of(right, term.right) else return 0
-  largest = try term.measure.bound(left_span, right_span)
+  largest = try measure_bound(term.measure, left_span, right_span)
   if largest > max_amount { none } else { Int(largest) }
 }
 

@@ -1,3 +1,5 @@
+import ./formulas { Relation }
+
 const first = Pair { left: 0, right: 0 }
 const lowest = Int.min_value()
 const highest = Int.max_value()

@@ -1,8 +1,9 @@
 // Amounts for single pairs, such as bids. A problem keeps them in order, so that one left item's
 // quotes with a run of right items are side by side.
 
+import ./items { Item, Pair }
 import ./meaning { are_quotes_for, largest_quote_of, quote_of }
-import ./problem { InvalidProblem, Item, Pair }
+import ./refusal { InvalidProblem }
 
 // An amount that's added to one pair's cost.
 pub data Quote { pair: Pair, amount: Int }

@@ -8,10 +8,11 @@
 
 import ./exchange { adding_a_pair, pairs_are_few, removing_a_pair }
 import ./heights { Heights, Length, heights_of }
+import ./items { Pair }
 import ./meaning {
   is_allowed, is_floor_with, is_paired, is_pairing, is_pinned, is_reached_with, total_of,
 }
-import ./problem { Pair, Problem }
+import ./problem { Problem }
 import ./repricing { heights_give_a_floor }
 import ./swaps { Swaps }
 

@@ -8,8 +8,8 @@ import ./duality {
   prices_are_a_floor, slack_of,
 }
 import ./heights { Heights }
+import ./items { Pair }
 import ./meaning { is_floor_with, is_pairing, item_of, total_of }
-import ./problem { Pair }
 import ./swaps { Swaps }
 
 pub proof fn heights_give_a_floor(swaps: Swaps, heights: Heights, forced: Pair) {

@@ -4,9 +4,10 @@
 import parallel
 import ./blocks { block_of, block_size }
 import ./duality { are_within_costs }
+import ./items { Pair }
 import ./lane { Lane, fits_lanes, is_narrow }
 import ./meaning { cost_of, is_allowed }
-import ./problem { Pair, Problem }
+import ./problem { Problem }
 import ./stripe { Stripe }
 
 // The first allowed pair that costs less than its two prices, by its left item and then its right.

@@ -2,12 +2,13 @@
 // all of it. Unlike the solver's grid, it's proved exact.
 
 import ./blocks { add_amounts, block_of, block_size, charge, enforce, unquoted, weighted }
+import ./items { Item, Pair }
 import ./lane { Lane, column_fits, fits_lanes }
 import ./meaning {
   attribute_of, breaks_a_pin, charge_of, cost_of, entry_of, has_entries, is_eligible, is_pinned,
   meets_requirements, quote_of, size_of, tables_cost_of, terms_cost_of,
 }
-import ./problem { Item, Pair, Problem, entries_are_bounded, parts_are_bounded, sums_are_bounded }
+import ./problem { Problem, entries_are_bounded, parts_are_bounded, sums_are_bounded }
 import ./quotes { quotes_between }
 
 // The right items in `from..to`, with their attributes for each term, requirement and table.

@@ -13,8 +13,9 @@
 import ./checker { Answer, has_fair_prices, is_truthful }
 import ./duality { price_of, slack_of }
 import ./heights { Edge, Heights, Length, heights_of }
+import ./items { Pair, Side }
 import ./meaning { is_allowed, is_paired, is_pinned, penalty_of }
-import ./problem { Pair, Problem, Side }
+import ./problem { Problem }
 
 pub type Swaps {
   pub readonly problem: Problem,

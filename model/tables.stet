@@ -1,10 +1,12 @@
 // The caller's own tables of costs, such as road times.
 
+import ./items { Item, Pair, Side, max_amount }
 import ./meaning {
   are_entries_small, are_picks_bounded, is_table_for, largest_entry_of, picked_entry, size_of,
   tables_bound_of,
 }
-import ./problem { InvalidProblem, Item, Pair, Side, Span, max_amount }
+import ./problem { Span }
+import ./refusal { InvalidProblem }
 
 // One part of a pair's cost: the weight times an entry. `left` and `right` are positions in the
 // items' attributes, whose values pick the row and the column. An entry that's none is a blank,

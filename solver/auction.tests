@@ -1,5 +1,6 @@
 import random
-import ../model/problem { Item, Measure, Pair, Side, Term }
+import ../model/formulas { Measure, Term }
+import ../model/items { Item, Pair, Side }
 import ../tests/samples { Scale, clustered_problem }
 import ./grid { Grid }
 import ./lineup { Lineup }

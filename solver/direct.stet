@@ -5,8 +5,9 @@
 // from them, and the checker's proved pass confirms that no other pair gives a shorter one.
 
 import ../model/heights { Length, far, heights_of }
+import ../model/items { Pair }
 import ../model/lane { Lane }
-import ../model/problem { Pair, Problem }
+import ../model/problem { Problem }
 import ../model/sieve { find_cheaper_pair }
 import ../model/swaps { Swaps }
 import ./graph { Graph }

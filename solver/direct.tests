@@ -1,6 +1,7 @@
 import ../model/checker { Answer }
+import ../model/formulas { Term }
+import ../model/items { Item, max_amount }
 import ../model/lane { is_narrow }
-import ../model/problem { Item, Term, max_amount }
 import ../tests/plain { plain_extras }
 import ../tests/samples {
   Scale, clustered_problem, extreme_problem, narrow_limit, pinned_problem, random_problem,

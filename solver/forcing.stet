@@ -10,9 +10,10 @@
 import parallel
 import ../model/checker { Answer, Flaw, check, has_fair_prices, is_truthful, nothing_is_cheaper }
 import ../model/heights { Heights }
+import ../model/items { Pair }
 import ../model/lane { Lane, fits_lanes, is_narrow }
 import ../model/meaning { is_extra_cost }
-import ../model/problem { Pair, Problem }
+import ../model/problem { Problem }
 import ../model/repairs { distances_give_extra_costs }
 import ../model/swaps { Swaps }
 import ./direct { Direct }

@@ -1,5 +1,6 @@
 import random
-import ../model/problem { Item, Term }
+import ../model/formulas { Term }
+import ../model/items { Item }
 import ../tests/plain { all_plain_extras }
 import ../tests/samples { Scale, clustered_problem }
 import ./solver { find_answer }

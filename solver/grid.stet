@@ -6,8 +6,10 @@ import ../model/blocks {
   add_amounts, block_size, blocks_of, charge, enforce, greatest_of, keep, least_of, unquoted,
   weighted,
 }
+import ../model/formulas { Measure, Relation }
+import ../model/items { Item }
 import ../model/lane { Lane }
-import ../model/problem { Item, Measure, Problem, Relation }
+import ../model/problem { Problem }
 import ../model/tables { Table }
 import ./lineup { Lineup }
 

@@ -1,8 +1,9 @@
-import ../model/problem { Pair, Requirement, Side, Term }
+import ../model/formulas { Requirement, Term }
+import ../model/items { Pair, Side }
+import ../model/lane { is_narrow }
 import ../tests/samples {
   Scale, pinned_problem, quoted_problem, random_problem, with_quotes, with_tables,
 }
-import ../model/lane { is_narrow }
 
 type Count = Int where 0 <= it <= 40
 

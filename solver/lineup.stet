@@ -5,7 +5,9 @@
 
 import parallel
 import ../model/blocks { block_size }
-import ../model/problem { Item, Measure, Problem, Side, Term }
+import ../model/formulas { Measure, Term }
+import ../model/items { Item, Side }
+import ../model/problem { Problem }
 
 pub type Lineup {
   pub readonly side: Side,

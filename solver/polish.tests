@@ -1,5 +1,7 @@
 import ../model/checker { Answer, check }
-import ../model/problem { Item, Pair, Problem, Side, Term }
+import ../model/formulas { Term }
+import ../model/items { Item, Pair, Side }
+import ../model/problem { Problem }
 import ../tests/samples { Scale, random_problem }
 import ./grid { Grid }
 import ./lineup { Lineup }

@@ -6,8 +6,8 @@
 import parallel
 import random
 import ../model/heights { Edge, Heights }
+import ../model/items { Pair, Side }
 import ../model/lane { Lane }
-import ../model/problem { Pair, Side }
 import ../model/swaps { Swaps }
 import ./grid { Grid }
 import ./lineup { Lineup }

@@ -1,4 +1,6 @@
-import ../model/problem { Item, Problem, Requirement, Term }
+import ../model/formulas { Requirement, Term }
+import ../model/items { Item }
+import ../model/problem { Problem }
 import ../tests/samples { Scale, clustered_problem, random_problem }
 import ./shortcuts { find_shortcuts }
 import ./slacks { Slacks }

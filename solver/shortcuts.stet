@@ -6,9 +6,9 @@ import parallel
 import ../model/blocks { block_size }
 import ../model/duality { price_of }
 import ../model/heights { Edge, Heights, heights_of }
+import ../model/items { Pair }
 import ../model/lane { Lane }
 import ../model/meaning { cost_of, is_allowed, is_eligible }
-import ../model/problem { Pair }
 import ../model/stripe { Stripe }
 import ../model/swaps { Swaps }
 import ./network { Landmark, all_admit, all_span, nearest_to }

@@ -1,5 +1,7 @@
 import random
-import ../model/problem { Item, Pair, Problem, Term }
+import ../model/formulas { Term }
+import ../model/items { Item, Pair }
+import ../model/problem { Problem }
 import ../tests/samples { Scale, random_problem }
 import ./lineup { Lineup }
 

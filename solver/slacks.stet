@@ -3,9 +3,9 @@
 import parallel
 import ../model/blocks { block_size }
 import ../model/heights { Length, heights_of }
+import ../model/items { Pair }
 import ../model/lane { Lane, fits_lanes }
 import ../model/meaning { is_allowed }
-import ../model/problem { Pair }
 import ../model/stripe { Stripe }
 import ../model/swaps { Swaps }
 

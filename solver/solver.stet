@@ -1,8 +1,9 @@
 // Runs the solver's stages, and turns what they find into an Answer.
 
 import ../model/checker { Answer }
+import ../model/items { Pair, Side }
 import ../model/lane { Lane, is_narrow }
-import ../model/problem { Pair, Problem, Side }
+import ../model/problem { Problem }
 import ./auction
 import ./grid { Grid }
 import ./hungarian

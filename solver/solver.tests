@@ -1,6 +1,7 @@
 import random
 import ../model/checker { check }
-import ../model/problem { Item, Measure, Requirement, Term, max_amount }
+import ../model/formulas { Measure, Requirement, Term }
+import ../model/items { Item, max_amount }
 import ../model/tables { Table }
 import ../tests/plain { plain_total }
 import ../tests/samples { Scale, extreme_problem, narrow_limit, random_problem, with_tables }

@@ -2,7 +2,8 @@
 // it, and know nothing of prices. A plain version of the extra costs comes after them.
 
 import ../model/checker { Answer }
-import ../model/problem { Pair, Problem }
+import ../model/items { Pair }
+import ../model/problem { Problem }
 
 // Tries every pairing that has the pins and any forced pair. It's none if there are none.
 pub fn exhaustive_total(problem: Problem, forced: Pair? = none) -> i128? {

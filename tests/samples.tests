@@ -2,8 +2,10 @@
 
 import random
 import ../model/checker { Answer, check }
+import ../model/formulas { Measure, Relation, Requirement, Term }
+import ../model/items { Item, Pair, max_amount }
 import ../model/lane { is_narrow }
-import ../model/problem { Item, Measure, Pair, Problem, Relation, Requirement, Term, max_amount }
+import ../model/problem { Problem }
 import ../model/quotes { Quote }
 import ../model/tables { Table }
 
