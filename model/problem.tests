@@ -1,4 +1,4 @@
-import ./formulas { Relation }
+import ./formulas { Measure, Relation }
 
 const first = Pair { left: 0, right: 0 }
 const lowest = Int.min_value()

@@ -1,11 +1,11 @@
 // The caller's own tables of costs, such as road times.
 
+import ./bounds { Span }
 import ./items { Item, Pair, Side, max_amount }
 import ./meaning {
   are_entries_small, are_picks_bounded, is_table_for, largest_entry_of, picked_entry, size_of,
   tables_bound_of,
 }
-import ./problem { Span }
 import ./refusal { InvalidProblem }
 
 // One part of a pair's cost: the weight times an entry. `left` and `right` are positions in the
