@@ -1,8 +1,57 @@
 // How large a pair's cost can be.
+//
+// The *limit* on costs decides which problems are refused, and counts every entry of each table. A
+// problem's `cost_bound` steers the solver, so it only counts the entries that its items pick. Both
+// count the terms and the quotes in the same way.
 
 import ./formulas { Measure, Term }
 import ./items { Item, max_amount }
 import ./meaning { size_of }
+import ./quotes { Quote, largest_quote }
+import ./refusal { InvalidProblem }
+import ./tables { Table, whole_tables_bound }
+
+// The most that the terms add to any pair's cost, and the most that a quote does, both by size.
+pub data PartBounds { terms: Int, quote: Int }
+
+// Checks that the terms, the whole tables and the largest quote add up to no more than the limit.
+pub fn check_cost_limit(
+  left: [Item],
+  right: [Item],
+  terms: [Term],
+  tables: [Table],
+  quotes: [Quote],
+) -> PartBounds fails InvalidProblem {
+  proved require meaning.is_well_formed(left, right, terms, [])
+  claim never panics
+  claim succeeds or fails :costs_too_large
+  claim if succeeds {
+    0 <= result.terms
+      and meaning.are_bounded(left, right, terms, result.terms)
+      and result.quote == meaning.largest_quote_of(quotes)
+  }
+
+  spec amounts = meaning.amounts_bound_of(tables, quotes)
+  claim if succeeds {
+    result.terms + amounts <= max_amount
+      and 0 <= meaning.tables_bound_of(tables)
+      and meaning.are_entries_small(tables)
+      and meaning.are_measurable(left, right, terms)
+  }
+
+  claim every ceilings: List<Int> {
+    if meaning.are_entries_small(tables)
+        and meaning.are_low_ceilings(left, right, terms, ceilings, amounts) {
+      succeeds
+    }
+  }
+
+  of_tables = whole_tables_bound(tables) else fail :costs_too_large
+  of_terms = terms_bound(left, right, terms) else fail :costs_too_large
+  of_quote = largest_quote(quotes)
+  if of_quote + of_tables + of_terms > max_amount { fail :costs_too_large }
+  PartBounds { terms: of_terms, quote: Int(of_quote) }
+}
 
 // The least and the greatest value that one attribute has in a list, or that some entries have.
 pub data Span { low: Int, high: Int }
@@ -86,49 +135,51 @@ fn largest_measure(left: [Item], right: [Item], term: Term) -> Int? {
   if largest > max_amount { none } else { Int(largest) }
 }
 
-// Adds each term at its largest to `others`, or returns none if that or a measure is over
-// `max_amount`.
-pub fn cost_bound(left: [Item], right: [Item], terms: [Term], others: Int) -> Int? {
-  proved require meaning.is_well_formed(left, right, terms, []), 0 <= others <= max_amount
+// Adds up each term at its largest, or returns none if that or a measure is over `max_amount`.
+fn terms_bound(left: [Item], right: [Item], terms: [Term]) -> Int? {
+  proved require meaning.is_well_formed(left, right, terms, [])
   claim never panics
   claim if result is some(bound) {
-    others <= bound <= max_amount
-      and meaning.are_bounded(left, right, terms, bound - others)
+    0 <= bound <= max_amount
+      and meaning.are_bounded(left, right, terms, bound)
       and meaning.are_measurable(left, right, terms)
   }
 
+  // No ceilings on the measures give a lower sum.
   claim every ceilings: List<Int> {
-    if meaning.are_low_ceilings(left, right, terms, ceilings, others) { result is not none }
+    if meaning.are_low_ceilings(left, right, terms, ceilings, 0) {
+      result is some(bound) and bound <= meaning.weighted_sum(terms, ceilings, terms.size)
+    }
   }
 
   var total: i128 = 0
   for at, term in terms {
-    invariant 0 <= total <= max_amount - others
+    invariant 0 <= total <= max_amount
     invariant meaning.are_bounded(left, right, terms[..at], total)
     invariant meaning.are_measurable(left, right, terms[..at])
     invariant every ceilings: List<Int> {
-      if meaning.are_low_ceilings(left, right, terms, ceilings, others) {
+      if meaning.are_low_ceilings(left, right, terms, ceilings, 0) {
         total <= meaning.weighted_sum(terms, ceilings, at)
       }
     }
 
     largest = try largest_measure(left, right, term)
     prove every ceilings: List<Int> {
-      if meaning.are_low_ceilings(left, right, terms, ceilings, others) {
+      if meaning.are_low_ceilings(left, right, terms, ceilings, 0) {
         largest <= ceilings[at]
           and total + size_of(term.weight) * largest
             <= meaning.weighted_sum(terms, ceilings, at + 1)
-            <= max_amount - others
+            <= max_amount
       }
     } by {
       adds_a_term(terms, ceilings, at, largest)
     }
 
     total += i128(term.weight).abs() * largest
-    if total > max_amount - others { return none }
+    if total > max_amount { return none }
   }
 
-  Int(total) + others
+  Int(total)
 }
 
 // A term that's within its ceiling keeps the running total within the ceilings' whole sum.

@@ -2,7 +2,7 @@
 
 part one_pair
 
-import ./bounds { cost_bound }
+import ./bounds { check_cost_limit }
 import ./formulas { Requirement, Term }
 import ./items { Item, Pair, Side, check_items, max_amount }
 import ./meaning {
@@ -12,7 +12,7 @@ import ./meaning {
 import ./pins { are_pins_by_item, pins_by_item }
 import ./quotes { Quote, are_in_order, find_quote, largest_quote, put_in_order }
 import ./refusal { InvalidProblem }
-import ./tables { Picks, Table, check_tables, picks_bound, tables_bound }
+import ./tables { Picks, Table, check_tables, picked_entries_bound }
 
 // A problem whose attributes all exist, whose costs and penalties are within `max_amount`, and
 // whose pins can all be kept.
@@ -130,10 +130,7 @@ pub fn Problem.new(
   check_items(right, :right, terms.map(term => term.right) + requirements.map(rule => rule.right))
   check_tables(left, right, tables)
   put_in_order(left, right, edit quotes)
-  whole_tables = tables_bound(tables) else fail :costs_too_large
-  others = largest_quote(quotes) + whole_tables
-  if others > max_amount { fail :costs_too_large }
-  whole_bound = cost_bound(left, right, terms, Int(others)) else fail :costs_too_large
+  largest = check_cost_limit(left, right, terms, tables, quotes)
   for pair in forbidden {
     if pair.left >= left.size or pair.right >= right.size { fail :no_such_pair(pair) }
   }
@@ -146,11 +143,10 @@ pub fn Problem.new(
   left_pins = pins_by_item(left.size, distinct_pins, :left)
   right_pins = pins_by_item(right.size, distinct_pins, :right)
 
-  // The entries that no item picks have counted toward the limit, and have no more say.
   picks = tables.map(table => Picks(left, right, table))
-  entries_bound = picks_bound(left, right, tables, picks)
-  largest_cost = whole_bound - whole_tables + entries_bound
-  saving_bound = largest_penalty(left) + largest_penalty(right) + largest_cost
+  entries_bound = picked_entries_bound(left, right, tables, picks)
+  cost_bound = largest.terms + entries_bound + largest.quote
+  saving_bound = largest_penalty(left) + largest_penalty(right) + cost_bound
   problem = Problem {
     left,
     right,
@@ -165,7 +161,7 @@ pub fn Problem.new(
     pinned: distinct_pins,
     left_pins,
     right_pins,
-    cost_bound: largest_cost,
+    cost_bound,
     saving_bound,
   }
 

@@ -84,8 +84,9 @@ fn check_picks(items: [Item], side: Side, table: Size, attribute: Size, count: S
   }
 }
 
-// Adds up each table at its largest, or returns none if that or an entry is over `max_amount`.
-pub fn tables_bound(tables: [Table]) -> Int? {
+// Adds up each table at its largest entry, picked or not. It returns none if that sum or an entry
+// is over `max_amount`.
+pub fn whole_tables_bound(tables: [Table]) -> Int? {
   claim never panics
   claim (result is not none)
     == (are_entries_small(tables) and tables_bound_of(tables) <= max_amount)
@@ -180,7 +181,7 @@ spec fn are_between(entries: [Int?], columns: [Int], low: Int, high: Int) -> Boo
 }
 
 // Adds up each table at the largest of its entries that's picked.
-pub fn picks_bound(left: [Item], right: [Item], tables: [Table], picks: [Picks]) -> Int {
+pub fn picked_entries_bound(left: [Item], right: [Item], tables: [Table], picks: [Picks]) -> Int {
   proved require picks.size == tables.size
     and every at, table in tables { picks[at].are_of(left, right, table) }
 
