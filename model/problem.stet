@@ -9,7 +9,7 @@ import ./meaning {
   amounts_bound_of, charge_of, entry_of, largest_quote_of, picks_size_of, size_of, tables_cost_of,
   terms_cost_of,
 }
-import ./pins { are_pins_by_item, pins_by_item }
+import ./pins { PinIndex, check_pins_allowed }
 import ./quotes { Quote, are_in_order, find_quote, largest_quote, put_in_order }
 import ./refusal { InvalidProblem }
 import ./tables { Picks, Table, check_tables, picked_entries_bound }
@@ -33,8 +33,7 @@ pub type Problem {
   pub readonly quoted_only: Bool,
   // The pairs that every answer has to make, and each item's pin among them.
   pub readonly pinned: Set<Pair>,
-  left_pins: List<Pair?>,
-  right_pins: List<Pair?>,
+  pin_index: PinIndex,
   // No pair's cost is further from 0 than this, and nor is any sum of its parts. Unlike the limit
   // on costs, it leaves out the entries that no item picks.
   pub readonly cost_bound: Int,
@@ -57,8 +56,7 @@ pub type Problem {
   claim meaning.are_measurable(@left, @right, @terms)
   claim meaning.is_well_formed(@left, @right, @terms, @requirements)
   claim every pair in @forbidden { pair.left < @left.size and pair.right < @right.size }
-  claim @left_pins.size == @left.size and are_pins_by_item(@left_pins, @pinned, :left)
-  claim @right_pins.size == @right.size and are_pins_by_item(@right_pins, @pinned, :right)
+  claim @pin_index.is_of(@left, @right, @pinned)
 
 pub fn Problem.new(
   take left: List<Item>,
@@ -126,6 +124,7 @@ pub fn Problem.new(
 
   claim never panics
 
+  // If there are several faults, the order of these checks decides which one is named.
   check_items(left, :left, terms.map(term => term.left) + requirements.map(rule => rule.left))
   check_items(right, :right, terms.map(term => term.right) + requirements.map(rule => rule.right))
   check_tables(left, right, tables)
@@ -135,14 +134,10 @@ pub fn Problem.new(
     if pair.left >= left.size or pair.right >= right.size { fail :no_such_pair(pair) }
   }
 
-  for pin in pinned {
-    if pin.left >= left.size or pin.right >= right.size { fail :no_such_pinned_pair(pin) }
-  }
-
   distinct_pins = Set.of(pinned)
-  left_pins = pins_by_item(left.size, distinct_pins, :left)
-  right_pins = pins_by_item(right.size, distinct_pins, :right)
-
+  prove meaning.are_pins_for(left, right, distinct_pins.keys())
+    == meaning.are_pins_for(left, right, pinned)
+  pin_index = PinIndex(left, right, distinct_pins)
   picks = tables.map(table => Picks(left, right, table))
   entries_bound = picked_entries_bound(left, right, tables, picks)
   cost_bound = largest.terms + entries_bound + largest.quote
@@ -159,16 +154,12 @@ pub fn Problem.new(
     quotes: Frozen.of(quotes),
     quoted_only,
     pinned: distinct_pins,
-    left_pins,
-    right_pins,
+    pin_index,
     cost_bound,
     saving_bound,
   }
 
-  for pin in pinned {
-    if not problem.allows(pin) { fail :pin_ruled_out(pin) }
-  }
-
+  check_pins_allowed(problem, pinned)
   problem
 }
 
@@ -184,7 +175,7 @@ pub fn Problem.pin_of(self, side: Side, item: Size) -> Pair? {
     (result == pair) == (@pinned.has(pair) and meaning.item_of(pair, side) == item)
   }
 
-  if side is :left { @left_pins[item] } else { @right_pins[item] }
+  if side is :left { @pin_index.left[item] } else { @pin_index.right[item] }
 }
 
 // How many different entries the pairs pick in one of the tables.
