@@ -1,5 +1,5 @@
-import ./tests/plain { all_plain_extras, exhaustive_total, plain_extras, plain_total }
-import ./tests/samples {
+import ./test/helpers/plain { all_plain_extras, exhaustive_total, plain_extras, plain_total }
+import ./test/helpers/samples {
   Scale, clustered_problem, extreme_problem, narrow_limit, random_problem, with_prices_shifted,
 }
 

@@ -1,5 +1,5 @@
 import random
-import ../tests/samples { Scale, random_problem, with_pins }
+import ../test/helpers/samples { Scale, random_problem, with_pins }
 
 type Count = Int where 0 <= it <= 300
 

@@ -5,10 +5,10 @@
 set -e
 mkdir -p tmp
 
-# The program is tests/programs/$1.stet, with the line $2 at its top.
+# The program is test/callers/$1.stet, with the line $2 at its top.
 prints() {
-  { echo "$2"; cat "tests/programs/$1.stet"; } > "tmp/$1.source"
-  tests/programs/release.sh "tmp/$1.source" tests/programs/example.stet > "tmp/$1.printed"
+  { echo "$2"; cat "test/callers/$1.stet"; } > "tmp/$1.source"
+  test/callers/release.sh "tmp/$1.source" test/callers/example.stet > "tmp/$1.printed"
   diff - "tmp/$1.printed"
 }
 

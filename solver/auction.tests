@@ -1,7 +1,7 @@
 import random
 import ../model/formulas { Measure, Term }
 import ../model/items { Item, Pair, Side }
-import ../tests/samples { Scale, clustered_problem }
+import ../test/helpers/samples { Scale, clustered_problem }
 import ./grid { Grid }
 import ./lineup { Lineup }
 

@@ -2,8 +2,8 @@ import ../model/checker { Answer }
 import ../model/formulas { Term }
 import ../model/items { Item, max_amount }
 import ../model/lane { is_narrow }
-import ../tests/plain { plain_extras }
-import ../tests/samples {
+import ../test/helpers/plain { plain_extras }
+import ../test/helpers/samples {
   Scale, clustered_problem, extreme_problem, narrow_limit, pinned_problem, random_problem,
   with_pins, with_prices_shifted,
 }

@@ -1,8 +1,8 @@
 import random
 import ../model/formulas { Term }
 import ../model/items { Item }
-import ../tests/plain { all_plain_extras }
-import ../tests/samples { Scale, clustered_problem }
+import ../test/helpers/plain { all_plain_extras }
+import ../test/helpers/samples { Scale, clustered_problem }
 import ./solver { find_answer }
 
 // The same places in both lists. The more axes that they have, the more edges beat the landmarks.

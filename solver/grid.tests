@@ -1,7 +1,7 @@
 import ../model/formulas { Requirement, Term }
 import ../model/items { Pair, Side }
 import ../model/lane { is_narrow }
-import ../tests/samples {
+import ../test/helpers/samples {
   Scale, pinned_problem, quoted_problem, random_problem, with_quotes, with_tables,
 }
 

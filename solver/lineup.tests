@@ -1,4 +1,4 @@
-import ../tests/samples { Scale, random_problem }
+import ../test/helpers/samples { Scale, random_problem }
 
 test "every item has one place" (seed: u64, scale: Scale, side: Side) {
   lineup = Lineup(random_problem(seed, scale, 300, 130, most_forbidden: 0), side)

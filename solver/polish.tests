@@ -2,7 +2,7 @@ import ../model/checker { Answer, check }
 import ../model/formulas { Term }
 import ../model/items { Item, Pair, Side }
 import ../model/problem { Problem }
-import ../tests/samples { Scale, random_problem }
+import ../test/helpers/samples { Scale, random_problem }
 import ./grid { Grid }
 import ./lineup { Lineup }
 import ./solver { find_answer }

@@ -1,7 +1,7 @@
 import ../model/formulas { Requirement, Term }
 import ../model/items { Item }
 import ../model/problem { Problem }
-import ../tests/samples { Scale, clustered_problem, random_problem }
+import ../test/helpers/samples { Scale, clustered_problem, random_problem }
 import ./shortcuts { find_shortcuts }
 import ./slacks { Slacks }
 import ./solver { find_answer }

@@ -3,8 +3,8 @@ import ../model/checker { check }
 import ../model/formulas { Measure, Requirement, Term }
 import ../model/items { Item, max_amount }
 import ../model/tables { Table }
-import ../tests/plain { plain_total }
-import ../tests/samples { Scale, extreme_problem, narrow_limit, random_problem, with_tables }
+import ../test/helpers/plain { plain_total }
+import ../test/helpers/samples { Scale, extreme_problem, narrow_limit, random_problem, with_tables }
 
 type Dozens = Int where 0 <= it <= 40
 

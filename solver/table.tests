@@ -2,7 +2,7 @@ import ../model/formulas { Term }
 import ../model/items { Item }
 import ../model/lane { is_narrow }
 import ../model/problem { Problem }
-import ../tests/samples { Scale, random_problem }
+import ../test/helpers/samples { Scale, random_problem }
 import ./lineup { Lineup }
 
 type Count = Int where 0 <= it <= 40

@@ -2,7 +2,7 @@
 # A program that makes every public call can be proved and released, and its extra costs are exact.
 set -e
 mkdir -p tmp
-tests/programs/release.sh tests/programs/every_call.stet > tmp/every_call.printed
+test/callers/release.sh test/callers/every_call.stet > tmp/every_call.printed
 
 # There are 40 problems of each shape, and one of each has 1,009 pairs in all.
 # The twins have 6,400, and come with pins and without.

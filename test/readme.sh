@@ -6,7 +6,7 @@ mkdir -p tmp
 prints() {
   awk -v wanted="$1" '/^```/ { inside = /stet/ && ++seen == wanted; next } inside' README.md \
     > tmp/readme.example
-  tests/programs/release.sh tmp/readme.example > tmp/readme.printed
+  test/callers/release.sh tmp/readme.example > tmp/readme.printed
   diff - tmp/readme.printed
 }
 

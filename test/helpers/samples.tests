@@ -1,13 +1,13 @@
 // Random problems for the tests.
 
 import random
-import ../model/checker { Answer, check }
-import ../model/formulas { Measure, Relation, Requirement, Term }
-import ../model/items { Item, Pair, max_amount }
-import ../model/lane { is_narrow }
-import ../model/problem { Problem }
-import ../model/quotes { Quote }
-import ../model/tables { Table }
+import ../../model/checker { Answer, check }
+import ../../model/formulas { Measure, Relation, Requirement, Term }
+import ../../model/items { Item, Pair, max_amount }
+import ../../model/lane { is_narrow }
+import ../../model/problem { Problem }
+import ../../model/quotes { Quote }
+import ../../model/tables { Table }
 
 // The size of a problem's numbers. Small ones make many ties. The last two go right up to what the
 // solver's 32-bit and 64-bit lanes can hold.

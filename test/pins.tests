@@ -2,12 +2,12 @@ import pairing {
   ExtraCosts, InvalidProblem, Item, Pair, Problem, Quote, Requirement, Term, check, max_amount,
   solve,
 }
-import ./plain { all_plain_extras, plain_total }
-import ./samples {
+import ./helpers/plain { all_plain_extras, plain_total }
+import ./helpers/samples {
   Scale, clustered_problem, extreme_problem, narrow_limit, pinned_problem, repinned, requoted,
   with_pins,
 }
-import ./town { expect_exhaustive_answers, expect_plain_answers, extra_costs, pair, town }
+import ./helpers/town { expect_exhaustive_answers, expect_plain_answers, extra_costs, pair, town }
 
 type Few = Int where 0 <= it <= 5
 type Dozens = Int where 0 <= it <= 60

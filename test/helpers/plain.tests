@@ -1,9 +1,9 @@
 // Two slow solvers to compare the package with. They share only Problem's `cost` and `allows` with
 // it, and know nothing of prices. A plain version of the extra costs comes after them.
 
-import ../model/checker { Answer }
-import ../model/items { Pair }
-import ../model/problem { Problem }
+import ../../model/checker { Answer }
+import ../../model/items { Pair }
+import ../../model/problem { Problem }
 
 // Tries every pairing that has the pins and any forced pair. It's none if there are none.
 pub fn exhaustive_total(problem: Problem, forced: Pair? = none) -> i128? {

@@ -1,10 +1,10 @@
 import pairing {
   InvalidProblem, Item, Pair, Problem, Quote, Requirement, Table, Term, check, max_amount, solve,
 }
-import ./samples {
+import ./helpers/samples {
   Scale, as_quotes, extreme_problem, narrow_limit, quoted_problem, random_problem, requoted,
 }
-import ./town {
+import ./helpers/town {
   couple, expect_exhaustive_answers, expect_plain_answers, expect_same_answers, extra_costs,
   in_zones, pair, town,
 }

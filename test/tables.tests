@@ -1,6 +1,8 @@
 import pairing { InvalidProblem, Item, Problem, Table, Term, max_amount, solve }
-import ./samples { Scale, as_table, extreme_problem, narrow_limit, random_problem, with_tables }
-import ./town {
+import ./helpers/samples {
+  Scale, as_table, extreme_problem, narrow_limit, random_problem, with_tables,
+}
+import ./helpers/town {
   couple, expect_exhaustive_answers, expect_plain_answers, expect_same_answers, extra_costs,
   in_zones, pair, roads, town,
 }

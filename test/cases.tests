@@ -3,7 +3,7 @@
 import pairing {
   Answer, Item, Pair, Problem, Quote, Requirement, Table, Term, check, max_amount, solve,
 }
-import ./town { extra_costs, in_zones, pair }
+import ./helpers/town { extra_costs, in_zones, pair }
 
 const by_distance = Term { measure: :distance, left: 0, right: 0 }
 
