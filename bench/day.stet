@@ -2,9 +2,7 @@
 // the times go to standard error.
 
 import pairing { ExtraCosts }
-import ./rounds { Round }
-
-const asked_count = 20
+import ../problems/rounds { Round }
 
 fn main() {
   seed = Env.args().first()?.to_u64() else 1
@@ -22,21 +20,10 @@ fn play(round: Round, seed: u64) {
   (total, unpaired) = (answer.total, answer.right_leftovers.size)
   extras = ExtraCosts(problem, answer)
   prepared = Clock.monotonic()
-
-  var sum = 0
-  if round is :district {
-    for row in extras.all() { sum += sum_of(row) }
-  } else {
-    for at in 0..asked_count {
-      sum += sum_of(extras.of_left(at * round.lefts / asked_count))
-    }
-  }
-
+  sum = round.sum_of_asked(extras)
   asked = Clock.monotonic()
   Console.print("{round}: total {total}, and the extra costs add up to {sum}")
   Log.line(
     "{round}: describe {(described - start).micros()} us, solve {(solved - described).micros()} us, prepare {(prepared - solved).micros()} us, ask {(asked - prepared).micros()} us, {unpaired} unserved"
   )
 }
-
-fn sum_of(extras: [Int?]) -> Int { extras.sum(extra => extra else 0) }

@@ -3,7 +3,7 @@
 
 import pairing { ExtraCosts, Item, Pair, Problem, Quote, Table }
 import random
-import unix { Process }
+import ./meter { peak_bytes }
 
 type Shape =
   | scattered  // A full table whose entries have no pattern.
@@ -41,11 +41,6 @@ fn main() -> u8 {
     "{shape}: solve {(solved - start).ms()} ms and {peak / 1_000_000} MB, prepare {(prepared - solved).ms()} ms, ask {(asked - prepared).ms()} ms, {peak_bytes() / 1_000_000} MB in all"
   )
   u8(peak_bytes() >= most_bytes)
-}
-
-fn peak_bytes() -> Int {
-  :ok(_, _, peak) = Process.resource_usage() else panic("the system doesn't say what was used")
-  peak
 }
 
 fn Shape.problem(self) -> Problem {

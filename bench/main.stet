@@ -1,7 +1,7 @@
 // Times the package on each workload.
 
 import pairing { ExtraCosts }
-import ./workloads { Workload }
+import ../problems/workloads { Workload }
 
 fn main() -> u8 {
   [argument] = Env.args() else return usage()

@@ -5,7 +5,7 @@ import pairing {
   ExtraCosts, Item, Measure, Pair, Problem, Quote, Relation, Requirement, Table, Term,
 }
 import random
-import unix { Process }
+import ./meter { peak_bytes }
 
 const item_count = 4000
 const table_bytes = 8 * item_count * item_count
@@ -25,7 +25,7 @@ fn main() -> u8 {
   extras = ExtraCosts(problem, pairing.solve(problem))
   for left in [0, item_count / 3] { _ = extras.of_left(left) }
 
-  :ok(_, _, peak) = Process.resource_usage() else panic("the system doesn't say what was used")
+  peak = peak_bytes()
   Console.print("{peak / 1_000_000} MB, of {most_bytes / 1_000_000} allowed")
   u8(peak > most_bytes)
 }

@@ -4,7 +4,7 @@
 
 import pairing { Item, Measure, Problem, Requirement, Term, max_amount }
 import random
-import ./stopwatch
+import ./meter
 
 const item_count = 3000
 
@@ -24,9 +24,9 @@ fn main() -> u8 {
   [argument] = Env.args() else return usage()
   seed = argument.to_u64() else return usage()
   problem = drawn(seed)
-  before = stopwatch.used()
+  before = meter.processor_time()
   _ = pairing.solve(problem)
-  used = stopwatch.used() - before
+  used = meter.processor_time() - before
   Console.print("{seed}: {used.ms()} ms")
   u8(used > most_time)
 }

@@ -1,7 +1,7 @@
 // The memory that README.md lets the extra costs take.
 
 import pairing { Answer, ExtraCosts, Problem }
-import unix { Process }
+import ./meter { peak_bytes }
 
 const bytes_a_pair = 8
 const bytes_an_item = 1000
@@ -16,9 +16,4 @@ pub fn extra_costs_within(problem: Problem, answer: Answer) -> List<Int?>? {
   rise = peak_bytes() - before
   Log.line("{lefts} by {rights}: {rise / 1_000_000} MB, of {allowed / 1_000_000} allowed")
   if rise <= allowed { extras } else { none }
-}
-
-fn peak_bytes() -> Int {
-  :ok(_, _, peak) = Process.resource_usage() else panic("the system doesn't say what was used")
-  peak
 }

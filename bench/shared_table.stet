@@ -2,7 +2,7 @@
 // if the table's size slows any call. test/shared_table.sh runs it.
 
 import pairing { ExtraCosts, Item, Problem, Table, max_amount }
-import ./stopwatch
+import ./meter
 
 const table_size = 5000
 const item_count = 10
@@ -15,9 +15,9 @@ fn main() -> u8 {
   var is_slow = false
   for fault in Fault.all {
     roads = fault.table()
-    before = stopwatch.used()
+    before = meter.processor_time()
     outcomes = Set.of(List.filled_by(problem_count, k => outcome(roads, k)))
-    used = stopwatch.used() - before
+    used = meter.processor_time() - before
     Console.print("{fault}: {outcomes.keys().join(", ")}")
     Log.line("{fault}: {used.ms()} ms")
     is_slow = is_slow or used > most_time
@@ -35,7 +35,7 @@ fn main() -> u8 {
 }
 
 fn time_of_every_call(roads: Table) -> Duration {
-  before = stopwatch.used()
+  before = meter.processor_time()
   for k in 0..problem_count {
     problem = small_problem(Table { ..roads, weight: 1 + k % 3 }, k)
     answer = pairing.solve(problem)
@@ -44,7 +44,7 @@ fn time_of_every_call(roads: Table) -> Duration {
     if extras.all()[0] != extras.of_left(0) { panic("`all` and `of_left` differ") }
   }
 
-  stopwatch.used() - before
+  meter.processor_time() - before
 }
 
 fn Fault.table(self) -> Table {

@@ -2,7 +2,7 @@
 // a few seconds for each of four cores. test/waits.sh runs this for each shape.
 
 import pairing { ExtraCosts, Item, Pair, Problem, Requirement, Table, Term }
-import ./stopwatch
+import ./meter
 
 type Shape =
   | blank_row  // These six have a charge for lateness, and one item that gets no partner.
@@ -23,9 +23,9 @@ fn main() -> u8 {
   [name] = Env.args() else return usage()
   shape = Shape.from_name(name.utf8_lossy()) else return usage()
   problem = shape.problem()
-  (start, used_before) = (Clock.monotonic(), stopwatch.used())
+  (start, used_before) = (Clock.monotonic(), meter.processor_time())
   answer = pairing.solve(problem)
-  used = stopwatch.used() - used_before
+  used = meter.processor_time() - used_before
   Log.line("{shape}: {(Clock.monotonic() - start).ms()} ms, and {used.ms()} ms of processor time")
 
   Console.print("{shape}: {answer.pairs.size} pairs, total {answer.total}")

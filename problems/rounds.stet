@@ -1,6 +1,6 @@
 // Six rounds of dispatch and staffing.
 
-import pairing { Item, Pair, Problem, Requirement, Term }
+import pairing { ExtraCosts, Item, Pair, Problem, Requirement, Term }
 import random
 
 pub table Round | lefts: Size | rights: Size {
@@ -13,6 +13,7 @@ pub table Round | lefts: Size | rights: Size {
 }
 
 const billion = 1_000_000_000
+const asked_count = 20
 
 // Each item's attributes. The first two are the same in both kinds of round.
 const east = 0
@@ -30,6 +31,15 @@ pub fn Round.problem(self, seed: u64) -> Problem {
   var rng = random.new(seed * 6 + u64(Int(self)))
   if self is :staffing { @staffing_problem(edit rng) } else { @dispatch_problem(edit rng) }
 }
+
+// Adds up the extra costs that a round asks for. A district asks for all of them, and the others
+// ask for those of a few left items.
+pub fn Round.sum_of_asked(self, extras: ExtraCosts) -> Int {
+  if self is :district { return extras.all().sum(row => sum_of(row)) }
+  List.filled_by(asked_count, at => sum_of(extras.of_left(at * @lefts / asked_count))).sum()
+}
+
+fn sum_of(extras: [Int?]) -> Int { extras.sum(extra => extra else 0) }
 
 fn Round.dispatch_problem(self, edit rng: random.Rng) -> Problem {
   hubs = List.filled_by(40, _ => (rng.below(20_000), rng.below(20_000)))

@@ -1,12 +1,12 @@
 #!/bin/sh
-# Plays the six rounds. The totals and extra costs are those that the package gave before it was
-# tuned, when it scanned a whole row at every step.
+# Large problems get the right answers in an optimized build, which has the real vector instructions
+# and uses all the cores. The rounds' answers here are from a solver that scanned every whole row.
 set -e
 mkdir -p tmp
-stet build bench/day.stet -o tmp/day
-tmp/day > tmp/day.printed
+stet build test/programs/large_answers.stet -o tmp/large_answers
+tmp/large_answers > tmp/large_answers.printed
 
-diff - tmp/day.printed <<END
+diff - tmp/large_answers.printed <<END
 even: total 5516155, and the extra costs add up to 85274204
 quiet: total 3005467, and the extra costs add up to 84618702
 rush: total 23618362, and the extra costs add up to 115119318

@@ -1,8 +1,7 @@
 // Prints a hash of all that the package says about each workload, down to its prices.
-// test/cores.sh compares them between runs.
 
 import pairing { ExtraCosts }
-import ./workloads { Workload }
+import ../../problems/workloads { Workload }
 
 fn main() {
   for workload in Workload.all {
