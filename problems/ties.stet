@@ -1,10 +1,8 @@
-// Solves one of the owner's large problems that once took minutes, and fails if that took more than
-// a few seconds for each of four cores. test/waits.sh runs this for each shape.
+// Large problems in which countless pairings tie, along a chain or because many items are alike.
 
-import pairing { ExtraCosts, Item, Pair, Problem, Requirement, Table, Term }
-import ./meter
+import pairing { Item, Pair, Problem, Requirement, Table, Term }
 
-type Shape =
+pub type Ties =
   | blank_row  // These six have a charge for lateness, and one item that gets no partner.
   | cheap_blank_row
   | odd_left
@@ -17,31 +15,8 @@ type Shape =
   | finest_depot
 
 const item_count = 5000
-const most_time = 20s
 
-fn main() -> u8 {
-  [name] = Env.args() else return usage()
-  shape = Shape.from_name(name.utf8_lossy()) else return usage()
-  problem = shape.problem()
-  (start, used_before) = (Clock.monotonic(), meter.processor_time())
-  answer = pairing.solve(problem)
-  used = meter.processor_time() - used_before
-  Log.line("{shape}: {(Clock.monotonic() - start).ms()} ms, and {used.ms()} ms of processor time")
-
-  Console.print("{shape}: {answer.pairs.size} pairs, total {answer.total}")
-  if shape is :blank_row {
-    extra = ExtraCosts(problem, answer).of_pair(Pair { left: 1, right: 2 })
-    Console.print("{answer.left_leftovers} left over, and (1, 2) would add {extra else -1}")
-  }
-
-  if shape is :one_courier_out {
-    Console.print("left item 0 has right item {answer.pairs[0].right}")
-  }
-
-  u8(used > most_time)
-}
-
-fn Shape.problem(self) -> Problem {
+pub fn Ties.problem(self) -> Problem {
   match self {
     :blank_row => late_by_table(1_000_000, 10_000_000_000)
     :cheap_blank_row => late_by_table(100, 1_000_000)

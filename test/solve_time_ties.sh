@@ -1,16 +1,15 @@
 #!/bin/sh
-# The owner's problems that once took minutes are solved in seconds. Each gets one core, since a
-# core that waits for the others uses time too.
+# An item with no partner, items that are alike or a finer unit doesn't turn seconds into minutes.
 set -e
 mkdir -p tmp
-stet build bench/waits.stet -o tmp/waits
+stet build test/programs/solve_time.stet -o tmp/solve_time_ties
 
-for shape in blank_row cheap_blank_row odd_left odd_right forbidden_left missing_left \
+for name in blank_row cheap_blank_row odd_left odd_right forbidden_left missing_left \
   one_courier_out depot fine_depot finest_depot; do
-  STET_CORES=1 tmp/waits $shape
-done > tmp/waits.printed
+  STET_CORES=1 tmp/solve_time_ties ties $name
+done > tmp/solve_time_ties.printed
 
-diff - tmp/waits.printed <<END
+diff - tmp/solve_time_ties.printed <<END
 blank_row: 4999 pairs, total 20000000000
 [0] left over, and (1, 2) would add 1000000
 cheap_blank_row: 4999 pairs, total 2000000
