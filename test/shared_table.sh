@@ -2,7 +2,7 @@
 # A small problem doesn't pay for the rest of a large table, though it's refused for a fault there.
 set -e
 mkdir -p tmp
-stet build bench/shared_table.stet -o tmp/shared_table
+stet build test/programs/shared_table.stet -o tmp/shared_table
 STET_CORES=1 timeout 60 tmp/shared_table > tmp/shared_table.printed
 
 diff - tmp/shared_table.printed <<END

@@ -1,8 +1,9 @@
 // Times a thousand small problems that share one large table, and fails if they take a second, or
-// if the table's size slows any call. test/shared_table.sh runs it.
+// if the table's size slows any call.
 
 import pairing { ExtraCosts, Item, Problem, Table, max_amount }
-import ./meter
+import ../../bench/meter { processor_time }
+import ../../problems/listed { scattered_amount }
 
 const table_size = 5000
 const item_count = 10
@@ -15,9 +16,9 @@ fn main() -> u8 {
   var is_slow = false
   for fault in Fault.all {
     roads = fault.table()
-    before = meter.processor_time()
+    before = processor_time()
     outcomes = Set.of(List.filled_by(problem_count, k => outcome(roads, k)))
-    used = meter.processor_time() - before
+    used = processor_time() - before
     Console.print("{fault}: {outcomes.keys().join(", ")}")
     Log.line("{fault}: {used.ms()} ms")
     is_slow = is_slow or used > most_time
@@ -35,7 +36,7 @@ fn main() -> u8 {
 }
 
 fn time_of_every_call(roads: Table) -> Duration {
-  before = meter.processor_time()
+  before = processor_time()
   for k in 0..problem_count {
     problem = small_problem(Table { ..roads, weight: 1 + k % 3 }, k)
     answer = pairing.solve(problem)
@@ -44,7 +45,7 @@ fn time_of_every_call(roads: Table) -> Duration {
     if extras.all()[0] != extras.of_left(0) { panic("`all` and `of_left` differ") }
   }
 
-  meter.processor_time() - before
+  processor_time() - before
 }
 
 fn Fault.table(self) -> Table {
@@ -60,9 +61,7 @@ fn Fault.table(self) -> Table {
 }
 
 fn road_times(height: Size, width: Size) -> List<List<Int?>> {
-  List.filled_by(height, i => List<Int?>.filled_by(width, j => {
-    some((31 * i * j + 7 * i * i + 13 * j * j) % 10_007)
-  }))
+  List.filled_by(height, i => List<Int?>.filled_by(width, j => some(scattered_amount(i, j))))
 }
 
 fn small_problem(roads: Table, k: Int) -> Problem {

@@ -1,15 +1,16 @@
 #!/bin/sh
 # Large tables and long lists of quotes are solved in under 1 GB. Each takes a second or two, and the
-# time limit leaves room for a slow machine. The totals of scattered, bids and pinned are the owner's.
+# time limit leaves room for a slow machine.
 set -e
 mkdir -p tmp
-stet build bench/listed.stet -o tmp/listed
+stet build test/programs/tables_and_quotes.stet -o tmp/tables_and_quotes
 
-for shape in scattered bids river wages twins skills zones crowded_bids dense_bids pinned mostly_pinned; do
-  STET_CORES=4 timeout 30 tmp/listed $shape
-done > tmp/listed.printed
+for shape in scattered bids river wages twins skills zones crowded_bids dense_bids \
+  pinned mostly_pinned; do
+  STET_CORES=4 timeout 30 tmp/tables_and_quotes $shape
+done > tmp/tables_and_quotes.printed
 
-diff - tmp/listed.printed <<END
+diff - tmp/tables_and_quotes.printed <<END
 scattered: total 19945
 bids: total 28540789
 river: total 100177758
