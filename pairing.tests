@@ -1,22 +1,11 @@
+import ./test/helpers/basics { Dozens, Few, Hundreds, by_distance, pair, points }
 import ./test/helpers/plain { all_plain_extras, exhaustive_total, plain_extras, plain_total }
 import ./test/helpers/samples {
   Scale, clustered_problem, extreme_problem, narrow_limit, random_problem, with_prices_shifted,
 }
 
-type Few = Int where 0 <= it <= 5
-type Dozens = Int where 0 <= it <= 40
-type Hundreds = Int where 0 <= it <= 300
-
 // Enough to fill a shortlist, and often more than a block.
 type Many = Int where 50 <= it <= 160
-
-const by_distance = Term { measure: :distance, left: 0, right: 0 }
-
-fn pair(left: Size, right: Size) -> Pair { Pair { left, right } }
-
-fn points(places: [Int], penalty: Int) -> List<Item> {
-  places.map(place => Item { attributes: [place], penalty })
-}
 
 test "the cheapest pair is passed over when that lowers the total" {
   answer = solve(Problem(points([0, 4], 100), points([3, 7], 100), [by_distance]))

@@ -1,7 +1,6 @@
 import random
+import ../test/helpers/basics { Hundreds }
 import ../test/helpers/samples { Scale, random_problem, with_pins }
-
-type Count = Int where 0 <= it <= 300
 
 fn plain_find(problem: Problem, left_prices: [Int], right_prices: [Int]) -> Pair? {
   for left, left_price in left_prices {
@@ -16,7 +15,7 @@ fn plain_find(problem: Problem, left_prices: [Int], right_prices: [Int]) -> Pair
   none
 }
 
-test "prices that are just too high are found" (seed: u64, scale: Scale, count: Count) {
+test "prices that are just too high are found" (seed: u64, scale: Scale, count: Hundreds) {
   bare = random_problem(seed, scale, 3, count)
   problem = if each(false, true) { with_pins(bare, seed) } else { bare }
   var rng = random.new(seed)

@@ -2,6 +2,7 @@ import ../model/checker { Answer }
 import ../model/formulas { Term }
 import ../model/items { Item, max_amount }
 import ../model/lane { is_narrow }
+import ../test/helpers/basics { Dozens }
 import ../test/helpers/plain { plain_extras }
 import ../test/helpers/samples {
   Scale, clustered_problem, extreme_problem, narrow_limit, pinned_problem, random_problem,
@@ -9,8 +10,6 @@ import ../test/helpers/samples {
 }
 import ./slacks { Slacks }
 import ./solver { find_answer }
-
-type Dozens = Int where 0 <= it <= 40
 
 fn extras_in<N: Lane>(swaps: Swaps, left: Size) -> List<Int?> {
   Slacks<N>.new(swaps).plus(left, Direct<N>.new(swaps.problem).distances_from(swaps, left))

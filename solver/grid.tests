@@ -1,11 +1,10 @@
 import ../model/formulas { Requirement, Term }
 import ../model/items { Pair, Side }
 import ../model/lane { is_narrow }
+import ../test/helpers/basics { Dozens }
 import ../test/helpers/samples {
   Scale, pinned_problem, quoted_problem, random_problem, with_quotes, with_tables,
 }
-
-type Count = Int where 0 <= it <= 40
 
 fn expect_plain_costs_in<N: Lane>(problem: Problem, side: Side) {
   (rows, columns) = (Lineup(problem, side), Lineup(problem, side.other()))
@@ -39,7 +38,7 @@ fn expect_plain_costs(problem: Problem) {
   }
 }
 
-test "the grid has each pair's cost" (seed: u64, scale: Scale, lefts: Count, rights: Count) {
+test "the grid has each pair's cost" (seed: u64, scale: Scale, lefts: Dozens, rights: Dozens) {
   problem = random_problem(seed, scale, lefts, rights)
   expect is_narrow(problem) or scale is :wide_limit
   expect_plain_costs(problem)
@@ -49,7 +48,7 @@ test "a grid of several blocks has each pair's cost" {
   expect_plain_costs(random_problem(7, :small, 256, 300))
 }
 
-test "the grid has each pair's entries" (seed: u64, scale: Scale, lefts: Count, rights: Count) {
+test "the grid has each pair's entries" (seed: u64, scale: Scale, lefts: Dozens, rights: Dozens) {
   expect_plain_costs(with_tables(random_problem(seed, scale, lefts, rights), seed, scale))
 }
 
@@ -57,7 +56,7 @@ test "a grid of several blocks has each pair's entries" {
   expect_plain_costs(with_tables(random_problem(7, :small, 256, 300), u64(each(0..3)), :small))
 }
 
-test "the grid has each pair's quote" (seed: u64, scale: Scale, lefts: Count, rights: Count) {
+test "the grid has each pair's quote" (seed: u64, scale: Scale, lefts: Dozens, rights: Dozens) {
   expect_plain_costs(quoted_problem(seed, scale, lefts, rights))
 }
 
@@ -75,8 +74,8 @@ test "each of more blocks than a vector has lanes has a floor under its own quot
 test "the grid has the cost of each pair of items that aren't pinned" (
   seed: u64,
   scale: Scale,
-  lefts: Count,
-  rights: Count,
+  lefts: Dozens,
+  rights: Dozens,
 ) {
   expect_plain_costs(pinned_problem(seed, scale, lefts, rights))
 }

@@ -2,12 +2,11 @@ import ../model/checker { Answer, check }
 import ../model/formulas { Term }
 import ../model/items { Item, Pair, Side }
 import ../model/problem { Problem }
+import ../test/helpers/basics { Dozens }
 import ../test/helpers/samples { Scale, random_problem }
 import ./grid { Grid }
 import ./lineup { Lineup }
 import ./solver { find_answer }
-
-type Dozens = Int where 0 <= it <= 40
 
 // One side of these pairs. A paired left item's price is its pair's whole cost, which is a poor
 // estimate.

@@ -3,10 +3,9 @@ import ../model/checker { check }
 import ../model/formulas { Measure, Requirement, Term }
 import ../model/items { Item, max_amount }
 import ../model/tables { Table }
+import ../test/helpers/basics { Dozens }
 import ../test/helpers/plain { plain_total }
 import ../test/helpers/samples { Scale, extreme_problem, narrow_limit, random_problem, with_tables }
-
-type Dozens = Int where 0 <= it <= 40
 
 test "the auction doesn't change the total" (
   seed: u64,

@@ -2,10 +2,9 @@ import ../model/formulas { Term }
 import ../model/items { Item }
 import ../model/lane { is_narrow }
 import ../model/problem { Problem }
+import ../test/helpers/basics { Dozens }
 import ../test/helpers/samples { Scale, random_problem }
 import ./lineup { Lineup }
-
-type Count = Int where 0 <= it <= 40
 
 fn expect_the_grids_costs<N: Lane>(problem: Problem) {
   grid = Grid<N>.new(problem, Lineup(problem, :left), Lineup(problem, :right))
@@ -19,7 +18,7 @@ fn expect_the_grids_costs<N: Lane>(problem: Problem) {
   }
 }
 
-test "the table has each pair's cost" (seed: u64, scale: Scale, lefts: Count, rights: Count) {
+test "the table has each pair's cost" (seed: u64, scale: Scale, lefts: Dozens, rights: Dozens) {
   problem = random_problem(seed, scale, lefts, rights)
   expect_the_grids_costs<Int>(problem)
   if is_narrow(problem) { expect_the_grids_costs<i32>(problem) }

@@ -3,9 +3,8 @@
 import pairing {
   Answer, Item, Pair, Problem, Quote, Requirement, Table, Term, check, max_amount, solve,
 }
-import ./helpers/town { extra_costs, in_zones, pair }
-
-const by_distance = Term { measure: :distance, left: 0, right: 0 }
+import ./helpers/basics { by_distance, pair, points }
+import ./helpers/checks { extra_costs }
 
 test "a term, a requirement, a table, quotes, a forbidden pair and a pin all count at once" {
   pairs = List.filled_by(3 * 5, at => pair(at / 5, at % 5)).filter(made => made != pair(0, 2))
@@ -30,9 +29,8 @@ test "a term, a requirement, a table, quotes, a forbidden pair and a pin all cou
 }
 
 test "a negative penalty pays for leaving its item over" {
-  problem = Problem(in_zones([0], -5) + in_zones([4], 20), in_zones([1], 6) + in_zones([6], -2), [
-    by_distance,
-  ])
+  problem =
+    Problem(points([0], -5) + points([4], 20), points([1], 6) + points([6], -2), [by_distance])
 
   expect solve(problem).pairs == [pair(1, 0)] and solve(problem).total == -4
   expect extra_costs(problem) == [[7, 13], [0, 7]]
@@ -41,15 +39,15 @@ test "a negative penalty pays for leaving its item over" {
 test "huge entries that no item picks change no cost" {
   huge = max_amount / 2
   table = Table([[huge, 4, -3], [0, -huge, 0], [0, 5, none]], 0, 0, weight: -2)
-  problem = Problem(in_zones([2, 0], 0), in_zones([1, 2], 0), [], tables: [table])
+  problem = Problem(points([2, 0], 0), points([1, 2], 0), [], tables: [table])
   expect solve(problem).pairs == [pair(0, 0)] and solve(problem).total == -10
   expect extra_costs(problem) == [[0, none], [2, 6]]
 }
 
 test "forbidden neighbors are passed over, on both sides of a word's or a block's end" {
   problem = Problem(
-    in_zones([32, 128], 1000),
-    in_zones(List.filled_by(130, at => at), 0),
+    points([32, 128], 1000),
+    points(List.filled_by(130, at => at), 0),
     [by_distance],
     forbidden: [pair(0, 31), pair(0, 32), pair(1, 127), pair(1, 128), pair(1, 129)],
   )
@@ -72,8 +70,8 @@ data Draft {
 
 fn Draft.problem(self) -> Problem {
   Problem(
-    in_zones([@row], @penalty),
-    in_zones([0, 1], 5),
+    points([@row], @penalty),
+    points([0, 1], 5),
     [],
     forbidden: @forbidden,
     tables: [Table([[3, none], [@unpicked_entry, 0]], 0, 0)],
@@ -110,7 +108,7 @@ test "several faults are refused in a fixed order" {
 }
 
 test "leftovers that are out of order are rejected" {
-  problem = Problem(in_zones([0], 100), in_zones([0, 1, 2], 100), [by_distance])
+  problem = Problem(points([0], 100), points([0, 1, 2], 100), [by_distance])
   reordered = Answer { ..solve(problem), right_leftovers: [2, 1] }
   expect check(problem, reordered) fails :wrong_leftovers(:right)
   expect "{pairing.Flaw.wrong_leftovers(:right)}"

@@ -2,15 +2,17 @@ import pairing {
   ExtraCosts, InvalidProblem, Item, Pair, Problem, Quote, Requirement, Term, check, max_amount,
   solve,
 }
+import ./helpers/basics { Few, pair }
+import ./helpers/checks { expect_exhaustive_answers, expect_plain_answers, extra_costs }
+import ./helpers/examples { town }
 import ./helpers/plain { all_plain_extras, plain_total }
 import ./helpers/samples {
   Scale, clustered_problem, extreme_problem, narrow_limit, pinned_problem, repinned, requoted,
   with_pins,
 }
-import ./helpers/town { expect_exhaustive_answers, expect_plain_answers, extra_costs, pair, town }
 
-type Few = Int where 0 <= it <= 5
-type Dozens = Int where 0 <= it <= 60
+// Pinned items stay out of the search, so these lists are longer than other tests' dozens.
+type UpToSixty = Int where 0 <= it <= 60
 
 fn shift(pinned: [Pair], penalty: Int = 100, forbidden: [Pair] = []) -> Problem {
   Problem(
@@ -128,8 +130,8 @@ test "with pins, the answers are an exhaustive search's" (
 test "with pins in any order, or listed twice, the answers are a plain solver's" (
   seed: u64,
   scale: Scale,
-  lefts: Dozens,
-  rights: Dozens,
+  lefts: UpToSixty,
+  rights: UpToSixty,
 ) {
   set_time_limit(120s)
   problem = pinned_problem(seed, scale, lefts, rights)
@@ -144,8 +146,8 @@ test "with pins in any order, or listed twice, the answers are a plain solver's"
 test "an extra cost is what one more pin adds" (
   seed: u64,
   scale: Scale,
-  lefts: Dozens,
-  rights: Dozens,
+  lefts: UpToSixty,
+  rights: UpToSixty,
 ) {
   set_time_limit(120s)
   problem = pinned_problem(seed, scale, lefts + 1, rights)
@@ -169,7 +171,11 @@ test "with pins, a problem of several blocks has a plain version's extra costs" 
   expect extra_costs(problem) == all_plain_extras(problem, solve(problem))
 }
 
-test "pins are exact right up to either lane's limit" (seed: u64, lefts: Dozens, rights: Dozens) {
+test "pins are exact right up to either lane's limit" (
+  seed: u64,
+  lefts: UpToSixty,
+  rights: UpToSixty,
+) {
   set_time_limit(120s)
   problem = extreme_problem(seed, each(narrow_limit(), 3 * max_amount), lefts, rights)
   expect_plain_answers(with_pins(problem, seed))

@@ -1,19 +1,13 @@
 import pairing {
   InvalidProblem, Item, Pair, Problem, Quote, Requirement, Table, Term, check, max_amount, solve,
 }
+import ./helpers/basics { Dozens, Few, pair, points, quote }
+import ./helpers/checks {
+  expect_exhaustive_answers, expect_plain_answers, expect_same_answers, extra_costs,
+}
+import ./helpers/examples { couple, town }
 import ./helpers/samples {
   Scale, as_quotes, extreme_problem, narrow_limit, quoted_problem, random_problem, requoted,
-}
-import ./helpers/town {
-  couple, expect_exhaustive_answers, expect_plain_answers, expect_same_answers, extra_costs,
-  in_zones, pair, town,
-}
-
-type Few = Int where 0 <= it <= 5
-type Dozens = Int where 0 <= it <= 40
-
-fn quote(left: Size, right: Size, amount: Int) -> Quote {
-  Quote { pair: pair(left, right), amount }
 }
 
 fn workers_and_jobs(take quotes: List<Quote>, forbidden: [Pair] = []) -> Problem {
@@ -71,7 +65,7 @@ test "the bound on costs adds the largest quote by size, once" {
   expect answer.pairs == [pair(0, 0)] and answer.total == max_amount
   expect requoted(dear, [quote(0, 0, -11)]) fails :costs_too_large
 
-  free = Problem(in_zones([0, 0], 1), in_zones([0, 0], 1), [])
+  free = Problem(points([0, 0], 1), points([0, 0], 1), [])
   expect solve(requoted(free, [quote(0, 0, -max_amount), quote(1, 1, -max_amount)])).total
     == -2 * max_amount
   expect requoted(free, [quote(0, 0, each(max_amount + 1, Int.min_value()))]) fails :costs_too_large

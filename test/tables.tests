@@ -1,14 +1,12 @@
 import pairing { InvalidProblem, Item, Problem, Table, Term, max_amount, solve }
+import ./helpers/basics { Dozens, Few, pair, points }
+import ./helpers/checks {
+  expect_exhaustive_answers, expect_plain_answers, expect_same_answers, extra_costs,
+}
+import ./helpers/examples { couple, roads, town }
 import ./helpers/samples {
   Scale, as_table, extreme_problem, narrow_limit, random_problem, with_tables,
 }
-import ./helpers/town {
-  couple, expect_exhaustive_answers, expect_plain_answers, expect_same_answers, extra_costs,
-  in_zones, pair, roads, town,
-}
-
-type Few = Int where 0 <= it <= 5
-type Dozens = Int where 0 <= it <= 40
 
 test "a table gives the costs, and a blank rules a pair out" {
   answer = solve(town())
@@ -54,7 +52,7 @@ test "if a list is empty, no row or column is missing, but the other rules still
   expect extra_costs(town(couriers: [-1, 7], orders: [])) == [[], []]
   expect town(couriers: [], rows: [[1], []]) fails :uneven_row(0, 1)
   expect town(couriers: [], rows: [[max_amount]]) fails :costs_too_large
-  expect Problem([], in_zones([0], 1), [], tables: [Table([], 0, 1)]) fails :missing_attribute(
+  expect Problem([], points([0], 1), [], tables: [Table([], 0, 1)]) fails :missing_attribute(
     :right,
     0,
     1,
@@ -75,7 +73,7 @@ test "the bound on costs adds up the terms and each table at its largest" {
   expect solve(couple([Table([[0, none]], 0, 0, Int.min_value())])).total == 0
 
   terms = [Term { measure: :mismatch, left: 0, right: 0 }]
-  (left, right) = (in_zones([0], 0), in_zones([1], 0))
+  (left, right) = (points([0], 0), points([1], 0))
   expect Problem(left, right, terms, tables: [half, half]) fails :costs_too_large
 }
 
