@@ -1,4 +1,4 @@
-import ./test/helpers/basics { Dozens, Few, Hundreds, by_distance, pair, points }
+import ./test/helpers/basics { Dozens, Few, Hundreds, by_distance, pair, points, rebuilt }
 import ./test/helpers/plain { all_plain_extras, exhaustive_total, plain_extras, plain_total }
 import ./test/helpers/samples {
   Scale, clustered_problem, extreme_problem, narrow_limit, random_problem, with_prices_shifted,
@@ -66,8 +66,7 @@ test "the same problem gets the same answer, in whatever order its forbidden pai
 ) {
   problem = random_problem(seed, :tiny, lefts, rights, most_forbidden: 300)
   forbidden = problem.forbidden.keys().reversed()
-  expect solve(Problem(problem.left, problem.right, problem.terms, problem.requirements, forbidden))
-    == solve(problem)
+  expect solve(rebuilt(problem, forbidden: forbidden)) == solve(problem)
 }
 
 test "the total is a plain solver's when a row is longer than a block of the scan" {

@@ -10,7 +10,7 @@ import ./meaning {
   terms_cost_of,
 }
 import ./pins { PinIndex, check_pins_allowed }
-import ./quotes { Quote, are_in_order, find_quote, largest_quote, put_in_order }
+import ./quotes { Quote, are_in_order, find_quote, put_in_order }
 import ./refusal { InvalidProblem }
 import ./tables { Picks, Table, check_tables, picked_entries_bound }
 

@@ -12,7 +12,7 @@ import ./items { Pair }
 import ./meaning {
   is_allowed, is_floor_with, is_paired, is_pairing, is_pinned, is_reached_with, total_of,
 }
-import ./problem { Problem }
+import ./problem
 import ./repricing { heights_give_a_floor }
 import ./swaps { Swaps }
 

@@ -9,7 +9,7 @@ import ./duality {
 }
 import ./heights { Heights }
 import ./items { Pair }
-import ./meaning { is_floor_with, is_pairing, item_of, total_of }
+import ./meaning { is_floor_with, is_pairing, total_of }
 import ./swaps { Swaps }
 
 pub proof fn heights_give_a_floor(swaps: Swaps, heights: Heights, forced: Pair) {

@@ -1,19 +1,8 @@
 import random
 import ../model/formulas { Measure, Term }
-import ../model/items { Item, Pair, Side }
+import ../model/items { Item, Pair }
 import ../test/helpers/samples { Scale, clustered_problem }
-import ./grid { Grid }
-import ./lineup { Lineup }
-
-fn party_of(problem: Problem, side: Side) -> Party<Int> {
-  (own, others) = Lineup.both(problem, side)
-  var party = Party<Int>.new(
-    :computed(Grid<Int>.new(problem, own, others)),
-    own.map(problem, item => item.penalty),
-  )
-  party.forget_bounds()
-  party
-}
+import ./party { party_of }
 
 // Giving up only slows the solver down, so no test of its answers would notice it.
 test "an auction leaves an estimate only if it has enough turns" (seed: u64) {

@@ -7,7 +7,7 @@ import ../model/blocks {
   weighted,
 }
 import ../model/formulas { Measure, Relation }
-import ../model/items { Item }
+import ../model/items
 import ../model/lane { Lane }
 import ../model/problem { Problem }
 import ../model/tables { Table }

@@ -1,5 +1,5 @@
 import ../model/formulas { Requirement, Term }
-import ../model/items { Pair, Side }
+import ../model/items { Item, Pair, Side }
 import ../model/lane { is_narrow }
 import ../test/helpers/basics { Dozens }
 import ../test/helpers/samples {

@@ -4,19 +4,13 @@ import ../model/items { Item, Pair, Side }
 import ../model/problem { Problem }
 import ../test/helpers/basics { Dozens }
 import ../test/helpers/samples { Scale, random_problem }
-import ./grid { Grid }
-import ./lineup { Lineup }
+import ./party { party_of }
 import ./solver { find_answer }
 
 // One side of these pairs. A paired left item's price is its pair's whole cost, which is a poor
 // estimate.
-fn party_of(problem: Problem, pairs: [Pair], side: Side) -> Party<Int> {
-  (own, others) = Lineup.both(problem, side)
-  var party = Party<Int>.new(
-    :computed(Grid<Int>.new(problem, own, others)),
-    own.map(problem, item => item.penalty),
-  )
-
+fn paired_party(problem: Problem, pairs: [Pair], side: Side) -> Party<Int> {
+  var party = party_of(problem, side)
   for pair in pairs {
     party.partners[pair.on(side)] = u32(pair.on(side.other()))
     party.prices.set(pair.on(side), if side is :left { problem.cost(pair) } else { 0 })
@@ -35,8 +29,8 @@ test "a best pairing gets prices that the checker accepts" (
 ) {
   problem = random_problem(seed, scale, lefts, rights)
   answer = find_answer(problem)
-  var rows = party_of(problem, answer.pairs, :left)
-  var columns = party_of(problem, answer.pairs, :right)
+  var rows = paired_party(problem, answer.pairs, :left)
+  var columns = paired_party(problem, answer.pairs, :right)
   for pair in answer.pairs {
     rows.prices.set(pair.left, answer.left_prices[pair.left])
     columns.prices.set(pair.right, answer.right_prices[pair.right])
@@ -57,7 +51,7 @@ test "a pairing that a swap would improve only gets prices if there's enough lee
 
   // These cost 8, and the other two cost 6.
   pairs = [Pair { left: 0, right: 1 }, Pair { left: 1, right: 0 }]
-  var rows = party_of(problem, pairs, :left), columns = party_of(problem, pairs, :right)
+  var rows = paired_party(problem, pairs, :left), columns = paired_party(problem, pairs, :right)
   expect not reprice(0, edit rows, edit columns)
   expect prices_of(rows) == [7, 1] and prices_of(columns) == [0, 0]
   expect reprice(1, edit rows, edit columns)
@@ -73,6 +67,6 @@ test "no prices are found if a leftover should be paired, or a pair left over" {
     [Term { measure: :distance, left: 0, right: 0 }],
   )
 
-  var rows = party_of(problem, pairs, :left), columns = party_of(problem, pairs, :right)
+  var rows = paired_party(problem, pairs, :left), columns = paired_party(problem, pairs, :right)
   expect not reprice(0, edit rows, edit columns)
 }

@@ -3,7 +3,7 @@ import ../model/checker { check }
 import ../model/formulas { Measure, Requirement, Term }
 import ../model/items { Item, max_amount }
 import ../model/tables { Table }
-import ../test/helpers/basics { Dozens }
+import ../test/helpers/basics { Dozens, rebuilt }
 import ../test/helpers/plain { plain_total }
 import ../test/helpers/samples { Scale, extreme_problem, narrow_limit, random_problem, with_tables }
 
@@ -112,15 +112,7 @@ test "entries that no item picks change nothing that the solver does" (
 ) {
   set_time_limit(120s)
   problem = with_tables(random_problem(seed, :small, lefts + 1, rights + 1), seed, :small)
-  padded = Problem(
-    problem.left,
-    problem.right,
-    problem.terms,
-    problem.requirements,
-    problem.forbidden.keys(),
-    problem.tables.map(table => with_unpicked(table, seed)),
-  )
-
+  padded = rebuilt(problem, tables: problem.tables.map(table => with_unpicked(table, seed)))
   expect is_narrow(padded) == is_narrow(problem)
   expect has_large_table(padded) == has_large_table(problem)
   (down, across) = Lineup.both(problem, :left)

@@ -1,29 +1,15 @@
-import pairing {
-  ExtraCosts, InvalidProblem, Item, Pair, Problem, Quote, Requirement, Term, check, max_amount,
-  solve,
-}
-import ./helpers/basics { Few, pair }
+import pairing { ExtraCosts, InvalidProblem, Pair, check, max_amount, solve }
+import ./callers/example { workers_and_jobs }
+import ./helpers/basics { Few, pair, quote, rebuilt }
 import ./helpers/checks { expect_exhaustive_answers, expect_plain_answers, extra_costs }
 import ./helpers/examples { town }
 import ./helpers/plain { all_plain_extras, plain_total }
 import ./helpers/samples {
-  Scale, clustered_problem, extreme_problem, narrow_limit, pinned_problem, repinned, requoted,
-  with_pins,
+  Scale, clustered_problem, extreme_problem, narrow_limit, pinned_problem, with_pins,
 }
 
 // Pinned items stay out of the search, so these lists are longer than other tests' dozens.
 type UpToSixty = Int where 0 <= it <= 60
-
-fn shift(pinned: [Pair], penalty: Int = 100, forbidden: [Pair] = []) -> Problem {
-  Problem(
-    [(0, 2), (4, 2)].map(((a, b)) => Item { attributes: [a, b], penalty }),
-    [(3, 1), (7, 2), (5, 9)].map(((a, b)) => Item { attributes: [a, b], penalty }),
-    [Term { measure: :distance, left: 0, right: 0, weight: 10 }],
-    [Requirement { left: 1, relation: :at_least, right: 1 }],
-    forbidden,
-    pinned: pinned,
-  )
-}
 
 test "a pin rules out its items' other pairs, and changes no cost" (
   seed: u64,
@@ -32,7 +18,7 @@ test "a pin rules out its items' other pairs, and changes no cost" (
   rights: Few,
 ) {
   problem = pinned_problem(seed, scale, lefts, rights)
-  bare = repinned(problem, [])
+  bare = rebuilt(problem, pinned: [])
   for left in 0..lefts {
     for right in 0..rights {
       made = pair(left, right)
@@ -44,51 +30,55 @@ test "a pin rules out its items' other pairs, and changes no cost" (
 }
 
 test "a pin can't name a missing item" {
-  expect repinned(town(), [pair(2, 0)]) fails :no_such_pinned_pair(Pair { left: 2, right: 0 })
-  pinned = [pair(1, 1), pair(0, 3)]
-  expect repinned(town(), pinned) fails :no_such_pinned_pair(Pair { left: 0, right: 3 })
-  expect repinned(town(orders: []), [pair(0, 0)]) fails :no_such_pinned_pair(_)
+  (no_left, no_right) = ([pair(2, 0)], [pair(1, 1), pair(0, 3)])
+  expect rebuilt(town(), pinned: no_left) fails :no_such_pinned_pair(Pair { left: 2, right: 0 })
+  expect rebuilt(town(), pinned: no_right) fails :no_such_pinned_pair(Pair { left: 0, right: 3 })
+  expect rebuilt(town(orders: []), pinned: [pair(0, 0)]) fails :no_such_pinned_pair(_)
   expect "{InvalidProblem.no_such_pinned_pair(pair(2, 0))}" == "the pin (2, 0) names a missing item"
 }
 
 test "two pins can't share an item, but one may be listed twice" {
-  expect shift([pair(0, 0), pair(0, 1)]) fails :pins_share_item(_, Pair { left: 0, right: 1 })
-  expect shift([pair(1, 0), pair(0, 0)]) fails :pins_share_item(Pair { left: 1, right: 0 }, _)
-  expect shift([pair(1, 0), pair(1, 0)]).pinned.keys() == [pair(1, 0)]
+  jobs = workers_and_jobs()
+  (same_left, same_right) = ([pair(0, 0), pair(0, 1)], [pair(1, 0), pair(0, 0)])
+  expect rebuilt(jobs, pinned: same_left) fails :pins_share_item(_, Pair { left: 0, right: 1 })
+  expect rebuilt(jobs, pinned: same_right) fails :pins_share_item(Pair { left: 1, right: 0 }, _)
+  expect rebuilt(jobs, pinned: [pair(1, 0), pair(1, 0)]).pinned.keys() == [pair(1, 0)]
   expect "{InvalidProblem.pins_share_item(pair(1, 0), pair(1, 2))}"
     == "the pins (1, 0) and (1, 2) share an item"
 }
 
 test "a pin can't bring in a pair that's ruled out" {
-  expect shift([pair(1, 0)], forbidden: [pair(1, 0)]) fails :pin_ruled_out(_)
-  expect shift([pair(1, 0), pair(0, 2)]) fails :pin_ruled_out(Pair { left: 0, right: 2 })
-  expect repinned(town(weight: each(2, 0)), [pair(1, 2)]) fails :pin_ruled_out(_)
+  jobs = workers_and_jobs()
+  expect rebuilt(jobs, forbidden: [pair(1, 0)], pinned: [pair(1, 0)]) fails :pin_ruled_out(_)
+  pinned = [pair(1, 0), pair(0, 2)]
+  expect rebuilt(jobs, pinned: pinned) fails :pin_ruled_out(Pair { left: 0, right: 2 })
+  expect rebuilt(town(weight: each(2, 0)), pinned: [pair(1, 2)]) fails :pin_ruled_out(_)
 
-  bids = requoted(town(), [Quote { pair: pair(0, 0), amount: 0 }], quoted_only: true)
-  expect repinned(bids, [pair(0, 0)]) succeeds
-  expect repinned(bids, [pair(0, 1)]) fails :pin_ruled_out(_)
+  bids = rebuilt(town(), quotes: [quote(0, 0, 0)], quoted_only: true)
+  expect rebuilt(bids, pinned: [pair(0, 0)]) succeeds
+  expect rebuilt(bids, pinned: [pair(0, 1)]) fails :pin_ruled_out(_)
   expect "{InvalidProblem.pin_ruled_out(pair(0, 1))}"
     == "the pin (0, 1) is a pair that isn't allowed"
 }
 
 test "a pinned pair is made, and the other items are paired around it" {
-  problem = shift([pair(1, 0)])
+  problem = rebuilt(workers_and_jobs(), pinned: [pair(1, 0)])
   answer = solve(problem)
   expect answer.pairs == [pair(0, 1), pair(1, 0)] and answer.total == 180
   expect answer.left_leftovers == [] and answer.right_leftovers == [2]
   expect not problem.allows(pair(0, 0)) and problem.cost(pair(0, 0)) == 30
   expect extra_costs(problem) == [[none, 0, none], [0, none, none]]
 
-  unpinned = solve(shift([]))
+  unpinned = solve(workers_and_jobs())
   expect unpinned.total == 160
   expect check(problem, unpinned) fails :dropped_pin(Pair { left: 1, right: 0 })
 }
 
 test "a pinned pair is made even if leaving both items over is cheaper" {
-  unpinned = solve(shift([], penalty: 10))
+  unpinned = solve(workers_and_jobs(penalty: 10))
   expect unpinned.pairs == [pair(1, 0)] and unpinned.total == 40
 
-  problem = shift([pair(0, 1)], penalty: 10)
+  problem = rebuilt(workers_and_jobs(penalty: 10), pinned: [pair(0, 1)])
   answer = solve(problem)
   expect problem.cost(pair(0, 1)) == 70
   expect answer.pairs == [pair(0, 1), pair(1, 0)] and answer.total == 90
@@ -97,13 +87,13 @@ test "a pinned pair is made even if leaving both items over is cheaper" {
 }
 
 test "a pinned pair's entry and quote count in the total" {
-  problem = repinned(requoted(town(), [Quote { pair: pair(1, 1), amount: 5 }]), [pair(1, 1)])
+  problem = rebuilt(town(), quotes: [quote(1, 1, 5)], pinned: [pair(1, 1)])
   expect solve(problem).pairs == [pair(0, 0), pair(1, 1)] and solve(problem).total == 153
   expect extra_costs(problem) == [[0, none, 6], [none, 0, none]]
 }
 
 test "an extra cost keeps the pins, even one that would have been made anyway" {
-  problem = repinned(town(), [pair(0, 2)])
+  problem = rebuilt(town(), pinned: [pair(0, 2)])
   for answer in [solve(town()), solve(problem)] {
     expect answer.pairs == [pair(0, 2), pair(1, 0)] and answer.total == 120
   }
@@ -113,7 +103,7 @@ test "an extra cost keeps the pins, even one that would have been made anyway" {
 }
 
 test "pinned pairs are listed in the usual order" {
-  answer = solve(repinned(town(), [pair(1, 1), pair(0, 0)]))
+  answer = solve(rebuilt(town(), pinned: [pair(1, 1), pair(0, 0)]))
   expect answer.pairs == [pair(0, 0), pair(1, 1)] and answer.right_leftovers == [2]
   expect answer.total == 148
 }
@@ -140,7 +130,7 @@ test "with pins in any order, or listed twice, the answers are a plain solver's"
   answer = solve(problem)
   pinned = problem.pinned.keys()
   expect answer.pairs.map(made => made.left).is_sorted()
-  expect solve(repinned(problem, pinned.reversed() + pinned)) == answer
+  expect solve(rebuilt(problem, pinned: pinned.reversed() + pinned)) == answer
 }
 
 test "an extra cost is what one more pin adds" (
@@ -154,7 +144,7 @@ test "an extra cost is what one more pin adds" (
   answer = solve(problem)
   row = ExtraCosts(problem, answer).of_left(lefts)
   right = row.find_where(extra => extra is not none) else return
-  total = solve(repinned(problem, problem.pinned.keys() + [pair(lefts, right)])).total
+  total = solve(rebuilt(problem, pinned: problem.pinned.keys() + [pair(lefts, right)])).total
   expect row[right] == Int(total - answer.total)
   expect total == plain_total(problem, pair(lefts, right))
 }
@@ -182,7 +172,7 @@ test "pins are exact right up to either lane's limit" (
 }
 
 test "a pin's cost may be split between its two prices in any way" {
-  problem = repinned(town(), [pair(0, 2)])
+  problem = rebuilt(town(), pinned: [pair(0, 2)])
   large = each(14, 1 << 31, 1 << 62, Int.max_value())
   var answer = solve(problem)
   (answer.left_prices[0], answer.right_prices[2]) = each((large, 14 - large), (14 - large, large))

@@ -1,4 +1,4 @@
-// README.md's problem of two workers and three jobs, for the programs in this folder.
+// README.md's problem of two workers and three jobs.
 
 import pairing { Item, Problem, Requirement, Term }
 

@@ -2,7 +2,9 @@
 
 import ../../model/formulas { Term }
 import ../../model/items { Item, Pair }
+import ../../model/problem { Problem }
 import ../../model/quotes { Quote }
+import ../../model/tables { Table }
 
 // Lengths for a list. An exhaustive search can only manage a few.
 pub type Few = Int where 0 <= it <= 5
@@ -20,4 +22,28 @@ pub fn quote(left: Size, right: Size, amount: Int) -> Quote {
 // Items whose one attribute is a place, either along a line or in a table.
 pub fn points(places: [Int], penalty: Int) -> List<Item> {
   places.map(place => Item { attributes: [place], penalty })
+}
+
+// The same problem with the parts that are given here. It keeps all of the others.
+pub fn rebuilt(
+  problem: Problem,
+  take left: List<Item>? = none,
+  take right: List<Item>? = none,
+  take forbidden: List<Pair>? = none,
+  take tables: List<Table>? = none,
+  take quotes: List<Quote>? = none,
+  quoted_only: Bool? = none,
+  take pinned: List<Pair>? = none,
+) -> Problem {
+  Problem(
+    left else problem.left,
+    right else problem.right,
+    problem.terms,
+    problem.requirements,
+    forbidden else problem.forbidden.keys(),
+    tables else problem.tables,
+    quotes else problem.quotes.value,
+    quoted_only else problem.quoted_only,
+    pinned else problem.pinned.keys(),
+  )
 }

@@ -8,6 +8,7 @@ import ../../model/lane { is_narrow }
 import ../../model/problem { Problem }
 import ../../model/quotes { Quote }
 import ../../model/tables { Table }
+import ./basics { rebuilt }
 
 // The size of a problem's numbers. Small ones make many ties. The last two go right up to what the
 // solver's 32-bit and 64-bit lanes can hold.
@@ -162,7 +163,7 @@ pub fn with_tables(problem: Problem, seed: u64, scale: Scale) -> Problem {
     tables.push(Table(rows, attribute_count + at, attribute_count + 2 * at + 1, weight))
   }
 
-  Problem(left, right, problem.terms, problem.requirements, problem.forbidden.keys(), tables)
+  rebuilt(problem, left: left, right: right, tables: tables)
 }
 
 // Quotes up to `most` pairs, in no order. It may ask for quoted pairs only.
@@ -174,40 +175,13 @@ pub fn with_quotes(problem: Problem, seed: u64, scale: Scale, most: Size? = none
   })
 
   quotes = Set.of(pairs).map(pair => Quote { pair, amount: random_amount(edit rng, scale) })
-  requoted(problem, quotes, quoted_only: rng.below(2) == 0)
-}
-
-pub fn requoted(problem: Problem, take quotes: List<Quote>, quoted_only: Bool = false) -> Problem {
-  Problem(
-    problem.left,
-    problem.right,
-    problem.terms,
-    problem.requirements,
-    problem.forbidden.keys(),
-    problem.tables,
-    quotes,
-    quoted_only,
-  )
+  rebuilt(problem, quotes: quotes, quoted_only: rng.below(2) == 0)
 }
 
 // A random problem with quotes, and half of the time with tables too.
 pub fn quoted_problem(seed: u64, scale: Scale, left_count: Size, right_count: Size) -> Problem {
   problem = random_problem(seed, scale, left_count, right_count)
   with_quotes(if seed % 2 == 0 { problem } else { with_tables(problem, seed, scale) }, seed, scale)
-}
-
-pub fn repinned(problem: Problem, pinned: [Pair]) -> Problem {
-  Problem(
-    problem.left,
-    problem.right,
-    problem.terms,
-    problem.requirements,
-    problem.forbidden.keys(),
-    problem.tables,
-    problem.quotes,
-    problem.quoted_only,
-    pinned,
-  )
 }
 
 // Pins a few of the items, or as many as it can, in no order and whatever they cost.
@@ -220,7 +194,7 @@ pub fn with_pins(problem: Problem, seed: u64) -> Problem {
     if is_free and problem.allows(pair) { pinned.push(pair) }
   }
 
-  repinned(problem, pinned)
+  rebuilt(problem, pinned: pinned)
 }
 
 // A random problem with pins, and often with tables or quotes too.
