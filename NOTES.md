@@ -12,7 +12,7 @@
 9. No call runs forever.
 10. An item with no partner, items that are alike, or a finer unit doesn't turn seconds of solving into minutes.
 11. Once a table is made, a problem's time doesn't depend on the entries that it doesn't pick.
-12. The extra costs take no more memory than the solver's full cost table may, apart from a little for each item, from one copy of the caller's tables and quotes, and from `all`, whose result has every pair. That holds whatever the lists' lengths, and however many pairs are forbidden.
+12. The extra costs take no more memory than the solver's cost matrix (SPEC.md's "full cost table") may, apart from a little for each item, from one copy of the caller's tables and quotes, and from `all`, whose result has every pair. That holds whatever the lists' lengths, and however many pairs are forbidden.
 13. A program that uses the package as README.md describes can be proved and released, with no change to the package and no proof of its own.
 
 ## Other rules
@@ -22,6 +22,6 @@
 - `:within(n)` with a negative n allows no pair.
 - The same pin listed twice counts once.
 - When several pairings tie, which one a problem gets isn't promised, but it doesn't depend on the order in which the quotes and pins are listed. Nor is it promised which of the many valid sets of prices comes with it, and prices may be negative.
-- A scan of the cost table may skip blocks that can't matter, and blocks with no allowed pair take no room.
+- A scan of the cost matrix may skip blocks that can't matter, and blocks with no allowed pair take no room.
 - An auction that takes more than 10,000 turns for each item is dropped, and the Hungarian method starts from nothing. That's slower, but the total is the same.
 - Asking for the cost or the extra cost of an item that doesn't exist is the caller's mistake, and panics.

@@ -110,7 +110,7 @@ fn main() {
 The prices add up to the total. None is above its item's penalty, unless that item is pinned, and no allowed pair costs less than its two prices. So every pairing that keeps the pins costs at least their sum, which anyone can confirm with two nested loops. A pin's two prices add up to its cost, and how that's split means nothing.
 
 ## Speed
-Vector loops build the full cost table, and scan its rows. Each scan keeps a shortlist of the row's best columns, and most steps only read that. An auction estimates the prices, and the Hungarian method finishes from them. The auction stops soon after it has the best pairing, so a finer unit adds few rounds or none. The extra costs need no table: they're distances in a graph, which can usually be cut down to a few edges for each item. `ExtraCosts` keeps a copy of the problem, which shares its tables, quotes and forbidden pairs, and makes up to two proved passes over every pair, one of which is `check`.
+Vector loops build the full cost matrix, and scan its rows. Each scan keeps a shortlist of the row's best columns, and most steps only read that. An auction estimates the prices, and the Hungarian method finishes from them. The auction stops soon after it has the best pairing, so a finer unit adds few rounds or none. The extra costs need no matrix: they're distances in a graph, which can usually be cut down to a few edges for each item. `ExtraCosts` keeps a copy of the problem, which shares its tables, quotes and forbidden pairs, and makes up to two proved passes over every pair, one of which is `check`.
 
 These times are for the nine workloads in bench/, on four cores of a 2 GHz Xeon with AVX-512. With only AVX2, add about a quarter. The slow end of `solve` is where hundreds of pairs tie for an item's best, or where many items compete for too few partners.
 
@@ -124,14 +124,14 @@ A full table for 5,000 a side is solved in 0.2 to 2 s, and the whole program tak
 
 A thousand problems of ten items a side that share a table of 5,000 by 5,000 are described and solved in under 0.1 s in all.
 
-Pinned items are left out of the cost table and the search, so each pin makes those smaller. `check` still goes over every pair.
+Pinned items are left out of the cost matrix and the search, so each pin makes those smaller. `check` still goes over every pair.
 
 Three kinds of problem are slower than those:
 - **Long chains of ties, or many items that are nearly alike, with large costs.** A charge for lateness along a line makes such a chain, and it's slowest with an item that gets no partner. `solve` takes up to 4 s at 5,000 a side, and up to 14 s at 10,000. If all of one list's items are just alike, 10,000 a side take 0.4 s with small costs, and about 2 s with large ones.
 - **Penalties that differ from item to item by far more than costs do.** At 10,000 a side, `solve` takes 3 to 6 s if they're spread over 10⁹, and 4 to 20 s if they're spread over 10¹⁷.
 - **Lists that match closely,** so that nearly every item has one clearly best partner. Their graph can't be cut down, so each `of_left` goes over every pair again, which takes 35 to 120 ms at 10,000 a side. `all` can take 12 s at 3,000 a side, and grows with the cube of the size.
 
-The cost table takes up to 2 bytes for each possible pair, or 4 to 8 if items that are alike have costs more than 65,534 apart. So 10,000 items a side take from 0.2 to 0.8 GB. Your own tables take 9 bytes an entry, and quotes take 24 bytes each. If the items pick at least an entry for every four pairs in one of your tables, `solve` builds a second cost table, for the other side. `ExtraCosts` takes no more than one cost table may, which is 8 bytes a pair, apart from about 1 KB for each item and a copy of the quotes. Small problems were measured at up to 3 MB over that. The result of `all` takes 16 bytes a pair, and working it out can take about as much again. The arithmetic is in 32 bits while the attributes and weights fit that, and the largest cost and each side's largest penalty add up to less than 2³⁰. Otherwise it's in 64 bits, and takes about half as long again.
+The cost matrix takes up to 2 bytes for each possible pair, or 4 to 8 if items that are alike have costs more than 65,534 apart. So 10,000 items a side take from 0.2 to 0.8 GB. Your own tables take 9 bytes an entry, and quotes take 24 bytes each. If the items pick at least an entry for every four pairs in one of your tables, `solve` builds a second cost matrix, for the other side. `ExtraCosts` takes no more than one cost matrix may, which is 8 bytes a pair, apart from about 1 KB for each item and a copy of the quotes. Small problems were measured at up to 3 MB over that. The result of `all` takes 16 bytes a pair, and working it out can take about as much again. The arithmetic is in 32 bits while the attributes and weights fit that, and the largest cost and each side's largest penalty add up to less than 2³⁰. Otherwise it's in 64 bits, and takes about half as long again.
 
 To time it yourself: `stet build bench/main.stet -o tmp/bench && tmp/bench 4000`. bench/day.stet plays six rounds of dispatch and staffing, with up to 5,000 items a side, in 0.4 to 0.7 s and 70 MB.
 
@@ -157,7 +157,7 @@ model/meaning.stet says what the words here mean. In particular, a *pairing* has
 - That a program which adds the package can be proved and released. test/readme.sh releases the three examples above, and test/every_call.sh releases one that makes every call, with small and large amounts, tables, quotes and pins, and compares its extra costs with solving again. slow/programs.sh releases six that each make a few calls.
 - That the solver's scans don't overflow, which could cause a panic or a slow run but never a wrong result. Tests go right up to the limit of 32-bit arithmetic, and expect just what 64 bits give.
 - That a problem always gets the same answer. test/cores.sh compares runs on different numbers of cores, and AVX-512 with AVX2 where the machine has both.
-- That the extra costs take no more memory than the cost table may, and a copy of the tables and quotes. test/memory.sh measures 58 problems of 4,000 a side. test/lopsided.sh and test/overruns.sh measure 51 more, from 2,000 a side to 1,000,000 by 32, with from none to all of their pairs forbidden.
+- That the extra costs take no more memory than the cost matrix may, and a copy of the tables and quotes. test/memory.sh measures 58 problems of 4,000 a side. test/lopsided.sh and test/overruns.sh measure 51 more, from 2,000 a side to 1,000,000 by 32, with from none to all of their pairs forbidden.
 - The time and memory that large tables and long lists of quotes take. test/listed.sh solves eleven such problems, two of them with pins.
 - That an item with no partner, items that are alike or a finer unit don't turn seconds into minutes. test/waits.sh times ten such problems, and test/patterns.sh a hundred drawn ones.
 - That entries which no item picks take no time. test/shared_table.sh times every call with large tables and a small one.

@@ -81,7 +81,7 @@ pub spec fn nothing_is_cheaper(problem: Problem, total: Int) -> Bool {
 }
 
 // Succeeds if the answer is a pairing with the total that it states, and its prices show that
-// nothing is cheaper. It looks at every possible pair once, and needs no table.
+// nothing is cheaper. It looks at every possible pair once, and stores no costs.
 pub fn check(problem: Problem, answer: Answer) fails Flaw {
   claim never panics
   claim terminates

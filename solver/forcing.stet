@@ -26,7 +26,7 @@ import ./slacks { Slacks }
 const landmarks_for_all = 16
 
 // A network is built if at most one pair in this many needs an edge. Building it takes about 55
-// bytes an edge, so that's no more than the cost table may take.
+// bytes an edge, so that's no more than the cost matrix may take.
 const pairs_per_edge = 16
 
 // The same for `all`, whose result takes 16 bytes a pair anyway. With more edges than that, a

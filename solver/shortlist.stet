@@ -5,26 +5,28 @@ import masks
 import ../model/blocks { block_size, greatest_of, least_of }
 import ../model/lane { Lane }
 import ./grid { Grid }
+import ./matrix { CostMatrix }
 import ./prices { Prices }
-import ./table { CostTable }
 
 const capacity = 32
 
 // A scan looks for a bound that about this many of its lanes are below. Some lanes have two such
 // columns, so this leaves room in the list.
 const usual_size = 25
-const leeway = 3
+
+// It settles for a bound that has up to this many more or fewer.
+const size_margin = 3
 
 // Where a row's costs come from.
-pub type Costs<N: Lane> = stored(CostTable<N>) | computed(Grid<N>)
+pub type Costs<N: Lane> = stored(CostMatrix<N>) | computed(Grid<N>)
 
 // The blocks where the row could have a net that's below the limit.
 inline fn Costs.blocks_below(self, row: Size, prices: Prices<N>, limit: N) -> List<Size> {
   match self {
     :computed(grid) => prices.blocks_below(grid.floors(row), limit)
-    :stored(table) => {
-      blocks = prices.blocks_below(table.floors(row), limit)
-      for block in blocks { table.prefetch(row, block) }
+    :stored(matrix) => {
+      blocks = prices.blocks_below(matrix.floors(row), limit)
+      for block in blocks { matrix.prefetch(row, block) }
       blocks
     }
   }
@@ -42,8 +44,8 @@ inline fn Costs.each_block(
     :computed(grid) => for at, block in blocks {
       visit(at, prices.nets(block, grid.costs(row, block)))
     }
-    :stored(table) => for at, block in blocks {
-      visit(at, prices.nets(block, table.costs(row, block)))
+    :stored(matrix) => for at, block in blocks {
+      visit(at, prices.nets(block, matrix.costs(row, block)))
     }
   }
 }
@@ -139,7 +141,7 @@ inline fn Shortlist.add(edit self, column: Size, net: N, edit bound: N) {
 
 // Bisects for a bound that enough lanes are below, or returns the limit if too few are below that.
 inline fn choose_bound<N: Lane>(least: [N; block_size], limit: N, wanted: Size) -> N {
-  if count_below(least, limit) <= wanted + leeway { return limit }
+  if count_below(least, limit) <= wanted + size_margin { return limit }
   lowest = least_of(least)
   var highest = lowest
   for k in 0..block_size {
@@ -150,7 +152,7 @@ inline fn choose_bound<N: Lane>(least: [N; block_size], limit: N, wanted: Size) 
   while high - low > 1 {
     middle = low + (high - low) / 2
     count = count_below(least, N.from_int(middle))
-    if wanted - leeway <= count <= wanted + leeway { return N.from_int(middle) }
+    if wanted - size_margin <= count <= wanted + size_margin { return N.from_int(middle) }
     (low, high) = if count < wanted { (middle, high) } else { (low, middle) }
   }
 

@@ -11,7 +11,7 @@ test "a scan lists the least nets, and bounds the rest" (seed: u64, scale: Scale
   problem = random_problem(seed, scale, 2, count)
   grid = Grid<Int>.new(problem, Lineup(problem, :left), Lineup(problem, :right))
   source: Costs<Int> = if each(true, false) {
-    :stored(CostTable<Int>.new(grid))
+    :stored(CostMatrix<Int>.new(grid))
   } else {
     :computed(grid)
   }
@@ -35,7 +35,7 @@ test "a scan lists the least nets, and bounds the rest" (seed: u64, scale: Scale
   bound = list.bound else panic("a scan gives a bound")
   expect listed.all(offer => plain.has(offer) and offer.net <= bound)
   expect plain.all(offer => listed.count(other => other == offer) == 1 or offer.net >= bound)
-  expect bound <= limit and list.size >= min(plain.size, usual_size - leeway)
+  expect bound <= limit and list.size >= min(plain.size, usual_size - size_margin)
 
   // A poor choice would only slow the auction down, so no test of its answers would notice one.
   nets = plain.map(offer => offer.net).sorted() + [Int.max_value(), Int.max_value()]

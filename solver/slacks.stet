@@ -1,4 +1,4 @@
-// Works out every pair's slack with proved vector loops, and needs no table.
+// Works out every pair's slack with proved vector loops, and stores no costs.
 
 import parallel
 import ../model/blocks { block_size }

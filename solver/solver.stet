@@ -8,9 +8,9 @@ import ./auction
 import ./grid { Grid }
 import ./hungarian
 import ./lineup { Lineup, unpinned }
+import ./matrix { CostMatrix }
 import ./party { Party }
 import ./shortlist { Costs }
-import ./table { CostTable }
 
 // With no more items than this in the shorter list, chains of swaps are too short for an auction to
 // save time.
@@ -38,13 +38,13 @@ pub fn find_answer(
 fn solve_in<N: Lane>(problem: Problem, has_auction: Bool, most_turns: Size) -> Answer {
   (down, across) = Lineup.both(problem, row_side(problem))
 
-  // The columns seldom look for rows, so a second table wouldn't pay for itself, unless they'd
-  // have to read a large one of the caller's.
+  // The columns seldom look for rows, so a second matrix wouldn't pay for itself, unless they'd
+  // have to read a large table.
   (grid, by_column) = Grid<N>.both(problem, down, across)
-  by_row = CostTable<N>.new(grid)
+  by_row = CostMatrix<N>.new(grid)
   var rows = Party<N>.new(:stored(by_row), down.map(problem, item => N.from_int(item.penalty)))
   column_costs: Costs<N> = if has_large_table(problem) {
-    :stored(CostTable<N>.new(by_column))
+    :stored(CostMatrix<N>.new(by_column))
   } else {
     :computed(by_column)
   }
@@ -65,7 +65,7 @@ fn solve_in<N: Lane>(problem: Problem, has_auction: Bool, most_turns: Size) -> A
 }
 
 // Reading down a column of such a table misses the cache at each entry. The part that's picked is
-// at least a quarter of the size of a full one, so a second cost table doesn't take far more memory
+// at least a quarter of the size of a full one, so a second matrix doesn't take far more memory
 // than it does.
 fn has_large_table(problem: Problem) -> Bool {
   pair_count = problem.left.size * problem.right.size

@@ -8,7 +8,7 @@ import ./lineup { Lineup }
 
 fn expect_the_grids_costs<N: Lane>(problem: Problem) {
   grid = Grid<N>.new(problem, Lineup(problem, :left), Lineup(problem, :right))
-  stored = CostTable<N>.new(grid)
+  stored = CostMatrix<N>.new(grid)
   for row in 0..grid.height {
     expect stored.floors(row).size == grid.block_count()
     for block, floor in stored.floors(row) {
@@ -18,13 +18,13 @@ fn expect_the_grids_costs<N: Lane>(problem: Problem) {
   }
 }
 
-test "the table has each pair's cost" (seed: u64, scale: Scale, lefts: Dozens, rights: Dozens) {
+test "the matrix has each pair's cost" (seed: u64, scale: Scale, lefts: Dozens, rights: Dozens) {
   problem = random_problem(seed, scale, lefts, rights)
   expect_the_grids_costs<Int>(problem)
   if is_narrow(problem) { expect_the_grids_costs<i32>(problem) }
 }
 
-test "a table of several blocks has each pair's cost" {
+test "a matrix of several blocks has each pair's cost" {
   expect_the_grids_costs<i32>(
     random_problem(u64(each(0..8)), each(Scale.large, :narrow_limit), 20, 300)
   )

@@ -1,4 +1,5 @@
-// The full cost table, which vector loops build and scan.
+// Every pair's cost, which vector loops work out and scan. In this code, a *table* is always one of
+// the caller's.
 //
 // A block holds items that are alike, so a row's costs in it are usually close together. They're
 // then kept in 16 bits each, as offsets from the least. A block with no allowed pair takes no room.
@@ -12,13 +13,18 @@ const barred_offset = u16.max_value()
 
 // `least` and `slots` have an entry for each block of each row: its least cost, and where it is
 // among the cells.
-pub type CostTable<N: Lane> { block_count: Size, least: List<N>, slots: List<u32>, cells: Cells<N> }
+pub type CostMatrix<N: Lane> {
+  block_count: Size,
+  least: List<N>,
+  slots: List<u32>,
+  cells: Cells<N>,
+}
 
 type Cells<N: Lane> = offsets(List<[u16; block_size]>) | whole(List<[N; block_size]>)
 
 type TooFarApart {}
 
-pub fn CostTable.new(grid: Grid<N>) -> CostTable<N> {
+pub fn CostMatrix.new(grid: Grid<N>) -> CostMatrix<N> {
   // The grid's floors show most of the blocks that have no allowed pair.
   rough = parallel.filled_by(grid.height, row => grid.floors(row))
   var slots = List<u32>(), bounds: List<Int> = [0], count = 0
@@ -36,7 +42,7 @@ pub fn CostTable.new(grid: Grid<N>) -> CostTable<N> {
     whole_cells(grid, rough, bounds)
   }
 
-  CostTable { block_count: grid.block_count(), least: floors, slots, cells }
+  CostMatrix { block_count: grid.block_count(), least: floors, slots, cells }
 }
 
 // Each row's cells go between two of the bounds.
@@ -113,9 +119,9 @@ inline fn each_block<N: Lane>(
 }
 
 // The row's least cost in each block, which is N.barred if it has no allowed pair there.
-pub inline fn CostTable.floors(self, row: Size) -> [N] { @least.chunk(row, @block_count) }
+pub inline fn CostMatrix.floors(self, row: Size) -> [N] { @least.chunk(row, @block_count) }
 
-pub inline fn CostTable.prefetch(self, row: Size, block: Size) {
+pub inline fn CostMatrix.prefetch(self, row: Size, block: Size) {
   slot = @slots[row * @block_count + block]
   match @cells {
     :offsets(blocks) => blocks.prefetch(slot)
@@ -124,7 +130,7 @@ pub inline fn CostTable.prefetch(self, row: Size, block: Size) {
 }
 
 // The row's costs in a block whose floor isn't N.barred.
-pub inline fn CostTable.costs(self, row: Size, block: Size) -> [N; block_size] {
+pub inline fn CostMatrix.costs(self, row: Size, block: Size) -> [N; block_size] {
   at = row * @block_count + block
   match @cells {
     :whole(blocks) => blocks[@slots[at]]
