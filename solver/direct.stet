@@ -10,11 +10,11 @@ import ../model/lane { Lane }
 import ../model/problem { Problem }
 import ../model/sieve { find_cheaper_pair }
 import ../model/swaps { Swaps }
+import ./costs { Costs }
 import ./graph { Graph }
 import ./grid { Grid }
 import ./lineup { Lineup }
 import ./prices { Prices }
-import ./shortlist { Costs }
 
 // The rows are the right items, since an edge goes from a right item to a left one.
 pub type Direct<N: Lane> { rows: Lineup, columns: Lineup, costs: Costs<N> }

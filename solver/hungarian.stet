@@ -6,9 +6,10 @@
 // row offers its shortlist first, and is scanned in full if the search gets as far as its bound.
 
 import ../model/lane { Lane }
+import ./costs { Costs, Offer }
 import ./party { Party }
 import ./prices { Prices }
-import ./shortlist { Costs, Offer, Shortlist }
+import ./shortlist { Shortlist }
 
 // Finds the best pairing, from any prices that are at most their penalties, and any pairs whose
 // prices add up to their costs.

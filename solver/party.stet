@@ -7,8 +7,9 @@
 
 import parallel
 import ../model/lane { Lane }
+import ./costs { Costs }
 import ./prices { Prices }
-import ./shortlist { Costs, Shortlist }
+import ./shortlist { Shortlist }
 
 pub data Party<N: Lane> {
   // This side's items are the rows.

@@ -9,11 +9,12 @@ import ../model/heights { Edge, Heights }
 import ../model/items { Pair, Side }
 import ../model/lane { Lane }
 import ../model/swaps { Swaps }
+import ./costs { Costs }
 import ./grid { Grid }
 import ./lineup { Lineup }
 import ./network { Landmark, all_admit, all_span, nearest_to, survey }
 import ./prices { Prices }
-import ./shortlist { Costs, Shortlist }
+import ./shortlist { Shortlist }
 
 // The first landmarks are surveyed along about this many edges into each node.
 const first_edge_count = 12

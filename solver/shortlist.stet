@@ -4,8 +4,8 @@
 import masks
 import ../model/blocks { block_size, greatest_of, least_of }
 import ../model/lane { Lane }
-import ./grid { Grid }
-import ./matrix { CostMatrix }
+import ./below { count_below, each_below }
+import ./costs { Costs, Offer }
 import ./prices { Prices }
 
 const capacity = 32
@@ -16,56 +16,6 @@ const usual_size = 25
 
 // It settles for a bound that has up to this many more or fewer.
 const size_margin = 3
-
-// Where a row's costs come from.
-pub type Costs<N: Lane> = stored(CostMatrix<N>) | computed(Grid<N>)
-
-// The blocks where the row could have a net that's below the limit.
-inline fn Costs.blocks_below(self, row: Size, prices: Prices<N>, limit: N) -> List<Size> {
-  match self {
-    :computed(grid) => prices.blocks_below(grid.floors(row), limit)
-    :stored(matrix) => {
-      blocks = prices.blocks_below(matrix.floors(row), limit)
-      for block in blocks { matrix.prefetch(row, block) }
-      blocks
-    }
-  }
-}
-
-// Passes `visit` the row's nets in each of these blocks, and the block's position among them.
-inline fn Costs.each_block(
-  self,
-  row: Size,
-  prices: Prices<N>,
-  blocks: [Size],
-  visit: fn(Size, [N; block_size]),
-) {
-  match self {
-    :computed(grid) => for at, block in blocks {
-      visit(at, prices.nets(block, grid.costs(row, block)))
-    }
-    :stored(matrix) => for at, block in blocks {
-      visit(at, prices.nets(block, matrix.costs(row, block)))
-    }
-  }
-}
-
-pub data Offer { column: Size, net: Int }
-
-// Passes `visit` every column whose net is below the limit, in order.
-pub inline fn Costs.each_offer(self, row: Size, prices: Prices<N>, limit: N, visit: fn(Offer)) {
-  blocks = @blocks_below(row, prices, limit)
-  @each_block(row, prices, blocks, (at, nets) => {
-    start = blocks[at] * block_size
-    each_below(nets, limit, 0, k => visit(Offer { column: start + k, net: nets[k].int() }))
-  })
-}
-
-pub simd fn Costs.offers_below(self, row: Size, prices: Prices<N>, limit: N) -> List<Offer> {
-  var offers = List<Offer>()
-  @each_offer(row, prices, limit, offer => offers.push(offer))
-  offers
-}
 
 pub type Shortlist<N: Lane> {
   pub readonly size: Size = 0,
@@ -157,31 +107,6 @@ inline fn choose_bound<N: Lane>(least: [N; block_size], limit: N, wanted: Size) 
   }
 
   N.from_int(high)
-}
-
-inline fn count_below<N: Lane>(numbers: [N; block_size], limit: N) -> Int {
-  mask_below(numbers, 0, limit).count_ones() + mask_below(numbers, 1, limit).count_ones()
-}
-
-// A bit for each number in one half of a block.
-inline fn mask_below<N: Lane>(numbers: [N; block_size], half: Int, limit: N) -> u64 {
-  var mask: u64 = 0
-  for part in 0..4 {
-    mask |= u64(masks.bitmask_x16(k => numbers[64 * half + 16 * part + k] < limit)) << (16 * part)
-  }
-
-  mask
-}
-
-// Passes `visit` each position whose number is below the limit. Each half starts at `first`.
-inline fn each_below<N: Lane>(numbers: [N; block_size], limit: N, first: Int, visit: fn(Size)) {
-  for half in 0..block_size / 64 {
-    var mask = mask_below(numbers, half, limit).rotate_right(first)
-    while mask != 0 {
-      visit(64 * half + (masks.first_set_bit(mask) + first) % 64)
-      mask = masks.clear_first_set_bit(mask)
-    }
-  }
 }
 
 pub inline fn Shortlist.offer(self, at: Size, prices: Prices<N>) -> Offer {

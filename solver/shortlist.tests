@@ -3,7 +3,9 @@ import ../model/formulas { Term }
 import ../model/items { Item, Pair }
 import ../model/problem { Problem }
 import ../test/helpers/samples { Scale, random_problem }
+import ./grid { Grid }
 import ./lineup { Lineup }
+import ./matrix { CostMatrix }
 
 type Count = Int where 0 <= it <= 400
 

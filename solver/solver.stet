@@ -5,12 +5,12 @@ import ../model/items { Pair, Side }
 import ../model/lane { Lane, is_narrow }
 import ../model/problem { Problem }
 import ./auction
+import ./costs { Costs }
 import ./grid { Grid }
 import ./hungarian
 import ./lineup { Lineup, unpinned }
 import ./matrix { CostMatrix }
 import ./party { Party }
-import ./shortlist { Costs }
 
 // With no more items than this in the shorter list, chains of swaps are too short for an auction to
 // save time.
