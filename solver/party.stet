@@ -69,5 +69,5 @@ pub fn Party.rescan(edit self, item: Size, others: Prices<N>) { @lists[item] = @
 // A net that reaches the item's penalty is no better than being left over.
 simd fn Party.scan(self, item: Size, others: Prices<N>, tolerance: Int = 0) -> Shortlist<N> {
   limit = min(@lists[item].next_limit(others) else @penalty(item), @penalty(item))
-  Shortlist<N>.scan(@costs, item, others, N.from_int(limit), tolerance: tolerance)
+  Shortlist<N>.scan_roughly(@costs, item, others, N.from_int(limit), tolerance)
 }

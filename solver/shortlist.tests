@@ -33,6 +33,7 @@ test "a scan lists the least nets, and bounds the rest" (seed: u64, scale: Scale
   expect source.offers_below(1, prices, limit) == plain
 
   list = Shortlist<Int>.scan(source, 1, prices, limit)
+  expect Shortlist<Int>.scan_roughly(source, 1, prices, limit, tolerance: 0) == list
   listed = List.filled_by(list.size, at => list.offer(at, prices))
   bound = list.bound else panic("a scan gives a bound")
   expect listed.all(offer => plain.has(offer) and offer.net <= bound)
@@ -58,7 +59,7 @@ test "rows that are alike list different columns, of those that are near the bes
 
   var listed = Set<Size>()
   for row in 0..4 {
-    list = Shortlist<Int>.scan(:computed(grid), row, prices, limit, tolerance: 200)
+    list = Shortlist<Int>.scan_roughly(:computed(grid), row, prices, limit, tolerance: 200)
     expect list.size == capacity and list.bound == 5
     for at in 0..list.size {
       expect list.offer(at, prices).net < min(limit, 205)
