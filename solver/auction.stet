@@ -230,7 +230,7 @@ inline fn bid<N: Lane>(
   edit bidders: Party<N>,
   edit lots: Party<N>,
 ) -> Outcome {
-  bound = bidders.lists[bidder].bound else return :needs_scan
+  bound = bidders.bound(bidder) else return :needs_scan
   choice = bidders.lists[bidder].choose(lots.prices)
   penalty = bidders.penalty(bidder)
   if choice.best.net >= penalty {

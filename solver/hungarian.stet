@@ -30,7 +30,7 @@ pub fn finish<N: Lane>(edit rows: Party<N>, edit columns: Party<N>) {
 fn renew_lists<N: Lane>(edit rows: Party<N>, edit columns: Party<N>) {
   columns.prices.tighten()
   unsure = List<Size>.filled_by(rows.size(), row => row).filter(row => {
-    bound = rows.lists[row].bound else return true
+    bound = rows.bound(row) else return true
     bound < least_net(row, rows, columns)
   })
 

@@ -17,6 +17,8 @@ pub data Party<N: Lane> {
   penalties: List<N>,
   prices: Prices<N>,
   partners: List<u32?>,
+  // A side's first scans make these. Each takes hundreds of bytes, and the columns, which may be a
+  // far longer list, often never scan.
   lists: List<Shortlist<N>>,
 }
 
@@ -45,9 +47,11 @@ pub fn Party.underpriced(self) -> List<Size> {
   List<Size>.filled_by(@size(), item => item).filter(item => @is_underpriced(item))
 }
 
+// The bound of the item's shortlist. If it's none, the item has to scan before it can choose.
+pub inline fn Party.bound(self, item: Size) -> Int? { @lists.get(item)?.bound }
+
 // Call this before using the lists, if any of the other side's prices may have risen.
 pub fn Party.forget_bounds(edit self) {
-  @lists.grow_to(@size(), Shortlist<N>.new())
   for edit list in @lists { list.bound = none }
 }
 
@@ -60,10 +64,12 @@ pub fn Party.start_over(edit self) {
 
 // Makes a new shortlist for each of these items, on all cores.
 pub fn Party.rescan_all(edit self, items: [Size], others: Prices<N>, tolerance: Int = 0) {
+  @lists.grow_to(@size(), Shortlist<N>.new())
   lists = parallel.map(items, item => @scan(item, others, tolerance))
   for at, item in items { @lists[item] = lists[at] }
 }
 
+// Renews a shortlist that the item already has.
 pub fn Party.rescan(edit self, item: Size, others: Prices<N>) { @lists[item] = @scan(item, others) }
 
 // A net that reaches the item's penalty is no better than being left over.

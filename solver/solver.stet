@@ -51,7 +51,6 @@ fn solve_in<N: Lane>(problem: Problem, has_auction: Bool, most_turns: Size) -> A
 
   var columns = Party<N>.new(column_costs, across.map(problem, item => N.from_int(item.penalty)))
 
-  rows.forget_bounds()
   if has_auction {
     auction.estimate_prices(problem, most_turns, edit rows, edit columns)
   }
