@@ -11,6 +11,10 @@ import ./hungarian
 import ./party { Party }
 import ./polish
 
+// The first step is this many times smaller than the largest cost. A larger one would tell little
+// about the prices, and a smaller one would take more bids to move them that far.
+const first_step_ratio = 8
+
 // Each round's step is this many times smaller than the last one's.
 const step_ratio = 6
 
@@ -20,6 +24,9 @@ const rebound_steps = 2
 // Bidders whose lists have run out wait until there are this many, and then scan on all cores.
 const batch_size = 256
 
+// Tightening the prices takes as long as a scan, so it only pays before a batch of this many.
+const least_batch_to_tighten = 8
+
 // Bidders that are alike would all list the same few best lots, and most would find them gone. So a
 // scan may list any that are near the best, by this many times less than a step.
 const tolerance_ratio = 4
@@ -27,8 +34,10 @@ const tolerance_ratio = 4
 // The first round takes this many bids for each item, unless its step is too small.
 const usual_bids = 12
 
-// How many times the first round turns to the Hungarian method.
+// How many times the first round turns to the Hungarian method, and how many bids it allows each
+// item after one of those.
 const most_wars = 6
+const bids_after_war = 2
 
 // Reading one block is a unit of work, and so is a bid. Apart from the blocks that they read, a
 // scan and a search's visit to a row take about this many.
@@ -112,7 +121,14 @@ fn place_all<N: Lane>(
     decreases budget.turns
 
     budget.spend()
-    run_bids(step, edit budget, edit queue, edit bidders, edit lots, patience: patience)
+    run_bids(
+      step,
+      edit budget,
+      edit queue,
+      edit bidders,
+      edit lots,
+      done => done.idle_work < patience,
+    )
     if not queue.is_empty() { hungarian.add_roughly(edit queue, edit bidders, edit lots) }
   }
 }
@@ -126,8 +142,9 @@ fn run_first_round<N: Lane>(
   edit columns: Party<N>,
 ) -> Int fails OutOfTurns {
   longest_step = max(problem.saving_bound, 2)
-  var step = max(min(problem.cost_bound, longest_step) / 8, 2), bidders = everyone(rows)
-  run_bids(step, edit budget, edit bidders, edit rows, edit columns, usual_bids * rows.size())
+  var step = max(min(problem.cost_bound, longest_step) / first_step_ratio, 2)
+  var bidders = everyone(rows)
+  bid_up_to(usual_bids, step, edit budget, edit bidders, edit rows, edit columns)
 
   // One search of the Hungarian method takes a whole war to its end. That pays when the costs are
   // this much smaller than the penalties.
@@ -135,7 +152,7 @@ fn run_first_round<N: Lane>(
     for _ in 0..most_wars {
       if bidders.is_empty() { break }
       hungarian.add_roughly(edit bidders, edit rows, edit columns)
-      run_bids(step, edit budget, edit bidders, edit rows, edit columns, 2 * rows.size())
+      bid_up_to(bids_after_war, step, edit budget, edit bidders, edit rows, edit columns)
     }
   }
 
@@ -145,7 +162,7 @@ fn run_first_round<N: Lane>(
 
     budget.spend()
     step = min(step * step_ratio, longest_step)
-    run_bids(step, edit budget, edit bidders, edit rows, edit columns, rows.size())
+    bid_up_to(1, step, edit budget, edit bidders, edit rows, edit columns)
   }
 
   step
@@ -173,53 +190,67 @@ fn rebound<N: Lane>(rise: Int, edit rows: Party<N>, edit columns: Party<N>) {
   for edit list in rows.lists { list.bound = list.bound.map(bound => bound - rise) }
 }
 
+// What a run of bids has done so far: how many have pushed a rival back into the queue, and how
+// much work there has been since the queue last got shorter.
+data Tally { outbids: Int = 0, idle_work: Int = 0 }
+
 // Lets those in the queue outbid each other, until each has a partner or would rather be left over.
-// It stops, with the rest still in the queue, after `most_bids`, or once it has done `patience` of
-// work without the queue getting shorter.
+// If `may_go_on` says to stop sooner, the rest stay in the queue.
 simd fn run_bids<N: Lane>(
   step: Int,
   edit budget: Budget,
   edit queue: Deque<Size>,
   edit bidders: Party<N>,
   edit lots: Party<N>,
-  most_bids: Int = Int.max_value(),
-  patience: Int = Int.max_value(),
+  may_go_on: fn(Tally) -> Bool,
 ) fails OutOfTurns {
   claim budget.turns <= old budget.turns
 
-  var waiting = List<Size>(), bids = 0, work = 0
-  while not queue.is_empty() and bids < most_bids and work < patience {
+  var waiting = List<Size>(), tally = Tally {}
+  while not queue.is_empty() and may_go_on(tally) {
     decreases budget.turns
 
     budget.spend()
-    while waiting.size < batch_size
-        and bids < most_bids
-        and work < patience
-        and queue.pop_front() is some(bidder) {
+    while waiting.size < batch_size and may_go_on(tally) and queue.pop_front() is some(bidder) {
       decreases budget.turns
 
       budget.spend()
       if queue.get(2) is some(soon) { bidders.lists.prefetch(soon) }
       match bid(bidder, step, edit bidders, edit lots) {
-        :done => work = 0
+        :done => tally.idle_work = 0
         :outbid(loser) => {
           queue.push_back(loser)
-          bids += 1
-          work += 1
+          tally.outbids += 1
+          tally.idle_work += 1
         }
         :needs_scan => waiting.push(bidder)
       }
     }
 
-    if waiting.size >= 8 { lots.prices.tighten() }
+    if waiting.size >= least_batch_to_tighten { lots.prices.tighten() }
     bidders.rescan_all(waiting, lots.prices, step / tolerance_ratio)
     for bidder in waiting {
       queue.push_front(bidder)
-      work += bidders.lists[bidder].blocks_read + scan_work
+      tally.idle_work += bidders.lists[bidder].blocks_read + scan_work
     }
 
     waiting.clear()
   }
+}
+
+// Runs the bids until there have been this many for each item of the bidders' side.
+fn bid_up_to<N: Lane>(
+  bids_each: Size,
+  step: Int,
+  edit budget: Budget,
+  edit queue: Deque<Size>,
+  edit bidders: Party<N>,
+  edit lots: Party<N>,
+) fails OutOfTurns {
+  claim budget.turns <= old budget.turns
+
+  most = bids_each * bidders.size()
+  run_bids(step, edit budget, edit queue, edit bidders, edit lots, done => done.outbids < most)
 }
 
 type Outcome = done | outbid(Size) | needs_scan

@@ -26,7 +26,8 @@ test "a rough search leaves partners' prices adding up, and none above its penal
   problem = each(clustered_problem(seed, Scale.must_pair, 60, 50), chain(60, seed % 2 == 0))
   var rows = party_of(problem, :left), columns = party_of(problem, :right)
   var budget = Budget { turns: 1_000_000 }, queue = everyone(rows)
-  run_bids(problem.cost_bound / 8 + 1, edit budget, edit queue, edit rows, edit columns, 20)
+  step = problem.cost_bound / first_step_ratio + 1
+  run_bids(step, edit budget, edit queue, edit rows, edit columns, done => done.outbids < 20)
   while not queue.is_empty() { hungarian.add_roughly(edit queue, edit rows, edit columns) }
 
   expect rows.underpriced() == []
