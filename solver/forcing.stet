@@ -17,8 +17,8 @@ import ../model/problem { Problem }
 import ../model/repairs { distances_give_extra_costs }
 import ../model/swaps { Swaps }
 import ./direct { Direct }
+import ./landmarks { are_landmarks_of, choose_landmarks, has_few_shortcuts }
 import ./network { Landmark, Network, survey }
-import ./scout { are_landmarks_of, choose_landmarks, has_few_shortcuts }
 import ./shortcuts { find_shortcuts }
 import ./slacks { Slacks }
 
