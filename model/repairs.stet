@@ -17,7 +17,7 @@ import ./repricing { heights_give_a_floor }
 import ./swaps { Swaps }
 
 pub proof fn distances_give_extra_costs(swaps: Swaps, forced: Pair, distances: [Length]) {
-  require forced.left < swaps.nodes.size, forced.right < swaps.leftovers()
+  require forced.left < swaps.left_count(), forced.right < swaps.right_count()
   require is_allowed(swaps.problem, forced),
     swaps.has_distances(swaps.nodes[forced.left], distances)
 
@@ -59,7 +59,7 @@ spec fn Repair.stays_in(self, swaps: Swaps, reached: [Bool]) -> Bool {
   (every pair in swaps.answer.pairs { @pairs.has(pair) or reached.get(pair.right) == true })
     and every pair in @pairs {
       swaps.answer.pairs.has(pair)
-        or (pair.left < swaps.nodes.size
+        or (pair.left < swaps.left_count()
           and reached.get(swaps.nodes[pair.left]) == true
           and reached.get(pair.right) == true)
     }
@@ -85,7 +85,7 @@ proof fn is_a_repair(
 
 // It's the answer itself, less the left item's own pair.
 proof fn the_source_has_a_repair(swaps: Swaps, left: Size, reached: [Bool]) {
-  require left < swaps.nodes.size, reached.get(swaps.nodes[left]) == true
+  require left < swaps.left_count(), reached.get(swaps.nodes[left]) == true
   require not is_pinned(swaps.problem, :left, left)
   claim has_repair(swaps, left, reached, swaps.nodes[left], 0)
 
@@ -102,7 +102,7 @@ proof fn every_node_has_a_repair(
   reached: [Bool],
   goal: Size,
 ) {
-  require left < swaps.nodes.size, swaps.has_distances(swaps.nodes[left], distances)
+  require left < swaps.left_count(), swaps.has_distances(swaps.nodes[left], distances)
   require reached.size == distances.size, goal < reached.size, reached[swaps.nodes[left]]
   require every node in 0..reached.size {
     if reached[node] { has_repair(swaps, left, reached, node, distances[node]) }
@@ -134,7 +134,7 @@ proof fn every_node_has_a_repair(
 // The edge on which this left item is handed a node's right item, or is left over, is no longer
 // than this.
 spec fn is_handed(swaps: Swaps, left: Size, from: Size, length: Int) -> Bool {
-  if from == swaps.leftovers() { return swaps.left_slack(left) <= length }
+  if from == swaps.leftovers_node() { return swaps.left_slack(left) <= length }
   pair = Pair { left, right: from }
   is_allowed(swaps.problem, pair) and swaps.slack(pair) <= length
 }
@@ -146,9 +146,11 @@ spec fn leads_on(swaps: Swaps, distances: [Length], reached: [Bool], from: Size,
   }
 
   length = distances[to] - distances[from]
-  (to == swaps.leftovers() and swaps.right_slack(from) <= length)
-    or (from == swaps.leftovers() and not is_paired(to, swaps.answer.pairs, :right) and 0 <= length)
-    or any left in 0..swaps.nodes.size {
+  (to == swaps.leftovers_node() and swaps.right_slack(from) <= length)
+    or (from == swaps.leftovers_node()
+      and not is_paired(to, swaps.answer.pairs, :right)
+      and 0 <= length)
+    or any left in 0..swaps.left_count() {
       swaps.nodes[left] == to and is_handed(swaps, left, from, length)
     }
 }
@@ -175,8 +177,8 @@ proof fn some_edge_leads_on(
   prove not swaps.admits(raised)
   if every from: Size, to: Size { not leads_on(swaps, distances, reached, from, to) } {
     prove every pair: Pair {
-      if pair.left < swaps.nodes.size
-          and pair.right < swaps.leftovers()
+      if pair.left < swaps.left_count()
+          and pair.right < swaps.right_count()
           and is_allowed(swaps.problem, pair) {
         raised.at(swaps.nodes[pair.left]) <= raised.at(pair.right) + swaps.slack(pair)
       }
@@ -185,13 +187,13 @@ proof fn some_edge_leads_on(
     }
 
     prove every left, node in swaps.nodes {
-      not leads_on(swaps, distances, reached, swaps.leftovers(), node)
-        and raised.at(node) <= raised.at(swaps.leftovers()) + swaps.left_slack(left)
+      not leads_on(swaps, distances, reached, swaps.leftovers_node(), node)
+        and raised.at(node) <= raised.at(swaps.leftovers_node()) + swaps.left_slack(left)
     }
 
-    prove every right in 0..swaps.leftovers() {
-      not leads_on(swaps, distances, reached, right, swaps.leftovers())
-        and not leads_on(swaps, distances, reached, swaps.leftovers(), right)
+    prove every right in 0..swaps.right_count() {
+      not leads_on(swaps, distances, reached, right, swaps.leftovers_node())
+        and not leads_on(swaps, distances, reached, swaps.leftovers_node(), right)
     }
   }
 }
@@ -205,20 +207,20 @@ proof fn one_more_swap(
   to: Size,
   repair: Repair,
 ) {
-  require reached.size == swaps.leftovers() + 1, leads_on(swaps, distances, reached, from, to)
-  require left < swaps.nodes.size, reached.get(swaps.nodes[left]) == true
+  require reached.size == swaps.node_count(), leads_on(swaps, distances, reached, from, to)
+  require left < swaps.left_count(), reached.get(swaps.nodes[left]) == true
   require repair.frees(swaps, left, from, distances[from]), repair.stays_in(swaps, reached)
 
   spec more = reached.with_item_at(to, true)
   claim has_repair(swaps, left, more, to, distances[to])
 
   length = distances[to] - distances[from]
-  if range_list(0, swaps.nodes.size).find_where(
+  if range_list(0, swaps.left_count()).find_where(
     taker => swaps.nodes.get(taker) == to and is_handed(swaps, taker, from, length)
   ) is some(taker) and not is_pinned(swaps.problem, :left, taker) {
     // The taker leaves its partner, if it has one, and then takes the free item, if there is one.
     parted = without_taker(swaps, left, reached, taker, from, distances[from], repair)
-    if from != swaps.leftovers() {
+    if from != swaps.leftovers_node() {
       adding_a_pair(swaps.problem, parted.pairs, Pair { left: taker, right: from })
     }
   } else {
@@ -239,8 +241,8 @@ spec fn without_taker(
 ) -> Repair {
   opaque
 
-  require taker < swaps.nodes.size,
-    reached.size == swaps.leftovers() + 1,
+  require taker < swaps.left_count(),
+    reached.size == swaps.node_count(),
     reached.get(swaps.nodes[taker]) == false
   require not is_pinned(swaps.problem, :left, taker)
   require repair.frees(swaps, left, from, distance), repair.stays_in(swaps, reached)

@@ -13,7 +13,9 @@ import ./meaning { is_floor_with, is_pairing, total_of }
 import ./swaps { Swaps }
 
 pub proof fn heights_give_a_floor(swaps: Swaps, heights: Heights, forced: Pair) {
-  require swaps.admits(heights), forced.left < swaps.nodes.size, forced.right < swaps.leftovers()
+  require swaps.admits(heights),
+    forced.left < swaps.left_count(),
+    forced.right < swaps.right_count()
   claim is_floor_with(
     swaps.problem,
     forced,
@@ -23,9 +25,9 @@ pub proof fn heights_give_a_floor(swaps: Swaps, heights: Heights, forced: Pair) 
       - heights.at(swaps.nodes[forced.left]),
   )
 
-  base = heights.at(swaps.leftovers())
+  base = heights.at(swaps.leftovers_node())
   rises = swaps.nodes.map(node => heights.at(node) - base)
-  falls = range_list(0, swaps.leftovers()).map(right => heights.at(right) - base)
+  falls = range_list(0, swaps.right_count()).map(right => heights.at(right) - base)
   left_prices = moved(swaps.answer.left_prices, rises, 1)
   right_prices = moved(swaps.answer.right_prices, falls, -1)
   rises_cover_falls(swaps, rises, falls)
@@ -60,7 +62,7 @@ spec fn moved(prices: [Int], moves: [Int], sign: Int) -> [Int] {
 proof fn rises_cover_falls(swaps: Swaps, rises: [Int], falls: [Int]) {
   spec pairs = swaps.answer.pairs
 
-  require rises.size == swaps.nodes.size, falls.size == swaps.leftovers()
+  require rises.size == swaps.left_count(), falls.size == swaps.right_count()
   require every pair in pairs { price_of(rises, pair.left) == price_of(falls, pair.right) }
   require every left in 0..rises.size { price_if_unpaired(rises, pairs, :left, left) == 0 }
   require every right in 0..falls.size { price_if_unpaired(falls, pairs, :right, right) <= 0 }

@@ -27,10 +27,10 @@ pub type Swaps {
   claim @nodes.size == @problem.left.size
     and are_nodes_of(@nodes, @answer.pairs, @problem.right.size)
 
-spec fn are_nodes_of(nodes: [Size], pairs: [Pair], leftovers: Size) -> Bool {
+spec fn are_nodes_of(nodes: [Size], pairs: [Pair], leftovers_node: Size) -> Bool {
   (every pair in pairs { pair.left < nodes.size and nodes[pair.left] == pair.right })
     and every left, node in nodes {
-      node == leftovers or any pair in pairs { pair.left == left and pair.right == node }
+      node == leftovers_node or any pair in pairs { pair.left == left and pair.right == node }
     }
 }
 
@@ -69,7 +69,13 @@ fn with_small_prices(problem: Problem, answer: Answer) -> Answer {
   moved
 }
 
-pub inline fn Swaps.leftovers(self) -> Size { @problem.right.size }
+pub inline fn Swaps.left_count(self) -> Size { @nodes.size }
+pub inline fn Swaps.right_count(self) -> Size { @problem.right.size }
+
+// The node that stands for being left over.
+pub inline fn Swaps.leftovers_node(self) -> Size { @problem.right.size }
+
+pub inline fn Swaps.node_count(self) -> Size { @problem.right.size + 1 }
 
 pub spec fn Swaps.slack(self, pair: Pair) -> Int {
   slack_of(@problem, @answer.left_prices, @answer.right_prices, pair)
@@ -102,7 +108,7 @@ pub spec fn Swaps.admits(self, heights: Heights) -> Bool {
 
 pub spec fn Swaps.pairs_admit(self, heights: Heights) -> Bool {
   every pair: Pair {
-    if pair.left < @nodes.size and pair.right < @leftovers() and is_allowed(@problem, pair) {
+    if pair.left < @left_count() and pair.right < @right_count() and is_allowed(@problem, pair) {
       heights.at(@nodes[pair.left]) <= heights.at(pair.right) + @slack(pair)
     }
   }
@@ -111,17 +117,17 @@ pub spec fn Swaps.pairs_admit(self, heights: Heights) -> Bool {
 // Any item can be left over, and a right item that has no partner is free for the taking.
 pub spec fn Swaps.leftovers_admit(self, heights: Heights) -> Bool {
   (every left, node in @nodes {
-    heights.at(node) <= heights.at(@leftovers()) + @left_slack(left)
+    heights.at(node) <= heights.at(@leftovers_node()) + @left_slack(left)
   })
-    and every right in 0..@leftovers() {
-      heights.at(@leftovers()) <= heights.at(right) + @right_slack(right)
+    and every right in 0..@right_count() {
+      heights.at(@leftovers_node()) <= heights.at(right) + @right_slack(right)
         and (is_paired(right, @answer.pairs, :right)
-          or heights.at(right) <= heights.at(@leftovers()))
+          or heights.at(right) <= heights.at(@leftovers_node()))
     }
 }
 
 pub spec fn Swaps.has_distances(self, source: Int, distances: [Length]) -> Bool {
-  distances.size == @leftovers() + 1
+  distances.size == @node_count()
     and 0 <= source < distances.size
     and distances[source] == 0
     and @admits(heights_of(distances))
@@ -134,21 +140,21 @@ pub spec fn Swaps.has_distances(self, source: Int, distances: [Length]) -> Bool 
 pub fn Swaps.leftover_edges(self) -> List<Edge> {
   claim every heights: Heights { heights.fit(result) == @leftovers_admit(heights) }
 
-  leftovers = u32(@leftovers())
-  lefts = List.filled_by(@nodes.size, left => Edge {
-    from: leftovers,
+  leftovers_node = u32(@leftovers_node())
+  lefts = List.filled_by(@left_count(), left => Edge {
+    from: leftovers_node,
     to: u32(@nodes[left]),
     length: @leftover_slack(:left, left),
   })
 
-  rights = List.filled_by(@leftovers(), right => Edge {
+  rights = List.filled_by(@right_count(), right => Edge {
     from: u32(right),
-    to: leftovers,
+    to: leftovers_node,
     length: @leftover_slack(:right, right),
   })
 
   unpaired =
-    @answer.right_leftovers.map(right => Edge { from: leftovers, to: u32(right), length: 0 })
+    @answer.right_leftovers.map(right => Edge { from: leftovers_node, to: u32(right), length: 0 })
   lefts + rights + unpaired
 }
 

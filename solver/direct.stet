@@ -26,10 +26,10 @@ pub fn Direct.new(problem: Problem) -> Direct<N> {
 
 // The distances from this left item's node.
 pub fn Direct.distances_from(self, swaps: Swaps, left: Size) -> List<Length> {
-  require left < swaps.nodes.size
+  require left < swaps.left_count()
   claim swaps.has_distances(swaps.nodes[left], result)
 
-  node_count = swaps.leftovers() + 1
+  node_count = swaps.node_count()
   graph = Graph(node_count, swaps.edges_of(@path_pairs(swaps, left)) + swaps.leftover_edges())
   distances = graph.distances(swaps.nodes[left], List<Length>.filled(node_count, far))
   if distances.has(far) { panic("every node can be reached by way of the leftovers") }
@@ -40,16 +40,16 @@ pub fn Direct.distances_from(self, swaps: Swaps, left: Size) -> List<Length> {
 // Move each price by its node's distance. Then the distances fit a pair's edge just if it still
 // costs at least its two prices.
 fn fit_every_pair(swaps: Swaps, distances: [Length]) -> Bool {
-  require distances.size == swaps.leftovers() + 1
+  require distances.size == swaps.node_count()
   claim if result { swaps.pairs_admit(heights_of(distances)) }
 
   // Counted from the leftovers' node, they're a cheapest answer's prices, which fit in a lane.
-  base = distances[swaps.leftovers()]
-  left_prices = List.filled_by(swaps.nodes.size, left => {
+  base = distances[swaps.leftovers_node()]
+  left_prices = List.filled_by(swaps.left_count(), left => {
     swaps.answer.left_prices[left] + distances[swaps.nodes[left]] - base
   })
 
-  right_prices = List.filled_by(swaps.leftovers(), right => {
+  right_prices = List.filled_by(swaps.right_count(), right => {
     swaps.answer.right_prices[right] - distances[right] + base
   })
 
@@ -164,4 +164,4 @@ inline fn Search.lower_leftovers(edit self, distance: Int) {
   @open[@open.size - 1] = distance
 }
 
-inline fn has_partner(swaps: Swaps, left: Size) -> Bool { swaps.nodes[left] < swaps.leftovers() }
+inline fn has_partner(swaps: Swaps, left: Size) -> Bool { swaps.nodes[left] < swaps.right_count() }

@@ -34,7 +34,8 @@ const pairs_per_edge = 16
 const pairs_per_edge_for_all = 3
 
 pub type ExtraCosts { left_count: Size, right_count: Size, extras: AnyExtras }
-  claim @left_count == @extras.swaps().nodes.size and @right_count == @extras.swaps().leftovers()
+  claim @left_count == @extras.swaps().left_count()
+    and @right_count == @extras.swaps().right_count()
 
 type AnyExtras = narrow(Extras<i32>) | wide(Extras<Int>)
 
@@ -119,7 +120,7 @@ type Repairs<N: Lane> = network(Network) | direct(Direct<N>, List<Landmark>)
 // A network has to have the same distances as the graph with every edge.
 spec fn Repairs.stand_for(self, swaps: Swaps) -> Bool {
   match self {
-    :network(network) => network.node_count() == swaps.leftovers() + 1
+    :network(network) => network.node_count() == swaps.node_count()
       and every heights: Heights { network.admits(heights) == swaps.admits(heights) }
     :direct(_, rough) => rough.size > 0 and are_landmarks_of(swaps, rough)
   }
@@ -133,7 +134,7 @@ fn Repairs.new(slacks: Slacks<N>, rough: [Landmark], least_pairs_per_edge: Size)
     return :direct(Direct<N>.new(slacks.swaps.problem), copy rough)
   }
 
-  node_count = slacks.swaps.leftovers() + 1
+  node_count = slacks.swaps.node_count()
   edges = find_shortcuts(slacks, rough) + slacks.swaps.leftover_edges()
   landmarks = survey(node_count, edges, rough, [])
   :network(Network(node_count, edges, landmarks))
@@ -151,11 +152,11 @@ fn Extras.new(take swaps: Swaps) -> Extras<N> {
 
 fn Extras.all(self) -> List<List<Int?>> {
   spec swaps = @slacks.swaps
-  claim result.size == swaps.nodes.size and every left, row in result {
+  claim result.size == swaps.left_count() and every left, row in result {
     are_extra_costs(swaps.problem, swaps.answer.total, left, row)
   }
 
-  count = @slacks.swaps.nodes.size
+  count = @slacks.swaps.left_count()
   var repairs = match @repairs {
     :network(_) => copy @repairs
     :direct(_, rough) => Repairs<N>.new(@slacks, rough, pairs_per_edge_for_all)

@@ -27,7 +27,7 @@ const drawn_pair_count = 1024
 
 // The landmarks' distances may be too high, but each is that of some path.
 pub spec fn are_landmarks_of(swaps: Swaps, landmarks: [Landmark]) -> Bool {
-  all_span(landmarks, swaps.leftovers() + 1) and every heights: Heights {
+  all_span(landmarks, swaps.node_count()) and every heights: Heights {
     if swaps.admits(heights) { all_admit(landmarks, heights) }
   }
 }
@@ -40,7 +40,7 @@ pub fn choose_landmarks<N: Lane>(swaps: Swaps) -> List<Landmark> {
   var landmarks = survey_along(swaps, first_edges(scout, swaps), [], spread_among(pending, 1))
 
   // The edges of the pairs that were last suggested for each left item.
-  var suggested = List.filled(swaps.nodes.size, List<Edge>())
+  var suggested = List.filled(swaps.left_count(), List<Edge>())
   for _ in 1..most_surveys {
     invariant landmarks.size > 0
       and are_landmarks_of(swaps, landmarks)
@@ -48,7 +48,7 @@ pub fn choose_landmarks<N: Lane>(swaps: Swaps) -> List<Landmark> {
 
     // Items that have more shortcuts than a list holds are given landmarks nearer to them, for as
     // long as that seems worth it and there's room.
-    room = 2 + swaps.nodes.size / lefts_per_landmark - landmarks.size
+    room = 2 + swaps.left_count() / lefts_per_landmark - landmarks.size
     if room <= 0 { break }
     prices = scout.raised_prices(landmarks)
     sampled = parallel.filled_by(pending.size / sample_ratio, at => {
@@ -99,13 +99,13 @@ fn renew_edges(
   crowded
 }
 
-fn are_few(swaps: Swaps, left_count: Int) -> Bool { left_count * 16 <= swaps.nodes.size }
+fn are_few(swaps: Swaps, left_count: Int) -> Bool { left_count * 16 <= swaps.left_count() }
 
 // Estimates whether at most one pair in this many has an edge that beats every landmark. Even steps
 // through the lists could fall in with a pattern in them, so the pairs are drawn, from a fixed
 // seed.
 pub fn has_few_shortcuts(swaps: Swaps, landmarks: [Landmark], pairs_per_edge: Size) -> Bool {
-  (lefts, rights) = (swaps.nodes.size, swaps.leftovers())
+  (lefts, rights) = (swaps.left_count(), swaps.right_count())
   if lefts * rights <= drawn_pair_count { return true }
 
   var rng = random.new(0)
@@ -135,8 +135,8 @@ fn survey_along(
 
   add_edges_around(edit edges, swaps, lefts)
   var nodes = lefts.map(left => swaps.nodes[left])
-  if known.is_empty() { nodes.insert(0, swaps.leftovers()) }
-  survey(swaps.leftovers() + 1, edges, known, nodes)
+  if known.is_empty() { nodes.insert(0, swaps.leftovers_node()) }
+  survey(swaps.node_count(), edges, known, nodes)
 }
 
 // Without every edge into or out of a landmark, a node that's on nobody's shortlist would seem far
@@ -148,9 +148,9 @@ fn add_edges_around(edit edges: List<Edge>, swaps: Swaps, lefts: [Size]) {
     left = lefts[at / 2]
     swaps.edges_of(
       if at % 2 == 0 {
-        List.filled_by(swaps.leftovers(), right => Pair { left, right })
+        List.filled_by(swaps.right_count(), right => Pair { left, right })
       } else {
-        List.filled_by(swaps.nodes.size, other => Pair { left: other, right: swaps.nodes[left] })
+        List.filled_by(swaps.left_count(), other => Pair { left: other, right: swaps.nodes[left] })
       }
     )
   })

@@ -41,6 +41,6 @@ test "no edge of a leftover beats the landmarks" (seed: u64, scale: Scale) {
   problem = random_problem(seed, scale, lefts, rights)
   swaps = Swaps(problem, find_answer(problem))
   for edge in find_shortcuts(Slacks<Int>.new(swaps), choose_landmarks<Int>(swaps)) {
-    expect edge.to != swaps.leftovers() and not swaps.answer.right_leftovers.has(edge.from)
+    expect edge.to != swaps.leftovers_node() and not swaps.answer.right_leftovers.has(edge.from)
   }
 }

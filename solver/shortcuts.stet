@@ -22,7 +22,7 @@ data Approach { landmark: Size, price: Half }
 
 // The edges of the pairs that beat every landmark. With the landmarks, they stand for all of them.
 pub fn find_shortcuts<N: Lane>(slacks: Slacks<N>, landmarks: [Landmark]) -> List<Edge> {
-  proved require all_span(landmarks, slacks.swaps.leftovers() + 1)
+  proved require all_span(landmarks, slacks.swaps.node_count())
   claim every heights: Heights {
     if slacks.swaps.pairs_admit(heights) { heights.fit(result) }
   }
@@ -32,7 +32,7 @@ pub fn find_shortcuts<N: Lane>(slacks: Slacks<N>, landmarks: [Landmark]) -> List
   }
 
   swaps = slacks.swaps
-  approaches = List.filled_by(swaps.nodes.size, left => {
+  approaches = List.filled_by(swaps.left_count(), left => {
     landmark = nearest_to(landmarks, swaps.nodes[left])
     price = swaps.answer.left_prices[left] + landmarks[landmark].outward[swaps.nodes[left]]
     Approach { landmark, price }
@@ -49,7 +49,7 @@ pub fn find_shortcuts<N: Lane>(slacks: Slacks<N>, landmarks: [Landmark]) -> List
   } by {
     prove every some_edges in found { heights.fit(some_edges) }
     prove every pair: Pair {
-      if pair.left < swaps.nodes.size and pair.right < swaps.leftovers() {
+      if pair.left < swaps.left_count() and pair.right < swaps.right_count() {
         is_covered(swaps, landmarks, found[pair.right / block_size], pair)
       }
     }
@@ -76,8 +76,8 @@ simd fn shortcuts_from<N: Lane>(
   landmarks: [Landmark],
   approaches: [Approach],
 ) -> List<Edge> {
-  proved require stripe.is_of(swaps.problem), all_span(landmarks, swaps.leftovers() + 1)
-  proved require approaches.size == swaps.nodes.size and every left, approach in approaches {
+  proved require stripe.is_of(swaps.problem), all_span(landmarks, swaps.node_count())
+  proved require approaches.size == swaps.left_count() and every left, approach in approaches {
     approach.landmark < landmarks.size
       and approach.price
         == swaps.answer.left_prices[left] + landmarks[approach.landmark].outward[swaps.nodes[left]]
@@ -190,8 +190,8 @@ inline fn add_if_shortcut(
   pair: Pair,
   cost: Int,
 ) {
-  proved require pair.left < swaps.nodes.size,
-    pair.right < swaps.leftovers(),
+  proved require pair.left < swaps.left_count(),
+    pair.right < swaps.right_count(),
     cost == cost_of(swaps.problem, pair)
   proved require is_eligible(swaps.problem, pair)
   claim every other: Pair {

@@ -10,7 +10,7 @@ import ../model/stripe { Stripe }
 import ../model/swaps { Swaps }
 
 pub type Slacks<N: Lane> { pub readonly swaps: Swaps, pub readonly stripes: List<Stripe<N>> }
-  claim @stripes.size == @swaps.leftovers().ceil_div(block_size)
+  claim @stripes.size == @swaps.right_count().ceil_div(block_size)
   claim every at, stripe in @stripes {
     stripe.from == at * block_size and stripe.is_of(@swaps.problem)
   }
@@ -20,7 +20,7 @@ pub fn Slacks.new(take swaps: Swaps) -> Slacks<N> {
   claim identical(result.swaps, old swaps)
 
   stripes = parallel.filled_by(
-    swaps.leftovers().ceil_div(block_size),
+    swaps.right_count().ceil_div(block_size),
     at => Stripe<N>.new(swaps.problem, at * block_size),
   )
   Slacks { swaps, stripes }
@@ -28,8 +28,8 @@ pub fn Slacks.new(take swaps: Swaps) -> Slacks<N> {
 
 // This left item's slack with each right item that it's allowed, plus that item's distance.
 pub simd fn Slacks.plus(self, left: Size, distances: [Length]) -> List<Int?> {
-  require left < @swaps.nodes.size
-  claim result.size == @swaps.leftovers() and every right, sum in result {
+  require left < @swaps.left_count()
+  claim result.size == @swaps.right_count() and every right, sum in result {
     pair = Pair { left, right }
     (sum is not none) == is_allowed(@swaps.problem, pair)
       and if sum is some(found) {
@@ -38,9 +38,9 @@ pub simd fn Slacks.plus(self, left: Size, distances: [Length]) -> List<Int?> {
   }
 
   own_price = @swaps.answer.left_prices[left]
-  var sums = List<Int?>.filled(@swaps.leftovers(), none)
+  var sums = List<Int?>.filled(@swaps.right_count(), none)
   for at, stripe in @stripes {
-    invariant sums.size == @swaps.leftovers() and every right, sum in sums {
+    invariant sums.size == @swaps.right_count() and every right, sum in sums {
       if right < at * block_size {
         @is_sum(Pair { left, right }, distances, sum)
       } else {
@@ -50,7 +50,7 @@ pub simd fn Slacks.plus(self, left: Size, distances: [Length]) -> List<Int?> {
 
     costs = stripe.costs(@swaps.problem, left)
     for right in stripe.from..stripe.to {
-      invariant sums.size == @swaps.leftovers() and every other, sum in sums {
+      invariant sums.size == @swaps.right_count() and every other, sum in sums {
         if other < right {
           @is_sum(Pair { left, right: other }, distances, sum)
         } else {
