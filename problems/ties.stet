@@ -71,8 +71,3 @@ fn depot(weight: Int) -> Problem {
   orders = List.filled_by(2 * item_count, at => Item { attributes: [at], penalty })
   Problem(couriers, orders, [Term { measure: :distance, left: 0, right: 0, weight }])
 }
-
-fn usage() -> u8 {
-  Log.line("usage: waits SHAPE")
-  2
-}

@@ -12,8 +12,6 @@ const bytes_an_item = 1000
 const bytes_an_entry = 9
 const bytes_a_quote = 24
 
-type OverLimit {}
-
 fn main() -> u8 {
   match Env.args().map(argument => argument.utf8_lossy()) {
     ["matched", seed, form] => {
@@ -64,7 +62,7 @@ fn table_bytes(problem: Problem) -> Int {
 
 fn check_use(subject: LogLine, used: Int, allowed: Int) {
   Log.line("{subject} took {used / 1_000_000} MB, of {allowed / 1_000_000} allowed")
-  if used > allowed { fail OverLimit {} }
+  if used > allowed { panic("that's too much memory") }
 }
 
 fn try_matched(problem: Problem) {

@@ -12,8 +12,6 @@ const most_time_for_ties = 20s
 // It's about three times what the slowest of them takes.
 const most_time_for_patterns = 6s
 
-type TooSlow {}
-
 fn main() -> u8 {
   match Env.args().map(argument => argument.utf8_lossy()) {
     ["ties", name] => try_ties(Ties.from_name(name) else return usage())
@@ -38,7 +36,7 @@ fn solve_within(most_time: Duration, name: LogLine, problem: Problem) -> Answer 
   answer = pairing.solve(problem)
   used = processor_time() - before
   Log.line("{name}: {used.ms()} ms of processor time")
-  if used > most_time { fail TooSlow {} }
+  if used > most_time { panic("that's longer than {most_time}") }
   answer
 }
 
