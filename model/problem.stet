@@ -159,6 +159,14 @@ pub fn Problem.new(
     saving_bound,
   }
 
+  // No pin rules out another, and putting the quotes in order has lost none that a pin needs.
+  prove every pin in pinned {
+    not meaning.breaks_a_pin(problem, pin)
+      and if any quote in old quotes { quote.pair == pin } {
+        meaning.quote_of(problem.quotes, pin) is not none
+      }
+  }
+
   check_pins_allowed(problem, pinned)
   problem
 }

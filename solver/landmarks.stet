@@ -6,7 +6,7 @@
 import parallel
 import random
 import ../model/heights { Edge, Heights }
-import ../model/items { Pair, Side }
+import ../model/items { Pair }
 import ../model/lane { Lane }
 import ../model/swaps { Swaps }
 import ./network { Landmark, all_admit, all_span, survey }
@@ -71,10 +71,8 @@ fn first_edges<N: Lane>(scout: Scout<N>, swaps: Swaps) -> List<Edge> {
 
   var groups = parallel.map(scout.lefts(), left => swaps.edges_of(scout.nearby_pairs(left)))
   groups.push(swaps.leftover_edges())
-  for side in Side.all {
-    groups.push(swaps.edges_of(scout.pairs_with_leftovers(swaps, side)))
-  }
-
+  groups.push(swaps.edges_of(scout.pairs_with_leftovers(swaps, :left)))
+  groups.push(swaps.edges_of(scout.pairs_with_leftovers(swaps, :right)))
   groups.flatten()
 }
 
