@@ -1,7 +1,10 @@
 # pairing
-Pairs two lists, such as workers and jobs, at the lowest total cost. Costs come from formulas, or from your own tables and quotes. Pairs can be forbidden or pinned, and any item can be left over for a penalty. Each answer comes with prices that show that nothing is cheaper, and you can ask what forcing any other pair would add.
+This Stet package pairs the items of two lists, such as workers and jobs, at the lowest total cost. Taking the cheapest pair first often gives a poor total, so it finds the pairing that's cheapest overall.
 
-Add it to your program with `stet add DIR local/pairing`, where DIR is this folder. Your program needs no proof of its own to be released, and may say `must terminate` or `must only panic explicitly`, but not `must not panic`. Its first `stet prove` or `stet release` proves part of the package again, which takes a minute or two.
+Costs come from formulas, or from your own tables and quotes. Pairs can be forbidden or pinned, and any item can be left over for a penalty. Each answer comes with prices that show that nothing is cheaper, and you can ask what forcing any other pair would add.
+
+## Solving a problem
+Add the package to your program with `stet add DIR local/pairing`, where DIR is this folder. Then describe a `Problem`, and pass it to `solve`. This program gives two workers their pick of three jobs:
 
 ```stet
 import local/pairing { ExtraCosts, Item, Pair, Problem, Requirement, Term }
@@ -18,29 +21,77 @@ fn main() {
   )
 
   answer = pairing.solve(problem)
-  for pair in answer.pairs { Console.print("{pair.left} does {pair.right}") }  // 0 does 0, 1 does 1
-  Console.print("{answer.right_leftovers} left over, total {answer.total}")  // [2], and 160
+  for pair in answer.pairs { Console.print("{pair.left} does {pair.right}") }
+  Console.print("{answer.right_leftovers} left over, total {answer.total}")
 
   if ExtraCosts(problem, answer).of_pair(Pair { left: 1, right: 0 }) is some(extra) {
-    Console.print("worker 1 on job 0 would add {extra}")  // 20
+    Console.print("worker 1 on job 0 would add {extra}")
   }
 }
 ```
 
-demo/main.stet is a longer example: `stet build demo/main.stet -o tmp/demo && tmp/demo`.
+Save it as src/main.stet, and `stet run src/main.stet` prints this:
+
+```text
+0 does 0
+1 does 1
+[2] left over, total 160
+worker 1 on job 0 would add 20
+```
+
+Items go by their positions in their lists, counted from 0. Each of the two pairs costs 30, and job 2, which neither worker has the skill for, adds its penalty of 100. Worker 1 on job 0 is the cheapest single pair, but it would send worker 0 much further.
+
+demo/main.stet is a longer example, which `stet run demo/main.stet` runs.
+
+Your program needs no proof of its own to be released. It may say `must terminate` or `must only panic explicitly`, but not `must not panic`. Its first `stet prove` or `stet release` proves part of the package again, which takes a minute or two.
+
+## What's proved and what's only tested
+Here a *pairing* uses no item twice, has only pairs that are allowed, and has every pinned pair. model/meaning.stet defines these words exactly. The proofs cover the vector loops that they rest on, in both 32 and 64 bits. They assume that memory doesn't run out, and that a parallel loop gives a plain loop's result.
+
+### Proved
+- **The checker is never wrong.** `check` never panics on any answer. It accepts one just when all of these hold, and then no pairing costs less:
+  - Every pinned pair is made, and no item is used twice.
+  - No pair is forbidden, breaks a requirement, has a blank or lacks a quote that it needs.
+  - The leftovers are just the unpaired items, in rising order.
+  - The total is what those pairs and leftovers cost.
+  - The prices add up to the total. None is above its item's penalty, unless that item is pinned, and no allowed pair costs less than its two prices.
+- **Every extra cost that's returned is exact.** Some pairing with that pair costs that much more than the best, and none with it costs less. The extra cost is none just when the pair isn't allowed. `ExtraCosts` refuses just the answers that `check` does.
+- **A problem is what you described.** `Problem(…)` keeps just the items, terms, requirements, forbidden pairs, tables, quotes and pins that it's given, with the quotes put in order. It never panics, and it refuses a problem only for a fault that's listed under [Refusals and limits](#refusals-and-limits). A problem that's accepted has none of those faults in its tables, quotes and pins, and no pair's cost is beyond ±10¹⁷.
+- **Each pair has the right cost, and is allowed just when it should be.** `cost` is exactly the pair's terms, its weighted entries and its quote. `allows` is true just when nothing rules the pair out and neither item is pinned to another. No table, quote or pin allows a pair that wouldn't be allowed without them. Neither call panics for items that exist.
+- **No call runs forever.** Each one returns, fails or panics. That sets no limit on its time.
+
+### Checked on every call
+The solver's search isn't proved. `solve` runs the checker on its answer, and would panic rather than return one that the checker rejects. So any answer that it returns is the cheapest. It would also panic rather than search in circles.
+
+For lists that match closely, the search for extra costs isn't proved either. A proved pass checks what it finds, and the call would panic rather than return a wrong extra cost.
+
+### Only tested
+- `solve` and the extra costs don't panic. Tests compare totals with an exhaustive search and a textbook solver, and extra costs with solving again.
+- The solver's scans don't overflow. An overflow could cause a panic or a slow run, but never a wrong result.
+- A problem always gets the same answer, on any number of cores and with any width of vector.
+- `solve` lists its pairs in order, and makes none that saves nothing unless it's pinned.
+- A refusal or a flaw names the right fault, item or pin.
+- A bound on costs that's beyond the limit is refused even if no single pair reaches it.
+- A program that adds the package can be proved and released, and this page's examples print what's shown.
+- The extra costs stay within the memory that's promised under [Memory](#memory).
+- A full table for 5,000 items a side, or 20,000 a side with ten quotes each and quoted pairs only, is solved in seconds and in under 1 GB.
+- An item with no partner, items that are alike or a finer unit doesn't turn seconds of solving into minutes.
+- Entries that no item picks take no time, once their table is made.
 
 ## Describing a problem
-`Problem(left, right, terms, requirements, forbidden, tables, quotes, quoted_only, pinned)` needs only its first three arguments. It fails with an `InvalidProblem` if it names a missing attribute, item, row or column, if a table's rows differ in length, if a pair is quoted twice, if a pin can't be kept, or if its amounts are too large.
+`Problem(left, right, terms, requirements, forbidden, tables, quotes, quoted_only, pinned)` needs only its first three arguments. A pair's cost is the sum of its terms, its weighted entries and its quote.
 
 - An **item** has whole-number attributes, and a penalty for leaving it unpaired. The two lists needn't have the same length or the same attributes.
-- A pair's cost is the sum of its terms, its weighted entries and its quote. Each **term** is a weight times a measure of one attribute from each item: `:distance`, `:squared_distance`, `:excess` (how far left is above right), `:shortfall` (how far below), `:mismatch` (1 if they differ) or `:product`.
+- A **term** is a weight times a measure of one attribute from each item: `:distance`, `:squared_distance`, `:excess` (how far left is above right), `:shortfall` (how far below), `:mismatch` (1 if they differ) or `:product`.
 - A **requirement** compares one attribute from each item, and every pair has to pass it: `:equal`, `:different`, `:at_least`, `:at_most`, `:within(n)`, `:has_bits_of` or `:bits_are_in`. The last two are for sets, such as skills.
 - **forbidden** lists single pairs to rule out.
 - A **table** is `Table(rows, left, right, weight)`. The left item's attribute at `left` picks the row, and the right item's at `right` picks the column, counted from 0. The weight times that entry is added to the pair's cost. An entry that's `none` is a blank, which rules the pair out even if the weight is 0. `Table(…)` reads every entry once, and its copies share its rows, so keep one to use it in several problems. Each of those only takes time for the entries that it picks. New rows need a new `Table(…)`, and putting other rows into a table that's already made may panic.
 - A **quote** is an amount that's added to one pair's cost. It can't bring in a pair that's ruled out. With `quoted_only`, a pair that has no quote isn't allowed.
 - **pinned** lists pairs that have to be made, in any order. Each is made at its usual cost, even if leaving both items over would be cheaper, and no other pair with either item is allowed. A pin is refused if its pair is ruled out, or if it shares an item with a different pin.
 
-Attributes, weights, penalties, entries and quotes may be negative. Penalties, entries, quotes and costs have to be within ±10¹⁷ (`max_amount`). The bound on costs adds up each term at its largest, each table's weight times its largest entry, picked or not, and the largest quote, all by size.
+Every problem that's accepted has an answer, since items can be left over. Only a pin can require an item to have a partner, but a large penalty comes to the same thing.
+
+This program takes its costs from a table and from quotes:
 
 ```stet
 import local/pairing { Item, Pair, Problem, Quote, Table }
@@ -96,6 +147,16 @@ fn main() {
 }
 ```
 
+### Refusals and limits
+`Problem(…)` fails with an `InvalidProblem` in each of these cases:
+- The problem names an attribute, an item, a row or a column that's missing.
+- A table's rows differ in length.
+- A pair is quoted twice.
+- A pin is ruled out, or shares an item with a different pin.
+- A penalty, a measure, an entry, a quote or the bound on costs is beyond ±10¹⁷, which is `max_amount`.
+
+The bound on costs adds up each term at its largest, each table's weight times its largest entry, picked or not, and the largest quote, all by size. Attributes, weights, penalties, entries and quotes may be negative.
+
 ## Calls
 | Call | What it gives |
 |-|-|
@@ -107,12 +168,12 @@ fn main() {
 | `.of_left(left)` | The same for one left item with every right item, in the same time as `of_pair` |
 | `.all()` | The same for every pair, on all cores |
 
+`solve` lists the pairs in the order of their left items, and the leftovers in rising order. `check` takes the pairs in any order, but wants the leftovers in that one. If a pair costs exactly its two penalties and isn't pinned, `solve` leaves both items over. The total is an i128, since many large penalties may not fit in an Int.
+
 The prices add up to the total. None is above its item's penalty, unless that item is pinned, and no allowed pair costs less than its two prices. So every pairing that keeps the pins costs at least their sum, which anyone can confirm with two nested loops. A pin's two prices add up to its cost, and how that's split means nothing.
 
 ## Speed
-Vector loops build the full cost matrix, and scan its rows. Each scan keeps a shortlist of the row's best columns, and most steps only read that. An auction estimates the prices, and the Hungarian method finishes from them. The auction stops soon after it has the best pairing, so a finer unit adds few rounds or none. The extra costs need no matrix: they're distances in a graph, which can usually be cut down to a few edges for each item. `ExtraCosts` keeps a copy of the problem, which shares its tables, quotes and forbidden pairs, and makes up to two proved passes over every pair, one of which is `check`.
-
-These times are for the nine workloads in bench/, on four cores of a 2 GHz Xeon with AVX-512. With only AVX2, add about a quarter. The slow end of `solve` is where hundreds of pairs tie for an item's best, or where many items compete for too few partners.
+These times are for the nine workloads in problems/workloads.stet, on four cores of a 2 GHz Xeon with AVX-512. With only AVX2, add about a quarter. The slow end of `solve` is where hundreds of pairs tie for an item's best, or where many items compete for too few partners.
 
 | Items in each list | `solve` | `check` | `ExtraCosts` | `of_left` |
 |-|-|-|-|-|
@@ -120,46 +181,36 @@ These times are for the nine workloads in bench/, on four cores of a 2 GHz Xeon 
 | 4,000 | 20 to 400 ms | 1 to 2 ms | 10 to 90 ms | under 1 ms |
 | 10,000 | 0.1 to 3 s | 5 to 15 ms | 50 ms to 1.1 s | up to 2 ms |
 
-A full table for 5,000 a side is solved in 0.2 to 2 s, and the whole program takes 0.35 to 0.7 GB. For 20,000 a side with ten quotes each and quoted pairs only, it's about 0.3 s and under 0.2 GB. `ExtraCosts` then takes up to 0.4 s. Those are the shapes in bench/listed.stet, and the hardest others that were tried took up to 4 s.
+A full table for 5,000 a side is solved in 0.2 to 2 s, and the whole program takes 0.35 to 0.7 GB. For 20,000 a side with ten quotes each and quoted pairs only, it's about 0.3 s and under 0.2 GB. `ExtraCosts` then takes up to 0.4 s. Those are the shapes in problems/listed.stet, and the hardest others that were tried took up to 4 s.
 
 A thousand problems of ten items a side that share a table of 5,000 by 5,000 are described and solved in under 0.1 s in all.
 
 Pinned items are left out of the cost matrix and the search, so each pin makes those smaller. `check` still goes over every pair.
 
+### Slow problems
 Three kinds of problem are slower than those:
 - **Long chains of ties, or many items that are nearly alike, with large costs.** A charge for lateness along a line makes such a chain, and it's slowest with an item that gets no partner. `solve` takes up to 4 s at 5,000 a side, and up to 14 s at 10,000. If all of one list's items are just alike, 10,000 a side take 0.4 s with small costs, and about 2 s with large ones.
 - **Penalties that differ from item to item by far more than costs do.** At 10,000 a side, `solve` takes 3 to 6 s if they're spread over 10⁹, and 4 to 20 s if they're spread over 10¹⁷.
 - **Lists that match closely,** so that nearly every item has one clearly best partner. Their graph can't be cut down, so each `of_left` goes over every pair again, which takes 35 to 120 ms at 10,000 a side. `all` can take 12 s at 3,000 a side, and grows with the cube of the size.
 
-The cost matrix takes up to 2 bytes for each possible pair, or 4 to 8 if items that are alike have costs more than 65,534 apart. So 10,000 items a side take from 0.2 to 0.8 GB. Your own tables take 9 bytes an entry, and quotes take 24 bytes each. If the items pick at least an entry for every four pairs in one of your tables, `solve` builds a second cost matrix, for the other side. `ExtraCosts` takes no more than one cost matrix may, which is 8 bytes a pair, apart from about 1 KB for each item and a copy of the quotes. Small problems were measured at up to 3 MB over that. The result of `all` takes 16 bytes a pair, and working it out can take about as much again. The arithmetic is in 32 bits while the attributes and weights fit that, and the largest cost and each side's largest penalty add up to less than 2³⁰. Otherwise it's in 64 bits, and takes about half as long again.
+## Memory
+`solve` keeps every pair's cost in a *cost matrix*. That takes up to 2 bytes for each possible pair, or 4 to 8 if items that are alike have costs more than 65,534 apart. So 10,000 items a side take from 0.2 to 0.8 GB. Your own tables take 9 bytes an entry, and quotes take 24 bytes each. If the items pick at least an entry for every four pairs in one of your tables, `solve` builds a second cost matrix, for the other side.
 
-To time it yourself: `stet build bench/main.stet -o tmp/bench && tmp/bench 4000`. bench/day.stet plays six rounds of dispatch and staffing, with up to 5,000 items a side, in 0.4 to 0.7 s and 70 MB.
+`ExtraCosts` takes no more than one cost matrix may, which is 8 bytes a pair, apart from about 1 KB for each item and a copy of the quotes. Small problems were measured at up to 3 MB over that. The result of `all` takes 16 bytes a pair, and working it out can take about as much again.
 
-## What's proved
-model/meaning.stet says what the words here mean. In particular, a *pairing* has every pinned pair. The proofs cover the vector loops that they rest on, in both widths. They assume that memory doesn't run out, and that a parallel loop gives a plain loop's result.
+## How it works
+Vector loops build the cost matrix, and scan its rows. Each scan keeps a shortlist of the row's best columns, and most steps only read that. An auction estimates the prices, and the Hungarian method finishes from them. The auction stops soon after it has the best pairing, so a finer unit adds few rounds or none.
 
-**Proved.**
-- **The checker.** It never panics on any answer. It accepts one just when all of these hold, and then no pairing costs less:
-  - Every pinned pair is made, and no item is used twice.
-  - No pair is forbidden, breaks a requirement, has a blank or lacks a quote that it needs.
-  - The leftovers are just the unpaired items, in rising order.
-  - The total is what those pairs and leftovers cost.
-  - The prices are as described under Calls.
-- **The extra costs.** Each one that `of_pair`, `of_left` or `all` returns is exact: some pairing with that pair costs that much more than the best, and none with it costs less. It's none just when the pair isn't allowed. `ExtraCosts` refuses just the answers that `check` does.
-- **The problem.** `Problem(…)` keeps just the items, terms, requirements, forbidden pairs, tables, quotes and pins that it's given, with the quotes put in order. It never panics. It refuses nothing but a missing attribute, item, row or column, rows that differ in length, a pair that's quoted twice, a pin that's ruled out or shares an item with another, or an amount beyond ±10¹⁷: a penalty, a measure, an entry, or the bound on costs. A problem that's accepted has none of those faults in its tables, quotes and pins, and no pair's cost is beyond ±10¹⁷.
-- **One pair.** `cost` is exactly the pair's terms, its weighted entries and its quote. `allows` is true just when nothing rules the pair out and neither item is pinned to another. No table, quote or pin allows a pair that wouldn't be allowed without them. Neither call panics for items that exist.
-- **No call runs forever.** Each one returns, fails or panics. That sets no limit on its time.
+The extra costs need no matrix. They're distances in a graph, which can usually be cut down to a few edges for each item. `ExtraCosts` keeps a copy of the problem, which shares its tables, quotes and forbidden pairs, and makes up to two proved passes over every pair, one of which is `check`.
 
-**Checked on every call.** The solver's search isn't proved. `solve` runs the checker on its answer, and would panic rather than return one that it rejects. So it's proved that any answer it returns passes the checker, and that no pairing costs less. It would also panic rather than search in circles. For lists that match closely, the search for extra costs isn't proved either. A proved pass checks its distances, and it would panic rather than return a wrong one.
+The arithmetic is in 32 bits while the attributes and weights fit that, and the largest cost and each side's largest penalty add up to less than 2³⁰. Otherwise it's in 64 bits, and takes about half as long again.
 
-**Only tested.**
-- That `solve` and the extra costs don't panic. The proofs only say that what they return is right. Totals are compared with an exhaustive search and a textbook solver, and extra costs with solving again and with a plain search over every pair. One test has a list of 40,000 items, test/large.sh solves problems of 3,001 a side, and test/rounds.sh compares the six rounds with their known answers.
-- That a program which adds the package can be proved and released. test/readme.sh releases the three examples above, and test/every_call.sh releases one that makes every call, with small and large amounts, tables, quotes and pins, and compares its extra costs with solving again. slow/programs.sh releases six that each make a few calls.
-- That the solver's scans don't overflow, which could cause a panic or a slow run but never a wrong result. Tests go right up to the limit of 32-bit arithmetic, and expect just what 64 bits give.
-- That a problem always gets the same answer. test/cores.sh compares runs on different numbers of cores, and AVX-512 with AVX2 where the machine has both.
-- That the extra costs take no more memory than the cost matrix may, and a copy of the tables and quotes. test/memory.sh measures 58 problems of 4,000 a side. test/lopsided.sh and test/overruns.sh measure 51 more, from 2,000 a side to 1,000,000 by 32, with from none to all of their pairs forbidden.
-- The time and memory that large tables and long lists of quotes take. test/listed.sh solves eleven such problems, two of them with pins.
-- That an item with no partner, items that are alike or a finer unit don't turn seconds into minutes. test/waits.sh times ten such problems, and test/patterns.sh a hundred drawn ones.
-- That entries which no item picks take no time. test/shared_table.sh times every call with large tables and a small one.
-- Which fault, flaw or pin a refusal names, and that `Problem(…)` refuses a bound on costs that's beyond the limit only because the terms are each at their largest for different pairs.
-- That `solve` lists its pairs in order, and makes none that saves nothing unless it's pinned.
+## Working on the package
+- pairing.stet is all that callers import.
+- model/ has the problem, the checker and most of the proofs.
+- solver/ has the searches. Start at solver.stet for `solve`, and at forcing.stet for the extra costs.
+- test/ has the tests that span several modules, and a module's own tests are beside it. Its scripts build the programs in test/programs/, which try large problems, or release those in test/callers/ as a user would. test/helpers/ has what the .tests files share.
+- bench/ has timing tools, which pass no verdict. For example, `stet build bench/main.stet -o tmp/bench && tmp/bench 4000` times the nine workloads. bench/day.stet plays six rounds of dispatch and staffing, with up to 5,000 items a side, in 0.4 to 0.7 s and 70 MB.
+- problems/ makes the large problems for both test/ and bench/.
+
+`stet prove --thorough` runs the proofs, and `stet test --thorough --scripts` runs the tests. slow/programs.sh releases six more callers, and has to be run by hand.

@@ -3,19 +3,19 @@
 set -e
 mkdir -p tmp
 
+# README.md's fenced block in the language $1, at position $2 among those.
+block() {
+  awk -v fence="\`\`\`$1" -v wanted="$2" \
+    '/^```/ { inside = $0 == fence && ++seen == wanted; next } inside' README.md
+}
+
 prints() {
-  awk -v wanted="$1" '/^```/ { inside = /stet/ && ++seen == wanted; next } inside' README.md \
-    > tmp/readme.example
+  block stet "$1" > tmp/readme.example
   test/callers/release.sh tmp/readme.example > tmp/readme.printed
   diff - tmp/readme.printed
 }
 
-prints 1 <<END
-0 does 0
-1 does 1
-[2] left over, total 160
-worker 1 on job 0 would add 20
-END
+block text 1 | prints 1
 
 prints 2 <<END
 0 takes 2, 1 takes 0, total 120
