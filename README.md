@@ -4,7 +4,7 @@ This Stet package pairs the items of two lists, such as workers and jobs, at the
 Costs come from formulas, or from your own tables and quotes. Pairs can be forbidden or pinned, and any item can be left over for a penalty. Each answer comes with prices that show that nothing is cheaper, and you can ask what forcing any other pair would add.
 
 ## Solving a problem
-Add the package to your program with `stet add DIR local/pairing`, where DIR is this folder. Then describe a `Problem`, and pass it to `solve`. This program gives two workers their pick of three jobs:
+Add the package to your program with `stet add DIR local/pairing`, where DIR is this folder. Then describe a `Problem`, and pass it to `solve`. This program pairs two workers with two of three jobs:
 
 ```stet
 import local/pairing { ExtraCosts, Item, Pair, Problem, Requirement, Term }
@@ -49,7 +49,7 @@ Your program needs no proof of its own to be released. It may say `must terminat
 Here a *pairing* uses no item twice, has only pairs that are allowed, and has every pinned pair. model/meaning.stet defines these words exactly. The proofs cover the vector loops that they rest on, in both 32 and 64 bits. They assume that memory doesn't run out, and that a parallel loop gives a plain loop's result.
 
 ### Proved
-- **The checker is never wrong.** `check` never panics on any answer. It accepts one just when all of these hold, and then no pairing costs less:
+- **The checker accepts only a cheapest answer.** `check` never panics on any answer. It accepts one just when all of these hold, and then no pairing costs less:
   - Every pinned pair is made, and no item is used twice.
   - No pair is forbidden, breaks a requirement, has a blank or lacks a quote that it needs.
   - The leftovers are just the unpaired items, in rising order.
@@ -61,17 +61,17 @@ Here a *pairing* uses no item twice, has only pairs that are allowed, and has ev
 - **No call runs forever.** Each one returns, fails or panics. That sets no limit on its time.
 
 ### Checked on every call
-The solver's search isn't proved. `solve` runs the checker on its answer, and would panic rather than return one that the checker rejects. So any answer that it returns is the cheapest. It would also panic rather than search in circles.
+The solver's search isn't proved. `solve` runs the checker on its answer, and would panic rather than return one that the checker rejects. So it's proved that no pairing costs less than an answer that it returns. It would also panic rather than search in circles.
 
 For lists that match closely, the search for extra costs isn't proved either. A proved pass checks what it finds, and the call would panic rather than return a wrong extra cost.
 
 ### Only tested
 - `solve` and the extra costs don't panic. Tests compare totals with an exhaustive search and a textbook solver, and extra costs with solving again.
 - The solver's scans don't overflow. An overflow could cause a panic or a slow run, but never a wrong result.
-- A problem always gets the same answer, on any number of cores and with any width of vector.
+- A problem always gets the same answer, on any number of cores and with either AVX-512 or AVX2.
 - `solve` lists its pairs in order, and makes none that saves nothing unless it's pinned.
 - A refusal or a flaw names the right fault, item or pin.
-- A bound on costs that's beyond the limit is refused even if no single pair reaches it.
+- A bound on costs that's beyond the limit is refused even if the terms are each at their largest for different pairs.
 - A program that adds the package can be proved and released, and this page's examples print what's shown.
 - The extra costs stay within the memory that's promised under [Memory](#memory).
 - A full table for 5,000 items a side, or 20,000 a side with ten quotes each and quoted pairs only, is solved in seconds and in under 1 GB.
